@@ -1,0 +1,45 @@
+# Notes
+
+## Open questions
+- **What does "in the store that day" mean, on a day with a delivery and a reweighing?** We go by the order of events. A loss is shared by what each grower had in the pile that was weighed, so seaweed that arrives later that day bears none of it.
+- **What if the pile weighs more than the book says?** The brief only has losses. We refuse such a reweighing, since the likely cause is a delivery that wasn't recorded, and sharing out the gain would give one grower's seaweed to the rest.
+- **How is a mistake mended once a reweighing has been worked out from it?** Today it can't be, since that would change shares that a grower has witnessed.
+- **Who may see whose weight?** We take "shared store book" to mean that every member sees every weight, so anyone can check the sums. Buyers and prices are private.
+- **Who is in charge?** The brief names nobody. We add a chair, so that the storekeeper can't make up a grower to be her witness.
+
+## Rules that must always hold
+The weights
+1. The growers' weights add up exactly to the store's total.
+2. A grower's weight is exactly what her lines in the book add up to, and is never below zero.
+3. A line in the book is never changed or removed. A mistake is struck out by a new line, once.
+
+The losses
+
+4. The shares of a loss add up exactly to that loss, and each is in proportion to what the grower had, to within 0.01 kg.
+5. A delivery never bears a loss that was found before it arrived, even if that loss is witnessed later.
+6. Nobody escapes her share of a loss by selling while it waits for a witness.
+7. A reweighing counts only after a grower other than the storekeeper has witnessed it, and then it counts once.
+8. A reweighing's figures never change, and one that has been witnessed or withdrawn stays so.
+
+The people
+
+9. Only a storekeeper records deliveries, sales and reweighings, and strikes out mistakes.
+10. Only the chair adds people, names them and gives out roles. The chair can't write in the book.
+11. A visitor sees nothing of the book.
+12. A sale's buyer and price are seen only by its grower, the storekeeper and the chair.
+
+| Who | May see | May do |
+|-|-|-|
+| A grower | Every weight and reweighing, and her own buyers and prices | Witness a reweighing, or object to one |
+| The storekeeper | The whole book | Record, strike out and reweigh. She may keep seaweed of her own in the store, but never witnesses |
+| The chair | The whole book, and everyone's sign-in names | Add people and give out roles. She may witness only if she has delivered seaweed herself |
+
+## Other rules that a user would notice
+- Weights are in kilograms, to 0.01 kg. The hundredths that are left over from a split go to the growers whose shares were rounded down the most.
+- An entry is dated when it's recorded, in Zanzibar's time, and can't be backdated.
+- There's one reweighing at a time. It waits for a witness until it's witnessed or withdrawn, and meanwhile each grower's share of it can't be sold.
+- While the pile is on the scale, a delivery or a sale is only recorded if the storekeeper says that it happened before the weighing began. Any other waits until the weighing is finished.
+- Whoever recorded a reweighing can't witness it, even if she's no longer the storekeeper.
+- An objection is shown to everyone, but doesn't stop another grower from witnessing.
+- A delivery or a sale can be struck out until a reweighing is recorded after it. Withdrawing that reweighing frees it again.
+- No two people have the same name, so that a delivery can't go to the wrong one.
