@@ -1,10 +1,10 @@
 import server/scenarios { anonymous }
-import ./account { joined }
+import ./people { added }
 import ./main { play }
 
 test "a new store is empty, and a visitor can't see that" with scenarios {
   play(() => {
-    expect joined("asha").send(Server.pile.total()) == 0
+    expect added("Asha").client.send(Server.pile.total()) == 0
     expect anonymous().send(Server.pile.total()) fails e and e.kind is :signed_out
   })
 }

@@ -1,5 +1,6 @@
 // What the server saves, and the rules that it follows. Rows are held in memory, and each change is
 // synced to a log on disk before the reply is sent.
+import unicode
 import server/members
 import server/saved_state
 import server/store
@@ -7,13 +8,18 @@ import ../share/kilograms { Weight }
 import ./roles { Role }
 
 // A form shows the message that follows each `where`.
-pub type UserName = Text
-  where not it.is_blank() and it.char_count() <= 100, "Enter a name of up to 100 characters."
+pub type Name = Text
+  where not it.is_blank() and it.char_count() <= 60, "Enter a name of up to 60 characters."
+
+pub data NameIndexes { spelling: store.Index<Text> }
+
+pub NameIndexes is store.Indexes<Text, Name> {
+  fn add_keys(edit self, _id: Text, name: Name) { @spelling.add_unique(unicode.name_key(name)) }
+}
 
 pub type State {
-  // By user id. Show these to others, and not email addresses.
-  pub names: store.Table<Text, UserName> = store.Table(),
-  pub weights: store.Table<Text, Weight> = store.Table(),  // by grower
+  pub names: store.Table<Text, Name, store.InMemory, NameIndexes> = store.Table(),  // by account
+  pub weights: store.Table<Text, Weight> = store.Table(),                           // by grower
   pub total: Weight = 0,
 }
 
@@ -21,21 +27,27 @@ pub State is store.Tables
 
 pub const database = saved_state.Database<State>.new()
 
-// Users sign in with an email address that they've shown is theirs. Their session is in a cookie.
 pub const store_options: saved_state.Options = saved_state.Options {
   members: members.Options {
     token_transport: :cookie,
-    names: :confirmed_emails,
-    // So that an admin who leaves can be removed by another. Any admin can then demote or disable
-    // the rest, so say that in your README.
-    top_role: Role.admin.rank(),
+    names: :words,
+    top_role: Role.chair.rank(),  // so that a chair who leaves can be removed by another
   },
+}
+
+pub fn State.name_of(self, id: Str) -> Name {
+  @names.get(id) else panic("everyone is given a name, and nobody is removed")
+}
+
+// Returns their id.
+pub fn State.person_named(self, name: Str) -> Text? {
+  @names.find(it => it.spelling, unicode.name_key(name))?.0
 }
 
 pub State is saved_state.Stored {
   keeps_members = true
   keeps_jobs = true
-  staff_role = Role.staff.rank()  // The lowest rank for an export that takes `Staff`.
+  staff_role = Role.chair.rank()  // The lowest rank for an export that takes `Staff`.
 
   // This runs after every change, whichever mutation, job or sign-up made it. If a rule is broken,
   // nothing is saved. To add a rule, copy one of these, and test it in state.tests.
@@ -43,11 +55,11 @@ pub State is saved_state.Stored {
     // A new table won't compile until it's listed here. Give it a rule, or write `name: _`.
     State { names, weights: _, total: _ } = after
 
-    only_own_name = names.all_changes(before.names, (member_id, _, _) => member_id == tx.user_id)
-    tx.guard_rule(
-      "only staff can set someone else's name",
-      only_own_name or tx.role >= Role.staff.rank(),
-    )
+    by_chair = names.all_changes(before.names, (_, _, name) => {
+      name is not none and tx.role >= Role.chair.rank()
+    })
+
+    tx.guard_rule("only the chair names people, and nobody is removed", by_chair)
   }
 
   fn invariants(before: State, after: State, edit checks: saved_state.Checks) {
