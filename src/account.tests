@@ -43,7 +43,10 @@ test "a grower uses her code once, and signs in with her phone number" with scen
     tab.click("Set password")
     tab.click("Sign in with it")
     sign_in_by_form(tab, "+255 777 123456", "a-password")
-    expect tab.is_visible("Sign out")
+    tab.click("Your account")
+    expect tab.is_visible("Grower")
+    tab.click("Sign out")
+    expect tab.is_visible("Sign in")
     expect anonymous().send(Server.account.use_code(code, "a-third-password")) fails _
   })
 }

@@ -1,3 +1,4 @@
+import test_tabs { css }
 import server/scenarios { TestClient, anonymous }
 import ./account { signed_in }
 import ./main { play }
@@ -71,5 +72,42 @@ test "no two people share a name or a login" with scenarios {
     expect chair.send(Server.people.add("Zuhura", "+255 777 123 456", :grower)) fails e
       and e.field == "login"
     expect chair.send(Server.people.list()).size == 2
+  })
+}
+
+// ## Through the page
+
+test "the chair adds a storekeeper, reads out her code, and changes her account"
+    with scenarios, test_tabs {
+  play(() => {
+    tab = signed_in("chair").open_tab("/people")
+    expect tab.is_visible("Add a storekeeper. Nobody else can write in the book.")
+    tab.click("Add someone")
+    tab.type("Name", "Asha")
+    tab.type("Phone number or username", "0777 123456")
+    tab.type("Role", "Storekeeper")
+    tab.click("Add")
+    anonymous().send(Server.account.use_code(tab.texts(css(".code"))[0], "a-password"))
+    tab.click("Done")
+    expect tab.texts(css(".list small")) == ["Storekeeper · 0777123456", "Chair · chair"]
+    expect not tab.is_visible("Add a storekeeper. Nobody else can write in the book.")
+
+    tab.click("Change Asha")
+    tab.type("Name", "Asha Haji")
+    tab.click("Save name")
+    tab.click("Change Asha Haji")
+    tab.type("Role", "Grower")
+    tab.click("Save role")
+    me = signed_in("0777123456").send(Server.account.me())
+    expect me.name == "Asha Haji" and me.role == :grower
+
+    tab.click("Change Asha Haji")
+    tab.click("New code")
+    tab.click("Make a code")
+    anonymous().send(Server.account.use_code(tab.texts(css(".code"))[0], "a-password"))
+    tab.click("Done")
+    tab.click("Change Asha Haji")
+    tab.click("Block signing in")
+    expect tab.is_visible("Blocked")
   })
 }

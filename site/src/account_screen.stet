@@ -1,17 +1,25 @@
-// A user's own account.
+// A person's own account.
+import messages { translate }
 import ../../src/account
-import ./layout { Field, Layout }
+import ./layout { Field, Shell }
+import ./words
 
-view AccountScreen() at "/account" in Layout {
+view AccountScreen() at "/account" in Shell {
+  live me = await Server.account.me()
+
+  <title>{translate("Your account")}</title>
+  <header>
+    <hgroup><h1>{@me.name}</h1><p>{words.role(@me.role)}</p></hgroup>
+    <button on.click={Server.sign_out("/")}>{translate("Sign out")}</button>
+  </header>
+  <PasswordForm/>
+}
+
+view PasswordForm() {
   var is_changed = false
 
-  <title>"Your account"</title>
-  <nav class="row">
-    <a href="/">"Back"</a>
-  </nav>
-  <h1>"Your account"</h1>
   <form
-    class="card"
+    class="card short-form"
     on.submit={
       @is_changed = false
       await Server.account.change_password(form)
@@ -20,22 +28,22 @@ view AccountScreen() at "/account" in Layout {
     }
   >
     <Field
-      label="Current password"
+      label={translate("Current password")}
       name="old_password"
       type="password"
       required
       autocomplete="current-password"
     />
     <Field
-      label="New password"
+      label={translate("New password")}
       name="new_password"
       type="password"
       required
       autocomplete="new-password"
     />
-    <button class="primary">"Change password"</button>
+    <button class="primary">{translate("Change password")}</button>
     <p role="status">
-      if @is_changed { "Your password has been changed." }
+      if @is_changed { {translate("Your password has been changed.")} }
     </p>
   </form>
 }

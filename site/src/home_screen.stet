@@ -1,10 +1,9 @@
 // The first screen.
 import ../../src/pile
-import ./layout { Layout }
+import ./layout { Shell }
 
-view HomeScreen() at "/" in Layout {
+view HomeScreen() at "/" in Shell {
   live total = await Server.pile.total()
 
   <h1>"{@total} kg in the store"</h1>
-  <button on.click={Server.sign_out("/")}>"Sign out"</button>
 }

@@ -1,7 +1,7 @@
 // Signing in, and choosing a password with a code from the chair.
 import messages { translate }
 import ../../src/account
-import ./layout { Field, Layout }
+import ./layout { Doorway, Field, Layout }
 
 // Signing in loads the page afresh, at the same address.
 pub view SignInForm() {
@@ -57,17 +57,19 @@ view CodeScreen() at "/code" in Layout {
   var is_set = false
 
   <title>{translate("Use your code")}</title>
-  if @is_set {
-    <div class="card stack sign-in">
-      <p role="status">{translate("Your password has been set.")}</p>
-      // Someone else may be signed in on this phone.
-      <button class="primary" autofocus on.click={Server.sign_out("/")}>
-        {translate("Sign in with it")}
-      </button>
-    </div>
-  } else {
-    <CodeForm on.done={@is_set = true}/>
-  }
+  <Doorway>
+    if @is_set {
+      <div class="card stack sign-in">
+        <p role="status">{translate("Your password has been set.")}</p>
+        // Someone else may be signed in on this phone.
+        <button class="primary" autofocus on.click={Server.sign_out("/")}>
+          {translate("Sign in with it")}
+        </button>
+      </div>
+    } else {
+      <CodeForm on.done={@is_set = true}/>
+    }
+  </Doorway>
 }
 
 view CodeForm(on.done) {
