@@ -4,6 +4,7 @@ import server/two_worlds
 import ./account { signed_in }
 import ./main { play }
 import ./people { added }
+import ./desk
 
 // This finds each export by itself, so a new one that lacks its check fails here.
 test "each route refuses those whom it isn't for" with scenarios {
@@ -34,11 +35,16 @@ fn set_up_users(name: Str) -> Customer {
   (grower, signed_out, chair) = (added(name), added("old-{name}").client, signed_in("chair"))
   expect signed_out.post("/_calls/sign_out", "").status() == 204
   (keeper, leaver) = (added("keeper-{name}", :storekeeper), added("left-{name}", :chair))
+  keeper.client.send(Server.desk.deliver(grower.id, 100))
   Customer {
     people: [grower.client],
     staff: [copy chair, copy keeper.client],
-    staff_only: ["/_calls/people/*"],
-    refused: [(signed_out, "/_calls/account/me"), (keeper.client, "/_calls/people/*")],
+    staff_only: ["/_calls/people/*", "/_calls/desk/*"],
+    refused: [
+      (signed_out, "/_calls/account/me"),
+      (keeper.client, "/_calls/people/*"),
+      (copy chair, "/_calls/desk/*"),
+    ],
     leavers: [(leaver.client, chair.new_call(Server.people.set_blocked(leaver.id, true)))],
   }
 }

@@ -4,7 +4,7 @@ import ./main { play }
 
 test "a new store is empty, and a visitor can't see that" with scenarios {
   play(() => {
-    expect added("Asha").client.send(Server.pile.total()) == 0
-    expect anonymous().send(Server.pile.total()) fails e and e.kind is :signed_out
+    expect added("Asha").client.send(Server.pile.now()).total == 0
+    expect anonymous().send(Server.pile.now()) fails e and e.kind is :signed_out
   })
 }

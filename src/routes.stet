@@ -2,6 +2,7 @@
 import server/backend
 import server/http
 import ./account
+import ./desk
 import ./people
 import ./pile
 import ./state { database }
@@ -16,6 +17,7 @@ pub fn config() -> http.Config {
 // A file's add_routes serves its queries and mutations.
 pub fn add(edit router: backend.Router) {
   account.add_routes(edit router)
+  desk.add_routes(edit router)
   people.add_routes(edit router)
   pile.add_routes(edit router)
   backend.add_sign_out(edit router, database)

@@ -2,10 +2,13 @@
 // synced to a log on disk before the reply is sent.
 import unicode
 import server/members
+import server/private_rows { Private }
 import server/saved_state
 import server/store
 import ../share/kilograms { Weight }
+import ./lines { Deal, Line, LineIndexes }
 import ./roles { Role }
+import ./rules
 
 // A form shows the message that follows each `where`.
 pub type Name = Text
@@ -19,7 +22,9 @@ pub NameIndexes is store.Indexes<Text, Name> {
 
 pub type State {
   pub names: store.Table<Text, Name, store.InMemory, NameIndexes> = store.Table(),  // by account
-  pub weights: store.Table<Text, Weight> = store.Table(),                           // by grower
+  pub lines: store.Table<Int, Line, store.InMemory, LineIndexes> = store.Table(),  // from 1 up
+  pub deals: store.Table<Int, Private<Deal>> = store.Table(),  // by the number of a sale's line
+  pub weights: store.Table<Text, Weight> = store.Table(),  // by grower
   pub total: Weight = 0,
 }
 
@@ -39,6 +44,8 @@ pub fn State.name_of(self, id: Str) -> Name {
   @names.get(id) else panic("everyone is given a name, and nobody is removed")
 }
 
+pub fn State.weight_of(self, grower_id: Str) -> Weight { @weights.get(grower_id) else 0 }
+
 // Returns their id.
 pub fn State.person_named(self, name: Str) -> Text? {
   @names.find(it => it.spelling, unicode.name_key(name))?.0
@@ -49,23 +56,30 @@ pub State is saved_state.Stored {
   keeps_jobs = true
   staff_role = Role.chair.rank()  // The lowest rank for an export that takes `Staff`.
 
-  // This runs after every change, whichever mutation, job or sign-up made it. If a rule is broken,
-  // nothing is saved. To add a rule, copy one of these, and test it in state.tests.
+  // These run after every change. If one is broken, nothing is saved. A rule that has a
+  // `proved require` is also proved of every mutation.
   fn rules(before: State, after: State, edit tx: saved_state.Tx) {
-    // A new table won't compile until it's listed here. Give it a rule, or write `name: _`.
-    State { names, weights: _, total: _ } = after
+    // A new table won't compile until it's listed here, which is the time to give it a rule.
+    State { names: _, lines: _, deals: _, weights: _, total: _ } = after
 
-    by_chair = names.all_changes(before.names, (_, _, name) => {
-      name is not none and tx.role >= Role.chair.rank()
-    })
+    tx.guard_rule("only the chair names people", rules.chair_names_people(before, after, tx))
 
-    tx.guard_rule("only the chair names people, and nobody is removed", by_chair)
+    by_storekeeper = rules.storekeeper_writes_lines(before, after, tx)
+    kept_writers = tx.keeps_rule("only the storekeeper writes in the book", by_storekeeper)
+    proved require kept_writers
+
+    kept_lines = tx.keeps_rule("a line is never changed", rules.lines_stay(before, after))
+    proved require kept_lines
   }
 
+  // A new release also tests these on the rows that it starts with.
   fn invariants(before: State, after: State, edit checks: saved_state.Checks) {
-    State { weights, total, .. } = after
-    adds_up = weights.total_change(before.weights, weight => weight.units)
-      == i128(total.units) - i128(before.total.units)
-    checks.guard_rule("the growers' weights add up to the store's total", adds_up)
+    add_up = rules.weights_add_up(before, after)
+    kept_total = checks.keeps_rule("the growers' weights add up to the store's total", add_up)
+    proved require kept_total
+
+    follow_lines = rules.weights_follow_lines(before, after)
+    kept_weights = checks.keeps_rule("a grower's weight is the sum of her lines", follow_lines)
+    proved require kept_weights
   }
 }

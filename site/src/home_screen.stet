@@ -3,7 +3,7 @@ import ../../src/pile
 import ./layout { Shell }
 
 view HomeScreen() at "/" in Shell {
-  live total = await Server.pile.total()
+  live pile = await Server.pile.now()
 
-  <h1>"{@total} kg in the store"</h1>
+  <h1>"{@pile.total} kg in the store"</h1>
 }

@@ -1,0 +1,27 @@
+// The book is a list of numbered lines, each of which changes one grower's weight.
+import server/store
+import ../share/deals { Buyer, Price }
+import ../share/kilograms { Kg, most }
+
+pub type Cause = delivery | sale
+
+pub type Change = Kg where -most <= it <= most
+
+pub data Line { grower_id: Text, cause: Cause, change: Change, at: Moment, written_by: Text }
+  where goes_the_right_way(cause, change)
+
+fn goes_the_right_way(cause: Cause, change: Change) -> Bool {
+  match cause {
+    :delivery => change > 0
+    :sale => change < 0
+  }
+}
+
+pub data LineIndexes { grower: store.Index<Text> }
+
+pub LineIndexes is store.Indexes<Int, Line> {
+  fn add_keys(edit self, _number: Int, line: Line) { @grower.add(line.grower_id) }
+}
+
+// The private part of a sale, which is saved apart from its line.
+pub data Deal { buyer: Buyer, price: Price? }
