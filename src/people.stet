@@ -101,9 +101,16 @@ export mutation rename(_: Staff, edit db: State, id: Text, name: Edit<Name>) -> 
   db.name_of(id)
 }
 
-export mutation set_role(chair: Staff, edit _db: State, edit tx: Tx, id: Text, role: Role) {
-  _ = other_member(chair, tx, id)
-  members.set_role(edit tx, id, role.rank(), members.as_staff(chair), database)
+export mutation set_role(
+  chair: Staff,
+  edit _db: State,
+  edit tx: Tx,
+  id: Text,
+  role: Edit<Role>,
+) -> Role {
+  new_role = role.over(roles.with_rank(other_member(chair, tx, id).role))
+  members.set_role(edit tx, id, new_role.rank(), members.as_staff(chair), database)
+  new_role
 }
 
 // For someone who has left or has lost their phone. Their seaweed stays in the book.

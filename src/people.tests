@@ -22,7 +22,7 @@ test "the chair changes someone's role, and blocks them" with scenarios {
   play(() => {
     (chair, asha) = (signed_in("chair"), added("Asha", :chair))
     expect asha.client.send(Server.people.list()).size == 2
-    chair.send(Server.people.set_role(asha.id, :grower))
+    _ = chair.send(Server.people.set_role(asha.id, Edit.of(Role.chair, Role.grower)))
     expect asha.client.send(Server.people.list()) fails e and e.kind is :forbidden
     chair.send(Server.people.set_blocked(asha.id, true))
     expect asha.client.send(Server.account.me()) fails e and e.kind is :signed_out
@@ -46,8 +46,9 @@ test "a chair can block another, even the first, but not herself" with scenarios
     expect first.client.send(Server.people.list()) fails e and e.kind is :signed_out
     expect asha.client.send(Server.people.set_blocked(asha.id, true)) fails e
       and e.kind is :forbidden
-    expect asha.client.send(Server.people.set_role(asha.id, :grower)) fails e
-      and e.kind is :forbidden
+    expect asha.client.send(
+      Server.people.set_role(asha.id, Edit.of(Role.chair, Role.grower))
+    ) fails e and e.kind is :forbidden
   })
 }
 

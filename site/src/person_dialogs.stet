@@ -38,7 +38,7 @@ pub view AddDialog(on.code: Slip, on.close) {
         autocomplete="off"
         autocapitalize="none"
       />
-      <RoleField chosen={:grower}/>
+      <RoleField name="role"/>
       <footer>
         <button type="button" on.click={on.close()}>{translate("Cancel")}</button>
         <button class="primary">{translate("Add")}</button>
@@ -47,10 +47,10 @@ pub view AddDialog(on.code: Slip, on.close) {
   </dialog.Dialog>
 }
 
-view RoleField(chosen: Role) {
+view RoleField(...select) {
   <label>
     {translate("Role")}
-    <select name="role" value={chosen}>
+    <select ...>
       for role in Role.all key role { <option value={role}>{words.role(role)}</option> }
     </select>
   </label>
@@ -95,21 +95,29 @@ pub view PersonDialog(person: Person, on.code: Slip, on.close) {
         <button>{translate("Save name")}</button>
       </form>
       if not person.is_me {
-        <form
-          class="one-line"
-          on.submit={
-            await Server.people.set_role(person.id, form)
-            on.close()
-          }
-        >
-          <RoleField chosen={person.role}/>
-          <button>{translate("Save role")}</button>
-        </form>
+        <RoleForm person={person} on.saved={on.close()}/>
         <SignInButtons person={person} on.code={on.code(value)}/>
       }
       <button class="ghost" on.click={on.close()}>{translate("Close")}</button>
     </div>
   </dialog.Dialog>
+}
+
+view RoleForm(person: Person, on.saved) {
+  var draft = Draft.of(person.role)
+
+  <form
+    class="one-line"
+    edits={edit @draft}
+    key={person.id}
+    on.submit={
+      await Server.people.set_role(person.id, form)
+      on.saved()
+    }
+  >
+    <RoleField value={edit @draft}/>
+    <button>{translate("Save role")}</button>
+  </form>
 }
 
 view SignInButtons(person: Person, on.code: Slip) {
