@@ -12,6 +12,7 @@ test "each route refuses those whom it isn't for" with scenarios {
   access_test.run(play, set_up_users, [
     :shared("/_calls/account/use_code"),
     :shared("/_calls/pile/*"),
+    :shared("/_calls/scale/tally"),
   ])
 }
 
@@ -30,6 +31,8 @@ test "only the chair can tell what someone's phone number is" with scenarios {
   })
 }
 
+const only_for_the_storekeeper = "/_calls/desk/* /_calls/scale/* except /_calls/scale/tally"
+
 // This is called for each of two growers, on one server.
 fn set_up_users(name: Str) -> Customer {
   (grower, signed_out, chair) = (added(name), added("old-{name}").client, signed_in("chair"))
@@ -39,11 +42,11 @@ fn set_up_users(name: Str) -> Customer {
   Customer {
     people: [grower.client],
     staff: [copy chair, copy keeper.client],
-    staff_only: ["/_calls/people/*", "/_calls/desk/*"],
+    staff_only: ["/_calls/people/*", only_for_the_storekeeper],
     refused: [
       (signed_out, "/_calls/account/me"),
       (keeper.client, "/_calls/people/*"),
-      (copy chair, "/_calls/desk/*"),
+      (copy chair, only_for_the_storekeeper),
     ],
     leavers: [(leaver.client, chair.new_call(Server.people.set_blocked(leaver.id, true)))],
   }

@@ -5,6 +5,7 @@ import ./account
 import ./desk
 import ./people
 import ./pile
+import ./scale
 import ./state { database }
 
 // To keep one user from filling the server, add `calls_per_tenant` (`stet doc OVERLOAD`).
@@ -20,6 +21,7 @@ pub fn add(edit router: backend.Router) {
   desk.add_routes(edit router)
   people.add_routes(edit router)
   pile.add_routes(edit router)
+  scale.add_routes(edit router)
   backend.add_sign_out(edit router, database)
 }
 

@@ -2,6 +2,8 @@
 // rule were weakened or removed.
 import server/saved_state
 import ./book
+import ./reweighings { Finding, Reweighing }
+import ./shares { Share }
 
 fn tx_of(name: Str) -> Tx {
   role: Role = match name {
@@ -21,6 +23,24 @@ fn stocked() -> State {
   _ = book.write_line(edit db, tx_of("juma"), "zuhura", :delivery, 40)
   db
 }
+
+// A finding that the 100 kg have dried to 90.
+fn finding_of(shares: List<Share>, by: Str = "juma") -> Finding {
+  Finding {
+    at: Moment.epoch(),
+    recorded_by: by,
+    last_line: 2,
+    in_book: 100,
+    loads: [90],
+    found: 90,
+    shares,
+  }
+}
+
+const fair: List<Share> = [
+  Share { grower_id: "asha", had: 60, loss: 6 },
+  Share { grower_id: "zuhura", had: 40, loss: 4 },
+]
 
 // Returns the name of the first rule that the edit breaks, or "" if it breaks none.
 fn broken(before: State, by: Str, make_edit: fn(edit State, Tx)) -> Text {
@@ -58,4 +78,21 @@ test "the weights have to add up to the total, and to each grower's lines" {
   expect not weights_add_up(before, after)
   after.weights.put("zuhura", 41)
   expect weights_add_up(before, after) and not weights_follow_lines(before, after)
+}
+
+fn record(by: Str, finding: Finding) -> Text {
+  broken(stocked(), by, (db, _) => db.reweighings.insert(1, Reweighing { finding }))
+}
+
+test "only the storekeeper weighs" {
+  (other, rule) = (each("asha", "chair"), "only the storekeeper weighs")
+  expect record("juma", finding_of(fair)) == ""
+  expect record(other, finding_of(fair, by: other)) == rule
+  expect record("juma", finding_of(fair, by: other)) == rule
+  expect broken(stocked(), other, (db, _) => db.loads.put("1", 5)) == rule
+}
+
+test "a loss can't be put on seaweed that wasn't in the pile" {
+  rule = "a loss is shared by what was in the pile when it was found"
+  expect record("juma", finding_of([Share { grower_id: "asha", had: 100, loss: 10 }])) == rule
 }

@@ -5,8 +5,9 @@ import server/members
 import server/private_rows { Private }
 import server/saved_state
 import server/store
-import ../share/kilograms { Weight }
+import ../share/kilograms { Amount, Weight }
 import ./lines { Deal, Line, LineIndexes }
+import ./reweighings { Finding, Reweighing, Weighing }
 import ./roles { Role }
 import ./rules
 
@@ -26,6 +27,9 @@ pub type State {
   pub deals: store.Table<Int, Private<Deal>> = store.Table(),  // by the number of a sale's line
   pub weights: store.Table<Text, Weight> = store.Table(),  // by grower
   pub total: Weight = 0,
+  pub weighing: Weighing? = none,                                 // while the pile is on the scale
+  pub loads: store.Table<Text, Amount> = store.Table(),           // of that weighing, in order
+  pub reweighings: store.Table<Int, Reweighing> = store.Table(),  // from 1 up
 }
 
 pub State is store.Tables
@@ -46,6 +50,12 @@ pub fn State.name_of(self, id: Str) -> Name {
 
 pub fn State.weight_of(self, grower_id: Str) -> Weight { @weights.get(grower_id) else 0 }
 
+// The reweighing that's waiting for a witness. Only the latest can be.
+pub fn State.waiting(self) -> Finding? {
+  latest = try @reweighings.get(@reweighings.size())
+  if latest.status is :waiting { latest.finding } else { none }
+}
+
 // Returns their id.
 pub fn State.person_named(self, name: Str) -> Text? {
   @names.find(it => it.spelling, unicode.name_key(name))?.0
@@ -60,7 +70,16 @@ pub State is saved_state.Stored {
   // `proved require` is also proved of every mutation.
   fn rules(before: State, after: State, edit tx: saved_state.Tx) {
     // A new table won't compile until it's listed here, which is the time to give it a rule.
-    State { names: _, lines: _, deals: _, weights: _, total: _ } = after
+    State {
+      names: _,
+      lines: _,
+      deals: _,
+      weights: _,
+      total: _,
+      weighing: _,
+      loads: _,
+      reweighings: _,
+    } = after
 
     tx.guard_rule("only the chair names people", rules.chair_names_people(before, after, tx))
 
@@ -70,6 +89,13 @@ pub State is saved_state.Stored {
 
     kept_lines = tx.keeps_rule("a line is never changed", rules.lines_stay(before, after))
     proved require kept_lines
+
+    kept_scale =
+      tx.keeps_rule("only the storekeeper weighs", rules.storekeeper_weighs(before, after, tx))
+    proved require kept_scale
+
+    of_the_pile = rules.shares_are_of_the_pile(before, after)
+    tx.guard_rule("a loss is shared by what was in the pile when it was found", of_the_pile)
   }
 
   // A new release also tests these on the rows that it starts with.

@@ -1,0 +1,36 @@
+// A reweighing, from the first load on the scale to its witness.
+import ../share/kilograms { Amount, Weight }
+import ./shares { Share }
+
+// The pile is far larger than the scale, so it's weighed a load at a time, which can take hours.
+pub data Weighing { id: Text, started_at: Moment }
+
+// What a finished weighing found, and each grower's share of the loss. The shares are worked out
+// there and then, so nothing that's delivered or sold afterwards can change them.
+pub data Finding {
+  at: Moment,
+  recorded_by: Text,
+  last_line: Int,  // of the book at that time
+  in_book: Weight,
+  loads: List<Amount>,
+  found: Weight,
+  shares: List<Share>,
+}
+  where found.units == loads.sum(load => load.units)
+    and in_book.units == shares.sum(share => share.had.units)
+    and in_book.units - found.units == shares.sum(share => share.loss.units)
+    and shares.all(share => is_in_proportion(share, in_book, found))
+
+// Whether the share is less than 0.01 kg from loss × had ÷ pile.
+fn is_in_proportion(share: Share, pile: Weight, found: Weight) -> Bool {
+  exact = (pile.units - found.units) * share.had.units
+  (share.loss.units * pile.units - exact).abs() < pile.units
+}
+
+pub fn Finding.loss_of(self, grower_id: Str) -> kilograms.Kg {
+  @shares.first_where(share => share.grower_id == grower_id)?.loss else 0
+}
+
+pub type Status = waiting
+
+pub data Reweighing { finding: Finding, status: Status = :waiting }

@@ -1,0 +1,97 @@
+// The storekeeper reweighs the pile. Each load is saved as it's weighed, so a flat battery loses
+// nothing, and the growers can follow along.
+import calls { Seen }
+import server/backend { Tx, User }
+import ../share/kilograms { Amount, Kg, Weight }
+import ./access
+import ./reweighings { Finding, Reweighing, Weighing }
+import ./shares { Stake }
+import ./state { State }
+
+pub data Load { key id: Text, weight: Amount }
+
+// A weighing that's under way. It has all that the storekeeper goes by when she finishes it.
+pub data Tally { id: Text, started_at: Moment, in_book: Weight, loads: List<Load>, found: Kg }
+
+export query tally(_: User, db: State) -> Tally? { db.weighing.map(it => tally_of(db, it)) }
+
+export mutation start(edit db: State, edit tx: Tx) {
+  access.check_storekeeper(tx)
+  if db.weighing is not none { fail calls.invalid("The pile is already being weighed.") }
+  if db.waiting() is not none {
+    fail calls.invalid("The last reweighing is still waiting for a witness.")
+  }
+
+  if db.total == 0 {
+    fail calls.invalid("The store is empty, so there's nothing to weigh.")
+  }
+
+  db.weighing = Weighing { id: tx.new_id(), started_at: tx.now }
+}
+
+export mutation add_load(edit db: State, edit tx: Tx, weighing_id: Text, weight: Amount) {
+  _ = open_tally(db, tx, weighing_id)
+  db.loads.insert(tx.new_id(), weight)
+}
+
+export mutation remove_load(edit db: State, edit tx: Tx, weighing_id: Text, id: Text) {
+  _ = open_tally(db, tx, weighing_id)
+  db.loads.remove(id)
+}
+
+export mutation abandon(edit db: State, edit tx: Tx, seen: Seen<Tally>) {
+  seen.check_unchanged(open_tally(db, tx, seen.value.id))
+  clear_scale(edit db)
+}
+
+// Records the reweighing, which then waits for a witness. Returns its number.
+export mutation finish(edit db: State, edit tx: Tx, seen: Seen<Tally>) -> Int {
+  weighed = open_tally(db, tx, seen.value.id)
+  seen.check_unchanged(weighed)
+  if db.total == 0 {
+    fail calls.invalid("The store is empty, so there's nothing to weigh.")
+  }
+
+  if weighed.found > db.total {
+    fail calls.invalid(
+      "The pile can't weigh more than the book says. Look for a load that was entered twice, or a delivery that wasn't recorded."
+    )
+  }
+
+  number = db.reweighings.size() + 1
+  db.reweighings.insert(number, Reweighing { finding: finding_of(db, tx, weighed) })
+  clear_scale(edit db)
+  number
+}
+
+fn finding_of(db: State, tx: Tx, weighed: Tally) -> Finding {
+  everyone = db.weights.all().map(row => Stake { grower_id: row.key(), weight: row.value() })
+  stakes = everyone.filter(stake => stake.weight > 0)
+  Finding {
+    at: tx.now,
+    recorded_by: tx.user_id,
+    last_line: db.lines.size(),
+    in_book: db.total,
+    loads: weighed.loads.map(load => load.weight),
+    found: weighed.found,
+    shares: shares.divide(db.total - weighed.found, stakes, db.total),
+  }
+}
+
+// The id keeps a screen that's out of date from adding to a later weighing.
+fn open_tally(db: State, tx: Tx, weighing_id: Str) -> Tally {
+  access.check_storekeeper(tx)
+  if db.weighing is some(weighing) and weighing.id == weighing_id { return tally_of(db, weighing) }
+  fail calls.invalid("That weighing has already ended.")
+}
+
+fn tally_of(db: State, weighing: Weighing) -> Tally {
+  loads = db.loads.all().map(row => Load { id: row.key(), weight: row.value() })
+  found = loads.sum(load => load.weight)
+  Tally { id: weighing.id, started_at: weighing.started_at, in_book: db.total, loads, found }
+}
+
+fn clear_scale(edit db: State) {
+  db.weighing = none
+  for id in db.loads.all().keys() { db.loads.remove(id) }
+}
