@@ -3,13 +3,43 @@ import calls
 import server/backend { Tx, User }
 import server/private_rows { Private }
 import ./lines { Deal }
-import ./roles
+import ./reweighings { Finding }
+import ./roles { Role }
+import ./state { State }
 
 pub fn is_storekeeper(user: User) -> Bool { roles.with_rank(user.role) is :storekeeper }
 
 pub fn check_storekeeper(tx: Tx) {
   if roles.with_rank(tx.role) is not :storekeeper {
     fail calls.forbidden("Only the storekeeper can write in the book.")
+  }
+}
+
+// Whether someone may witness a reweighing, or else why not.
+pub type Standing = may_witness | keeps_the_store | recorded_it | grows_nothing
+
+// The first row that matches wins.
+table standing_for(role: Role, is_recorder: Bool, has_delivered: Bool) -> Standing {
+  :storekeeper | _    | _     => :keeps_the_store
+  _            | true | _     => :recorded_it
+  :chair       | _    | false => :grows_nothing
+  _            | _    | _     => :may_witness
+}
+
+pub fn standing(db: State, id: Str, rank: Int, finding: Finding) -> Standing {
+  // The rules would all hold if nobody could witness.
+  claim if roles.with_rank(rank) is :grower and id != finding.recorded_by { result is :may_witness }
+
+  standing_for(roles.with_rank(rank), id == finding.recorded_by, db.weights.has(id))
+}
+
+pub fn check_witness(db: State, tx: Tx, finding: Finding) {
+  match standing(db, tx.user_id, tx.role, finding) {
+    :may_witness => {}
+    :keeps_the_store => fail calls.forbidden("A storekeeper can't be the witness.")
+    :recorded_it =>
+      fail calls.forbidden("You recorded this reweighing, so you can't be its witness.")
+    :grows_nothing => fail calls.forbidden("The witness has to be a grower.")
   }
 }
 

@@ -12,6 +12,7 @@ test "each route refuses those whom it isn't for" with scenarios {
   access_test.run(play, set_up_users, [
     :shared("/_calls/account/use_code"),
     :shared("/_calls/pile/*"),
+    :shared("/_calls/witnessing/witness"),
     :shared("/_calls/scale/tally"),
   ])
 }
@@ -31,7 +32,8 @@ test "only the chair can tell what someone's phone number is" with scenarios {
   })
 }
 
-const only_for_the_storekeeper = "/_calls/desk/* /_calls/scale/* except /_calls/scale/tally"
+const only_for_the_storekeeper =
+  "/_calls/desk/* /_calls/witnessing/withdraw /_calls/scale/* except /_calls/scale/tally"
 
 // This is called for each of two growers, on one server.
 fn set_up_users(name: Str) -> Customer {

@@ -1,20 +1,16 @@
 // Writing in the book. Every change to a weight goes through `write_line`.
-import calls
+import calls { CallError }
 import server/backend { Tx }
-import ../share/kilograms { Weight }
+import ../share/kilograms { Kg, Weight }
 import ./lines { Cause, Change, Line }
+import ./rules
 import ./state { State }
 
 // Adds a line, and moves the grower's weight and the store's total with it. Returns its number.
 pub fn write_line(edit db: State, tx: Tx, grower_id: Str, cause: Cause, change: Change) -> Int {
   if not db.names.has(grower_id) { fail calls.invalid("Choose a grower.", field: "grower_id") }
   weight = db.weight_of(grower_id) + change
-  if weight < 0 {
-    fail calls.invalid(
-      "Only \{weight} kg of this grower's seaweed is in the store.",
-      field: "weight",
-    ).with_value("weight", "{db.weight_of(grower_id)}")
-  }
+  if weight < db.held_back(grower_id) { fail too_little(db, grower_id) }
 
   db.total = fitting(db.total + change)
   db.weights.put(grower_id, fitting(weight))
@@ -23,6 +19,43 @@ pub fn write_line(edit db: State, tx: Tx, grower_id: Str, cause: Cause, change: 
   number
 }
 
-fn fitting(weight: kilograms.Kg) -> Weight {
+fn too_little(db: State, grower_id: Str) -> CallError {
+  held = db.held_back(grower_id)
+  refusal = if held == 0 {
+    calls.invalid("This grower has only \{free} kg in the store.", field: "weight")
+  } else {
+    calls.invalid(
+      "This grower has only \{free} kg that's free. The rest is her share of a loss that's waiting for a witness.",
+      field: "weight",
+    )
+  }
+
+  refusal.with_value("free", "{db.weight_of(grower_id) - held}")
+}
+
+fn fitting(weight: Kg) -> Weight {
   Weight.of(weight) else fail calls.invalid("That's more than a store can hold.", field: "weight")
+}
+
+// What any number of calls of `write_line` do, for the proof of a loop that makes them. They add
+// lines with this cause and writer, move the weights and the total to match, and touch nothing
+// else.
+pub spec fn has_written(before: State, after: State, cause: Cause, writer: Str) -> Bool {
+  identical(after, State {
+    ..before,
+    lines: after.lines,
+    weights: after.weights,
+    total: after.total,
+  })
+    and after.weights.has_same_origin(before.weights)
+    and rules.weights_add_up(before, after)
+    and after.lines.has_same_origin(before.lines)
+    and every number: Int {
+      if before.lines.row(number) is some(line) {
+        after.lines.row(number) == line
+      } else if after.lines.row(number) is some(line) {
+        line.cause == cause and line.written_by == writer
+      }
+    }
+    and every id: Text { rules.weight_follows_lines(before, after, id) }
 }

@@ -3,7 +3,10 @@ import server/store
 import ../share/deals { Buyer, Price }
 import ../share/kilograms { Kg, most }
 
-pub type Cause = delivery | sale
+pub type Cause = delivery | sale | loss(reweighing: Int)
+
+pub type Reason = Text
+  where not it.is_blank() and it.char_count() <= 200, "Give a reason, in up to 200 characters."
 
 pub type Change = Kg where -most <= it <= most
 
@@ -14,6 +17,7 @@ fn goes_the_right_way(cause: Cause, change: Change) -> Bool {
   match cause {
     :delivery => change > 0
     :sale => change < 0
+    :loss(_) => change <= 0
   }
 }
 

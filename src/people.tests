@@ -3,8 +3,11 @@ import server/scenarios { TestClient, anonymous }
 import ./account { signed_in }
 import ./main { play }
 import ./roles { Role }
+import ./witnessing
 
 pub data Member { client: TestClient, id: Text }
+
+pub fn Member.witness(self, number: Int) { @client.send(Server.witnessing.witness(number)) }
 
 // Returns someone whom the chair has added, and who has signed in. Their login is their name.
 pub fn added(name: Str, role: Role = :grower) -> Member {

@@ -1,5 +1,6 @@
 // A reweighing, from the first load on the scale to its witness.
-import ../share/kilograms { Amount, Weight }
+import ../share/kilograms { Amount, Kg, Weight }
+import ./lines { Reason }
 import ./shares { Share }
 
 // The pile is far larger than the scale, so it's weighed a load at a time, which can take hours.
@@ -19,6 +20,7 @@ pub data Finding {
   where found.units == loads.sum(load => load.units)
     and in_book.units == shares.sum(share => share.had.units)
     and in_book.units - found.units == shares.sum(share => share.loss.units)
+    and Set.of(shares.map(share => share.grower_id)).size == shares.size
     and shares.all(share => is_in_proportion(share, in_book, found))
 
 // Whether the share is less than 0.01 kg from loss × had ÷ pile.
@@ -27,10 +29,13 @@ fn is_in_proportion(share: Share, pile: Weight, found: Weight) -> Bool {
   (share.loss.units * pile.units - exact).abs() < pile.units
 }
 
-pub fn Finding.loss_of(self, grower_id: Str) -> kilograms.Kg {
-  @shares.first_where(share => share.grower_id == grower_id)?.loss else 0
+pub fn Finding.loss_of(self, grower_id: Str) -> Kg {
+  Kg.units(@shares.sum(share => if share.grower_id == grower_id { share.loss.units } else { 0 }))
 }
 
-pub type Status = waiting
+pub type Status =
+  | waiting
+  | witnessed(by: Text, at: Moment)
+  | withdrawn(by: Text, at: Moment, reason: Reason)
 
 pub data Reweighing { finding: Finding, status: Status = :waiting }

@@ -7,6 +7,7 @@ import ./people
 import ./pile
 import ./scale
 import ./state { database }
+import ./witnessing
 
 // To keep one user from filling the server, add `calls_per_tenant` (`stet doc OVERLOAD`).
 pub fn config() -> http.Config {
@@ -22,6 +23,7 @@ pub fn add(edit router: backend.Router) {
   people.add_routes(edit router)
   pile.add_routes(edit router)
   scale.add_routes(edit router)
+  witnessing.add_routes(edit router)
   backend.add_sign_out(edit router, database)
 }
 

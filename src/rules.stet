@@ -13,14 +13,20 @@ pub fn weights_add_up(before: State, after: State) -> Bool {
 }
 
 pub fn weights_follow_lines(before: State, after: State) -> Bool {
-  after.lines.totals_match(
-    before.lines,
-    key: line => line.grower_id,
-    amount: line => line.change.units,
-    totals: after.weights,
-    totals_before: before.weights,
-    total: weight => weight.units,
-  )
+  after.weights.all_changes(before.weights, (id, _, _) => weight_follows_lines(before, after, id))
+    and after.lines.all_new_values(
+      before.lines,
+      line => line.grower_id,
+      id => weight_follows_lines(before, after, id),
+    )
+}
+
+pub fn weight_follows_lines(before: State, after: State, id: Str) -> Bool {
+  after.lines.total_change(before.lines, line => if line.grower_id == id {
+    line.change.units
+  } else {
+    0
+  }) == i128(after.weight_of(id).units) - i128(before.weight_of(id).units)
 }
 
 pub fn lines_stay(before: State, after: State) -> Bool {
@@ -38,9 +44,60 @@ pub fn shares_are_of_the_pile(before: State, after: State) -> Bool {
     finding = new_row?.finding else return true
     finding.in_book == before.total
       and finding.last_line == before.lines.size()
-      and Set.of(finding.shares.map(share => share.grower_id)).size == finding.shares.size
       and finding.shares.all(share => before.weights.get(share.grower_id) == share.had)
   })
+}
+
+pub fn reweighings_go_in_order(before: State, after: State) -> Bool {
+  after.reweighings.all_changes(before.reweighings, (number, old_row, new_row) => {
+    row = new_row else return false
+    match old_row {
+      some(earlier) => earlier.status is :waiting and earlier.finding == row.finding
+      none => row.status is :waiting
+        and number == before.reweighings.size() + 1
+        and before.waiting() is none
+    }
+  })
+}
+
+pub fn witness_is_another_grower(before: State, after: State, tx: Tx) -> Bool {
+  is_grower = tx.role != Role.storekeeper.rank()
+    and (tx.role != Role.chair.rank() or before.weights.has(tx.user_id))
+  after.reweighings.all_changes(before.reweighings, (_, _, new_row) => {
+    row = new_row else return true
+    :witnessed(witness, _) = row.status else return true
+    is_grower and witness == tx.user_id and witness != row.finding.recorded_by
+  })
+}
+
+pub fn losses_are_witnessed(before: State, after: State) -> Bool {
+  after.lines.all_new_values(
+    before.lines,
+    line => line.cause,
+    cause => {
+      :loss(number) = cause else return true
+      before.reweighings.get(number)?.status is some(:waiting)
+        and after.reweighings.get(number)?.status is some(:witnessed(..))
+    },
+  )
+}
+
+pub fn witness_takes_the_shares(before: State, after: State) -> Bool {
+  after.reweighings.all_changes(before.reweighings, (_, _, new_row) => {
+    row = new_row else return true
+    if row.status is not :witnessed(..) { return true }
+    before.total - after.total == row.finding.in_book - row.finding.found
+      and after.weights.all_changes(before.weights, (id, old_weight, new_weight) => {
+        (old_weight else 0) - (new_weight else 0) == row.finding.loss_of(id)
+      })
+  })
+}
+
+pub fn waiting_shares_are_covered(before: State, after: State) -> Bool {
+  after.weights.all_changes(
+    before.weights,
+    (id, _, weight) => (weight else 0) >= after.held_back(id),
+  )
 }
 
 // ## The people
@@ -51,11 +108,12 @@ pub fn chair_names_people(before: State, after: State, tx: Tx) -> Bool {
   })
 }
 
+// A loss is written by its witness, and has rules of its own.
 pub fn storekeeper_writes_lines(before: State, after: State, tx: Tx) -> Bool {
   after.lines.all_new_values(
     before.lines,
-    line => line.written_by,
-    writer => writer == tx.user_id and tx.role == Role.storekeeper.rank(),
+    line => (line.written_by, line.cause is :loss(_)),
+    ((writer, is_loss)) => writer == tx.user_id and (is_loss or tx.role == Role.storekeeper.rank()),
   )
 }
 
@@ -67,5 +125,10 @@ pub fn storekeeper_weighs(before: State, after: State, tx: Tx) -> Bool {
       before.reweighings,
       reweighing => reweighing.finding.recorded_by,
       recorder => recorder == tx.user_id and is_storekeeper,
+    )
+    and after.reweighings.all_new_values(
+      before.reweighings,
+      reweighing => reweighing.status is :withdrawn(..),
+      is_withdrawn => is_storekeeper or not is_withdrawn,
     )
 }

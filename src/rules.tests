@@ -1,8 +1,9 @@
 // These tests break each rule on purpose. The mutations never do, so nothing else would notice if a
 // rule were weakened or removed.
 import server/saved_state
+import ../share/kilograms { Weight }
 import ./book
-import ./reweighings { Finding, Reweighing }
+import ./reweighings { Finding, Reweighing, Status }
 import ./shares { Share }
 
 fn tx_of(name: Str) -> Tx {
@@ -95,4 +96,58 @@ test "only the storekeeper weighs" {
 test "a loss can't be put on seaweed that wasn't in the pile" {
   rule = "a loss is shared by what was in the pile when it was found"
   expect record("juma", finding_of([Share { grower_id: "asha", had: 100, loss: 10 }])) == rule
+}
+
+fn with_a_loss_waiting() -> State {
+  var db = stocked()
+  db.reweighings.insert(1, Reweighing { finding: finding_of(fair) })
+  db
+}
+
+// Marks reweighing 1 as witnessed, and takes these losses from Asha and Zuhura.
+fn witness(edit db: State, tx: Tx, ashas: Weight, zuhuras: Weight) {
+  status = Status.witnessed(by: tx.user_id, at: tx.now)
+  _ = db.reweighings.update(1, row => { row.status = status })
+  _ = book.write_line(edit db, tx, "asha", :loss(1), -ashas)
+  _ = book.write_line(edit db, tx, "zuhura", :loss(1), -zuhuras)
+}
+
+test "a witness is a grower other than the storekeeper" {
+  expect broken(with_a_loss_waiting(), "asha", (db, tx) => witness(edit db, tx, 6, 4)) == ""
+  expect broken(
+    with_a_loss_waiting(),
+    each("juma", "chair"),
+    (db, tx) => witness(edit db, tx, 6, 4),
+  ) == "a witness is a grower other than the storekeeper"
+}
+
+test "a witness takes exactly the shares" {
+  (ashas, zuhuras): (Weight, Weight) = each((5, 5), (6, 0), (0, 0), (7, 4))
+  expect broken(with_a_loss_waiting(), "asha", (db, tx) => witness(edit db, tx, ashas, zuhuras))
+    == "a witnessed reweighing takes each grower's share and no more"
+}
+
+test "a loss isn't taken before it's witnessed, or a second time" {
+  var before = with_a_loss_waiting()
+  if each(false, true) { witness(edit before, tx_of("asha"), 6, 4) }
+  expect broken(before, "asha", (db, tx) => {
+    _ = book.write_line(edit db, tx, "asha", :loss(1), -6)
+  }) == "a loss is only taken as it's witnessed"
+}
+
+test "a reweighing isn't removed, changed, reopened or overtaken" {
+  (rule, waiting) = ("a reweighing is decided once, and its figures stay", with_a_loss_waiting())
+  var done = copy waiting
+  witness(edit done, tx_of("asha"), 6, 4)
+  fresh = Reweighing { finding: finding_of(fair) }
+  changed = Reweighing { finding: Finding { ..finding_of(fair), last_line: 1 } }
+  expect broken(waiting, "juma", (db, _) => db.reweighings.remove(1)) == rule
+  expect broken(waiting, "juma", (db, _) => db.reweighings.put(1, changed)) == rule
+  expect broken(waiting, "juma", (db, _) => db.reweighings.put(2, fresh)) == rule
+  expect broken(done, "juma", (db, _) => db.reweighings.put(1, fresh)) == rule
+}
+
+test "a share that's waiting can't be sold" {
+  expect broken(with_a_loss_waiting(), "juma", (db, _) => db.weights.put("asha", 5.99))
+    == "nobody sells her share of a loss that's waiting"
 }

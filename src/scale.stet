@@ -18,14 +18,7 @@ export query tally(_: User, db: State) -> Tally? { db.weighing.map(it => tally_o
 export mutation start(edit db: State, edit tx: Tx) {
   access.check_storekeeper(tx)
   if db.weighing is not none { fail calls.invalid("The pile is already being weighed.") }
-  if db.waiting() is not none {
-    fail calls.invalid("The last reweighing is still waiting for a witness.")
-  }
-
-  if db.total == 0 {
-    fail calls.invalid("The store is empty, so there's nothing to weigh.")
-  }
-
+  check_can_reweigh(db)
   db.weighing = Weighing { id: tx.new_id(), started_at: tx.now }
 }
 
@@ -48,10 +41,7 @@ export mutation abandon(edit db: State, edit tx: Tx, seen: Seen<Tally>) {
 export mutation finish(edit db: State, edit tx: Tx, seen: Seen<Tally>) -> Int {
   weighed = open_tally(db, tx, seen.value.id)
   seen.check_unchanged(weighed)
-  if db.total == 0 {
-    fail calls.invalid("The store is empty, so there's nothing to weigh.")
-  }
-
+  check_can_reweigh(db)
   if weighed.found > db.total {
     fail calls.invalid(
       "The pile can't weigh more than the book says. Look for a load that was entered twice, or a delivery that wasn't recorded."
@@ -64,9 +54,17 @@ export mutation finish(edit db: State, edit tx: Tx, seen: Seen<Tally>) -> Int {
   number
 }
 
+fn check_can_reweigh(db: State) {
+  if db.total == 0 {
+    fail calls.invalid("The store is empty, so there's nothing to weigh.")
+  }
+
+  if db.waiting() is not none {
+    fail calls.invalid("The last reweighing is still waiting for a witness.")
+  }
+}
+
 fn finding_of(db: State, tx: Tx, weighed: Tally) -> Finding {
-  everyone = db.weights.all().map(row => Stake { grower_id: row.key(), weight: row.value() })
-  stakes = everyone.filter(stake => stake.weight > 0)
   Finding {
     at: tx.now,
     recorded_by: tx.user_id,
@@ -74,8 +72,15 @@ fn finding_of(db: State, tx: Tx, weighed: Tally) -> Finding {
     in_book: db.total,
     loads: weighed.loads.map(load => load.weight),
     found: weighed.found,
-    shares: shares.divide(db.total - weighed.found, stakes, db.total),
+    shares: shares.divide(db.total - weighed.found, stakes(db), db.total),
   }
+}
+
+fn stakes(db: State) -> List<Stake> {
+  claim every stake in result { db.weights.row(stake.grower_id) == stake.weight }
+
+  everyone = db.weights.all().to_list().map(((grower_id, weight)) => Stake { grower_id, weight })
+  everyone.filter(stake => stake.weight > 0)
 }
 
 // The id keeps a screen that's out of date from adding to a later weighing.

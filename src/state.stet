@@ -5,7 +5,7 @@ import server/members
 import server/private_rows { Private }
 import server/saved_state
 import server/store
-import ../share/kilograms { Amount, Weight }
+import ../share/kilograms { Amount, Kg, Weight }
 import ./lines { Deal, Line, LineIndexes }
 import ./reweighings { Finding, Reweighing, Weighing }
 import ./roles { Role }
@@ -56,6 +56,9 @@ pub fn State.waiting(self) -> Finding? {
   if latest.status is :waiting { latest.finding } else { none }
 }
 
+// The part of a grower's weight that she can't sell, since it may be about to be taken as a loss.
+pub fn State.held_back(self, grower_id: Str) -> Kg { @waiting()?.loss_of(grower_id) else 0 }
+
 // Returns their id.
 pub fn State.person_named(self, name: Str) -> Text? {
   @names.find(it => it.spelling, unicode.name_key(name))?.0
@@ -95,7 +98,30 @@ pub State is saved_state.Stored {
     proved require kept_scale
 
     of_the_pile = rules.shares_are_of_the_pile(before, after)
-    tx.guard_rule("a loss is shared by what was in the pile when it was found", of_the_pile)
+    kept_pile =
+      tx.keeps_rule("a loss is shared by what was in the pile when it was found", of_the_pile)
+    proved require kept_pile
+
+    in_order = rules.reweighings_go_in_order(before, after)
+    kept_order = tx.keeps_rule("a reweighing is decided once, and its figures stay", in_order)
+    proved require kept_order
+
+    by_another = rules.witness_is_another_grower(before, after, tx)
+    kept_witness = tx.keeps_rule("a witness is a grower other than the storekeeper", by_another)
+    proved require kept_witness
+
+    witnessed = rules.losses_are_witnessed(before, after)
+    kept_losses = tx.keeps_rule("a loss is only taken as it's witnessed", witnessed)
+    proved require kept_losses
+
+    exact = rules.witness_takes_the_shares(before, after)
+    kept_shares =
+      tx.keeps_rule("a witnessed reweighing takes each grower's share and no more", exact)
+    proved require kept_shares
+
+    covered = rules.waiting_shares_are_covered(before, after)
+    kept_cover = tx.keeps_rule("nobody sells her share of a loss that's waiting", covered)
+    proved require kept_cover
   }
 
   // A new release also tests these on the rows that it starts with.

@@ -1,0 +1,60 @@
+// What becomes of a reweighing: a grower witnesses it, or the storekeeper withdraws it.
+import calls
+import server/backend { Tx }
+import ./access
+import ./book
+import ./lines { Reason }
+import ./reweighings { Finding, Reweighing, Status }
+import ./shares { Share }
+import ./state { State }
+
+// A reweighing's figures never change, so its number is enough to say what the witness saw.
+export mutation witness(edit db: State, edit tx: Tx, number: Int) {
+  finding = still_waiting(db, number)
+  access.check_witness(db, tx, finding)
+
+  // This comes first, since it frees the shares that were held back.
+  status = Status.witnessed(by: tx.user_id, at: tx.now)
+  db.reweighings.put(number, Reweighing { finding, status })
+  take_shares(edit db, tx, number, finding)
+}
+
+export mutation withdraw(edit db: State, edit tx: Tx, number: Int, reason: Reason) {
+  access.check_storekeeper(tx)
+  finding = still_waiting(db, number)
+  status = Status.withdrawn(by: tx.user_id, at: tx.now, reason: reason)
+  db.reweighings.put(number, Reweighing { finding, status })
+}
+
+fn take_shares(edit db: State, tx: Tx, number: Int, finding: Finding) {
+  // Each grower loses the share that was fixed when the pile was weighed, whatever she has
+  // delivered or sold since. One who had nothing there loses nothing.
+  claim if succeeds { has_lost(old db, db, finding.shares) }
+  claim if succeeds { book.has_written(old db, db, :loss(number), tx.user_id) }
+
+  for done, share in finding.shares {
+    invariant has_lost(old db, db, finding.shares[..done])
+    invariant book.has_written(old db, db, :loss(number), tx.user_id)
+
+    _ = book.write_line(edit db, tx, share.grower_id, :loss(number), -share.loss)
+  }
+}
+
+spec fn has_lost(before: State, after: State, shares: [Share]) -> Bool {
+  after.total.units == before.total.units - shares.sum(share => share.loss.units)
+    and every id: Text {
+      after.weight_of(id).units
+        == before.weight_of(id).units
+          - shares.sum(share => if share.grower_id == id { share.loss.units } else { 0 })
+    }
+}
+
+fn still_waiting(db: State, number: Int) -> Finding {
+  reweighing = db.reweighings.get(number) else fail calls.not_found("There's no such reweighing.")
+  match reweighing.status {
+    :waiting if number == db.reweighings.size() => reweighing.finding
+    :waiting => panic("only the latest reweighing can be waiting")
+    :witnessed(..) => fail calls.invalid("This reweighing has already been witnessed.")
+    :withdrawn(..) => fail calls.invalid("The storekeeper has withdrawn this reweighing.")
+  }
+}

@@ -1,0 +1,110 @@
+import calls { Edit }
+import tasks
+import server/scenarios { kill, start }
+import ./main { play }
+import ./people { member }
+import ./roles { Role }
+import ./village { Village, village }
+import ./pile
+import ./desk
+
+// Asha had 60 kg and Bimkubwa 40, and reweighing 1 has found 90.
+fn with_a_loss_waiting() -> Village {
+  store = village()
+  store.deliver(store.asha, 60)
+  store.deliver(store.bimkubwa, 40)
+  _ = store.reweigh([90])
+  store
+}
+
+test "a witnessed loss is shared in proportion, even a year and a restart later" with scenarios {
+  play(() => {
+    store = with_a_loss_waiting()
+    kill()
+    scenarios.move_clock(8760h)
+    start([])
+    member("zuhura").witness(1)
+    pile = member("asha").client.send(Server.pile.now())
+    expect pile.total == 90 and pile.holdings.any(it => it.id == store.asha.id and it.weight == 54)
+  })
+}
+
+test "a delivery bears no loss that was found before it, but bears the next" with scenarios {
+  play(() => {
+    store = with_a_loss_waiting()
+    store.deliver(store.zuhura, 100)
+    store.deliver(store.asha, 10)
+    store.asha.witness(1)
+    expect store.weights() == "64.00 + 36.00 + 100.00 = 200.00"
+    store.asha.witness(store.reweigh([190]))
+    expect store.weights() == "60.80 + 34.20 + 95.00 = 190.00"
+  })
+}
+
+test "nobody escapes her share by selling before it's witnessed" with scenarios {
+  play(() => {
+    store = with_a_loss_waiting()
+    expect store.sell(store.asha, 54.01) fails e and e.message.contains("54.00 kg")
+    store.sell(store.asha, 54)
+    store.zuhura.witness(1)
+    expect store.weights() == "0.00 + 36.00 + 0.00 = 36.00"
+  })
+}
+
+test "if several growers witness at once, the loss is taken once" with scenarios {
+  play(() => {
+    store = with_a_loss_waiting()
+    growers = [copy store.asha, copy store.bimkubwa, copy store.zuhura]
+    expect tasks.map(growers, grower => grower.witness(1) fails _).count(it => it) == 2
+    expect store.weights() == "54.00 + 36.00 + 0.00 = 90.00"
+    expect store.asha.witness(1) fails e and e.message.contains("already been witnessed")
+  })
+}
+
+test "no storekeeper witnesses, nor whoever recorded it, nor a chair who grows nothing"
+    with scenarios {
+  play(() => {
+    (store, chair) = (with_a_loss_waiting(), member("chair"))
+    expect store.juma.witness(1) fails e and e.kind is :forbidden
+    expect chair.witness(1) fails e and e.kind is :forbidden
+
+    // Juma and Asha change places.
+    _ = chair.client.send(
+      Server.people.set_role(store.juma.id, Edit.of(Role.storekeeper, Role.grower))
+    )
+    _ = chair.client.send(
+      Server.people.set_role(store.asha.id, Edit.of(Role.grower, Role.storekeeper))
+    )
+    expect store.juma.witness(1) fails e and e.message.contains("You recorded")
+    expect store.asha.witness(1) fails e and e.kind is :forbidden
+    expect store.weights() == "60.00 + 40.00 + 0.00 = 100.00"
+
+    store.asha.client.send(Server.desk.deliver(chair.id, 5))
+    chair.witness(1)
+  })
+}
+
+test "a withdrawn reweighing never counts, and frees what it held back" with scenarios {
+  play(() => {
+    store = with_a_loss_waiting()
+    withdrawal = Server.witnessing.withdraw(1, "The scale was wet")
+    expect store.asha.client.send(withdrawal) fails e and e.kind is :forbidden
+    store.juma.client.send(withdrawal)
+    expect store.asha.witness(1) fails e and e.message.contains("withdrawn")
+    store.sell(store.asha, 60)
+    store.asha.witness(store.reweigh([38]))
+    expect store.juma.client.send(Server.witnessing.withdraw(2, "Oops")) fails _
+    expect store.weights() == "0.00 + 38.00 + 0.00 = 38.00"
+  })
+}
+
+test "a pile may be found unchanged, or all gone" with scenarios {
+  play(() => {
+    store = village()
+    store.deliver(store.asha, 3)
+    store.asha.witness(store.reweigh([3]))
+    expect store.weights() == "3.00 + 0.00 + 0.00 = 3.00"
+    store.asha.witness(store.reweigh([]))
+    expect store.weights() == "0.00 + 0.00 + 0.00 = 0.00"
+  })
+}
