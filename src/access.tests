@@ -32,8 +32,7 @@ test "only the chair can tell what someone's phone number is" with scenarios {
   })
 }
 
-const only_for_the_storekeeper =
-  "/_calls/desk/* /_calls/witnessing/withdraw /_calls/scale/* except /_calls/scale/tally"
+const only_for_the_storekeeper = "/_calls/desk/* /_calls/corrections/* /_calls/witnessing/withdraw /_calls/scale/* except /_calls/scale/tally"
 
 // This is called for each of two growers, on one server.
 fn set_up_users(name: Str) -> Customer {

@@ -3,7 +3,7 @@ import server/store
 import ../share/deals { Buyer, Price }
 import ../share/kilograms { Kg, most }
 
-pub type Cause = delivery | sale | loss(reweighing: Int)
+pub type Cause = delivery | sale | loss(reweighing: Int) | correction(line: Int, reason: Reason)
 
 pub type Reason = Text
   where not it.is_blank() and it.char_count() <= 200, "Give a reason, in up to 200 characters."
@@ -18,13 +18,17 @@ fn goes_the_right_way(cause: Cause, change: Change) -> Bool {
     :delivery => change > 0
     :sale => change < 0
     :loss(_) => change <= 0
+    :correction(..) => true
   }
 }
 
-pub data LineIndexes { grower: store.Index<Text> }
+pub data LineIndexes { grower: store.Index<Text>, struck_line: store.Index<Int> }
 
 pub LineIndexes is store.Indexes<Int, Line> {
-  fn add_keys(edit self, _number: Int, line: Line) { @grower.add(line.grower_id) }
+  fn add_keys(edit self, _number: Int, line: Line) {
+    @grower.add(line.grower_id)
+    if line.cause is :correction(struck, _) { @struck_line.add_unique(struck) }
+  }
 }
 
 // The private part of a sale, which is saved apart from its line.

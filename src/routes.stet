@@ -2,6 +2,7 @@
 import server/backend
 import server/http
 import ./account
+import ./corrections
 import ./desk
 import ./people
 import ./pile
@@ -19,6 +20,7 @@ pub fn config() -> http.Config {
 // A file's add_routes serves its queries and mutations.
 pub fn add(edit router: backend.Router) {
   account.add_routes(edit router)
+  corrections.add_routes(edit router)
   desk.add_routes(edit router)
   people.add_routes(edit router)
   pile.add_routes(edit router)

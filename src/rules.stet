@@ -34,6 +34,18 @@ pub fn lines_stay(before: State, after: State) -> Bool {
     and after.deals.all_old_rows(before.deals, _ => false)
 }
 
+// An index's unique key keeps a line from being struck out twice.
+pub fn corrections_undo_a_line(before: State, after: State) -> Bool {
+  after.lines.all_changes(before.lines, (_, _, new_line) => {
+    line = new_line else return true
+    :correction(number, _) = line.cause else return true
+    struck = before.lines.get(number) else return false
+    struck.cause is :delivery | :sale
+      and struck.grower_id == line.grower_id
+      and struck.change == -line.change
+  })
+}
+
 // ## The losses
 
 // A Finding's type says that its shares are in proportion to what it lists for each grower. This

@@ -3,6 +3,7 @@
 import server/saved_state
 import ../share/kilograms { Weight }
 import ./book
+import ./lines { Change }
 import ./reweighings { Finding, Reweighing, Status }
 import ./shares { Share }
 
@@ -70,6 +71,15 @@ test "a line is never changed or removed" {
   expect broken(stocked(), "juma", (db, _) => {
     _ = db.lines.update(1, line => { line.grower_id = "zuhura" })
   }) == rule
+}
+
+test "a correction undoes one delivery or sale exactly" {
+  (grower, change): (Text, Change) = each(("asha", -60), ("asha", -59), ("zuhura", -40))
+  rule = broken(stocked(), "juma", (db, tx) => {
+    _ = book.write_line(edit db, tx, grower, :correction(1, "A slip"), change)
+  })
+
+  expect rule == if change == -60 { "" } else { "a correction undoes one delivery or sale exactly" }
 }
 
 test "the weights have to add up to the total, and to each grower's lines" {

@@ -50,6 +50,10 @@ pub fn State.name_of(self, id: Str) -> Name {
 
 pub fn State.weight_of(self, grower_id: Str) -> Weight { @weights.get(grower_id) else 0 }
 
+pub fn State.is_struck_out(self, line: Int) -> Bool {
+  @lines.count_by(it => it.struck_line, line) > 0
+}
+
 // The reweighing that's waiting for a witness. Only the latest can be.
 pub fn State.waiting(self) -> Finding? {
   latest = try @reweighings.get(@reweighings.size())
@@ -92,6 +96,10 @@ pub State is saved_state.Stored {
 
     kept_lines = tx.keeps_rule("a line is never changed", rules.lines_stay(before, after))
     proved require kept_lines
+
+    undo = rules.corrections_undo_a_line(before, after)
+    kept_corrections = tx.keeps_rule("a correction undoes one delivery or sale exactly", undo)
+    proved require kept_corrections
 
     kept_scale =
       tx.keeps_rule("only the storekeeper weighs", rules.storekeeper_weighs(before, after, tx))

@@ -1,0 +1,56 @@
+import server/scenarios
+import ./main { play }
+import ./people { member }
+import ./village { Village, village }
+import ./witnessing
+
+fn strike(store: Village, number: Int) {
+  store.juma.client.send(Server.corrections.strike_out(number, "A slip of the thumb"))
+}
+
+test "a delivery or a sale is struck out once, by the storekeeper" with scenarios {
+  play(() => {
+    store = village()
+    store.deliver(store.asha, 50)
+    store.deliver(store.asha, 500)
+    store.sell(store.asha, 20)
+    for other in [copy store.asha, member("chair")] {
+      expect other.client.send(Server.corrections.strike_out(3, "No")) fails e
+        and e.kind is :forbidden
+    }
+
+    strike(store, 2)
+    strike(store, 3)
+    expect strike(store, 3) fails e and e.message.contains("already")
+    expect strike(store, 4) fails e and e.message.contains("Only a delivery or a sale")
+    expect strike(store, 9) fails e and e.kind is :not_found
+    expect store.weights() == "50.00 + 0.00 + 0.00 = 50.00"
+  })
+}
+
+test "a delivery that has been sold can't be struck out" with scenarios {
+  play(() => {
+    store = village()
+    store.deliver(store.asha, 50)
+    store.sell(store.asha, 20)
+    expect strike(store, 1) fails e and e.message.contains("30.00 kg")
+  })
+}
+
+test "a reweighing fixes the lines before it, unless it's withdrawn" with scenarios {
+  play(() => {
+    store = village()
+    store.deliver(store.asha, 50)
+    store.asha.witness(store.reweigh([45]))
+    store.deliver(store.asha, 100)
+    _ = store.reweigh([140])
+    store.deliver(store.zuhura, 7)
+    strike(store, 4)
+    expect strike(store, 3) fails e and e.message.contains("worked out from")
+    store.juma.client.send(Server.witnessing.withdraw(2, "A delivery was wrong"))
+    expect strike(store, 1) fails e and e.message.contains("worked out from")
+    expect strike(store, 2) fails e and e.message.contains("Only a delivery or a sale")
+    strike(store, 3)
+    expect store.weights() == "45.00 + 0.00 + 0.00 = 45.00"
+  })
+}
