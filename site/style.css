@@ -10,6 +10,7 @@
   --background: light-dark(#fdfaf3, #14191a);
   --lagoon: linear-gradient(150deg, #084a53, #0b6b72 60%, #0f7f7c);
   --seaweed: light-dark(#8a3f73, #e3a3cb);
+  --dried: light-dark(#985a00, #f6c453);
   --sun: #f6c453;
 }
 
@@ -47,3 +48,28 @@
 .slip { padding: 1rem; border: 2px dashed var(--border); border-radius: var(--radius) }
 .slip dt { color: var(--muted-foreground) }
 .slip dd { margin: 0; font: 600 1.3rem/1.6 ui-monospace, monospace; overflow-wrap: anywhere }
+.pair { display: grid; grid-template-columns: repeat(auto-fit, minmax(9rem, 1fr)); gap: 0.75rem }
+input.large { height: 3.25rem; font-size: 1.6rem; font-weight: 600 }
+button.large { width: 100%; min-height: 3rem; font-size: 1.05rem }
+.desk { --column-width: 21rem; align-items: start }
+
+/* The large weight at the top of a screen */
+.hero { display: grid; grid-template-columns: 1fr minmax(0, min(32%, 17rem)); align-items: end; gap: 0.5rem; padding: clamp(1rem, 3vw, 2rem); border-radius: calc(var(--radius) * 1.5); background: var(--lagoon); color: white }
+.hero > div { align-self: center }
+.hero h1 { font: 500 1.05rem var(--font-sans); letter-spacing: 0 }
+.hero-weight { font: 700 clamp(2.2rem, 9vw, 4rem)/1.15 var(--font-heading); white-space: nowrap }
+.hero-weight small { color: inherit; font-size: 0.45em }
+.hero.slim { padding-block: 0.75rem; grid-template-columns: 1fr minmax(0, min(30%, 9rem)) }
+.hero.slim .hero-weight { font-size: 2.2rem }
+
+/* Lines of the book */
+.kind-delivery, .change-delivery { --tone: var(--primary-text) }
+.kind-sale, .change-sale { --tone: var(--seaweed) }
+.kind-loss, .change-loss { --tone: var(--dried) }
+.kind-correction, .change-correction { --tone: var(--muted-foreground) }
+.kind { display: inline-grid; flex: none; place-items: center; width: 2rem; height: 2rem; border-radius: 50%; background: color-mix(in srgb, var(--tone) 14%, transparent); color: var(--tone) }
+.change { color: var(--tone); font-weight: 600; font-variant-numeric: tabular-nums; white-space: nowrap }
+.struck { color: var(--muted-foreground); text-decoration: line-through }
+.entries > li { flex-wrap: nowrap }
+.entries > li > div { flex: 1; min-width: 0 }
+.entries .strike { flex: 0 0 2rem }

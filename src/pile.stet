@@ -1,17 +1,21 @@
 // The pile as a whole, and whose it is.
 import server/backend { User }
-import ../share/kilograms { Weight }
+import ../share/kilograms { Kg, Weight }
 import ./state { State }
 
-pub data Holding { key id: Text, name: Text, weight: Weight }
+pub data Holding { key id: Text, name: Text, weight: Weight, held_back: Kg }
 
 // `holdings` has every member, by name, even one who has nothing in the store.
-pub data Pile { total: Weight, holdings: List<Holding> }
+pub data Pile { total: Weight, holdings: List<Holding>, is_weighing: Bool }
 
 export query now(_: User, db: State) -> Pile {
-  holdings = db.names
-    .all_by(it => it.spelling)
-    .map(row => Holding { id: row.key(), name: row.value(), weight: db.weight_of(row.key()) })
+  waiting = db.waiting()
+  holdings = db.names.all_by(it => it.spelling).map(row => Holding {
+    id: row.key(),
+    name: row.value(),
+    weight: db.weight_of(row.key()),
+    held_back: waiting?.loss_of(row.key()) else 0,
+  })
 
-  Pile { total: db.total, holdings }
+  Pile { total: db.total, holdings, is_weighing: db.weighing is not none }
 }

@@ -4,6 +4,7 @@ import server/http
 import ./account
 import ./corrections
 import ./desk
+import ./entries
 import ./people
 import ./pile
 import ./scale
@@ -22,6 +23,7 @@ pub fn add(edit router: backend.Router) {
   account.add_routes(edit router)
   corrections.add_routes(edit router)
   desk.add_routes(edit router)
+  entries.add_routes(edit router)
   people.add_routes(edit router)
   pile.add_routes(edit router)
   scale.add_routes(edit router)

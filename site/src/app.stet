@@ -4,6 +4,7 @@ import messages { translate }
 import site
 import ./layout { Doorway, Layout }
 import ./account_screen
+import ./desk_screen
 import ./home_screen
 import ./people_screen
 import ./sign_in { SignInForm }

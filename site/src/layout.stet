@@ -32,6 +32,11 @@ pub view Shell(children: view()) in Layout {
     <header>
       <a class="brand" href="/"><Icon name={icons.sprout}/>{translate("The Seaweed Store")}</a>
       <nav>
+        if @me.role is :storekeeper {
+          <NavLink to="/desk" section="desk" label={translate("Record")}>
+            <Icon name={icons.pencil_line}/>
+          </NavLink>
+        }
         <NavLink to="/" section="" label={translate("Store")}>
           <Icon name={icons.warehouse}/>
         </NavLink>

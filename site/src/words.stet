@@ -1,5 +1,8 @@
 // How things are written, on whichever screen they appear.
+import locale
 import messages { translate }
+import ../../share/kilograms { Kg }
+import ../../src/entries { Kind }
 import ../../src/roles { Role }
 
 pub fn role(of: Role) -> Text {
@@ -9,3 +12,28 @@ pub fn role(of: Role) -> Text {
     :chair => translate("Chair")
   }
 }
+
+pub fn kind(of: Kind) -> Text {
+  match of {
+    :delivery => translate("Delivery")
+    :sale => translate("Sale")
+    :loss => translate("Drying loss")
+    :correction => translate("Correction")
+  }
+}
+
+pub fn figure(weight: Kg) -> Text { locale.number(weight, decimals: 2) }
+pub fn kg(weight: Kg) -> Text { "{figure(weight)} kg" }
+
+pub fn change(by: Kg) -> Text {
+  sign = if by > 0 { "+" } else if by < 0 { "−" } else { "" }
+  "{sign}{kg(by.abs())}"
+}
+
+pub fn shillings(amount: Int) -> Text { "TSh {locale.number(amount)}" }
+
+// Everyone reads the same times as the store's clock, wherever their phone thinks it is.
+const zanzibar = "Africa/Dar_es_Salaam"
+
+pub fn day(at: Moment) -> Text { locale.moment_date(at, zone: zanzibar) }
+pub fn moment(at: Moment) -> Text { locale.date_time(at, zone: zanzibar) }

@@ -1,0 +1,75 @@
+// The book's lines, as a member is shown them.
+import fields
+import server/backend { User }
+import ../share/deals { Price }
+import ../share/kilograms { Kg }
+import ./access
+import ./corrections
+import ./lines { Line }
+import ./state { State }
+
+pub type Kind = delivery | sale | loss | correction
+
+pub data Entry {
+  key number: Int,
+  at: Moment,
+  grower_id: Text,
+  grower: Text,
+  kind: Kind,
+  change: Kg,
+  written_by: Text,
+  is_struck_out: Bool,
+  may_strike_out: Bool,
+  about: Int = 0,  // a loss's reweighing, or the line that a correction strikes out
+  reason: Text = "",
+  buyer: Text = "",  // This and the price are left out for anyone who may not see them.
+  price: Price? = none,
+}
+
+pub Entry is fields.Fields
+
+pub fn entry(db: State, user: User, number: Int, line: Line) -> Entry {
+  var shown = Entry {
+    number,
+    at: line.at,
+    grower_id: line.grower_id,
+    grower: db.name_of(line.grower_id),
+    kind: kind_of(line),
+    change: line.change,
+    written_by: db.name_of(line.written_by),
+    is_struck_out: db.is_struck_out(number),
+    may_strike_out: access.is_storekeeper(user) and corrections.refusal(db, number, line) is none,
+  }
+
+  match line.cause {
+    :delivery => {}
+    :sale => if db.deals.get(number) is some(stored) and access.deal(user, stored) is some(deal) {
+      (shown.buyer, shown.price) = (deal.buyer, deal.price)
+    }
+    :loss(reweighing) => shown.about = reweighing
+    :correction(struck, reason) => (shown.about, shown.reason) = (struck, reason)
+  }
+
+  shown
+}
+
+pub fn kind_of(line: Line) -> Kind {
+  match line.cause {
+    :delivery => :delivery
+    :sale => :sale
+    :loss(_) => :loss
+    :correction(..) => :correction
+  }
+}
+
+// What the storekeeper has written lately, newest first, for her to check.
+export query latest(user: User, db: State) -> List<Entry> {
+  var found = List<Entry>()
+  for row in db.lines.all().reversed() {
+    line = row.value()
+    if line.cause is not :loss(_) { found.push(entry(db, user, row.key(), line)) }
+    if found.size == 6 { break }
+  }
+
+  found
+}
