@@ -73,3 +73,17 @@ button.large { width: 100%; min-height: 3rem; font-size: 1.05rem }
 .entries > li { flex-wrap: nowrap }
 .entries > li > div { flex: 1; min-width: 0 }
 .entries .strike { flex: 0 0 2rem }
+.trailing { display: grid; flex: none; gap: 0.25rem; justify-items: end }
+.linked { position: relative }
+.linked a::after { content: ""; position: absolute; inset: 0 }
+
+/* Reweighings */
+.sum { display: grid; grid-template-columns: repeat(3, auto); gap: 0.75rem; margin: 0 }
+.sum dt { color: var(--muted-foreground); font-size: 0.85rem }
+.sum dd { margin: 0; font-size: clamp(0.95rem, 3.9vw, 1.35rem); font-weight: 600; font-variant-numeric: tabular-nums; white-space: nowrap }
+.sum dd small { display: block; font-size: 0.85rem; font-weight: 400 }
+.sum .dried dd { color: var(--dried) }
+.figures dd { font-size: clamp(0.95rem, 3.9vw, 2rem) }
+.decision { border: 2px solid var(--sun) }
+.loads { columns: 9rem; padding-inline-start: 2.25rem; column-gap: 2.5rem; list-style: decimal; font-variant-numeric: tabular-nums }
+.loads li::marker { color: var(--muted-foreground) }

@@ -13,6 +13,7 @@ test "each route refuses those whom it isn't for" with scenarios {
     :shared("/_calls/account/use_code"),
     :shared("/_calls/entries/*"),
     :shared("/_calls/pile/*"),
+    :shared("/_calls/reports/*"),
     :shared("/_calls/witnessing/witness"),
     :shared("/_calls/scale/tally"),
   ])

@@ -7,6 +7,7 @@ import ./desk
 import ./entries
 import ./people
 import ./pile
+import ./reports
 import ./scale
 import ./state { database }
 import ./witnessing
@@ -26,6 +27,7 @@ pub fn add(edit router: backend.Router) {
   entries.add_routes(edit router)
   people.add_routes(edit router)
   pile.add_routes(edit router)
+  reports.add_routes(edit router)
   scale.add_routes(edit router)
   witnessing.add_routes(edit router)
   backend.add_sign_out(edit router, database)

@@ -7,6 +7,8 @@ import ./account_screen
 import ./desk_screen
 import ./home_screen
 import ./people_screen
+import ./report_screen
+import ./reweighings_screen
 import ./sign_in { SignInForm }
 
 const config = site.Config {}

@@ -1,15 +1,14 @@
 // A line of the book, wherever it's shown.
 import icons { Icon }
 import messages { translate }
-import widgets/dialog
 import ../../share/deals
 import ../../src/corrections
 import ../../src/entries { Entry, Kind }
-import ./layout { Field }
+import ./reason_dialog { ReasonDialog }
+import ./reweighing_views
 import ./words
 
 table Say                                | text: Literal? {
-  reweighing(number: Int)                | `Reweighing {number}`
   strikes_out(number: Int, reason: Text) | `Strikes out line {number}: {reason}`
   strike_out(number: Int)                | `Strike out line {number}`
   at_price(price: Text, proceeds: Text)  | `{price} a kg, {proceeds} in all`
@@ -39,7 +38,7 @@ pub view Details(entry: Entry) {
   match entry.kind {
     :delivery => {}
     :sale => "{deal_text(entry)}"
-    :loss => "{say(:reweighing(entry.about))}"
+    :loss => <a href="/reweighings/{entry.about}">{reweighing_views.title(entry.about)}</a>
     :correction => "{say(:strikes_out(entry.about, entry.reason))}"
   }
 }
@@ -64,37 +63,15 @@ pub view StrikeButton(entry: Entry) {
     </button>
   }
   if @is_asking {
-    <StrikeDialog entry={entry} on.close={@is_asking = false}/>
-  }
-}
-
-view StrikeDialog(entry: Entry, on.close) {
-  live title = say(:strike_out(entry.number))
-
-  <dialog.Dialog aria-label={@title} on.close={on.close()}>
-    <h2>{@title}</h2>
-    <form
+    <ReasonDialog
       key={entry.number}
-      on.submit={
-        await Server.corrections.strike_out(entry.number, form)
-        on.close()
-      }
+      title={say(:strike_out(entry.number))}
+      accept={translate("Strike it out")}
+      on.send={await Server.corrections.strike_out(entry.number, value)}
+      on.close={@is_asking = false}
     >
       <p><b>"{entry.grower} · {words.kind(entry.kind)} · {words.kg(entry.change.abs())}"</b></p>
-      <p class="muted">
-        {translate("The line stays in the book, and everyone can read your reason.")}
-      </p>
-      <Field
-        label={translate("What was wrong?")}
-        name="reason"
-        required
-        autocomplete="off"
-        autofocus
-      />
-      <footer>
-        <button type="button" on.click={on.close()}>{translate("Cancel")}</button>
-        <button class="danger">{translate("Strike it out")}</button>
-      </footer>
-    </form>
-  </dialog.Dialog>
+      <p class="muted">{translate("The line stays in the book, and a new one undoes it.")}</p>
+    </ReasonDialog>
+  }
 }

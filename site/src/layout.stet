@@ -40,6 +40,9 @@ pub view Shell(children: view()) in Layout {
         <NavLink to="/" section="" label={translate("Store")}>
           <Icon name={icons.warehouse}/>
         </NavLink>
+        <NavLink to="/reweighings" section="reweighings" label={translate("Reweighings")}>
+          <Icon name={icons.scale}/>
+        </NavLink>
         if @me.role is :chair {
           <NavLink to="/people" section="people" label={translate("People")}>
             <Icon name={icons.users}/>

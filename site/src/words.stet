@@ -30,6 +30,11 @@ pub fn change(by: Kg) -> Text {
   "{sign}{kg(by.abs())}"
 }
 
+pub fn percent(part: Kg, whole: Kg) -> Text {
+  fraction = if whole == 0 { 0.0 } else { F64(part) / F64(whole) }
+  locale.percent(fraction, max_decimals: 1)
+}
+
 pub fn shillings(amount: Int) -> Text { "TSh {locale.number(amount)}" }
 
 // Everyone reads the same times as the store's clock, wherever their phone thinks it is.

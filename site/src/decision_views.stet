@@ -1,0 +1,79 @@
+// What people can do about a reweighing that's waiting for a witness.
+import icons { Icon }
+import messages { translate }
+import widgets/dialog
+import ../../src/reports { Report, Summary }
+import ../../src/witnessing
+import ./reason_dialog { ReasonDialog }
+import ./reweighing_views { is_large_loss }
+import ./words
+
+table Say                  | text: Literal? {
+  did_you_see(found: Text) | `Did you see the pile weigh {found}?`
+}
+
+Say is translated
+
+pub view Decision(report: Report) {
+  live summary = report.summary
+
+  <div class="card stack decision">
+    <h2>{translate("This doesn't count yet")}</h2>
+    if is_large_loss(@summary.in_book, @summary.found) {
+      <p class="alert warning">
+        {translate("That's a large loss. Check that no load was missed.")}
+      </p>
+    }
+    if report.standing is :may_witness {
+      <p>
+        {translate(
+          "If you watched the weighing and these figures are right, you can be its witness."
+        )}
+      </p>
+      <div class="row"><WitnessButton summary={@summary}/></div>
+    } else {
+      <p>
+        {translate(
+          "A grower other than the storekeeper has to witness it. Until then, each share is held back from sale."
+        )}
+      </p>
+    }
+    if report.may_withdraw {
+      <div class="row"><WithdrawButton number={@summary.number}/></div>
+    }
+  </div>
+}
+
+view WitnessButton(summary: Summary) {
+  <button
+    class="primary"
+    on.click={
+      question = say(:did_you_see(words.kg(summary.found)))
+      detail = translate(
+        "The loss will be shared out, with your name as its witness. This can't be undone."
+      )
+      if await dialog.confirm(question, detail, accept: translate("Yes, I saw it")) {
+        await Server.witnessing.witness(summary.number)
+      }
+    }
+  >
+    <Icon name={icons.eye}/>
+    {translate("I witnessed this")}
+  </button>
+}
+
+view WithdrawButton(number: Int) {
+  var is_asking = false
+
+  <button on.click={@is_asking = true}>{translate("Withdraw it")}</button>
+  if @is_asking {
+    <ReasonDialog
+      title={translate("Withdraw this reweighing?")}
+      accept={translate("Withdraw")}
+      on.send={await Server.witnessing.withdraw(number, value)}
+      on.close={@is_asking = false}
+    >
+      <p class="muted">{translate("It will never count, and the pile can be weighed again.")}</p>
+    </ReasonDialog>
+  }
+}

@@ -1,0 +1,92 @@
+// One reweighing: what it found, who witnessed it, and everyone's share.
+import messages { translate }
+import extra/data_table
+import ../../src/reports { NamedShare, Report }
+import ./decision_views { Decision }
+import ./layout { Shell }
+import ./reweighing_views { Figures, OutcomeBadge, ShareSum }
+import ./words
+
+table Say                                         | text: Literal? {
+  weighed(name: Text, when: Text)                 | `Weighed by {name}, {when}`
+  witnessed(name: Text, when: Text)               | `Witnessed by {name}, {when}`
+  withdrawn(name: Text, when: Text, reason: Text) | `Withdrawn by {name}, {when}: {reason}`
+  loads(count: Int)                               | `{count, plural, =0 {No loads} one {# load} other {# loads}} on the scale`
+  all_shares(loss: Text)                          | `The shares add up to {loss}.`
+}
+
+Say is translated
+
+view ReportScreen(number: Int) at "/reweighings/{number}" in Shell {
+  live report = await Server.reports.one(number)
+  live summary = @report.summary
+
+  <title>{reweighing_views.title(number)}</title>
+  <header>
+    <hgroup>
+      <h1>{reweighing_views.title(number)}</h1>
+      <p>{say(:weighed(@report.recorded_by, words.moment(@summary.at)))}</p>
+    </hgroup>
+    <OutcomeBadge outcome={@summary.outcome}/>
+  </header>
+  <div class="card stack">
+    <Figures in_book={@summary.in_book} found={@summary.found}/>
+    <details>
+      <summary>{say(:loads(@report.loads.size))}</summary>
+      <ol class="loads">
+        for i, load in @report.loads key i { <li>{words.kg(load)}</li> }
+      </ol>
+    </details>
+  </div>
+  match @summary.outcome {
+    :waiting => <Decision report={@report}/>
+    :witnessed(by, at) => <p class="alert success">{say(:witnessed(by, words.moment(at)))}</p>
+    :withdrawn(by, at, reason) => <p class="alert">
+      {say(:withdrawn(by, words.moment(at), reason))}
+    </p>
+  }
+  if @summary.outcome is not :withdrawn(..) { <Shares report={@report}/> }
+}
+
+view Shares(report: Report) {
+  live columns = [
+    data_table.column("name", translate("Grower")),
+    data_table.column("had", translate("Had")),
+    data_table.column("loss", translate("Share")),
+    data_table.column("left", translate("Left")),
+  ]
+  live table =
+    data_table.table(report.shares, share => share.grower_id, @columns, default_sort: "name")
+
+  <section class="stack">
+    <h2>{translate("Your share")}</h2>
+    if report.own_share is some(share) {
+      <ShareSum summary={report.summary} share={share}/>
+    } else {
+      <p class="muted">
+        {translate("You had no seaweed in this pile, so you bear none of its loss.")}
+      </p>
+    }
+  </section>
+  <section class="stack">
+    <h2>{translate("Everyone's shares, in kg")}</h2>
+    <data_table.Table
+      table={@table}
+      label={translate("Shares")}
+      cards={false}
+      cell={ShareCell}
+      class="fits"
+    />
+    if @table.page_count > 1 { <data_table.Footer table={@table}/> }
+    <p class="muted">{say(:all_shares(words.kg(report.shares.sum(share => share.loss))))}</p>
+  </section>
+}
+
+view ShareCell(share: NamedShare, field: Text) {
+  match field {
+    "name" => "{share.name}"
+    "had" => "{words.figure(share.had)}"
+    "loss" => <span class="change change-loss">{words.figure(share.loss)}</span>
+    else => "{words.figure(share.left)}"
+  }
+}

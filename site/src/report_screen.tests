@@ -1,0 +1,63 @@
+import test_tabs { css }
+import server/scenarios
+import ../../src/main { play }
+import ../../src/village { Village, village }
+
+// 700 kg have dried to 690, and Zuhura has delivered since.
+fn with_a_loss_waiting() -> Village {
+  store = village()
+  store.deliver(store.asha, 500)
+  store.deliver(store.bimkubwa, 200)
+  _ = store.reweigh([400, 290])
+  store.deliver(store.zuhura, 50)
+  store
+}
+
+test "a grower checks the figures and her share, and witnesses" with scenarios, test_tabs {
+  play(() => {
+    store = with_a_loss_waiting()
+    (tab, zuhuras) =
+      (store.asha.client.open_tab("/reweighings"), store.zuhura.client.open_tab("/reweighings/1"))
+    expect tab.texts(css(".from-to, .change")) == ["700.00 → 690.00 kg", "−10.00 kg"]
+    tab.click("Reweighing 1")
+    expect tab.texts(css(".figures dd")) == ["700.00 kg", "690.00 kg", "10.00 kg 1.4%"]
+    expect tab.texts(css(".share dd")) == ["500.00 kg", "−7.14 kg", "492.86 kg"]
+    expect tab.is_visible(
+      "500.00 kg of 700.00 kg is 71.4% of the pile, so it bears 71.4% of the loss."
+    )
+    expect tab.texts(css("tbody td"))
+      == ["Asha", "500.00", "7.14", "492.86", "Bimkubwa", "200.00", "2.86", "197.14"]
+    tab.click("2 loads on the scale")
+    expect tab.texts(css(".loads li")) == ["400.00 kg", "290.00 kg"]
+    expect zuhuras.is_visible("You had no seaweed in this pile, so you bear none of its loss.")
+    expect zuhuras.is_visible("I witnessed this")
+
+    tab.click("I witnessed this")
+    tab.click("Yes, I saw it")
+    expect store.weights() == "492.86 + 197.14 + 50.00 = 740.00"
+    test_tabs.wait(5s)
+    expect zuhuras.is_visible("Witnessed by Asha, Mar 1, 2027, 12:00 PM")
+    expect not zuhuras.is_visible("I witnessed this")
+  })
+}
+
+test "the storekeeper can't witness, and withdraws while a grower is deciding"
+    with scenarios, test_tabs {
+  play(() => {
+    store = with_a_loss_waiting()
+    (keepers, ashas) =
+      (store.juma.client.open_tab("/reweighings/1"), store.asha.client.open_tab("/reweighings/1"))
+    expect not keepers.is_visible("I witnessed this") and not ashas.is_visible("Withdraw it")
+    ashas.click("I witnessed this")
+    ashas.set_network(:offline)
+    keepers.click("Withdraw it")
+    keepers.type("What was wrong?", "The scale was wet")
+    keepers.click("Withdraw")
+    expect keepers.is_visible("Withdrawn by Juma, Mar 1, 2027, 12:00 PM: The scale was wet")
+    ashas.click("Yes, I saw it")
+    ashas.set_network(:ok)
+    test_tabs.wait(20s)
+    expect ashas.has_text(css("body"), "The storekeeper has withdrawn this reweighing.")
+    expect store.weights() == "500.00 + 200.00 + 50.00 = 750.00"
+  })
+}

@@ -1,0 +1,58 @@
+// The parts of a reweighing that several screens show.
+import messages { translate }
+import ../../share/kilograms { Kg }
+import ../../src/reports { NamedShare, Outcome, Summary }
+import ./words
+
+table Say                                         | text: Literal? {
+  reweighing(number: Int)                         | `Reweighing {number}`
+  part_of_pile(had: Text, pile: Text, part: Text) | `{had} of {pile} is {part} of the pile, so it bears {part} of the loss.`
+}
+
+Say is translated
+
+pub fn title(number: Int) -> Text { say(:reweighing(number)) }
+
+pub view OutcomeBadge(outcome: Outcome) {
+  match outcome {
+    :waiting => <span class="badge warning">{translate("Waiting for a witness")}</span>
+    :witnessed(..) => <span class="badge success">{translate("Witnessed")}</span>
+    :withdrawn(..) => <span class="badge">{translate("Withdrawn")}</span>
+  }
+}
+
+// What the book said, what the scale said, and the difference.
+pub view Figures(in_book: Kg, found: Kg) {
+  <dl class="sum figures">
+    <div><dt>{translate("In the book")}</dt><dd>{words.kg(in_book)}</dd></div>
+    <div><dt>{translate("On the scale")}</dt><dd>{words.kg(found)}</dd></div>
+    <div class="dried">
+      if found <= in_book {
+        <dt>{translate("Lighter by")}</dt>
+        <dd>
+          {words.kg(in_book - found)} <small>{words.percent(in_book - found, in_book)}</small>
+        </dd>
+      } else {
+        <dt>{translate("Heavier by")}</dt>
+        <dd>{words.kg(found - in_book)}</dd>
+      }
+    </div>
+  </dl>
+}
+
+// Drying rarely takes more than a fifth, so a larger loss is more often a load that was missed.
+pub fn is_large_loss(in_book: Kg, found: Kg) -> Bool { (in_book - found) * 5 > in_book }
+
+// How one grower's share was worked out.
+pub view ShareSum(summary: Summary, share: NamedShare) {
+  live part = words.percent(share.had, summary.in_book)
+
+  <dl class="sum share">
+    <div><dt>{translate("Had")}</dt><dd>{words.kg(share.had)}</dd></div>
+    <div class="dried">
+      <dt>{translate("Share of the loss")}</dt><dd>{words.change(-share.loss)}</dd>
+    </div>
+    <div><dt>{translate("Left")}</dt><dd>{words.kg(share.left)}</dd></div>
+  </dl>
+  <p class="muted">{say(:part_of_pile(words.kg(share.had), words.kg(summary.in_book), @part))}</p>
+}
