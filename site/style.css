@@ -68,7 +68,7 @@ button.large { width: 100%; min-height: 3rem; font-size: 1.05rem }
 .kind-loss, .change-loss { --tone: var(--dried) }
 .kind-correction, .change-correction { --tone: var(--muted-foreground) }
 .kind { display: inline-grid; flex: none; place-items: center; width: 2rem; height: 2rem; border-radius: 50%; background: color-mix(in srgb, var(--tone) 14%, transparent); color: var(--tone) }
-.change { color: var(--tone); font-weight: 600; font-variant-numeric: tabular-nums; white-space: nowrap }
+.change { color: var(--tone, inherit); font-weight: 600; font-variant-numeric: tabular-nums; white-space: nowrap }
 .struck { color: var(--muted-foreground); text-decoration: line-through }
 .entries > li { flex-wrap: nowrap }
 .entries > li > div { flex: 1; min-width: 0 }
@@ -87,3 +87,5 @@ button.large { width: 100%; min-height: 3rem; font-size: 1.05rem }
 .decision { border: 2px solid var(--sun) }
 .loads { columns: 9rem; padding-inline-start: 2.25rem; column-gap: 2.5rem; list-style: decimal; font-variant-numeric: tabular-nums }
 .loads li::marker { color: var(--muted-foreground) }
+.news { display: grid; grid-template-columns: auto 1fr auto; gap: 0.75rem; align-items: center; padding: 0.75rem 1rem; border-radius: var(--radius); background: var(--sun); color: #3b2a00; font-weight: 600; text-decoration: none }
+@media print { .news { display: none } }

@@ -15,6 +15,7 @@ test "each route refuses those whom it isn't for" with scenarios {
     :shared("/_calls/pile/*"),
     :shared("/_calls/reports/*"),
     :shared("/_calls/witnessing/witness"),
+    :shared("/_calls/witnessing/object"),
     :shared("/_calls/scale/tally"),
   ])
 }

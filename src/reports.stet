@@ -26,12 +26,15 @@ pub data NamedShare { key grower_id: Text, name: Text, had: Weight, loss: Weight
 
 pub NamedShare is fields.Fields
 
+pub data Objection { key name: Text, reason: Text }
+
 pub data Report {
   summary: Summary,
   recorded_by: Text,
   loads: List<Amount>,
   shares: List<NamedShare>,
   own_share: NamedShare?,
+  objections: List<Objection>,
   standing: Standing,
   may_withdraw: Bool,
 }
@@ -58,6 +61,9 @@ export query one(user: User, db: State, number: Int) -> Report {
     loads: finding.loads,
     own_share: shares.first_where(share => share.grower_id == user.id),
     shares,
+    objections: db.objections.all()
+      .under(number)
+      .map(row => Objection { name: db.name_of(row.key().1), reason: row.value() }),
     standing: access.standing(db, user.id, user.role, finding),
     may_withdraw: access.is_storekeeper(user),
   }
@@ -77,4 +83,12 @@ pub fn summary(db: State, number: Int, reweighing: Reweighing) -> Summary {
       :withdrawn(by, at, reason) => :withdrawn(db.name_of(by), at, reason)
     },
   }
+}
+
+pub type Activity = quiet | weighing | waiting(number: Int, may_witness: Bool)
+
+export query activity(user: User, db: State) -> Activity {
+  if db.weighing is not none { return :weighing }
+  finding = db.waiting() else return :quiet
+  :waiting(db.reweighings.size(), access.standing(db, user.id, user.role, finding) is :may_witness)
 }

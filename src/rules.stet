@@ -144,3 +144,10 @@ pub fn storekeeper_weighs(before: State, after: State, tx: Tx) -> Bool {
       is_withdrawn => is_storekeeper or not is_withdrawn,
     )
 }
+
+pub fn objections_are_own(before: State, after: State, tx: Tx) -> Bool {
+  after.objections.all_changes(
+    before.objections,
+    (key, _, reason) => key.1 == tx.user_id and reason is not none,
+  )
+}

@@ -161,3 +161,13 @@ test "a share that's waiting can't be sold" {
   expect broken(with_a_loss_waiting(), "juma", (db, _) => db.weights.put("asha", 5.99))
     == "nobody sells her share of a loss that's waiting"
 }
+
+test "an objection is a grower's own, and isn't removed" {
+  rule = "an objection is a grower's own, and isn't removed"
+  key: (Int, Text) = (1, "asha")
+  var objected = with_a_loss_waiting()
+  expect broken(objected, "asha", (db, _) => db.objections.put(key, "A sack was missed")) == ""
+  expect broken(objected, "juma", (db, _) => db.objections.put(key, "It's fine")) == rule
+  objected.objections.put(key, "A sack was missed")
+  expect broken(objected, each("asha", "juma"), (db, _) => db.objections.remove(key)) == rule
+}

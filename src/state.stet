@@ -6,7 +6,7 @@ import server/private_rows { Private }
 import server/saved_state
 import server/store
 import ../share/kilograms { Amount, Kg, Weight }
-import ./lines { Deal, Line, LineIndexes }
+import ./lines { Deal, Line, LineIndexes, Reason }
 import ./reweighings { Finding, Reweighing, Weighing }
 import ./roles { Role }
 import ./rules
@@ -27,9 +27,10 @@ pub type State {
   pub deals: store.Table<Int, Private<Deal>> = store.Table(),  // by the number of a sale's line
   pub weights: store.Table<Text, Weight> = store.Table(),  // by grower
   pub total: Weight = 0,
-  pub weighing: Weighing? = none,                                 // while the pile is on the scale
-  pub loads: store.Table<Text, Amount> = store.Table(),           // of that weighing, in order
+  pub weighing: Weighing? = none,  // while the pile is on the scale
+  pub loads: store.Table<Text, Amount> = store.Table(),  // of that weighing, in order
   pub reweighings: store.Table<Int, Reweighing> = store.Table(),  // from 1 up
+  pub objections: store.Table<(Int, Text), Reason> = store.Table(),  // by reweighing and grower
 }
 
 pub State is store.Tables
@@ -86,6 +87,7 @@ pub State is saved_state.Stored {
       weighing: _,
       loads: _,
       reweighings: _,
+      objections: _,
     } = after
 
     tx.guard_rule("only the chair names people", rules.chair_names_people(before, after, tx))
@@ -130,6 +132,10 @@ pub State is saved_state.Stored {
     covered = rules.waiting_shares_are_covered(before, after)
     kept_cover = tx.keeps_rule("nobody sells her share of a loss that's waiting", covered)
     proved require kept_cover
+
+    own = rules.objections_are_own(before, after, tx)
+    kept_objections = tx.keeps_rule("an objection is a grower's own, and isn't removed", own)
+    proved require kept_objections
   }
 
   // A new release also tests these on the rows that it starts with.

@@ -19,6 +19,15 @@ export mutation witness(edit db: State, edit tx: Tx, number: Int) {
   take_shares(edit db, tx, number, finding)
 }
 
+// An objection is there for the others to read. It's no veto, or anyone could put off her loss.
+export mutation object(edit db: State, edit tx: Tx, number: Int, reason: Reason) {
+  if access.standing(db, tx.user_id, tx.role, still_waiting(db, number)) is not :may_witness {
+    fail calls.forbidden("Only someone who could witness this reweighing can object to it.")
+  }
+
+  db.objections.put((number, tx.user_id), reason)
+}
+
 export mutation withdraw(edit db: State, edit tx: Tx, number: Int, reason: Reason) {
   access.check_storekeeper(tx)
   finding = still_waiting(db, number)

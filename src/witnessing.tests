@@ -108,3 +108,13 @@ test "a pile may be found unchanged, or all gone" with scenarios {
     expect store.weights() == "0.00 + 0.00 + 0.00 = 0.00"
   })
 }
+
+test "only a grower objects, and only while a reweighing is waiting" with scenarios {
+  play(() => {
+    (store, objection) = (with_a_loss_waiting(), Server.witnessing.object(1, "A sack was missed"))
+    expect store.juma.client.send(objection) fails e and e.kind is :forbidden
+    store.asha.client.send(objection)
+    store.zuhura.witness(1)
+    expect store.bimkubwa.client.send(objection) fails e and e.message.contains("already")
+  })
+}

@@ -9,6 +9,7 @@ import ./home_screen
 import ./people_screen
 import ./report_screen
 import ./reweighings_screen
+import ./scale_screen
 import ./sign_in { SignInForm }
 
 const config = site.Config {}

@@ -30,7 +30,9 @@ pub view Decision(report: Report) {
           "If you watched the weighing and these figures are right, you can be its witness."
         )}
       </p>
-      <div class="row"><WitnessButton summary={@summary}/></div>
+      <div class="row">
+        <WitnessButton summary={@summary}/><ObjectButton number={@summary.number}/>
+      </div>
     } else {
       <p>
         {translate(
@@ -60,6 +62,26 @@ view WitnessButton(summary: Summary) {
     <Icon name={icons.eye}/>
     {translate("I witnessed this")}
   </button>
+}
+
+view ObjectButton(number: Int) {
+  var is_asking = false
+
+  <button on.click={@is_asking = true}>{translate("Something is wrong")}</button>
+  if @is_asking {
+    <ReasonDialog
+      title={translate("Object to this reweighing")}
+      accept={translate("Object")}
+      on.send={await Server.witnessing.object(number, value)}
+      on.close={@is_asking = false}
+    >
+      <p class="muted">
+        {translate(
+          "The storekeeper can then withdraw it, but another grower can still witness it."
+        )}
+      </p>
+    </ReasonDialog>
+  }
 }
 
 view WithdrawButton(number: Int) {

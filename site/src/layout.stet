@@ -6,6 +6,8 @@ import router
 import widgets/dialog
 import widgets/toasts
 import ../../src/account
+import ../../src/reports
+import ./news { News }
 import ./sign_in { SignInAgain }
 
 // Goes around every screen, including the sign-in form.
@@ -25,6 +27,8 @@ pub view Layout(children: view()) {
 // Goes around the screens that need an account.
 pub view Shell(children: view()) in Layout {
   live me = await Server.account.me()
+  live activity = await Server.reports.activity()
+  live is_in_a_reweighing = router.segments() is ["reweighings", _]
 
   task live { await Server.follow_changes() }
 
@@ -54,7 +58,10 @@ pub view Shell(children: view()) in Layout {
         <span class="wide-only">{@me.name}</span>
       </a>
     </header>
-    <main class="flow">children()</main>
+    <main class="flow">
+      if not @is_in_a_reweighing { <News activity={@activity}/> }
+      children()
+    </main>
   </div>
 }
 

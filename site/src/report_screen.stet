@@ -12,6 +12,7 @@ table Say                                         | text: Literal? {
   witnessed(name: Text, when: Text)               | `Witnessed by {name}, {when}`
   withdrawn(name: Text, when: Text, reason: Text) | `Withdrawn by {name}, {when}: {reason}`
   loads(count: Int)                               | `{count, plural, =0 {No loads} one {# load} other {# loads}} on the scale`
+  objects(name: Text, reason: Text)               | `{name} objected: {reason}`
   all_shares(loss: Text)                          | `The shares add up to {loss}.`
 }
 
@@ -38,6 +39,9 @@ view ReportScreen(number: Int) at "/reweighings/{number}" in Shell {
       </ol>
     </details>
   </div>
+  for objection in @report.objections {
+    <p class="alert danger">{say(:objects(objection.name, objection.reason))}</p>
+  }
   match @summary.outcome {
     :waiting => <Decision report={@report}/>
     :witnessed(by, at) => <p class="alert success">{say(:witnessed(by, words.moment(at)))}</p>

@@ -61,3 +61,16 @@ test "the storekeeper can't witness, and withdraws while a grower is deciding"
     expect store.weights() == "500.00 + 200.00 + 50.00 = 750.00"
   })
 }
+
+test "an objection is shown to the next grower, who may still witness" with scenarios, test_tabs {
+  play(() => {
+    store = with_a_loss_waiting()
+    tab = store.asha.client.open_tab("/reweighings/1")
+    tab.click("Something is wrong")
+    tab.type("What was wrong?", "A sack was missed")
+    tab.click("Object")
+    expect store.zuhura.client.open_tab("/reweighings/1")
+      .is_visible("Asha objected: A sack was missed")
+    store.zuhura.witness(1)
+  })
+}

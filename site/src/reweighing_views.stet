@@ -21,20 +21,22 @@ pub view OutcomeBadge(outcome: Outcome) {
   }
 }
 
-// What the book said, what the scale said, and the difference.
-pub view Figures(in_book: Kg, found: Kg) {
+// What the book said, what the scale said, and the difference. That's only a loss once it's final.
+pub view Figures(in_book: Kg, found: Kg, is_final: Bool = true) {
+  live gap = in_book - found
+
   <dl class="sum figures">
     <div><dt>{translate("In the book")}</dt><dd>{words.kg(in_book)}</dd></div>
     <div><dt>{translate("On the scale")}</dt><dd>{words.kg(found)}</dd></div>
     <div class="dried">
-      if found <= in_book {
+      if is_final {
         <dt>{translate("Lighter by")}</dt>
-        <dd>
-          {words.kg(in_book - found)} <small>{words.percent(in_book - found, in_book)}</small>
-        </dd>
+        <dd>"{words.kg(@gap)} " <small>{words.percent(@gap, in_book)}</small></dd>
       } else {
-        <dt>{translate("Heavier by")}</dt>
-        <dd>{words.kg(found - in_book)}</dd>
+        <dt>
+          {if @gap < 0 { translate("Over by") } else { translate("Short by") }}
+        </dt>
+        <dd>{words.kg(@gap.abs())}</dd>
       }
     </div>
   </dl>

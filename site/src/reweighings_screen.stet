@@ -1,5 +1,9 @@
 // Every reweighing, newest first.
+import icons { Icon }
 import messages { translate }
+import router
+import ../../src/account
+import ../../src/scale
 import ../../src/reports { Summary }
 import ./entry_views { KindIcon }
 import ./layout { Shell }
@@ -8,6 +12,8 @@ import ./words
 
 view ReweighingsScreen() at "/reweighings" in Shell {
   live summaries = await Server.reports.list()
+  live me = await Server.account.me()
+  live activity = await Server.reports.activity()
 
   <title>{translate("Reweighings")}</title>
   <header>
@@ -15,6 +21,18 @@ view ReweighingsScreen() at "/reweighings" in Shell {
       <h1>{translate("Reweighings")}</h1>
       <p>{translate("A reweighing counts once a grower has witnessed it.")}</p>
     </hgroup>
+    if @me.role is :storekeeper and @activity is :quiet {
+      <button
+        class="primary"
+        on.click={
+          await Server.scale.start()
+          router.push("/reweighings/now")
+        }
+      >
+        <Icon name={icons.scale}/>
+        {translate("Reweigh the pile")}
+      </button>
+    }
   </header>
   if @summaries.is_empty() {
     <p class="empty">{translate("The pile hasn't been reweighed yet.")}</p>
