@@ -63,9 +63,9 @@ button.large { width: 100%; min-height: 3rem; font-size: 1.05rem }
 .hero.slim .hero-weight { font-size: 2.2rem }
 
 /* Lines of the book */
-.kind-delivery, .change-delivery { --tone: var(--primary-text) }
-.kind-sale, .change-sale { --tone: var(--seaweed) }
-.kind-loss, .change-loss { --tone: var(--dried) }
+.kind-delivery, .change-delivery { --tone: var(--primary-text); --fill: #15908f }
+.kind-sale, .change-sale { --tone: var(--seaweed); --fill: #a14a86 }
+.kind-loss, .change-loss { --tone: var(--dried); --fill: #eeae24 }
 .kind-correction, .change-correction { --tone: var(--muted-foreground) }
 .kind { display: inline-grid; flex: none; place-items: center; width: 2rem; height: 2rem; border-radius: 50%; background: color-mix(in srgb, var(--tone) 14%, transparent); color: var(--tone) }
 .change { color: var(--tone, inherit); font-weight: 600; font-variant-numeric: tabular-nums; white-space: nowrap }
@@ -89,3 +89,25 @@ button.large { width: 100%; min-height: 3rem; font-size: 1.05rem }
 .loads li::marker { color: var(--muted-foreground) }
 .news { display: grid; grid-template-columns: auto 1fr auto; gap: 0.75rem; align-items: center; padding: 0.75rem 1rem; border-radius: var(--radius); background: var(--sun); color: #3b2a00; font-weight: 600; text-decoration: none }
 @media print { .news { display: none } }
+
+/* Statements */
+.hero-note { margin-top: 0.25rem; color: #ffe7a8 }
+.bar { display: flex; height: 0.9rem; overflow: hidden; border-radius: 1rem; background: var(--muted) }
+.bar > span { flex-basis: 0; background: var(--fill) }
+.breakdown dl { display: grid; gap: 0.25rem 1rem; margin: 0 }
+.breakdown dl > div { display: flex; justify-content: space-between }
+.breakdown dt::before { content: ""; display: inline-block; width: 0.65rem; height: 0.65rem; margin-inline-end: 0.5rem; border-radius: 50%; background: var(--fill, var(--border)) }
+.breakdown dd { margin: 0; color: var(--tone, inherit); font-weight: 600; font-variant-numeric: tabular-nums }
+@media (width >= 44rem) {
+  .breakdown dl { grid-template-columns: repeat(4, 1fr) }
+  .breakdown dl > div { display: block }
+  .breakdown dd { font-size: 1.4rem }
+}
+.effects { display: grid; grid-template-columns: repeat(auto-fill, minmax(min(24rem, 100%), 1fr)); gap: 1rem }
+.what { display: flex; gap: 0.75rem; align-items: center; padding-block: 0.25rem }
+.what small { display: block; color: var(--muted-foreground) }
+@media print {
+  .screen-only, .hero img { display: none }
+  .hero { padding: 0; background: none; color: black }
+  .hero-note { color: inherit }
+}

@@ -4,6 +4,7 @@ import server/two_worlds
 import ./account { signed_in }
 import ./main { play }
 import ./people { added }
+import ./village { village }
 import ./desk
 
 // This finds each export by itself, so a new one that lacks its check fails here.
@@ -13,6 +14,7 @@ test "each route refuses those whom it isn't for" with scenarios {
     :shared("/_calls/account/use_code"),
     :shared("/_calls/entries/*"),
     :shared("/_calls/pile/*"),
+    :shared("/_calls/statements/of"),
     :shared("/_calls/reports/*"),
     :shared("/_calls/witnessing/witness"),
     :shared("/_calls/witnessing/object"),
@@ -31,6 +33,21 @@ test "only the chair can tell what someone's phone number is" with scenarios {
       outsiders: [asha.client, keeper.client, anonymous()],
       () => chair.post_call(Server.people.add("Zuhura", "0777111111", :grower)),
       () => chair.post_call(Server.people.add("Zuhura", "0777222222", :grower)),
+    )
+  })
+}
+
+test "another grower can't tell who bought someone's seaweed, or for how much" with scenarios {
+  set_time_limit(5m)
+  two_worlds.run(play, worlds => {
+    store = village()
+    store.deliver(store.asha, 10)
+    keeper = store.juma.client
+    _ = worlds.secretly_either(
+      owner: keeper,
+      outsiders: [store.zuhura.client, anonymous()],
+      () => keeper.post_call(Server.desk.sell(store.asha.id, 5, "Zanea", 800)),
+      () => keeper.post_call(Server.desk.sell(store.asha.id, 5, "Birr", 650)),
     )
   })
 }

@@ -5,6 +5,7 @@ import server/backend { User }
 import ../share/kilograms { Amount, Kg, Weight }
 import ./access { Standing }
 import ./reweighings { Reweighing }
+import ./shares { Share }
 import ./state { State }
 
 // A reweighing's status, with a name in place of an id.
@@ -47,14 +48,7 @@ export query list(_: User, db: State) -> List<Summary> {
 export query one(user: User, db: State, number: Int) -> Report {
   reweighing = db.reweighings.get(number) else fail calls.not_found("There's no such reweighing.")
   finding = reweighing.finding
-  shares = finding.shares.map(share => NamedShare {
-    grower_id: share.grower_id,
-    name: db.name_of(share.grower_id),
-    had: share.had,
-    loss: share.loss,
-    left: share.had - share.loss,
-  })
-
+  shares = finding.shares.map(share => named(db, share))
   Report {
     summary: summary(db, number, reweighing),
     recorded_by: db.name_of(finding.recorded_by),
@@ -66,6 +60,16 @@ export query one(user: User, db: State, number: Int) -> Report {
       .map(row => Objection { name: db.name_of(row.key().1), reason: row.value() }),
     standing: access.standing(db, user.id, user.role, finding),
     may_withdraw: access.is_storekeeper(user),
+  }
+}
+
+pub fn named(db: State, share: Share) -> NamedShare {
+  NamedShare {
+    grower_id: share.grower_id,
+    name: db.name_of(share.grower_id),
+    had: share.had,
+    loss: share.loss,
+    left: share.had - share.loss,
   }
 }
 

@@ -10,6 +10,7 @@ import ./pile
 import ./reports
 import ./scale
 import ./state { database }
+import ./statements
 import ./witnessing
 
 // To keep one user from filling the server, add `calls_per_tenant` (`stet doc OVERLOAD`).
@@ -29,6 +30,7 @@ pub fn add(edit router: backend.Router) {
   pile.add_routes(edit router)
   reports.add_routes(edit router)
   scale.add_routes(edit router)
+  statements.add_routes(edit router)
   witnessing.add_routes(edit router)
   backend.add_sign_out(edit router, database)
 }

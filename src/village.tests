@@ -1,12 +1,14 @@
 // The people whom most scenes begin with.
 import calls { Seen }
-import server/scenarios { TestClient }
+import server/scenarios { wait }
 import ../share/deals { Buyer, Price }
 import ../share/kilograms { Amount, Weight }
 import ./people { Member, added }
 import ./desk
 import ./pile
 import ./scale { Tally }
+import ./corrections
+import ./witnessing
 
 // Juma is the storekeeper, and the others are growers.
 pub data Village { juma: Member, asha: Member, bimkubwa: Member, zuhura: Member }
@@ -18,6 +20,27 @@ pub fn village() -> Village {
     bimkubwa: added("Bimkubwa"),
     zuhura: added("Zuhura"),
   }
+}
+
+// Three days, from March 1, with every kind of line and reweighing in them. At the end Asha has
+// 60 kg, Bimkubwa 270 and Zuhura 70, and a loss of 20 kg is waiting for a witness.
+pub fn eventful_village() -> Village {
+  store = village()
+  keeper = store.juma.client
+  store.deliver(store.asha, 100)
+  store.deliver(store.bimkubwa, 300)
+  wait(24h)
+  store.bimkubwa.witness(store.reweigh([360]))
+  store.deliver(store.zuhura, 700)
+  keeper.send(Server.corrections.strike_out(5, "It was 70"))
+  store.deliver(store.zuhura, 70)
+  wait(24h)
+  store.sell(store.asha, 3, "Zanea", 800)
+  keeper.send(Server.corrections.strike_out(8, "It was 30"))
+  store.sell(store.asha, 30, "Zanea", 800)
+  keeper.send(Server.witnessing.withdraw(store.reweigh([38]), "A digit is missing"))
+  _ = store.reweigh([380])
+  store
 }
 
 pub fn Village.deliver(self, grower: Member, weight: Amount) {

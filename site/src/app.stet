@@ -5,7 +5,7 @@ import site
 import ./layout { Doorway, Layout }
 import ./account_screen
 import ./desk_screen
-import ./home_screen
+import ./grower_screens
 import ./people_screen
 import ./report_screen
 import ./reweighings_screen

@@ -51,7 +51,7 @@ view EntryRow(entry: Entry) {
   <li tabindex="-1">
     <KindIcon kind={entry.kind}/>
     <div>
-      {entry.grower}
+      <a href="/growers/{entry.grower_id}">{entry.grower}</a>
       <small>"{words.kind(entry.kind)} · {words.moment(entry.at)}"</small>
       <small class="details"><Details entry={entry}/></small>
     </div>

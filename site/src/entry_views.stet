@@ -9,6 +9,7 @@ import ./reweighing_views
 import ./words
 
 table Say                                | text: Literal? {
+  line(number: Int)                      | `line {number}`
   strikes_out(number: Int, reason: Text) | `Strikes out line {number}: {reason}`
   strike_out(number: Int)                | `Strike out line {number}`
   at_price(price: Text, proceeds: Text)  | `{price} a kg, {proceeds} in all`
@@ -31,6 +32,18 @@ pub view ChangeOf(entry: Entry) {
   <span class="change change-{entry.kind.name}" class.struck={entry.is_struck_out}>
     {words.change(entry.change)}
   </span>
+}
+
+// A line's kind, date and details, for a table's first column.
+pub view What(entry: Entry) {
+  <div class="what">
+    <KindIcon kind={entry.kind}/>
+    <div>
+      <span class.struck={entry.is_struck_out}>{words.kind(entry.kind)}</span>
+      <small>"{words.day(entry.at)} · {say(:line(entry.number))}"</small>
+      <small><Details entry={entry}/></small>
+    </div>
+  </div>
 }
 
 // What there is to say about a line, beyond its kind.

@@ -40,10 +40,9 @@ pub view Shell(children: view()) in Layout {
           <NavLink to="/desk" section="desk" label={translate("Record")}>
             <Icon name={icons.pencil_line}/>
           </NavLink>
+        } else {
+          <NavLink to="/" section="" label={translate("Mine")}><Icon name={icons.sprout}/></NavLink>
         }
-        <NavLink to="/" section="" label={translate("Store")}>
-          <Icon name={icons.warehouse}/>
-        </NavLink>
         <NavLink to="/reweighings" section="reweighings" label={translate("Reweighings")}>
           <Icon name={icons.scale}/>
         </NavLink>

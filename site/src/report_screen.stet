@@ -88,7 +88,7 @@ view Shares(report: Report) {
 
 view ShareCell(share: NamedShare, field: Text) {
   match field {
-    "name" => "{share.name}"
+    "name" => <a href="/growers/{share.grower_id}">{share.name}</a>
     "had" => "{words.figure(share.had)}"
     "loss" => <span class="change change-loss">{words.figure(share.loss)}</span>
     else => "{words.figure(share.left)}"

@@ -1,0 +1,49 @@
+import test_tabs { css, wait }
+import server/scenarios
+import ../../src/main { play }
+import ../../src/village { eventful_village, village }
+
+test "a grower sees her weight, and how each reweighing changed it" with scenarios, test_tabs {
+  play(() => {
+    tab = eventful_village().asha.client.open_tab("/")
+    expect tab.texts(css(".hero-weight")) == ["60.00 kg"]
+    expect tab.is_visible(
+      "3.00 kg is held back until a reweighing is witnessed. 57.00 kg can be sold."
+    )
+    expect tab.texts(css(".breakdown dd")) == ["100.00 kg", "−30.00 kg", "−10.00 kg", "60.00 kg"]
+    expect tab.texts(css(".effects h3, .effects .badge"))
+      == ["Reweighing 3", "Waiting for a witness", "Reweighing 1", "Witnessed"]
+    expect tab.texts(css(".share dd"))
+      == ["60.00 kg", "−3.00 kg", "57.00 kg", "100.00 kg", "−10.00 kg", "90.00 kg"]
+    expect tab.is_visible("Mar 2, 2027. The whole pile lost 40.00 kg.")
+    expect tab.texts(css("td .change"))
+      == ["−30.00 kg", "+3.00 kg", "−3.00 kg", "−10.00 kg", "+100.00 kg"]
+    expect tab.texts(css(".after")) == ["60.00 kg", "90.00 kg", "87.00 kg", "90.00 kg", "100.00 kg"]
+    expect tab.is_visible("The sales that have a price come to TSh 24,000.")
+  })
+}
+
+test "another grower sees her weights, but not her buyer or her price" with scenarios, test_tabs {
+  play(() => {
+    store = eventful_village()
+    address = "/growers/{store.asha.id}"
+    (zuhuras, keepers) =
+      (store.zuhura.client.open_tab(address), store.juma.client.open_tab(address))
+    expect zuhuras.texts(css(".hero h1, .hero-weight")) == ["Asha", "60.00 kg"]
+    expect keepers.screen().contains("Zanea · TSh 800 a kg, TSh 24,000 in all")
+    expect not zuhuras.screen().contains("Zanea") and not zuhuras.screen().contains("TSh")
+  })
+}
+
+test "a new grower's screen fills in as her delivery is recorded" with scenarios, test_tabs {
+  play(() => {
+    store = village()
+    tab = store.asha.client.open_tab("/")
+    expect tab.has_text(css(".empty"), "Nothing has been delivered yet.")
+    store.deliver(store.asha, 12.5)
+    wait(5s)
+    expect tab.texts(css(".hero-weight")) == ["12.50 kg"]
+    expect tab.is_visible("No reweighing has touched this seaweed yet.")
+    expect store.juma.client.open_tab("/").address() == "/desk"
+  })
+}

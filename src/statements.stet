@@ -1,0 +1,78 @@
+// One grower's page of the book.
+import calls
+import fields
+import server/backend { User }
+import ../share/deals
+import ../share/kilograms { Kg, Weight }
+import ./entries { Entry }
+import ./reports { NamedShare, Summary }
+import ./state { State }
+import ./totals { Totals }
+
+pub data StatementLine { entry: Entry, weight_after: Kg }
+
+pub StatementLine is fields.Fields
+
+// What one reweighing did to this grower's weight, or will do once it's witnessed.
+pub data Effect { summary: Summary, share: NamedShare }
+
+// The lists are newest first.
+pub data Statement {
+  name: Text,
+  weight: Weight,
+  held_back: Kg,
+  totals: Totals,
+  proceeds: Int,  // of the sales whose prices the reader may see
+  effects: List<Effect>,
+  lines: List<StatementLine>,
+}
+
+export query own(user: User, db: State) -> Statement { statement(db, user, user.id) }
+
+export query of(user: User, db: State, grower_id: Text) -> Statement {
+  if not db.names.has(grower_id) { fail calls.not_found("There's no such grower.") }
+  statement(db, user, grower_id)
+}
+
+fn statement(db: State, reader: User, grower_id: Str) -> Statement {
+  var totals = Totals {}, running: Kg = 0, lines = List<StatementLine>()
+  for row in db.lines.all_with_key(it => it.grower, grower_id) {
+    line = row.value()
+    totals.add(line)
+    running += line.change
+    lines.push(StatementLine {
+      entry: entries.entry(db, reader, row.key(), line),
+      weight_after: running,
+    })
+  }
+
+  Statement {
+    name: db.name_of(grower_id),
+    weight: db.weight_of(grower_id),
+    held_back: db.held_back(grower_id),
+    totals,
+    proceeds: lines.sum(line => proceeds_of(line.entry)),
+    effects: effects_on(db, grower_id),
+    lines: lines.reversed(),
+  }
+}
+
+fn proceeds_of(entry: Entry) -> Int {
+  price = entry.price else return 0
+  if entry.is_struck_out { 0 } else { deals.proceeds(-entry.change, price) }
+}
+
+fn effects_on(db: State, grower_id: Str) -> List<Effect> {
+  var effects = List<Effect>()
+  for row in db.reweighings.all().reversed() {
+    reweighing = row.value()
+    if reweighing.status is :withdrawn(..) { continue }
+    share = reweighing.finding.shares.first_where(it => it.grower_id == grower_id) else continue
+    effects.push(Effect {
+      summary: reports.summary(db, row.key(), reweighing),
+      share: reports.named(db, share),
+    })
+  }
+
+  effects
+}
