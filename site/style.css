@@ -111,3 +111,15 @@ button.large { width: 100%; min-height: 3rem; font-size: 1.05rem }
   .hero { padding: 0; background: none; color: black }
   .hero-note { color: inherit }
 }
+.part { display: flex; gap: 0.75rem; align-items: center; font-variant-numeric: tabular-nums }
+.part meter { width: clamp(2rem, 20vw, 18rem); flex: none }
+
+/* The chart */
+.chart { display: grid; grid-template-columns: auto minmax(0, 1fr); gap: 0.4rem 0.6rem; margin: 0; color: var(--muted-foreground); font-size: 0.85rem }
+.chart-scale { display: flex; flex-direction: column; justify-content: space-between; line-height: 0; text-align: end }
+.chart-days { display: flex; height: 11rem; border-bottom: 1px solid var(--border); background: linear-gradient(var(--border) 1px, transparent 0) 0 0 / 100% 50%; print-color-adjust: exact }
+.chart-days > div { display: flex; flex: 1; flex-direction: column; justify-content: end }
+.chart-days > div:hover { opacity: 0.7 }
+.chart-days span { background: var(--fill) }
+.chart-dates { display: flex; grid-column: 2; justify-content: space-between }
+.chart figcaption { grid-column: 1 / -1 }

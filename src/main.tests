@@ -1,6 +1,6 @@
 // Scenes run the real main on a simulated network, disk and clock.
 import server/scenarios
-import ./people { added }  // so that stet eval has it
+import ./season { season }  // so that stet eval has it
 
 // Starts the server with a chair, and runs a scene.
 pub fn play(scene: fn()) {

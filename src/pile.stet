@@ -1,9 +1,14 @@
 // The pile as a whole, and whose it is.
-import server/backend { User }
+import fields
+import server/backend { Now, User }
 import ../share/kilograms { Kg, Weight }
+import ./history { Day }
 import ./state { State }
+import ./totals { Totals }
 
 pub data Holding { key id: Text, name: Text, weight: Weight, held_back: Kg }
+
+pub Holding is fields.Fields
 
 // `holdings` has every member, by name, even one who has nothing in the store.
 pub data Pile { total: Weight, holdings: List<Holding>, is_weighing: Bool }
@@ -18,4 +23,11 @@ export query now(_: User, db: State) -> Pile {
   })
 
   Pile { total: db.total, holdings, is_weighing: db.weighing is not none }
+}
+
+pub data Past { totals: Totals, days: List<Day> }
+
+export query past(_: User, db: State, at: Now) -> Past {
+  lines = db.lines.all().values()
+  Past { totals: totals.of(lines), days: history.by_day(lines, at) }
 }

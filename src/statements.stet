@@ -1,10 +1,11 @@
 // One grower's page of the book.
 import calls
 import fields
-import server/backend { User }
+import server/backend { Now, User }
 import ../share/deals
 import ../share/kilograms { Kg, Weight }
 import ./entries { Entry }
+import ./history { Day }
 import ./reports { NamedShare, Summary }
 import ./state { State }
 import ./totals { Totals }
@@ -16,7 +17,7 @@ pub StatementLine is fields.Fields
 // What one reweighing did to this grower's weight, or will do once it's witnessed.
 pub data Effect { summary: Summary, share: NamedShare }
 
-// The lists are newest first.
+// The effects and the lines are newest first.
 pub data Statement {
   name: Text,
   weight: Weight,
@@ -25,36 +26,40 @@ pub data Statement {
   proceeds: Int,  // of the sales whose prices the reader may see
   effects: List<Effect>,
   lines: List<StatementLine>,
+  days: List<Day>,
 }
 
-export query own(user: User, db: State) -> Statement { statement(db, user, user.id) }
+export query own(user: User, db: State, now: Now) -> Statement { statement(db, user, user.id, now) }
 
-export query of(user: User, db: State, grower_id: Text) -> Statement {
+export query of(user: User, db: State, now: Now, grower_id: Text) -> Statement {
   if not db.names.has(grower_id) { fail calls.not_found("There's no such grower.") }
-  statement(db, user, grower_id)
+  statement(db, user, grower_id, now)
 }
 
-fn statement(db: State, reader: User, grower_id: Str) -> Statement {
-  var totals = Totals {}, running: Kg = 0, lines = List<StatementLine>()
-  for row in db.lines.all_with_key(it => it.grower, grower_id) {
-    line = row.value()
-    totals.add(line)
-    running += line.change
-    lines.push(StatementLine {
-      entry: entries.entry(db, reader, row.key(), line),
-      weight_after: running,
-    })
-  }
-
+fn statement(db: State, reader: User, grower_id: Str, now: Moment) -> Statement {
+  saved = db.lines.all_with_key(it => it.grower, grower_id).values()
+  lines = shown_lines(db, reader, grower_id)
   Statement {
     name: db.name_of(grower_id),
     weight: db.weight_of(grower_id),
     held_back: db.held_back(grower_id),
-    totals,
+    totals: totals.of(saved),
     proceeds: lines.sum(line => proceeds_of(line.entry)),
     effects: effects_on(db, grower_id),
     lines: lines.reversed(),
+    days: history.by_day(saved, now),
   }
+}
+
+fn shown_lines(db: State, reader: User, grower_id: Str) -> List<StatementLine> {
+  var weight_after: Kg = 0, lines = List<StatementLine>()
+  for row in db.lines.all_with_key(it => it.grower, grower_id) {
+    entry = entries.entry(db, reader, row.key(), row.value())
+    weight_after += entry.change
+    lines.push(StatementLine { entry, weight_after })
+  }
+
+  lines
 }
 
 fn proceeds_of(entry: Entry) -> Int {

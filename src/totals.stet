@@ -4,17 +4,23 @@ import ./lines { Line }
 
 pub data Totals { delivered: Kg = 0, sold: Kg = 0, lost: Kg = 0 }
 
-pub fn Totals.add(edit self, line: Line) {
+pub fn of(lines: [Line]) -> Totals {
   // Every line counts, and counts once.
-  claim @delivered - @sold - @lost == old @delivered - old @sold - old @lost + line.change
+  claim result.delivered.units - result.sold.units - result.lost.units
+    == lines.sum(line => line.change.units)
 
-  match line.cause {
-    :delivery => @delivered += line.change
-    :sale => @sold -= line.change
-    :loss(_) => @lost -= line.change
+  var sums = Totals {}
+  for line in lines {
+    match line.cause {
+      :delivery => sums.delivered += line.change
+      :sale => sums.sold -= line.change
+      :loss(_) => sums.lost -= line.change
 
-    // A line that's struck out was never really delivered or sold.
-    :correction(..) if line.change < 0 => @delivered += line.change
-    :correction(..) => @sold -= line.change
+      // A line that's struck out was never really delivered or sold.
+      :correction(..) if line.change < 0 => sums.delivered += line.change
+      :correction(..) => sums.sold -= line.change
+    }
   }
+
+  sums
 }

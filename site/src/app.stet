@@ -11,6 +11,7 @@ import ./report_screen
 import ./reweighings_screen
 import ./scale_screen
 import ./sign_in { SignInForm }
+import ./store_screen
 
 const config = site.Config {}
 

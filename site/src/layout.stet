@@ -43,6 +43,9 @@ pub view Shell(children: view()) in Layout {
         } else {
           <NavLink to="/" section="" label={translate("Mine")}><Icon name={icons.sprout}/></NavLink>
         }
+        <NavLink to="/store" section="store" label={translate("Store")}>
+          <Icon name={icons.warehouse}/>
+        </NavLink>
         <NavLink to="/reweighings" section="reweighings" label={translate("Reweighings")}>
           <Icon name={icons.scale}/>
         </NavLink>

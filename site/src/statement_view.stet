@@ -2,6 +2,7 @@
 import messages { translate }
 import extra/data_table
 import ../../src/statements { Effect, Statement, StatementLine }
+import ./chart { Chart }
 import ./entry_views { ChangeOf, What }
 import ./hero { Breakdown, Hero }
 import ./reweighing_views { OutcomeBadge, ShareSum }
@@ -32,6 +33,7 @@ pub view StatementView(statement: Statement, label: Str) {
   } else {
     <Breakdown totals={statement.totals} weight={statement.weight}/>
     <Effects effects={statement.effects}/>
+    <Chart days={statement.days}/>
     <Lines lines={statement.lines} proceeds={statement.proceeds}/>
   }
 }
