@@ -73,6 +73,7 @@ button.large { width: 100%; min-height: 3rem; font-size: 1.05rem }
 .entries > li { flex-wrap: nowrap }
 .entries > li > div { flex: 1; min-width: 0 }
 .entries .strike { flex: 0 0 2rem }
+.amount { display: inline-flex; flex-wrap: wrap-reverse; gap: 0 0.5rem; align-items: center; justify-content: end }
 .trailing { display: grid; flex: none; gap: 0.25rem; justify-items: end }
 .linked { position: relative }
 .linked a::after { content: ""; position: absolute; inset: 0 }

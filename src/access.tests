@@ -12,6 +12,8 @@ test "each route refuses those whom it isn't for" with scenarios {
   set_time_limit(5m)
   access_test.run(play, set_up_users, [
     :shared("/_calls/account/use_code"),
+    :shared("/_calls/browsing/*"),
+    :shared("/book.csv"),
     :shared("/_calls/entries/*"),
     :shared("/_calls/pile/*"),
     :shared("/_calls/statements/of"),

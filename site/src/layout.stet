@@ -49,6 +49,9 @@ pub view Shell(children: view()) in Layout {
         <NavLink to="/reweighings" section="reweighings" label={translate("Reweighings")}>
           <Icon name={icons.scale}/>
         </NavLink>
+        <NavLink to="/book" section="book" label={translate("Book")}>
+          <Icon name={icons.book_open}/>
+        </NavLink>
         if @me.role is :chair {
           <NavLink to="/people" section="people" label={translate("People")}>
             <Icon name={icons.users}/>

@@ -1,0 +1,88 @@
+// Every line of the book, newest first.
+import icons { Icon }
+import messages { translate }
+import extra/data_table { DataTable, FilterOption, Query }
+import ../../src/browsing
+import ../../src/entries { Entry, Kind }
+import ./entry_views { ChangeOf, StrikeButton, What }
+import ./layout { Shell }
+import ./words
+
+view BookScreen(
+  edit search: Text = "",
+  edit filter: Text = "",
+  edit sort: Text = "",
+  edit page: Int = 1,
+  edit page_size: Int = 25,
+) at "/book" in Shell {
+  live found = await Server.browsing.find(Query {
+    search: @search,
+    filter: @filter,
+    sort: @sort,
+    page: @page,
+    page_size: @page_size,
+  })
+
+  live query = Query {
+    search: @search,
+    filter: @filter,
+    sort: @sort,
+    page: @page,
+    page_size: @page_size,
+  }
+
+  live book_columns = columns()
+  live table = data_table.table(
+    @found.rows,
+    entry => "{entry.number}",
+    @book_columns,
+    @query,
+    server_total: @found.total,
+    is_loading: @found.query != @query,
+    on.query: (@search, @filter, @sort, @page, @page_size) = value.parts(),
+  )
+
+  <title>{translate("Book")}</title>
+  <header>
+    <h1>{translate("The book")}</h1>
+    <a class="button" href="/book.csv" download="">
+      <Icon name={icons.download}/>{translate("Download")}
+    </a>
+  </header>
+  <div class="row">
+    <data_table.Search table={@table}/>
+    <data_table.Filter table={@table} field="kind"/>
+  </div>
+  <data_table.Table
+    table={@table}
+    label={translate("The book")}
+    empty={translate("The book is still blank.")}
+    cards={false}
+    cell={Cell}
+    class="fits"
+  />
+  <data_table.Footer table={@table}/>
+}
+
+fn columns() -> List<data_table.Column> {
+  kinds = Kind.all.map(kind => FilterOption { value: kind.name, label: words.kind(kind) })
+  [
+    data_table.column(
+      "kind",
+      translate("Entry"),
+      sortable: false,
+      options: kinds,
+      cell_class: "wrap",
+    ),
+    data_table.column("grower", translate("Grower"), sortable: false, cell_class: "wrap"),
+    data_table.column("change", translate("Change"), sortable: false),
+  ]
+}
+
+view Cell(entry: Entry, field: Text) {
+  match field {
+    "kind" => <What entry={entry}/>
+    "grower" => <a href="/growers/{entry.grower_id}">{entry.grower}</a>
+    else => <span class="amount"><StrikeButton entry={entry}/><ChangeOf entry={entry}/></span>
+  }
+}
