@@ -8,6 +8,7 @@
   --radius: 0.75rem;
   --font-heading: "Iowan Old Style", "Noto Serif", Georgia, serif;
   --background: light-dark(#fdfaf3, #14191a);
+  --card: light-dark(#fff, #1b2223);
   --lagoon: linear-gradient(150deg, #084a53, #0b6b72 60%, #0f7f7c);
   --seaweed: light-dark(#8a3f73, #e3a3cb);
   --dried: light-dark(#985a00, #f6c453);
@@ -23,6 +24,8 @@
   height: 5px;
   background: repeating-linear-gradient(115deg, #8a3f73 0 14px, var(--sun) 14px 20px, #0b6b72 20px 34px, var(--sun) 34px 40px);
 }
+.shell > header { padding-top: 5px }
+:where(.hero, .card, .stack, .doorway-picture) > p, .hero p { margin-block: 0 }
 .brand { font-family: var(--font-heading) }
 .account-link { flex-wrap: nowrap; color: inherit; text-decoration: none }
 
@@ -44,13 +47,15 @@
 /* Forms */
 .short-form { max-width: 26rem }
 .one-line { display: grid; grid-template-columns: 1fr auto; gap: 0.5rem; align-items: end }
+.one-line > button { align-self: end }
 .one-line > .form-error { grid-column: 1 / -1 }
 .slip { padding: 1rem; border: 2px dashed var(--border); border-radius: var(--radius) }
 .slip dt { color: var(--muted-foreground) }
-.slip dd { margin: 0; font: 600 1.3rem/1.6 ui-monospace, monospace; overflow-wrap: anywhere }
-.pair { display: grid; grid-template-columns: repeat(auto-fit, minmax(9rem, 1fr)); gap: 0.75rem }
+.slip dd { margin: 0; font: 600 clamp(1rem, 4.8vw, 1.4rem)/1.6 ui-monospace, monospace; overflow-wrap: anywhere }
+.pair { display: grid; grid-template-columns: repeat(auto-fit, minmax(9rem, 1fr)); gap: 0.75rem; align-items: end }
+.desk [role=combobox] { width: 100% }
 input.large { height: 3.25rem; font-size: 1.6rem; font-weight: 600 }
-button.large { width: 100%; min-height: 3rem; font-size: 1.05rem }
+button.large { width: 100%; min-height: 3.25rem; font-size: 1.05rem }
 .desk { --column-width: 21rem; align-items: start }
 
 /* The large weight at the top of a screen */
@@ -70,17 +75,32 @@ button.large { width: 100%; min-height: 3rem; font-size: 1.05rem }
 .kind { display: inline-grid; flex: none; place-items: center; width: 2rem; height: 2rem; border-radius: 50%; background: color-mix(in srgb, var(--tone) 14%, transparent); color: var(--tone) }
 .change { color: var(--tone, inherit); font-weight: 600; font-variant-numeric: tabular-nums; white-space: nowrap }
 .struck { color: var(--muted-foreground); text-decoration: line-through }
-.entries > li { flex-wrap: nowrap }
+.entries > li { flex-wrap: nowrap; align-items: center }
+.entries small { white-space: normal }
 .entries > li > div { flex: 1; min-width: 0 }
 .entries .strike { flex: 0 0 2rem }
+.filters { flex-wrap: nowrap }
+.filters > :first-child { flex: 0 1 20rem; min-width: 0 }
 .amount { display: inline-flex; flex-wrap: wrap-reverse; gap: 0 0.5rem; align-items: center; justify-content: end }
 .trailing { display: grid; flex: none; gap: 0.25rem; justify-items: end }
 .linked { position: relative }
 .linked a::after { content: ""; position: absolute; inset: 0 }
 
+/* A table that wraps its words so as to fit a phone, where a figure must never be cut off. */
+.fits table { width: 100%; min-width: 0 }
+.fits :is(td, th, th button) { min-width: 0; white-space: normal }
+.fits :is(.change, .after, .part) { white-space: nowrap }
+@media (width < 30rem) {
+  .fits table { font-size: 0.9rem }
+  .fits :is(td, th):not(:first-child) { padding-inline-start: 0.25rem }
+  .fits :is(td, th):not(:last-child) { padding-inline-end: 0.25rem }
+  .fits .kind { display: none }
+}
+
 /* Reweighings */
-.sum { display: grid; grid-template-columns: repeat(3, auto); gap: 0.75rem; margin: 0 }
-.sum dt { color: var(--muted-foreground); font-size: 0.85rem }
+.sum { display: flex; flex-wrap: wrap; gap: 0.75rem; margin: 0 }
+.sum > div { flex: 1 }
+.sum dt { color: var(--muted-foreground); font-size: 0.85rem; white-space: nowrap }
 .sum dd { margin: 0; font-size: clamp(0.95rem, 3.9vw, 1.35rem); font-weight: 600; font-variant-numeric: tabular-nums; white-space: nowrap }
 .sum dd small { display: block; font-size: 0.85rem; font-weight: 400 }
 .sum .dried dd { color: var(--dried) }
@@ -92,7 +112,7 @@ button.large { width: 100%; min-height: 3rem; font-size: 1.05rem }
 @media print { .news { display: none } }
 
 /* Statements */
-.hero-note { margin-top: 0.25rem; color: #ffe7a8 }
+.hero .hero-note { margin-top: 0.5rem; color: #ffe7a8 }
 .bar { display: flex; height: 0.9rem; overflow: hidden; border-radius: 1rem; background: var(--muted) }
 .bar > span { flex-basis: 0; background: var(--fill) }
 .breakdown dl { display: grid; gap: 0.25rem 1rem; margin: 0 }
@@ -106,11 +126,12 @@ button.large { width: 100%; min-height: 3rem; font-size: 1.05rem }
 }
 .effects { display: grid; grid-template-columns: repeat(auto-fill, minmax(min(24rem, 100%), 1fr)); gap: 1rem }
 .what { display: flex; gap: 0.75rem; align-items: center; padding-block: 0.25rem }
+.what small > span { display: inline-block }
 .what small { display: block; color: var(--muted-foreground) }
 @media print {
   .screen-only, .hero img { display: none }
   .hero { padding: 0; background: none; color: black }
-  .hero-note { color: inherit }
+  .hero .hero-note { color: inherit }
 }
 .part { display: flex; gap: 0.75rem; align-items: center; font-variant-numeric: tabular-nums }
 .part meter { width: clamp(2rem, 20vw, 18rem); flex: none }

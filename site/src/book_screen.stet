@@ -49,7 +49,7 @@ view BookScreen(
       <Icon name={icons.download}/>{translate("Download")}
     </a>
   </header>
-  <div class="row">
+  <div class="row filters">
     <data_table.Search table={@table}/>
     <data_table.Filter table={@table} field="kind"/>
   </div>
@@ -67,14 +67,8 @@ view BookScreen(
 fn columns() -> List<data_table.Column> {
   kinds = Kind.all.map(kind => FilterOption { value: kind.name, label: words.kind(kind) })
   [
-    data_table.column(
-      "kind",
-      translate("Entry"),
-      sortable: false,
-      options: kinds,
-      cell_class: "wrap",
-    ),
-    data_table.column("grower", translate("Grower"), sortable: false, cell_class: "wrap"),
+    data_table.column("kind", translate("Entry"), sortable: false, options: kinds),
+    data_table.column("grower", translate("Grower"), sortable: false),
     data_table.column("change", translate("Change"), sortable: false),
   ]
 }

@@ -56,7 +56,7 @@ pub view DeliveryForm(holdings: List<Holding>, is_weighing: Bool) {
   >
     <GrowerField value={edit @draft.grower_id} holdings={holdings}/>
     if @grower is some(chosen) {
-      <p class="muted holds">{say(:has(words.kg(chosen.weight)))}</p>
+      <p class="muted">{say(:has(words.kg(chosen.weight)))}</p>
     }
     <WeightField value={edit @draft.weight}/>
     <TimingField value={edit @draft.is_before_weighing} is_weighing={is_weighing}/>
@@ -89,7 +89,7 @@ pub view SaleForm(holdings: List<Holding>, is_weighing: Bool) {
   >
     <GrowerField value={edit @draft.grower_id} holdings={holdings}/>
     if @grower is some(chosen) {
-      <p class="row muted holds">
+      <p class="row muted">
         <span>{say(:has(words.kg(chosen.weight)))}</span>
         if Amount.of(chosen.weight - chosen.held_back) is some(free) {
           <button type="button" class="small" on.click={@draft.weight.set(free)}>
@@ -136,6 +136,7 @@ view GrowerField(edit value: Draft<Text?>, holdings: List<Holding>) {
         mode={:auto_highlight}
         no_options={translate("Nobody has that name. The chair adds new growers.")}
         placeholder={translate("Type or pick a name")}
+        data-never-store=""
         on.search={@search = value}
       />
     </label>

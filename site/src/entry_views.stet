@@ -40,7 +40,9 @@ pub view What(entry: Entry) {
     <KindIcon kind={entry.kind}/>
     <div>
       <span class.struck={entry.is_struck_out}>{words.kind(entry.kind)}</span>
-      <small>"{words.day(entry.at)} · {say(:line(entry.number))}"</small>
+      <small>
+        <span>"{words.day(entry.at)},"</span> " " <span>{say(:line(entry.number))}</span>
+      </small>
       <small><Details entry={entry}/></small>
     </div>
   </div>

@@ -33,7 +33,7 @@ view PeopleScreen() at "/people" in Shell {
       {translate("Add a storekeeper. Nobody else can write in the book.")}
     </p>
   }
-  <ul class="list">
+  <ul class="list entries">
     for person in by_name(@everyone) {
       <PersonRow person={person} on.open={@showing = :person(person.id)}/>
     }
@@ -56,12 +56,15 @@ fn by_name(take people: List<Person>) -> List<Person> {
 view PersonRow(person: Person, on.open) {
   <li>
     <Avatar name={person.name}/>
-    <div>{person.name} <small>"{words.role(person.role)} · {person.login}"</small></div>
-    if person.is_blocked {
-      <span class="badge danger">{translate("Blocked")}</span>
-    } else if not person.has_password {
-      <span class="badge">{translate("No password yet")}</span>
-    }
+    <div>
+      {person.name}
+      <small>"{words.role(person.role)} · {person.login}"</small>
+      if person.is_blocked {
+        <span class="badge danger">{translate("Blocked")}</span>
+      } else if not person.has_password {
+        <span class="badge">{translate("No password yet")}</span>
+      }
+    </div>
     <button class="ghost icon" aria-label={say(:change(person.name))} on.click={on.open()}>
       <Icon name={icons.pencil}/>
     </button>

@@ -98,7 +98,9 @@ pub view PersonDialog(person: Person, on.code: Slip, on.close) {
         <RoleForm person={person} on.saved={on.close()}/>
         <SignInButtons person={person} on.code={on.code(value)}/>
       }
-      <button class="ghost" on.click={on.close()}>{translate("Close")}</button>
+      <div class="row">
+        <button class="ghost end" on.click={on.close()}>{translate("Close")}</button>
+      </div>
     </div>
   </dialog.Dialog>
 }

@@ -78,7 +78,7 @@ view EffectCard(effect: Effect) {
 
 view Lines(lines: List<StatementLine>, proceeds: Int) {
   live columns = [
-    data_table.column("entry.number", translate("Entry"), sortable: false, cell_class: "wrap text"),
+    data_table.column("entry.kind", translate("Entry"), sortable: false),
     data_table.column("entry.change", translate("Change"), sortable: false),
     data_table.column("weight_after", translate("Weight"), sortable: false),
   ]
@@ -102,7 +102,7 @@ view Lines(lines: List<StatementLine>, proceeds: Int) {
 
 view LineCell(line: StatementLine, field: Text) {
   match field {
-    "entry.number" => <What entry={line.entry}/>
+    "entry.kind" => <What entry={line.entry}/>
     "entry.change" => <ChangeOf entry={line.entry}/>
     else => <span class="after">{words.kg(line.weight_after)}</span>
   }

@@ -27,7 +27,7 @@ view StoreScreen() at "/store" in Shell {
 
 view Holdings(holdings: List<Holding>, total: Kg) {
   live columns = [
-    data_table.column("name", translate("Grower"), cell_class: "wrap"),
+    data_table.column("name", translate("Grower")),
     data_table.column("part", translate("Part of the pile"), has_data: false),
     data_table.column("weight", translate("Weight"), searchable: false),
   ]
@@ -45,13 +45,14 @@ view Holdings(holdings: List<Holding>, total: Kg) {
           "name" => <a class="row-link" href="/growers/{holding.id}">{holding.name}</a>
           "part" => <span class="part">
             <meter
+              class="wide-only"
               aria-hidden="true"
               max={max(total.units, 1)}
               value={holding.weight.units}
             ></meter>
             {words.percent(holding.weight, total)}
           </span>
-          else => "{words.kg(holding.weight)}"
+          else => <span class="change">{words.kg(holding.weight)}</span>
         }
       }
     </data_table.Table>

@@ -1,0 +1,22 @@
+import test_tabs { css }
+import server/scenarios
+import ../../src/main { play }
+import ../../src/people { added }
+import ../../src/village { eventful_village }
+
+test "every screen fits a small phone, with no figure cut off" with scenarios, test_tabs {
+  set_time_limit(2m)
+  play(() => {
+    store = eventful_village()
+    long_name = added("Mwanaisha-Makame-Vuai")
+    store.deliver(long_name, 12_345.67)
+    tab = store.juma.client.open_tab("/")
+    tab.resize(360, 740)
+    ashas: Text = "/growers/{store.asha.id}"
+    for address in ["/desk", "/store", "/reweighings", "/reweighings/3", "/book", ashas] {
+      tab.visit(address)
+      expect not tab.overflows_horizontally(css("html"))
+      if tab.count(css(".fits")) > 0 { expect not tab.overflows_horizontally(css(".fits")) }
+    }
+  })
+}
