@@ -35,7 +35,8 @@
 .doorway-picture img { width: min(26rem, 55%) }
 .doorway-picture h1 { font-size: clamp(1.6rem, 4vw, 2.8rem) }
 .doorway-picture p { max-width: 28rem }
-.doorway-form { display: grid; align-content: center; padding: 1.25rem }
+.doorway-form .language { justify-self: center }
+.doorway-form { display: grid; gap: 1rem; align-content: center; padding: 1.25rem }
 @media (width >= 52rem) { .doorway { grid-template: 1fr / 1fr 1fr } }
 .sign-in { width: 100%; max-width: 24rem; margin-inline: auto }
 .signed-out { visibility: hidden }

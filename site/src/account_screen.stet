@@ -1,7 +1,7 @@
 // A person's own account.
 import messages { translate }
 import ../../src/account
-import ./layout { Field, Shell }
+import ./layout { Field, LanguageLink, Shell }
 import ./words
 
 view AccountScreen() at "/account" in Shell {
@@ -10,6 +10,7 @@ view AccountScreen() at "/account" in Shell {
   <title>{translate("Your account")}</title>
   <header>
     <hgroup><h1>{@me.name}</h1><p>{words.role(@me.role)}</p></hgroup>
+    <LanguageLink/>
     <button on.click={Server.sign_out("/")}>{translate("Sign out")}</button>
   </header>
   <PasswordForm/>

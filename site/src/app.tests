@@ -20,3 +20,16 @@ test "every screen fits a small phone, with no figure cut off" with scenarios, t
     }
   })
 }
+
+test "the page and the server's refusals can be read in Swahili" with scenarios, test_tabs {
+  play(() => {
+    tab = eventful_village().juma.client.open_tab("/account")
+    tab.click("Kiswahili")
+    tab.click("Andika")
+    tab.click("Mauzo")
+    tab.type("Mkulima", "Asha")
+    tab.type("Uzito kwa kilo", "58")
+    tab.click("Andika mauzo")
+    expect tab.has_text(css(".field-error"), "Mkulima huyu ana kilo 57.00 tu zisizozuiliwa.")
+  })
+}

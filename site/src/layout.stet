@@ -1,6 +1,7 @@
 // What goes around the screens.
 import avatar { Avatar }
 import icons { Icon }
+import locale
 import messages { translate }
 import router
 import widgets/dialog
@@ -91,8 +92,21 @@ pub view Doorway(children: view()) {
         )}
       </p>
     </div>
-    <div class="doorway-form">children()</div>
+    <div class="doorway-form">children() <LanguageLink/></div>
   </main>
+}
+
+// Each language is named in its own words, for someone who can't read the other.
+pub view LanguageLink() {
+  if locale.language() == "sw" {
+    <a class="button ghost language" href="?lang=en" lang="en">
+      <Icon name={icons.languages}/>"English"
+    </a>
+  } else {
+    <a class="button ghost language" href="?lang=sw" lang="sw">
+      <Icon name={icons.languages}/>"Kiswahili"
+    </a>
+  }
 }
 
 // An input and its label. If what's typed is refused, Stet puts the reason after the label, inside
