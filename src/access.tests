@@ -1,11 +1,15 @@
+import calls { Seen }
 import server/access_test { Customer }
-import server/scenarios { anonymous }
+import server/request_search
+import server/scenarios { TestClient, anonymous }
 import server/two_worlds
 import ./account { signed_in }
 import ./main { play }
-import ./people { added }
+import ./people { Member, added }
+import ./scale { Tally }
 import ./village { village }
 import ./desk
+import ./witnessing
 
 // This finds each export by itself, so a new one that lacks its check fails here.
 test "each route refuses those whom it isn't for" with scenarios {
@@ -17,6 +21,7 @@ test "each route refuses those whom it isn't for" with scenarios {
     :shared("/_calls/entries/*"),
     :shared("/_calls/pile/*"),
     :shared("/_calls/statements/of"),
+    :shared_reply("/_calls/statements/own"),  // It names each reweighing's witness.
     :shared("/_calls/reports/*"),
     :shared("/_calls/witnessing/witness"),
     :shared("/_calls/witnessing/object"),
@@ -24,7 +29,12 @@ test "each route refuses those whom it isn't for" with scenarios {
   ])
 }
 
-// The test above lets a `:shared` route send anything. This one plays a scene twice, changing only
+test "no request breaks a rule, panics or gets a 500" (seed: request_search.Seed) with scenarios {
+  set_time_limit(10m)
+  request_search.run(play, seed, set_up_users)
+}
+
+// The first test lets a `:shared` route send anything. This one plays a scene twice, changing only
 // a secret, and fails if any route then sends an outsider something different.
 test "only the chair can tell what someone's phone number is" with scenarios {
   set_time_limit(5m)
@@ -61,7 +71,7 @@ fn set_up_users(name: Str) -> Customer {
   (grower, signed_out, chair) = (added(name), added("old-{name}").client, signed_in("chair"))
   expect signed_out.post("/_calls/sign_out", "").status() == 204
   (keeper, leaver) = (added("keeper-{name}", :storekeeper), added("left-{name}", :chair))
-  keeper.client.send(Server.desk.deliver(grower.id, 100))
+  work_in_the_store(keeper.client, grower)
   Customer {
     people: [grower.client],
     staff: [copy chair, copy keeper.client],
@@ -73,4 +83,28 @@ fn set_up_users(name: Str) -> Customer {
     ],
     leavers: [(leaver.client, chair.new_call(Server.people.set_blocked(leaver.id, true)))],
   }
+}
+
+// Passes through each stage of a reweighing, so that the tests above can find their way to it.
+fn work_in_the_store(keeper: TestClient, grower: Member) {
+  keeper.send(Server.desk.deliver(grower.id, 3))
+  keeper.send(Server.desk.sell(grower.id, 1, "", 800))
+  keeper.send(Server.scale.start())
+  keeper.send(Server.scale.add_load(tally(keeper).id, 1))
+  keeper.send(Server.scale.remove_load(tally(keeper).id, tally(keeper).loads[0].id))
+  keeper.send(Server.scale.abandon(Seen.of(tally(keeper))))
+  disputed = reweigh(keeper)
+  grower.client.send(Server.witnessing.object(disputed, "A sack was missed"))
+  keeper.send(Server.witnessing.withdraw(disputed, "So it was"))
+  grower.witness(reweigh(keeper))
+}
+
+fn reweigh(keeper: TestClient) -> Int {
+  keeper.send(Server.scale.start())
+  keeper.send(Server.scale.add_load(tally(keeper).id, 1))
+  keeper.send(Server.scale.finish(Seen.of(tally(keeper))))
+}
+
+fn tally(keeper: TestClient) -> Tally {
+  keeper.send(Server.scale.tally()) else panic("a weighing has started")
 }

@@ -76,8 +76,16 @@ export mutation add(
     fail calls.invalid("Someone already signs in with that.", field: "login")
   }
 
-  (member, code) =
-    password_reset.invite_by_hand(edit tx, tidy_login, members.as_staff(chair), database)
+  (member, code) = password_reset.invite_by_hand(
+    edit tx,
+    tidy_login,
+    members.as_staff(chair),
+    database,
+  ) catch e {
+    if e.reason != "bad_name" { fail e }
+    fail calls.invalid("Enter a phone number, or a short username with no slash.", field: "login")
+  }
+
   members.set_role(edit tx, member.id, role.rank(), members.as_staff(chair), database)
   give_name(edit db, member.id, name)
   backend.show_once(code)

@@ -115,3 +115,13 @@ test "the chair adds a storekeeper, reads out her code, and changes her account"
     expect tab.is_visible("Blocked")
   })
 }
+
+test "a login that can't be used is refused in words" with scenarios {
+  play(() => {
+    for login in ["", " ", "a/b", "x".repeat(65)] {
+      expect signed_in("chair").send(Server.people.add("Asha", login, :grower)) fails e
+        and e.kind is :invalid
+        and e.field == "login"
+    }
+  })
+}

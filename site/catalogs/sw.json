@@ -281,6 +281,7 @@
   "text: A service that this site needs isn't available. Please try again.": "Huduma inayohitajika haipatikani. Tafadhali jaribu tena.",
   "text: A storekeeper can't be the witness.": "Mtunza ghala hawezi kuwa shahidi.",
   "text: Allow them to sign in first.": "Mruhusu kuingia kwanza.",
+  "text: Enter a phone number, or a short username with no slash.": "Andika namba ya simu, au jina fupi lisilo na mkwaju (/).",
   "text: Enter a name.": "Andika jina.",
   "text: Only a delivery or a sale can be struck out.": "Ni mwani ulioletwa au mauzo tu yanayoweza kubatilishwa.",
   "text: Only someone who could witness this reweighing can object to it.": "Ni anayeweza kushuhudia upimaji huu tu ndiye anayeweza kuupinga.",
