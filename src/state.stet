@@ -49,7 +49,13 @@ pub fn State.name_of(self, id: Str) -> Name {
   @names.get(id) else panic("everyone is given a name, and nobody is removed")
 }
 
-pub fn State.weight_of(self, grower_id: Str) -> Weight { @weights.get(grower_id) else 0 }
+// The rules and the code both call this, `waiting` and `held_back`, so only their own claims would
+// notice a mistake in them.
+pub fn State.weight_of(self, grower_id: Str) -> Weight {
+  claim if @weights.row(grower_id) is some(weight) { result == weight } else { result == 0 }
+
+  @weights.get(grower_id) else 0
+}
 
 pub fn State.is_struck_out(self, line: Int) -> Bool {
   @lines.count_by(it => it.struck_line, line) > 0
@@ -57,12 +63,27 @@ pub fn State.is_struck_out(self, line: Int) -> Bool {
 
 // The reweighing that's waiting for a witness. Only the latest can be.
 pub fn State.waiting(self) -> Finding? {
+  claim if @reweighings.row(@reweighings.size()) is some(row) and row.status is :waiting {
+    result == row.finding
+  } else {
+    result is none
+  }
+
   latest = try @reweighings.get(@reweighings.size())
   if latest.status is :waiting { latest.finding } else { none }
 }
 
 // The part of a grower's weight that she can't sell, since it may be about to be taken as a loss.
-pub fn State.held_back(self, grower_id: Str) -> Kg { @waiting()?.loss_of(grower_id) else 0 }
+pub fn State.held_back(self, grower_id: Str) -> Kg {
+  claim result.units
+    == if @waiting() is some(finding) {
+      finding.shares.filter(share => share.grower_id == grower_id).sum(share => share.loss.units)
+    } else {
+      0
+    }
+
+  @waiting()?.loss_of(grower_id) else 0
+}
 
 // Returns their id.
 pub fn State.person_named(self, name: Str) -> Text? {
@@ -71,7 +92,6 @@ pub fn State.person_named(self, name: Str) -> Text? {
 
 pub State is saved_state.Stored {
   keeps_members = true
-  keeps_jobs = true
   staff_role = Role.chair.rank()  // The lowest rank for an export that takes `Staff`.
 
   // These run after every change. If one is broken, nothing is saved. A rule that has a
