@@ -38,6 +38,7 @@ test "a sale offers all that's free, and the next one keeps its buyer" with scen
     tab = store.juma.client.open_tab("/desk")
     tab.click("Sale")
     fill_in(tab, "Asha", "95")
+    expect tab.is_visible("Has 100.00 kg in the store.")
     tab.type("Buyer (optional)", "Zanea")
     tab.type("TSh per kg (optional)", "700")
     tab.click("Record sale")

@@ -1,7 +1,7 @@
 import test_tabs { css }
 import server/scenarios
 import ../../src/main { play }
-import ../../src/village { Village, village }
+import ../../src/village { Village, eventful_village, village }
 
 // 700 kg have dried to 690, and Zuhura has delivered since.
 fn with_a_loss_waiting() -> Village {
@@ -72,5 +72,20 @@ test "an objection is shown to the next grower, who may still witness" with scen
     expect store.zuhura.client.open_tab("/reweighings/1")
       .is_visible("Asha objected: A sack was missed")
     store.zuhura.witness(1)
+  })
+}
+
+test "past reweighings are listed, and a withdrawn one is struck through"
+    with scenarios, test_tabs {
+  play(() => {
+    tab = eventful_village().asha.client.open_tab("/reweighings")
+    expect tab.texts(css("li .change")) == ["−20.00 kg", "−362.00 kg", "−40.00 kg"]
+    expect tab.texts(css("li .badge")) == ["Waiting for a witness", "Withdrawn", "Witnessed"]
+    expect tab.texts(css(".struck")) == ["−362.00 kg"]
+    tab.click("Reweighing 1")
+    expect tab.texts(css(".figures dd")) == ["400.00 kg", "360.00 kg", "40.00 kg 10%"]
+    expect tab.is_visible("The shares add up to 40.00 kg.")
+    tab.visit("/reweighings/9")
+    expect tab.is_visible("There's no such reweighing.")
   })
 }
