@@ -43,3 +43,7 @@ The people
 - An objection is shown to everyone, but doesn't stop another grower from witnessing.
 - A delivery or a sale can be struck out until a reweighing is recorded after it. Withdrawing that reweighing frees it again.
 - No two people have the same name, so that a delivery can't go to the wrong one.
+- A phone number is the same sign-in name however it's spaced, and with or without +255.
+- Nobody is removed. Someone who is blocked can't sign in, but her seaweed stays in the book, bears its share of losses and can be sold.
+- A loss of over a fifth of the pile brings a warning, but isn't refused. A weighing with no loads says that the store was found empty.
+- The store holds at most 10,000,000 kg. A chart shows the last 180 days.
