@@ -5,6 +5,7 @@
 - **What if the pile weighs more than the book says?** The brief only has losses. We refuse such a reweighing, since the likely cause is a delivery that wasn't recorded, and sharing out the gain would give one grower's seaweed to the rest.
 - **How is a mistake mended once a reweighing has been worked out from it?** Today it can't be, since that would change shares that a grower has witnessed.
 - **Who may see whose weight?** We take "shared store book" to mean that every member sees every weight, so anyone can check the sums. Buyers and prices are private.
+- **When is the chair a grower, and so a possible witness?** We ask for a delivery of hers that was recorded before the reweighing and isn't struck out. A later one doesn't count, since it could be entered to let her witness, and then struck out.
 - **Who is in charge?** The brief names nobody. We add a chair, so that the storekeeper can't make up a grower to be her witness.
 
 ## Rules that must always hold
@@ -32,7 +33,7 @@ The people
 |-|-|-|
 | A grower | Every weight and reweighing, and her own buyers and prices | Witness a reweighing, or object to one |
 | The storekeeper | The whole book | Record, strike out and reweigh. She may keep seaweed of her own in the store, but never witnesses |
-| The chair | The whole book, and everyone's sign-in names | Add people and give out roles. She may witness only if she has delivered seaweed herself |
+| The chair | The whole book, and everyone's sign-in names | Add people and give out roles. She may witness only if she had delivered seaweed herself before the reweighing was recorded, and that delivery wasn't struck out |
 
 ## Other rules that a user would notice
 - Weights are in kilograms, to 0.01 kg. The hundredths that are left over from a split go to the growers whose shares were rounded down the most.

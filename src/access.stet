@@ -19,7 +19,7 @@ pub fn check_storekeeper(tx: Tx) {
 pub type Standing = may_witness | keeps_the_store | recorded_it | grows_nothing
 
 // The first row that matches wins.
-table standing_for(role: Role, is_recorder: Bool, has_delivered: Bool) -> Standing {
+table standing_for(role: Role, is_recorder: Bool, is_growing_chair: Bool) -> Standing {
   :storekeeper | _    | _     => :keeps_the_store
   _            | true | _     => :recorded_it
   :chair       | _    | false => :grows_nothing
@@ -30,7 +30,16 @@ pub fn standing(db: State, id: Str, rank: Int, finding: Finding) -> Standing {
   // The rules would all hold if nobody could witness.
   claim if roles.with_rank(rank) is :grower and id != finding.recorded_by { result is :may_witness }
 
-  standing_for(roles.with_rank(rank), id == finding.recorded_by, db.weights.has(id))
+  role = roles.with_rank(rank)
+  standing_for(role, id == finding.recorded_by, role is :chair and had_delivered(db, id, finding))
+}
+
+// A delivery that was recorded after the reweighing doesn't count, since it could still be struck
+// out once she had witnessed.
+fn had_delivered(db: State, id: Str, finding: Finding) -> Bool {
+  db.lines.all_with_key(it => it.grower, id).to_list().any(((number, line)) => {
+    line.cause is :delivery and number <= finding.last_line and not db.is_struck_out(number)
+  })
 }
 
 pub fn check_witness(db: State, tx: Tx, finding: Finding) {
@@ -39,7 +48,8 @@ pub fn check_witness(db: State, tx: Tx, finding: Finding) {
     :keeps_the_store => fail calls.forbidden("A storekeeper can't be the witness.")
     :recorded_it =>
       fail calls.forbidden("You recorded this reweighing, so you can't be its witness.")
-    :grows_nothing => fail calls.forbidden("The witness has to be a grower.")
+    :grows_nothing =>
+      fail calls.forbidden("A chair can only witness if she had delivered before the reweighing.")
   }
 }
 

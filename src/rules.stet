@@ -2,6 +2,7 @@
 // says whether one rule holds, and state.stet gives it its name. They're written apart from the
 // code that they check, so that one slip doesn't change both.
 import server/saved_state { Tx }
+import ./reweighings { Finding }
 import ./roles { Role }
 import ./state { State }
 
@@ -73,12 +74,20 @@ pub fn reweighings_go_in_order(before: State, after: State) -> Bool {
 }
 
 pub fn witness_is_another_grower(before: State, after: State, tx: Tx) -> Bool {
-  is_grower = tx.role != Role.storekeeper.rank()
-    and (tx.role != Role.chair.rank() or before.weights.has(tx.user_id))
   after.reweighings.all_changes(before.reweighings, (_, _, new_row) => {
     row = new_row else return true
     :witnessed(witness, _) = row.status else return true
-    is_grower and witness == tx.user_id and witness != row.finding.recorded_by
+    witness == tx.user_id and is_another_grower(before, tx, row.finding)
+  })
+}
+
+fn is_another_grower(db: State, tx: Tx, finding: Finding) -> Bool {
+  if tx.role == Role.storekeeper.rank() or tx.user_id == finding.recorded_by { return false }
+  tx.role != Role.chair.rank() or db.lines.all().to_list().any(((number, line)) => {
+    number <= finding.last_line
+      and line.grower_id == tx.user_id
+      and line.cause is :delivery
+      and not db.is_struck_out(number)
   })
 }
 

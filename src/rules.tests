@@ -3,7 +3,7 @@
 import server/saved_state
 import ../share/kilograms { Weight }
 import ./book
-import ./lines { Change }
+import ./lines { Cause, Change }
 import ./reweighings { Finding, Reweighing, Status }
 import ./shares { Share }
 
@@ -129,6 +129,32 @@ test "a witness is a grower other than the storekeeper" {
     each("juma", "chair"),
     (db, tx) => witness(edit db, tx, 6, 4),
   ) == "a witness is a grower other than the storekeeper"
+}
+
+test "a chair is a grower only by a delivery that stands, from before the reweighing" {
+  (undoing, is_late): (Cause, Bool) = (each(:sale, :correction(3, "A slip")), each(false, true))
+  var before = stocked()
+  _ = book.write_line(edit before, tx_of("juma"), "chair", :delivery, 5)
+  _ = book.write_line(edit before, tx_of("juma"), "chair", undoing, -5)
+  finding = Finding { ..finding_of(fair), last_line: if is_late { 2 } else { 4 } }
+  before.reweighings.insert(1, Reweighing { finding })
+  expect broken(before, "chair", (db, tx) => witness(edit db, tx, 6, 4))
+    == if undoing is :sale and not is_late {
+      ""
+    } else {
+      "a witness is a grower other than the storekeeper"
+    }
+}
+
+test "whoever recorded a reweighing isn't its witness, and nobody signs for another" {
+  rule = "a witness is a grower other than the storekeeper"
+  var before = stocked()
+  before.reweighings.insert(1, Reweighing { finding: finding_of(fair, by: "asha") })
+  expect broken(before, "asha", (db, tx) => witness(edit db, tx, 6, 4)) == rule
+  expect broken(with_a_loss_waiting(), "asha", (db, tx) => {
+    witness(edit db, tx, 6, 4)
+    _ = db.reweighings.update(1, row => { row.status = :witnessed(by: "zuhura", at: tx.now) })
+  }) == rule
 }
 
 test "a witness takes exactly the shares" {

@@ -49,8 +49,8 @@ pub fn State.name_of(self, id: Str) -> Name {
   @names.get(id) else panic("everyone is given a name, and nobody is removed")
 }
 
-// The rules and the code both call this, `waiting` and `held_back`, so only their own claims would
-// notice a mistake in them.
+// The rules and the code both call this and the next three, so only their own claims would notice a
+// mistake in them.
 pub fn State.weight_of(self, grower_id: Str) -> Weight {
   claim if @weights.row(grower_id) is some(weight) { result == weight } else { result == 0 }
 
@@ -58,6 +58,10 @@ pub fn State.weight_of(self, grower_id: Str) -> Weight {
 }
 
 pub fn State.is_struck_out(self, line: Int) -> Bool {
+  claim result == any number: Int {
+    @lines.row(number)?.cause is some(:correction(struck, _)) and struck == line
+  }
+
   @lines.count_by(it => it.struck_line, line) > 0
 }
 

@@ -6,7 +6,8 @@ import ./people { member }
 import ./roles { Role }
 import ./village { Village, village }
 import ./pile
-import ./desk
+import ./corrections
+import ./reports
 
 // Asha had 60 kg and Bimkubwa 40, and reweighing 1 has found 90.
 fn with_a_loss_waiting() -> Village {
@@ -78,9 +79,33 @@ test "no storekeeper witnesses, nor whoever recorded it, nor a chair who grows n
     expect store.juma.witness(1) fails e and e.message.contains("You recorded")
     expect store.asha.witness(1) fails e and e.kind is :forbidden
     expect store.weights() == "60.00 + 40.00 + 0.00 = 100.00"
+  })
+}
 
-    store.asha.client.send(Server.desk.deliver(chair.id, 5))
-    chair.witness(1)
+test "a chair doesn't become a grower by a delivery that was struck out, or still can be"
+    with scenarios {
+  play(() => {
+    (store, chair) = (village(), member("chair"))
+    store.deliver(store.asha, 100)
+    store.deliver(chair, 5)
+    store.juma.client.send(Server.corrections.strike_out(2, "It was Asha's"))
+    _ = store.reweigh([90])
+    expect chair.witness(1) fails e and e.message.contains("if she had delivered")
+    store.deliver(chair, 5)
+    expect chair.witness(1) fails e and e.message.contains("if she had delivered")
+    expect chair.client.send(Server.witnessing.object(1, "No")) fails e and e.kind is :forbidden
+    expect chair.client.send(Server.reports.one(1)).standing is :grows_nothing
+  })
+}
+
+test "a chair who had delivered can witness, even if she has sold it all" with scenarios {
+  play(() => {
+    (store, chair) = (village(), member("chair"))
+    store.deliver(store.asha, 100)
+    store.deliver(chair, 5)
+    if each(false, true) { store.sell(chair, 5) }
+    chair.witness(store.reweigh([84]))
+    expect store.weights().ends_with("= 84.00")
   })
 }
 

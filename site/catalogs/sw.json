@@ -314,7 +314,7 @@
   "text: The store is empty, so there's nothing to weigh.": "Ghala ni tupu, kwa hiyo hakuna cha kupima.",
   "text: The storekeeper has withdrawn this reweighing.": "Mtunza ghala ameuondoa upimaji huu.",
   "text: The weighing has ended without this entry, so its figures may be wrong.": "Upimaji umeisha bila tukio hili, kwa hiyo huenda namba zake si sahihi.",
-  "text: The witness has to be a grower.": "Shahidi lazima awe mkulima.",
+  "text: A chair can only witness if she had delivered before the reweighing.": "Mwenyekiti anaweza kushuhudia tu ikiwa alileta mwani kabla ya upimaji.",
   "text: There have been too many attempts. Try again later.": "Majaribio yamekuwa mengi mno. Jaribu tena baadaye.",
   "text: There's no such grower.": "Hakuna mkulima huyo.",
   "text: There's no such line.": "Hakuna mstari huo.",
