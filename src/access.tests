@@ -8,7 +8,10 @@ import ./main { play }
 import ./people { Member, added }
 import ./scale { Tally }
 import ./village { village }
+import ./corrections
 import ./desk
+import ./entries
+import ./reports
 import ./witnessing
 
 // This finds each export by itself, so a new one that lacks its check fails here.
@@ -31,7 +34,25 @@ test "each route refuses those whom it isn't for" with scenarios {
 
 test "no request breaks a rule, panics or gets a 500" (seed: request_search.Seed) with scenarios {
   set_time_limit(10m)
-  request_search.run(play, seed, set_up_users)
+
+  // A witness needn't save here, since the next search is for that.
+  request_search.run(play, seed, set_up_users, except: ["POST /_calls/witnessing/witness"])
+}
+
+// The search can't follow a reweighing's number from one reply to the next request, so it has to
+// begin with one that's waiting.
+test "no request breaks a rule while a loss waits for its witness" (seed: request_search.Seed)
+    with scenarios {
+  set_time_limit(10m)
+
+  // These needn't save here, since the search above reaches them.
+  elsewhere = [
+    "POST /_calls/account/change_password",
+    "POST /_calls/scale/abandon",
+    "POST /_calls/scale/finish",
+    "POST /_calls/scale/remove_load",
+  ]
+  request_search.run(play, seed, set_up_waiting_loss, except: elsewhere, requests: 300)
 }
 
 // The first test lets a `:shared` route send anything. This one plays a scene twice, changing only
@@ -83,6 +104,22 @@ fn set_up_users(name: Str) -> Customer {
     ],
     leavers: [(leaver.client, chair.new_call(Server.people.set_blocked(leaver.id, true)))],
   }
+}
+
+// Both growers share one store, so the second begins by witnessing what the first left waiting.
+fn set_up_waiting_loss(name: Str) -> Customer {
+  (grower, keeper) = (added(name), added("keeper-{name}", :storekeeper).client)
+  if keeper.send(Server.reports.activity()) is :waiting(number, _) { grower.witness(number) }
+  keeper.send(Server.desk.deliver(grower.id, 3))
+  grower.witness(reweigh(keeper))
+  keeper.send(Server.desk.deliver(grower.id, 3))
+  _ = reweigh(keeper)
+  keeper.send(Server.desk.sell(grower.id, 0.5, "", 800))
+  keeper.send(
+    Server.corrections.strike_out(keeper.send(Server.entries.latest())[0].number, "A slip")
+  )
+  keeper.send(Server.desk.deliver(grower.id, 2))
+  Customer { people: [grower.client, keeper, signed_in("chair")] }
 }
 
 // Passes through each stage of a reweighing, so that the tests above can find their way to it.
