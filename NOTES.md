@@ -12,7 +12,7 @@
 The weights
 1. The growers' weights add up exactly to the store's total.
 2. A grower's weight is exactly what her lines in the book add up to, and is never below zero.
-3. A line in the book is never changed or removed. A mistake is struck out by a new line, once.
+3. A line in the book is never changed or removed. A new line takes the next number. A mistake is struck out by a new line, once, and never while a reweighing that was worked out from it stands.
 
 The losses
 

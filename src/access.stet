@@ -37,6 +37,14 @@ pub fn standing(db: State, id: Str, rank: Int, finding: Finding) -> Standing {
 // A delivery that was recorded after the reweighing doesn't count, since it could still be struck
 // out once she had witnessed.
 fn had_delivered(db: State, id: Str, finding: Finding) -> Bool {
+  claim result == any number: Int {
+    db.lines.row(number) is some(line)
+      and line.grower_id == id
+      and line.cause is :delivery
+      and number <= finding.last_line
+      and not db.has_correction_of(number)
+  }
+
   db.lines.all_with_key(it => it.grower, id).to_list().any(((number, line)) => {
     line.cause is :delivery and number <= finding.last_line and not db.is_struck_out(number)
   })

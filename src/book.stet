@@ -50,11 +50,14 @@ pub spec fn has_written(before: State, after: State, cause: Cause, writer: Str) 
     and after.weights.has_same_origin(before.weights)
     and rules.weights_add_up(before, after)
     and after.lines.has_same_origin(before.lines)
+    and after.lines.size() >= before.lines.size()
     and every number: Int {
       if before.lines.row(number) is some(line) {
         after.lines.row(number) == line
       } else if after.lines.row(number) is some(line) {
-        line.cause == cause and line.written_by == writer
+        line.cause == cause
+          and line.written_by == writer
+          and before.lines.size() < number <= after.lines.size()
       }
     }
     and every id: Text { rules.weight_follows_lines(before, after, id) }

@@ -25,7 +25,7 @@ pub fn refusal(db: State, number: Int, line: Line) -> calls.CallError? {
     return calls.invalid("That line has already been struck out.")
   }
 
-  if number <= last_weighed_line(db) {
+  if is_weighed(db, number) {
     return calls.invalid(
       "A reweighing has been worked out from that line, so it can't be struck out."
     )
@@ -34,11 +34,19 @@ pub fn refusal(db: State, number: Int, line: Line) -> calls.CallError? {
   none
 }
 
-fn last_weighed_line(db: State) -> Int {
-  for row in db.reweighings.all().reversed() {
-    reweighing = row.value()
-    if reweighing.status is not :withdrawn(..) { return reweighing.finding.last_line }
+// Whether a reweighing that hasn't been withdrawn was worked out from this line.
+fn is_weighed(db: State, number: Int) -> Bool {
+  claim result == any key: Int {
+    db.reweighings.row(key) is some(row)
+      and row.status is not :withdrawn(..)
+      and number <= row.finding.last_line
   }
 
-  0
+  for row in db.reweighings.all().reversed() {
+    if row.read(it => it.status is not :withdrawn(..) and number <= it.finding.last_line) {
+      return true
+    }
+  }
+
+  false
 }

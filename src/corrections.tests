@@ -37,6 +37,21 @@ test "a delivery that has been sold can't be struck out" with scenarios {
   })
 }
 
+test "the last line before a reweighing is fixed, and the first after it isn't" with scenarios {
+  play(() => {
+    store = village()
+    store.deliver(store.asha, 50)
+    store.deliver(store.asha, 5)
+    _ = store.reweigh([44])
+    store.deliver(store.asha, 7)
+    expect strike(store, 2) fails e and e.message.contains("worked out from")
+    strike(store, 3)
+    store.zuhura.witness(1)
+    expect strike(store, 2) fails e and e.message.contains("worked out from")
+    expect store.weights() == "44.00 + 0.00 + 0.00 = 44.00"
+  })
+}
+
 test "a reweighing fixes the lines before it, unless it's withdrawn" with scenarios {
   play(() => {
     store = village()

@@ -35,7 +35,14 @@ pub fn lines_stay(before: State, after: State) -> Bool {
     and after.deals.all_old_rows(before.deals, _ => false)
 }
 
-// An index's unique key keeps a line from being struck out twice.
+// A line is written once, so this and `lines_stay` leave the book numbered from 1 with no gaps.
+pub fn lines_go_in_order(before: State, after: State) -> Bool {
+  after.lines.all_changes(before.lines, (number, _, line) => {
+    line is not none and before.lines.size() < number <= after.lines.size()
+  })
+}
+
+// An index's unique key keeps one change from striking out a line twice.
 pub fn corrections_undo_a_line(before: State, after: State) -> Bool {
   after.lines.all_changes(before.lines, (_, _, new_line) => {
     line = new_line else return true
@@ -44,6 +51,16 @@ pub fn corrections_undo_a_line(before: State, after: State) -> Bool {
     struck.cause is :delivery | :sale
       and struck.grower_id == line.grower_id
       and struck.change == -line.change
+      and not before.is_struck_out(number)
+  })
+}
+
+pub fn weighed_lines_stand(before: State, after: State) -> Bool {
+  after.lines.all_changes(before.lines, (_, _, new_line) => {
+    :correction(number, _) = (new_line else return true).cause else return true
+    after.reweighings.all().values().all(row => {
+      row.status is :withdrawn(..) or row.finding.last_line < number
+    })
   })
 }
 

@@ -82,6 +82,49 @@ test "a correction undoes one delivery or sale exactly" {
   expect rule == if change == -60 { "" } else { "a correction undoes one delivery or sale exactly" }
 }
 
+test "a line isn't struck out twice" {
+  var before = stocked()
+  _ = book.write_line(edit before, tx_of("juma"), "asha", :delivery, 60)
+  strike_first_line(edit before, tx_of("juma"))
+  expect broken(before, "juma", (db, tx) => strike_first_line(edit db, tx))
+    == "a correction undoes one delivery or sale exactly"
+}
+
+fn strike_first_line(edit db: State, tx: Tx) {
+  _ = book.write_line(edit db, tx, "asha", :correction(1, "A slip"), -60)
+}
+
+test "a line isn't struck out while any reweighing that was worked out from it stands" {
+  at = Moment.epoch()
+  (status, last_line) =
+    (each(Status.waiting, :witnessed("zuhura", at), :withdrawn("juma", at, "Wet")), each(0, 1, 2))
+  var before = stocked()
+  _ = book.write_line(edit before, tx_of("juma"), "asha", :delivery, 60)
+  before.reweighings.insert(1, Reweighing {
+    finding: Finding { ..finding_of(fair), last_line },
+    status,
+  })
+
+  before.reweighings.insert(2, Reweighing {
+    finding: finding_of(fair),
+    status: :withdrawn("juma", at, "Wet"),
+  })
+
+  expect broken(before, "juma", (db, tx) => strike_first_line(edit db, tx))
+    == if status is :withdrawn(..) or last_line == 0 {
+      ""
+    } else {
+      "a line that a reweighing was worked out from isn't struck out"
+    }
+}
+
+test "a new line is numbered next, and neither before the old ones nor past a gap" {
+  (before, number) = (stocked(), each(-1, 0, 3, 4))
+  var after = copy before
+  after.lines.insert(number, before.lines.get(1) else panic("it's stocked"))
+  expect lines_go_in_order(before, after) == (number == 3)
+}
+
 test "the weights have to add up to the total, and to each grower's lines" {
   before = stocked()
   var after = copy before

@@ -49,8 +49,8 @@ pub fn State.name_of(self, id: Str) -> Name {
   @names.get(id) else panic("everyone is given a name, and nobody is removed")
 }
 
-// The rules and the code both call this and the next three, so only their own claims would notice a
-// mistake in them.
+// The rules and the code both call this, `is_struck_out`, `waiting` and `held_back`, so only their
+// own claims would notice a mistake in them.
 pub fn State.weight_of(self, grower_id: Str) -> Weight {
   claim if @weights.row(grower_id) is some(weight) { result == weight } else { result == 0 }
 
@@ -58,11 +58,15 @@ pub fn State.weight_of(self, grower_id: Str) -> Weight {
 }
 
 pub fn State.is_struck_out(self, line: Int) -> Bool {
-  claim result == any number: Int {
-    @lines.row(number)?.cause is some(:correction(struck, _)) and struck == line
-  }
+  claim result == @has_correction_of(line)
 
   @lines.count_by(it => it.struck_line, line) > 0
+}
+
+pub spec fn State.has_correction_of(self, line: Int) -> Bool {
+  any number: Int {
+    @lines.row(number)?.cause is some(:correction(struck, _)) and struck == line
+  }
 }
 
 // The reweighing that's waiting for a witness. Only the latest can be.
@@ -127,6 +131,11 @@ pub State is saved_state.Stored {
     kept_corrections = tx.keeps_rule("a correction undoes one delivery or sale exactly", undo)
     proved require kept_corrections
 
+    still_stand = rules.weighed_lines_stand(before, after)
+    kept_weighed =
+      tx.keeps_rule("a line that a reweighing was worked out from isn't struck out", still_stand)
+    proved require kept_weighed
+
     kept_scale =
       tx.keeps_rule("only the storekeeper weighs", rules.storekeeper_weighs(before, after, tx))
     proved require kept_scale
@@ -171,5 +180,9 @@ pub State is saved_state.Stored {
     follow_lines = rules.weights_follow_lines(before, after)
     kept_weights = checks.keeps_rule("a grower's weight is the sum of her lines", follow_lines)
     proved require kept_weights
+
+    numbered = rules.lines_go_in_order(before, after)
+    kept_numbers = checks.keeps_rule("a new line is numbered after all the old ones", numbered)
+    proved require kept_numbers
   }
 }
