@@ -17,7 +17,7 @@ The weights
 The losses
 
 4. The shares of a loss add up exactly to that loss, and each is in proportion to what the grower had, to within 0.01 kg.
-5. A delivery never bears a loss that was found before it arrived, even if that loss is witnessed later.
+5. A delivery never bears a loss that was found before it arrived, even if that loss is witnessed later. While the pile is on the scale, a delivery or a sale is only recorded if the storekeeper says that it happened before the weighing began, and its line keeps that she said so.
 6. Nobody escapes her share of a loss by selling while it waits for a witness.
 7. A reweighing counts only after a grower other than the storekeeper has witnessed it, and then it counts once.
 8. A reweighing's figures never change, and one that has been witnessed or withdrawn stays so.
@@ -39,7 +39,7 @@ The people
 - Weights are in kilograms, to 0.01 kg. The hundredths that are left over from a split go to the growers whose shares were rounded down the most.
 - An entry is dated when it's recorded, in Zanzibar's time, and can't be backdated.
 - There's one reweighing at a time. It waits for a witness until it's witnessed or withdrawn, and meanwhile each grower's share of it can't be sold.
-- While the pile is on the scale, a delivery or a sale is only recorded if the storekeeper says that it happened before the weighing began. Any other waits until the weighing is finished.
+- A delivery or a sale that happens while the pile is on the scale waits until the weighing is finished. A mistake can be struck out meanwhile.
 - Whoever recorded a reweighing can't witness it, even if she's no longer the storekeeper.
 - An objection is shown to everyone, but doesn't stop another grower from witnessing.
 - A delivery or a sale can be struck out until a reweighing is recorded after it. Withdrawing that reweighing frees it again.

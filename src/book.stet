@@ -7,7 +7,14 @@ import ./rules
 import ./state { State }
 
 // Adds a line, and moves the grower's weight and the store's total with it. Returns its number.
-pub fn write_line(edit db: State, tx: Tx, grower_id: Str, cause: Cause, change: Change) -> Int {
+pub fn write_line(
+  edit db: State,
+  tx: Tx,
+  grower_id: Str,
+  cause: Cause,
+  change: Change,
+  is_before_weighing: Bool = false,
+) -> Int {
   if not db.names.has(grower_id) { fail calls.invalid("Choose a grower.", field: "grower_id") }
   weight = db.weight_of(grower_id) + change
   if weight < db.held_back(grower_id) { fail too_little(db, grower_id) }
@@ -15,7 +22,15 @@ pub fn write_line(edit db: State, tx: Tx, grower_id: Str, cause: Cause, change: 
   db.total = fitting(db.total + change)
   db.weights.put(grower_id, fitting(weight))
   number = db.lines.size() + 1
-  db.lines.insert(number, Line { grower_id, cause, change, at: tx.now, written_by: tx.user_id })
+  db.lines.insert(number, Line {
+    grower_id,
+    cause,
+    change,
+    at: tx.now,
+    written_by: tx.user_id,
+    is_before_weighing,
+  })
+
   number
 }
 
@@ -56,6 +71,7 @@ pub spec fn has_written(before: State, after: State, cause: Cause, writer: Str) 
         after.lines.row(number) == line
       } else if after.lines.row(number) is some(line) {
         line.cause == cause
+          and not line.is_before_weighing
           and line.written_by == writer
           and before.lines.size() < number <= after.lines.size()
       }

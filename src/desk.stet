@@ -18,7 +18,7 @@ export mutation deliver(
 ) {
   access.check_storekeeper(tx)
   check_timing(db, is_before_weighing)
-  _ = book.write_line(edit db, tx, grower_id, :delivery, weight)
+  _ = book.write_line(edit db, tx, grower_id, :delivery, weight, is_before_weighing)
 }
 
 export mutation sell(
@@ -32,7 +32,7 @@ export mutation sell(
 ) {
   access.check_storekeeper(tx)
   check_timing(db, is_before_weighing)
-  number = book.write_line(edit db, tx, grower_id, :sale, -weight)
+  number = book.write_line(edit db, tx, grower_id, :sale, -weight, is_before_weighing)
   db.deals.insert(number, Private(grower_id, Deal { buyer, price }))
 }
 

@@ -10,8 +10,17 @@ pub type Reason = Text
 
 pub type Change = Kg where -most <= it <= most
 
-pub data Line { grower_id: Text, cause: Cause, change: Change, at: Moment, written_by: Text }
-  where goes_the_right_way(cause, change)
+pub data Line {
+  grower_id: Text,
+  cause: Cause,
+  change: Change,
+  at: Moment,
+  written_by: Text,
+
+  // It was written while the pile was on the scale, and the storekeeper said that it happened
+  // first.
+  is_before_weighing: Bool = false,
+} where goes_the_right_way(cause, change)
 
 fn goes_the_right_way(cause: Cause, change: Change) -> Bool {
   match cause {

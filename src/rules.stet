@@ -66,6 +66,16 @@ pub fn weighed_lines_stand(before: State, after: State) -> Bool {
 
 // ## The losses
 
+// A weighing's shares go by the book as it stands at the end. So until then, the book may only take
+// a delivery or a sale that happened before the weighing began, and its line has to say so.
+pub fn weighing_takes_nothing_new(before: State, after: State) -> Bool {
+  after.lines.all_new_values(
+    before.lines,
+    line => (line.cause is :delivery | :sale, line.is_before_weighing),
+    ((moves_seaweed, is_marked)) => is_marked == (moves_seaweed and before.weighing is not none),
+  )
+}
+
 // A Finding's type says that its shares are in proportion to what it lists for each grower. This
 // says that it lists what they really had.
 pub fn shares_are_of_the_pile(before: State, after: State) -> Bool {

@@ -4,7 +4,7 @@ import server/saved_state
 import ../share/kilograms { Weight }
 import ./book
 import ./lines { Cause, Change }
-import ./reweighings { Finding, Reweighing, Status }
+import ./reweighings { Finding, Reweighing, Status, Weighing }
 import ./shares { Share }
 
 fn tx_of(name: Str) -> Tx {
@@ -132,6 +132,29 @@ test "the weights have to add up to the total, and to each grower's lines" {
   expect not weights_add_up(before, after)
   after.weights.put("zuhura", 41)
   expect weights_add_up(before, after) and not weights_follow_lines(before, after)
+}
+
+// The first load of two is on the scale.
+fn on_the_scale() -> State {
+  var db = stocked()
+  db.weighing = Weighing { id: "first", started_at: Moment.epoch() }
+  db.loads.put("1", 50)
+  db
+}
+
+test "a delivery or a sale joins a pile that's on the scale only if it's marked as earlier" {
+  (cause, change): (Cause, Change) = each((:delivery, 5), (:sale, -5))
+  (is_weighing, is_marked) = (each(false, true), each(false, true))
+  rule = broken(if is_weighing { on_the_scale() } else { stocked() }, "juma", (db, tx) => {
+    _ = book.write_line(edit db, tx, "asha", cause, change, is_before_weighing: is_marked)
+  })
+
+  expect rule
+    == if is_weighing == is_marked { "" } else { "nothing new joins a pile that's on the scale" }
+}
+
+test "a mistake can be struck out while the pile is on the scale" {
+  expect broken(on_the_scale(), "juma", (db, tx) => strike_first_line(edit db, tx)) == ""
 }
 
 fn record(by: Str, finding: Finding) -> Text {

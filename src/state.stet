@@ -140,6 +140,10 @@ pub State is saved_state.Stored {
       tx.keeps_rule("only the storekeeper weighs", rules.storekeeper_weighs(before, after, tx))
     proved require kept_scale
 
+    nothing_new = rules.weighing_takes_nothing_new(before, after)
+    kept_apart = tx.keeps_rule("nothing new joins a pile that's on the scale", nothing_new)
+    proved require kept_apart
+
     of_the_pile = rules.shares_are_of_the_pile(before, after)
     kept_pile =
       tx.keeps_rule("a loss is shared by what was in the pile when it was found", of_the_pile)
