@@ -20,7 +20,7 @@ The losses
 5. A delivery never bears a loss that was found before it arrived, even if that loss is witnessed later. While the pile is on the scale, a delivery or a sale is only recorded if the storekeeper says that it happened before the weighing began, and its line keeps that she said so.
 6. Nobody escapes her share of a loss by selling while it waits for a witness.
 7. A reweighing counts only after a grower other than the storekeeper has witnessed it, and then it counts once.
-8. A reweighing's figures never change, and one that has been witnessed or withdrawn stays so.
+8. A reweighing has exactly the loads that were on the scale when its weighing ended. Its figures never change, and one that has been witnessed or withdrawn stays so.
 
 The people
 

@@ -76,6 +76,28 @@ pub fn weighing_takes_nothing_new(before: State, after: State) -> Bool {
   )
 }
 
+// So a load is only ever counted in the weighing that it was weighed in.
+pub fn loads_belong_to_a_weighing(before: State, after: State) -> Bool {
+  if before.weighing is not none and after.weighing != before.weighing {
+    return after.loads.size() == 0
+  }
+
+  after.loads.all_changes(before.loads, (_, old_load, new_load) => {
+    before.weighing is not none and (old_load is none or new_load is none)
+  })
+}
+
+// A Finding's type says that what it found is the sum of its loads.
+pub fn findings_are_from_the_scale(before: State, after: State) -> Bool {
+  after.reweighings.all_changes(before.reweighings, (_, old_row, new_row) => {
+    if old_row is not none { return true }
+    finding = new_row?.finding else return true
+    before.weighing is not none
+      and after.weighing is none
+      and finding.loads == before.loads.all().to_list().map(((_, weight)) => weight)
+  })
+}
+
 // A Finding's type says that its shares are in proportion to what it lists for each grower. This
 // says that it lists what they really had.
 pub fn shares_are_of_the_pile(before: State, after: State) -> Bool {

@@ -1,7 +1,7 @@
 // These tests break each rule on purpose. The mutations never do, so nothing else would notice if a
 // rule were weakened or removed.
 import server/saved_state
-import ../share/kilograms { Weight }
+import ../share/kilograms { Amount, Weight }
 import ./book
 import ./lines { Cause, Change }
 import ./reweighings { Finding, Reweighing, Status, Weighing }
@@ -33,7 +33,7 @@ fn finding_of(shares: List<Share>, by: Str = "juma") -> Finding {
     recorded_by: by,
     last_line: 2,
     in_book: 100,
-    loads: [90],
+    loads: [50, 40],
     found: 90,
     shares,
   }
@@ -134,11 +134,12 @@ test "the weights have to add up to the total, and to each grower's lines" {
   expect weights_add_up(before, after) and not weights_follow_lines(before, after)
 }
 
-// The first load of two is on the scale.
+// The pile has been weighed in two loads, and the weighing isn't finished yet.
 fn on_the_scale() -> State {
   var db = stocked()
   db.weighing = Weighing { id: "first", started_at: Moment.epoch() }
   db.loads.put("1", 50)
+  db.loads.put("2", 40)
   db
 }
 
@@ -158,7 +159,42 @@ test "a mistake can be struck out while the pile is on the scale" {
 }
 
 fn record(by: Str, finding: Finding) -> Text {
-  broken(stocked(), by, (db, _) => db.reweighings.insert(1, Reweighing { finding }))
+  broken(on_the_scale(), by, (db, _) => finish(edit db, finding))
+}
+
+fn finish(edit db: State, finding: Finding) {
+  db.reweighings.insert(1, Reweighing { finding })
+  db.weighing = none
+  for id in ["1", "2"] { db.loads.remove(id) }
+}
+
+test "a load is added or removed during its weighing, and doesn't outlast it" {
+  rule = "a load belongs to one weighing, and isn't altered"
+  next = Weighing { id: "second", started_at: Moment.epoch() }
+  expect broken(on_the_scale(), "juma", (db, _) => db.loads.put("3", 5)) == ""
+  expect broken(on_the_scale(), "juma", (db, _) => db.loads.remove("1")) == ""
+  expect broken(on_the_scale(), "juma", (db, _) => db.loads.put("1", 5)) == rule
+  expect broken(stocked(), "juma", (db, _) => db.loads.put("1", 5)) == rule
+  expect broken(on_the_scale(), "juma", (db, _) => { db.weighing = none }) == rule
+  expect broken(on_the_scale(), "juma", (db, _) => { db.weighing = next }) == rule
+}
+
+test "a reweighing has the loads that were on the scale, and ends their weighing" {
+  (rule, finding) = ("a reweighing has the loads that were on the scale", finding_of(fair))
+  loads: List<Amount> = each([90], [40, 50], [45, 45])
+  expect record("juma", Finding { ..finding, loads }) == rule
+  expect broken(on_the_scale(), "juma", (db, _) => db.reweighings.insert(1, Reweighing { finding }))
+    == rule
+
+  // With no weighing there are no loads, but that doesn't mean that the store was found empty.
+  all_gone = Finding {
+    ..finding,
+    loads: [],
+    found: 0,
+    shares: fair.map(share => Share { ..share, loss: share.had }),
+  }
+
+  expect broken(stocked(), "juma", (db, _) => finish(edit db, all_gone)) == rule
 }
 
 test "only the storekeeper weighs" {

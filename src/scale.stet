@@ -91,12 +91,12 @@ fn open_tally(db: State, tx: Tx, weighing_id: Str) -> Tally {
 }
 
 fn tally_of(db: State, weighing: Weighing) -> Tally {
-  loads = db.loads.all().map(row => Load { id: row.key(), weight: row.value() })
+  loads = db.loads.all().to_list().map(((id, weight)) => Load { id, weight })
   found = loads.sum(load => load.weight)
   Tally { id: weighing.id, started_at: weighing.started_at, in_book: db.total, loads, found }
 }
 
 fn clear_scale(edit db: State) {
   db.weighing = none
-  for id in db.loads.all().keys() { db.loads.remove(id) }
+  db.loads.clear()
 }

@@ -153,6 +153,15 @@ pub State is saved_state.Stored {
     kept_order = tx.keeps_rule("a reweighing is decided once, and its figures stay", in_order)
     proved require kept_order
 
+    in_a_weighing = rules.loads_belong_to_a_weighing(before, after)
+    kept_loads = tx.keeps_rule("a load belongs to one weighing, and isn't altered", in_a_weighing)
+    proved require kept_loads
+
+    from_the_scale = rules.findings_are_from_the_scale(before, after)
+    kept_findings =
+      tx.keeps_rule("a reweighing has the loads that were on the scale", from_the_scale)
+    proved require kept_findings
+
     by_another = rules.witness_is_another_grower(before, after, tx)
     kept_witness = tx.keeps_rule("a witness is a grower other than the storekeeper", by_another)
     proved require kept_witness
