@@ -35,9 +35,13 @@ The people
 | The storekeeper | The whole book | Record, strike out and reweigh. She may keep seaweed of her own in the store, but never witnesses |
 | The chair | The whole book, and everyone's sign-in names | Add people and give out roles. She may witness only if she had delivered seaweed herself before the reweighing was recorded, and that delivery wasn't struck out |
 
+The dates
+
+13. A line, a weighing, a reweighing, its witness and its withdrawal are each dated when they're recorded, and can't be backdated.
+
 ## Other rules that a user would notice
 - Weights are in kilograms, to 0.01 kg. The hundredths that are left over from a split go to the growers whose shares were rounded down the most.
-- An entry is dated when it's recorded, in Zanzibar's time, and can't be backdated.
+- Dates are shown in Zanzibar's time.
 - There's one reweighing at a time. It waits for a witness until it's witnessed or withdrawn, and meanwhile each grower's share of it can't be sold.
 - A delivery or a sale that happens while the pile is on the scale waits until the weighing is finished. A mistake can be struck out meanwhile.
 - Whoever recorded a reweighing can't witness it, even if she's no longer the storekeeper.

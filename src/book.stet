@@ -53,9 +53,9 @@ fn fitting(weight: Kg) -> Weight {
 }
 
 // What any number of calls of `write_line` do, for the proof of a loop that makes them. They add
-// lines with this cause and writer, move the weights and the total to match, and touch nothing
-// else.
-pub spec fn has_written(before: State, after: State, cause: Cause, writer: Str) -> Bool {
+// the next lines, with this cause and this change's writer and time, move the weights and the total
+// to match, and touch nothing else.
+pub spec fn has_written(before: State, after: State, cause: Cause, tx: Tx) -> Bool {
   identical(after, State {
     ..before,
     lines: after.lines,
@@ -72,7 +72,8 @@ pub spec fn has_written(before: State, after: State, cause: Cause, writer: Str) 
       } else if after.lines.row(number) is some(line) {
         line.cause == cause
           and not line.is_before_weighing
-          and line.written_by == writer
+          and line.written_by == tx.user_id
+          and line.at == tx.now
           and before.lines.size() < number <= after.lines.size()
       }
     }

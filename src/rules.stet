@@ -170,6 +170,20 @@ pub fn waiting_shares_are_covered(before: State, after: State) -> Bool {
   )
 }
 
+// ## The dates
+
+pub fn entries_are_dated_now(before: State, after: State, tx: Tx) -> Bool {
+  after.lines.all_new_values(before.lines, line => line.at, at => at == tx.now)
+    and (after.weighing == before.weighing or (after.weighing?.started_at else tx.now) == tx.now)
+    and after.reweighings.all_changes(before.reweighings, (_, old_row, new_row) => {
+      row = new_row else return true
+      match row.status {
+        :waiting => old_row is not none or row.finding.at == tx.now
+        :witnessed(_, at) | :withdrawn(_, at, _) => at == tx.now
+      }
+    })
+}
+
 // ## The people
 
 pub fn chair_names_people(before: State, after: State, tx: Tx) -> Bool {
@@ -198,8 +212,11 @@ pub fn storekeeper_weighs(before: State, after: State, tx: Tx) -> Bool {
     )
     and after.reweighings.all_new_values(
       before.reweighings,
-      reweighing => reweighing.status is :withdrawn(..),
-      is_withdrawn => is_storekeeper or not is_withdrawn,
+      reweighing => reweighing.status,
+      status => {
+        :withdrawn(by, _, _) = status else return true
+        is_storekeeper and by == tx.user_id
+      },
     )
 }
 

@@ -290,6 +290,41 @@ test "a share that's waiting can't be sold" {
     == "nobody sells her share of a loss that's waiting"
 }
 
+test "only the storekeeper withdraws a reweighing, and in her own name" {
+  (by, signed) = (each("juma", "asha", "chair"), each("juma", "asha", "chair"))
+  rule = broken(with_a_loss_waiting(), by, (db, tx) => {
+    _ = db.reweighings.update(1, row => { row.status = :withdrawn(signed, tx.now, "Wet") })
+  })
+
+  expect rule == if by == "juma" and signed == "juma" { "" } else { "only the storekeeper weighs" }
+}
+
+test "nothing is dated earlier or later than it's recorded" {
+  offset = each(-1ms, 0ms, 1ms)
+  (at, rule) = (
+    Moment.epoch() + offset,
+    if offset == 0ms { "" } else { "an entry is dated when it's recorded" },
+  )
+  expect broken(stocked(), "juma", (db, tx) => {
+    number = book.write_line(edit db, tx, "asha", :delivery, 5)
+    _ = db.lines.update(number, line => { line.at = at })
+  }) == rule
+
+  expect broken(stocked(), "juma", (db, _) => {
+    db.weighing = Weighing { id: "first", started_at: at }
+  }) == rule
+
+  expect record("juma", Finding { ..finding_of(fair), at }) == rule
+  expect broken(with_a_loss_waiting(), "juma", (db, _) => {
+    _ = db.reweighings.update(1, row => { row.status = :withdrawn("juma", at, "Wet") })
+  }) == rule
+
+  expect broken(with_a_loss_waiting(), "asha", (db, tx) => {
+    witness(edit db, tx, 6, 4)
+    _ = db.reweighings.update(1, row => { row.status = :witnessed("asha", at) })
+  }) == rule
+}
+
 test "an objection is a grower's own, and isn't removed" {
   rule = "an objection is a grower's own, and isn't removed"
   key: (Int, Text) = (1, "asha")

@@ -179,6 +179,10 @@ pub State is saved_state.Stored {
     kept_cover = tx.keeps_rule("nobody sells her share of a loss that's waiting", covered)
     proved require kept_cover
 
+    dated = rules.entries_are_dated_now(before, after, tx)
+    kept_dates = tx.keeps_rule("an entry is dated when it's recorded", dated)
+    proved require kept_dates
+
     own = rules.objections_are_own(before, after, tx)
     kept_objections = tx.keeps_rule("an objection is a grower's own, and isn't removed", own)
     proved require kept_objections

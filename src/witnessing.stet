@@ -39,11 +39,11 @@ fn take_shares(edit db: State, tx: Tx, number: Int, finding: Finding) {
   // Each grower loses the share that was fixed when the pile was weighed, whatever she has
   // delivered or sold since. One who had nothing there loses nothing.
   claim if succeeds { has_lost(old db, db, finding.shares) }
-  claim if succeeds { book.has_written(old db, db, :loss(number), tx.user_id) }
+  claim if succeeds { book.has_written(old db, db, :loss(number), tx) }
 
   for done, share in finding.shares {
     invariant has_lost(old db, db, finding.shares[..done])
-    invariant book.has_written(old db, db, :loss(number), tx.user_id)
+    invariant book.has_written(old db, db, :loss(number), tx)
 
     _ = book.write_line(edit db, tx, share.grower_id, :loss(number), -share.loss)
   }
