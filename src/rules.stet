@@ -220,6 +220,14 @@ pub fn storekeeper_weighs(before: State, after: State, tx: Tx) -> Bool {
     )
 }
 
+// access.deal goes by a deal's owner, so this is what keeps one grower's price from another.
+pub fn deals_are_the_sellers(before: State, after: State) -> Bool {
+  after.deals.all_changes(before.deals, (number, _, new_deal) => {
+    deal = new_deal else return true
+    after.lines.get(number) is some(line) and line.cause is :sale and line.grower_id == deal.owner
+  })
+}
+
 pub fn objections_are_own(before: State, after: State, tx: Tx) -> Bool {
   after.objections.all_changes(
     before.objections,

@@ -1,9 +1,10 @@
 // These tests break each rule on purpose. The mutations never do, so nothing else would notice if a
 // rule were weakened or removed.
+import server/private_rows { Private }
 import server/saved_state
 import ../share/kilograms { Amount, Weight }
 import ./book
-import ./lines { Cause, Change }
+import ./lines { Cause, Change, Deal }
 import ./reweighings { Finding, Reweighing, Status, Weighing }
 import ./shares { Share }
 
@@ -323,6 +324,19 @@ test "nothing is dated earlier or later than it's recorded" {
     witness(edit db, tx, 6, 4)
     _ = db.reweighings.update(1, row => { row.status = :witnessed("asha", at) })
   }) == rule
+}
+
+test "a buyer and a price belong to the grower who sold" {
+  (number, owner) = (each(1, 3, 4), each("asha", "zuhura", "juma"))
+  expect broken(stocked(), "juma", (db, tx) => {
+    _ = book.write_line(edit db, tx, "asha", :sale, -5)
+    db.deals.insert(number, Private(owner, Deal { buyer: "Zanea", price: 800 }))
+  })
+    == if number == 3 and owner == "asha" {
+      ""
+    } else {
+      "a buyer and a price belong to the grower who sold"
+    }
 }
 
 test "an objection is a grower's own, and isn't removed" {

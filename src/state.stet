@@ -201,5 +201,9 @@ pub State is saved_state.Stored {
     numbered = rules.lines_go_in_order(before, after)
     kept_numbers = checks.keeps_rule("a new line is numbered after all the old ones", numbered)
     proved require kept_numbers
+
+    the_sellers = rules.deals_are_the_sellers(before, after)
+    kept_deals = checks.keeps_rule("a buyer and a price belong to the grower who sold", the_sellers)
+    proved require kept_deals
   }
 }
