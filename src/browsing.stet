@@ -8,24 +8,29 @@ import server/sheets
 import server/verbs { Verbs }
 import ./entries { Entry }
 import ./history
-import ./state { database, State }
+import ./lines { Line, Lines }
+import ./state { database, Names, State }
 
 // Newest first. The search is by the grower's name.
 export query find(user: User, db: State, query: Query) -> ServerPage<Entry> {
+  page = query.page_of(matching(db.names, db.lines, query))
+  rows = page.rows.map(((number, line)) => entries.entry(db, user, number, line))
+  ServerPage { rows, total: page.total, query: page.query }
+}
+
+fn matching(names: Names, book: Lines, query: Query) -> List<(Int, Line)> {
   (words, kinds) = (query.search_words(), query.filter_values("kind"))
   var growers = Set<Text>()
-  for row in db.names.all() {
+  for row in names.all() {
     if words.all(word => text_search.contains(row.value(), word)) { _ = growers.add(row.key()) }
   }
 
-  var found = db.lines.all().reversed().to_list()
+  var found = book.all().reversed().to_list()
   found.retain(((_, line)) => {
     growers.has(line.grower_id) and (kinds.is_empty() or kinds.has(entries.kind_of(line).name))
   })
 
-  page = query.page_of(found)
-  rows = page.rows.map(((number, line)) => entries.entry(db, user, number, line))
-  ServerPage { rows, total: page.total, query: page.query }
+  found
 }
 
 // Any member may keep a copy, so it has no buyers or prices.

@@ -5,7 +5,7 @@ import ../share/deals { Price }
 import ../share/kilograms { Kg }
 import ./access
 import ./corrections
-import ./lines { Line }
+import ./lines { Line, Lines }
 import ./state { State }
 
 pub type Kind = delivery | sale | loss | correction
@@ -64,10 +64,14 @@ pub fn kind_of(line: Line) -> Kind {
 
 // What the storekeeper has written lately, newest first, for her to check.
 export query latest(user: User, db: State) -> List<Entry> {
-  var found = List<Entry>()
-  for row in db.lines.all().reversed() {
+  written_lately(db.lines).map(((number, line)) => entry(db, user, number, line))
+}
+
+fn written_lately(book: Lines) -> List<(Int, Line)> {
+  var found = List<(Int, Line)>()
+  for row in book.all().reversed() {
     line = row.value()
-    if line.cause is not :loss(_) { found.push(entry(db, user, row.key(), line)) }
+    if line.cause is not :loss(_) { found.push((row.key(), line)) }
     if found.size == 6 { break }
   }
 

@@ -31,6 +31,8 @@ fn goes_the_right_way(cause: Cause, change: Change) -> Bool {
   }
 }
 
+pub type Lines = store.Table<Int, Line, store.InMemory, LineIndexes>
+
 pub data LineIndexes { grower: store.Index<Text>, struck_line: store.Index<Int> }
 
 pub LineIndexes is store.Indexes<Int, Line> {

@@ -13,12 +13,17 @@ import server/http
 import server/private_rows
 import server/saved_state
 import ./access
+import ./entries
 import ./people
+import ./privacy
 import ./routes
 import ./state { database }
 
 // Only access.deal can look at a sale's buyer and price.
 claim never uses private_rows.read_as except [access.deal]
+
+// And only an entry shows them. privacy.stet proves that it shows a grower none but her own.
+claim never uses access.deal except [entries.entry]
 
 fn main() {
   system.private_file_modes()  // so that this machine's other users can't read what it saves

@@ -21,6 +21,8 @@ pub NameIndexes is store.Indexes<Text, Name> {
   fn add_keys(edit self, _id: Text, name: Name) { @spelling.add_unique(unicode.name_key(name)) }
 }
 
+pub type Names = store.Table<Text, Name, store.InMemory, NameIndexes>
+
 pub type State {
   pub names: store.Table<Text, Name, store.InMemory, NameIndexes> = store.Table(),  // by account
   pub lines: store.Table<Int, Line, store.InMemory, LineIndexes> = store.Table(),  // from 1 up

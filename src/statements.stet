@@ -2,11 +2,15 @@
 import calls
 import fields
 import server/backend { Now, User }
+import server/store
 import ../share/deals
 import ../share/kilograms { Kg, Weight }
 import ./entries { Entry }
 import ./history { Day }
+import ./lines { Line, Lines }
 import ./reports { NamedShare, Summary }
+import ./reweighings { Reweighing }
+import ./shares { Share }
 import ./state { State }
 import ./totals { Totals }
 
@@ -37,24 +41,31 @@ export query of(user: User, db: State, now: Now, grower_id: Text) -> Statement {
 }
 
 fn statement(db: State, reader: User, grower_id: Str, now: Moment) -> Statement {
-  saved = db.lines.all_with_key(it => it.grower, grower_id).values()
-  lines = shown_lines(db, reader, grower_id)
+  numbered = lines_of(db.lines, grower_id)
+  saved = numbered.map(((_, line)) => copy line)
+  shown = numbered.map(((number, line)) => entries.entry(db, reader, number, line))
   Statement {
     name: db.name_of(grower_id),
     weight: db.weight_of(grower_id),
     held_back: db.held_back(grower_id),
     totals: totals.of(saved),
-    proceeds: lines.sum(line => proceeds_of(line.entry)),
-    effects: effects_on(db, grower_id),
-    lines: lines.reversed(),
+    proceeds: shown.sum(proceeds_of),
+    effects: shared_by(db.reweighings, grower_id).map(((number, reweighing, share)) => Effect {
+      summary: reports.summary(db, number, reweighing),
+      share: reports.named(db, share),
+    }),
+    lines: with_weights(shown).reversed(),
     days: history.by_day(saved, now),
   }
 }
 
-fn shown_lines(db: State, reader: User, grower_id: Str) -> List<StatementLine> {
+fn lines_of(book: Lines, grower_id: Str) -> List<(Int, Line)> {
+  book.all_with_key(it => it.grower, grower_id).to_list()
+}
+
+fn with_weights(shown: [Entry]) -> List<StatementLine> {
   var weight_after: Kg = 0, lines = List<StatementLine>()
-  for row in db.lines.all_with_key(it => it.grower, grower_id) {
-    entry = entries.entry(db, reader, row.key(), row.value())
+  for entry in shown {
     weight_after += entry.change
     lines.push(StatementLine { entry, weight_after })
   }
@@ -67,17 +78,18 @@ fn proceeds_of(entry: Entry) -> Int {
   if entry.is_struck_out { 0 } else { deals.proceeds(-entry.change, price) }
 }
 
-fn effects_on(db: State, grower_id: Str) -> List<Effect> {
-  var effects = List<Effect>()
-  for row in db.reweighings.all().reversed() {
+// The reweighings that she has a share of, newest first.
+fn shared_by(
+  reweighings: store.Table<Int, Reweighing>,
+  grower_id: Str,
+) -> List<(Int, Reweighing, Share)> {
+  var found = List<(Int, Reweighing, Share)>()
+  for row in reweighings.all().reversed() {
     reweighing = row.value()
     if reweighing.status is :withdrawn(..) { continue }
     share = reweighing.finding.shares.first_where(it => it.grower_id == grower_id) else continue
-    effects.push(Effect {
-      summary: reports.summary(db, row.key(), reweighing),
-      share: reports.named(db, share),
-    })
+    found.push((row.key(), reweighing, share))
   }
 
-  effects
+  found
 }

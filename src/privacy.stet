@@ -1,0 +1,103 @@
+// Proves that a sale's buyer and price make no difference to what another grower is sent. Each
+// proof makes a reply, changes the deal, and makes it again. Nothing calls this code.
+//
+// Add a proof here for each new query that shows entries. Two runs of a loop aren't known to agree
+// if it's handed the deals, so give a function that loops just the tables that it reads.
+import extra/data_table { Query }
+import server/backend { Now, User }
+import server/private_rows { Private }
+import ./browsing
+import ./entries
+import ./lines { Deal, Line }
+import ./roles { Role }
+import ./state { State }
+import ./statements
+
+type Outcome<T, E> = replied(T) | refused(E)
+
+// A refusal could give a secret away too.
+fn outcome<T, E>(query: fn() -> T fails E) -> Outcome<T, E> {
+  :replied(query() catch refusal { return :refused(refusal) })
+}
+
+// Returns the book with another buyer and price for one sale, if the user may not know them.
+fn with_other_deal(db: State, user: User, sale: Int, other: Deal) -> State? {
+  if user.role == Role.storekeeper.rank() or user.role == Role.chair.rank() { return none }
+  seller = (try db.deals.get(sale)).owner
+  if seller == user.id { return none }
+  var changed = copy db
+  changed.deals.put(sale, Private(seller, other))
+  changed
+}
+
+pub fn entry_hides_deals(
+  db: State,
+  user: User,
+  number: Int,
+  line: Line,
+  sale: Int,
+  other: Deal,
+) -> ProofOnly<Bool> fails nothing {
+  claim result
+
+  changed = with_other_deal(db, user, sale, other) else return proof_only(true)
+  before = entries.entry(db, user, number, line)
+  after = entries.entry(changed, user, number, line)
+  proof_only(identical(before, after))
+}
+
+pub fn latest_hides_deals(db: State, user: User, sale: Int, other: Deal) -> ProofOnly<Bool>
+    fails nothing {
+  claim result
+
+  changed = with_other_deal(db, user, sale, other) else return proof_only(true)
+  before = outcome(() => entries.latest(user, db))
+  after = outcome(() => entries.latest(user, changed))
+  proof_only(identical(before, after))
+}
+
+pub fn search_hides_deals(
+  db: State,
+  user: User,
+  query: Query,
+  sale: Int,
+  other: Deal,
+) -> ProofOnly<Bool> fails nothing {
+  claim result
+
+  changed = with_other_deal(db, user, sale, other) else return proof_only(true)
+  before = outcome(() => browsing.find(user, db, query))
+  after = outcome(() => browsing.find(user, changed, query))
+  proof_only(identical(before, after))
+}
+
+pub fn statement_hides_deals(
+  db: State,
+  user: User,
+  now: Now,
+  grower_id: Text,
+  sale: Int,
+  other: Deal,
+) -> ProofOnly<Bool> fails nothing {
+  claim result
+
+  changed = with_other_deal(db, user, sale, other) else return proof_only(true)
+  before = outcome(() => statements.of(user, db, now, grower_id))
+  after = outcome(() => statements.of(user, changed, now, grower_id))
+  proof_only(identical(before, after))
+}
+
+pub fn own_statement_hides_deals(
+  db: State,
+  user: User,
+  now: Now,
+  sale: Int,
+  other: Deal,
+) -> ProofOnly<Bool> fails nothing {
+  claim result
+
+  changed = with_other_deal(db, user, sale, other) else return proof_only(true)
+  before = outcome(() => statements.own(user, db, now))
+  after = outcome(() => statements.own(user, changed, now))
+  proof_only(identical(before, after))
+}
