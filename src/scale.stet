@@ -5,6 +5,7 @@ import server/backend { Tx, User }
 import ../share/kilograms { Amount, Kg, Weight }
 import ./access
 import ./reweighings { Finding, Reweighing, Weighing }
+import ./roles { Role }
 import ./shares { Stake }
 import ./state { State }
 
@@ -23,6 +24,11 @@ export mutation start(edit db: State, edit tx: Tx) {
 }
 
 export mutation add_load(edit db: State, edit tx: Tx, weighing_id: Text, weight: Amount) {
+  claim succeeds == (tx.role == Role.storekeeper.rank() and (old db).weighing?.id == weighing_id)
+  claim if succeeds {
+    db.loads.sum_change(old db.loads, load => load.units) == weight.units
+  }
+
   _ = open_tally(db, tx, weighing_id)
   db.loads.insert(tx.new_id(), weight)
 }

@@ -5,11 +5,21 @@ import ./access
 import ./book
 import ./lines { Reason }
 import ./reweighings { Finding, Reweighing, Status }
+import ./roles { Role }
 import ./shares { Share }
 import ./state { State }
 
 // A reweighing's figures never change, so its number is enough to say what the witness saw.
 export mutation witness(edit db: State, edit tx: Tx, number: Int) {
+  // The rules would all hold if no reweighing could ever be witnessed.
+  claim if (old db).waiting() is some(waiting)
+      and number == (old db).reweighings.size()
+      and tx.role == Role.grower.rank()
+      and tx.user_id != waiting.recorded_by
+      and can_bear(old db, waiting.shares) {
+    succeeds
+  }
+
   finding = still_waiting(db, number)
   access.check_witness(db, tx, finding)
 
@@ -41,12 +51,24 @@ fn take_shares(edit db: State, tx: Tx, number: Int, finding: Finding) {
   claim if succeeds { has_lost(old db, db, finding.shares) }
   claim if succeeds { book.has_written(old db, db, :loss(number), tx) }
 
+  claim if (old db).waiting() is none and can_bear(old db, finding.shares) { succeeds }
+
   for done, share in finding.shares {
     invariant has_lost(old db, db, finding.shares[..done])
     invariant book.has_written(old db, db, :loss(number), tx)
 
     _ = book.write_line(edit db, tx, share.grower_id, :loss(number), -share.loss)
   }
+}
+
+// Each share is a member's, and she and the store still have that much.
+spec fn can_bear(db: State, shares: [Share]) -> Bool {
+  db.total.units >= shares.sum(share => share.loss.units)
+    and shares.all(share => db.names.row(share.grower_id) is not none)
+    and every id: Text {
+      db.weight_of(id).units
+        >= shares.sum(share => if share.grower_id == id { share.loss.units } else { 0 })
+    }
 }
 
 spec fn has_lost(before: State, after: State, shares: [Share]) -> Bool {
