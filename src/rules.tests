@@ -348,3 +348,13 @@ test "an objection is a grower's own, and isn't removed" {
   objected.objections.put(key, "A sack was missed")
   expect broken(objected, each("asha", "juma"), (db, _) => db.objections.remove(key)) == rule
 }
+
+test "an objection comes from someone who could witness, while the reweighing waits" {
+  (rule, waiting) = ("an objection is a grower's own, and isn't removed", with_a_loss_waiting())
+  var done = copy waiting
+  witness(edit done, tx_of("zuhura"), 6, 4)
+  other = each("juma", "chair")
+  expect broken(waiting, other, (db, _) => db.objections.put((1, other), "No")) == rule
+  expect broken(done, "asha", (db, _) => db.objections.put((1, "asha"), "No")) == rule
+  expect broken(waiting, "asha", (db, _) => db.objections.put((2, "asha"), "No")) == rule
+}
