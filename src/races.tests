@@ -1,0 +1,101 @@
+// People act at the same moment, and the simulation varies their order. Whichever comes first, each
+// is told the truth, and the weights are those of that order.
+import calls { Seen }
+import tasks
+import server/scenarios
+import ./corrections
+import ./desk
+import ./main { play }
+import ./reports
+import ./scale
+import ./village { Village, village }
+import ./witnessing
+
+fn stocked() -> Village {
+  store = village()
+  store.deliver(store.asha, 60)
+  store.deliver(store.bimkubwa, 40)
+  store
+}
+
+// Returns whether each of two calls was accepted.
+fn at_once(first: concurrent fn() -> Bool, second: concurrent fn() -> Bool) -> (Bool, Bool) {
+  accepted = tasks.map_index(2, i => if i == 0 { first() } else { second() })
+  (accepted[0], accepted[1])
+}
+
+test "a delivery at the moment that a weighing ends bears none of its loss" with scenarios {
+  simulate(only: [], () => play(() => {
+    store = stocked()
+    store.weigh([90])
+    finish = Server.scale.finish(Seen.of(store.tally()))
+    (is_finished, is_delivered) = at_once(
+      () => store.juma.client.send(finish) succeeds,
+      () => store.deliver(store.zuhura, 50) succeeds,
+    )
+
+    expect is_finished
+    store.asha.witness(1)
+    expect store.weights()
+      == if is_delivered {
+        "54.00 + 36.00 + 50.00 = 140.00"
+      } else {
+        "54.00 + 36.00 + 0.00 = 90.00"
+      }
+  }))
+}
+
+type Change = late_entry | correction | load
+
+test "a weighing isn't finished on a book or a scale that has just changed" with scenarios {
+  change = each(Change.late_entry, :correction, :load)
+  simulate(only: [], () => play(() => {
+    store = stocked()
+    store.weigh([50])
+    (keeper, seen) = (copy store.juma.client, store.tally())
+    (is_finished, is_changed) = at_once(
+      () => keeper.send(Server.scale.finish(Seen.of(seen))) succeeds,
+      () => match change {
+        :late_entry => keeper.send(Server.desk.deliver(store.zuhura.id, 5, true)) succeeds
+        :correction => keeper.send(Server.corrections.strike_out(2, "A slip")) succeeds
+        :load => keeper.send(Server.scale.add_load(seen.id, 5)) succeeds
+      },
+    )
+
+    expect is_finished != is_changed
+    if is_changed { return }
+    store.zuhura.witness(1)
+    expect store.weights() == "30.00 + 20.00 + 0.00 = 50.00"
+  }))
+}
+
+test "a reweighing is witnessed or withdrawn, and never both" with scenarios {
+  simulate(only: [], () => play(() => {
+    store = stocked()
+    number = store.reweigh([90])
+    (is_witnessed, is_withdrawn) = at_once(
+      () => store.zuhura.witness(number) succeeds,
+      () => store.juma.client.send(Server.witnessing.withdraw(number, "Wet")) succeeds,
+    )
+
+    expect is_witnessed != is_withdrawn
+    expect store.weights()
+      == if is_witnessed { "54.00 + 36.00 + 0.00 = 90.00" } else { "60.00 + 40.00 + 0.00 = 100.00" }
+  }))
+}
+
+test "a sale at the moment of witnessing takes what's free, and no more" with scenarios {
+  is_greedy = each(false, true)
+  simulate(only: [], () => play(() => {
+    store = stocked()
+    number = store.reweigh([90])
+    (is_witnessed, is_sold) = at_once(
+      () => store.zuhura.witness(number) succeeds,
+      () => store.sell(store.asha, if is_greedy { 54.01 } else { 54 }) succeeds,
+    )
+
+    expect is_witnessed and is_sold != is_greedy
+    expect store.weights()
+      == if is_sold { "0.00 + 36.00 + 0.00 = 36.00" } else { "54.00 + 36.00 + 0.00 = 90.00" }
+  }))
+}
