@@ -7,7 +7,7 @@ import ./account { signed_in }
 import ./main { play }
 import ./people { Member, added }
 import ./scale { Tally }
-import ./village { village }
+import ./village { Village, village }
 import ./corrections
 import ./desk
 import ./entries
@@ -67,6 +67,9 @@ test "only the chair can tell what someone's phone number is" with scenarios {
       () => chair.post_call(Server.people.add("Zuhura", "0777111111", :grower)),
       () => chair.post_call(Server.people.add("Zuhura", "0777222222", :grower)),
     )
+
+    work_in_the_store(keeper.client, asha)
+    change_password(asha.client)
   })
 }
 
@@ -82,7 +85,26 @@ test "another grower can't tell who bought someone's seaweed, or for how much" w
       () => keeper.post_call(Server.desk.sell(store.asha.id, 5, "Zanea", 800)),
       () => keeper.post_call(Server.desk.sell(store.asha.id, 5, "Birr", 650)),
     )
+
+    try_the_scale(store)
+    store.zuhura.witness(store.reweigh([4]))
+    change_password(store.zuhura.client)
   })
+}
+
+// `two_worlds` can't find arguments for these calls by itself, so the scenes make them.
+fn change_password(client: TestClient) {
+  client.send(Server.account.change_password("a-password", "another-password"))
+}
+
+fn try_the_scale(store: Village) {
+  store.weigh([4])
+  (outsider, seen) = (copy store.zuhura.client, store.tally())
+  expect outsider.send(Server.scale.add_load(seen.id, 1)) fails _
+  expect outsider.send(Server.scale.remove_load(seen.id, seen.loads[0].id)) fails _
+  expect outsider.send(Server.scale.finish(Seen.of(seen))) fails _
+  expect outsider.send(Server.scale.abandon(Seen.of(seen))) fails _
+  store.juma.client.send(Server.scale.abandon(Seen.of(seen)))
 }
 
 const only_for_the_storekeeper = "/_calls/desk/* /_calls/corrections/* /_calls/witnessing/withdraw /_calls/scale/* except /_calls/scale/tally"
