@@ -8,7 +8,7 @@ import ./desk
 import ./people { member }
 import ./roles { Role }
 import ./scale
-import ./village { Village, village }
+import ./village { Village, is_refused, village }
 import ./witnessing
 
 type Grower = Int where 0 <= it <= 2
@@ -87,12 +87,16 @@ fn Model.follow(edit self, store: Village, event: Event) {
       amount = max(1, @weights[i] * percent / 100)
       may_sell = amount <= @free(i)
       sale = Server.desk.sell(growers[i].id, Kg.units(amount), "", none, @is_weighing)
-      expect may_sell != (keeper.send(sale) fails _)
+      expect may_sell != is_refused(() => keeper.send(sale))
       if may_sell { @write(Slip { grower: i, change: -amount }) }
     }
     :mistime(i) => {
-      expect keeper.send(Server.desk.deliver(growers[i].id, 0.01, not @is_weighing)) fails _
-      expect keeper.send(Server.desk.sell(growers[i].id, 0.01, "", none, not @is_weighing)) fails _
+      expect is_refused(
+        () => keeper.send(Server.desk.deliver(growers[i].id, 0.01, not @is_weighing))
+      )
+      expect is_refused(
+        () => keeper.send(Server.desk.sell(growers[i].id, 0.01, "", none, not @is_weighing))
+      )
     }
     :strike_out(back) => @strike_out(store, @slips.size - back)
     :start_weighing => @start_weighing(store)
@@ -106,7 +110,7 @@ fn Model.follow(edit self, store: Village, event: Event) {
     }
     :witness(i) => {
       is_allowed = @waiting is not none and @may_witness(i)
-      expect is_allowed != (growers[i].witness(@reweighings) fails _)
+      expect is_allowed != is_refused(() => growers[i].witness(@reweighings))
       if not is_allowed { return }
       @move_on(:weighed, :settled)
       for (grower, share) in (@waiting.take() else []) {
@@ -115,7 +119,7 @@ fn Model.follow(edit self, store: Village, event: Event) {
     }
     :withdraw => {
       withdrawal = Server.witnessing.withdraw(@reweighings, "A mistake")
-      expect (@waiting.take() is none) == (keeper.send(withdrawal) fails _)
+      expect (@waiting.take() is none) == is_refused(() => keeper.send(withdrawal))
       @move_on(:weighed, :open)
     }
   }
@@ -126,7 +130,7 @@ fn Model.strike_out(edit self, store: Village, number: Int) {
     and slip.stage is :open
     and slip.change <= @free(slip.grower)
   expect may_strike
-    != (store.juma.client.send(Server.corrections.strike_out(number, "A slip")) fails _)
+    != is_refused(() => store.juma.client.send(Server.corrections.strike_out(number, "A slip")))
   if not may_strike { return }
   @slips[number - 1].stage = :struck_out
   struck = copy @slips[number - 1]
@@ -135,7 +139,7 @@ fn Model.strike_out(edit self, store: Village, number: Int) {
 
 fn Model.start_weighing(edit self, store: Village) {
   may_start = not @is_weighing and @waiting is none and @weights.sum() > 0
-  expect may_start != (store.weigh([]) fails _)
+  expect may_start != is_refused(() => store.weigh([]))
   if may_start { @is_weighing = true }
 }
 
@@ -146,7 +150,8 @@ fn Model.finish_weighing(edit self, store: Village, found: Int) {
   }
 
   // Late sales may have emptied the book.
-  expect (@weights.sum() == 0) == (keeper.send(Server.scale.finish(Seen.of(store.tally()))) fails _)
+  expect (@weights.sum() == 0)
+    == is_refused(() => { _ = keeper.send(Server.scale.finish(Seen.of(store.tally()))) })
   if @weights.sum() == 0 { return }
   shares = shares_by_hand(@weights, @weights.sum() - found)
   everyone: List<Grower> = [0, 1, 2]

@@ -1,6 +1,6 @@
 // People act at the same moment, and the simulation varies their order. Whichever comes first, each
 // is told the truth, and the weights are those of that order.
-import calls { Seen }
+import calls { CallError, Seen }
 import tasks
 import server/scenarios
 import ./corrections
@@ -8,7 +8,7 @@ import ./desk
 import ./main { play }
 import ./reports
 import ./scale
-import ./village { Village, village }
+import ./village { Village, is_refused, village }
 import ./witnessing
 
 fn stocked() -> Village {
@@ -19,8 +19,11 @@ fn stocked() -> Village {
 }
 
 // Returns whether each of two calls was accepted.
-fn at_once(first: concurrent fn() -> Bool, second: concurrent fn() -> Bool) -> (Bool, Bool) {
-  accepted = tasks.map_index(2, i => if i == 0 { first() } else { second() })
+fn at_once(
+  first: concurrent fn() fails CallError,
+  second: concurrent fn() fails CallError,
+) -> (Bool, Bool) {
+  accepted = tasks.map_index(2, i => not is_refused(() => if i == 0 { first() } else { second() }))
   (accepted[0], accepted[1])
 }
 
@@ -29,10 +32,8 @@ test "a delivery at the moment that a weighing ends bears none of its loss" with
     store = stocked()
     store.weigh([90])
     finish = Server.scale.finish(Seen.of(store.tally()))
-    (is_finished, is_delivered) = at_once(
-      () => store.juma.client.send(finish) succeeds,
-      () => store.deliver(store.zuhura, 50) succeeds,
-    )
+    (is_finished, is_delivered) =
+      at_once(() => { _ = store.juma.client.send(finish) }, () => store.deliver(store.zuhura, 50))
 
     expect is_finished
     store.asha.witness(1)
@@ -54,11 +55,11 @@ test "a weighing isn't finished on a book or a scale that has just changed" with
     store.weigh([50])
     (keeper, seen) = (copy store.juma.client, store.tally())
     (is_finished, is_changed) = at_once(
-      () => keeper.send(Server.scale.finish(Seen.of(seen))) succeeds,
+      () => { _ = keeper.send(Server.scale.finish(Seen.of(seen))) },
       () => match change {
-        :late_entry => keeper.send(Server.desk.deliver(store.zuhura.id, 5, true)) succeeds
-        :correction => keeper.send(Server.corrections.strike_out(2, "A slip")) succeeds
-        :load => keeper.send(Server.scale.add_load(seen.id, 5)) succeeds
+        :late_entry => keeper.send(Server.desk.deliver(store.zuhura.id, 5, true))
+        :correction => keeper.send(Server.corrections.strike_out(2, "A slip"))
+        :load => keeper.send(Server.scale.add_load(seen.id, 5))
       },
     )
 
@@ -74,8 +75,8 @@ test "a reweighing is witnessed or withdrawn, and never both" with scenarios {
     store = stocked()
     number = store.reweigh([90])
     (is_witnessed, is_withdrawn) = at_once(
-      () => store.zuhura.witness(number) succeeds,
-      () => store.juma.client.send(Server.witnessing.withdraw(number, "Wet")) succeeds,
+      () => store.zuhura.witness(number),
+      () => store.juma.client.send(Server.witnessing.withdraw(number, "Wet")),
     )
 
     expect is_witnessed != is_withdrawn
@@ -90,8 +91,8 @@ test "a sale at the moment of witnessing takes what's free, and no more" with sc
     store = stocked()
     number = store.reweigh([90])
     (is_witnessed, is_sold) = at_once(
-      () => store.zuhura.witness(number) succeeds,
-      () => store.sell(store.asha, if is_greedy { 54.01 } else { 54 }) succeeds,
+      () => store.zuhura.witness(number),
+      () => store.sell(store.asha, if is_greedy { 54.01 } else { 54 }),
     )
 
     expect is_witnessed and is_sold != is_greedy

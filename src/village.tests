@@ -1,5 +1,5 @@
 // The people whom most scenes begin with.
-import calls { Seen }
+import calls { CallError, Seen }
 import server/scenarios { wait }
 import ../share/deals { Buyer, Price }
 import ../share/kilograms { Amount, Weight }
@@ -73,4 +73,14 @@ pub fn Village.weights(self) -> Text {
   pile = @asha.client.send(Server.pile.now())
   growers = pile.holdings.filter(it => it.name is "Asha" | "Bimkubwa" | "Zuhura")
   "{growers.map(it => "{it.weight}").join(" + ")} = {pile.total}"
+}
+
+// A change that breaks a rule fails too, with a 500, and that mustn't pass for a refusal.
+pub fn is_refused(call: fn() fails CallError) -> Bool {
+  call() catch e {
+    expect e.kind is :invalid | :forbidden | :not_found
+    return true
+  }
+
+  false
 }
