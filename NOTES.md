@@ -2,6 +2,7 @@
 
 ## Open questions
 - **What does "in the store that day" mean, on a day with a delivery and a reweighing?** We go by the order of events. A loss is shared by what each grower had in the pile that was weighed, so seaweed that arrives later that day bears none of it.
+- **Should a weighing that was given up or withdrawn count as having found a loss?** We say no, since nobody witnessed it. So seaweed that arrives after one, and before the pile is weighed again, shares in all that the next one finds.
 - **What if the pile weighs more than the book says?** The brief only has losses. We refuse such a reweighing, since the likely cause is a delivery that wasn't recorded, and sharing out the gain would give one grower's seaweed to the rest.
 - **How is a mistake mended once a reweighing has been worked out from it?** Today it can't be, since that would change shares that a grower has witnessed.
 - **Who may see whose weight?** We take "shared store book" to mean that every member sees every weight, so anyone can check the sums. Buyers and prices are private.
@@ -45,7 +46,7 @@ The dates
 - There's one reweighing at a time. It waits for a witness until it's witnessed or withdrawn, and meanwhile each grower's share of it can't be sold.
 - A delivery or a sale that happens while the pile is on the scale waits until the weighing is finished. A mistake can be struck out meanwhile.
 - Whoever recorded a reweighing can't witness it, even if she's no longer the storekeeper.
-- An objection is shown to everyone, but doesn't stop another grower from witnessing.
+- Only someone who could witness a reweighing can object to it, while it waits. An objection is shown to everyone, but doesn't stop another grower from witnessing.
 - A delivery or a sale can be struck out until a reweighing is recorded after it. Withdrawing that reweighing frees it again.
 - No two people have the same name, so that a delivery can't go to the wrong one.
 - A phone number is the same sign-in name however it's spaced, and with or without +255.

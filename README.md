@@ -18,22 +18,39 @@ The server is in src/. Start at state.stet for the data, rules.stet for what eve
 ## What's proved
 These are proved of every change that the server can make, and are tested again as each is saved:
 - The growers' weights add up to the store's total, and each is the sum of that grower's lines.
-- No line is changed or removed. A correction undoes exactly one delivery or sale.
-- Only a storekeeper writes a delivery, a sale or a correction, or records or withdraws a reweighing.
+- No line is changed or removed, and a new one is numbered after all the old ones.
+- A correction undoes exactly one delivery or sale. That line wasn't struck out already, and no reweighing was worked out from it, unless that was withdrawn.
+- Only a storekeeper writes a delivery, a sale or a correction, or records or withdraws a reweighing, and she does so in her own name.
+- While the pile is on the scale, a delivery or a sale is only saved with the storekeeper's word that it happened before the weighing began.
+- A reweighing has exactly the loads that were on the scale, and no load is carried over to another weighing.
 - A reweighing's shares are of what each grower had when it was recorded, and never change. Witnessing takes just those shares, so a later delivery bears none of the loss.
-- A loss is taken only as its reweighing is witnessed, which happens at most once. The witness isn't a storekeeper, whoever recorded it, or a chair who has never delivered.
+- A loss is taken only as its reweighing is witnessed, which happens at most once. The witness isn't a storekeeper, or whoever recorded it. A chair needs a delivery of her own from before the reweighing, which isn't struck out. The same goes for whoever objects.
 - Nobody sells her share of a loss that's waiting for a witness.
+- A line, a weighing, a reweighing, its witness and its withdrawal are dated by the server's clock as they're recorded.
+- A sale's buyer and price are stored as belonging to the grower who sold.
 
-It's also proved that a loss divides into shares that add up to it exactly, each within 0.01 kg of its proportion. And a sale's buyer and price can only be read through one function, which gives a grower none but her own.
+These are proved of the functions that do the work:
+- A loss divides into shares that add up to it exactly, each within 0.01 kg of its proportion.
+- A storekeeper's delivery or sale for a member is accepted, unless it's mistimed for a weighing, takes more than is free or overfills the store. It moves that grower's weight by just what was entered, and nobody else's. Her load is accepted during its weighing, and adds just its weight to the scale.
+- Someone with the grower's role can witness a waiting reweighing that she didn't record, so long as the book still holds each share and names its owner.
+- Changing a sale's buyer or price makes no difference to what any other grower gets from a statement, the book's search or the latest entries, even a refusal. They can only be read by the function that fills in an entry, which is proved to hide them too.
+
+### Where the proofs stop
+- They take the store, the sign-in and the clock on trust, and say nothing of a call that panics. That saves nothing.
+- They cover this build's changes. Of rows that another build saved, a start only tests the sums, the lines' numbers and whose each price is.
+- They go by accounts and their roles at the time. The app can't know whether a witness really watched, or whether the storekeeper was right to say that a delivery came before the weighing. Nor can it know that she recorded each one before she finished.
+- The proof about prices leaves out the other routes, and how long a reply takes.
+
+## What's checked as it runs
+- Only a chair gives or changes a name, and no name is removed. This isn't proved, since the prover doesn't know whose change adds the first chair.
+- A reweighing's loads add up to what it found, and its shares to the pile and the loss, in proportion. That's checked as each is recorded.
 
 ## What's only tested
-- That a proper delivery, sale or witness is accepted, and saves the weight that was entered. One test compares the server with a book kept by hand, through generated events.
-- That a new delivery is kept out of a weighing that's under way, and that a line can't be struck out twice, or after a reweighing.
-- That only the chair manages people, that visitors see nothing, and that no reply gives away a price or a phone number.
+- That a proper correction, withdrawal or chair's witness is accepted, and that a weighing can be started, finished or given up. One test compares the server with a book kept by hand, through generated events.
+- That a request is refused in words, and not by a panic or a broken rule. Two searches send generated requests, one of them while a loss waits for its witness.
+- That only the chair manages people, that visitors see nothing, that no route gives away a price or a phone number, and that a grower does see her own prices.
 - Stale screens, lost replies, people acting at once, and restarts. test/busy_store.py runs a year with 200 growers through the built server.
 - Every screen, figure and chart. Nothing about the page is proved.
-
-The app can't know whether a witness really watched, or whether the storekeeper recorded each delivery before she began to weigh.
 
 ## Stet's parts
 The page uses Stet's look, icons, avatar, data_table, dialog, toasts, tabs and combobox. It has no use for the others. The chart is drawn by hand, since there's no part for one.
