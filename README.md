@@ -39,7 +39,7 @@ These are proved of the functions that do the work:
 - They take the store, the sign-in and the clock on trust, and say nothing of a call that panics. That saves nothing.
 - They cover this build's changes. Of rows that another build saved, a start only tests the sums, the lines' numbers and whose each price is.
 - They go by accounts and their roles at the time. The app can't know whether a witness really watched, or whether the storekeeper was right to say that a delivery came before the weighing. Nor can it know that she recorded each one before she finished.
-- The proof about prices leaves out the other routes, and how long a reply takes.
+- The proof about prices leaves out how long a reply takes, and the other routes. Those can't read a price, but a new one could compare it with a guess, which only a test would notice.
 
 ## What's checked as it runs
 - Only a chair gives or changes a name, and no name is removed. This isn't proved, since the prover doesn't know whose change adds the first chair.

@@ -18,7 +18,7 @@ export mutation deliver(
   is_before_weighing: Bool = false,
 ) {
   // The rules would all hold if every delivery were refused, or saved with another weight.
-  claim succeeds == (may_enter(old db, tx, grower_id, weight.units, is_before_weighing))
+  claim succeeds == may_enter(old db, tx, grower_id, weight.units, is_before_weighing)
   claim if succeeds { has_entered(old db, db, grower_id, :delivery, weight.units) }
 
   access.check_storekeeper(tx)
@@ -35,7 +35,7 @@ export mutation sell(
   price: Price?,
   is_before_weighing: Bool = false,
 ) {
-  claim succeeds == (may_enter(old db, tx, grower_id, -weight.units, is_before_weighing))
+  claim succeeds == may_enter(old db, tx, grower_id, -weight.units, is_before_weighing)
   claim if succeeds { has_entered(old db, db, grower_id, :sale, -weight.units) }
 
   access.check_storekeeper(tx)

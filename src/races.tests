@@ -6,7 +6,6 @@ import server/scenarios
 import ./corrections
 import ./desk
 import ./main { play }
-import ./reports
 import ./scale
 import ./village { Village, is_refused, village }
 import ./witnessing

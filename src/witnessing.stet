@@ -50,7 +50,6 @@ fn take_shares(edit db: State, tx: Tx, number: Int, finding: Finding) {
   // delivered or sold since. One who had nothing there loses nothing.
   claim if succeeds { has_lost(old db, db, finding.shares) }
   claim if succeeds { book.has_written(old db, db, :loss(number), tx) }
-
   claim if (old db).waiting() is none and can_bear(old db, finding.shares) { succeeds }
 
   for done, share in finding.shares {
