@@ -1,13 +1,14 @@
-import calls { Edit }
+import calls { Edit, Seen }
 import tasks
 import server/scenarios { kill, start }
 import ./main { play }
-import ./people { member }
+import ./people { added, member }
 import ./roles { Role }
 import ./village { Village, village }
 import ./pile
 import ./corrections
 import ./reports
+import ./scale
 
 // Asha had 60 kg and Bimkubwa 40, and reweighing 1 has found 90.
 fn with_a_loss_waiting() -> Village {
@@ -79,6 +80,36 @@ test "no storekeeper witnesses, nor whoever recorded it, nor a chair who grows n
     expect store.juma.witness(1) fails e and e.message.contains("You recorded")
     expect store.asha.witness(1) fails e and e.kind is :forbidden
     expect store.weights() == "60.00 + 40.00 + 0.00 = 100.00"
+  })
+}
+
+type Part = starts | adds_a_load | removes_a_load
+
+test "whoever worked the scale can't witness, even if another storekeeper finished" with scenarios {
+  part = each(Part.starts, :adds_a_load, :removes_a_load)
+  play(() => {
+    (store, helper) = (village(), added("Haji", :storekeeper))
+    store.deliver(store.asha, 100)
+    (if part is :starts { helper } else { store.juma }).client.send(Server.scale.start())
+    id = store.tally().id
+    store.juma.client.send(Server.scale.add_load(id, 40))
+    match part {
+      :starts => {}
+      :adds_a_load => helper.client.send(Server.scale.add_load(id, 50))
+      :removes_a_load => helper.client.send(Server.scale.remove_load(id, store.tally().loads[0].id))
+    }
+
+    _ = member("chair").client
+      .send(Server.people.set_role(helper.id, Edit.of(Role.storekeeper, Role.grower)))
+    number = store.juma.client.send(Server.scale.finish(Seen.of(store.tally())))
+    expect helper.witness(number) fails e and e.kind is :forbidden
+    expect helper.client.send(Server.witnessing.object(number, "No")) fails e
+      and e.kind is :forbidden
+    expect store.weights() == "100.00 + 0.00 + 0.00 = 100.00"
+
+    // She had no part in the next one.
+    store.juma.client.send(Server.witnessing.withdraw(number, "Nobody else saw it"))
+    helper.witness(store.reweigh([90]))
   })
 }
 
