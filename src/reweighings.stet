@@ -4,7 +4,8 @@ import ./lines { Reason }
 import ./shares { Share }
 
 // The pile is far larger than the scale, so it's weighed a load at a time, which can take hours.
-pub data Weighing { id: Text, started_at: Moment }
+// Its weighers are the storekeepers who started it, or added or removed a load.
+pub data Weighing { id: Text, started_at: Moment, weighers: List<Text> = [] }
 
 // What a finished weighing found, and each grower's share of the loss. The shares are worked out
 // there and then, so nothing that's delivered or sold afterwards can change them.
@@ -16,6 +17,7 @@ pub data Finding {
   loads: List<Amount>,
   found: Weight,
   shares: List<Share>,
+  weighers: List<Text> = [],  // as in its Weighing
 }
   where found.units == loads.sum(load => load.units)
     and in_book.units == shares.sum(share => share.had.units)

@@ -78,7 +78,7 @@ pub fn weighing_takes_nothing_new(before: State, after: State) -> Bool {
 
 // So a load is only ever counted in the weighing that it was weighed in.
 pub fn loads_belong_to_a_weighing(before: State, after: State) -> Bool {
-  if before.weighing is not none and after.weighing != before.weighing {
+  if before.weighing is not none and after.weighing?.id != before.weighing?.id {
     return after.loads.size() == 0
   }
 
@@ -87,13 +87,24 @@ pub fn loads_belong_to_a_weighing(before: State, after: State) -> Bool {
   })
 }
 
+// The store may change hands during a weighing, so a role doesn't say who had a part in it.
+pub fn weighers_are_listed(before: State, after: State, tx: Tx) -> Bool {
+  weighing = after.weighing else return true
+  is_listed = weighing.weighers.has(tx.user_id)
+  earlier = before.weighing else return is_listed
+  if earlier.id != weighing.id { return is_listed }
+  earlier.weighers.all(id => weighing.weighers.has(id))
+    and after.loads.all_changes(before.loads, (_, _, _) => is_listed)
+}
+
 // A Finding's type says that what it found is the sum of its loads.
 pub fn findings_are_from_the_scale(before: State, after: State) -> Bool {
   after.reweighings.all_changes(before.reweighings, (_, old_row, new_row) => {
     if old_row is not none { return true }
     finding = new_row?.finding else return true
-    before.weighing is not none
+    before.weighing is some(weighing)
       and after.weighing is none
+      and finding.weighers == weighing.weighers
       and finding.loads == before.loads.all().to_list().map(((_, weight)) => weight)
   })
 }
@@ -132,6 +143,7 @@ pub fn witness_is_another_grower(before: State, after: State, tx: Tx) -> Bool {
 
 fn is_another_grower(db: State, tx: Tx, finding: Finding) -> Bool {
   if tx.role == Role.storekeeper.rank() or tx.user_id == finding.recorded_by { return false }
+  if finding.weighers.has(tx.user_id) { return false }
   tx.role != Role.chair.rank() or db.lines.all().to_list().any(((number, line)) => {
     number <= finding.last_line
       and line.grower_id == tx.user_id
@@ -173,8 +185,14 @@ pub fn waiting_shares_are_covered(before: State, after: State) -> Bool {
 // ## The dates
 
 pub fn entries_are_dated_now(before: State, after: State, tx: Tx) -> Bool {
-  after.lines.all_new_values(before.lines, line => line.at, at => at == tx.now)
-    and (after.weighing == before.weighing or (after.weighing?.started_at else tx.now) == tx.now)
+  is_dated = if after.weighing?.id == before.weighing?.id {
+    after.weighing?.started_at == before.weighing?.started_at
+  } else {
+    (after.weighing?.started_at else tx.now) == tx.now
+  }
+
+  is_dated
+    and after.lines.all_new_values(before.lines, line => line.at, at => at == tx.now)
     and after.reweighings.all_changes(before.reweighings, (_, old_row, new_row) => {
       row = new_row else return true
       match row.status {

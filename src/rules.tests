@@ -10,7 +10,7 @@ import ./shares { Share }
 
 fn tx_of(name: Str) -> Tx {
   role: Role = match name {
-    "juma" => :storekeeper
+    "juma" | "haji" => :storekeeper
     "chair" => :chair
     else => :grower
   }
@@ -37,6 +37,7 @@ fn finding_of(shares: List<Share>, by: Str = "juma") -> Finding {
     loads: [50, 40],
     found: 90,
     shares,
+    weighers: ["juma"],
   }
 }
 
@@ -138,7 +139,7 @@ test "the weights have to add up to the total, and to each grower's lines" {
 // The pile has been weighed in two loads, and the weighing isn't finished yet.
 fn on_the_scale() -> State {
   var db = stocked()
-  db.weighing = Weighing { id: "first", started_at: Moment.epoch() }
+  db.weighing = Weighing { id: "first", started_at: Moment.epoch(), weighers: ["juma"] }
   db.loads.put("1", 50)
   db.loads.put("2", 40)
   db
@@ -171,7 +172,7 @@ fn finish(edit db: State, finding: Finding) {
 
 test "a load is added or removed during its weighing, and doesn't outlast it" {
   rule = "a load belongs to one weighing, and isn't altered"
-  next = Weighing { id: "second", started_at: Moment.epoch() }
+  next = Weighing { id: "second", started_at: Moment.epoch(), weighers: ["juma"] }
   expect broken(on_the_scale(), "juma", (db, _) => db.loads.put("3", 5)) == ""
   expect broken(on_the_scale(), "juma", (db, _) => db.loads.remove("1")) == ""
   expect broken(on_the_scale(), "juma", (db, _) => db.loads.put("1", 5)) == rule
@@ -180,10 +181,25 @@ test "a load is added or removed during its weighing, and doesn't outlast it" {
   expect broken(on_the_scale(), "juma", (db, _) => { db.weighing = next }) == rule
 }
 
+test "whoever starts a weighing or changes its loads is listed, and stays so" {
+  rule = "a weighing lists everyone who worked the scale"
+  weighers: List<Text> = each([], ["juma"], ["haji"], ["juma", "haji"])
+  weighing = Weighing { id: "first", started_at: Moment.epoch(), weighers }
+  expect broken(stocked(), "haji", (db, _) => { db.weighing = weighing })
+    == if weighers.has("haji") { "" } else { rule }
+
+  is_adding = each(false, true)
+  expect broken(on_the_scale(), "haji", (db, _) => {
+    db.weighing = weighing
+    if is_adding { db.loads.put("3", 5) } else { db.loads.remove("1") }
+  }) == if weighers.size == 2 { "" } else { rule }
+}
+
 test "a reweighing has the loads that were on the scale, and ends their weighing" {
   (rule, finding) = ("a reweighing has the loads that were on the scale", finding_of(fair))
   loads: List<Amount> = each([90], [40, 50], [45, 45])
   expect record("juma", Finding { ..finding, loads }) == rule
+  expect record("juma", Finding { ..finding, weighers: [] }) == rule
   expect broken(on_the_scale(), "juma", (db, _) => db.reweighings.insert(1, Reweighing { finding }))
     == rule
 
@@ -249,10 +265,11 @@ test "a chair is a grower only by a delivery that stands, from before the reweig
     }
 }
 
-test "whoever recorded a reweighing isn't its witness, and nobody signs for another" {
+test "whoever weighed or recorded a reweighing isn't its witness, and nobody signs for another" {
   rule = "a witness is a grower other than the storekeeper"
   var before = stocked()
-  before.reweighings.insert(1, Reweighing { finding: finding_of(fair, by: "asha") })
+  finding = each(finding_of(fair, by: "asha"), Finding { ..finding_of(fair), weighers: ["asha"] })
+  before.reweighings.insert(1, Reweighing { finding })
   expect broken(before, "asha", (db, tx) => witness(edit db, tx, 6, 4)) == rule
   expect broken(with_a_loss_waiting(), "asha", (db, tx) => {
     witness(edit db, tx, 6, 4)
@@ -312,7 +329,11 @@ test "nothing is dated earlier or later than it's recorded" {
   }) == rule
 
   expect broken(stocked(), "juma", (db, _) => {
-    db.weighing = Weighing { id: "first", started_at: at }
+    db.weighing = Weighing { id: "first", started_at: at, weighers: ["juma"] }
+  }) == rule
+
+  expect broken(on_the_scale(), "juma", (db, _) => {
+    db.weighing = Weighing { id: "first", started_at: at, weighers: ["juma"] }
   }) == rule
 
   expect record("juma", Finding { ..finding_of(fair), at }) == rule

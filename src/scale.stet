@@ -20,7 +20,7 @@ export mutation start(edit db: State, edit tx: Tx) {
   access.check_storekeeper(tx)
   if db.weighing is not none { fail calls.invalid("The pile is already being weighed.") }
   check_can_reweigh(db)
-  db.weighing = Weighing { id: tx.new_id(), started_at: tx.now }
+  db.weighing = Weighing { id: tx.new_id(), started_at: tx.now, weighers: [tx.user_id] }
 }
 
 export mutation add_load(edit db: State, edit tx: Tx, weighing_id: Text, weight: Amount) {
@@ -30,12 +30,20 @@ export mutation add_load(edit db: State, edit tx: Tx, weighing_id: Text, weight:
   }
 
   _ = open_tally(db, tx, weighing_id)
+  list_as_weigher(edit db.weighing, tx.user_id)
   db.loads.insert(tx.new_id(), weight)
 }
 
 export mutation remove_load(edit db: State, edit tx: Tx, weighing_id: Text, id: Text) {
   _ = open_tally(db, tx, weighing_id)
+  list_as_weigher(edit db.weighing, tx.user_id)
   db.loads.remove(id)
+}
+
+fn list_as_weigher(edit under_way: Weighing?, id: Str) {
+  if edit under_way is some(weighing) and not weighing.weighers.has(id) {
+    weighing.weighers.push(id)
+  }
 }
 
 export mutation abandon(edit db: State, edit tx: Tx, seen: Seen<Tally>) {
@@ -79,6 +87,7 @@ fn finding_of(db: State, tx: Tx, weighed: Tally) -> Finding {
     loads: weighed.loads.map(load => load.weight),
     found: weighed.found,
     shares: shares.divide(db.total - weighed.found, stakes(db), db.total),
+    weighers: db.weighing?.weighers else panic("the weighing is still open"),
   }
 }
 

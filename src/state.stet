@@ -159,6 +159,10 @@ pub State is saved_state.Stored {
     kept_loads = tx.keeps_rule("a load belongs to one weighing, and isn't altered", in_a_weighing)
     proved require kept_loads
 
+    listed = rules.weighers_are_listed(before, after, tx)
+    kept_weighers = tx.keeps_rule("a weighing lists everyone who worked the scale", listed)
+    proved require kept_weighers
+
     from_the_scale = rules.findings_are_from_the_scale(before, after)
     kept_findings =
       tx.keeps_rule("a reweighing has the loads that were on the scale", from_the_scale)
