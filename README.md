@@ -24,7 +24,7 @@ These are proved of every change that the server can make, and are tested again 
 - While the pile is on the scale, a delivery or a sale is only saved with the storekeeper's word that it happened before the weighing began.
 - A reweighing has exactly the loads that were on the scale, and no load is carried over to another weighing.
 - A reweighing's shares are of what each grower had when it was recorded, and never change. Witnessing takes just those shares, so a later delivery bears none of the loss.
-- A loss is taken only as its reweighing is witnessed, which happens at most once. The witness isn't a storekeeper, or whoever recorded it. A chair needs a delivery of her own from before the reweighing, which isn't struck out. The same goes for whoever objects.
+- A loss is taken only as its reweighing is witnessed, which happens at most once. The witness isn't a storekeeper, or anyone who started that weighing, changed its loads or finished it. A chair needs a delivery of her own from before the reweighing, which isn't struck out. The same goes for whoever objects.
 - Nobody sells her share of a loss that's waiting for a witness.
 - A line, a weighing, a reweighing, its witness and its withdrawal are dated by the server's clock as they're recorded.
 - A sale's buyer and price are stored as belonging to the grower who sold.
@@ -32,12 +32,12 @@ These are proved of every change that the server can make, and are tested again 
 These are proved of the functions that do the work:
 - A loss divides into shares that add up to it exactly, each within 0.01 kg of its proportion.
 - A storekeeper's delivery or sale for a member is accepted, unless it's mistimed for a weighing, takes more than is free or overfills the store. It moves that grower's weight by just what was entered, and nobody else's. Her load is accepted during its weighing, and adds just its weight to the scale.
-- Someone with the grower's role can witness a waiting reweighing that she didn't record, so long as the book still holds each share and names its owner.
+- Someone with the grower's role can witness a waiting reweighing that she had no part in, so long as the book still holds each share and names its owner.
 - Changing a sale's buyer or price makes no difference to what any other grower gets from a statement, the book's search or the latest entries, even a refusal. They can only be read by the function that fills in an entry, which is proved to hide them too.
 
 ### Where the proofs stop
 - They take the store, the sign-in and the clock on trust, and say nothing of a call that panics. That saves nothing.
-- They cover this build's changes. Of rows that another build saved, a start only tests the sums, the lines' numbers and whose each price is.
+- They cover this build's changes. Of rows that another build saved, a start only tests the sums, the lines' numbers and whose each price is. If that build didn't save who worked the scale, only whoever finishes the weighing is known.
 - They go by accounts and their roles at the time. The app can't know whether a witness really watched, or whether the storekeeper was right to say that a delivery came before the weighing. Nor can it know that she recorded each one before she finished.
 - The proof about prices leaves out how long a reply takes, and the other routes. Those can't read a price, but a new one could compare it with a guess, which only a test would notice.
 

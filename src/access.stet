@@ -28,10 +28,12 @@ table standing_for(role: Role, is_recorder: Bool, is_growing_chair: Bool) -> Sta
 
 pub fn standing(db: State, id: Str, rank: Int, finding: Finding) -> Standing {
   // The rules would all hold if nobody could witness.
-  claim if roles.with_rank(rank) is :grower and id != finding.recorded_by { result is :may_witness }
+  claim if roles.with_rank(rank) is :grower {
+    (result is :may_witness) == (id != finding.recorded_by and not finding.weighers.has(id))
+  }
 
   role = roles.with_rank(rank)
-  standing_for(role, id == finding.recorded_by, role is :chair and had_delivered(db, id, finding))
+  standing_for(role, finding.keepers().has(id), role is :chair and had_delivered(db, id, finding))
 }
 
 // A delivery that was recorded after the reweighing doesn't count, since it could still be struck

@@ -31,7 +31,7 @@ pub data Objection { key name: Text, reason: Text }
 
 pub data Report {
   summary: Summary,
-  recorded_by: Text,
+  weighed_by: List<Text>,
   loads: List<Amount>,
   shares: List<NamedShare>,
   own_share: NamedShare?,
@@ -51,7 +51,7 @@ export query one(user: User, db: State, number: Int) -> Report {
   shares = finding.shares.map(share => named(db, share))
   Report {
     summary: summary(db, number, reweighing),
-    recorded_by: db.name_of(finding.recorded_by),
+    weighed_by: finding.keepers().map(id => db.name_of(id)),
     loads: finding.loads,
     own_share: shares.first_where(share => share.grower_id == user.id),
     shares,

@@ -31,6 +31,11 @@ fn is_in_proportion(share: Share, pile: Weight, found: Weight) -> Bool {
   (share.loss.units * pile.units - exact).abs() < pile.units
 }
 
+// The weighers, and then whoever finished the weighing, if she wasn't one of them.
+pub fn Finding.keepers(self) -> List<Text> {
+  if @weighers.has(@recorded_by) { @weighers } else { @weighers + [@recorded_by] }
+}
+
 pub fn Finding.loss_of(self, grower_id: Str) -> Kg {
   Kg.units(@shares.sum(share => if share.grower_id == grower_id { share.loss.units } else { 0 }))
 }

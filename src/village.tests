@@ -65,7 +65,11 @@ pub fn Village.tally(self) -> Tally {
 // Returns the number of the reweighing, which is left waiting for a witness.
 pub fn Village.reweigh(self, loads: [Amount]) -> Int {
   @weigh(loads)
-  @juma.client.send(Server.scale.finish(Seen.of(@tally())))
+  @finish(@juma)
+}
+
+pub fn Village.finish(self, keeper: Member) -> Int {
+  keeper.client.send(Server.scale.finish(Seen.of(@tally())))
 }
 
 // Asha's, Bimkubwa's and Zuhura's weights, and then the store's total.

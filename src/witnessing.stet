@@ -16,6 +16,7 @@ export mutation witness(edit db: State, edit tx: Tx, number: Int) {
       and number == (old db).reweighings.size()
       and tx.role == Role.grower.rank()
       and tx.user_id != waiting.recorded_by
+      and not waiting.weighers.has(tx.user_id)
       and can_bear(old db, waiting.shares) {
     succeeds
   }

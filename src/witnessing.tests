@@ -1,4 +1,4 @@
-import calls { Edit, Seen }
+import calls { Edit }
 import tasks
 import server/scenarios { kill, start }
 import ./main { play }
@@ -101,7 +101,7 @@ test "whoever worked the scale can't witness, even if another storekeeper finish
 
     _ = member("chair").client
       .send(Server.people.set_role(helper.id, Edit.of(Role.storekeeper, Role.grower)))
-    number = store.juma.client.send(Server.scale.finish(Seen.of(store.tally())))
+    number = store.finish(store.juma)
     expect helper.witness(number) fails e and e.kind is :forbidden
     expect helper.client.send(Server.witnessing.object(number, "No")) fails e
       and e.kind is :forbidden

@@ -1,4 +1,5 @@
 // One reweighing: what it found, who witnessed it, and everyone's share.
+import locale
 import messages { translate }
 import extra/data_table
 import ../../src/reports { NamedShare, Report }
@@ -26,7 +27,7 @@ view ReportScreen(number: Int) at "/reweighings/{number}" in Shell {
   <header>
     <hgroup>
       <h1>{reweighing_views.title(number)}</h1>
-      <p>{say(:weighed(@report.recorded_by, words.moment(@summary.at)))}</p>
+      <p>{say(:weighed(locale.list(@report.weighed_by), words.moment(@summary.at)))}</p>
     </hgroup>
     <OutcomeBadge outcome={@summary.outcome}/>
   </header>

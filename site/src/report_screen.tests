@@ -1,6 +1,7 @@
 import test_tabs { css }
 import server/scenarios
 import ../../src/main { play }
+import ../../src/people { added }
 import ../../src/village { Village, eventful_village, village }
 
 // 700 kg have dried to 690, and Zuhura has delivered since.
@@ -59,6 +60,17 @@ test "the storekeeper can't witness, and withdraws while a grower is deciding"
     test_tabs.wait(20s)
     expect ashas.has_text(css("body"), "The storekeeper has withdrawn this reweighing.")
     expect store.weights() == "500.00 + 200.00 + 50.00 = 750.00"
+  })
+}
+
+test "a reweighing names each storekeeper who had a part in it" with scenarios, test_tabs {
+  play(() => {
+    (store, haji) = (village(), added("Haji", :storekeeper))
+    store.deliver(store.asha, 100)
+    store.weigh([50, 40])
+    _ = store.finish(haji)
+    expect store.asha.client.open_tab("/reweighings/1")
+      .is_visible("Weighed by Juma and Haji, Mar 1, 2027, 12:00 PM")
   })
 }
 
