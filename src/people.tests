@@ -79,6 +79,15 @@ test "no two people share a name or a login" with scenarios {
   })
 }
 
+test "a second space doesn't make another name" with scenarios {
+  play(() => {
+    chair = signed_in("chair")
+    _ = chair.send(Server.people.add("Asha Haji", "asha", :grower))
+    expect chair.send(Server.people.add("Asha  Haji", "other", :grower)) fails e
+      and e.field == "name"
+  })
+}
+
 // ## Through the page
 
 test "the chair adds a storekeeper, reads out her code, and changes her account"
