@@ -88,6 +88,66 @@ test "a second space doesn't make another name" with scenarios {
   })
 }
 
+type Place = Int where 0 <= it <= 12
+
+// What a phone's keyboard, or a name that's pasted from a message, may do to it.
+table Gap  | typed: Str {
+  plain    | " "
+  double   | "  "
+  no_break | "\u{a0}"
+  thin     | "\u{2009}"
+  tab      | "\t"
+  new_line | "\n"
+}
+
+table Unseen  | typed: Str {
+  nothing     | ""
+  zero_width  | "\u{200b}"
+  soft_hyphen | "\u{ad}"
+  direction   | "\u{202a}"
+  filler      | "\u{3164}"
+  control     | "\u{1}"
+}
+
+data Typing { gap: Gap, unseen: Unseen, place: Place, is_shouted: Bool, is_curly: Bool }
+
+fn Typing.name(self) -> Text {
+  plain = if @is_shouted { "ASHA NG'OMBE" } else { "Asha Ng'ombe" }
+  "{plain[..@place]}{@unseen.typed}{plain[@place..]}"
+    .replace(" ", @gap.typed)
+    .replace("'", if @is_curly { "’" } else { "'" })
+}
+
+test "names that read the same are one name, however each is typed" (first: Typing, second: Typing)
+    with scenarios {
+  set_time_limit(2m)
+  play(() => {
+    chair = signed_in("chair")
+    _ = chair.send(Server.people.add(first.name(), "asha", :grower))
+    expect chair.send(Server.people.add(second.name(), "other", :grower)) fails e
+      and e.field == "name"
+
+    _ = chair.send(Server.people.add("Asha Ngombe", "other", :grower))
+    [_, asha, other] = chair.send(Server.people.list()) else panic("two were added")
+    expect chair.send(Server.people.rename(other.id, Edit.of(other.name, second.name()))) fails e
+      and e.field == "name"
+
+    // She's saved as she reads, so that a search finds her.
+    saved = chair.send(Server.people.rename(asha.id, Edit.of(asha.name, second.name())))
+    expect saved == Typing { ..second, gap: :plain, unseen: :nothing }.name()
+  })
+}
+
+test "a name that shows nothing is refused" with scenarios {
+  play(() => {
+    for unseen in Unseen.all {
+      expect signed_in("chair")
+          .send(Server.people.add("\u{3164} {unseen.typed}", "asha", :grower)) fails e
+        and e.field == "name"
+    }
+  })
+}
+
 // ## Through the page
 
 test "the chair adds a storekeeper, reads out her code, and changes her account"
