@@ -4,12 +4,12 @@
 // The app sends no mail, so the chair hands each person a code to choose a password with. Whoever
 // holds a code could use it, which is why the storekeeper never gets one for anyone else.
 import calls { Edit }
-import unicode
 import server/backend { After, ShownOnce, Staff, Tx }
 import server/members
 import server/password_reset
 import ./logins
 import ./roles { Role }
+import ./spelling
 import ./state { database, State }
 
 pub type Name = state.Name
@@ -30,7 +30,7 @@ pub fn add_first_chair() {
 
 fn unused_chair_name(db: State) -> Name {
   var name: Name = "Mwenyekiti", number = 1
-  while db.person_named(name) is not none {
+  while not db.people_named(name).is_empty() {
     number += 1
     name = Name.of("Mwenyekiti {number}") else panic("that's short enough")
   }
@@ -146,8 +146,8 @@ fn other_member(chair: Staff, tx: Tx, id: Str) -> members.Member {
 }
 
 fn give_name(edit db: State, id: Str, typed: Name) {
-  name = Name.of(unicode.trim(typed)) else fail calls.invalid("Enter a name.", field: "name")
-  if db.person_named(name) is some(other) and other != id {
+  name = Name.of(spelling.tidy(typed)) else fail calls.invalid("Enter a name.", field: "name")
+  if db.people_named(name).any(other => other != id) {
     fail calls.invalid(
       "Someone already has that name. Add a second name or a village.",
       field: "name",

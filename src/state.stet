@@ -10,6 +10,7 @@ import ./lines { Deal, Line, LineIndexes, Reason }
 import ./reweighings { Finding, Reweighing, Weighing }
 import ./roles { Role }
 import ./rules
+import ./spelling
 
 // A form shows the message that follows each `where`.
 pub type Name = Text
@@ -95,9 +96,11 @@ pub fn State.held_back(self, grower_id: Str) -> Kg {
   @waiting()?.loss_of(grower_id) else 0
 }
 
-// Returns their id.
-pub fn State.person_named(self, name: Str) -> Text? {
-  @names.find(it => it.spelling, unicode.name_key(name))?.0
+// Returns the ids of those whose names read like this one. The index can't have such a key, since an
+// earlier build may have saved two of them, and the server has to start for the chair to mend that.
+pub fn State.people_named(self, name: Str) -> List<Text> {
+  wanted = spelling.key(name)
+  @names.all().to_list().filter(((_, other)) => spelling.key(other) == wanted).map(((id, _)) => copy id)
 }
 
 pub State is saved_state.Stored {
