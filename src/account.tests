@@ -56,3 +56,18 @@ test "a server starts with no settings, and says that it needs a chair" with sce
     expect open_tab("/").has_text(test_tabs.css(".alert"), "This store has no chair yet")
   })
 }
+
+test "a first chair whose number was set with its country code can sign in" with scenarios {
+  login = "+255777123456"
+  scenarios.run(main.main, settings: ["CHAIR_LOGIN={login}", "CHAIR_PASSWORD=a-password"], () => {
+    expect signed_in(login).send(Server.account.me()).role is :chair
+  })
+}
+
+test "a grower who was added with +255 can sign in without it" with scenarios {
+  play(() => {
+    code = signed_in("chair").send(Server.people.add("Asha", "+255 777 123 456", :grower))
+    anonymous().send(Server.account.use_code(code, "a-password"))
+    expect signed_in("777 123 456").send(Server.account.me()).name == "Asha"
+  })
+}
