@@ -71,3 +71,54 @@ test "a grower who was added with +255 can sign in without it" with scenarios {
     expect signed_in("777 123 456").send(Server.account.me()).name == "Asha"
   })
 }
+
+table Prefix       | typed: Str {
+  nothing          | ""
+  zero             | "0"
+  code             | "255"
+  plus_code        | "+255"
+  dialed_code      | "00255"
+  code_and_zero    | "+255 0"
+  zero_in_brackets | "+255 (0)"
+}
+
+table Divider   | typed: Str          | is_plain: Bool {
+  nothing       | ""                  | true
+  space         | " "                 | true
+  hyphen        | "-"                 | true
+  dot           | "."                 | true
+  no_break      | "\u{a0}"            | false
+  pasted_hyphen | "\u{2011}"          | false
+  unseen_marks  | "\u{202c} \u{202a}" | false
+}
+
+data Writing { prefix: Prefix, divider: Divider }
+
+fn Writing.of(self, groups: [Str]) -> Text { "{@prefix.typed}{groups.join(@divider.typed)}" }
+
+test "a phone number is one login, however it's written each time" (
+  saved: Writing,
+  typed: Writing,
+  is_first_chair: Bool,
+) with scenarios {
+  set_time_limit(2m)
+  (number, next_number) = (["777", "123", "456"], ["777", "123", "457"])
+
+  // The server doesn't start, and says why, if CHAIR_LOGIN has a character that can't be seen.
+  is_set = is_first_chair and saved.divider.is_plain
+  chairs: Text = if is_set { saved.of(number) } else { "chair" }
+  scenarios.run(main.main, settings: ["CHAIR_LOGIN={chairs}", "CHAIR_PASSWORD=a-password"], () => {
+    chair = signed_in(chairs)
+    if not is_set {
+      code = chair.send(Server.people.add("Asha", saved.of(number), :grower))
+      anonymous().send(Server.account.use_code(code, "a-password"))
+    }
+
+    expect signed_in(typed.of(number)).send(Server.account.me()).name
+      == if is_set { "Mwenyekiti" } else { "Asha" }
+    expect chair.send(Server.people.add("Zuhura", typed.of(number), :grower)) fails e
+      and e.message.contains("already signs in")
+    expect anonymous().send(Server.account.sign_in(typed.of(next_number), "a-password")) fails _
+    _ = chair.send(Server.people.add("Zuhura", typed.of(next_number), :grower))
+  })
+}
