@@ -49,7 +49,7 @@ The dates
 - Only someone who could witness a reweighing can object to it, while it waits. An objection is shown to everyone, but doesn't stop another grower from witnessing.
 - A delivery or a sale can be struck out until a reweighing is recorded after it. Withdrawing that reweighing frees it again.
 - No two people have the same name, so that a delivery can't go to the wrong one. Capitals, the kind or number of spaces, the shape of an apostrophe and characters that can't be seen make no difference.
-- A phone number is the same sign-in name however it's spaced, and with or without +255.
+- A phone number is the same sign-in name however it's spaced or punctuated, and with or without +255 or its first 0.
 - Nobody is removed. Someone who is blocked can't sign in, but her seaweed stays in the book, bears its share of losses and can be sold.
 - A loss of over a fifth of the pile brings a warning, but isn't refused. A weighing with no loads says that the store was found empty.
 - The store holds at most 10,000,000 kg. A chart shows the last 180 days.

@@ -60,4 +60,4 @@ Run `stet release --verify --target x86_64-linux-gnu` and then `stet deploy dock
 - HOST=0.0.0.0 serves other machines, and PORT is 8080 by default. HOSTS lists the names that people call it by, separated by commas. The server refuses any other, apart from an address or a local name such as localhost.
 - STET_BEHIND_PROXY=https says that a proxy in front of it handles TLS. With no proxy, as on a local network, set it to `none`. Passwords and cookies then travel unencrypted.
 - DATA is the folder that it saves in, which has to be on a disk that lasts. After the first start, set DATA_THERE=1, so that it won't start empty if that disk is missing. Back it up with `out/backup --from FOLDER --to NEW_FOLDER`, and never with cp.
-- CHAIR_LOGIN and CHAIR_PASSWORD add the first chair. Write a phone number as 0777123456, with no spaces or country code. If no chair can sign in, a new CHAIR_LOGIN adds another. Chairs can demote or block each other.
+- CHAIR_LOGIN and CHAIR_PASSWORD add the first chair. If no chair can sign in, a new CHAIR_LOGIN adds another. Chairs can demote or block each other.

@@ -18,7 +18,7 @@ export query is_set_up(_: User?, db: State) -> Bool by anyone { db.names.size() 
 export mutation sign_in(edit session: Session, login: Text, password: Password) by anyone {
   safe to repeat
 
-  backend.sign_in(edit session, logins.tidy(login), password, database)
+  backend.sign_in(edit session, logins.resolve(database.members(), login), password, database)
 }
 
 // The code comes from the chair, and works once. This doesn't sign its owner in.

@@ -122,3 +122,15 @@ test "a phone number is one login, however it's written each time" (
     _ = chair.send(Server.people.add("Zuhura", typed.of(next_number), :grower))
   })
 }
+
+test "if CHAIR_LOGIN repeats a grower's number, each signs in with her own spelling"
+    with scenarios {
+  play(() => {
+    code = signed_in("chair").send(Server.people.add("Asha", "0777123456", :grower))
+    anonymous().send(Server.account.use_code(code, "a-password"))
+    scenarios.kill()
+    scenarios.start(["CHAIR_LOGIN=+255777123456", "CHAIR_PASSWORD=a-password"])
+    expect signed_in("+255777123456").send(Server.account.me()).name == "Mwenyekiti 2"
+    expect signed_in("0777 123 456").send(Server.account.me()).name == "Asha"
+  })
+}

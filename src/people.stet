@@ -69,7 +69,7 @@ export mutation add(
   login: Text,
   role: Role,
 ) -> ShownOnce {
-  tidy_login = logins.tidy(login)
+  tidy_login = logins.resolve(tx.members, login)
 
   // Otherwise the invitation would go to the account of someone who has no password yet.
   if tx.members.any_by_name(tidy_login) is not none {
