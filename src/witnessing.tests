@@ -174,3 +174,20 @@ test "only a grower objects, and only while a reweighing is waiting" with scenar
     expect store.bimkubwa.client.send(objection) fails e and e.message.contains("already")
   })
 }
+
+test "a second objection doesn't erase the first" with scenarios {
+  play(() => {
+    store = with_a_loss_waiting()
+    asha = store.asha.client
+    asha.send(Server.witnessing.object(1, "A sack was missed"))
+    expect asha.send(Server.witnessing.object(1, "The scale was wet too")) fails e
+      and e.kind is :invalid
+    store.zuhura.client.send(Server.witnessing.object(1, "So it was"))
+    expect asha.send(Server.reports.one(1)).objections.map(it => copy it.reason)
+      == ["A sack was missed", "So it was"]
+
+    // She may object to the next one.
+    store.juma.client.send(Server.witnessing.withdraw(1, "A sack was missed"))
+    asha.send(Server.witnessing.object(store.reweigh([95]), "The scale is still wet"))
+  })
+}
