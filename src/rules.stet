@@ -247,10 +247,10 @@ pub fn deals_are_the_sellers(before: State, after: State) -> Bool {
 }
 
 pub fn objections_are_own(before: State, after: State, tx: Tx) -> Bool {
-  after.objections.all_changes(before.objections, ((number, objector), _, reason) => {
+  after.objections.all_changes(before.objections, ((number, objector), earlier, _) => {
     row = before.reweighings.get(number) else return false
     objector == tx.user_id
-      and reason is not none
+      and earlier is none
       and row.status is :waiting
       and is_another_grower(before, tx, row.finding)
   })

@@ -360,18 +360,19 @@ test "a buyer and a price belong to the grower who sold" {
     }
 }
 
-test "an objection is a grower's own, and isn't removed" {
-  rule = "an objection is a grower's own, and isn't removed"
+test "an objection is a grower's own, and never changes" {
+  rule = "an objection is a grower's own, and never changes"
   key: (Int, Text) = (1, "asha")
   var objected = with_a_loss_waiting()
   expect broken(objected, "asha", (db, _) => db.objections.put(key, "A sack was missed")) == ""
   expect broken(objected, "juma", (db, _) => db.objections.put(key, "It's fine")) == rule
   objected.objections.put(key, "A sack was missed")
   expect broken(objected, each("asha", "juma"), (db, _) => db.objections.remove(key)) == rule
+  expect broken(objected, "asha", (db, _) => db.objections.put(key, "It's fine")) == rule
 }
 
 test "an objection comes from someone who could witness, while the reweighing waits" {
-  (rule, waiting) = ("an objection is a grower's own, and isn't removed", with_a_loss_waiting())
+  (rule, waiting) = ("an objection is a grower's own, and never changes", with_a_loss_waiting())
   var done = copy waiting
   witness(edit done, tx_of("zuhura"), 6, 4)
   other = each("juma", "chair")

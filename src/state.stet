@@ -193,7 +193,7 @@ pub State is saved_state.Stored {
     proved require kept_dates
 
     own = rules.objections_are_own(before, after, tx)
-    kept_objections = tx.keeps_rule("an objection is a grower's own, and isn't removed", own)
+    kept_objections = tx.keeps_rule("an objection is a grower's own, and never changes", own)
     proved require kept_objections
   }
 
