@@ -46,7 +46,7 @@ The dates
 - There's one reweighing at a time. It waits for a witness until it's witnessed or withdrawn, and meanwhile each grower's share of it can't be sold.
 - A delivery or a sale that happens while the pile is on the scale waits until the weighing is finished. A mistake can be struck out meanwhile.
 - Whoever started a weighing, added or removed a load, or finished it can't witness it, even if she's no longer the storekeeper. The reweighing names them all.
-- Only someone who could witness a reweighing can object to it, while it waits. An objection is shown to everyone, but doesn't stop another grower from witnessing.
+- Only someone who could witness a reweighing can object to it, once, while it waits. An objection is shown to everyone and never changes, but doesn't stop another grower from witnessing.
 - A delivery or a sale can be struck out until a reweighing is recorded after it. Withdrawing that reweighing frees it again.
 - No two people have the same name, so that a delivery can't go to the wrong one. Capitals, the kind or number of spaces, the shape of an apostrophe and characters that can't be seen make no difference.
 - A phone number is the same sign-in name however it's spaced or punctuated, and with or without +255 or its first 0.

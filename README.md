@@ -24,7 +24,7 @@ These are proved of every change that the server can make, and are tested again 
 - While the pile is on the scale, a delivery or a sale is only saved with the storekeeper's word that it happened before the weighing began.
 - A reweighing has exactly the loads that were on the scale, and no load is carried over to another weighing.
 - A reweighing's shares are of what each grower had when it was recorded, and never change. Witnessing takes just those shares, so a later delivery bears none of the loss.
-- A loss is taken only as its reweighing is witnessed, which happens at most once. The witness isn't a storekeeper, or anyone who started that weighing, changed its loads or finished it. A chair needs a delivery of her own from before the reweighing, which isn't struck out. The same goes for whoever objects.
+- A loss is taken only as its reweighing is witnessed, which happens at most once. The witness isn't a storekeeper, or anyone who started that weighing, changed its loads or finished it. A chair needs a delivery of her own from before the reweighing, which isn't struck out. The same goes for whoever objects, and an objection is never changed or removed.
 - Nobody sells her share of a loss that's waiting for a witness.
 - A line, a weighing, a reweighing, its witness and its withdrawal are dated by the server's clock as they're recorded.
 - A sale's buyer and price are stored as belonging to the grower who sold.

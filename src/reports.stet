@@ -36,6 +36,7 @@ pub data Report {
   shares: List<NamedShare>,
   own_share: NamedShare?,
   objections: List<Objection>,
+  has_objected: Bool,
   standing: Standing,
   may_withdraw: Bool,
 }
@@ -58,6 +59,7 @@ export query one(user: User, db: State, number: Int) -> Report {
     objections: db.objections.all()
       .under(number)
       .map(row => Objection { name: db.name_of(row.key().1), reason: row.value() }),
+    has_objected: db.objections.has((number, user.id)),
     standing: access.standing(db, user.id, user.role, finding),
     may_withdraw: access.is_storekeeper(user),
   }

@@ -36,7 +36,11 @@ export mutation object(edit db: State, edit tx: Tx, number: Int, reason: Reason)
     fail calls.forbidden("Only someone who could witness this reweighing can object to it.")
   }
 
-  db.objections.put((number, tx.user_id), reason)
+  if db.objections.has((number, tx.user_id)) {
+    fail calls.invalid("You've already objected to this reweighing.")
+  }
+
+  db.objections.insert((number, tx.user_id), reason)
 }
 
 export mutation withdraw(edit db: State, edit tx: Tx, number: Int, reason: Reason) {

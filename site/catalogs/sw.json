@@ -327,6 +327,7 @@
   "text: Those details don't match an account.": "Taarifa hizo hazilingani na akaunti yoyote.",
   "text: You can't do that to your own account.": "Huwezi kufanya hivyo kwenye akaunti yako mwenyewe.",
   "text: You don't have enough storage left for that.": "Huna nafasi ya kutosha kuhifadhi hilo.",
+  "text: You've already objected to this reweighing.": "Tayari umepinga upimaji huu.",
   "text: You recorded this reweighing, so you can't be its witness.": "Wewe ndiye uliyeandika upimaji huu, kwa hiyo huwezi kuwa shahidi wake.",
   "text: You sign in with your organization's account, so you can't add another way to sign in.": "Unaingia kwa akaunti ya shirika lako, kwa hiyo huwezi kuongeza njia nyingine ya kuingia."
 }

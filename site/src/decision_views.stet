@@ -31,7 +31,8 @@ pub view Decision(report: Report) {
         )}
       </p>
       <div class="row">
-        <WitnessButton summary={@summary}/><ObjectButton number={@summary.number}/>
+        <WitnessButton summary={@summary}/>
+        if not report.has_objected { <ObjectButton number={@summary.number}/> }
       </div>
     } else {
       <p>

@@ -81,8 +81,10 @@ test "an objection is shown to the next grower, who may still witness" with scen
     tab.click("Something is wrong")
     tab.type("What was wrong?", "A sack was missed")
     tab.click("Object")
-    expect store.zuhura.client.open_tab("/reweighings/1")
-      .is_visible("Asha objected: A sack was missed")
+    expect not tab.is_visible("Something is wrong") and tab.count(css("dialog")) == 0
+    zuhuras = store.zuhura.client.open_tab("/reweighings/1")
+    expect zuhuras.is_visible("Asha objected: A sack was missed")
+    expect zuhuras.is_visible("Something is wrong")
     store.zuhura.witness(1)
   })
 }
