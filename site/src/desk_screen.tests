@@ -95,3 +95,17 @@ test "during a weighing, the storekeeper has to say that an entry is late"
     expect store.weights() == "100.00 + 0.00 + 12.00 = 112.00"
   })
 }
+
+test "a delivery that's half entered is still there after a look at the sale form"
+    with scenarios, test_tabs {
+  play(() => {
+    store = village()
+    tab = store.juma.client.open_tab("/desk")
+    fill_in(tab, "Asha", "77")
+    tab.click("Sale")
+    tab.click("Delivery")
+    expect tab.value("Grower") == "Asha" and tab.value("Weight in kg") == "77"
+    tab.click("Record delivery")
+    expect store.weights() == "77.00 + 0.00 + 0.00 = 77.00"
+  })
+}
