@@ -109,3 +109,41 @@ test "a delivery that's half entered is still there after a look at the sale for
     expect store.weights() == "77.00 + 0.00 + 0.00 = 77.00"
   })
 }
+
+type Interruption = other_form | other_entry | correction | weighing
+
+test "each form keeps its own typing, whatever else happens at the desk" with scenarios, test_tabs {
+  interruption = each(Interruption.other_form, :other_entry, :correction, :weighing)
+  (own, other) = each(("Delivery", "Sale"), ("Sale", "Delivery"))
+  play(() => {
+    store = village()
+    store.deliver(store.zuhura, 100)
+    tab = store.juma.client.open_tab("/desk")
+    tab.click(own)
+    fill_in(tab, "Asha", "77")
+    if own == "Sale" { tab.type("Buyer (optional)", "Zanea") }
+    match interruption {
+      :other_form | :other_entry => {
+        tab.click(other)
+        expect tab.value("Weight in kg") == ""
+        fill_in(tab, "Zuhura", "5")
+        if interruption is :other_entry {
+          tab.click("Record {other.lower_ascii()}")
+          expect tab.count(css(".entries li")) == 2
+        }
+
+        tab.click(own)
+      }
+      :correction => {
+        tab.click("Strike out line 1")
+        tab.type("What was wrong?", "A slip")
+        tab.click("Strike it out")
+      }
+      :weighing => store.weigh([])
+    }
+
+    wait(5s)
+    expect tab.value("Grower") == "Asha" and tab.value("Weight in kg") == "77"
+    if own == "Sale" { expect tab.value("Buyer (optional)") == "Zanea" }
+  })
+}
