@@ -28,11 +28,13 @@ view DeskScreen() at "/desk" in Shell {
         view label(tab) { {words.kind(tab)} }
       </tabs.Tabs>
       <tabs.Panel id="kinds">
-        if @kind is :sale {
-          <SaleForm holdings={@pile.holdings} is_weighing={@pile.is_weighing}/>
-        } else {
+        // A hidden form keeps what was typed in it.
+        <div hidden={@kind is not :delivery}>
           <DeliveryForm holdings={@pile.holdings} is_weighing={@pile.is_weighing}/>
-        }
+        </div>
+        <div hidden={@kind is not :sale}>
+          <SaleForm holdings={@pile.holdings} is_weighing={@pile.is_weighing}/>
+        </div>
       </tabs.Panel>
     </div>
     <div class="stack">
