@@ -39,6 +39,15 @@ test "the chart and the bar are drawn to scale" with scenarios, test_tabs {
   })
 }
 
+test "a day's weight can be read with no mouse" with scenarios, test_tabs {
+  play(() => {
+    tab = eventful_village().asha.client.open_tab("/store")
+    tab.press_in("Each day in figures", "enter")
+    expect tab.texts(css(".days li"))
+      == ["Mar 3, 2027: 400.00 kg", "Mar 2, 2027: 430.00 kg", "Mar 1, 2027: 400.00 kg"]
+  })
+}
+
 test "an empty store has no chart" with scenarios, test_tabs {
   play(() => {
     tab = village().asha.client.open_tab("/store")
