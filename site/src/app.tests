@@ -21,6 +21,22 @@ test "every screen fits a small phone, with no figure cut off" with scenarios, t
   })
 }
 
+test "no screen says anything in a tooltip alone, which a phone can't show"
+    with scenarios, test_tabs {
+  play(() => {
+    tab = eventful_village().asha.client.open_tab("/")
+    for address in ["/", "/desk", "/store", "/reweighings", "/reweighings/3", "/book", "/account"] {
+      tab.visit(address)
+      for folded in tab.texts(css("summary")) { tab.click(folded) }
+      for i in 1..=tab.count(css("[title]")) {
+        tooltip = tab.attribute(css(".chart-days > :nth-child({i})"), "title")
+          else panic("a tooltip outside the chart has to be read here too")
+        expect tab.is_visible(tooltip)
+      }
+    }
+  })
+}
+
 test "the page and the server's refusals can be read in Swahili" with scenarios, test_tabs {
   play(() => {
     tab = eventful_village().juma.client.open_tab("/account")
