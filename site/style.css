@@ -146,3 +146,4 @@ button.large { width: 100%; min-height: 3.25rem; font-size: 1.05rem }
 .chart-days span { background: var(--fill) }
 .chart-dates { display: flex; grid-column: 2; justify-content: space-between }
 .chart figcaption { grid-column: 1 / -1 }
+.days { columns: 14rem; padding: 0; list-style: none; font-variant-numeric: tabular-nums }

@@ -141,6 +141,7 @@
   "text: The book": "Daftari",
   "text: Download": "Pakua",
   "text: The book is still blank.": "Daftari bado ni tupu.",
+  "text: Each day in figures": "Kila siku kwa tarakimu",
   "text: Day by day": "Siku kwa siku",
   "text: The weight at the end of each day": "Uzito mwishoni mwa kila siku",
   "text: Kilograms at the end of each day. Yellow is a loss that was witnessed that day.": "Kilo mwishoni mwa kila siku. Njano ni upungufu ulioshuhudiwa siku hiyo.",

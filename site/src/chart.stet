@@ -21,7 +21,7 @@ pub view Chart(days: List<Day>) {
           aria-label={translate("The weight at the end of each day")}
         >
           for day in days key day.date {
-            <div title="{locale.date(day.date)}: {words.kg(day.weight)}">
+            <div title={in_figures(day)}>
               <span class="kind-loss" style.height="{percent(day.lost, @top)}%"></span>
               <span class="kind-delivery" style.height="{percent(day.weight, @top)}%"></span>
             </div>
@@ -37,9 +37,17 @@ pub view Chart(days: List<Day>) {
           )}
         </figcaption>
       </figure>
+      <details class="screen-only">
+        <summary>{translate("Each day in figures")}</summary>
+        <ul class="days">
+          for day in days.reversed() key day.date { <li>{in_figures(day)}</li> }
+        </ul>
+      </details>
     </section>
   }
 }
+
+fn in_figures(day: Day) -> Text { "{locale.date(day.date)}: {words.kg(day.weight)}" }
 
 // Returns a round and even number of kilograms, for the top of the scale.
 fn round_up(weight: Kg) -> Int {
