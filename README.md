@@ -33,6 +33,7 @@ These are proved of the functions that do the work:
 - A loss divides into shares that add up to it exactly, each within 0.01 kg of its proportion.
 - A storekeeper's delivery or sale for a member is accepted, unless it's mistimed for a weighing, takes more than is free or overfills the store. It moves that grower's weight by just what was entered, and nobody else's. Her load is accepted during its weighing, and adds just its weight to the scale.
 - Someone with the grower's role can witness a waiting reweighing that she had no part in, so long as the book still holds each share and names its owner.
+- A witness that's accepted marks that reweighing and takes its shares. A withdrawal or a correction that's accepted is saved for the reweighing or the line that was asked for.
 - Changing a sale's buyer or price makes no difference to what any other grower gets from a statement, the book's search or the latest entries, even a refusal. They can only be read by the function that fills in an entry, which is proved to hide them too.
 
 ### Where the proofs stop

@@ -4,11 +4,17 @@ import calls
 import server/backend { Tx }
 import ./access
 import ./book
-import ./lines { Line, Reason }
+import ./lines { Cause, Line, Reason }
 import ./state { State }
 
 // A line never changes, so its number is enough to say what the storekeeper saw.
 export mutation strike_out(edit db: State, edit tx: Tx, number: Int, reason: Reason) {
+  // The rules would all hold if it struck out some other line, or none.
+  claim if succeeds {
+    db.lines.size() == (old db).lines.size() + 1
+      and db.lines.row(db.lines.size())?.cause == Cause.correction(number, reason)
+  }
+
   access.check_storekeeper(tx)
   line = db.lines.get(number) else fail calls.not_found("There's no such line.")
   if refusal(db, number, line) is some(why) { fail why }

@@ -21,6 +21,13 @@ export mutation witness(edit db: State, edit tx: Tx, number: Int) {
     succeeds
   }
 
+  // Or if a witness were thanked, and nothing came of it.
+  claim if succeeds {
+    db.reweighings.row(number) is some(row)
+      and row.status is :witnessed(..)
+      and has_lost(old db, db, row.finding.shares)
+  }
+
   finding = still_waiting(db, number)
   access.check_witness(db, tx, finding)
 
@@ -44,6 +51,9 @@ export mutation object(edit db: State, edit tx: Tx, number: Int, reason: Reason)
 }
 
 export mutation withdraw(edit db: State, edit tx: Tx, number: Int, reason: Reason) {
+  // Otherwise a grower could still witness figures that the storekeeper has taken back.
+  claim if succeeds { db.reweighings.row(number)?.status is some(:withdrawn(..)) }
+
   access.check_storekeeper(tx)
   finding = still_waiting(db, number)
   status = Status.withdrawn(by: tx.user_id, at: tx.now, reason: reason)
