@@ -69,16 +69,16 @@ export mutation add(
   login: Text,
   role: Role,
 ) -> ShownOnce {
-  tidy_login = logins.resolve(tx.members, login)
+  account_login = logins.resolve(tx.members, login)
 
   // Otherwise the invitation would go to the account of someone who has no password yet.
-  if tx.members.any_by_name(tidy_login) is not none {
+  if tx.members.any_by_name(account_login) is not none {
     fail calls.invalid("Someone already signs in with that.", field: "login")
   }
 
   (member, code) = password_reset.invite_by_hand(
     edit tx,
-    tidy_login,
+    account_login,
     members.as_staff(chair),
     database,
   ) catch e {

@@ -16,4 +16,6 @@ fn is_unseen(char: Char) -> Bool {
 }
 
 // Names that have the same key read the same. Some keyboards curl the apostrophe in Ng'ombe.
-pub fn key(name: Str) -> Text { unicode.name_key(tidy(name).replace("’", "'").replace("‘", "'")) }
+pub fn key(name: Str) -> Text {
+  unicode.name_key(tidy(name).replace("’", "'").replace("‘", "'"))
+}

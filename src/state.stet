@@ -96,11 +96,12 @@ pub fn State.held_back(self, grower_id: Str) -> Kg {
   @waiting()?.loss_of(grower_id) else 0
 }
 
-// Returns the ids of those whose names read like this one. The index can't have such a key, since an
-// earlier build may have saved two of them, and the server has to start for the chair to mend that.
+// Returns the ids of those whose names read like this one. It doesn't use a unique index, since an
+// earlier build may have saved two such names, and the server still has to start.
 pub fn State.people_named(self, name: Str) -> List<Text> {
   wanted = spelling.key(name)
-  @names.all().to_list().filter(((_, other)) => spelling.key(other) == wanted).map(((id, _)) => copy id)
+  alike = @names.all().to_list().filter(((_, other)) => spelling.key(other) == wanted)
+  alike.map(((id, _)) => copy id)
 }
 
 pub State is saved_state.Stored {
