@@ -1,13 +1,14 @@
 # Notes
 
 ## Open questions
-- **What does "in the store that day" mean, on a day with a delivery and a reweighing?** We go by the order of events. A loss is shared by what each grower had in the pile that was weighed, so seaweed that arrives later that day bears none of it.
-- **Should a weighing that was given up or withdrawn count as having found a loss?** We say no, since nobody witnessed it. So seaweed that arrives after one, and before the pile is weighed again, shares in all that the next one finds.
-- **What if the pile weighs more than the book says?** The brief only has losses. We refuse such a reweighing, since the likely cause is a delivery that wasn't recorded, and sharing out the gain would give one grower's seaweed to the rest.
-- **How is a mistake mended once a reweighing has been worked out from it?** Today it can't be, since that would change shares that a grower has witnessed.
+- **Should a weighing that was given up or withdrawn count as having found a loss?** We say no, since nobody witnessed it. But that can look like a breach of the brief's promise about deliveries. Say Asha's 100 kg is found to weigh 90, Zuhura then delivers 100, and the reweighing is withdrawn. If the next one finds 190, Zuhura bears 5 kg. And in between, Asha could sell all 100, which would leave Zuhura the whole loss. The alternative is to take no deliveries or sales from a first weighing until one is witnessed, which could close the store for days.
+- **Who is in charge, and how far is she trusted?** The brief names nobody. We add a chair, so that the storekeeper can't make up a grower to be her witness. But a chair can, even after the reweighing, since anyone with the grower's role may witness without ever having delivered. With a new code she can also sign in as the storekeeper, and a code that she made still works for its week after she's blocked. So one chair can weigh and witness alone. We could ask every witness for an earlier delivery, or have a second person approve each code.
+- **How is a mistake mended once a reweighing has been worked out from it?** Today it can't be, since that would change shares that a grower has witnessed. If 9 kg is entered for 90 and someone witnesses it despite the warning, everyone loses nine tenths for good, and only made-up deliveries can put it back. The alternative is to let the latest reweighing be reversed, with a witness of its own.
+- **Should a witness be shown, or have to confirm, the entries that were made during the weighing?** Today no screen marks them. If the storekeeper enters 10 kg for herself that isn't in a pile of 90, the witness sees a drying loss of 10 kg, and 9 kg of the growers' seaweed becomes the storekeeper's. The line is in the book for all to read. A false delivery at any other time does the same, since no delivery is witnessed.
+- **What if the pile weighs more than the book says?** The brief only has losses. We refuse such a reweighing, even for 0.01 kg, since the likely cause is a delivery that wasn't recorded, and sharing out the gain would give one grower's seaweed to the rest. So a pile that has got damp can't be reweighed until it dries. The alternative is to share a gain as we do a loss.
+- **What does "in the store that day" mean, on a day with a delivery and a reweighing?** We go by the order of events. A loss is shared by what each grower had in the pile that was weighed, so seaweed that arrives later that day bears none of it. The alternative is to go by each day's end, which would break the promise about deliveries.
 - **Who may see whose weight?** We take "shared store book" to mean that every member sees every weight, so anyone can check the sums. Buyers and prices are private.
 - **When is the chair a grower, and so a possible witness?** We ask for a delivery of hers that was recorded before the reweighing and isn't struck out. A later one doesn't count, since it could be entered to let her witness, and then struck out.
-- **Who is in charge?** The brief names nobody. We add a chair, so that the storekeeper can't make up a grower to be her witness.
 
 ## Rules that must always hold
 The weights
@@ -50,6 +51,7 @@ The dates
 - A delivery or a sale can be struck out until a reweighing is recorded after it. Withdrawing that reweighing frees it again.
 - No two people have the same name, so that a delivery can't go to the wrong one. Capitals, the kind or number of spaces, the shape of an apostrophe and characters that can't be seen make no difference.
 - A phone number is the same sign-in name however it's spaced or punctuated, and with or without +255 or its first 0.
+- A sign-in name can't be changed, even if a phone number was mistyped.
 - Nobody is removed. Someone who is blocked can't sign in, but her seaweed stays in the book, bears its share of losses and can be sold.
 - A loss of over a fifth of the pile brings a warning, but isn't refused. A weighing with no loads says that the store was found empty.
 - The store holds at most 10,000,000 kg. A chart shows the last 180 days.

@@ -39,6 +39,7 @@ These are proved of the functions that do the work:
 ### Where the proofs stop
 - They take the store, the sign-in and the clock on trust, and say nothing of a call that panics. That saves nothing.
 - They cover this build's changes. Of rows that another build saved, a start only tests the sums, the lines' numbers and whose each price is. If that build didn't save who worked the scale, only whoever finishes the weighing is known.
+- They go a reweighing at a time. If one is withdrawn, nothing is held back any more, and the next one shares all that it finds among those who are in the pile by then.
 - They go by accounts and their roles at the time. The app can't know whether a witness really watched, or whether the storekeeper was right to say that a delivery came before the weighing. Nor can it know that she recorded each one before she finished.
 - The proof about prices leaves out how long a reply takes, and the other routes. Those can't read a price, but a new one could compare it with a guess, which only a test would notice.
 
@@ -50,6 +51,7 @@ These are proved of the functions that do the work:
 - That a proper correction, withdrawal or chair's witness is accepted, and that a weighing can be started, finished or given up. One test compares the server with a book kept by hand, through generated events.
 - That a request is refused in words, and not by a panic or a broken rule. Two searches send generated requests, one of them while a loss waits for its witness.
 - That only the chair manages people, that visitors see nothing, that no route gives away a price or a phone number, and that a grower does see her own prices.
+- That two names which read the same are refused, and that a phone number is one login however it's written. Letters from other alphabets that look like ours count as different.
 - Stale screens, lost replies, people acting at once, and restarts. test/busy_store.py runs a year with 200 growers through the built server.
 - Every screen, figure and chart. Nothing about the page is proved.
 
