@@ -5,6 +5,7 @@ import server/private_rows { Private }
 import ./lines { Deal }
 import ./reweighings { Finding }
 import ./roles { Role }
+import ./rules
 import ./state { State }
 
 pub fn is_storekeeper(user: User) -> Bool { roles.with_rank(user.role) is :storekeeper }
@@ -53,6 +54,8 @@ fn had_delivered(db: State, id: Str, finding: Finding) -> Bool {
 }
 
 pub fn check_witness(db: State, tx: Tx, finding: Finding) {
+  claim if succeeds { rules.is_another_grower(db, tx, finding) }
+
   match standing(db, tx.user_id, tx.role, finding) {
     :may_witness => {}
     :keeps_the_store => fail calls.forbidden("A storekeeper can't be the witness.")

@@ -19,6 +19,10 @@ export mutation strike_out(edit db: State, edit tx: Tx, number: Int, reason: Rea
   line = db.lines.get(number) else fail calls.not_found("There's no such line.")
   if refusal(db, number, line) is some(why) { fail why }
   _ = book.write_line(edit db, tx, line.grower_id, :correction(number, reason), -line.change)
+
+  prove db.reweighings.all().values().all(row => {
+    row.status is :withdrawn(..) or row.finding.last_line < number
+  })
 }
 
 // The page asks this too, so that it only offers lines that can be struck out.

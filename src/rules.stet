@@ -141,7 +141,7 @@ pub fn witness_is_another_grower(before: State, after: State, tx: Tx) -> Bool {
   })
 }
 
-fn is_another_grower(db: State, tx: Tx, finding: Finding) -> Bool {
+pub fn is_another_grower(db: State, tx: Tx, finding: Finding) -> Bool {
   if tx.role == Role.storekeeper.rank() or tx.user_id == finding.recorded_by { return false }
   if finding.weighers.has(tx.user_id) { return false }
   tx.role != Role.chair.rank() or db.lines.all().to_list().any(((number, line)) => {
