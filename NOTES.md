@@ -2,7 +2,7 @@
 
 ## Open questions
 - **Should a weighing that was given up or withdrawn count as having found a loss?** We say no, since nobody witnessed it. But that can look like a breach of the brief's promise about deliveries. Say Asha's 100 kg is found to weigh 90, Zuhura then delivers 100, and the reweighing is withdrawn. If the next one finds 190, Zuhura bears 5 kg. And in between, Asha could sell all 100, which would leave Zuhura the whole loss. The alternative is to take no deliveries or sales from a first weighing until one is witnessed, which could close the store for days.
-- **Who is in charge, and how far is she trusted?** The brief names nobody. We add a chair, so that the storekeeper can't make up a grower to be her witness. But a chair can, even after the reweighing, since anyone with the grower's role may witness without ever having delivered. With a new code she can also sign in as the storekeeper, and a code that she made still works for its week after she's blocked. So one chair can weigh and witness alone. We could ask every witness for an earlier delivery, or have a second person approve each code.
+- **Who is in charge, and how far is she trusted?** The brief names nobody. We add a chair, so that the storekeeper can't make up a grower to be her witness. But a chair can, even after the reweighing, since anyone with the grower's role may witness without ever having delivered. With a new code she can also sign in as the storekeeper. So one chair can weigh and witness alone. We could ask every witness for an earlier delivery, or have a second person approve each code.
 - **How is a mistake mended once a reweighing has been worked out from it?** Today it can't be, since that would change shares that a grower has witnessed. If 9 kg is entered for 90 and someone witnesses it despite the warning, everyone loses nine tenths for good, and only made-up deliveries can put it back. The alternative is to let the latest reweighing be reversed, with a witness of its own.
 - **Should a witness be shown, or have to confirm, the entries that were made during the weighing?** Today no screen marks them. If the storekeeper enters 10 kg for herself that isn't in a pile of 90, the witness sees a drying loss of 10 kg, and 9 kg of the growers' seaweed becomes the storekeeper's. The line is in the book for all to read. A false delivery at any other time does the same, since no delivery is witnessed.
 - **What if the pile weighs more than the book says?** The brief only has losses. We refuse such a reweighing, even for 0.01 kg, since the likely cause is a delivery that wasn't recorded, and sharing out the gain would give one grower's seaweed to the rest. So a pile that has got damp can't be reweighed until it dries. The alternative is to share a gain as we do a loss.
@@ -30,6 +30,7 @@ The people
 10. Only the chair adds people, names them and gives out roles. The chair can't write in the book.
 11. A visitor sees nothing of the book.
 12. A sale's buyer and price are seen only by its grower, the storekeeper and the chair.
+13. A code works only if the chair who made it has been a chair, and not blocked, ever since.
 
 | Who | May see | May do |
 |-|-|-|
@@ -39,7 +40,7 @@ The people
 
 The dates
 
-13. A line, a weighing, a reweighing, its witness and its withdrawal are each dated when they're recorded, and can't be backdated.
+14. A line, a weighing, a reweighing, its witness and its withdrawal are each dated when they're recorded, and can't be backdated.
 
 ## Other rules that a user would notice
 - Weights are in kilograms, to 0.01 kg. The hundredths that are left over from a split go to the growers whose shares were rounded down the most.
@@ -51,6 +52,7 @@ The dates
 - A delivery or a sale can be struck out until a reweighing is recorded after it. Withdrawing that reweighing frees it again.
 - No two people have the same name, so that a delivery can't go to the wrong one. Capitals, the kind or number of spaces, the shape of an apostrophe and characters that can't be seen make no difference.
 - A phone number is the same sign-in name however it's spaced or punctuated, and with or without +255 or its first 0.
+- When a chair is blocked or loses that role, her unused codes stop for good, even if she's restored, and are refused like any other dead code. Other chairs' codes, and passwords already chosen, are left alone. A chair who is only given a new code herself keeps those that she made.
 - A sign-in name can't be changed, even if a phone number was mistyped.
 - Nobody is removed. Someone who is blocked can't sign in, but her seaweed stays in the book, bears its share of losses and can be sold.
 - A loss of over a fifth of the pile brings a warning, but isn't refused. A weighing with no loads says that the store was found empty.

@@ -4,7 +4,7 @@ A store book for seaweed growers in Zanzibar, who keep their dried harvest in on
 
 - **The storekeeper** records deliveries and sales, strikes out mistakes, and reweighs the pile a load at a time.
 - **A grower** sees her weight and how each reweighing changed it. She can follow a weighing, and witness it or object.
-- **The chair** adds people, and hands each a code to choose a password with. Nobody needs email. So a chair could sign in as someone else, even the storekeeper or another chair, and has to be someone whom the growers trust.
+- **The chair** adds people, and hands each a code to choose a password with. Nobody needs email. So a chair could sign in as someone else, even the storekeeper or another chair, and has to be someone whom the growers trust. Blocking her, or taking the role away, ends her unused codes. It doesn't undo a code that she has already used, so give a new code to anyone whose password she may know, and block anyone whom she made up.
 
 NOTES.md has the rules, and the open questions about the brief.
 
@@ -14,6 +14,9 @@ NOTES.md has the rules, and the open questions about the brief.
 Open http://127.0.0.1:8081, sign in as the chair, and add a storekeeper and some growers under People. That and `stet test` need Node 22.15 or later.
 
 The server is in src/. Start at state.stet for the data, rules.stet for what every change has to follow, and shares.stet for the division. The page is in site/, with its Swahili in site/catalogs/sw.json.
+
+## Data from an earlier build
+- **A code whose maker wasn't saved doesn't work,** since it may be a former chair's. So after upgrading, a chair has to make a new code for anyone who hadn't used hers yet.
 
 ## What's proved
 These are proved of every change that the server can make, and are tested again as each is saved:
@@ -45,12 +48,14 @@ These are proved of the functions that do the work:
 
 ## What's checked as it runs
 - Only a chair gives or changes a name, and no name is removed. This isn't proved, since the prover doesn't know whose change adds the first chair.
+- A code is saved under the chair who made it, and none is left on record for someone who is blocked or no longer a chair.
 - A reweighing's loads add up to what it found, and its shares to the pile and the loss, in proportion. That's checked as each is recorded.
 
 ## What's only tested
 - That a proper correction, withdrawal or chair's witness is accepted, and that a weighing can be started, finished or given up. One test compares the server with a book kept by hand, through generated events.
 - That a request is refused in words, and not by a panic or a broken rule. Two searches send generated requests, one of them while a loss waits for its witness.
 - That only the chair manages people, that visitors see nothing, that no route gives away a price or a phone number, and that a grower does see her own prices.
+- That a former chair's codes are refused, and that nobody else's code or password is touched. One test follows generated changes to the accounts.
 - That two names which read the same are refused, and that a phone number is one login however it's written. Letters from other alphabets that look like ours count as different.
 - Stale screens, lost replies, people acting at once, and restarts. test/busy_store.py runs a year with 200 growers through the built server.
 - Every screen, figure and chart. Nothing about the page is proved.

@@ -1,5 +1,6 @@
 // Signing in, and a person's own account.
 import calls
+import error
 import server/backend { Password, Session, User }
 import server/backend_password_reset
 import ./logins
@@ -23,14 +24,16 @@ export mutation sign_in(edit session: Session, login: Text, password: Password) 
 
 // The code comes from the chair, and works once. This doesn't sign its owner in.
 export mutation use_code(edit session: Session, code: Text, password: Password) by anyone {
-  backend_password_reset.finish(
-    session,
-    code.trim(),
-    password,
-    database,
-    (_, _) => {},
-  ) catch calls.CallError(e) {
-    if e.code != "bad-link" { fail e }
+  backend_password_reset.finish(session, code.trim(), password, database, (draft, owner) => {
+    // An earlier build didn't save who made a code, so it may be a former chair's.
+    if not draft.state.code_makers.has(owner.id) { fail error.forbidden(code: "no_maker") }
+    draft.state.code_makers.remove(owner.id)
+  }) catch e {
+    match e {
+      calls.CallError(refusal) => if refusal.code != "bad-link" { fail refusal }
+      error.Error(refusal) => if refusal.reason != "no_maker" { fail refusal }
+    }
+
     fail calls.invalid(
       "That code is wrong, used or over a week old. Ask the chair for a new one.",
       field: "code",

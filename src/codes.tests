@@ -1,13 +1,16 @@
 import calls { Edit }
+import server/rules { no_caller }
+import server/saved_state
 import server/scenarios { anonymous, kill, start }
 import ./account { signed_in }
 import ./main { play }
 import ./people { Member, added, member }
 import ./roles { Role }
+import ./state { database }
 import ./village { village }
 
 // Tries a code, which uses it up. A dead one has to be refused just as a made-up one is.
-fn works(code: Str) -> Bool {
+pub fn works(code: Str) -> Bool {
   anonymous().send(Server.account.use_code(code, "a-password")) catch e {
     expect e.kind is :invalid and e.field == "code"
     expect e.message == "That code is wrong, used or over a week old. Ask the chair for a new one."
@@ -17,7 +20,7 @@ fn works(code: Str) -> Bool {
   true
 }
 
-fn new_code(chair: Member, owner: Member) -> Text {
+pub fn new_code(chair: Member, owner: Member) -> Text {
   chair.client.send(Server.people.new_code(owner.id))
 }
 
@@ -53,6 +56,36 @@ test "a chair who loses the role loses her unused codes, and no others" with sce
     expect not works(ashas)
     expect works(newer)
     expect member("zuhura").client.send(Server.account.me()).name == "Zuhura"
+  })
+}
+
+test "a former chair's code can't be told from a made-up one" with scenarios {
+  password = each("a-password", "x")
+  play(() => {
+    mize = added("Mize", :chair)
+    code = mize.client.send(Server.people.add("Spare", "spare", :chair))
+    signed_in("chair").send(Server.people.set_blocked(mize.id, true))
+    expect anonymous().send(Server.account.use_code(code, password)) fails e and e.field == "code"
+    expect anonymous().send(Server.account.use_code("aaaa-bbbb-cccc-dddd", password)) fails e
+      and e.field == "code"
+  })
+}
+
+test "a code whose maker wasn't saved is refused, and a chair can replace it" with scenarios {
+  play(() => {
+    asha = added("Asha")
+    code = new_code(member("chair"), asha)
+    kill()
+    scenarios.main_host().run_function(() => {
+      with saved_state.Store = database.open(state.store_options) {
+        database.change(no_caller(), (db, _) => db.code_makers.remove(asha.id))
+      }
+    })
+
+    start([])
+    expect not works(code)
+    expect anonymous().send(Server.account.sign_in("asha", "a-password")) fails _
+    expect works(new_code(member("chair"), asha))
   })
 }
 

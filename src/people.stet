@@ -88,11 +88,12 @@ export mutation add(
 
   members.set_role(edit tx, member.id, role.rank(), members.as_staff(chair), database)
   give_name(edit db, member.id, name)
+  db.code_makers.put(member.id, chair.id)
   backend.show_once(code)
 }
 
 // For a lost code or a forgotten password. The old ones stop working.
-export mutation new_code(chair: Staff, edit _db: State, edit tx: Tx, id: Text) -> ShownOnce {
+export mutation new_code(chair: Staff, edit db: State, edit tx: Tx, id: Text) -> ShownOnce {
   member = other_member(chair, tx, id)
   if member.disabled { fail calls.invalid("Allow them to sign in first.") }
   permission = members.as_staff(chair)
@@ -100,6 +101,7 @@ export mutation new_code(chair: Staff, edit _db: State, edit tx: Tx, id: Text) -
   members.set_password(edit tx, id, members.no_password(), permission, database)
   (_, code) = password_reset.invite_by_hand(edit tx, member.name, permission, database)
   members.set_role(edit tx, id, member.role, permission, database)
+  db.code_makers.put(id, chair.id)
   backend.show_once(code)
 }
 
@@ -111,29 +113,39 @@ export mutation rename(_: Staff, edit db: State, id: Text, name: Edit<Name>) -> 
 
 export mutation set_role(
   chair: Staff,
-  edit _db: State,
+  edit db: State,
   edit tx: Tx,
   id: Text,
   role: Edit<Role>,
 ) -> Role {
   new_role = role.over(roles.with_rank(other_member(chair, tx, id).role))
   members.set_role(edit tx, id, new_role.rank(), members.as_staff(chair), database)
+  if new_role is not :chair { end_codes_made_by(chair, edit db, edit tx, id) }
   new_role
 }
 
 // For someone who has left or has lost their phone. Their seaweed stays in the book.
-export mutation set_blocked(
-  chair: Staff,
-  edit _db: State,
-  edit tx: Tx,
-  id: Text,
-  is_blocked: Bool,
-) {
+export mutation set_blocked(chair: Staff, edit db: State, edit tx: Tx, id: Text, is_blocked: Bool) {
   _ = other_member(chair, tx, id)
   if is_blocked {
     members.disable(edit tx, id, members.as_staff(chair), database)
+    end_codes_made_by(chair, edit db, edit tx, id)
   } else {
     members.enable(edit tx, id, members.as_staff(chair), database)
+  }
+}
+
+fn end_codes_made_by(chair: Staff, edit db: State, edit tx: Tx, maker_id: Str) {
+  permission = members.as_staff(chair)
+  for (id, maker) in db.code_makers.all().to_list() {
+    if maker != maker_id { continue }
+    owner = tx.members.get(id) else panic("nobody is removed")
+
+    // She has no password yet, so this only ends her code. The permission doesn't cover a chair.
+    members.set_role(edit tx, id, Role.grower.rank(), permission, database)
+    members.set_password(edit tx, id, members.no_password(), permission, database)
+    members.set_role(edit tx, id, owner.role, permission, database)
+    db.code_makers.remove(id)
   }
 }
 

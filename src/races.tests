@@ -2,10 +2,13 @@
 // is told the truth, and the weights are those of that order.
 import calls { CallError, Seen }
 import tasks
-import server/scenarios
+import server/scenarios { anonymous }
+import ./account
+import ./codes { new_code, works }
 import ./corrections
 import ./desk
 import ./main { play }
+import ./people { added, member }
 import ./scale
 import ./village { Village, is_refused, village }
 import ./witnessing
@@ -97,5 +100,40 @@ test "a sale at the moment of witnessing takes what's free, and no more" with sc
     expect is_witnessed and is_sold != is_greedy
     expect store.weights()
       == if is_sold { "0.00 + 36.00 + 0.00 = 36.00" } else { "54.00 + 36.00 + 0.00 = 90.00" }
+  }))
+}
+
+test "a code that's made at the moment that its maker is blocked doesn't work" with scenarios {
+  simulate(only: [], () => play(() => {
+    (first, mize, asha) = (member("chair"), added("Mize", :chair), added("Asha"))
+    made = tasks.map_index(2, i => {
+      if i == 0 {
+        return some(new_code(mize, asha) catch _ { return none })
+      }
+
+      first.client.send(Server.people.set_blocked(mize.id, true))
+      none
+    })
+
+    match made[0] {
+      some(code) => { expect not works(code) }
+      none => { expect member("asha").id == asha.id }
+    }
+  }))
+}
+
+test "a code that's used at the moment that its maker is blocked sets a password or is refused"
+    with scenarios {
+  simulate(only: [], () => play(() => {
+    (first, mize) = (member("chair"), added("Mize", :chair))
+    code = new_code(mize, added("Asha"))
+    (is_used, is_blocked) = at_once(
+      () => anonymous().send(Server.account.use_code(code, "a-password")),
+      () => first.client.send(Server.people.set_blocked(mize.id, true)),
+    )
+
+    expect is_blocked and not works(code)
+    expect (anonymous().post_call(Server.account.sign_in("asha", "a-password")).status() == 200)
+      == is_used
   }))
 }

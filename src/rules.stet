@@ -210,6 +210,18 @@ pub fn chair_names_people(before: State, after: State, tx: Tx) -> Bool {
   })
 }
 
+// Only a chair can block or demote anyone, so nobody else's change has to look through the codes.
+pub fn code_makers_are_serving(before: State, after: State, tx: Tx) -> Bool {
+  if tx.role != Role.chair.rank() {
+    return after.code_makers.all_new_values(before.code_makers, id => id, _ => false)
+  }
+
+  after.code_makers.all_new_values(before.code_makers, id => id, id => id == tx.user_id)
+    and after.code_makers.all().values().all(id => {
+      tx.members.get(id) is some(maker) and maker.role == Role.chair.rank() and not maker.disabled
+    })
+}
+
 // A loss is written by its witness, and has rules of its own.
 pub fn storekeeper_writes_lines(before: State, after: State, tx: Tx) -> Bool {
   after.lines.all_new_values(

@@ -1,5 +1,6 @@
 // These tests break each rule on purpose. The mutations never do, so nothing else would notice if a
 // rule were weakened or removed.
+import server/members
 import server/private_rows { Private }
 import server/saved_state
 import ../share/kilograms { Amount, Weight }
@@ -7,6 +8,7 @@ import ./book
 import ./lines { Cause, Change, Deal }
 import ./reweighings { Finding, Reweighing, Status, Weighing }
 import ./shares { Share }
+import ./state { database }
 
 fn tx_of(name: Str) -> Tx {
   role: Role = match name {
@@ -59,6 +61,24 @@ test "only the chair names people, and nobody is removed" {
   expect broken(stocked(), "chair", (db, _) => db.names.put("asha", "Asha Haji")) == ""
   expect broken(stocked(), each("asha", "juma"), (db, _) => db.names.put("asha", "A")) == rule
   expect broken(stocked(), "chair", (db, _) => db.names.remove("asha")) == rule
+}
+
+test "an unused code's maker is still a chair" {
+  (role, is_blocked) = (each(Role.grower, :storekeeper, :chair), each(false, true))
+  var db = stocked(), tx = tx_of("chair")
+  maker = members.add_account(edit tx, "mize", members.no_password(), database).id
+  members.set_role(edit tx, maker, role.rank(), members.allowed_by_app(), database)
+  if is_blocked {
+    members.disable(edit tx, maker, members.allowed_by_app(), database)
+  }
+
+  db.code_makers.put("asha", maker)
+  expect code_makers_are_serving(db, db, tx) == (role is :chair and not is_blocked)
+
+  // Nor can a code be put down to another chair, or be made by someone who isn't one.
+  expect not code_makers_are_serving(stocked(), db, tx)
+  expect broken(stocked(), "juma", (after, _) => after.code_makers.put("asha", "juma"))
+    == "an unused code's maker is still a chair"
 }
 
 test "only the storekeeper writes in the book" {

@@ -26,6 +26,7 @@ pub type Names = store.Table<Text, Name, store.InMemory, NameIndexes>
 
 pub type State {
   pub names: store.Table<Text, Name, store.InMemory, NameIndexes> = store.Table(),  // by account
+  pub code_makers: store.Table<Text, Text> = store.Table(),  // by whom the unused code is for
   pub lines: store.Table<Int, Line, store.InMemory, LineIndexes> = store.Table(),  // from 1 up
   pub deals: store.Table<Int, Private<Deal>> = store.Table(),  // by the number of a sale's line
   pub weights: store.Table<Text, Weight> = store.Table(),  // by grower
@@ -114,6 +115,7 @@ pub State is saved_state.Stored {
     // A new table won't compile until it's listed here, which is the time to give it a rule.
     State {
       names: _,
+      code_makers: _,
       lines: _,
       deals: _,
       weights: _,
@@ -125,6 +127,9 @@ pub State is saved_state.Stored {
     } = after
 
     tx.guard_rule("only the chair names people", rules.chair_names_people(before, after, tx))
+
+    serving = rules.code_makers_are_serving(before, after, tx)
+    tx.guard_rule("an unused code's maker is still a chair", serving)
 
     by_storekeeper = rules.storekeeper_writes_lines(before, after, tx)
     kept_writers = tx.keeps_rule("only the storekeeper writes in the book", by_storekeeper)
