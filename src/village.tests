@@ -43,12 +43,16 @@ pub fn eventful_village() -> Village {
   store
 }
 
-pub fn Village.deliver(self, grower: Member, weight: Amount) {
-  @juma.client.send(Server.desk.deliver(grower.id, weight))
+pub fn Village.deliver(self, grower: Member, weight: Amount, is_before_weighing: Bool = false) {
+  @juma.client.send(Server.desk.deliver(grower.id, weight, is_before_weighing))
 }
 
-pub fn Village.sell(self, grower: Member, weight: Amount, buyer: Buyer = "", price: Price? = none) {
-  @juma.client.send(Server.desk.sell(grower.id, weight, buyer, price))
+pub fn Village.sell(self, grower: Member, weight: Amount, buyer: Buyer = "", price: Price? = none, is_before_weighing: Bool = false) {
+  @juma.client.send(Server.desk.sell(grower.id, weight, buyer, price, is_before_weighing))
+}
+
+pub fn Village.strike_out(self, line: Int) {
+  @juma.client.send(Server.corrections.strike_out(line, "A slip"))
 }
 
 // Starts a weighing, and puts these loads on the scale.
@@ -57,6 +61,12 @@ pub fn Village.weigh(self, loads: [Amount]) {
   id = @tally().id
   for load in loads { @juma.client.send(Server.scale.add_load(id, load)) }
 }
+
+pub fn Village.add_load(self, load: Amount) {
+  @juma.client.send(Server.scale.add_load(@tally().id, load))
+}
+
+pub fn Village.give_up(self) { @juma.client.send(Server.scale.abandon(Seen.of(@tally()))) }
 
 pub fn Village.tally(self) -> Tally {
   @asha.client.send(Server.scale.tally()) else panic("nothing is being weighed")

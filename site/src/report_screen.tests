@@ -1,5 +1,5 @@
-import test_tabs { css }
-import server/scenarios
+import test_tabs { BrowserTab, css }
+import server/scenarios { kill, start }
 import ../../src/main { play }
 import ../../src/people { added }
 import ../../src/village { Village, eventful_village, village }
@@ -101,5 +101,81 @@ test "past reweighings are listed, and a withdrawn one is struck through"
     expect tab.is_visible("The shares add up to 40.00 kg.")
     tab.visit("/reweighings/9")
     expect tab.is_visible("There's no such reweighing.")
+  })
+}
+
+// ## What was entered during the weighing
+
+fn entered(tab: BrowserTab) -> List<Text> { tab.texts(css(".entered tbody tr")) }
+
+test "a witness is shown a delivery that was entered during the weighing"
+    with scenarios, test_tabs {
+  play(() => {
+    store = village()
+    store.deliver(store.asha, 90)
+    store.weigh([90])
+    store.deliver(store.juma, 10, is_before_weighing: true)
+    _ = store.finish(store.juma)
+    tab = store.asha.client.open_tab("/reweighings/1")
+    rows: List<Text> = ["Delivery Mar 1, 2027, line 2 Juma +10.00 kg"]
+    in_all = "1 entry was recorded during the weighing, with a net change of +10.00 kg."
+    expect entered(tab) == rows and tab.is_visible(in_all)
+    expect tab.has_text(css(".entered ~ .decision"), "I witnessed this")
+
+    tab.click("I witnessed this")
+    expect tab.has_text(css("dialog"), in_all)
+    tab.click("Yes, I saw it")
+    expect store.weights() == "81.00 + 0.00 + 0.00 = 90.00"
+    expect store.juma.client.open_tab("/growers/{store.juma.id}").texts(css(".hero-weight"))
+      == ["9.00 kg"]
+    expect entered(tab) == rows
+    kill()
+    start([])
+    tab.reload()
+    expect entered(tab) == rows and tab.is_visible(in_all)
+  })
+}
+
+test "a striking out and a sale are listed, without the buyer or the price"
+    with scenarios, test_tabs {
+  play(() => {
+    store = village()
+    store.deliver(store.asha, 100)
+    store.deliver(store.bimkubwa, 50)
+    store.deliver(store.juma, 10)
+    store.sell(store.juma, 10)
+    store.weigh([])
+    store.strike_out(4)
+    store.sell(store.bimkubwa, 20, "Zanea", 800, is_before_weighing: true)
+    store.add_load(126)
+    _ = store.finish(store.juma)
+    tab = store.asha.client.open_tab("/reweighings/1")
+    expect entered(tab) == [
+      "Correction Mar 1, 2027, line 5 Strikes out line 4: A slip Juma +10.00 kg",
+      "Sale Mar 1, 2027, line 6 Bimkubwa −20.00 kg",
+    ]
+    expect tab.is_visible(
+      "2 entries were recorded during the weighing, with a net change of −10.00 kg."
+    )
+    expect not tab.received_text().contains("Zanea") and not tab.received_text().contains(":800")
+    expect tab.texts(css("td .change-loss")) == ["10.00", "3.00", "1.00"]
+  })
+}
+
+test "entries from a weighing that was given up, or from afterwards, aren't listed"
+    with scenarios, test_tabs {
+  play(() => {
+    store = village()
+    store.deliver(store.asha, 100)
+    store.weigh([])
+    store.deliver(store.bimkubwa, 5, is_before_weighing: true)
+    store.give_up()
+    _ = store.reweigh([84])
+    store.deliver(store.bimkubwa, 7)
+    tab = store.asha.client.open_tab("/reweighings/1")
+    expect tab.count(css(".entered")) == 0
+    expect tab.texts(css("td .change-loss")) == ["20.00", "1.00"]
+    tab.click("I witnessed this")
+    expect not tab.has_text(css("dialog"), "during the weighing")
   })
 }
