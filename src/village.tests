@@ -82,6 +82,10 @@ pub fn Village.finish(self, keeper: Member) -> Int {
   keeper.client.send(Server.scale.finish(Seen.of(@tally())))
 }
 
+pub fn Village.withdraw(self, number: Int) {
+  @juma.client.send(Server.witnessing.withdraw(number, "A mistake"))
+}
+
 // Asha's, Bimkubwa's and Zuhura's weights, and then the store's total.
 pub fn Village.weights(self) -> Text {
   pile = @asha.client.send(Server.pile.now())

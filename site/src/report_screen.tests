@@ -3,6 +3,7 @@ import server/scenarios { kill, start }
 import ../../src/main { play }
 import ../../src/people { added }
 import ../../src/village { Village, eventful_village, village }
+import ../../share/kilograms { Kg }
 
 // 700 kg have dried to 690, and Zuhura has delivered since.
 fn with_a_loss_waiting() -> Village {
@@ -177,5 +178,108 @@ test "entries from a weighing that was given up, or from afterwards, aren't list
     expect tab.texts(css("td .change-loss")) == ["20.00", "1.00"]
     tab.click("I witnessed this")
     expect not tab.has_text(css("dialog"), "during the weighing")
+  })
+}
+
+type Grower = Int where 0 <= it <= 1
+type Kilos = Int where 1 <= it <= 9
+type Move = deliver(Grower, Kilos) | sell(Grower, Kilos) | strike_out
+type Moves = List<Move> where it.size <= 3
+type Ending = given_up | withdrawn | witnessed
+
+// What's recorded before a weighing, during it, and while it waits for a witness.
+data Round { before: Moves, during: Moves, after: Moves, ending: Ending }
+
+type Rounds = List<Round> where 1 <= it.size <= 4
+
+data Slip { number: Int, kind: Text, grower: Grower, kilos: Int }
+
+// `open` has the lines that can still be struck out.
+type Notebook { lines: Int, open: List<Slip> = [] }
+
+fn Notebook.record(edit self, store: Village, moves: [Move], is_weighing: Bool) -> List<Slip> {
+  growers = [copy store.asha, copy store.juma]
+  var written = List<Slip>()
+  for move in moves {
+    number = @lines + 1
+    slip = match move {
+      :deliver(grower, kilos) => {
+        store.deliver(growers[grower], Kg(kilos), is_before_weighing: is_weighing)
+        Slip { number, kind: "Delivery", grower, kilos }
+      }
+      :sell(grower, kilos) => {
+        store.sell(growers[grower], Kg(kilos), is_before_weighing: is_weighing)
+        Slip { number, kind: "Sale", grower, kilos: -kilos }
+      }
+      :strike_out => {
+        struck = @open.pop() else continue
+        store.strike_out(struck.number)
+        Slip { number, kind: "Correction", grower: struck.grower, kilos: -struck.kilos }
+      }
+    }
+
+    @lines = number
+    if move is not :strike_out { @open.push(slip) }
+    written.push(slip)
+  }
+
+  written
+}
+
+fn signed(kilos: Int) -> Text {
+  sign = if kilos > 0 { "+" } else if kilos < 0 { "−" } else { "" }
+  "{sign}{kilos.abs()}.00 kg"
+}
+
+fn expect_listed(tab: BrowserTab, reweighing: Int, slips: [Slip]) {
+  tab.visit("/reweighings/{reweighing}")
+  rows = entered(tab)
+  expect rows.size == slips.size
+  for i, slip in slips {
+    expect rows[i].starts_with("{slip.kind} Mar 1, 2027, line {slip.number} ")
+    expect rows[i].ends_with("{["Asha", "Juma"][slip.grower]} {signed(slip.kilos)}")
+  }
+
+  if slips.is_empty() {
+    expect tab.count(css(".entered")) == 0
+  } else {
+    expect tab.has_text(css(".entered"), "a net change of {signed(slips.sum(slip => slip.kilos))}.")
+  }
+}
+
+test "a reweighing lists all that was recorded during its weighing, and nothing else" (
+  rounds: Rounds,
+) with scenarios, test_tabs {
+  set_time_limit(5m)
+  play(() => {
+    store = village()
+    store.deliver(store.asha, 500)
+    store.deliver(store.juma, 500)
+    tab = store.zuhura.client.open_tab("/")
+    var notebook = Notebook { lines: 2 }, recorded = List<(Int, List<Slip>)>()
+    for round in rounds {
+      _ = notebook.record(store, round.before, false)
+      store.weigh([])
+      during = notebook.record(store, round.during, true)
+      if round.ending is :given_up {
+        store.give_up()
+        continue
+      }
+
+      store.add_load(store.tally().in_book - 1)
+      number = store.finish(store.juma)
+      notebook.open.clear()
+      _ = notebook.record(store, round.after, false)
+      expect_listed(tab, number, during)
+      recorded.push((number, during))
+      if round.ending is :withdrawn {
+        store.withdraw(number)
+      } else {
+        store.zuhura.witness(number)
+        notebook.lines += 2  // for the two shares
+      }
+    }
+
+    for (number, during) in recorded { expect_listed(tab, number, during) }
   })
 }
