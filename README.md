@@ -3,7 +3,7 @@
 A store book for seaweed growers in Zanzibar, who keep their dried harvest in one pile while they wait for a buyer. The pile gets lighter as it dries, and the book shares each loss among the growers whose seaweed was in it. It's made for phones, in English and Swahili. No native speaker has checked the Swahili yet.
 
 - **The storekeeper** records deliveries and sales, strikes out mistakes, and reweighs the pile a load at a time.
-- **A grower** sees her weight and how each reweighing changed it. She can follow a weighing, and witness it or object.
+- **A grower** sees her weight and how each reweighing changed it. She can follow a weighing, see what was recorded during it, and witness it or object.
 - **The chair** adds people, and hands each a code to choose a password with. Nobody needs email. So a chair could sign in as someone else, even the storekeeper or another chair, and has to be someone whom the growers trust. Blocking her, or taking the role away, ends her unused codes. It doesn't undo a code that she has already used, so give a new code to anyone whose password she may know, and block anyone whom she made up.
 
 NOTES.md has the rules, and the open questions about the brief.
@@ -17,6 +17,8 @@ The server is in src/. Start at state.stet for the data, rules.stet for what eve
 
 ## Data from an earlier build
 - **A code whose maker wasn't saved doesn't work,** since it may be a former chair's. So after upgrading, a chair has to make a new code for anyone who hadn't used hers yet.
+- **A reweighing whose start wasn't saved lists every line that could be from its weighing.** That's the unbroken run of corrections and entries marked "before the weighing" that leads up to its finish, back as far as the reweighing before. So it may include a correction from just before it began, or an entry from a weighing that was given up. A weighing that's under way during the upgrade has its starting time, and goes by that.
+- An earlier build can't open what this one saves, so take a backup before upgrading.
 
 ## What's proved
 These are proved of every change that the server can make, and are tested again as each is saved:
@@ -26,6 +28,7 @@ These are proved of every change that the server can make, and are tested again 
 - Only a storekeeper writes a delivery, a sale or a correction, or records or withdraws a reweighing, and she does so in her own name.
 - While the pile is on the scale, a delivery or a sale is only saved with the storekeeper's word that it happened before the weighing began.
 - A reweighing has exactly the loads that were on the scale, and no load is carried over to another weighing.
+- A weighing saves how many lines the book had as it began. Its reweighing keeps that, and how many it had at the finish.
 - A reweighing's shares are of what each grower had when it was recorded, and never change. Witnessing takes just those shares, so a later delivery bears none of the loss.
 - A loss is taken only as its reweighing is witnessed, which happens at most once. The witness isn't a storekeeper, or anyone who started that weighing, changed its loads or finished it. A chair needs a delivery of her own from before the reweighing, which isn't struck out. The same goes for whoever objects, and an objection is never changed or removed.
 - Nobody sells her share of a loss that's waiting for a witness.
@@ -37,11 +40,12 @@ These are proved of the functions that do the work:
 - A storekeeper's delivery or sale for a member is accepted, unless it's mistimed for a weighing, takes more than is free or overfills the store. It moves that grower's weight by just what was entered, and nobody else's. Her load is accepted during its weighing, and adds just its weight to the scale.
 - Someone with the grower's role can witness a waiting reweighing that she had no part in, so long as the book still holds each share and names its owner.
 - A witness that's accepted marks that reweighing and takes its shares. A withdrawal or a correction that's accepted is saved for the reweighing or the line that was asked for.
-- Changing a sale's buyer or price makes no difference to what any other grower gets from a statement, the book's search or the latest entries, even a refusal. They can only be read by the function that fills in an entry, which is proved to hide them too.
+- The server sends a reweighing with each line from between its start and its finish, once, with that line's grower and change, and with no other line.
+- Changing a sale's buyer or price makes no difference to what any other grower gets from a statement, a reweighing, the book's search or the latest entries, even a refusal. They can only be read by the function that fills in an entry, which is proved to hide them too.
 
 ### Where the proofs stop
 - They take the store, the sign-in and the clock on trust, and say nothing of a call that panics. That saves nothing.
-- They cover this build's changes. Of rows that another build saved, a start only tests the sums, the lines' numbers and whose each price is. If that build didn't save who worked the scale, only whoever finishes the weighing is known.
+- They cover this build's changes. Of rows that another build saved, a start only tests the sums, the lines' numbers and whose each price is. If that build didn't save who worked the scale, only whoever finishes the weighing is known. If it didn't save where a weighing began, working that out is only tested.
 - They go a reweighing at a time. If one is withdrawn, nothing is held back any more, and the next one shares all that it finds among those who are in the pile by then.
 - They go by accounts and their roles at the time. The app can't know whether a witness really watched, or whether the storekeeper was right to say that a delivery came before the weighing. Nor can it know that she recorded each one before she finished.
 - The proof about prices leaves out how long a reply takes, and the other routes. Those can't read a price, but a new one could compare it with a guess, which only a test would notice.

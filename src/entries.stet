@@ -29,6 +29,10 @@ pub data Entry {
 pub Entry is fields.Fields
 
 pub fn entry(db: State, user: User, number: Int, line: Line) -> Entry {
+  claim result.number == number
+    and result.grower_id == line.grower_id
+    and result.change == line.change
+
   var shown = Entry {
     number,
     at: line.at,

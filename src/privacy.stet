@@ -9,6 +9,7 @@ import server/private_rows { Private }
 import ./browsing
 import ./entries
 import ./lines { Deal, Line }
+import ./reports
 import ./roles { Role }
 import ./state { State }
 import ./statements
@@ -68,6 +69,21 @@ pub fn search_hides_deals(
   changed = with_other_deal(db, user, sale, other) else return proof_only(true)
   before = outcome(() => browsing.find(user, db, query))
   after = outcome(() => browsing.find(user, changed, query))
+  proof_only(identical(before, after))
+}
+
+pub fn report_hides_deals(
+  db: State,
+  user: User,
+  number: Int,
+  sale: Int,
+  other: Deal,
+) -> ProofOnly<Bool> fails nothing {
+  claim result
+
+  changed = with_other_deal(db, user, sale, other) else return proof_only(true)
+  before = outcome(() => reports.one(user, db, number))
+  after = outcome(() => reports.one(user, changed, number))
   proof_only(identical(before, after))
 }
 

@@ -2,9 +2,12 @@
 import calls
 import fields
 import server/backend { User }
+import server/store
 import ../share/kilograms { Amount, Kg, Weight }
 import ./access { Standing }
-import ./reweighings { Reweighing }
+import ./entries { Entry }
+import ./lines { Line, Lines, Reason }
+import ./reweighings { Finding, Reweighing }
 import ./shares { Share }
 import ./state { State }
 
@@ -33,6 +36,7 @@ pub data Report {
   summary: Summary,
   weighed_by: List<Text>,
   loads: List<Amount>,
+  entered: List<Entry>,  // while the pile was on the scale, oldest first
   shares: List<NamedShare>,
   own_share: NamedShare?,
   objections: List<Objection>,
@@ -47,22 +51,75 @@ export query list(_: User, db: State) -> List<Summary> {
 }
 
 export query one(user: User, db: State, number: Int) -> Report {
+  // It lists each line that was written between the weighing's start and its finish, and no other.
+  claim if succeeds
+      and db.reweighings.row(number) is some(row)
+      and row.finding.lines_before is some(first) {
+    result.entered.all(
+      entry => first < entry.number <= row.finding.last_line and is_true_to(db, entry)
+    )
+      and every line: Int {
+        if first < line <= row.finding.last_line and db.lines.row(line) is not none {
+          result.entered.any(entry => entry.number == line)
+        }
+      }
+  }
+
+  claim if succeeds {
+    every i in 1..result.entered.size { result.entered[i - 1].number < result.entered[i].number }
+  }
+
   reweighing = db.reweighings.get(number) else fail calls.not_found("There's no such reweighing.")
   finding = reweighing.finding
   shares = finding.shares.map(share => named(db, share))
+  start = finding.lines_before else earliest_start(db.lines, db.reweighings, number, finding)
+  during = lines_between(db.lines, start, finding.last_line)
   Report {
     summary: summary(db, number, reweighing),
     weighed_by: finding.keepers().map(id => db.name_of(id)),
     loads: finding.loads,
+    entered: during.map(((line_number, line)) => entries.entry(db, user, line_number, line)),
     own_share: shares.first_where(share => share.grower_id == user.id),
     shares,
-    objections: db.objections.all()
-      .under(number)
-      .map(row => Objection { name: db.name_of(row.key().1), reason: row.value() }),
+    objections: objections_to(db.objections, number)
+      .map(((id, reason)) => Objection { name: db.name_of(id), reason }),
     has_objected: db.objections.has((number, user.id)),
     standing: access.standing(db, user.id, user.role, finding),
     may_withdraw: access.is_storekeeper(user),
   }
+}
+
+spec fn is_true_to(db: State, entry: Entry) -> Bool {
+  db.lines.row(entry.number) is some(line)
+    and entry.grower_id == line.grower_id
+    and entry.change == line.change
+}
+
+fn objections_to(
+  objections: store.Table<(Int, Text), Reason>,
+  number: Int,
+) -> List<(Text, Reason)> {
+  objections.all().under(number).map(row => (row.key().1, row.value()))
+}
+
+fn lines_between(book: Lines, start: Int, last: Int) -> List<(Int, Line)> {
+  book.all().after(start).through(last).to_list()
+}
+
+// For a reweighing whose start wasn't saved. It may take in too many lines, but leaves none out.
+fn earliest_start(
+  book: Lines,
+  reweighings: store.Table<Int, Reweighing>,
+  number: Int,
+  finding: Finding,
+) -> Int {
+  previous_end = reweighings.get(number - 1)?.finding.last_line else 0
+  for row in book.all().after(previous_end).through(finding.last_line).reversed() {
+    line = row.value()
+    if not line.is_before_weighing and line.cause is not :correction(..) { return row.key() }
+  }
+
+  previous_end
 }
 
 pub fn named(db: State, share: Share) -> NamedShare {

@@ -5,7 +5,12 @@ import ./shares { Share }
 
 // The pile is far larger than the scale, so it's weighed a load at a time, which can take hours.
 // Its weighers are the storekeepers who started it, or added or removed a load.
-pub data Weighing { id: Text, started_at: Moment, weighers: List<Text> = [] }
+pub data Weighing {
+  id: Text,
+  started_at: Moment,
+  weighers: List<Text> = [],
+  lines_before: Int? = none,  // in the book as it began, which an earlier build didn't save
+}
 
 // What a finished weighing found, and each grower's share of the loss. The shares are worked out
 // there and then, so nothing that's delivered or sold afterwards can change them.
@@ -18,6 +23,7 @@ pub data Finding {
   found: Weight,
   shares: List<Share>,
   weighers: List<Text> = [],  // as in its Weighing
+  lines_before: Int? = none,  // likewise
 }
   where found.units == loads.sum(load => load.units)
     and in_book.units == shares.sum(share => share.had.units)

@@ -97,6 +97,23 @@ pub fn weighers_are_listed(before: State, after: State, tx: Tx) -> Bool {
     and after.loads.all_changes(before.loads, (_, _, _) => is_listed)
 }
 
+// With `last_line`, this says which lines were written while the pile was on the scale.
+pub fn weighings_keep_their_start(before: State, after: State) -> Bool {
+  is_kept = match after.weighing {
+    none => true
+    some(weighing) if weighing.id == before.weighing?.id =>
+      weighing.lines_before == before.weighing?.lines_before
+    some(weighing) => weighing.lines_before == before.lines.size()
+  }
+
+  is_kept and after.reweighings.all_changes(before.reweighings, (_, old_row, new_row) => {
+    if old_row is not none { return true }
+    finding = new_row?.finding else return true
+    start = before.weighing?.lines_before else return true
+    finding.lines_before == start
+  })
+}
+
 // A Finding's type says that what it found is the sum of its loads.
 pub fn findings_are_from_the_scale(before: State, after: State) -> Bool {
   after.reweighings.all_changes(before.reweighings, (_, old_row, new_row) => {

@@ -40,6 +40,7 @@ fn finding_of(shares: List<Share>, by: Str = "juma") -> Finding {
     found: 90,
     shares,
     weighers: ["juma"],
+    lines_before: 2,
   }
 }
 
@@ -159,7 +160,13 @@ test "the weights have to add up to the total, and to each grower's lines" {
 // The pile has been weighed in two loads, and the weighing isn't finished yet.
 fn on_the_scale() -> State {
   var db = stocked()
-  db.weighing = Weighing { id: "first", started_at: Moment.epoch(), weighers: ["juma"] }
+  db.weighing = Weighing {
+    id: "first",
+    started_at: Moment.epoch(),
+    weighers: ["juma"],
+    lines_before: 2,
+  }
+
   db.loads.put("1", 50)
   db.loads.put("2", 40)
   db
@@ -192,7 +199,7 @@ fn finish(edit db: State, finding: Finding) {
 
 test "a load is added or removed during its weighing, and doesn't outlast it" {
   rule = "a load belongs to one weighing, and isn't altered"
-  next = Weighing { id: "second", started_at: Moment.epoch(), weighers: ["juma"] }
+  next = Weighing { id: "second", started_at: Moment.epoch(), weighers: ["juma"], lines_before: 2 }
   expect broken(on_the_scale(), "juma", (db, _) => db.loads.put("3", 5)) == ""
   expect broken(on_the_scale(), "juma", (db, _) => db.loads.remove("1")) == ""
   expect broken(on_the_scale(), "juma", (db, _) => db.loads.put("1", 5)) == rule
@@ -204,7 +211,7 @@ test "a load is added or removed during its weighing, and doesn't outlast it" {
 test "whoever starts a weighing or changes its loads is listed, and stays so" {
   rule = "a weighing lists everyone who worked the scale"
   weighers: List<Text> = each([], ["juma"], ["haji"], ["juma", "haji"])
-  weighing = Weighing { id: "first", started_at: Moment.epoch(), weighers }
+  weighing = Weighing { id: "first", started_at: Moment.epoch(), weighers, lines_before: 2 }
   expect broken(stocked(), "haji", (db, _) => { db.weighing = weighing })
     == if weighers.has("haji") { "" } else { rule }
 
@@ -232,6 +239,15 @@ test "a reweighing has the loads that were on the scale, and ends their weighing
   }
 
   expect broken(stocked(), "juma", (db, _) => finish(edit db, all_gone)) == rule
+}
+
+test "a weighing and its reweighing keep where the book stood as it began" {
+  lines_before: Int? = each(none, 1, 2, 3)
+  rule = if lines_before == 2 { "" } else { "a weighing keeps where the book stood as it began" }
+  weighing = Weighing { id: "first", started_at: Moment.epoch(), weighers: ["juma"], lines_before }
+  expect broken(stocked(), "juma", (db, _) => { db.weighing = weighing }) == rule
+  expect broken(on_the_scale(), "juma", (db, _) => { db.weighing = weighing }) == rule
+  expect record("juma", Finding { ..finding_of(fair), lines_before }) == rule
 }
 
 test "only the storekeeper weighs" {
@@ -349,11 +365,11 @@ test "nothing is dated earlier or later than it's recorded" {
   }) == rule
 
   expect broken(stocked(), "juma", (db, _) => {
-    db.weighing = Weighing { id: "first", started_at: at, weighers: ["juma"] }
+    db.weighing = Weighing { id: "first", started_at: at, weighers: ["juma"], lines_before: 2 }
   }) == rule
 
   expect broken(on_the_scale(), "juma", (db, _) => {
-    db.weighing = Weighing { id: "first", started_at: at, weighers: ["juma"] }
+    db.weighing = Weighing { id: "first", started_at: at, weighers: ["juma"], lines_before: 2 }
   }) == rule
 
   expect record("juma", Finding { ..finding_of(fair), at }) == rule

@@ -20,7 +20,12 @@ export mutation start(edit db: State, edit tx: Tx) {
   access.check_storekeeper(tx)
   if db.weighing is not none { fail calls.invalid("The pile is already being weighed.") }
   check_can_reweigh(db)
-  db.weighing = Weighing { id: tx.new_id(), started_at: tx.now, weighers: [tx.user_id] }
+  db.weighing = Weighing {
+    id: tx.new_id(),
+    started_at: tx.now,
+    weighers: [tx.user_id],
+    lines_before: db.lines.size(),
+  }
 }
 
 export mutation add_load(edit db: State, edit tx: Tx, weighing_id: Text, weight: Amount) {
@@ -79,6 +84,7 @@ fn check_can_reweigh(db: State) {
 }
 
 fn finding_of(db: State, tx: Tx, weighed: Tally) -> Finding {
+  weighing = db.weighing else panic("the weighing is still open")
   Finding {
     at: tx.now,
     recorded_by: tx.user_id,
@@ -87,8 +93,14 @@ fn finding_of(db: State, tx: Tx, weighed: Tally) -> Finding {
     loads: weighed.loads.map(load => load.weight),
     found: weighed.found,
     shares: shares.divide(db.total - weighed.found, stakes(db), db.total),
-    weighers: db.weighing?.weighers else panic("the weighing is still open"),
+    weighers: weighing.weighers,
+    lines_before: weighing.lines_before else count_lines_before(db, weighing.started_at),
   }
+}
+
+// Only for a weighing that an earlier build started, since times can tie or go back.
+fn count_lines_before(db: State, start: Moment) -> Int {
+  db.lines.all().values().count(line => line.at < start)
 }
 
 fn stakes(db: State) -> List<Stake> {

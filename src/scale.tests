@@ -1,4 +1,6 @@
+import server/saved_state
 import server/scenarios { kill }
+import ./book
 import ./main { play }
 import ./people { member }
 import ./village { village }
@@ -88,4 +90,19 @@ test "only the storekeeper weighs" with scenarios {
       expect other.send(Server.scale.finish(Seen.of(seen))) fails e and e.kind is :forbidden
     }
   })
+}
+
+test "a weighing whose place in the book wasn't saved goes by the time that it began" {
+  var db = State {}
+  db.names.put("asha", "Asha")
+  began = Moment.epoch() + 1h
+  for at in [began - 1ms, began, began + 1ms] {
+    _ = book.write_line(edit db, saved_state.fake_tx("juma", at), "asha", :delivery, 10)
+  }
+
+  lines_before: Int? = each(none, 2)
+  weighing = Weighing { id: "first", started_at: began, lines_before }
+  db.weighing = weighing
+  finding = finding_of(db, saved_state.fake_tx("juma", began + 1h), tally_of(db, weighing))
+  expect finding.lines_before == (lines_before else 1)
 }

@@ -198,6 +198,10 @@ pub State is saved_state.Stored {
     kept_dates = tx.keeps_rule("an entry is dated when it's recorded", dated)
     proved require kept_dates
 
+    started = rules.weighings_keep_their_start(before, after)
+    kept_starts = tx.keeps_rule("a weighing keeps where the book stood as it began", started)
+    proved require kept_starts
+
     own = rules.objections_are_own(before, after, tx)
     kept_objections = tx.keeps_rule("an objection is a grower's own, and never changes", own)
     proved require kept_objections

@@ -47,7 +47,14 @@ pub fn Village.deliver(self, grower: Member, weight: Amount, is_before_weighing:
   @juma.client.send(Server.desk.deliver(grower.id, weight, is_before_weighing))
 }
 
-pub fn Village.sell(self, grower: Member, weight: Amount, buyer: Buyer = "", price: Price? = none, is_before_weighing: Bool = false) {
+pub fn Village.sell(
+  self,
+  grower: Member,
+  weight: Amount,
+  buyer: Buyer = "",
+  price: Price? = none,
+  is_before_weighing: Bool = false,
+) {
   @juma.client.send(Server.desk.sell(grower.id, weight, buyer, price, is_before_weighing))
 }
 

@@ -51,6 +51,7 @@
   "site/src/report_screen.Say.all_shares: The shares add up to {loss}.": "Jumla ya mafungu yote ni {loss}.",
   "site/src/reweighing_views.Say.reweighing: Reweighing {number}": "Upimaji wa {number}",
   "site/src/reweighing_views.Say.part_of_pile: {had} of {pile} is {part} of the pile, so it bears {part} of the loss.": "{had} kati ya {pile} ni {part} ya rundo, kwa hiyo zinabeba {part} ya upungufu.",
+  "site/src/reweighing_views.Say.entered: {count, plural, one {# entry was} other {# entries were}} recorded during the weighing, with a net change of {change}.": "{count, plural, one {Tukio # liliandikwa} other {Matukio # yaliandikwa}} wakati wa upimaji, na jumla ya badiliko ni {change}.",
   "site/src/scale_screen.Say.began: Began {when}": "Ulianza {when}",
   "site/src/scale_screen.Say.load: Load {number}": "Mzigo wa {number}",
   "site/src/scale_screen.Say.remove_load: Remove load {number}": "Ondoa mzigo wa {number}",
@@ -221,6 +222,7 @@
   "text: Had": "Kabla",
   "text: Share": "Fungu",
   "text: Left": "Baki",
+  "text: Recorded during the weighing": "Yaliyoandikwa wakati wa upimaji",
   "text: Waiting for a witness": "Unasubiri shahidi",
   "text: Witnessed": "Umeshuhudiwa",
   "text: Withdrawn": "Umeondolewa",

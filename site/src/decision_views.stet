@@ -2,10 +2,11 @@
 import icons { Icon }
 import messages { translate }
 import widgets/dialog
+import ../../src/entries { Entry }
 import ../../src/reports { Report, Summary }
 import ../../src/witnessing
 import ./reason_dialog { ReasonDialog }
-import ./reweighing_views { is_large_loss }
+import ./reweighing_views { entered_in_all, is_large_loss }
 import ./words
 
 table Say                  | text: Literal? {
@@ -31,7 +32,7 @@ pub view Decision(report: Report) {
         )}
       </p>
       <div class="row">
-        <WitnessButton summary={@summary}/>
+        <WitnessButton summary={@summary} entered={report.entered}/>
         if not report.has_objected { <ObjectButton number={@summary.number}/> }
       </div>
     } else {
@@ -47,14 +48,15 @@ pub view Decision(report: Report) {
   </div>
 }
 
-view WitnessButton(summary: Summary) {
+view WitnessButton(summary: Summary, entered: List<Entry>) {
   <button
     class="primary"
     on.click={
       question = say(:did_you_see(words.kg(summary.found)))
-      detail = translate(
+      var detail = translate(
         "The loss will be shared out, with your name as its witness. This can't be undone."
       )
+      if not entered.is_empty() { detail = "{entered_in_all(entered)} {detail}" }
       if await dialog.confirm(question, detail, accept: translate("Yes, I saw it")) {
         await Server.witnessing.witness(summary.number)
       }

@@ -1,9 +1,11 @@
 // One reweighing: what it found, who witnessed it, and everyone's share.
 import locale
 import messages { translate }
-import extra/data_table
+import extra/data_table { Query }
+import ../../src/entries { Entry }
 import ../../src/reports { NamedShare, Report }
 import ./decision_views { Decision }
+import ./entry_views { ChangeOf, What }
 import ./layout { Shell }
 import ./reweighing_views { Figures, OutcomeBadge, ShareSum }
 import ./words
@@ -40,6 +42,7 @@ view ReportScreen(number: Int) at "/reweighings/{number}" in Shell {
       </ol>
     </details>
   </div>
+  if not @report.entered.is_empty() { <Entered entries={@report.entered}/> }
   for objection in @report.objections {
     <p class="alert danger">{say(:objects(objection.name, objection.reason))}</p>
   }
@@ -51,6 +54,38 @@ view ReportScreen(number: Int) at "/reweighings/{number}" in Shell {
     </p>
   }
   if @summary.outcome is not :withdrawn(..) { <Shares report={@report}/> }
+}
+
+// These changed what the scale was compared with, so they're all on one page.
+view Entered(entries: List<Entry>) {
+  live columns = [
+    data_table.column("kind", translate("Entry"), sortable: false),
+    data_table.column("grower", translate("Grower"), sortable: false),
+    data_table.column("change", translate("Change"), sortable: false),
+  ]
+  live table = data_table.table(entries, entry => "{entry.number}", @columns, Query {
+    page_size: entries.size,
+  })
+
+  <section class="stack entered">
+    <h2>{translate("Recorded during the weighing")}</h2>
+    <data_table.Table
+      table={@table}
+      label={translate("Recorded during the weighing")}
+      cards={false}
+      cell={EnteredCell}
+      class="fits"
+    />
+    <p class="alert warning">{reweighing_views.entered_in_all(entries)}</p>
+  </section>
+}
+
+view EnteredCell(entry: Entry, field: Text) {
+  match field {
+    "kind" => <What entry={entry}/>
+    "grower" => <a href="/growers/{entry.grower_id}">{entry.grower}</a>
+    else => <ChangeOf entry={entry}/>
+  }
 }
 
 view Shares(report: Report) {

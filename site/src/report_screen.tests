@@ -181,6 +181,20 @@ test "entries from a weighing that was given up, or from afterwards, aren't list
   })
 }
 
+test "a long list is all on one page" with scenarios, test_tabs {
+  play(() => {
+    store = village()
+    store.deliver(store.asha, 100)
+    store.weigh([100])
+    for _ in 0..120 { store.deliver(store.juma, 0.5, is_before_weighing: true) }
+    tab = store.asha.client.open_tab("/reweighings/{store.finish(store.juma)}")
+    expect entered(tab).size == 120
+    expect tab.is_visible(
+      "120 entries were recorded during the weighing, with a net change of +60.00 kg."
+    )
+  })
+}
+
 type Grower = Int where 0 <= it <= 1
 type Kilos = Int where 1 <= it <= 9
 type Move = deliver(Grower, Kilos) | sell(Grower, Kilos) | strike_out

@@ -1,17 +1,23 @@
 // The parts of a reweighing that several screens show.
 import messages { translate }
 import ../../share/kilograms { Kg }
+import ../../src/entries { Entry }
 import ../../src/reports { NamedShare, Outcome, Summary }
 import ./words
 
 table Say                                         | text: Literal? {
   reweighing(number: Int)                         | `Reweighing {number}`
   part_of_pile(had: Text, pile: Text, part: Text) | `{had} of {pile} is {part} of the pile, so it bears {part} of the loss.`
+  entered(count: Int, change: Text)               | `{count, plural, one {# entry was} other {# entries were}} recorded during the weighing, with a net change of {change}.`
 }
 
 Say is translated
 
 pub fn title(number: Int) -> Text { say(:reweighing(number)) }
+
+pub fn entered_in_all(entered: [Entry]) -> Text {
+  say(:entered(entered.size, words.change(entered.sum(entry => entry.change))))
+}
 
 pub view OutcomeBadge(outcome: Outcome) {
   match outcome {
