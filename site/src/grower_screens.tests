@@ -1,7 +1,8 @@
-import test_tabs { css, wait }
+import test_tabs { BrowserTab, css, wait }
 import server/scenarios
+import ../../share/kilograms { Kg }
 import ../../src/main { play }
-import ../../src/village { eventful_village, village }
+import ../../src/village { Village, eventful_village, village }
 
 test "a grower sees her weight, and how each reweighing changed it" with scenarios, test_tabs {
   play(() => {
@@ -45,5 +46,39 @@ test "a new grower's screen fills in as her delivery is recorded" with scenarios
     expect tab.texts(css(".hero-weight")) == ["12.50 kg"]
     expect tab.is_visible("No reweighing has touched this seaweed yet.")
     expect store.juma.client.open_tab("/").address() == "/desk"
+  })
+}
+
+// ## On paper
+
+// Every line in the book is Asha's. Each reweighing adds one.
+fn with_a_long_statement(deliveries: Int, reweighings: Int) -> Village {
+  store = village()
+  for _ in 0..deliveries { store.deliver(store.asha, 20) }
+  for done in 1..=reweighings {
+    store.zuhura.witness(store.reweigh([Kg(20 * deliveries - done)]))
+  }
+
+  store
+}
+
+fn expect_whole_print(tab: BrowserTab, lines: Int, reweighings: Int) {
+  tab.set_printing(true)
+  expect tab.texts(css(".what small > span + span"))
+    == List.filled_by(lines, i => "line {lines - i}")
+  expect tab.texts(css(".effects h3"))
+    == List.filled_by(reweighings, i => "Reweighing {reweighings - i}")
+  expect tab.texts(css("button, .button, select, input, summary, nav")).is_empty()
+  tab.set_printing(false)
+}
+
+test "a statement is printed whole from its second page" with scenarios, test_tabs {
+  set_time_limit(2m)
+  play(() => {
+    store = with_a_long_statement(35, 5)
+    tab = store.juma.client.open_tab("/growers/{store.asha.id}")
+    tab.click("Next page")
+    tab.click("Print")
+    expect_whole_print(tab, 40, 5)
   })
 }
