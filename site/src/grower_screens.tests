@@ -82,3 +82,29 @@ test "a statement is printed whole from its second page" with scenarios, test_ta
     expect_whole_print(tab, 40, 5)
   })
 }
+
+test "a statement of any length is printed whole, whatever the screen shows"
+    with scenarios, test_tabs {
+  set_time_limit(5m)
+  (deliveries, reweighings) = each((1, 0), (21, 4), (21, 5), (110, 9))
+  play(() => {
+    store = with_a_long_statement(deliveries, reweighings)
+    lines = deliveries + reweighings
+    (keepers, ashas) =
+      (store.juma.client.open_tab("/growers/{store.asha.id}"), store.asha.client.open_tab("/"))
+    ashas.resize(360, 740)
+    for tab in [keepers, ashas] {
+      expect_whole_print(tab, lines, reweighings)
+
+      // The screen still has only the newest.
+      expect tab.texts(css(".what")).size == min(lines, 25)
+      expect tab.texts(css(".effects h3")).size == min(reweighings, 4)
+      controls: List<Text> = ["Next page", "Show all {reweighings}"]
+      for control in controls {
+        if not tab.is_visible(control) { continue }
+        tab.click(control)
+        expect_whole_print(tab, lines, reweighings)
+      }
+    }
+  })
+}
