@@ -51,6 +51,7 @@ The dates
 - Whoever started a weighing, added or removed a load, or finished it can't witness it, even if she's no longer the storekeeper. The reweighing names them all.
 - Only someone who could witness a reweighing can object to it, once, while it waits. An objection is shown to everyone and never changes, but doesn't stop another grower from witnessing.
 - A delivery or a sale can be struck out until a reweighing is recorded after it. Withdrawing that reweighing frees it again.
+- A printed statement has all of the grower's lines and reweighings, whatever the screen was showing, and no buttons.
 - No two people have the same name, so that a delivery can't go to the wrong one. Capitals, the kind or number of spaces, the shape of an apostrophe and characters that can't be seen make no difference.
 - A phone number is the same sign-in name however it's spaced or punctuated, and with or without +255 or its first 0.
 - When a chair is blocked or loses that role, her unused codes stop for good, even if she's restored, and are refused like any other dead code. Other chairs' codes, and passwords already chosen, are left alone. A chair who is only given a new code herself keeps those that she made.

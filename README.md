@@ -62,7 +62,7 @@ These are proved of the functions that do the work:
 - That a former chair's codes are refused, and that nobody else's code or password is touched. One test follows generated changes to the accounts.
 - That two names which read the same are refused, and that a phone number is one login however it's written. Letters from other alphabets that look like ours count as different.
 - Stale screens, lost replies, people acting at once, and restarts. test/busy_store.py runs a year with 200 growers through the built server.
-- Every screen, figure and chart. Nothing about the page is proved.
+- Every screen, figure and chart, and the printed statement, which is only tried in Chromium. Nothing about the page is proved.
 
 ## Stet's parts
 The page uses Stet's look, icons, avatar, data_table, dialog, toasts, tabs and combobox. It has no use for the others. The chart is drawn by hand, since there's no part for one.

@@ -129,10 +129,12 @@ button.large { width: 100%; min-height: 3.25rem; font-size: 1.05rem }
 .what { display: flex; gap: 0.75rem; align-items: center; padding-block: 0.25rem }
 .what small > span { display: inline-block }
 .what small { display: block; color: var(--muted-foreground) }
+@media screen { .paper-only { display: none } }
 @media print {
   .screen-only, .hero img { display: none }
   .hero { padding: 0; background: none; color: black }
   .hero .hero-note { color: inherit }
+  .effects > article, .paper-only tr { break-inside: avoid }
 }
 .part { display: flex; gap: 0.75rem; align-items: center; font-variant-numeric: tabular-nums }
 .part meter { width: clamp(2rem, 20vw, 18rem); flex: none }

@@ -33,7 +33,7 @@ view GrowerScreen(id: Text) at "/growers/{id}" in Shell {
   live statement = await Server.statements.of(id)
 
   <title>{@statement.name}</title>
-  <StatementView statement={@statement} label={@statement.name}/>
+  <StatementView statement={@statement} label={@statement.name} has_print_button={true}/>
   <div class="row screen-only">
     <button on.click={Window.print()}><Icon name={icons.printer}/>{translate("Print")}</button>
   </div>

@@ -1,6 +1,7 @@
-// One grower's weight, and how it came to be that.
+// One grower's weight, and how it came to be that. The screen shows a part at a time, and paper
+// gets all of it.
 import messages { translate }
-import extra/data_table
+import extra/data_table { Query }
 import ../../src/statements { Effect, Statement, StatementLine }
 import ./chart { Chart }
 import ./entry_views { ChangeOf, What }
@@ -17,7 +18,7 @@ table Say                            | text: Literal? {
 
 Say is translated
 
-pub view StatementView(statement: Statement, label: Str) {
+pub view StatementView(statement: Statement, label: Str, has_print_button: Bool = false) {
   <Hero label={label} weight={statement.weight}>
     if statement.held_back > 0 {
       free = statement.weight - statement.held_back
@@ -34,7 +35,7 @@ pub view StatementView(statement: Statement, label: Str) {
     <Breakdown totals={statement.totals} weight={statement.weight}/>
     <Effects effects={statement.effects}/>
     <Chart days={statement.days}/>
-    <Lines lines={statement.lines} proceeds={statement.proceeds}/>
+    <Lines lines={statement.lines} proceeds={statement.proceeds} has_print_button={has_print_button}/>
   }
 }
 
@@ -50,19 +51,21 @@ view Effects(effects: List<Effect>) {
     }
     <div class="effects">
       for i, effect in effects key effect.summary.number {
-        if @shows_all or i < effects_at_first { <EffectCard effect={effect}/> }
+        <EffectCard effect={effect} class.paper-only={not @shows_all and i >= effects_at_first}/>
       }
     </div>
     if not @shows_all and effects.size > effects_at_first {
-      <button on.click={@shows_all = true}>{say(:show_all(effects.size))}</button>
+      <button class="screen-only" on.click={@shows_all = true}>
+        {say(:show_all(effects.size))}
+      </button>
     }
   </section>
 }
 
-view EffectCard(effect: Effect) {
+view EffectCard(effect: Effect, ...article) {
   live summary = effect.summary
 
-  <article class="card stack" class.decision={@summary.outcome is :waiting}>
+  <article class="card stack" class.decision={@summary.outcome is :waiting} ...>
     <div>
       <div class="row">
         <h3>
@@ -76,28 +79,46 @@ view EffectCard(effect: Effect) {
   </article>
 }
 
-view Lines(lines: List<StatementLine>, proceeds: Int) {
+view Lines(lines: List<StatementLine>, proceeds: Int, has_print_button: Bool) {
+  var has_paper_copy = has_print_button
   live columns = [
     data_table.column("entry.kind", translate("Entry"), sortable: false),
     data_table.column("entry.change", translate("Change"), sortable: false),
     data_table.column("weight_after", translate("Weight"), sortable: false),
   ]
   live table = data_table.table(lines, line => "{line.entry.number}", @columns)
+  live whole = data_table.table(lines, line => "{line.entry.number}", @columns, Query {
+    page_size: lines.size,
+  })
+
+  // Years of lines are slow to draw on a phone, so they wait for the browser's Print. A screen with
+  // its own button draws them at once, since that may start printing before this task can run.
+  task prepare_for_paper {
+    await Window.wait_for(["beforeprint"])
+    @has_paper_copy = true
+  }
 
   <section class="stack">
     <h2>{translate("Every line in the book")}</h2>
-    <data_table.Table
-      table={@table}
-      label={translate("Every line in the book")}
-      cards={false}
-      cell={LineCell}
-      class="fits"
-    />
-    if @table.page_count > 1 { <data_table.Footer table={@table}/> }
+    <div class="stack" class.screen-only={@has_paper_copy}>
+      <LineTable table={@table}/>
+      if @table.page_count > 1 { <data_table.Footer table={@table}/> }
+    </div>
+    if @has_paper_copy { <div class="paper-only"><LineTable table={@whole}/></div> }
     if proceeds > 0 {
       <p class="muted">{say(:proceeds(words.shillings(proceeds)))}</p>
     }
   </section>
+}
+
+view LineTable(table: data_table.table<StatementLine>) {
+  <data_table.Table
+    table={table}
+    label={translate("Every line in the book")}
+    cards={false}
+    cell={LineCell}
+    class="fits"
+  />
 }
 
 view LineCell(line: StatementLine, field: Text) {
