@@ -149,6 +149,7 @@
   "text: Withdraw it": "Uondoe",
   "text: Withdraw this reweighing?": "Uondoe upimaji huu?",
   "text: Withdraw": "Ondoa",
+  "text: The shares that are held back can then be sold, and deliveries made since will share the next loss.": "Mafungu yaliyozuiliwa yataweza kuuzwa, na mwani ulioletwa baada ya upimaji huu utabeba sehemu ya upungufu ujao.",
   "text: It will never count, and the pile can be weighed again.": "Hautahesabiwa kamwe, na rundo linaweza kupimwa tena.",
   "text: The loss will be shared out, with your name as its witness. This can't be undone.": "Upungufu utagawanywa, na jina lako litaandikwa kama shahidi. Hili haliwezi kurudishwa nyuma.",
   "text: Yes, I saw it": "Ndiyo, niliona",

@@ -64,6 +64,26 @@ test "the storekeeper can't witness, and withdraws while a grower is deciding"
   })
 }
 
+test "the storekeeper is told what withdrawing does, and the next loss is shared by all"
+    with scenarios, test_tabs {
+  play(() => {
+    store = village()
+    store.deliver(store.asha, 100)
+    _ = store.reweigh([90])
+    store.deliver(store.bimkubwa, 100)
+    tab = store.juma.client.open_tab("/reweighings/1")
+    tab.click("Withdraw it")
+    expect tab.is_visible(
+      "The shares that are held back can then be sold, and deliveries made since will share the next loss."
+    )
+    tab.type("What was wrong?", "The scale was wet")
+    tab.click("Withdraw")
+    store.bimkubwa.witness(store.reweigh([190]))
+    expect store.weights() == "95.00 + 95.00 + 0.00 = 190.00"
+    expect store.reweigh([190.01]) fails e and e.message.contains("can't weigh more")
+  })
+}
+
 test "a reweighing names each storekeeper who had a part in it" with scenarios, test_tabs {
   play(() => {
     (store, haji) = (village(), added("Haji", :storekeeper))
