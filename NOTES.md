@@ -1,13 +1,16 @@
 # Notes
 
 ## Open questions
-- **Should a weighing that was given up or withdrawn count as having found a loss?** We say no, since nobody witnessed it. But that can look like a breach of the brief's promise about deliveries. Say Asha's 100 kg is found to weigh 90, Zuhura then delivers 100, and the reweighing is withdrawn. If the next one finds 190, Zuhura bears 5 kg. And in between, Asha could sell all 100, which would leave Zuhura the whole loss. The alternative is to take no deliveries or sales from a first weighing until one is witnessed, which could close the store for days.
-- **Who is in charge, and how far is she trusted?** The brief names nobody. We add a chair, so that the storekeeper can't make up a grower to be her witness. But a chair can, even after the reweighing, since anyone with the grower's role may witness without ever having delivered. With a new code she can also sign in as the storekeeper. So one chair can weigh and witness alone. We could ask every witness for an earlier delivery, or have a second person approve each code.
-- **How is a mistake mended once a reweighing has been worked out from it?** Today it can't be, since that would change shares that a grower has witnessed. If 9 kg is entered for 90 and someone witnesses it despite the warning, everyone loses nine tenths for good, and only made-up deliveries can put it back. The alternative is to let the latest reweighing be reversed, with a witness of its own.
-- **What if the pile weighs more than the book says?** The brief only has losses. We refuse such a reweighing, even for 0.01 kg, since the likely cause is a delivery that wasn't recorded, and sharing out the gain would give one grower's seaweed to the rest. So a pile that has got damp can't be reweighed until it dries. The alternative is to share a gain as we do a loss.
-- **What does "in the store that day" mean, on a day with a delivery and a reweighing?** We go by the order of events. A loss is shared by what each grower had in the pile that was weighed, so seaweed that arrives later that day bears none of it. The alternative is to go by each day's end, which would break the promise about deliveries.
-- **Who may see whose weight?** We take "shared store book" to mean that every member sees every weight, so anyone can check the sums. Buyers and prices are private.
-- **When is the chair a grower, and so a possible witness?** We ask for a delivery of hers that was recorded before the reweighing and isn't struck out. A later one doesn't count, since it could be entered to let her witness, and then struck out.
+- **How is a mistake mended once a reweighing has been worked out from it?** Today it can't be, since that would change shares that a grower has witnessed. If 9 kg is entered for 90 and someone witnesses it despite the warning, everyone loses nine tenths for good, and only made-up deliveries can put it back. The alternative is to let the latest reweighing be reversed, with a witness of its own. The owner has left this aside for now.
+
+### Settled by the owner
+- A weighing that's given up or withdrawn found nothing, so the next one shares all that it finds. Before the storekeeper withdraws one, she's told that the held-back shares can then be sold, and that deliveries made since will share the next loss.
+- A serving chair is trusted, and needs no second person's approval.
+- A grower may witness without ever having delivered. A chair needs a delivery of her own that was recorded before the reweighing and isn't struck out.
+- Deliveries need no witness.
+- A pile that's heavier than the book is refused, even by 0.01 kg.
+- "That day" means the order of events. A loss is shared by what each grower had in the pile that was weighed, so seaweed that arrives later that day bears none of it.
+- Every member sees every weight. Buyers and prices are private.
 
 ## Rules that must always hold
 The weights
