@@ -75,17 +75,20 @@ test "only the chair can tell what someone's phone number is" with scenarios {
 
 test "another grower can't tell who bought someone's seaweed, or for how much" with scenarios {
   set_time_limit(5m)
+  is_at_the_scale = each(false, true)
   two_worlds.run(play, worlds => {
     store = village()
     store.deliver(store.asha, 10)
     keeper = store.juma.client
+    if is_at_the_scale { store.weigh([4.5]) }
     _ = worlds.secretly_either(
       owner: keeper,
       outsiders: [store.zuhura.client, anonymous()],
-      () => keeper.post_call(Server.desk.sell(store.asha.id, 5, "Zanea", 800)),
-      () => keeper.post_call(Server.desk.sell(store.asha.id, 5, "Birr", 650)),
+      () => keeper.post_call(Server.desk.sell(store.asha.id, 5, "Zanea", 800, is_at_the_scale)),
+      () => keeper.post_call(Server.desk.sell(store.asha.id, 5, "Birr", 650, is_at_the_scale)),
     )
 
+    if is_at_the_scale { store.zuhura.witness(store.finish(store.juma)) }
     try_the_scale(store)
     store.zuhura.witness(store.reweigh([4]))
     change_password(store.zuhura.client)
