@@ -100,7 +100,9 @@ view WithdrawButton(number: Int) {
     >
       <p class="muted">{translate("It will never count, and the pile can be weighed again.")}</p>
       <p class="alert warning">
-        {translate("The shares that are held back can then be sold, and deliveries made since will share the next loss.")}
+        {translate(
+          "The shares that are held back can then be sold, and deliveries made since will share the next loss."
+        )}
       </p>
     </ReasonDialog>
   }

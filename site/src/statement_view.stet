@@ -35,7 +35,11 @@ pub view StatementView(statement: Statement, label: Str, has_print_button: Bool 
     <Breakdown totals={statement.totals} weight={statement.weight}/>
     <Effects effects={statement.effects}/>
     <Chart days={statement.days}/>
-    <Lines lines={statement.lines} proceeds={statement.proceeds} has_print_button={has_print_button}/>
+    <Lines
+      lines={statement.lines}
+      proceeds={statement.proceeds}
+      has_print_button={has_print_button}
+    />
   }
 }
 
