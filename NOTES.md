@@ -1,9 +1,11 @@
 # Notes
 
 ## Open questions
-- **How is a mistake mended once a reweighing has been worked out from it?** Today it can't be, since that would change shares that a grower has witnessed. If 9 kg is entered for 90 and someone witnesses it despite the warning, everyone loses nine tenths for good, and only made-up deliveries can put it back. The alternative is to let the latest reweighing be reversed, with a witness of its own. The owner has left this aside for now.
+- **May a grower whom an amendment credits object to it?** Today she can't, since only someone who could witness may object, as for a reweighing. So if she's given a delivery that she knows isn't hers, she has to tell the others herself. The alternative is to let every grower but its proposer object.
+- **May someone who worked the scale witness an amendment of that reweighing's figure, once she's no longer the storekeeper?** Today she may, since the ticket only bars its proposer and whom it credits. She would then be vouching for her own weighing. The alternative is to bar her, as she was from the reweighing.
 
 ### Settled by the owner
+- A mistake that's too old to strike out is mended by an amendment, which reworks the whole book and needs a witness of its own.
 - A weighing that's given up or withdrawn found nothing, so the next one shares all that it finds. Before the storekeeper withdraws one, she's told that the held-back shares can then be sold, and that deliveries made since will share the next loss.
 - A serving chair is trusted, and needs no second person's approval.
 - A grower may witness without ever having delivered. A chair needs a delivery of her own that was recorded before the reweighing and isn't struck out.
@@ -16,7 +18,7 @@
 The weights
 1. The growers' weights add up exactly to the store's total.
 2. A grower's weight is exactly what her lines in the book add up to, and is never below zero.
-3. A line in the book is never changed or removed. A new line takes the next number. A mistake is struck out by a new line, once, and never while a reweighing that was worked out from it stands.
+3. A line in the book is never changed or removed. A new line takes the next number. A mistake is struck out by a new line, once, and never while a reweighing or an amendment that was worked out from it stands.
 
 The losses
 
@@ -29,32 +31,48 @@ The losses
 
 The people
 
-10. Only a storekeeper records deliveries, sales and reweighings, and strikes out mistakes.
+10. Only a storekeeper records deliveries, sales and reweighings, strikes out mistakes, and proposes and withdraws amendments.
 11. Only the chair adds people, names them and gives out roles. The chair can't write in the book.
 12. A visitor sees nothing of the book.
-13. A sale's buyer and price are seen only by its grower, the storekeeper and the chair.
+13. A sale's buyer and price are seen only by its grower, the storekeeper and the chair. Once an amendment that moves a sale is witnessed, its grower is the one whom it was moved to.
 14. A code works only if the chair who made it has been a chair, and not blocked, ever since.
 
 | Who | May see | May do |
 |-|-|-|
-| A grower | Every weight and reweighing, and her own buyers and prices | Witness a reweighing, or object to one |
-| The storekeeper | The whole book | Record, strike out and reweigh. She may keep seaweed of her own in the store, but never witnesses |
-| The chair | The whole book, and everyone's sign-in names | Add people and give out roles. She may witness only if she had delivered seaweed herself before the reweighing was recorded, and that delivery wasn't struck out |
+| A grower | Every weight, reweighing and amendment, and her own buyers and prices | Witness a reweighing or an amendment, or object to one |
+| The storekeeper | The whole book | Record, strike out, reweigh and propose amendments. She may keep seaweed of her own in the store, but never witnesses |
+| The chair | The whole book, and everyone's sign-in names | Add people and give out roles. She may witness only if she had delivered seaweed herself before the reweighing or the amendment was recorded, and that delivery wasn't struck out. That goes by the book as witnessed amendments have left it |
 
 The dates
 
-15. A line, a weighing, a reweighing, its witness and its withdrawal are each dated when they're recorded, and can't be backdated.
+15. A line, a weighing, a reweighing, an amendment, a witness and a withdrawal are each dated when they're recorded, and can't be backdated.
+
+The amendments
+
+16. After an amendment is witnessed, every grower has just what reworking the whole book gives her. Unless someone oversold, that's what she'd have if the mistake had never been made.
+17. An amendment moves no weight until it's witnessed, counts once, and changes no old line or figure. Each grower's change is fixed when it's proposed, and what she stands to lose can't be sold while it waits.
+18. An amendment's witness is someone who could witness a reweighing, but not its proposer, nor a grower whom it credits with more delivered or less sold.
+19. Only one weighing, waiting reweighing or waiting amendment is open at a time.
+20. A grower's totals add up to her weight: what she delivered, less what she sold and what dried away, plus what she oversold, less what she bore for others.
 
 ## Other rules that a user would notice
 - Weights are in kilograms, to 0.01 kg. The hundredths that are left over from a split go to the growers whose shares were rounded down the most.
 - Dates are shown in Zanzibar's time.
-- There's one reweighing at a time. It waits for a witness until it's witnessed or withdrawn, and meanwhile each grower's share of it can't be sold.
+- A reweighing waits for a witness until it's witnessed or withdrawn, and meanwhile each grower's share of it can't be sold.
 - A delivery or a sale that happens while the pile is on the scale waits until the weighing is finished. A mistake can be struck out meanwhile.
 - A reweighing's page lists the deliveries, sales and strikings out from its weighing, oldest first, with their net change. The list is open to every member, above the button for witnessing, and stays once the reweighing is witnessed or withdrawn. The question that confirms a witness gives their number and net change. If there were none, neither mentions them.
 - Whoever started a weighing, added or removed a load, or finished it can't witness it, even if she's no longer the storekeeper. The reweighing names them all.
 - Only someone who could witness a reweighing can object to it, once, while it waits. An objection is shown to everyone and never changes, but doesn't stop another grower from witnessing.
-- A delivery or a sale can be struck out until a reweighing is recorded after it. Withdrawing that reweighing frees it again.
-- A printed statement has all of the grower's lines and reweighings, whatever the screen was showing, and no buttons.
+- A delivery or a sale can be struck out until a reweighing is recorded or an amendment is proposed after it. Withdrawing that frees it again. A line that can still be struck out, or that has been, can't be amended.
+- An amendment gives the right grower and weight for a delivery or a sale, adds a forgotten one just before a witnessed reweighing, or gives what the scale showed at one. Whatever was amended or added can be amended again. One that changes no entry or figure is refused, but one that changes no weight isn't.
+- An entry that's amended to zero never happened, and stays under the grower whom it was under, whoever was chosen. An amendment can't turn a delivery into a sale, or change a buyer or a price. For that, amend it to zero and add a forgotten entry.
+- Reworking only judges weights at stops: where each witnessed reweighing finished, and where each witnessed amendment and the new one were proposed. An amendment is refused, naming the first such stop, if the store's total there would be below zero, over the limit or less than the scale found.
+- A grower who's below zero at a stop has oversold. She's put at zero, the others bear the amount in one split with any loss that was found there, and her later deliveries don't repay it. Where one split has both, each share is divided between drying and what's borne in the same proportion.
+- An amendment is refused if it adds to what a grower whose entry it changes has oversold, over all the stops together. Its page gives what each grower has oversold and borne in the whole book, and what she had oversold before it, so that nothing is settled twice.
+- If the book has changed since the storekeeper was shown an amendment's effect, she has to look at it again before she can propose it.
+- An amendment is objected to and withdrawn as a reweighing is. If deliveries made while it waits leave no room in the store for what it adds, its witness is refused until there is.
+- A reweighing, and each line of its loss, is marked as reworked once an amendment has changed any of its figures or shares. The link is to the latest that did. The chart shows an amendment's change on the day that it was witnessed.
+- A printed statement has all of the grower's lines, reweighings and amendments, whatever the screen was showing, and no buttons.
 - No two people have the same name, so that a delivery can't go to the wrong one. Capitals, the kind or number of spaces, the shape of an apostrophe and characters that can't be seen make no difference.
 - A phone number is the same sign-in name however it's spaced or punctuated, and with or without +255 or its first 0.
 - When a chair is blocked or loses that role, her unused codes stop for good, even if she's restored, and are refused like any other dead code. Other chairs' codes, and passwords already chosen, are left alone. A chair who is only given a new code herself keeps those that she made.
