@@ -10,8 +10,8 @@ import ./state { State }
 
 pub fn is_storekeeper(user: User) -> Bool { roles.with_rank(user.role) is :storekeeper }
 
-pub fn check_storekeeper(tx: Tx) {
-  if roles.with_rank(tx.role) is not :storekeeper {
+pub fn check_storekeeper(rank: Int) {
+  if roles.with_rank(rank) is not :storekeeper {
     fail calls.forbidden("Only the storekeeper can write in the book.")
   }
 }

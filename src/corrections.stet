@@ -15,7 +15,7 @@ export mutation strike_out(edit db: State, edit tx: Tx, number: Int, reason: Rea
       and db.lines.row(db.lines.size())?.cause == Cause.correction(number, reason)
   }
 
-  access.check_storekeeper(tx)
+  access.check_storekeeper(tx.role)
   line = db.lines.get(number) else fail calls.not_found("There's no such line.")
   if refusal(db, number, line) is some(why) { fail why }
   _ = book.write_line(edit db, tx, line.grower_id, :correction(number, reason), -line.change)

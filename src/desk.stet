@@ -21,7 +21,7 @@ export mutation deliver(
   claim succeeds == may_enter(old db, tx, grower_id, weight.units, is_before_weighing)
   claim if succeeds { has_entered(old db, db, grower_id, :delivery, weight.units) }
 
-  access.check_storekeeper(tx)
+  access.check_storekeeper(tx.role)
   check_timing(db, is_before_weighing)
   _ = book.write_line(edit db, tx, grower_id, :delivery, weight, is_before_weighing)
 }
@@ -38,7 +38,7 @@ export mutation sell(
   claim succeeds == may_enter(old db, tx, grower_id, -weight.units, is_before_weighing)
   claim if succeeds { has_entered(old db, db, grower_id, :sale, -weight.units) }
 
-  access.check_storekeeper(tx)
+  access.check_storekeeper(tx.role)
   check_timing(db, is_before_weighing)
   number = book.write_line(edit db, tx, grower_id, :sale, -weight, is_before_weighing)
   db.deals.insert(number, Private(grower_id, Deal { buyer, price }))

@@ -8,6 +8,7 @@ import ./desk
 import ./entries
 import ./people
 import ./pile
+import ./proposing
 import ./reports
 import ./scale
 import ./state { database }
@@ -31,6 +32,7 @@ pub fn add(edit router: backend.Router) {
   entries.add_routes(edit router)
   people.add_routes(edit router)
   pile.add_routes(edit router)
+  proposing.add_routes(edit router)
   reports.add_routes(edit router)
   scale.add_routes(edit router)
   statements.add_routes(edit router)

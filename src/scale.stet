@@ -17,7 +17,7 @@ pub data Tally { id: Text, started_at: Moment, in_book: Weight, loads: List<Load
 export query tally(_: User, db: State) -> Tally? { db.weighing.map(it => tally_of(db, it)) }
 
 export mutation start(edit db: State, edit tx: Tx) {
-  access.check_storekeeper(tx)
+  access.check_storekeeper(tx.role)
   if db.weighing is not none { fail calls.invalid("The pile is already being weighed.") }
   check_can_reweigh(db)
   db.weighing = Weighing {
@@ -112,7 +112,7 @@ fn stakes(db: State) -> List<Stake> {
 
 // The id keeps a screen that's out of date from adding to a later weighing.
 fn open_tally(db: State, tx: Tx, weighing_id: Str) -> Tally {
-  access.check_storekeeper(tx)
+  access.check_storekeeper(tx.role)
   if db.weighing is some(weighing) and weighing.id == weighing_id { return tally_of(db, weighing) }
   fail calls.invalid("That weighing has already ended.")
 }

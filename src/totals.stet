@@ -2,25 +2,28 @@
 import ../share/kilograms { Kg }
 import ./lines { Line }
 
-pub data Totals { delivered: Kg = 0, sold: Kg = 0, lost: Kg = 0 }
+// Only reworking the book finds that someone has oversold, and has the others bear it.
+pub data Totals { delivered: Kg = 0, sold: Kg = 0, lost: Kg = 0, oversold: Kg = 0, borne: Kg = 0 }
+
+pub fn Totals.weight(self) -> Kg { @delivered - @sold - @lost + @oversold - @borne }
 
 pub fn of(lines: [Line]) -> Totals {
   // Every line counts, and counts once.
-  claim result.delivered.units - result.sold.units - result.lost.units
-    == lines.sum(line => line.change.units)
+  claim result.weight().units == lines.sum(line => line.change.units)
 
   var sums = Totals {}
-  for line in lines {
-    match line.cause {
-      :delivery => sums.delivered += line.change
-      :sale => sums.sold -= line.change
-      :loss(_) => sums.lost -= line.change
-
-      // A line that's struck out was never really delivered or sold.
-      :correction(..) if line.change < 0 => sums.delivered += line.change
-      :correction(..) => sums.sold -= line.change
-    }
-  }
-
+  for line in lines { sums.count(line) }
   sums
+}
+
+pub fn Totals.count(edit self, line: Line) {
+  match line.cause {
+    :delivery => @delivered += line.change
+    :sale => @sold -= line.change
+    :loss(_) => @lost -= line.change
+
+    // A line that's struck out was never really delivered or sold.
+    :correction(..) if line.change < 0 => @delivered += line.change
+    :correction(..) => @sold -= line.change
+  }
 }

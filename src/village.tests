@@ -3,9 +3,11 @@ import calls { CallError, Seen }
 import server/scenarios { wait }
 import ../share/deals { Buyer, Price }
 import ../share/kilograms { Amount, Weight }
+import ./amendments { Version }
 import ./people { Member, added }
 import ./desk
 import ./pile
+import ./proposing { Request }
 import ./scale { Tally }
 import ./corrections
 import ./witnessing
@@ -91,6 +93,25 @@ pub fn Village.finish(self, keeper: Member) -> Int {
 
 pub fn Village.withdraw(self, number: Int) {
   @juma.client.send(Server.witnessing.withdraw(number, "A mistake"))
+}
+
+// A reweighing that Zuhura witnesses.
+pub fn Village.find(self, weight: Amount) { @zuhura.witness(@reweigh([weight])) }
+
+// Lines 1 and 2 are Asha's 100 and 50 kg, line 3 is Bimkubwa's 50, and 180 were found.
+pub fn with_the_wrong_name() -> Village {
+  store = village()
+  store.deliver(store.asha, 100)
+  store.deliver(store.asha, 50)
+  store.deliver(store.bimkubwa, 50)
+  store.find(180)
+  store
+}
+
+pub fn version(grower: Member, weight: Weight) -> Version { Version { grower_id: grower.id, weight } }
+
+pub fn line_was(number: Int, grower: Member, weight: Weight) -> Request {
+  :entry(:line(number), version(grower, weight))
 }
 
 // Asha's, Bimkubwa's and Zuhura's weights, and then the store's total.

@@ -54,7 +54,7 @@ export mutation withdraw(edit db: State, edit tx: Tx, number: Int, reason: Reaso
   // Otherwise a grower could still witness figures that the storekeeper has taken back.
   claim if succeeds { db.reweighings.row(number)?.status is some(:withdrawn(..)) }
 
-  access.check_storekeeper(tx)
+  access.check_storekeeper(tx.role)
   finding = still_waiting(db, number)
   status = Status.withdrawn(by: tx.user_id, at: tx.now, reason: reason)
   db.reweighings.put(number, Reweighing { finding, status })

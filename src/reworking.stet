@@ -1,0 +1,118 @@
+// Going through the whole book again, as if it had been written with its amendments.
+import calls { CallError }
+import ../share/kilograms { Kg, Weight, most }
+import ./amendments { EntryFix, Fix, Origin }
+import ./state { State }
+import ./stops
+import ./totals { Totals }
+
+type Occasion = reweighing(number: Int, found: Weight) | this_amendment
+
+data Stop { last_line: Int, occasion: Occasion }
+
+// What the amendments say is right. A later one about the same thing replaces an earlier.
+type Fixes { entries: Map<Origin, EntryFix> = Map(), figures: Map<Int, Weight> = Map() }
+
+fn Fixes.add(edit self, fix: Fix) {
+  match fix {
+    :entry(entry) => @entries[entry.origin] = entry
+    :scale(reweighing, _, right) => @figures[reweighing] = right
+  }
+}
+
+// `totals` has every member, in the order of their ids, which decides a tie in a split.
+pub data Reworking { totals: Map<Text, Totals> }
+
+// Reworks the book through `last_line`, with one more fix. Refuses it if a stop can't be settled.
+pub fn rework(db: State, fix: Fix, last_line: Int) -> Reworking {
+  var fixes = Fixes {}
+  fixes.add(fix)
+
+  var book = Reworking { totals: Map.of(db.names.all().keys(), id => (copy id, Totals {})) }
+  var done = 0
+  for stop in stops_in_order(db, fixes, last_line) {
+    for row in db.lines.all().after(done).through(stop.last_line) {
+      line = row.value()
+      if fixes.entries.get(:line(row.key())) is some(entry) {
+        book.enter(entry)
+      } else if line.cause is :delivery | :sale | :correction(..) {
+        book.totals[line.grower_id].count(line)
+      }
+    }
+
+    if stop.occasion is :reweighing(number, _) {
+      for origin, entry in fixes.entries {
+        if origin is :added(_, reweighing) and reweighing == number { book.enter(entry) }
+      }
+    }
+
+    book.settle(stop.occasion)
+    done = stop.last_line
+  }
+
+  book
+}
+
+fn stops_in_order(db: State, fixes: Fixes, last_line: Int) -> List<Stop> {
+  var found = List<Stop>()
+  for row in db.reweighings.all() {
+    if not row.read(it => it.status is :witnessed(..)) { continue }
+    figure = fixes.figures.get(row.key()) else row.read(it => it.finding.found)
+    found.push(Stop {
+      last_line: row.read(it => it.finding.last_line),
+      occasion: :reweighing(row.key(), figure),
+    })
+  }
+
+  found.push(Stop { last_line, occasion: :this_amendment })
+  found
+}
+
+fn Reworking.enter(edit self, entry: EntryFix) {
+  edit sums = @totals[entry.right.grower_id]
+  match entry.way {
+    :delivery => sums.delivered += entry.right.weight
+    :sale => sums.sold += entry.right.weight
+  }
+}
+
+fn Reworking.settle(edit self, occasion: Occasion) {
+  weights = @totals.map((_, sums) => sums.weight())
+  parts = stops.settle(weights, in_the_store(occasion, weights.sum(it => it)))
+  for i, id in @totals.keys() {
+    edit sums = @totals[id]
+    sums.lost += parts[i].loss - parts[i].borne
+    sums.borne += parts[i].borne
+    sums.oversold += parts[i].oversold()
+  }
+}
+
+// What's really there at a stop, where the reworked book has `total`.
+fn in_the_store(occasion: Occasion, total: Kg) -> Weight {
+  in_book = Weight.of(total)
+    else fail impossible(occasion).with_value("total", "{total}").with_value("most", "{most}")
+  :reweighing(number, found) = occasion else return in_book
+  if in_book < found {
+    fail calls
+      .invalid(
+        "At reweighing \{number} the book would have had \{total} kg, which is less than the \{found} kg on the scale."
+      )
+      .with_value("number", "{number}")
+      .with_value("total", "{total}")
+      .with_value("found", "{found}")
+  }
+
+  found
+}
+
+fn impossible(occasion: Occasion) -> CallError {
+  match occasion {
+    :reweighing(number, _) => calls
+      .invalid(
+        "At reweighing \{number} the book would have had \{total} kg, but a store holds from 0 to \{most} kg."
+      )
+      .with_value("number", "{number}")
+    :this_amendment =>
+      calls.invalid("The book would now have \{total} kg, but a store holds from 0 to \{most} kg.")
+  }
+}
