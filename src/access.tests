@@ -110,7 +110,7 @@ fn try_the_scale(store: Village) {
   store.juma.client.send(Server.scale.abandon(Seen.of(seen)))
 }
 
-const only_for_the_storekeeper = "/_calls/desk/* /_calls/corrections/* /_calls/proposing/* /_calls/witnessing/withdraw /_calls/scale/* except /_calls/scale/tally"
+const only_for_the_storekeeper = "/_calls/desk/* /_calls/corrections/* /_calls/proposing/* /_calls/amending/withdraw /_calls/witnessing/withdraw /_calls/scale/* except /_calls/scale/tally"
 
 // This is called for each of two growers, on one server.
 fn set_up_users(name: Str) -> Customer {

@@ -1,6 +1,9 @@
 // An amendment mends a mistake that's too old to strike out. The old lines and figures stay as
 // they are, and the whole book is reworked as if they had been right.
+import server/store
 import ../share/kilograms { Kg, Weight }
+import ./lines { Reason }
+import ./reweighings { Status }
 import ./totals { Totals }
 
 // A delivery or a sale is a line of the book, unless it was forgotten. Then an amendment added it,
@@ -31,3 +34,27 @@ pub data Account {
 } where totals.weight() == after
 
 pub fn Account.change(self) -> Kg { @after - @before }
+
+// The changes are worked out as it's proposed, so nothing that's delivered or sold afterwards can
+// alter them.
+pub data Proposal {
+  at: Moment,
+  proposed_by: Text,
+  last_line: Int,  // of the book at that time
+  reason: Reason,
+  fix: Fix,
+  accounts: List<Account>,  // of everyone who is in the book, as it was or as it's reworked
+}
+
+// What a grower stands to lose.
+pub fn Proposal.loss_of(self, grower_id: Str) -> Kg {
+  Kg.units(@accounts.sum(account => if account.grower_id == grower_id {
+    max(account.before.units - account.after.units, 0)
+  } else {
+    0
+  }))
+}
+
+pub data Amendment { proposal: Proposal, status: Status = :waiting }
+
+pub type Amendments = store.Table<Int, Amendment>

@@ -38,6 +38,11 @@ fn too_little(db: State, grower_id: Str) -> CallError {
   held = db.held_back(grower_id)
   refusal = if held == 0 {
     calls.invalid("This grower has only \{free} kg in the store.", field: "weight")
+  } else if db.waiting_amendment() is not none {
+    calls.invalid(
+      "This grower has only \{free} kg that's free. The rest is held back for an amendment that's waiting for a witness.",
+      field: "weight",
+    )
   } else {
     calls.invalid(
       "This grower has only \{free} kg that's free. The rest is her share of a loss that's waiting for a witness.",

@@ -23,6 +23,10 @@ export mutation strike_out(edit db: State, edit tx: Tx, number: Int, reason: Rea
   prove db.reweighings.all().values().all(row => {
     row.status is :withdrawn(..) or row.finding.last_line < number
   })
+
+  prove db.amendments.all().values().all(row => {
+    row.status is :withdrawn(..) or row.proposal.last_line < number
+  })
 }
 
 // The page asks this too, so that it only offers lines that can be struck out.
@@ -41,6 +45,12 @@ pub fn refusal(db: State, number: Int, line: Line) -> calls.CallError? {
     )
   }
 
+  if is_reworked(db, number) {
+    return calls.invalid(
+      "An amendment has been worked out from that line, so it can't be struck out."
+    )
+  }
+
   none
 }
 
@@ -54,6 +64,23 @@ fn is_weighed(db: State, number: Int) -> Bool {
 
   for row in db.reweighings.all().reversed() {
     if row.read(it => it.status is not :withdrawn(..) and number <= it.finding.last_line) {
+      return true
+    }
+  }
+
+  false
+}
+
+// Likewise for an amendment.
+fn is_reworked(db: State, number: Int) -> Bool {
+  claim result == any key: Int {
+    db.amendments.row(key) is some(row)
+      and row.status is not :withdrawn(..)
+      and number <= row.proposal.last_line
+  }
+
+  for row in db.amendments.all().reversed() {
+    if row.read(it => it.status is not :withdrawn(..) and number <= it.proposal.last_line) {
       return true
     }
   }

@@ -14,12 +14,12 @@ pub Holding is fields.Fields
 pub data Pile { total: Weight, holdings: List<Holding>, is_weighing: Bool }
 
 export query now(_: User, db: State) -> Pile {
-  waiting = db.waiting()
+  (finding, proposal) = (db.waiting(), db.waiting_amendment())
   holdings = db.names.all_by(it => it.spelling).map(row => Holding {
     id: row.key(),
     name: row.value(),
     weight: db.weight_of(row.key()),
-    held_back: waiting?.loss_of(row.key()) else 0,
+    held_back: (finding?.loss_of(row.key()) else 0) + (proposal?.loss_of(row.key()) else 0),
   })
 
   Pile { total: db.total, holdings, is_weighing: db.weighing is not none }

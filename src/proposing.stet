@@ -1,13 +1,16 @@
 // The storekeeper sees what an amendment would do, and proposes it.
-import calls { CallError }
-import server/backend { User }
+import calls { CallError, Seen }
+import server/backend { Tx, User }
+import server/private_rows { Private }
+import ../share/deals { Buyer, Price }
 import ../share/kilograms { Weight }
 import ./access
 import ./amendment_reports { Effect }
-import ./amendments { Account, EntryFix, Fix, Origin, Version, Way }
+import ./amendments { Account, Amendment, EntryFix, Fix, Origin, Proposal, Version, Way }
 import ./corrections
-import ./lines { Line }
+import ./lines { Deal, Line, Reason }
 import ./reworking
+import ./scale
 import ./state { State }
 import ./totals { Totals }
 
@@ -16,21 +19,61 @@ pub type Request =
   | forgotten(reweighing: Int, way: Way, right: Version)
   | scale(reweighing: Int, found: Weight)
 
-pub data Preview { effect: Effect }
+// How far the book has got. While this stays the same, so does a request's effect.
+pub data Bookmark { lines: Int, amendments: Int }
+
+fn bookmark(db: State) -> Bookmark {
+  Bookmark { lines: db.lines.size(), amendments: db.amendments.size() }
+}
+
+pub data Preview { effect: Effect, bookmark: Bookmark }
 
 export query preview(user: User, db: State, request: Request) -> Preview {
   access.check_storekeeper(user.role)
-  (fix, accounts) = work_out(db, request)
-  Preview { effect: amendment_reports.effect(db, fix, accounts) }
+  scale.check_nothing_open(db)
+  fix = fix_for(db, request)
+  Preview {
+    effect: amendment_reports.effect(db, fix, accounts_for(db, fix)),
+    bookmark: bookmark(db),
+  }
 }
 
-fn work_out(db: State, request: Request) -> (Fix, List<Account>) {
-  if db.weighing is not none { fail calls.invalid("The pile is already being weighed.") }
-  if db.waiting() is not none {
-    fail calls.invalid("The last reweighing is still waiting for a witness.")
+// Returns the number of the amendment, which then waits for a witness. The buyer and the price are
+// for a forgotten sale.
+export mutation propose(
+  edit db: State,
+  edit tx: Tx,
+  request: Request,
+  reason: Reason,
+  seen: Seen<Bookmark>,
+  buyer: Buyer = "",
+  price: Price? = none,
+) -> Int {
+  claim identical(db, State { ..old db, amendments: db.amendments, added_deals: db.added_deals })
+
+  access.check_storekeeper(tx.role)
+  scale.check_nothing_open(db)
+  seen.check_unchanged(bookmark(db))
+  fix = fix_for(db, request)
+  proposal = Proposal {
+    at: tx.now,
+    proposed_by: tx.user_id,
+    last_line: db.lines.size(),
+    reason,
+    fix,
+    accounts: accounts_for(db, fix),
   }
 
-  fix = fix_for(db, request)
+  number = db.amendments.size() + 1
+  db.amendments.insert(number, Amendment { proposal })
+  if request is :forgotten(_, :sale, sold) {
+    db.added_deals.insert(number, Private(sold.grower_id, Deal { buyer, price }))
+  }
+
+  number
+}
+
+fn accounts_for(db: State, fix: Fix) -> List<Account> {
   var accounts = List<Account>()
   for grower_id, sums in reworking.rework(db, fix, db.lines.size()).totals {
     account = Account {
@@ -50,7 +93,7 @@ fn work_out(db: State, request: Request) -> (Fix, List<Account>) {
     }
   }
 
-  (fix, accounts)
+  accounts
 }
 
 fn oversells(db: State, account: Account) -> CallError {
@@ -67,7 +110,8 @@ fn fix_for(db: State, request: Request) -> Fix {
     }
     :forgotten(reweighing, way, right) => {
       _ = figure_of(db, reweighing)
-      :entry(entry_fix(db, :added(1, reweighing), way, Version { ..right, weight: 0 }, right))
+      origin = Origin.added(db.amendments.size() + 1, reweighing)
+      :entry(entry_fix(db, origin, way, Version { ..right, weight: 0 }, right))
     }
     :scale(reweighing, found) => {
       was = figure_of(db, reweighing)

@@ -105,3 +105,61 @@ test "an amendment can't make the grower whose entry it changes oversell" with s
       == "Zuhura would have oversold 3.00 kg."
   })
 }
+
+test "an amendment moves nothing while it waits, and holds back what would be lost" with scenarios {
+  play(() => {
+    store = with_the_wrong_name()
+    expect store.propose(line_was(2, store.bimkubwa, 50)) == 1
+    expect store.weights() == "135.00 + 45.00 + 0.00 = 180.00"
+    expect store.held_back() == "45.00 0.00 0.00"
+    expect store.sell(store.asha, 90.01) fails e
+      and e.message.contains("90.00 kg that's free. The rest is held back for an amendment")
+    expect store.sell(store.bimkubwa, 45.01) fails e and e.message.contains("only 45.00 kg")
+    store.sell(store.asha, 90)
+    store.withdraw_amendment(1)
+    expect store.held_back() == "0.00 0.00 0.00"
+    expect store.withdraw_amendment(1) fails e and e.message.contains("has withdrawn")
+    store.sell(store.asha, 45)
+  })
+}
+
+test "one weighing, reweighing or amendment is open at a time" with scenarios {
+  play(() => {
+    store = with_the_wrong_name()
+    store.weigh([170])
+    expect store.propose(:scale(1, 190)) fails e and e.message.contains("being weighed")
+    _ = store.finish(store.juma)
+    expect store.propose(:scale(1, 190)) fails e and e.message.contains("reweighing is still")
+    store.withdraw(2)
+    _ = store.propose(:scale(1, 190))
+    expect store.propose(:scale(1, 185)) fails e and e.message.contains("amendment is still")
+    expect store.weigh([]) fails e and e.message.contains("amendment is still")
+    store.withdraw_amendment(1)
+    store.find(170)
+  })
+}
+
+test "an amendment fixes the lines before it, unless it's withdrawn" with scenarios {
+  play(() => {
+    store = with_the_wrong_name()
+    store.deliver(store.zuhura, 5)
+    _ = store.propose(:scale(1, 190))
+    store.deliver(store.zuhura, 7)
+    store.strike_out(7)
+    expect store.strike_out(6) fails e and e.message.contains("An amendment has been worked out")
+    store.withdraw_amendment(1)
+    store.strike_out(6)
+  })
+}
+
+test "an amendment isn't proposed on a book that has changed since its effect was shown"
+    with scenarios {
+  play(() => {
+    store = with_the_wrong_name()
+    (keeper, request) = (copy store.juma.client, Request.scale(1, 190))
+    seen = Seen.of(keeper.send(Server.proposing.preview(request)).bookmark)
+    store.sell(store.asha, 1)
+    expect keeper.send(Server.proposing.propose(request, "A slip", seen)) fails e
+      and e.message.contains("changed since")
+  })
+}

@@ -2,6 +2,7 @@
 import server/backend
 import server/http
 import ./account
+import ./amending
 import ./browsing
 import ./corrections
 import ./desk
@@ -25,6 +26,7 @@ pub fn config() -> http.Config {
 // A file's add_routes serves its queries and mutations.
 pub fn add(edit router: backend.Router) {
   account.add_routes(edit router)
+  amending.add_routes(edit router)
   browsing.add_routes(edit router)
   browsing.add_download(edit router)
   corrections.add_routes(edit router)

@@ -33,6 +33,7 @@ pub fn weight_follows_lines(before: State, after: State, id: Str) -> Bool {
 pub fn lines_stay(before: State, after: State) -> Bool {
   after.lines.all_old_rows(before.lines, _ => false)
     and after.deals.all_old_rows(before.deals, _ => false)
+    and after.added_deals.all_old_rows(before.added_deals, _ => false)
 }
 
 // A line is written once, so this and `lines_stay` leave the book numbered from 1 with no gaps.
@@ -199,6 +200,48 @@ pub fn waiting_shares_are_covered(before: State, after: State) -> Bool {
   )
 }
 
+// ## The amendments
+
+pub fn amendments_go_in_order(before: State, after: State) -> Bool {
+  after.amendments.all_changes(before.amendments, (number, old_row, new_row) => {
+    row = new_row else return false
+    match old_row {
+      some(earlier) => earlier.status is :waiting and earlier.proposal == row.proposal
+      none => row.status is :waiting
+        and number == before.amendments.size() + 1
+        and before.waiting_amendment() is none
+    }
+  })
+}
+
+pub fn proposals_are_of_the_book(before: State, after: State) -> Bool {
+  after.amendments.all_changes(before.amendments, (_, old_row, new_row) => {
+    if old_row is not none { return true }
+    proposal = new_row?.proposal else return true
+    proposal.last_line == before.lines.size()
+      and proposal.accounts.all(account => account.before == before.weight_of(account.grower_id))
+  })
+}
+
+pub fn one_thing_is_open(before: State, after: State) -> Bool {
+  count_open(after) <= max(count_open(before), 1)
+}
+
+fn count_open(db: State) -> Int {
+  Int(db.weighing is not none)
+    + Int(db.waiting() is not none)
+    + Int(db.waiting_amendment() is not none)
+}
+
+pub fn reworked_lines_stand(before: State, after: State) -> Bool {
+  after.lines.all_changes(before.lines, (_, _, new_line) => {
+    :correction(number, _) = (new_line else return true).cause else return true
+    after.amendments.all().values().all(row => {
+      row.status is :withdrawn(..) or row.proposal.last_line < number
+    })
+  })
+}
+
 // ## The dates
 
 pub fn entries_are_dated_now(before: State, after: State, tx: Tx) -> Bool {
@@ -214,6 +257,13 @@ pub fn entries_are_dated_now(before: State, after: State, tx: Tx) -> Bool {
       row = new_row else return true
       match row.status {
         :waiting => old_row is not none or row.finding.at == tx.now
+        :witnessed(_, at) | :withdrawn(_, at, _) => at == tx.now
+      }
+    })
+    and after.amendments.all_changes(before.amendments, (_, old_row, new_row) => {
+      row = new_row else return true
+      match row.status {
+        :waiting => old_row is not none or row.proposal.at == tx.now
         :witnessed(_, at) | :withdrawn(_, at, _) => at == tx.now
       }
     })
@@ -267,12 +317,31 @@ pub fn storekeeper_weighs(before: State, after: State, tx: Tx) -> Bool {
     )
 }
 
+pub fn storekeeper_proposes(before: State, after: State, tx: Tx) -> Bool {
+  after.amendments.all_changes(before.amendments, (_, _, new_row) => {
+    row = new_row else return true
+    signed = match row.status {
+      :waiting => row.proposal.proposed_by
+      :withdrawn(by, _, _) => by
+      :witnessed(..) => return true
+    }
+
+    signed == tx.user_id and tx.role == Role.storekeeper.rank()
+  })
+}
+
 // access.deal goes by a deal's owner, so this is what keeps one grower's price from another.
 pub fn deals_are_the_sellers(before: State, after: State) -> Bool {
   after.deals.all_changes(before.deals, (number, _, new_deal) => {
     deal = new_deal else return true
     after.lines.get(number) is some(line) and line.cause is :sale and line.grower_id == deal.owner
   })
+    and after.added_deals.all_changes(before.added_deals, (number, _, new_deal) => {
+      deal = new_deal else return true
+      after.amendments.get(number)?.proposal.fix is some(:entry(entry))
+        and entry.way is :sale
+        and entry.right.grower_id == deal.owner
+    })
 }
 
 pub fn objections_are_own(before: State, after: State, tx: Tx) -> Bool {

@@ -4,11 +4,13 @@ import server/members
 import server/private_rows { Private }
 import server/saved_state
 import ../share/kilograms { Amount, Weight }
+import ./amendments { Account, Amendment, EntryFix, Proposal, Version }
 import ./book
 import ./lines { Cause, Change, Deal }
 import ./reweighings { Finding, Reweighing, Status, Weighing }
 import ./shares { Share }
 import ./state { database }
+import ./totals { Totals }
 
 fn tx_of(name: Str) -> Tx {
   role: Role = match name {
@@ -415,4 +417,116 @@ test "an objection comes from someone who could witness, while the reweighing wa
   expect broken(waiting, other, (db, _) => db.objections.put((1, other), "No")) == rule
   expect broken(done, "asha", (db, _) => db.objections.put((1, "asha"), "No")) == rule
   expect broken(waiting, "asha", (db, _) => db.objections.put((2, "asha"), "No")) == rule
+}
+
+// ## The amendments
+
+fn account(grower_id: Text, before: Weight, after: Weight) -> Account {
+  Account { grower_id, before, after, totals: Totals { delivered: after }, oversold_before: 0 }
+}
+
+// It says that the delivery or sale on line 1 was Zuhura's, which moves 60 kg from Asha to her.
+fn proposal_by(proposed_by: Text = "juma", way: amendments.Way = :delivery) -> Proposal {
+  Proposal {
+    at: Moment.epoch(),
+    proposed_by,
+    last_line: 2,
+    reason: "A slip",
+    fix: :entry(EntryFix {
+      origin: :line(1),
+      way,
+      was: Version { grower_id: "asha", weight: 60 },
+      right: Version { grower_id: "zuhura", weight: 60 },
+    }),
+    accounts: [account("asha", 60, 0), account("zuhura", 40, 100)],
+  }
+}
+
+fn propose(before: State, by: Str, proposal: Proposal) -> Text {
+  broken(before, by, (db, _) => db.amendments.insert(1, Amendment { proposal }))
+}
+
+fn with_an_amendment(proposal: Proposal = proposal_by(), status: Status = :waiting) -> State {
+  var db = stocked()
+  db.amendments.insert(1, Amendment { proposal, status })
+  db
+}
+
+test "only the storekeeper proposes or withdraws an amendment, and in her own name" {
+  (by, signed) = (each("juma", "asha", "chair"), each("juma", "asha", "chair"))
+  rule = if by == "juma" and signed == "juma" {
+    ""
+  } else {
+    "only the storekeeper proposes or withdraws an amendment"
+  }
+
+  expect propose(stocked(), by, proposal_by(signed)) == rule
+  expect broken(with_an_amendment(), by, (db, tx) => {
+    _ = db.amendments.update(1, row => { row.status = :withdrawn(signed, tx.now, "No") })
+  }) == rule
+}
+
+test "an amendment starts from the book as it stands, and is dated then" {
+  (rule, proposal) = ("an amendment starts from the book as it stands", proposal_by())
+  expect propose(stocked(), "juma", Proposal { ..proposal, last_line: 1 }) == rule
+  expect propose(stocked(), "juma", Proposal { ..proposal, accounts: [account("asha", 59, 0)] })
+    == rule
+
+  at = Moment.epoch() - 1ms
+  expect propose(stocked(), "juma", Proposal { ..proposal, at })
+    == "an entry is dated when it's recorded"
+  expect broken(with_an_amendment(), "juma", (db, _) => {
+    _ = db.amendments.update(1, row => { row.status = :withdrawn("juma", at, "No") })
+  }) == "an entry is dated when it's recorded"
+}
+
+test "an amendment isn't removed, changed, reopened or overtaken" {
+  (rule, waiting) = ("an amendment is decided once, and its figures stay", with_an_amendment())
+  done = with_an_amendment(status: :withdrawn("juma", Moment.epoch(), "No"))
+  fresh = Amendment { proposal: proposal_by() }
+  changed = Amendment { proposal: Proposal { ..proposal_by(), accounts: [] } }
+  expect broken(waiting, "juma", (db, _) => db.amendments.remove(1)) == rule
+  expect broken(waiting, "juma", (db, _) => db.amendments.put(1, changed)) == rule
+  expect broken(waiting, "juma", (db, _) => db.amendments.put(2, fresh)) == rule
+  expect broken(done, "juma", (db, _) => db.amendments.put(1, fresh)) == rule
+}
+
+test "one weighing, reweighing or amendment is open at a time" {
+  rule = "one weighing, reweighing or amendment is open at a time"
+  expect propose(each(on_the_scale(), with_a_loss_waiting()), "juma", proposal_by()) == rule
+  expect broken(with_an_amendment(), "juma", (db, _) => { db.weighing = on_the_scale().weighing })
+    == rule
+}
+
+test "what an amendment would take can't be sold" {
+  expect broken(with_an_amendment(), "juma", (db, _) => db.weights.put("asha", 59.99))
+    == "nobody sells her share of a loss that's waiting"
+}
+
+test "a line isn't struck out while an amendment that was worked out from it stands" {
+  at = Moment.epoch()
+  (status, last_line) =
+    (each(Status.waiting, :witnessed("asha", at), :withdrawn("juma", at, "No")), each(0, 1))
+  before = with_an_amendment(Proposal { ..proposal_by(), last_line, accounts: [] }, status)
+  expect broken(before, "juma", (db, tx) => strike_first_line(edit db, tx))
+    == if status is :withdrawn(..) or last_line == 0 {
+      ""
+    } else {
+      "a line that an amendment was worked out from isn't struck out"
+    }
+}
+
+test "a forgotten sale's buyer and price belong to the grower who sold, and never change" {
+  (way, owner) = (each(amendments.Way.delivery, :sale), each("asha", "zuhura"))
+  var before = with_an_amendment(proposal_by(way: way))
+  deal = Private(owner, Deal { buyer: "Zanea", price: 800 })
+  expect broken(before, "juma", (db, _) => db.added_deals.insert(1, deal))
+    == if way is :sale and owner == "zuhura" {
+      ""
+    } else {
+      "a buyer and a price belong to the grower who sold"
+    }
+
+  before.added_deals.insert(1, deal)
+  expect broken(before, "juma", (db, _) => db.added_deals.remove(1)) == "a line is never changed"
 }

@@ -18,8 +18,8 @@ export query tally(_: User, db: State) -> Tally? { db.weighing.map(it => tally_o
 
 export mutation start(edit db: State, edit tx: Tx) {
   access.check_storekeeper(tx.role)
-  if db.weighing is not none { fail calls.invalid("The pile is already being weighed.") }
-  check_can_reweigh(db)
+  check_nothing_open(db)
+  check_not_empty(db)
   db.weighing = Weighing {
     id: tx.new_id(),
     started_at: tx.now,
@@ -60,7 +60,8 @@ export mutation abandon(edit db: State, edit tx: Tx, seen: Seen<Tally>) {
 export mutation finish(edit db: State, edit tx: Tx, seen: Seen<Tally>) -> Int {
   weighed = open_tally(db, tx, seen.value.id)
   seen.check_unchanged(weighed)
-  check_can_reweigh(db)
+  check_not_empty(db)
+  check_nothing_waits(db)
   if weighed.found > db.total {
     fail calls.invalid(
       "The pile can't weigh more than the book says. Look for a load that was entered twice, or a delivery that wasn't recorded."
@@ -73,13 +74,24 @@ export mutation finish(edit db: State, edit tx: Tx, seen: Seen<Tally>) -> Int {
   number
 }
 
-fn check_can_reweigh(db: State) {
+fn check_not_empty(db: State) {
   if db.total == 0 {
     fail calls.invalid("The store is empty, so there's nothing to weigh.")
   }
+}
 
+pub fn check_nothing_open(db: State) {
+  if db.weighing is not none { fail calls.invalid("The pile is already being weighed.") }
+  check_nothing_waits(db)
+}
+
+fn check_nothing_waits(db: State) {
   if db.waiting() is not none {
     fail calls.invalid("The last reweighing is still waiting for a witness.")
+  }
+
+  if db.waiting_amendment() is not none {
+    fail calls.invalid("An amendment is still waiting for a witness.")
   }
 }
 

@@ -6,6 +6,7 @@ import server/private_rows { Private }
 import server/saved_state
 import server/store
 import ../share/kilograms { Amount, Kg, Weight }
+import ./amendments { Amendments, Proposal }
 import ./lines { Deal, Line, LineIndexes, Reason }
 import ./reweighings { Finding, Reweighing, Weighing }
 import ./roles { Role }
@@ -35,6 +36,8 @@ pub type State {
   pub loads: store.Table<Text, Amount> = store.Table(),  // of that weighing, in order
   pub reweighings: store.Table<Int, Reweighing> = store.Table(),  // from 1 up
   pub objections: store.Table<(Int, Text), Reason> = store.Table(),  // by reweighing and grower
+  pub amendments: Amendments = store.Table(),  // from 1 up
+  pub added_deals: store.Table<Int, Private<Deal>> = store.Table(),  // by the amendment that added it
 }
 
 pub State is store.Tables
@@ -53,8 +56,8 @@ pub fn State.name_of(self, id: Str) -> Name {
   @names.get(id) else panic("everyone is given a name, and nobody is removed")
 }
 
-// The rules and the code both call this, `is_struck_out`, `waiting` and `held_back`, so only their
-// own claims would notice a mistake in them.
+// The rules and the code both call this, `is_struck_out`, `waiting`, `waiting_amendment` and
+// `held_back`, so only their own claims would notice a mistake in them.
 pub fn State.weight_of(self, grower_id: Str) -> Weight {
   claim if @weights.row(grower_id) is some(weight) { result == weight } else { result == 0 }
 
@@ -85,16 +88,32 @@ pub fn State.waiting(self) -> Finding? {
   if latest.status is :waiting { latest.finding } else { none }
 }
 
+// Likewise for an amendment.
+pub fn State.waiting_amendment(self) -> Proposal? {
+  claim if @amendments.row(@amendments.size()) is some(row) and row.status is :waiting {
+    result == row.proposal
+  } else {
+    result is none
+  }
+
+  try @amendments.read(@amendments.size(), row => if row.status is :waiting { some(copy row.proposal) } else { none })
+}
+
 // The part of a grower's weight that she can't sell, since it may be about to be taken as a loss.
 pub fn State.held_back(self, grower_id: Str) -> Kg {
-  claim result.units
-    == if @waiting() is some(finding) {
-      finding.shares.filter(share => share.grower_id == grower_id).sum(share => share.loss.units)
-    } else {
-      0
-    }
+  spec for_a_reweighing = if @waiting() is some(finding) {
+    finding.shares.filter(share => share.grower_id == grower_id).sum(share => share.loss.units)
+  } else {
+    0
+  }
+  spec for_an_amendment = if @waiting_amendment() is some(proposal) {
+    proposal.accounts.filter(account => account.grower_id == grower_id and account.after < account.before).sum(account => account.before.units - account.after.units)
+  } else {
+    0
+  }
+  claim result.units == for_a_reweighing + for_an_amendment
 
-  @waiting()?.loss_of(grower_id) else 0
+  (@waiting()?.loss_of(grower_id) else 0) + (@waiting_amendment()?.loss_of(grower_id) else 0)
 }
 
 // Returns the ids of those whose names read like this one. It doesn't use a unique index, since an
@@ -124,6 +143,8 @@ pub State is saved_state.Stored {
       loads: _,
       reweighings: _,
       objections: _,
+      amendments: _,
+      added_deals: _,
     } = after
 
     tx.guard_rule("only the chair names people", rules.chair_names_people(before, after, tx))
@@ -205,6 +226,26 @@ pub State is saved_state.Stored {
     own = rules.objections_are_own(before, after, tx)
     kept_objections = tx.keeps_rule("an objection is a grower's own, and never changes", own)
     proved require kept_objections
+
+    amended_in_order = rules.amendments_go_in_order(before, after)
+    kept_amendments = tx.keeps_rule("an amendment is decided once, and its figures stay", amended_in_order)
+    proved require kept_amendments
+
+    proposed = rules.storekeeper_proposes(before, after, tx)
+    kept_proposers = tx.keeps_rule("only the storekeeper proposes or withdraws an amendment", proposed)
+    proved require kept_proposers
+
+    of_the_book = rules.proposals_are_of_the_book(before, after)
+    kept_book = tx.keeps_rule("an amendment starts from the book as it stands", of_the_book)
+    proved require kept_book
+
+    one_open = rules.one_thing_is_open(before, after)
+    kept_one_open = tx.keeps_rule("one weighing, reweighing or amendment is open at a time", one_open)
+    proved require kept_one_open
+
+    stand_amended = rules.reworked_lines_stand(before, after)
+    kept_reworked = tx.keeps_rule("a line that an amendment was worked out from isn't struck out", stand_amended)
+    proved require kept_reworked
   }
 
   // A new release also tests these on the rows that it starts with.

@@ -3,6 +3,7 @@ import calls { CallError, Seen }
 import server/scenarios { wait }
 import ../share/deals { Buyer, Price }
 import ../share/kilograms { Amount, Weight }
+import ./amending
 import ./amendments { Version }
 import ./people { Member, added }
 import ./desk
@@ -112,6 +113,23 @@ pub fn version(grower: Member, weight: Weight) -> Version { Version { grower_id:
 
 pub fn line_was(number: Int, grower: Member, weight: Weight) -> Request {
   :entry(:line(number), version(grower, weight))
+}
+
+// Returns the number of the amendment, which is left waiting for a witness.
+pub fn Village.propose(self, request: Request, buyer: Buyer = "", price: Price? = none) -> Int {
+  seen = Seen.of(@juma.client.send(Server.proposing.preview(request)).bookmark)
+  @juma.client.send(Server.proposing.propose(request, "A slip", seen, buyer, price))
+}
+
+pub fn Village.withdraw_amendment(self, number: Int) {
+  @juma.client.send(Server.amending.withdraw(number, "A mistake"))
+}
+
+// What Asha, Bimkubwa and Zuhura can't sell.
+pub fn Village.held_back(self) -> Text {
+  growers = @asha.client.send(Server.pile.now()).holdings
+    .filter(it => it.name is "Asha" | "Bimkubwa" | "Zuhura")
+  growers.map(it => "{it.held_back}").join(" ")
 }
 
 // Asha's, Bimkubwa's and Zuhura's weights, and then the store's total.
