@@ -2,6 +2,7 @@
 import calls
 import server/backend { Tx, User }
 import server/private_rows { Private }
+import ./amendments { Proposal }
 import ./lines { Deal }
 import ./reweighings { Finding }
 import ./roles { Role }
@@ -16,8 +17,8 @@ pub fn check_storekeeper(rank: Int) {
   }
 }
 
-// Whether someone may witness a reweighing, or else why not.
-pub type Standing = may_witness | keeps_the_store | recorded_it | grows_nothing
+// Whether someone may witness a reweighing or an amendment, or else why not.
+pub type Standing = may_witness | keeps_the_store | recorded_it | grows_nothing | is_credited
 
 // The first row that matches wins.
 table standing_for(role: Role, is_recorder: Bool, is_growing_chair: Bool) -> Standing {
@@ -34,22 +35,33 @@ pub fn standing(db: State, id: Str, rank: Int, finding: Finding) -> Standing {
   }
 
   role = roles.with_rank(rank)
-  standing_for(role, finding.keepers().has(id), role is :chair and had_delivered(db, id, finding))
+  standing_for(role, finding.keepers().has(id), role is :chair and had_delivered(db, id, finding.last_line))
 }
 
-// A delivery that was recorded after the reweighing doesn't count, since it could still be struck
+pub fn amendment_standing(db: State, id: Str, rank: Int, proposal: Proposal) -> Standing {
+  claim if roles.with_rank(rank) is :grower {
+    (result is :may_witness) == (id != proposal.proposed_by and not rules.credits(proposal.fix, id))
+  }
+
+  role = roles.with_rank(rank)
+  is_growing_chair = role is :chair and had_delivered(db, id, proposal.last_line)
+  usual = standing_for(role, id == proposal.proposed_by, is_growing_chair)
+  if usual is :may_witness and proposal.fix.credited() == id { :is_credited } else { usual }
+}
+
+// A delivery that was recorded after `last_line` doesn't count, since it could still be struck
 // out once she had witnessed.
-fn had_delivered(db: State, id: Str, finding: Finding) -> Bool {
+fn had_delivered(db: State, id: Str, last_line: Int) -> Bool {
   claim result == any number: Int {
     db.lines.row(number) is some(line)
       and line.grower_id == id
       and line.cause is :delivery
-      and number <= finding.last_line
+      and number <= last_line
       and not db.has_correction_of(number)
   }
 
   db.lines.all_with_key(it => it.grower, id).to_list().any(((number, line)) => {
-    line.cause is :delivery and number <= finding.last_line and not db.is_struck_out(number)
+    line.cause is :delivery and number <= last_line and not db.is_struck_out(number)
   })
 }
 
@@ -63,6 +75,22 @@ pub fn check_witness(db: State, tx: Tx, finding: Finding) {
       fail calls.forbidden("You recorded this reweighing, so you can't be its witness.")
     :grows_nothing =>
       fail calls.forbidden("A chair can only witness if she had delivered before the reweighing.")
+    :is_credited => panic("a reweighing credits nobody")
+  }
+}
+
+pub fn check_amendment_witness(db: State, tx: Tx, proposal: Proposal) {
+  claim if succeeds { rules.may_vouch_for(db, tx, proposal) }
+
+  match amendment_standing(db, tx.user_id, tx.role, proposal) {
+    :may_witness => {}
+    :keeps_the_store => fail calls.forbidden("A storekeeper can't be the witness.")
+    :recorded_it => fail calls.forbidden("You proposed this amendment, so you can't be its witness.")
+    :grows_nothing =>
+      fail calls.forbidden("A chair can only witness if she had delivered before the amendment.")
+    :is_credited => fail calls.forbidden(
+      "This amendment credits you with more delivered or less sold, so you can't be its witness."
+    )
   }
 }
 

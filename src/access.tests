@@ -28,6 +28,7 @@ test "each route refuses those whom it isn't for" with scenarios {
     :shared("/_calls/reports/*"),
     :shared("/_calls/witnessing/witness"),
     :shared("/_calls/witnessing/object"),
+    :shared("/_calls/amending/witness"),
     :shared("/_calls/scale/tally"),
   ])
 }

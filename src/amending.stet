@@ -2,10 +2,31 @@
 import calls
 import server/backend { Tx }
 import ./access
-import ./amendments { Amendment, Proposal }
+import ./amendments { Account, Amendment, Proposal }
+import ./book
 import ./lines { Reason }
 import ./reweighings { Status }
 import ./state { State }
+
+// An amendment's figures never change, so its number is enough to say what the witness saw.
+export mutation witness(edit db: State, edit tx: Tx, number: Int) {
+  // The rules would all hold if a witness were thanked, and nothing came of it.
+  claim if succeeds {
+    db.amendments.row(number) is some(row)
+      and row.status is :witnessed(..)
+      and has_moved(old db, db, row.proposal.accounts)
+  }
+
+  proposal = still_waiting(db, number)
+  access.check_amendment_witness(db, tx, proposal)
+
+  // This comes first, since it frees what was held back.
+  status = Status.witnessed(by: tx.user_id, at: tx.now)
+  db.amendments.put(number, Amendment { proposal, status })
+
+  // The losses go before the gains, so that a full store isn't overfilled on the way.
+  write_changes(edit db, tx, number, proposal.accounts.sorted_by(account => account.change()))
+}
 
 export mutation withdraw(edit db: State, edit tx: Tx, number: Int, reason: Reason) {
   // Otherwise a grower could still witness what the storekeeper has taken back.
@@ -15,6 +36,29 @@ export mutation withdraw(edit db: State, edit tx: Tx, number: Int, reason: Reaso
   proposal = still_waiting(db, number)
   status = Status.withdrawn(by: tx.user_id, at: tx.now, reason: reason)
   db.amendments.put(number, Amendment { proposal, status })
+}
+
+fn write_changes(edit db: State, tx: Tx, number: Int, accounts: [Account]) {
+  claim if succeeds { has_moved(old db, db, accounts) }
+  claim if succeeds { book.has_written(old db, db, :amendment(number), tx) }
+
+  for done, account in accounts {
+    invariant has_moved(old db, db, accounts[..done])
+    invariant book.has_written(old db, db, :amendment(number), tx)
+
+    if account.change() != 0 {
+      _ = book.write_line(edit db, tx, account.grower_id, :amendment(number), account.change())
+    }
+  }
+}
+
+// Each weight has moved by the change that was fixed when the amendment was proposed.
+spec fn has_moved(before: State, after: State, accounts: [Account]) -> Bool {
+  every id: Text {
+    after.weight_of(id).units
+      == before.weight_of(id).units
+        + accounts.sum(it => if it.grower_id == id { it.after.units - it.before.units } else { 0 })
+  }
 }
 
 fn still_waiting(db: State, number: Int) -> Proposal {

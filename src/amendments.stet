@@ -24,6 +24,14 @@ pub fn Fix.changes_entry_of(self, grower_id: Str) -> Bool {
   self is :entry(entry) and (entry.was.grower_id == grower_id or entry.right.grower_id == grower_id)
 }
 
+// The grower whom it gives more delivered or less sold. There can't be two.
+pub fn Fix.credited(self) -> Text? {
+  :entry(entry) = self else return none
+  (less, more) = if entry.way is :delivery { (entry.was, entry.right) } else { (entry.right, entry.was) }
+  kept = if less.grower_id == more.grower_id { less.weight } else { 0 }
+  if more.weight > kept { more.grower_id } else { none }
+}
+
 // What reworking the book gives one grower, where the amendment was proposed.
 pub data Account {
   grower_id: Text,
@@ -46,6 +54,10 @@ pub data Proposal {
   accounts: List<Account>,  // of everyone who is in the book, as it was or as it's reworked
 }
 
+pub fn Proposal.totals_of(self, grower_id: Str) -> Totals {
+  @accounts.first_where(account => account.grower_id == grower_id)?.totals else Totals {}
+}
+
 // What a grower stands to lose.
 pub fn Proposal.loss_of(self, grower_id: Str) -> Kg {
   Kg.units(@accounts.sum(account => if account.grower_id == grower_id {
@@ -57,4 +69,52 @@ pub fn Proposal.loss_of(self, grower_id: Str) -> Kg {
 
 pub data Amendment { proposal: Proposal, status: Status = :waiting }
 
-pub type Amendments = store.Table<Int, Amendment>
+pub type Amendments = store.Table<Int, Amendment, store.InMemory, AmendmentIndexes>
+
+// These find the witnessed amendments by what they're about.
+pub data AmendmentIndexes { entry: store.Index<(Int, Int, Int)>, scale: store.Index<Int> }
+
+pub AmendmentIndexes is store.Indexes<Int, Amendment> {
+  fn add_keys(edit self, _number: Int, amendment: Amendment) {
+    if amendment.status is not :witnessed(..) { return }
+    match amendment.proposal.fix {
+      :entry(entry) => @entry.add(key_of(entry.origin))
+      :scale(reweighing, _, _) => @scale.add(reweighing)
+    }
+  }
+}
+
+// A variant can't be a key.
+fn key_of(origin: Origin) -> (Int, Int, Int) {
+  match origin {
+    :line(number) => (0, number, 0)
+    :added(amendment, reweighing) => (1, amendment, reweighing)
+  }
+}
+
+// The last witnessed amendment of an entry, which says what's right today.
+pub fn last_of_entry(amendments: Amendments, origin: Origin) -> (Int, EntryFix)? {
+  number = try amendments.all_with_key(it => it.entry, key_of(origin)).keys().last()
+  :entry(entry) = fix_of(amendments, number) else panic("it's indexed as an entry's")
+  (number, entry)
+}
+
+// Likewise for what the scale showed.
+pub fn last_of_figure(amendments: Amendments, reweighing: Int) -> (Int, Weight)? {
+  number = try amendments.all_with_key(it => it.scale, reweighing).keys().last()
+  :scale(_, _, right) = fix_of(amendments, number) else panic("it's indexed as a figure's")
+  (number, right)
+}
+
+fn fix_of(amendments: Amendments, number: Int) -> Fix {
+  amendments.read(number, row => copy row.proposal.fix) else panic("an index has only saved rows")
+}
+
+// Its accounts stand for all the lines through its last.
+pub fn last_witnessed(amendments: Amendments) -> Proposal? {
+  for row in amendments.all().reversed() {
+    if row.read(it => it.status is :witnessed(..)) { return row.value().proposal }
+  }
+
+  none
+}

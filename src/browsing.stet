@@ -50,6 +50,7 @@ fn sheet_of(db: State) -> csv.Writer {
       :sale => "Sale"
       :loss(number) => "Loss in reweighing {number}"
       :correction(number, reason) => "Strikes out line {number}: {reason}"
+      :amendment(number) => "Amendment {number}"
     }
 
     sheet.write_row([

@@ -8,7 +8,7 @@ import ./corrections
 import ./lines { Line, Lines }
 import ./state { State }
 
-pub type Kind = delivery | sale | loss | correction
+pub type Kind = delivery | sale | loss | correction | amendment
 
 pub data Entry {
   key number: Int,
@@ -20,7 +20,7 @@ pub data Entry {
   written_by: Text,
   is_struck_out: Bool,
   may_strike_out: Bool,
-  about: Int = 0,  // a loss's reweighing, or the line that a correction strikes out
+  about: Int = 0,  // the reweighing or the amendment, or the line that a correction strikes out
   reason: Text = "",
   buyer: Text = "",  // This and the price are left out for anyone who may not see them.
   price: Price? = none,
@@ -50,7 +50,7 @@ pub fn entry(db: State, user: User, number: Int, line: Line) -> Entry {
     :sale => if db.deals.get(number) is some(stored) and access.deal(user, stored) is some(deal) {
       (shown.buyer, shown.price) = (deal.buyer, deal.price)
     }
-    :loss(reweighing) => shown.about = reweighing
+    :loss(about) | :amendment(about) => shown.about = about
     :correction(struck, reason) => (shown.about, shown.reason) = (struck, reason)
   }
 
@@ -63,6 +63,7 @@ pub fn kind_of(line: Line) -> Kind {
     :sale => :sale
     :loss(_) => :loss
     :correction(..) => :correction
+    :amendment(_) => :amendment
   }
 }
 
@@ -75,7 +76,7 @@ fn written_lately(book: Lines) -> List<(Int, Line)> {
   var found = List<(Int, Line)>()
   for row in book.all().reversed() {
     line = row.value()
-    if line.cause is not :loss(_) { found.push((row.key(), line)) }
+    if line.cause is not :loss(_) | :amendment(_) { found.push((row.key(), line)) }
     if found.size == 6 { break }
   }
 

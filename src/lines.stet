@@ -3,7 +3,12 @@ import server/store
 import ../share/deals { Buyer, Price }
 import ../share/kilograms { Kg, most }
 
-pub type Cause = delivery | sale | loss(reweighing: Int) | correction(line: Int, reason: Reason)
+pub type Cause =
+  | delivery
+  | sale
+  | loss(reweighing: Int)
+  | correction(line: Int, reason: Reason)
+  | amendment(number: Int)
 
 pub type Reason = Text
   where not it.is_blank() and it.char_count() <= 200, "Give a reason, in up to 200 characters."
@@ -28,6 +33,7 @@ fn goes_the_right_way(cause: Cause, change: Change) -> Bool {
     :sale => change < 0
     :loss(_) => change <= 0
     :correction(..) => true
+    :amendment(_) => change != 0
   }
 }
 

@@ -1,6 +1,7 @@
 import test_tabs { css }
 import server/scenarios { TestClient, anonymous }
 import ./account { signed_in }
+import ./amending
 import ./main { play }
 import ./roles { Role }
 import ./witnessing
@@ -8,6 +9,8 @@ import ./witnessing
 pub data Member { client: TestClient, id: Text }
 
 pub fn Member.witness(self, number: Int) { @client.send(Server.witnessing.witness(number)) }
+
+pub fn Member.witness_amendment(self, number: Int) { @client.send(Server.amending.witness(number)) }
 
 // Returns someone whom the chair has added, and who has signed in. Their login is their name.
 pub fn added(name: Str, role: Role = :grower) -> Member {

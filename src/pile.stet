@@ -2,6 +2,7 @@
 import fields
 import server/backend { Now, User }
 import ../share/kilograms { Kg, Weight }
+import ./amendments
 import ./history { Day }
 import ./state { State }
 import ./totals { Totals }
@@ -29,5 +30,8 @@ pub data Past { totals: Totals, days: List<Day> }
 
 export query past(_: User, db: State, at: Now) -> Past {
   lines = db.lines.all().values()
-  Past { totals: totals.of(lines), days: history.by_day(lines, at) }
+  amended = amendments.last_witnessed(db.amendments)
+  var reworked = Totals {}
+  for account in (amended?.accounts else []) { reworked = reworked.plus(account.totals) }
+  Past { totals: totals.of(reworked, lines[(amended?.last_line else 0)..]), days: history.by_day(lines, at) }
 }

@@ -74,6 +74,7 @@ export mutation propose(
 }
 
 fn accounts_for(db: State, fix: Fix) -> List<Account> {
+  amended = amendments.last_witnessed(db.amendments)
   var accounts = List<Account>()
   for grower_id, sums in reworking.rework(db, fix, db.lines.size()).totals {
     account = Account {
@@ -81,23 +82,29 @@ fn accounts_for(db: State, fix: Fix) -> List<Account> {
       before: db.weight_of(grower_id),
       after: sums.weight(),
       totals: sums,
-      oversold_before: 0,
+      oversold_before: amended?.totals_of(grower_id).oversold else 0,
     }
 
     if fix.changes_entry_of(grower_id) and sums.oversold > account.oversold_before {
       fail oversells(db, account)
     }
 
-    if account.before > 0 or sums != Totals {} or fix.changes_entry_of(grower_id) {
-      accounts.push(account)
-    }
+    is_in_the_book = account.before > 0 or account.oversold_before > 0 or sums != Totals {}
+    if is_in_the_book or fix.changes_entry_of(grower_id) { accounts.push(account) }
   }
 
   accounts
 }
 
 fn oversells(db: State, account: Account) -> CallError {
-  calls.invalid("\{name} would have oversold \{amount} kg.")
+  refusal = if account.oversold_before == 0 {
+    calls.invalid("\{name} would have oversold \{amount} kg.")
+  } else {
+    calls.invalid("\{name} would have oversold \{amount} kg, which is \{more} kg more than now.")
+      .with_value("more", "{account.totals.oversold - account.oversold_before}")
+  }
+
+  refusal
     .with_value("name", db.name_of(account.grower_id))
     .with_value("amount", "{account.totals.oversold}")
 }
@@ -135,6 +142,10 @@ fn entry_fix(db: State, origin: Origin, way: Way, was: Version, asked: Version) 
 fn changes_nothing() -> CallError { calls.invalid("That's what the book says already.") }
 
 fn as_it_stands(db: State, origin: Origin) -> (Way, Version) {
+  if amendments.last_of_entry(db.amendments, origin) is some((_, entry)) {
+    return (entry.way, entry.right)
+  }
+
   :line(number) = origin else fail calls.not_found("There's no such line.")
   line = db.lines.get(number) else fail calls.not_found("There's no such line.")
   if refusal(db, number, line) is some(why) { fail why }
@@ -166,5 +177,5 @@ fn figure_of(db: State, number: Int) -> Weight {
     fail calls.invalid("That reweighing wasn't witnessed, so it never counted.")
   }
 
-  reweighing.finding.found
+  amendments.last_of_figure(db.amendments, number)?.1 else reweighing.finding.found
 }

@@ -6,7 +6,7 @@ import ./state { State }
 import ./stops
 import ./totals { Totals }
 
-type Occasion = reweighing(number: Int, found: Weight) | this_amendment
+type Occasion = reweighing(number: Int, found: Weight) | amendment(number: Int) | this_amendment
 
 data Stop { last_line: Int, occasion: Occasion }
 
@@ -26,6 +26,10 @@ pub data Reworking { totals: Map<Text, Totals> }
 // Reworks the book through `last_line`, with one more fix. Refuses it if a stop can't be settled.
 pub fn rework(db: State, fix: Fix, last_line: Int) -> Reworking {
   var fixes = Fixes {}
+  for row in db.amendments.all() {
+    if row.read(it => it.status is :witnessed(..)) { fixes.add(row.read(it => copy it.proposal.fix)) }
+  }
+
   fixes.add(fix)
 
   var book = Reworking { totals: Map.of(db.names.all().keys(), id => (copy id, Totals {})) }
@@ -64,6 +68,14 @@ fn stops_in_order(db: State, fixes: Fixes, last_line: Int) -> List<Stop> {
     })
   }
 
+  for row in db.amendments.all() {
+    if not row.read(it => it.status is :witnessed(..)) { continue }
+    found.push(Stop { last_line: row.read(it => it.proposal.last_line), occasion: :amendment(row.key()) })
+  }
+
+  // A witnessed reweighing always writes a line, but an amendment may not. So of two stops with no
+  // line between them, an amendment came first.
+  found.sort_by(stop => (stop.last_line, stop.occasion is :reweighing(..)))
   found.push(Stop { last_line, occasion: :this_amendment })
   found
 }
@@ -110,6 +122,11 @@ fn impossible(occasion: Occasion) -> CallError {
     :reweighing(number, _) => calls
       .invalid(
         "At reweighing \{number} the book would have had \{total} kg, but a store holds from 0 to \{most} kg."
+      )
+      .with_value("number", "{number}")
+    :amendment(number) => calls
+      .invalid(
+        "At amendment \{number} the book would have had \{total} kg, but a store holds from 0 to \{most} kg."
       )
       .with_value("number", "{number}")
     :this_amendment =>

@@ -2,6 +2,7 @@
 // says whether one rule holds, and state.stet gives it its name. They're written apart from the
 // code that they check, so that one slip doesn't change both.
 import server/saved_state { Tx }
+import ./amendments { Fix, Proposal, Version }
 import ./reweighings { Finding }
 import ./roles { Role }
 import ./state { State }
@@ -162,9 +163,13 @@ pub fn witness_is_another_grower(before: State, after: State, tx: Tx) -> Bool {
 pub fn is_another_grower(db: State, tx: Tx, finding: Finding) -> Bool {
   if tx.role == Role.storekeeper.rank() or tx.user_id == finding.recorded_by { return false }
   if finding.weighers.has(tx.user_id) { return false }
-  tx.role != Role.chair.rank() or db.lines.all().to_list().any(((number, line)) => {
-    number <= finding.last_line
-      and line.grower_id == tx.user_id
+  tx.role != Role.chair.rank() or has_a_delivery(db, tx.user_id, finding.last_line)
+}
+
+fn has_a_delivery(db: State, id: Str, last_line: Int) -> Bool {
+  db.lines.all().to_list().any(((number, line)) => {
+    number <= last_line
+      and line.grower_id == id
       and line.cause is :delivery
       and not db.is_struck_out(number)
   })
@@ -242,6 +247,67 @@ pub fn reworked_lines_stand(before: State, after: State) -> Bool {
   })
 }
 
+pub fn amendment_witness_is_another_grower(before: State, after: State, tx: Tx) -> Bool {
+  after.amendments.all_changes(before.amendments, (_, _, new_row) => {
+    row = new_row else return true
+    :witnessed(witness, _) = row.status else return true
+    witness == tx.user_id and may_vouch_for(before, tx, row.proposal)
+  })
+}
+
+pub fn may_vouch_for(db: State, tx: Tx, proposal: Proposal) -> Bool {
+  if tx.role == Role.storekeeper.rank() or tx.user_id == proposal.proposed_by { return false }
+  if credits(proposal.fix, tx.user_id) { return false }
+  tx.role != Role.chair.rank() or has_a_delivery(db, tx.user_id, proposal.last_line)
+}
+
+pub fn credits(fix: Fix, id: Str) -> Bool {
+  :entry(entry) = fix else return false
+  match entry.way {
+    :delivery => part_of(entry.right, id) > part_of(entry.was, id)
+    :sale => part_of(entry.right, id) < part_of(entry.was, id)
+  }
+}
+
+fn part_of(version: Version, id: Str) -> Int {
+  if version.grower_id == id { version.weight.units } else { 0 }
+}
+
+pub fn amendment_lines_are_witnessed(before: State, after: State) -> Bool {
+  after.lines.all_new_values(
+    before.lines,
+    line => line.cause,
+    cause => {
+      :amendment(number) = cause else return true
+      before.amendments.get(number)?.status is some(:waiting)
+        and after.amendments.get(number)?.status is some(:witnessed(..))
+    },
+  )
+}
+
+pub fn witness_makes_the_changes(before: State, after: State) -> Bool {
+  after.amendments.all_changes(before.amendments, (_, _, new_row) => {
+    row = new_row else return true
+    if row.status is not :witnessed(..) { return true }
+    row.proposal.accounts.all(
+      account => has_changed(before, after, row.proposal, account.grower_id)
+    )
+      and after.weights.all_changes(
+        before.weights,
+        (id, _, _) => has_changed(before, after, row.proposal, id),
+      )
+  })
+}
+
+fn has_changed(before: State, after: State, proposal: Proposal, id: Str) -> Bool {
+  after.weight_of(id).units - before.weight_of(id).units
+    == proposal.accounts.sum(it => if it.grower_id == id {
+      it.after.units - it.before.units
+    } else {
+      0
+    })
+}
+
 // ## The dates
 
 pub fn entries_are_dated_now(before: State, after: State, tx: Tx) -> Bool {
@@ -289,12 +355,13 @@ pub fn code_makers_are_serving(before: State, after: State, tx: Tx) -> Bool {
     })
 }
 
-// A loss is written by its witness, and has rules of its own.
+// A loss or an amendment is written by its witness, and has rules of its own.
 pub fn storekeeper_writes_lines(before: State, after: State, tx: Tx) -> Bool {
   after.lines.all_new_values(
     before.lines,
-    line => (line.written_by, line.cause is :loss(_)),
-    ((writer, is_loss)) => writer == tx.user_id and (is_loss or tx.role == Role.storekeeper.rank()),
+    line => (line.written_by, line.cause is :loss(_) | :amendment(_)),
+    ((writer, by_witness)) => writer == tx.user_id
+      and (by_witness or tx.role == Role.storekeeper.rank()),
   )
 }
 

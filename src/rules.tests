@@ -530,3 +530,52 @@ test "a forgotten sale's buyer and price belong to the grower who sold, and neve
   before.added_deals.insert(1, deal)
   expect broken(before, "juma", (db, _) => db.added_deals.remove(1)) == "a line is never changed"
 }
+
+// Marks amendment 1 as witnessed, and moves these weights from Asha and to Zuhura.
+fn witness_amendment(edit db: State, tx: Tx, ashas: Weight = 60, zuhuras: Weight = 60) {
+  _ = db.amendments.update(1, row => { row.status = :witnessed(by: tx.user_id, at: tx.now) })
+  if ashas > 0 {
+    _ = book.write_line(edit db, tx, "asha", :amendment(1), -ashas)
+  }
+
+  if zuhuras > 0 {
+    _ = book.write_line(edit db, tx, "zuhura", :amendment(1), zuhuras)
+  }
+}
+
+test "an amendment's witness is a grower who neither proposed it nor is credited" {
+  rule = "an amendment's witness is a grower who neither proposed it nor is credited"
+  (by, way) =
+    (each("asha", "zuhura", "juma", "chair", "mize"), each(amendments.Way.delivery, :sale))
+  expect broken(
+    with_an_amendment(proposal_by("mize", way)),
+    by,
+    (db, tx) => witness_amendment(edit db, tx),
+  ) == if by == (if way is :delivery { "asha" } else { "zuhura" }) { "" } else { rule }
+  expect broken(with_an_amendment(), "asha", (db, tx) => {
+    witness_amendment(edit db, tx)
+    _ = db.amendments.update(1, row => { row.status = :witnessed(by: "mize", at: tx.now) })
+  }) == rule
+}
+
+test "an amendment's witness makes exactly its changes" {
+  rule = "a witnessed amendment makes each grower's change and no other"
+  (ashas, zuhuras): (Weight, Weight) = each((59, 59), (60, 0), (0, 0), (60, 61))
+  expect broken(
+    with_an_amendment(),
+    "asha",
+    (db, tx) => witness_amendment(edit db, tx, ashas, zuhuras),
+  ) == rule
+  expect broken(with_an_amendment(), "asha", (db, tx) => {
+    witness_amendment(edit db, tx)
+    _ = book.write_line(edit db, tx, "juma", :amendment(1), 1)
+  }) == rule
+}
+
+test "an amendment moves no weight before it's witnessed, or a second time" {
+  var before = with_an_amendment()
+  if each(false, true) { witness_amendment(edit before, tx_of("asha")) }
+  expect broken(before, "asha", (db, tx) => {
+    _ = book.write_line(edit db, tx, "zuhura", :amendment(1), 60)
+  }) == "an amendment only moves a weight as it's witnessed"
+}

@@ -246,6 +246,18 @@ pub State is saved_state.Stored {
     stand_amended = rules.reworked_lines_stand(before, after)
     kept_reworked = tx.keeps_rule("a line that an amendment was worked out from isn't struck out", stand_amended)
     proved require kept_reworked
+
+    vouched = rules.amendment_witness_is_another_grower(before, after, tx)
+    kept_vouchers = tx.keeps_rule("an amendment's witness is a grower who neither proposed it nor is credited", vouched)
+    proved require kept_vouchers
+
+    only_then = rules.amendment_lines_are_witnessed(before, after)
+    kept_waiting = tx.keeps_rule("an amendment only moves a weight as it's witnessed", only_then)
+    proved require kept_waiting
+
+    changed = rules.witness_makes_the_changes(before, after)
+    kept_changes = tx.keeps_rule("a witnessed amendment makes each grower's change and no other", changed)
+    proved require kept_changes
   }
 
   // A new release also tests these on the rows that it starts with.

@@ -5,6 +5,7 @@ import server/backend { Now, User }
 import server/store
 import ../share/deals
 import ../share/kilograms { Kg, Weight }
+import ./amendments { Amendments }
 import ./entries { Entry }
 import ./history { Day }
 import ./lines { Line, Lines }
@@ -48,7 +49,7 @@ fn statement(db: State, reader: User, grower_id: Str, now: Moment) -> Statement 
     name: db.name_of(grower_id),
     weight: db.weight_of(grower_id),
     held_back: db.held_back(grower_id),
-    totals: totals.of(saved),
+    totals: totals_of(db.amendments, grower_id, numbered),
     proceeds: shown.sum(proceeds_of),
     effects: shared_by(db.reweighings, grower_id).map(((number, reweighing, share)) => Effect {
       summary: reports.summary(db, number, reweighing),
@@ -61,6 +62,12 @@ fn statement(db: State, reader: User, grower_id: Str, now: Moment) -> Statement 
 
 fn lines_of(book: Lines, grower_id: Str) -> List<(Int, Line)> {
   book.all_with_key(it => it.grower, grower_id).to_list()
+}
+
+fn totals_of(all: Amendments, grower_id: Str, lines: [(Int, Line)]) -> Totals {
+  amended = amendments.last_witnessed(all)
+  since = lines.filter(((number, _)) => number > (amended?.last_line else 0))
+  totals.of(amended?.totals_of(grower_id) else Totals {}, since.map(((_, line)) => copy line))
 }
 
 fn with_weights(shown: [Entry]) -> List<StatementLine> {

@@ -7,11 +7,24 @@ pub data Totals { delivered: Kg = 0, sold: Kg = 0, lost: Kg = 0, oversold: Kg = 
 
 pub fn Totals.weight(self) -> Kg { @delivered - @sold - @lost + @oversold - @borne }
 
-pub fn of(lines: [Line]) -> Totals {
-  // Every line counts, and counts once.
-  claim result.weight().units == lines.sum(line => line.change.units)
+pub fn Totals.plus(self, other: Totals) -> Totals {
+  Totals {
+    delivered: @delivered + other.delivered,
+    sold: @sold + other.sold,
+    lost: @lost + other.lost,
+    oversold: @oversold + other.oversold,
+    borne: @borne + other.borne,
+  }
+}
 
-  var sums = Totals {}
+// `reworked` is what the last witnessed amendment worked out, and the lines are those since it was
+// proposed.
+pub fn of(reworked: Totals, lines: [Line]) -> Totals {
+  // Every line counts, and counts once. An amendment's own are part of what it worked out.
+  claim result.weight().units
+    == reworked.weight().units + lines.sum(line => if line.cause is :amendment(_) { 0 } else { line.change.units })
+
+  var sums = reworked
   for line in lines { sums.count(line) }
   sums
 }
@@ -25,5 +38,6 @@ pub fn Totals.count(edit self, line: Line) {
     // A line that's struck out was never really delivered or sold.
     :correction(..) if line.change < 0 => @delivered += line.change
     :correction(..) => @sold -= line.change
+    :amendment(_) => {}
   }
 }

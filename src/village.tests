@@ -121,6 +121,9 @@ pub fn Village.propose(self, request: Request, buyer: Buyer = "", price: Price? 
   @juma.client.send(Server.proposing.propose(request, "A slip", seen, buyer, price))
 }
 
+// An amendment that Zuhura witnesses.
+pub fn Village.amend(self, request: Request) { @zuhura.witness_amendment(@propose(request)) }
+
 pub fn Village.withdraw_amendment(self, number: Int) {
   @juma.client.send(Server.amending.withdraw(number, "A mistake"))
 }

@@ -24,6 +24,7 @@ pub view KindIcon(kind: Kind) {
       :sale => <Icon name={icons.banknote}/>
       :loss => <Icon name={icons.sun}/>
       :correction => <Icon name={icons.undo_2}/>
+      :amendment => <Icon name={icons.file_pen_line}/>
     }
   </span>
 }
@@ -51,7 +52,7 @@ pub view What(entry: Entry) {
 // What there is to say about a line, beyond its kind.
 pub view Details(entry: Entry) {
   match entry.kind {
-    :delivery => {}
+    :delivery | :amendment => {}
     :sale => "{deal_text(entry)}"
     :loss => <a href="/reweighings/{entry.about}">{reweighing_views.title(entry.about)}</a>
     :correction => "{say(:strikes_out(entry.about, entry.reason))}"

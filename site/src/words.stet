@@ -19,6 +19,7 @@ pub fn kind(of: Kind) -> Text {
     :sale => translate("Sale")
     :loss => translate("Drying loss")
     :correction => translate("Correction")
+    :amendment => translate("Amendment")
   }
 }
 

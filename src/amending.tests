@@ -1,0 +1,180 @@
+import calls { Edit }
+import server/scenarios { kill, start }
+import ../share/kilograms { most }
+import ./main { play }
+import ./people { member }
+import ./proposing
+import ./roles { Role }
+import ./village { Village, line_was, version, village, with_the_wrong_name }
+
+// The rows of the book's download, from this line on.
+fn rows_from(store: Village, line: Int) -> List<Text> {
+  store.asha.client.get("/book.csv").body.lines()[line..].map(row => row.trim().replace("\"", ""))
+}
+
+test "a delivery under the wrong name is moved, once, by a witness whom it doesn't credit"
+    with scenarios {
+  play(() => {
+    store = with_the_wrong_name()
+    written = rows_from(store, 1)
+    _ = store.propose(line_was(2, store.bimkubwa, 50))
+    expect store.bimkubwa.witness_amendment(1) fails e and e.message.contains("credits you")
+    expect store.juma.witness_amendment(1) fails e and e.kind is :forbidden
+    store.asha.witness_amendment(1)
+    for _ in 0..2 {
+      expect store.zuhura.witness_amendment(1) fails e and e.message.contains("already been")
+      expect store.withdraw_amendment(1) fails e and e.message.contains("already been")
+      expect store.weights() == "90.00 + 90.00 + 0.00 = 180.00"
+      expect store.held_back() == "0.00 0.00 0.00"
+      expect rows_from(store, 1)
+        == written + [
+          "6,2027-03-01,Asha,Amendment 1,-45.00,Asha",
+          "7,2027-03-01,Bimkubwa,Amendment 1,45.00,Asha",
+        ]
+      kill()
+      start([])
+    }
+  })
+}
+
+test "a line is amended through two reweighings, and amended again" with scenarios {
+  play(() => {
+    store = village()
+    store.deliver(store.asha, 500)
+    store.deliver(store.bimkubwa, 150)
+    store.find(190)
+    store.deliver(store.zuhura, 110)
+    store.find(240)
+    expect store.weights() == "116.92 + 35.08 + 88.00 = 240.00"
+    store.amend(line_was(1, store.asha, 50))
+    expect store.weights() == "38.00 + 114.00 + 88.00 = 240.00"
+    expect rows_from(store, 9).map(row => row.split(',').list()[2]) == ["Asha", "Bimkubwa"]
+    expect store.propose(line_was(1, store.asha, 50)) fails e and e.message.contains("says already")
+    expect store.propose(line_was(1, store.asha, 39.99)) fails e
+      and e.message.contains("At reweighing 1 ")
+    store.amend(line_was(1, store.asha, 40))
+    expect store.weights() == "32.00 + 120.00 + 88.00 = 240.00"
+    store.amend(line_was(1, store.asha, 500))
+    expect store.weights() == "116.92 + 35.08 + 88.00 = 240.00"
+  })
+}
+
+test "the scale's figure is amended, and a delivery goes on meanwhile" with scenarios {
+  play(() => {
+    store = village()
+    store.deliver(store.asha, 60)
+    store.deliver(store.bimkubwa, 40)
+    store.find(9)
+    store.deliver(store.zuhura, 20)
+    expect store.propose(:scale(1, 100.01)) fails e and e.message.contains("At reweighing 1 ")
+    _ = store.propose(:scale(1, 90))
+    store.deliver(store.bimkubwa, 10)
+    store.asha.witness_amendment(1)
+    expect store.weights() == "54.00 + 46.00 + 20.00 = 120.00"
+    expect store.propose(:scale(1, 90)) fails e and e.message.contains("says already")
+  })
+}
+
+test "a grower who oversold in good faith is put at zero, and doesn't repay it" with scenarios {
+  play(() => {
+    store = village()
+    store.deliver(store.asha, 100)
+    store.deliver(store.bimkubwa, 100)
+    store.deliver(store.zuhura, 150)
+    store.find(336)
+    store.sell(store.asha, 96)
+    store.bimkubwa.witness_amendment(store.propose(line_was(3, store.zuhura, 200)))
+    expect store.weights() == "0.00 + 80.00 + 160.00 = 240.00"
+    store.deliver(store.asha, 30)
+    store.find(243)
+    expect store.weights() == "27.00 + 72.00 + 144.00 = 243.00"
+    store.amend(:scale(2, 216))
+    expect store.weights() == "24.00 + 64.00 + 128.00 = 216.00"
+
+    // Her own entries may lessen what she oversold, but not add to it.
+    expect store.propose(line_was(7, store.asha, 97)) fails e
+      and e.message == "Asha would have oversold 13.00 kg, which is 1.00 kg more than now."
+    store.amend(line_was(7, store.asha, 90))
+    expect store.weights() == "23.48 + 64.17 + 128.35 = 216.00"
+  })
+}
+
+test "a sale of what wasn't hers has to be put right first" with scenarios {
+  play(() => {
+    store = with_the_wrong_name()
+    store.sell(store.asha, 100)
+    expect store.propose(line_was(2, store.bimkubwa, 50)) fails e
+      and e.message == "Asha would have oversold 10.00 kg."
+    store.strike_out(6)
+    store.sell(store.asha, 90)
+    store.amend(line_was(2, store.bimkubwa, 50))
+    expect store.weights() == "0.00 + 90.00 + 0.00 = 90.00"
+    expect store.strike_out(8) fails e and e.message.contains("An amendment has been worked out")
+    store.amend(line_was(8, store.asha, 80))
+    expect store.weights() == "10.00 + 90.00 + 0.00 = 100.00"
+  })
+}
+
+test "a withdrawn amendment never counts, and its proposer never witnesses" with scenarios {
+  play(() => {
+    (store, chair) = (village(), member("chair").client)
+    for grower in [copy store.asha, copy store.asha, copy store.bimkubwa] {
+      store.deliver(grower, 100)
+    }
+
+    store.find(180)
+    request = line_was(2, store.bimkubwa, 100)
+    seen = calls.Seen.of(store.juma.client.send(Server.proposing.preview(request)).bookmark)
+    for other in [copy store.asha.client, copy chair] {
+      expect other.send(Server.proposing.propose(request, "A slip", seen)) fails e
+        and e.kind is :forbidden
+    }
+
+    _ = store.propose(request)
+    store.withdraw_amendment(1)
+    expect store.weights() == "120.00 + 60.00 + 0.00 = 180.00"
+    expect store.held_back() == "0.00 0.00 0.00"
+    expect store.zuhura.witness_amendment(1) fails e and e.message.contains("withdrawn")
+
+    _ = store.propose(line_was(2, store.asha, 0))
+    _ = chair.send(Server.people.set_role(store.juma.id, Edit.of(Role.storekeeper, Role.grower)))
+    expect store.juma.witness_amendment(2) fails e and e.message.contains("You proposed")
+    store.bimkubwa.witness_amendment(2)
+    expect store.weights() == "90.00 + 90.00 + 0.00 = 180.00"
+  })
+}
+
+test "an amendment that writes no line is a stop before the next reweighing" with scenarios {
+  play(() => {
+    store = village()
+    store.deliver(store.asha, 100)
+    store.find(90)
+    store.sell(store.asha, 50)
+    store.amend(line_was(1, store.asha, 110))
+    expect rows_from(store, 4).is_empty()
+    store.find(40)
+    store.amend(:forgotten(2, :delivery, version(store.bimkubwa, 120)))
+    expect store.weights() == "10.00 + 30.00 + 0.00 = 40.00"
+
+    // That delivery came after the first amendment, so it can't make up the total there.
+    expect store.propose(:scale(1, 49.99)) fails e
+      and e.message.starts_with("At amendment 1 the book would have had -0.01 kg")
+  })
+}
+
+test "a full store can be amended, but not overfilled by a witness" with scenarios {
+  play(() => {
+    store = village()
+    store.deliver(store.bimkubwa, most)
+    store.find(most)
+    store.amend(line_was(1, store.asha, most))
+    expect store.weights() == "10000000.00 + 0.00 + 0.00 = 10000000.00"
+
+    store.find(5)
+    _ = store.propose(:scale(2, 50))
+    store.deliver(store.bimkubwa, most - 49.99)
+    expect store.zuhura.witness_amendment(2) fails e and e.message.contains("more than a store")
+    store.sell(store.bimkubwa, 0.01)
+    store.zuhura.witness_amendment(2)
+  })
+}
