@@ -28,6 +28,19 @@ export mutation witness(edit db: State, edit tx: Tx, number: Int) {
   write_changes(edit db, tx, number, proposal.accounts.sorted_by(account => account.change()))
 }
 
+export mutation object(edit db: State, edit tx: Tx, number: Int, reason: Reason) {
+  if access.amendment_standing(db, tx.user_id, tx.role, still_waiting(db, number))
+      is not :may_witness {
+    fail calls.forbidden("Only someone who could witness this amendment can object to it.")
+  }
+
+  if db.amendment_objections.has((number, tx.user_id)) {
+    fail calls.invalid("You've already objected to this amendment.")
+  }
+
+  db.amendment_objections.insert((number, tx.user_id), reason)
+}
+
 export mutation withdraw(edit db: State, edit tx: Tx, number: Int, reason: Reason) {
   // Otherwise a grower could still witness what the storekeeper has taken back.
   claim if succeeds { db.amendments.row(number)?.status is some(:withdrawn(..)) }

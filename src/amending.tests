@@ -2,10 +2,11 @@ import calls { Edit }
 import server/scenarios { kill, start }
 import ../share/kilograms { most }
 import ./main { play }
-import ./people { member }
+import ./people { Member, member }
+import ./pile
 import ./proposing
 import ./roles { Role }
-import ./village { Village, line_was, version, village, with_the_wrong_name }
+import ./village { Village, is_refused, line_was, version, village, with_the_wrong_name }
 
 // The rows of the book's download, from this line on.
 fn rows_from(store: Village, line: Int) -> List<Text> {
@@ -131,6 +132,7 @@ test "a withdrawn amendment never counts, and its proposer never witnesses" with
     }
 
     _ = store.propose(request)
+    store.asha.client.send(Server.amending.object(1, "It was mine"))
     store.withdraw_amendment(1)
     expect store.weights() == "120.00 + 60.00 + 0.00 = 180.00"
     expect store.held_back() == "0.00 0.00 0.00"
@@ -176,5 +178,59 @@ test "a full store can be amended, but not overfilled by a witness" with scenari
     expect store.zuhura.witness_amendment(2) fails e and e.message.contains("more than a store")
     store.sell(store.bimkubwa, 0.01)
     store.zuhura.witness_amendment(2)
+  })
+}
+
+test "whoever could witness an amendment can object to it, once, and it's no veto" with scenarios {
+  play(() => {
+    store = with_the_wrong_name()
+    objection =
+      Server.amending.object(store.propose(line_was(2, store.bimkubwa, 50)), "It was mine")
+    for other in [copy store.juma, copy store.bimkubwa, member("chair")] {
+      expect other.client.send(objection) fails e and e.kind is :forbidden
+    }
+
+    store.asha.client.send(objection)
+    expect store.asha.client.send(objection) fails e and e.message.contains("already objected")
+    store.zuhura.witness_amendment(1)
+    expect store.zuhura.client.send(objection) fails e and e.message.contains("already been")
+  })
+}
+
+// Tries her on a reweighing and on an amendment, neither of which changes a weight.
+fn may_witness(store: Village, chair: Member) -> Bool {
+  total = store.asha.client.send(Server.pile.now()).total
+  reweighing = store.reweigh([total])
+  is_allowed = not is_refused(() => chair.witness(reweighing))
+  if not is_allowed { store.zuhura.witness(reweighing) }
+  amendment = store.propose(:scale(reweighing, total - 1))
+  objection = Server.amending.object(amendment, "No")
+  expect is_allowed != is_refused(() => chair.client.send(objection))
+  expect is_allowed != is_refused(() => chair.witness_amendment(amendment))
+  if not is_allowed { store.withdraw_amendment(amendment) }
+  is_allowed
+}
+
+test "a chair's right to witness follows the amended book" with scenarios {
+  play(() => {
+    (store, chair) = (village(), member("chair"))
+    store.deliver(store.asha, 100)
+    store.deliver(chair, 10)
+    store.find(50)
+    store.withdraw_amendment(store.propose(line_was(2, store.asha, 10)))
+    expect may_witness(store, chair)
+    store.amend(line_was(2, store.asha, 10))
+    expect not may_witness(store, chair)
+    store.amend(line_was(2, chair, 8))
+    expect may_witness(store, chair)
+    store.amend(line_was(2, chair, 0))
+    expect not may_witness(store, chair)
+
+    added = store.propose(:forgotten(1, :delivery, version(chair, 5)))
+    expect chair.witness_amendment(added) fails e and e.kind is :forbidden
+    store.zuhura.witness_amendment(added)
+    expect may_witness(store, chair)
+    store.amend(:entry(:added(added, 1), version(store.bimkubwa, 5)))
+    expect not may_witness(store, chair)
   })
 }

@@ -94,12 +94,49 @@ fn key_of(origin: Origin) -> (Int, Int, Int) {
 
 // The last witnessed amendment of an entry, which says what's right today.
 pub fn last_of_entry(amendments: Amendments, origin: Origin) -> (Int, EntryFix)? {
+  claim (result is not none) == is_amended(amendments, origin)
+  claim if result is some((number, entry)) {
+    witnessed_entry(amendments, number) == entry and entry.origin == origin and is_last(amendments, number, origin)
+  }
+
   number = try amendments.all_with_key(it => it.entry, key_of(origin)).keys().last()
   :entry(entry) = fix_of(amendments, number) else panic("it's indexed as an entry's")
   (number, entry)
 }
 
-// Likewise for what the scale showed.
+pub spec fn is_amended(amendments: Amendments, origin: Origin) -> Bool {
+  any number: Int { witnessed_entry(amendments, number)?.origin == origin }
+}
+
+spec fn is_last(amendments: Amendments, number: Int, origin: Origin) -> Bool {
+  every other: Int { if witnessed_entry(amendments, other)?.origin == origin { other <= number } }
+}
+
+spec fn witnessed_entry(amendments: Amendments, number: Int) -> EntryFix? {
+  row = try amendments.row(number)
+  if row.status is :witnessed(..) and row.proposal.fix is :entry(entry) { entry } else { none }
+}
+
+// Whether an entry that was amended or added is a delivery of hers today.
+pub fn gave_a_delivery(amendments: Amendments, grower_id: Str) -> Bool {
+  claim result == any number: Int {
+    witnessed_entry(amendments, number) is some(entry)
+      and entry.way is :delivery
+      and entry.right.grower_id == grower_id
+      and entry.right.weight > 0
+      and is_last(amendments, number, entry.origin)
+  }
+
+  amendments.all().keys().any(number => {
+    fix_of(amendments, number) is :entry(entry)
+      and entry.way is :delivery
+      and entry.right.grower_id == grower_id
+      and entry.right.weight > 0
+      and last_of_entry(amendments, entry.origin)?.0 == number
+  })
+}
+
+// The last witnessed amendment of what the scale showed.
 pub fn last_of_figure(amendments: Amendments, reweighing: Int) -> (Int, Weight)? {
   number = try amendments.all_with_key(it => it.scale, reweighing).keys().last()
   :scale(_, _, right) = fix_of(amendments, number) else panic("it's indexed as a figure's")
@@ -107,7 +144,7 @@ pub fn last_of_figure(amendments: Amendments, reweighing: Int) -> (Int, Weight)?
 }
 
 fn fix_of(amendments: Amendments, number: Int) -> Fix {
-  amendments.read(number, row => copy row.proposal.fix) else panic("an index has only saved rows")
+  amendments.read(number, row => copy row.proposal.fix) else panic("an amendment is never removed")
 }
 
 // Its accounts stand for all the lines through its last.

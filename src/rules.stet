@@ -2,7 +2,7 @@
 // says whether one rule holds, and state.stet gives it its name. They're written apart from the
 // code that they check, so that one slip doesn't change both.
 import server/saved_state { Tx }
-import ./amendments { Fix, Proposal, Version }
+import ./amendments { Amendment, Fix, Origin, Proposal, Version }
 import ./reweighings { Finding }
 import ./roles { Role }
 import ./state { State }
@@ -166,13 +166,27 @@ pub fn is_another_grower(db: State, tx: Tx, finding: Finding) -> Bool {
   tx.role != Role.chair.rank() or has_a_delivery(db, tx.user_id, finding.last_line)
 }
 
+// It goes by the book as amended.
 fn has_a_delivery(db: State, id: Str, last_line: Int) -> Bool {
+  all = db.amendments.all().to_list()
   db.lines.all().to_list().any(((number, line)) => {
     number <= last_line
       and line.grower_id == id
       and line.cause is :delivery
       and not db.is_struck_out(number)
+      and not all.any(((_, row)) => amends(row, :line(number)))
   })
+    or all.any(((number, row)) => {
+      row.status is :witnessed(..)
+        and row.proposal.fix is :entry(entry)
+        and entry.way is :delivery
+        and part_of(entry.right, id) > 0
+        and not all.any(((other, later)) => other > number and amends(later, entry.origin))
+    })
+}
+
+fn amends(row: Amendment, origin: Origin) -> Bool {
+  row.status is :witnessed(..) and row.proposal.fix is :entry(entry) and entry.origin == origin
 }
 
 pub fn losses_are_witnessed(before: State, after: State) -> Bool {
@@ -419,4 +433,14 @@ pub fn objections_are_own(before: State, after: State, tx: Tx) -> Bool {
       and row.status is :waiting
       and is_another_grower(before, tx, row.finding)
   })
+    and after.amendment_objections.all_changes(
+      before.amendment_objections,
+      ((number, objector), earlier, _) => {
+        row = before.amendments.get(number) else return false
+        objector == tx.user_id
+          and earlier is none
+          and row.status is :waiting
+          and may_vouch_for(before, tx, row.proposal)
+      },
+    )
 }

@@ -579,3 +579,35 @@ test "an amendment moves no weight before it's witnessed, or a second time" {
     _ = book.write_line(edit db, tx, "zuhura", :amendment(1), 60)
   }) == "an amendment only moves a weight as it's witnessed"
 }
+
+test "an objection to an amendment comes from someone who could witness it, while it waits" {
+  (rule, waiting) = ("an objection is a grower's own, and never changes", with_an_amendment())
+  (by, signed) = (each("asha", "zuhura", "juma", "chair"), each("asha", "zuhura"))
+  expect broken(waiting, by, (db, _) => db.amendment_objections.put((1, signed), "No"))
+    == if by == "asha" and signed == "asha" { "" } else { rule }
+
+  var done = copy waiting, objected = copy waiting
+  witness_amendment(edit done, tx_of("asha"))
+  objected.amendment_objections.put((1, "asha"), "No")
+  for before in [done, objected] {
+    expect broken(before, "asha", (db, _) => db.amendment_objections.put((1, "asha"), "Yes"))
+      == rule
+  }
+}
+
+test "a delivery is whose its last witnessed amendment says" {
+  witnessed = Status.witnessed("mize", Moment.epoch())
+  (status, weight): (Status, Weight) = (each(Status.waiting, copy witnessed), each(0, 60))
+  var db = with_an_amendment(status: witnessed)
+  expect not has_a_delivery(db, "asha", 1) and has_a_delivery(db, "zuhura", 1)
+
+  :entry(moved) = proposal_by().fix else panic("it's about line 1")
+  back = EntryFix { ..moved, was: moved.right, right: Version { grower_id: "asha", weight } }
+  db.amendments.insert(2, Amendment {
+    proposal: Proposal { ..proposal_by(), fix: :entry(back) },
+    status,
+  })
+
+  expect has_a_delivery(db, "asha", 1) == (status is :witnessed(..) and weight > 0)
+  expect has_a_delivery(db, "zuhura", 1) == (status is :waiting)
+}

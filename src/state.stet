@@ -37,6 +37,7 @@ pub type State {
   pub reweighings: store.Table<Int, Reweighing> = store.Table(),  // from 1 up
   pub objections: store.Table<(Int, Text), Reason> = store.Table(),  // by reweighing and grower
   pub amendments: Amendments = store.Table(),  // from 1 up
+  pub amendment_objections: store.Table<(Int, Text), Reason> = store.Table(),
   pub added_deals: store.Table<Int, Private<Deal>> = store.Table(),  // by the amendment that added it
 }
 
@@ -144,6 +145,7 @@ pub State is saved_state.Stored {
       reweighings: _,
       objections: _,
       amendments: _,
+      amendment_objections: _,
       added_deals: _,
     } = after
 
