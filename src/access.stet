@@ -17,6 +17,8 @@ pub fn check_storekeeper(rank: Int) {
   }
 }
 
+pub fn may_propose(db: State, user: User) -> Bool { is_storekeeper(user) and not db.is_busy() }
+
 // Whether someone may witness a reweighing or an amendment, or else why not.
 pub type Standing = may_witness | keeps_the_store | recorded_it | grows_nothing | is_credited
 

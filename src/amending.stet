@@ -2,10 +2,11 @@
 import calls
 import server/backend { Tx }
 import ./access
-import ./amendments { Account, Amendment, Proposal }
+import ./amendments { Account, Amendment, Proposal, Reworked }
 import ./book
 import ./lines { Reason }
 import ./reweighings { Status }
+import ./reworking
 import ./state { State }
 
 // An amendment's figures never change, so its number is enough to say what the witness saw.
@@ -20,7 +21,11 @@ export mutation witness(edit db: State, edit tx: Tx, number: Int) {
   proposal = still_waiting(db, number)
   access.check_amendment_witness(db, tx, proposal)
 
-  // This comes first, since it frees what was held back.
+  for (reweighing, figures) in reworking.changed_reweighings(db, proposal) {
+    db.reworked.put(reweighing, Reworked { amendment: number, figures })
+  }
+
+  // This comes before the lines, since it frees what was held back.
   status = Status.witnessed(by: tx.user_id, at: tx.now)
   db.amendments.put(number, Amendment { proposal, status })
 

@@ -6,7 +6,10 @@ import ./people { Member, member }
 import ./pile
 import ./proposing
 import ./roles { Role }
-import ./village { Village, is_refused, line_was, version, village, with_the_wrong_name }
+import ./village {
+  Village, is_refused, line_was, version, village, with_a_zero_too_many, with_all_of_ashas_sold,
+  with_the_wrong_name,
+}
 
 // The rows of the book's download, from this line on.
 fn rows_from(store: Village, line: Int) -> List<Text> {
@@ -40,12 +43,7 @@ test "a delivery under the wrong name is moved, once, by a witness whom it doesn
 
 test "a line is amended through two reweighings, and amended again" with scenarios {
   play(() => {
-    store = village()
-    store.deliver(store.asha, 500)
-    store.deliver(store.bimkubwa, 150)
-    store.find(190)
-    store.deliver(store.zuhura, 110)
-    store.find(240)
+    store = with_a_zero_too_many()
     expect store.weights() == "116.92 + 35.08 + 88.00 = 240.00"
     store.amend(line_was(1, store.asha, 50))
     expect store.weights() == "38.00 + 114.00 + 88.00 = 240.00"
@@ -78,12 +76,7 @@ test "the scale's figure is amended, and a delivery goes on meanwhile" with scen
 
 test "a grower who oversold in good faith is put at zero, and doesn't repay it" with scenarios {
   play(() => {
-    store = village()
-    store.deliver(store.asha, 100)
-    store.deliver(store.bimkubwa, 100)
-    store.deliver(store.zuhura, 150)
-    store.find(336)
-    store.sell(store.asha, 96)
+    store = with_all_of_ashas_sold()
     store.bimkubwa.witness_amendment(store.propose(line_was(3, store.zuhura, 200)))
     expect store.weights() == "0.00 + 80.00 + 160.00 = 240.00"
     store.deliver(store.asha, 30)

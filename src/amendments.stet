@@ -4,6 +4,7 @@ import server/store
 import ../share/kilograms { Kg, Weight }
 import ./lines { Reason }
 import ./reweighings { Status }
+import ./stops { Part }
 import ./totals { Totals }
 
 // A delivery or a sale is a line of the book, unless it was forgotten. Then an amendment added it,
@@ -68,6 +69,14 @@ pub fn Proposal.loss_of(self, grower_id: Str) -> Kg {
 }
 
 pub data Amendment { proposal: Proposal, status: Status = :waiting }
+
+pub data ReworkedShare { grower_id: Text, part: Part }
+
+// A reweighing's figures, with a share for each grower who had anything or had oversold.
+pub data Figures { in_book: Weight, found: Weight, shares: List<ReworkedShare> }
+
+// A reweighing as it's been reworked, and the last amendment that changed it.
+pub data Reworked { amendment: Int, figures: Figures }
 
 pub type Amendments = store.Table<Int, Amendment, store.InMemory, AmendmentIndexes>
 

@@ -5,9 +5,10 @@ import server/backend { User }
 import server/store
 import ../share/kilograms { Amount, Kg, Weight }
 import ./access { Standing }
+import ./amendments { ReworkedShare }
 import ./entries { Entry }
 import ./lines { Line, Lines, Reason }
-import ./reweighings { Finding, Reweighing }
+import ./reweighings { Finding, Reweighing, Status }
 import ./shares { Share }
 import ./state { State }
 
@@ -17,6 +18,15 @@ pub type Outcome =
   | witnessed(by: Text, at: Moment)
   | withdrawn(by: Text, at: Moment, reason: Text)
 
+// A reweighing's figures in the amended book.
+pub data Revision {
+  reworked_by: Int,  // the last amendment that changed them
+  amended_by: Int?,  // the last that changed what the scale showed
+  in_book: Weight,
+  found: Weight,
+}
+
+// Its own figures are as it was first witnessed.
 pub data Summary {
   key number: Int,
   at: Moment,
@@ -24,11 +34,17 @@ pub data Summary {
   found: Weight,
   loss: Kg,
   outcome: Outcome,
+  revision: Revision?,
 }
 
 pub data NamedShare { key grower_id: Text, name: Text, had: Weight, loss: Weight, left: Kg }
 
 pub NamedShare is fields.Fields
+
+// If `had` is below zero she had oversold, and `borne` is the part of `loss` that's due to others who had.
+pub data RevisedShare { key grower_id: Text, name: Text, had: Kg, loss: Kg, borne: Kg, left: Kg }
+
+pub RevisedShare is fields.Fields
 
 pub data Objection { key name: Text, reason: Text }
 
@@ -39,10 +55,13 @@ pub data Report {
   entered: List<Entry>,  // while the pile was on the scale, oldest first
   shares: List<NamedShare>,
   own_share: NamedShare?,
+  revised_shares: List<RevisedShare>,
+  own_revised_share: RevisedShare?,
   objections: List<Objection>,
   has_objected: Bool,
   standing: Standing,
   may_withdraw: Bool,
+  may_amend: Bool,
 }
 
 // Newest first.
@@ -72,6 +91,7 @@ export query one(user: User, db: State, number: Int) -> Report {
   reweighing = db.reweighings.get(number) else fail calls.not_found("There's no such reweighing.")
   finding = reweighing.finding
   shares = finding.shares.map(share => named(db, share))
+  revised_shares = (db.reworked.get(number)?.figures.shares else []).map(it => revised(db, it))
   start = finding.lines_before else earliest_start(db.lines, db.reweighings, number, finding)
   during = lines_between(db.lines, start, finding.last_line)
   Report {
@@ -81,11 +101,14 @@ export query one(user: User, db: State, number: Int) -> Report {
     entered: during.map(((line_number, line)) => entries.entry(db, user, line_number, line)),
     own_share: shares.first_where(share => share.grower_id == user.id),
     shares,
+    own_revised_share: revised_shares.first_where(share => share.grower_id == user.id),
+    revised_shares,
     objections: objections_to(db.objections, number)
       .map(((id, reason)) => Objection { name: db.name_of(id), reason }),
     has_objected: db.objections.has((number, user.id)),
     standing: access.standing(db, user.id, user.role, finding),
     may_withdraw: access.is_storekeeper(user),
+    may_amend: access.may_propose(db, user) and reweighing.status is :witnessed(..),
   }
 }
 
@@ -132,6 +155,17 @@ pub fn named(db: State, share: Share) -> NamedShare {
   }
 }
 
+pub fn revised(db: State, share: ReworkedShare) -> RevisedShare {
+  RevisedShare {
+    grower_id: share.grower_id,
+    name: db.name_of(share.grower_id),
+    had: share.part.had,
+    loss: share.part.loss,
+    borne: share.part.borne,
+    left: share.part.left(),
+  }
+}
+
 pub fn summary(db: State, number: Int, reweighing: Reweighing) -> Summary {
   finding = reweighing.finding
   Summary {
@@ -140,11 +174,21 @@ pub fn summary(db: State, number: Int, reweighing: Reweighing) -> Summary {
     in_book: finding.in_book,
     found: finding.found,
     loss: finding.in_book - finding.found,
-    outcome: match reweighing.status {
-      :waiting => :waiting
-      :witnessed(by, at) => :witnessed(db.name_of(by), at)
-      :withdrawn(by, at, reason) => :withdrawn(db.name_of(by), at, reason)
-    },
+    outcome: outcome(db, reweighing.status),
+    revision: db.reworked.read(number, row => Revision {
+      reworked_by: row.amendment,
+      amended_by: amendments.last_of_figure(db.amendments, number)?.0,
+      in_book: row.figures.in_book,
+      found: row.figures.found,
+    }),
+  }
+}
+
+pub fn outcome(db: State, status: Status) -> Outcome {
+  match status {
+    :waiting => :waiting
+    :witnessed(by, at) => :witnessed(db.name_of(by), at)
+    :withdrawn(by, at, reason) => :withdrawn(db.name_of(by), at, reason)
   }
 }
 

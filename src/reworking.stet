@@ -1,9 +1,10 @@
 // Going through the whole book again, as if it had been written with its amendments.
 import calls { CallError }
 import ../share/kilograms { Kg, Weight, most }
-import ./amendments { EntryFix, Fix, Origin }
+import ./amendments { EntryFix, Figures, Fix, Origin, Proposal, ReworkedShare }
+import ./reweighings { Finding }
 import ./state { State }
-import ./stops
+import ./stops { Part }
 import ./totals { Totals }
 
 type Occasion = reweighing(number: Int, found: Weight) | amendment(number: Int) | this_amendment
@@ -21,7 +22,7 @@ fn Fixes.add(edit self, fix: Fix) {
 }
 
 // `totals` has every member, in the order of their ids, which decides a tie in a split.
-pub data Reworking { totals: Map<Text, Totals> }
+pub data Reworking { totals: Map<Text, Totals>, reweighings: List<(Int, Figures)> = [] }
 
 // Reworks the book through `last_line`, with one more fix. Refuses it if a stop can't be settled.
 pub fn rework(db: State, fix: Fix, last_line: Int) -> Reworking {
@@ -90,12 +91,21 @@ fn Reworking.enter(edit self, entry: EntryFix) {
 
 fn Reworking.settle(edit self, occasion: Occasion) {
   weights = @totals.map((_, sums) => sums.weight())
-  parts = stops.settle(weights, in_the_store(occasion, weights.sum(it => it)))
-  for i, id in @totals.keys() {
-    edit sums = @totals[id]
-    sums.lost += parts[i].loss - parts[i].borne
-    sums.borne += parts[i].borne
-    sums.oversold += parts[i].oversold()
+  in_book = weights.sum(it => it)
+  found = in_the_store(occasion, in_book)
+  parts = stops.settle(weights, found)
+  var shares = List<ReworkedShare>()
+  for i, grower_id in @totals.keys() {
+    part = parts[i]
+    edit sums = @totals[grower_id]
+    sums.lost += part.loss - part.borne
+    sums.borne += part.borne
+    sums.oversold += part.oversold()
+    if part.had != 0 { shares.push(ReworkedShare { grower_id, part }) }
+  }
+
+  if occasion is :reweighing(number, _) {
+    @reweighings.push((number, Figures { in_book, found, shares }))
   }
 }
 
@@ -132,4 +142,24 @@ fn impossible(occasion: Occasion) -> CallError {
     :this_amendment =>
       calls.invalid("The book would now have \{total} kg, but a store holds from 0 to \{most} kg.")
   }
+}
+
+// The reweighings whose figures a waiting amendment changes, with their new ones.
+pub fn changed_reweighings(db: State, proposal: Proposal) -> List<(Int, Figures)> {
+  book = rework(db, proposal.fix, proposal.last_line) catch _ {
+    panic("it was reworked as it was proposed, and that much of the book can't have changed")
+  }
+
+  book.reweighings.filter(((number, figures)) => {
+    figures != (db.reworked.get(number)?.figures else db.reweighings.read(number, row => as_witnessed(row.finding)))
+  })
+}
+
+fn as_witnessed(finding: Finding) -> Figures {
+  shares = finding.shares.map(share => ReworkedShare {
+    grower_id: share.grower_id,
+    part: Part { had: share.had, loss: share.loss, borne: 0 },
+  })
+
+  Figures { in_book: finding.in_book, found: finding.found, shares }
 }

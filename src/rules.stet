@@ -299,6 +299,14 @@ pub fn amendment_lines_are_witnessed(before: State, after: State) -> Bool {
   )
 }
 
+pub fn reworking_is_witnessed(before: State, after: State) -> Bool {
+  after.reworked.all_changes(before.reworked, (_, _, new_row) => {
+    row = new_row else return false
+    before.amendments.get(row.amendment)?.status is some(:waiting)
+      and after.amendments.get(row.amendment)?.status is some(:witnessed(..))
+  })
+}
+
 pub fn witness_makes_the_changes(before: State, after: State) -> Bool {
   after.amendments.all_changes(before.amendments, (_, _, new_row) => {
     row = new_row else return true

@@ -4,7 +4,7 @@ import server/members
 import server/private_rows { Private }
 import server/saved_state
 import ../share/kilograms { Amount, Weight }
-import ./amendments { Account, Amendment, EntryFix, Proposal, Version }
+import ./amendments { Account, Amendment, EntryFix, Figures, Proposal, Reworked, Version }
 import ./book
 import ./lines { Cause, Change, Deal }
 import ./reweighings { Finding, Reweighing, Status, Weighing }
@@ -610,4 +610,20 @@ test "a delivery is whose its last witnessed amendment says" {
 
   expect has_a_delivery(db, "asha", 1) == (status is :witnessed(..) and weight > 0)
   expect has_a_delivery(db, "zuhura", 1) == (status is :waiting)
+}
+
+test "a reweighing is only reworked as an amendment is witnessed" {
+  rule = "a reweighing is only reworked as an amendment is witnessed"
+  row = Reworked { amendment: 1, figures: Figures { in_book: 0, found: 0, shares: [] } }
+  var before = with_an_amendment()
+  expect broken(before, "asha", (db, _) => db.reworked.put(1, row)) == rule
+  expect broken(before, "asha", (db, tx) => {
+    witness_amendment(edit db, tx)
+    db.reworked.put(1, row)
+  }) == ""
+
+  witness_amendment(edit before, tx_of("asha"))
+  expect broken(before, "asha", (db, _) => db.reworked.put(1, row)) == rule
+  before.reworked.put(1, row)
+  expect broken(before, "asha", (db, _) => db.reworked.remove(1)) == rule
 }

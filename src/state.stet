@@ -6,7 +6,7 @@ import server/private_rows { Private }
 import server/saved_state
 import server/store
 import ../share/kilograms { Amount, Kg, Weight }
-import ./amendments { Amendments, Proposal }
+import ./amendments { Amendments, Proposal, Reworked }
 import ./lines { Deal, Line, LineIndexes, Reason }
 import ./reweighings { Finding, Reweighing, Weighing }
 import ./roles { Role }
@@ -39,6 +39,7 @@ pub type State {
   pub amendments: Amendments = store.Table(),  // from 1 up
   pub amendment_objections: store.Table<(Int, Text), Reason> = store.Table(),
   pub added_deals: store.Table<Int, Private<Deal>> = store.Table(),  // by the amendment that added it
+  pub reworked: store.Table<Int, Reworked> = store.Table(),  // by reweighing, if it has been
 }
 
 pub State is store.Tables
@@ -100,6 +101,13 @@ pub fn State.waiting_amendment(self) -> Proposal? {
   try @amendments.read(@amendments.size(), row => if row.status is :waiting { some(copy row.proposal) } else { none })
 }
 
+// Whether the pile is on the scale, or something is waiting for a witness.
+pub fn State.is_busy(self) -> Bool {
+  @weighing is not none
+    or @reweighings.read(@reweighings.size(), row => row.status is :waiting) == true
+    or @amendments.read(@amendments.size(), row => row.status is :waiting) == true
+}
+
 // The part of a grower's weight that she can't sell, since it may be about to be taken as a loss.
 pub fn State.held_back(self, grower_id: Str) -> Kg {
   spec for_a_reweighing = if @waiting() is some(finding) {
@@ -147,6 +155,7 @@ pub State is saved_state.Stored {
       amendments: _,
       amendment_objections: _,
       added_deals: _,
+      reworked: _,
     } = after
 
     tx.guard_rule("only the chair names people", rules.chair_names_people(before, after, tx))
@@ -260,6 +269,10 @@ pub State is saved_state.Stored {
     changed = rules.witness_makes_the_changes(before, after)
     kept_changes = tx.keeps_rule("a witnessed amendment makes each grower's change and no other", changed)
     proved require kept_changes
+
+    by_amendment = rules.reworking_is_witnessed(before, after)
+    kept_reworking = tx.keeps_rule("a reweighing is only reworked as an amendment is witnessed", by_amendment)
+    proved require kept_reworking
   }
 
   // A new release also tests these on the rows that it starts with.

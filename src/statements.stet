@@ -5,22 +5,24 @@ import server/backend { Now, User }
 import server/store
 import ../share/deals
 import ../share/kilograms { Kg, Weight }
-import ./amendments { Amendments }
+import ./amendments { Amendments, Reworked, ReworkedShare }
 import ./entries { Entry }
 import ./history { Day }
 import ./lines { Line, Lines }
-import ./reports { NamedShare, Summary }
+import ./reports { NamedShare, RevisedShare, Summary }
 import ./reweighings { Reweighing }
 import ./shares { Share }
 import ./state { State }
+import ./stops { Part }
 import ./totals { Totals }
 
 pub data StatementLine { entry: Entry, weight_after: Kg }
 
 pub StatementLine is fields.Fields
 
-// What one reweighing did to this grower's weight, or will do once it's witnessed.
-pub data Effect { summary: Summary, share: NamedShare }
+// What one reweighing did to this grower's weight, or will do once it's witnessed. If it's been
+// reworked she has both shares, even if she had nothing in one of them.
+pub data Effect { summary: Summary, share: NamedShare, revised: RevisedShare? }
 
 // The effects and the lines are newest first.
 pub data Statement {
@@ -51,9 +53,10 @@ fn statement(db: State, reader: User, grower_id: Str, now: Moment) -> Statement 
     held_back: db.held_back(grower_id),
     totals: totals_of(db.amendments, grower_id, numbered),
     proceeds: shown.sum(proceeds_of),
-    effects: shared_by(db.reweighings, grower_id).map(((number, reweighing, share)) => Effect {
-      summary: reports.summary(db, number, reweighing),
-      share: reports.named(db, share),
+    effects: shared_by(db.reweighings, db.reworked, grower_id).map(shared => Effect {
+      summary: reports.summary(db, shared.number, shared.reweighing),
+      share: reports.named(db, shared.share),
+      revised: shared.reworked.map(it => reports.revised(db, it)),
     }),
     lines: with_weights(shown).reversed(),
     days: history.by_day(saved, now),
@@ -85,18 +88,29 @@ fn proceeds_of(entry: Entry) -> Int {
   if entry.is_struck_out { 0 } else { deals.proceeds(-entry.change, price) }
 }
 
-// The reweighings that she has a share of, newest first.
+data Shared { number: Int, reweighing: Reweighing, share: Share, reworked: ReworkedShare? }
+
+// The reweighings that she has a share of, as first witnessed or as reworked, newest first.
 fn shared_by(
   reweighings: store.Table<Int, Reweighing>,
+  reworked: store.Table<Int, Reworked>,
   grower_id: Str,
-) -> List<(Int, Reweighing, Share)> {
-  var found = List<(Int, Reweighing, Share)>()
+) -> List<Shared> {
+  var found = List<Shared>()
   for row in reweighings.all().reversed() {
     reweighing = row.value()
     if reweighing.status is :withdrawn(..) { continue }
-    share = reweighing.finding.shares.first_where(it => it.grower_id == grower_id) else continue
-    found.push((row.key(), reweighing, share))
+    witnessed = reweighing.finding.shares.first_where(it => it.grower_id == grower_id)
+    afresh = reworked.read(row.key(), it => reworked_share(it, grower_id))
+    if witnessed is none and (afresh?.part.had else 0) == 0 { continue }
+    share = witnessed else Share { grower_id, had: 0, loss: 0 }
+    found.push(Shared { number: row.key(), share, reweighing, reworked: afresh })
   }
 
   found
+}
+
+fn reworked_share(reworked: Reworked, grower_id: Str) -> ReworkedShare {
+  reworked.figures.shares.first_where(it => it.grower_id == grower_id)
+    else ReworkedShare { grower_id, part: Part { had: 0, loss: 0, borne: 0 } }
 }

@@ -109,6 +109,28 @@ pub fn with_the_wrong_name() -> Village {
   store
 }
 
+// Asha's 500 kg on line 1 were really 50, and two reweighings have been witnessed since.
+pub fn with_a_zero_too_many() -> Village {
+  store = village()
+  store.deliver(store.asha, 500)
+  store.deliver(store.bimkubwa, 150)
+  store.find(190)
+  store.deliver(store.zuhura, 110)
+  store.find(240)
+  store
+}
+
+// Zuhura's 150 kg on line 3 were really 200, and Asha has sold all that she seemed to have.
+pub fn with_all_of_ashas_sold() -> Village {
+  store = village()
+  store.deliver(store.asha, 100)
+  store.deliver(store.bimkubwa, 100)
+  store.deliver(store.zuhura, 150)
+  store.find(336)
+  store.sell(store.asha, 96)
+  store
+}
+
 pub fn version(grower: Member, weight: Weight) -> Version { Version { grower_id: grower.id, weight } }
 
 pub fn line_was(number: Int, grower: Member, weight: Weight) -> Request {
