@@ -1,8 +1,8 @@
 // Who may do and see what. Every member may read every weight, so that takes only a `User`.
 import calls
 import server/backend { Tx, User }
-import server/private_rows { Private }
-import ./amendments { Proposal }
+import server/private_rows
+import ./amendments { Origin, Proposal }
 import ./lines { Deal }
 import ./reweighings { Finding }
 import ./roles { Role }
@@ -37,7 +37,11 @@ pub fn standing(db: State, id: Str, rank: Int, finding: Finding) -> Standing {
   }
 
   role = roles.with_rank(rank)
-  standing_for(role, finding.keepers().has(id), role is :chair and had_delivered(db, id, finding.last_line))
+  standing_for(
+    role,
+    finding.keepers().has(id),
+    role is :chair and had_delivered(db, id, finding.last_line),
+  )
 }
 
 pub fn amendment_standing(db: State, id: Str, rank: Int, proposal: Proposal) -> Standing {
@@ -95,7 +99,8 @@ pub fn check_amendment_witness(db: State, tx: Tx, proposal: Proposal) {
   match amendment_standing(db, tx.user_id, tx.role, proposal) {
     :may_witness => {}
     :keeps_the_store => fail calls.forbidden("A storekeeper can't be the witness.")
-    :recorded_it => fail calls.forbidden("You proposed this amendment, so you can't be its witness.")
+    :recorded_it =>
+      fail calls.forbidden("You proposed this amendment, so you can't be its witness.")
     :grows_nothing =>
       fail calls.forbidden("A chair can only witness if she had delivered before the amendment.")
     :is_credited => fail calls.forbidden(
@@ -104,14 +109,13 @@ pub fn check_amendment_witness(db: State, tx: Tx, proposal: Proposal) {
   }
 }
 
-// Returns none to a grower if the sale was someone else's.
-pub fn deal(user: User, stored: Private<Deal>) -> read Deal? {
-  from stored
-
+// Returns none to a grower if the sale is someone else's.
+pub fn deal(db: State, user: User, sale: Origin) -> Deal? {
   claim if result is not none {
-    stored.owner == user.id or roles.with_rank(user.role) != :grower
+    db.seller_of(sale) == user.id or roles.with_rank(user.role) != :grower
   }
 
-  reader_id = if roles.with_rank(user.role) is :grower { user.id } else { stored.owner }
-  stored.read(private_rows.read_as(reader_id))
+  if roles.with_rank(user.role) is :grower and db.seller_of(sale) != user.id { return none }
+  stored = try db.deal_of(sale)
+  copy try stored.read(private_rows.read_as(stored.owner))
 }

@@ -30,6 +30,7 @@ test "each route refuses those whom it isn't for" with scenarios {
     :shared("/_calls/witnessing/object"),
     :shared("/_calls/amending/witness"),
     :shared("/_calls/amending/object"),
+    :shared("/_calls/amendment_reports/*"),
     :shared("/_calls/scale/tally"),
   ])
 }

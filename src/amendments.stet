@@ -16,7 +16,8 @@ pub type Way = delivery | sale
 // Whose an entry is, and how heavy. Zero means that it never happened.
 pub data Version { grower_id: Text, weight: Weight }
 
-// `was` is what the book said until then, with any earlier amendment. It's zero if it was forgotten.
+// `was` is what the book said until then, with any earlier amendment. It's zero if it was
+// forgotten.
 pub data EntryFix { origin: Origin, way: Way, was: Version, right: Version }
 
 pub type Fix = entry(EntryFix) | scale(reweighing: Int, was: Weight, right: Weight)
@@ -28,7 +29,12 @@ pub fn Fix.changes_entry_of(self, grower_id: Str) -> Bool {
 // The grower whom it gives more delivered or less sold. There can't be two.
 pub fn Fix.credited(self) -> Text? {
   :entry(entry) = self else return none
-  (less, more) = if entry.way is :delivery { (entry.was, entry.right) } else { (entry.right, entry.was) }
+  (less, more) = if entry.way is :delivery {
+    (entry.was, entry.right)
+  } else {
+    (entry.right, entry.was)
+  }
+
   kept = if less.grower_id == more.grower_id { less.weight } else { 0 }
   if more.weight > kept { more.grower_id } else { none }
 }
@@ -105,7 +111,9 @@ fn key_of(origin: Origin) -> (Int, Int, Int) {
 pub fn last_of_entry(amendments: Amendments, origin: Origin) -> (Int, EntryFix)? {
   claim (result is not none) == is_amended(amendments, origin)
   claim if result is some((number, entry)) {
-    witnessed_entry(amendments, number) == entry and entry.origin == origin and is_last(amendments, number, origin)
+    witnessed_entry(amendments, number) == entry
+      and entry.origin == origin
+      and is_last(amendments, number, origin)
   }
 
   number = try amendments.all_with_key(it => it.entry, key_of(origin)).keys().last()
@@ -118,7 +126,9 @@ pub spec fn is_amended(amendments: Amendments, origin: Origin) -> Bool {
 }
 
 spec fn is_last(amendments: Amendments, number: Int, origin: Origin) -> Bool {
-  every other: Int { if witnessed_entry(amendments, other)?.origin == origin { other <= number } }
+  every other: Int {
+    if witnessed_entry(amendments, other)?.origin == origin { other <= number }
+  }
 }
 
 spec fn witnessed_entry(amendments: Amendments, number: Int) -> EntryFix? {

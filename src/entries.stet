@@ -57,7 +57,7 @@ pub fn entry(db: State, user: User, number: Int, line: Line) -> Entry {
 
   match line.cause {
     :delivery => {}
-    :sale => if db.deals.get(number) is some(stored) and access.deal(user, stored) is some(deal) {
+    :sale => if access.deal(db, user, :line(number)) is some(deal) {
       (shown.buyer, shown.price) = (deal.buyer, deal.price)
     }
     :loss(reweighing) => {
@@ -74,7 +74,12 @@ pub fn entry(db: State, user: User, number: Int, line: Line) -> Entry {
 fn amended(db: State, number: Int) -> Amended? {
   (by, entry) = try amendments.last_of_entry(db.amendments, :line(number))
   right = entry.right
-  Amended { by, grower_id: right.grower_id, grower: db.name_of(right.grower_id), weight: right.weight }
+  Amended {
+    by,
+    grower_id: right.grower_id,
+    grower: db.name_of(right.grower_id),
+    weight: right.weight,
+  }
 }
 
 pub fn kind_of(line: Line) -> Kind {

@@ -13,6 +13,7 @@ import server/http
 import server/private_rows
 import server/saved_state
 import ./access
+import ./amendment_reports
 import ./entries
 import ./people
 import ./privacy
@@ -22,8 +23,9 @@ import ./state { database }
 // Only access.deal can look at a sale's buyer and price.
 claim never uses private_rows.read_as except [access.deal]
 
-// And only an entry shows them. privacy.stet proves that it shows a grower none but her own.
-claim never uses access.deal except [entries.entry]
+// And only a line or an amendment shows them. privacy.stet proves that these show a grower none but
+// her own.
+claim never uses access.deal except [entries.entry, amendment_reports.subject]
 
 fn main() {
   system.private_file_modes()  // so that this machine's other users can't read what it saves

@@ -33,5 +33,8 @@ export query past(_: User, db: State, at: Now) -> Past {
   amended = amendments.last_witnessed(db.amendments)
   var reworked = Totals {}
   for account in (amended?.accounts else []) { reworked = reworked.plus(account.totals) }
-  Past { totals: totals.of(reworked, lines[(amended?.last_line else 0)..]), days: history.by_day(lines, at) }
+  Past {
+    totals: totals.of(reworked, lines[(amended?.last_line else 0)..]),
+    days: history.by_day(lines, at),
+  }
 }

@@ -6,6 +6,8 @@
 import extra/data_table { Query }
 import server/backend { Now, User }
 import server/private_rows { Private }
+import ./amendment_reports
+import ./amendments { Fix, Origin }
 import ./browsing
 import ./entries
 import ./lines { Deal, Line }
@@ -22,12 +24,17 @@ fn outcome<T, E>(query: fn() -> T fails E) -> Outcome<T, E> {
 }
 
 // Returns the book with another buyer and price for one sale, if the user may not know them.
-fn with_other_deal(db: State, user: User, sale: Int, other: Deal) -> State? {
+fn with_other_deal(db: State, user: User, sale: Origin, other: Deal) -> State? {
   if user.role == Role.storekeeper.rank() or user.role == Role.chair.rank() { return none }
-  seller = (try db.deals.get(sale)).owner
+  first_seller = (try db.deal_of(sale)).owner
+  seller = amendments.last_of_entry(db.amendments, sale)?.1.right.grower_id else first_seller
   if seller == user.id { return none }
   var changed = copy db
-  changed.deals.put(sale, Private(seller, other))
+  match sale {
+    :line(number) => changed.deals.put(number, Private(first_seller, other))
+    :added(amendment, _) => changed.added_deals.put(amendment, Private(first_seller, other))
+  }
+
   changed
 }
 
@@ -36,7 +43,7 @@ pub fn entry_hides_deals(
   user: User,
   number: Int,
   line: Line,
-  sale: Int,
+  sale: Origin,
   other: Deal,
 ) -> ProofOnly<Bool> fails nothing {
   claim result
@@ -47,7 +54,7 @@ pub fn entry_hides_deals(
   proof_only(identical(before, after))
 }
 
-pub fn latest_hides_deals(db: State, user: User, sale: Int, other: Deal) -> ProofOnly<Bool>
+pub fn latest_hides_deals(db: State, user: User, sale: Origin, other: Deal) -> ProofOnly<Bool>
     fails nothing {
   claim result
 
@@ -61,7 +68,7 @@ pub fn search_hides_deals(
   db: State,
   user: User,
   query: Query,
-  sale: Int,
+  sale: Origin,
   other: Deal,
 ) -> ProofOnly<Bool> fails nothing {
   claim result
@@ -76,7 +83,7 @@ pub fn report_hides_deals(
   db: State,
   user: User,
   number: Int,
-  sale: Int,
+  sale: Origin,
   other: Deal,
 ) -> ProofOnly<Bool> fails nothing {
   claim result
@@ -92,7 +99,7 @@ pub fn statement_hides_deals(
   user: User,
   now: Now,
   grower_id: Text,
-  sale: Int,
+  sale: Origin,
   other: Deal,
 ) -> ProofOnly<Bool> fails nothing {
   claim result
@@ -107,7 +114,7 @@ pub fn own_statement_hides_deals(
   db: State,
   user: User,
   now: Now,
-  sale: Int,
+  sale: Origin,
   other: Deal,
 ) -> ProofOnly<Bool> fails nothing {
   claim result
@@ -115,5 +122,45 @@ pub fn own_statement_hides_deals(
   changed = with_other_deal(db, user, sale, other) else return proof_only(true)
   before = outcome(() => statements.own(user, db, now))
   after = outcome(() => statements.own(user, changed, now))
+  proof_only(identical(before, after))
+}
+
+pub fn subject_hides_deals(
+  db: State,
+  user: User,
+  fix: Fix,
+  sale: Origin,
+  other: Deal,
+) -> ProofOnly<Bool> fails nothing {
+  claim result
+
+  changed = with_other_deal(db, user, sale, other) else return proof_only(true)
+  before = amendment_reports.subject(db, user, fix)
+  after = amendment_reports.subject(changed, user, fix)
+  proof_only(identical(before, after))
+}
+
+pub fn amendment_hides_deals(
+  db: State,
+  user: User,
+  number: Int,
+  sale: Origin,
+  other: Deal,
+) -> ProofOnly<Bool> fails nothing {
+  claim result
+
+  changed = with_other_deal(db, user, sale, other) else return proof_only(true)
+  before = outcome(() => amendment_reports.one(user, db, number))
+  after = outcome(() => amendment_reports.one(user, changed, number))
+  proof_only(identical(before, after))
+}
+
+pub fn amendments_hide_deals(db: State, user: User, sale: Origin, other: Deal) -> ProofOnly<Bool>
+    fails nothing {
+  claim result
+
+  changed = with_other_deal(db, user, sale, other) else return proof_only(true)
+  before = outcome(() => amendment_reports.list(user, db))
+  after = outcome(() => amendment_reports.list(user, changed))
   proof_only(identical(before, after))
 }

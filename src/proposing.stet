@@ -5,7 +5,7 @@ import server/private_rows { Private }
 import ../share/deals { Buyer, Price }
 import ../share/kilograms { Weight }
 import ./access
-import ./amendment_reports { Effect }
+import ./amendment_reports { Effect, Subject }
 import ./amendments { Account, Amendment, EntryFix, Fix, Origin, Proposal, Version, Way }
 import ./corrections
 import ./lines { Deal, Line, Reason }
@@ -26,13 +26,14 @@ fn bookmark(db: State) -> Bookmark {
   Bookmark { lines: db.lines.size(), amendments: db.amendments.size() }
 }
 
-pub data Preview { effect: Effect, bookmark: Bookmark }
+pub data Preview { subject: Subject, effect: Effect, bookmark: Bookmark }
 
 export query preview(user: User, db: State, request: Request) -> Preview {
   access.check_storekeeper(user.role)
   scale.check_nothing_open(db)
   fix = fix_for(db, request)
   Preview {
+    subject: amendment_reports.subject(db, user, fix),
     effect: amendment_reports.effect(db, fix, accounts_for(db, fix)),
     bookmark: bookmark(db),
   }

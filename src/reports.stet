@@ -41,7 +41,8 @@ pub data NamedShare { key grower_id: Text, name: Text, had: Weight, loss: Weight
 
 pub NamedShare is fields.Fields
 
-// If `had` is below zero she had oversold, and `borne` is the part of `loss` that's due to others who had.
+// If `had` is below zero she had oversold, and `borne` is the part of `loss` that's due to others
+// who had.
 pub data RevisedShare { key grower_id: Text, name: Text, had: Kg, loss: Kg, borne: Kg, left: Kg }
 
 pub RevisedShare is fields.Fields
@@ -118,7 +119,7 @@ spec fn is_true_to(db: State, entry: Entry) -> Bool {
     and entry.change == line.change
 }
 
-fn objections_to(
+pub fn objections_to(
   objections: store.Table<(Int, Text), Reason>,
   number: Int,
 ) -> List<(Text, Reason)> {
@@ -192,10 +193,19 @@ pub fn outcome(db: State, status: Status) -> Outcome {
   }
 }
 
-pub type Activity = quiet | weighing | waiting(number: Int, may_witness: Bool)
+pub type Activity =
+  | quiet
+  | weighing
+  | waiting(number: Int, may_witness: Bool)
+  | amending(number: Int, may_witness: Bool)
 
 export query activity(user: User, db: State) -> Activity {
   if db.weighing is not none { return :weighing }
+  if db.waiting_amendment() is some(proposal) {
+    standing = access.amendment_standing(db, user.id, user.role, proposal)
+    return :amending(db.amendments.size(), standing is :may_witness)
+  }
+
   finding = db.waiting() else return :quiet
   :waiting(db.reweighings.size(), access.standing(db, user.id, user.role, finding) is :may_witness)
 }

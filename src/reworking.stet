@@ -28,7 +28,9 @@ pub data Reworking { totals: Map<Text, Totals>, reweighings: List<(Int, Figures)
 pub fn rework(db: State, fix: Fix, last_line: Int) -> Reworking {
   var fixes = Fixes {}
   for row in db.amendments.all() {
-    if row.read(it => it.status is :witnessed(..)) { fixes.add(row.read(it => copy it.proposal.fix)) }
+    if row.read(it => it.status is :witnessed(..)) {
+      fixes.add(row.read(it => copy it.proposal.fix))
+    }
   }
 
   fixes.add(fix)
@@ -71,7 +73,10 @@ fn stops_in_order(db: State, fixes: Fixes, last_line: Int) -> List<Stop> {
 
   for row in db.amendments.all() {
     if not row.read(it => it.status is :witnessed(..)) { continue }
-    found.push(Stop { last_line: row.read(it => it.proposal.last_line), occasion: :amendment(row.key()) })
+    found.push(Stop {
+      last_line: row.read(it => it.proposal.last_line),
+      occasion: :amendment(row.key()),
+    })
   }
 
   // A witnessed reweighing always writes a line, but an amendment may not. So of two stops with no
@@ -115,10 +120,9 @@ fn in_the_store(occasion: Occasion, total: Kg) -> Weight {
     else fail impossible(occasion).with_value("total", "{total}").with_value("most", "{most}")
   :reweighing(number, found) = occasion else return in_book
   if in_book < found {
-    fail calls
-      .invalid(
-        "At reweighing \{number} the book would have had \{total} kg, which is less than the \{found} kg on the scale."
-      )
+    fail calls.invalid(
+      "At reweighing \{number} the book would have had \{total} kg, which is less than the \{found} kg on the scale."
+    )
       .with_value("number", "{number}")
       .with_value("total", "{total}")
       .with_value("found", "{found}")
@@ -129,16 +133,12 @@ fn in_the_store(occasion: Occasion, total: Kg) -> Weight {
 
 fn impossible(occasion: Occasion) -> CallError {
   match occasion {
-    :reweighing(number, _) => calls
-      .invalid(
-        "At reweighing \{number} the book would have had \{total} kg, but a store holds from 0 to \{most} kg."
-      )
-      .with_value("number", "{number}")
-    :amendment(number) => calls
-      .invalid(
-        "At amendment \{number} the book would have had \{total} kg, but a store holds from 0 to \{most} kg."
-      )
-      .with_value("number", "{number}")
+    :reweighing(number, _) => calls.invalid(
+      "At reweighing \{number} the book would have had \{total} kg, but a store holds from 0 to \{most} kg."
+    ).with_value("number", "{number}")
+    :amendment(number) => calls.invalid(
+      "At amendment \{number} the book would have had \{total} kg, but a store holds from 0 to \{most} kg."
+    ).with_value("number", "{number}")
     :this_amendment =>
       calls.invalid("The book would now have \{total} kg, but a store holds from 0 to \{most} kg.")
   }
@@ -151,7 +151,9 @@ pub fn changed_reweighings(db: State, proposal: Proposal) -> List<(Int, Figures)
   }
 
   book.reweighings.filter(((number, figures)) => {
-    figures != (db.reworked.get(number)?.figures else db.reweighings.read(number, row => as_witnessed(row.finding)))
+    figures
+      != (db.reworked.get(number)?.figures
+        else db.reweighings.read(number, row => as_witnessed(row.finding)))
   })
 }
 

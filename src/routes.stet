@@ -3,6 +3,7 @@ import server/backend
 import server/http
 import ./account
 import ./amending
+import ./amendment_reports
 import ./browsing
 import ./corrections
 import ./desk
@@ -27,6 +28,7 @@ pub fn config() -> http.Config {
 pub fn add(edit router: backend.Router) {
   account.add_routes(edit router)
   amending.add_routes(edit router)
+  amendment_reports.add_routes(edit router)
   browsing.add_routes(edit router)
   browsing.add_download(edit router)
   corrections.add_routes(edit router)

@@ -419,7 +419,8 @@ pub fn storekeeper_proposes(before: State, after: State, tx: Tx) -> Bool {
   })
 }
 
-// access.deal goes by a deal's owner, so this is what keeps one grower's price from another.
+// Until a sale is amended, access.deal goes by its deal's owner, so this is what keeps one grower's
+// price from another.
 pub fn deals_are_the_sellers(before: State, after: State) -> Bool {
   after.deals.all_changes(before.deals, (number, _, new_deal) => {
     deal = new_deal else return true

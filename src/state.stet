@@ -6,7 +6,7 @@ import server/private_rows { Private }
 import server/saved_state
 import server/store
 import ../share/kilograms { Amount, Kg, Weight }
-import ./amendments { Amendments, Proposal, Reworked }
+import ./amendments { Amendments, Origin, Proposal, Reworked }
 import ./lines { Deal, Line, LineIndexes, Reason }
 import ./reweighings { Finding, Reweighing, Weighing }
 import ./roles { Role }
@@ -38,7 +38,8 @@ pub type State {
   pub objections: store.Table<(Int, Text), Reason> = store.Table(),  // by reweighing and grower
   pub amendments: Amendments = store.Table(),  // from 1 up
   pub amendment_objections: store.Table<(Int, Text), Reason> = store.Table(),
-  pub added_deals: store.Table<Int, Private<Deal>> = store.Table(),  // by the amendment that added it
+  // by the amendment that added it
+  pub added_deals: store.Table<Int, Private<Deal>> = store.Table(),
   pub reworked: store.Table<Int, Reworked> = store.Table(),  // by reweighing, if it has been
 }
 
@@ -78,6 +79,20 @@ pub spec fn State.has_correction_of(self, line: Int) -> Bool {
   }
 }
 
+// Its owner is the grower whom the sale was first written for.
+pub fn State.deal_of(self, sale: Origin) -> Private<Deal>? {
+  match sale {
+    :line(number) => @deals.get(number)
+    :added(amendment, _) => @added_deals.get(amendment)
+  }
+}
+
+// Whose a sale is today, since a witnessed amendment may have moved it.
+pub fn State.seller_of(self, sale: Origin) -> Text? {
+  first = (try @deal_of(sale)).owner
+  amendments.last_of_entry(@amendments, sale)?.1.right.grower_id else first
+}
+
 // The reweighing that's waiting for a witness. Only the latest can be.
 pub fn State.waiting(self) -> Finding? {
   claim if @reweighings.row(@reweighings.size()) is some(row) and row.status is :waiting {
@@ -98,7 +113,11 @@ pub fn State.waiting_amendment(self) -> Proposal? {
     result is none
   }
 
-  try @amendments.read(@amendments.size(), row => if row.status is :waiting { some(copy row.proposal) } else { none })
+  try @amendments.read(@amendments.size(), row => if row.status is :waiting {
+    some(copy row.proposal)
+  } else {
+    none
+  })
 }
 
 // Whether the pile is on the scale, or something is waiting for a witness.
@@ -115,11 +134,15 @@ pub fn State.held_back(self, grower_id: Str) -> Kg {
   } else {
     0
   }
+
   spec for_an_amendment = if @waiting_amendment() is some(proposal) {
-    proposal.accounts.filter(account => account.grower_id == grower_id and account.after < account.before).sum(account => account.before.units - account.after.units)
+    proposal.accounts
+      .filter(account => account.grower_id == grower_id and account.after < account.before)
+      .sum(account => account.before.units - account.after.units)
   } else {
     0
   }
+
   claim result.units == for_a_reweighing + for_an_amendment
 
   (@waiting()?.loss_of(grower_id) else 0) + (@waiting_amendment()?.loss_of(grower_id) else 0)
@@ -239,11 +262,13 @@ pub State is saved_state.Stored {
     proved require kept_objections
 
     amended_in_order = rules.amendments_go_in_order(before, after)
-    kept_amendments = tx.keeps_rule("an amendment is decided once, and its figures stay", amended_in_order)
+    kept_amendments =
+      tx.keeps_rule("an amendment is decided once, and its figures stay", amended_in_order)
     proved require kept_amendments
 
     proposed = rules.storekeeper_proposes(before, after, tx)
-    kept_proposers = tx.keeps_rule("only the storekeeper proposes or withdraws an amendment", proposed)
+    kept_proposers =
+      tx.keeps_rule("only the storekeeper proposes or withdraws an amendment", proposed)
     proved require kept_proposers
 
     of_the_book = rules.proposals_are_of_the_book(before, after)
@@ -251,15 +276,20 @@ pub State is saved_state.Stored {
     proved require kept_book
 
     one_open = rules.one_thing_is_open(before, after)
-    kept_one_open = tx.keeps_rule("one weighing, reweighing or amendment is open at a time", one_open)
+    kept_one_open =
+      tx.keeps_rule("one weighing, reweighing or amendment is open at a time", one_open)
     proved require kept_one_open
 
     stand_amended = rules.reworked_lines_stand(before, after)
-    kept_reworked = tx.keeps_rule("a line that an amendment was worked out from isn't struck out", stand_amended)
+    kept_reworked =
+      tx.keeps_rule("a line that an amendment was worked out from isn't struck out", stand_amended)
     proved require kept_reworked
 
     vouched = rules.amendment_witness_is_another_grower(before, after, tx)
-    kept_vouchers = tx.keeps_rule("an amendment's witness is a grower who neither proposed it nor is credited", vouched)
+    kept_vouchers = tx.keeps_rule(
+      "an amendment's witness is a grower who neither proposed it nor is credited",
+      vouched,
+    )
     proved require kept_vouchers
 
     only_then = rules.amendment_lines_are_witnessed(before, after)
@@ -267,11 +297,13 @@ pub State is saved_state.Stored {
     proved require kept_waiting
 
     changed = rules.witness_makes_the_changes(before, after)
-    kept_changes = tx.keeps_rule("a witnessed amendment makes each grower's change and no other", changed)
+    kept_changes =
+      tx.keeps_rule("a witnessed amendment makes each grower's change and no other", changed)
     proved require kept_changes
 
     by_amendment = rules.reworking_is_witnessed(before, after)
-    kept_reworking = tx.keeps_rule("a reweighing is only reworked as an amendment is witnessed", by_amendment)
+    kept_reworking =
+      tx.keeps_rule("a reweighing is only reworked as an amendment is witnessed", by_amendment)
     proved require kept_reworking
   }
 

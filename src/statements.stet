@@ -5,7 +5,8 @@ import server/backend { Now, User }
 import server/store
 import ../share/deals
 import ../share/kilograms { Kg, Weight }
-import ./amendments { Amendments, Reworked, ReworkedShare }
+import ./amendment_reports { NamedAccount }
+import ./amendments { Account, Amendment, Amendments, Reworked, ReworkedShare }
 import ./entries { Entry }
 import ./history { Day }
 import ./lines { Line, Lines }
@@ -24,7 +25,10 @@ pub StatementLine is fields.Fields
 // reworked she has both shares, even if she had nothing in one of them.
 pub data Effect { summary: Summary, share: NamedShare, revised: RevisedShare? }
 
-// The effects and the lines are newest first.
+// Likewise for an amendment.
+pub data AmendmentEffect { summary: amendment_reports.Summary, account: NamedAccount }
+
+// The effects, the amendments and the lines are newest first.
 pub data Statement {
   name: Text,
   weight: Weight,
@@ -32,6 +36,7 @@ pub data Statement {
   totals: Totals,
   proceeds: Int,  // of the sales whose prices the reader may see
   effects: List<Effect>,
+  amendments: List<AmendmentEffect>,
   lines: List<StatementLine>,
   days: List<Day>,
 }
@@ -47,17 +52,24 @@ fn statement(db: State, reader: User, grower_id: Str, now: Moment) -> Statement 
   numbered = lines_of(db.lines, grower_id)
   saved = numbered.map(((_, line)) => copy line)
   shown = numbered.map(((number, line)) => entries.entry(db, reader, number, line))
+  amended = affecting(db.amendments, grower_id)
+    .map(((number, amendment, account)) => AmendmentEffect {
+      summary: amendment_reports.summary(db, reader, number, amendment),
+      account: amendment_reports.named(db, account),
+    })
+
   Statement {
     name: db.name_of(grower_id),
     weight: db.weight_of(grower_id),
     held_back: db.held_back(grower_id),
     totals: totals_of(db.amendments, grower_id, numbered),
-    proceeds: shown.sum(proceeds_of),
+    proceeds: shown.sum(proceeds_of) + amended.sum(amended_proceeds),
     effects: shared_by(db.reweighings, db.reworked, grower_id).map(shared => Effect {
       summary: reports.summary(db, shared.number, shared.reweighing),
       share: reports.named(db, shared.share),
       revised: shared.reworked.map(it => reports.revised(db, it)),
     }),
+    amendments: amended,
     lines: with_weights(shown).reversed(),
     days: history.by_day(saved, now),
   }
@@ -85,7 +97,39 @@ fn with_weights(shown: [Entry]) -> List<StatementLine> {
 
 fn proceeds_of(entry: Entry) -> Int {
   price = entry.price else return 0
-  if entry.is_struck_out { 0 } else { deals.proceeds(-entry.change, price) }
+  if entry.is_struck_out or entry.amended is not none {
+    0
+  } else {
+    deals.proceeds(-entry.change, price)
+  }
+}
+
+// A sale that was amended or added counts as its last witnessed amendment has it.
+fn amended_proceeds(effect: AmendmentEffect) -> Int {
+  summary = effect.summary
+  :entry(entry) = summary.subject else return 0
+  price = entry.price else return 0
+  stands = summary.outcome is :witnessed(..) and summary.replaced_by is none
+  if stands and entry.right.grower_id == effect.account.grower_id {
+    deals.proceeds(entry.right.weight, price)
+  } else {
+    0
+  }
+}
+
+// The amendments that affect her, or will once they're witnessed, newest first.
+fn affecting(all: Amendments, grower_id: Str) -> List<(Int, Amendment, Account)> {
+  var found = List<(Int, Amendment, Account)>()
+  for row in all.all().reversed() {
+    amendment = row.value()
+    if amendment.status is :withdrawn(..) { continue }
+    account = amendment.proposal.accounts.first_where(it => it.grower_id == grower_id) else continue
+    if amendment_reports.is_affected(account, amendment.proposal.fix) {
+      found.push((row.key(), amendment, account))
+    }
+  }
+
+  found
 }
 
 data Shared { number: Int, reweighing: Reweighing, share: Share, reworked: ReworkedShare? }

@@ -1,9 +1,13 @@
+import extra/data_table { Query }
 import server/scenarios
+import ./amendment_reports
+import ./browsing
 import ./main { play }
 import ./people { Member }
 import ./pile
 import ./village {
-  line_was, version, with_a_zero_too_many, with_all_of_ashas_sold, with_the_wrong_name,
+  Village, line_was, version, village, with_a_zero_too_many, with_all_of_ashas_sold,
+  with_the_wrong_name,
 }
 
 fn Member.statement(self) -> Statement { @client.send(Server.statements.own()) }
@@ -95,5 +99,85 @@ test "what was oversold by a reweighing is borne as part of its shares" with sce
     expect store.asha.statement().effects[0].revised?.had == -12
     expect store.bimkubwa.shares() == ["4.00 → 16.00", "12.00 → 14.00"]
     expect store.bimkubwa.sum() == "100.00 - 0.00 - 26.00 + 0.00 - 4.00 = 70.00"
+  })
+}
+
+// ## Buyers and prices
+
+// Each buyer and price that she's shown, in the book or on an amendment.
+fn Member.deals_seen(self) -> Set<Text> {
+  var seen = Set<Text>()
+  for entry in @client.send(Server.browsing.find(Query {})).rows {
+    _ = seen.add("{entry.buyer} {entry.price else 0}")
+  }
+
+  for summary in @client.send(Server.amendment_reports.list()) {
+    expect @client.send(Server.amendment_reports.one(summary.number)).summary == summary
+    if summary.subject is :entry(entry) { _ = seen.add("{entry.buyer} {entry.price else 0}") }
+  }
+
+  _ = seen.swap_remove(" 0")
+  seen
+}
+
+fn who_knows_the_deal(store: Village) -> List<Text> {
+  everyone = [copy store.asha, copy store.bimkubwa, copy store.zuhura, copy store.juma]
+  expect everyone.all(it => it.deals_seen().all(seen => seen == "Zanea 800"))
+  everyone.filter(it => it.deals_seen().size > 0).map(it => it.statement().name)
+}
+
+fn with_100_each() -> Village {
+  store = village()
+  store.deliver(store.asha, 100)
+  store.deliver(store.bimkubwa, 100)
+  store
+}
+
+test "a forgotten sale is added with its buyer and price, and amended again" with scenarios {
+  play(() => {
+    store = with_100_each()
+    bi = store.bimkubwa
+    store.find(135)
+    _ = store.propose(:forgotten(1, :sale, version(bi, 50)), "Zanea", 800)
+    expect who_knows_the_deal(store) == ["Bimkubwa", "Juma"] and bi.statement().proceeds == 0
+    store.zuhura.witness_amendment(1)
+    expect store.weights() == "90.00 + 45.00 + 0.00 = 135.00"
+    expect bi.sum() == "100.00 - 50.00 - 5.00 + 0.00 - 0.00 = 45.00"
+    expect who_knows_the_deal(store) == ["Bimkubwa", "Juma"] and bi.statement().proceeds == 40_000
+    expect store.asha.client.send(Server.statements.of(bi.id)).proceeds == 0
+
+    _ = store.propose(:entry(:added(1, 1), version(bi, 20)))
+    expect bi.witness_amendment(2) fails e and e.message.contains("credits you")
+    store.zuhura.witness_amendment(2)
+    expect store.weights() == "75.00 + 60.00 + 0.00 = 135.00"
+    expect bi.statement().proceeds == 16_000
+
+    store.amend(:entry(:added(1, 1), version(store.asha, 20)))
+    expect who_knows_the_deal(store) == ["Asha", "Juma"]
+    expect bi.statement().proceeds == 0 and store.asha.statement().proceeds == 16_000
+  })
+}
+
+test "a sale that's moved takes its buyer and price with it, once that's witnessed" with scenarios {
+  play(() => {
+    store = with_100_each()
+    store.sell(store.asha, 50, "Zanea", 800)
+    store.find(135)
+    _ = store.propose(line_was(3, store.bimkubwa, 50))
+    expect who_knows_the_deal(store) == ["Asha", "Juma"]
+    expect store.asha.statement().proceeds == 40_000
+    expect store.asha.witness_amendment(1) fails e and e.message.contains("credits you")
+    store.bimkubwa.witness_amendment(1)
+    expect store.weights() == "90.00 + 45.00 + 0.00 = 135.00"
+    expect who_knows_the_deal(store) == ["Bimkubwa", "Juma"]
+    expect store.asha.statement().proceeds == 0 and store.bimkubwa.statement().proceeds == 40_000
+    expect store.juma.client.send(Server.statements.of(store.asha.id)).proceeds == 0
+
+    // A sale that never happened stays where it was, whoever is named.
+    store.amend(line_was(3, store.asha, 0))
+    expect who_knows_the_deal(store) == ["Bimkubwa", "Juma"]
+    expect store.bimkubwa.statement().proceeds == 0
+    expect store.propose(line_was(3, store.zuhura, 0)) fails e
+      and e.message.contains("says already")
   })
 }

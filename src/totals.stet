@@ -22,7 +22,8 @@ pub fn Totals.plus(self, other: Totals) -> Totals {
 pub fn of(reworked: Totals, lines: [Line]) -> Totals {
   // Every line counts, and counts once. An amendment's own are part of what it worked out.
   claim result.weight().units
-    == reworked.weight().units + lines.sum(line => if line.cause is :amendment(_) { 0 } else { line.change.units })
+    == reworked.weight().units
+      + lines.sum(line => if line.cause is :amendment(_) { 0 } else { line.change.units })
 
   var sums = reworked
   for line in lines { sums.count(line) }

@@ -131,7 +131,9 @@ pub fn with_all_of_ashas_sold() -> Village {
   store
 }
 
-pub fn version(grower: Member, weight: Weight) -> Version { Version { grower_id: grower.id, weight } }
+pub fn version(grower: Member, weight: Weight) -> Version {
+  Version { grower_id: grower.id, weight }
+}
 
 pub fn line_was(number: Int, grower: Member, weight: Weight) -> Request {
   :entry(:line(number), version(grower, weight))

@@ -5,7 +5,7 @@ import ../../src/reports { Activity }
 
 pub view News(activity: Activity) {
   match activity {
-    :quiet => {}
+    :quiet | :amending(..) => {}
     :weighing => <NewsLink
       to="/reweighings/now"
       text={translate("The pile is being weighed now.")}
