@@ -3,18 +3,22 @@
 import calls { Edit, Seen }
 import server/scenarios
 import ./main { play }
+import ./amendments { Origin }
 import ./corrections
 import ./desk
-import ./people { member }
+import ./people { Member, member }
+import ./proposing { Request }
 import ./roles { Role }
 import ./scale
-import ./village { Village, is_refused, village }
+import ./statements
+import ./village { Village, is_refused, version, village }
 import ./witnessing
 
 type Grower = Int where 0 <= it <= 2
 type Hundredths = Int where 1 <= it <= 5_000
 type Percent = Int where 0 <= it <= 100
 type LinesBack = Int where 0 <= it <= 3
+type Pick = Int where 0 <= it <= 7  // among the entries or the reweighings that there are by then
 
 // During a weighing the storekeeper says that an entry happened before it, and otherwise she
 // doesn't. To mistime one is to do the opposite.
@@ -28,11 +32,35 @@ type Event =
   | reweigh(Percent)
   | witness(Grower)
   | withdraw
+  | amend(Mistake)
+  | witness_amendment(Grower)
+  | withdraw_amendment
 
-// A line is open until a reweighing is worked out from it, and settled once that's witnessed.
+// A right weight is from none of what was written to twice that.
+type Mistake =
+  | entry(Pick, Grower?, Percent?)
+  | forgotten(Pick, Grower, is_delivery: Bool, Hundredths)
+  | scale(Pick, Percent)
+
+// A line is open until a reweighing or an amendment is worked out from it, and settled once that's
+// witnessed.
 type Stage = open | weighed | settled | struck_out
 
 data Slip { grower: Grower, change: Int, is_delivery: Bool = false, stage: Stage = :open }
+
+// The story is what really happened, in order, so far as anyone knows. An amendment rewrites it.
+type Happening = entry(Told) | found(reweighing: Int, weight: Int) | amendment
+
+data Told { origin: Origin, grower: Grower, is_delivery: Bool, weight: Int }
+
+fn Told.change(self, grower: Grower) -> Int {
+  if @grower != grower { 0 } else if @is_delivery { @weight } else { -@weight }
+}
+
+// `story` is how it would be told, up to where this was proposed.
+data Proposed { story: List<Happening>, changes: List<Int>, credited: List<Grower> }
+
+const everyone: List<Grower> = [0, 1, 2]
 
 type Model {
   weights: List<Int> = [0, 0, 0],
@@ -41,6 +69,9 @@ type Model {
   waiting: List<(Grower, Int)>? = none,  // the share of each grower who had anything
   reweighings: Int = 0,
   chair: Grower? = none,
+  story: List<Happening> = [],
+  proposed: Proposed? = none,
+  amendments: Int = 0,
 }
 
 // Hands out the loss a hundredth at a time, to whoever is furthest below her exact share.
@@ -54,13 +85,52 @@ fn shares_by_hand(weights: [Int], loss: Int) -> List<Int> {
   shares
 }
 
+data Retold { weights: List<Int> = [0, 0, 0], oversold: List<Int> = [0, 0, 0] }
+
+// Returns none if the story can't be true.
+fn retell(story: [Happening]) -> Retold? {
+  var now = Retold {}
+  for happening in story {
+    there = match happening {
+      :entry(told) => {
+        now.weights[told.grower] += told.change(told.grower)
+        continue
+      }
+      :found(_, weight) => weight
+      :amendment => now.weights.sum()
+    }
+
+    if not (0 <= there <= now.weights.sum()) { return none }
+    for i in everyone {
+      now.oversold[i] += max(0, -now.weights[i])
+      now.weights[i] = max(0, now.weights[i])
+    }
+
+    if now.weights.sum() == there { continue }
+    shares = shares_by_hand(now.weights, now.weights.sum() - there)
+    for i in everyone { now.weights[i] -= shares[i] }
+  }
+
+  now
+}
+
 fn Model.free(self, grower: Grower) -> Int {
-  @weights[grower] - (@waiting else []).sum(((i, share)) => if i == grower { share } else { 0 })
+  @weights[grower]
+    - (@waiting else []).sum(((i, share)) => if i == grower { share } else { 0 })
+    - max(0, -(@proposed?.changes[grower] else 0))
 }
 
 fn Model.write(edit self, take slip: Slip) {
   @weights[slip.grower] += slip.change
   @slips.push(slip)
+  if slip.stage is :open {
+    @story.push(:entry(Told {
+      origin: :line(@slips.size),
+      grower: slip.grower,
+      is_delivery: slip.is_delivery,
+      weight: slip.change.abs(),
+    }))
+  }
 }
 
 fn Model.move_on(edit self, from: Stage, to: Stage) {
@@ -71,13 +141,24 @@ fn Model.move_on(edit self, from: Stage, to: Stage) {
 
 fn Model.may_witness(self, grower: Grower) -> Bool {
   @chair != grower
-    or @slips.any(
-      slip => slip.grower == grower and slip.is_delivery and slip.stage is :weighed | :settled
-    )
+    or @story.any(it => it is :entry(told) and told.change(grower) > 0 and @is_old(told.origin))
+}
+
+fn Model.is_old(self, origin: Origin) -> Bool {
+  :line(number) = origin else return true
+  @slips[number - 1].stage is :weighed | :settled
+}
+
+fn Model.is_busy(self) -> Bool {
+  @is_weighing or @waiting is not none or @proposed is not none
+}
+
+fn growers_of(store: Village) -> List<Member> {
+  [copy store.asha, copy store.bimkubwa, copy store.zuhura]
 }
 
 fn Model.follow(edit self, store: Village, event: Event) {
-  (growers, keeper) = ([copy store.asha, copy store.bimkubwa, copy store.zuhura], store.juma.client)
+  (growers, keeper) = (growers_of(store), store.juma.client)
   match event {
     :deliver(i, amount) => {
       keeper.send(Server.desk.deliver(growers[i].id, Kg.units(amount), @is_weighing))
@@ -119,9 +200,93 @@ fn Model.follow(edit self, store: Village, event: Event) {
     }
     :withdraw => {
       withdrawal = Server.witnessing.withdraw(@reweighings, "A mistake")
-      expect (@waiting.take() is none) == is_refused(() => keeper.send(withdrawal))
+      expect (@waiting is none) == is_refused(() => keeper.send(withdrawal))
+      if @waiting.take() is none { return }
       @move_on(:weighed, :open)
+      withdrawn = @reweighings
+      @story.retain(it => not (it is :found(number, _) and number == withdrawn))
     }
+    :amend(mistake) => @amend(store, mistake)
+    :witness_amendment(i) => {
+      is_allowed = @proposed is some(proposed) and not proposed.credited.has(i) and @may_witness(i)
+      expect is_allowed != is_refused(() => growers[i].witness_amendment(@amendments))
+      if is_allowed { @make_changes() }
+    }
+    :withdraw_amendment => {
+      expect (@proposed is none) == is_refused(() => store.withdraw_amendment(@amendments))
+      if @proposed.take() is not none { @move_on(:weighed, :open) }
+    }
+  }
+}
+
+// A request, the story as it would have it, and the entry that it changes, before and after.
+data Retelling { request: Request, story: List<Happening>, entry: (Told, Told)? = none }
+
+// Returns none if there's nothing of that kind to amend yet.
+fn Model.retelling(self, store: Village, mistake: Mistake) -> Retelling? {
+  var story = copy @story
+  places = List.filled_by(story.size, i => i)
+  (entries, findings) =
+    (places.filter(i => story[i] is :entry(_)), places.filter(i => story[i] is :found(..)))
+  match mistake {
+    :entry(pick, grower, percent) => {
+      at = try entries.get(pick % max(entries.size, 1))
+      :entry(was) = copy story[at] else panic("it's an entry")
+      (named, weight) = (grower else was.grower, max(was.weight, 100) * (percent else 50) / 50)
+      right = Told { ..was, weight, grower: if weight == 0 { was.grower } else { named } }
+      story[at] = :entry(right)
+      request = Request.entry(was.origin, version(growers_of(store)[named], Kg.units(weight)))
+      Retelling { request, story, entry: (was, right) }
+    }
+    :forgotten(pick, grower, is_delivery, weight) => {
+      at = try findings.get(pick % max(findings.size, 1))
+      :found(number, _) = copy story[at] else panic("it's a finding")
+      right = Told { origin: :added(@amendments + 1, number), grower, is_delivery, weight }
+      story.insert(at, :entry(right))
+      asked = version(growers_of(store)[grower], Kg.units(weight))
+      request = Request.forgotten(number, if is_delivery { :delivery } else { :sale }, asked)
+      Retelling { request, story, entry: (Told { ..right, weight: 0 }, right) }
+    }
+    :scale(pick, percent) => {
+      at = try findings.get(pick % max(findings.size, 1))
+      :found(number, was) = copy story[at] else panic("it's a finding")
+      weight = max(was, 100) * percent / 50
+      story[at] = :found(number, weight)
+      Retelling { request: :scale(number, Kg.units(weight)), story }
+    }
+  }
+}
+
+// Returns none if it has to be refused.
+fn Model.judge(self, asked: Retelling) -> Proposed? {
+  if @is_busy() or asked.story == @story { return none }
+  story = asked.story + [Happening.amendment]
+  (before, after) = (retell(@story) else panic("that's what happened"), try retell(story))
+  changes = everyone.map(i => after.weights[i] - @weights[i])
+  (was, right) = asked.entry else return Proposed { story, changes, credited: [] }
+  if not @is_old(was.origin) { return none }
+  if [was.grower, right.grower].any(i => after.oversold[i] > before.oversold[i]) { return none }
+  Proposed { story, changes, credited: everyone.filter(i => right.change(i) > was.change(i)) }
+}
+
+fn Model.amend(edit self, store: Village, mistake: Mistake) {
+  asked = @retelling(store, mistake) else return
+  proposed = @judge(asked)
+  expect (proposed is none) == is_refused(() => { _ = store.propose(asked.request) })
+  if proposed is none { return }
+  @proposed = proposed
+  @amendments += 1
+  @move_on(:open, :weighed)
+}
+
+fn Model.make_changes(edit self) {
+  proposed = @proposed.take() else panic("one is waiting")
+  since = @story.filter(it => it is :entry(told) and not @is_old(told.origin))
+  @story = proposed.story + since
+  @move_on(:weighed, :settled)
+  for grower in everyone {
+    change = proposed.changes[grower]
+    if change != 0 { @write(Slip { grower, change, stage: :settled }) }
   }
 }
 
@@ -133,12 +298,13 @@ fn Model.strike_out(edit self, store: Village, number: Int) {
     != is_refused(() => store.juma.client.send(Server.corrections.strike_out(number, "A slip")))
   if not may_strike { return }
   @slips[number - 1].stage = :struck_out
+  @story.retain(it => not (it is :entry(told) and told.origin == :line(number)))
   struck = copy @slips[number - 1]
   @write(Slip { grower: struck.grower, change: -struck.change, stage: :settled })
 }
 
 fn Model.start_weighing(edit self, store: Village) {
-  may_start = not @is_weighing and @waiting is none and @weights.sum() > 0
+  may_start = not @is_busy() and @weights.sum() > 0
   expect may_start != is_refused(() => store.weigh([]))
   if may_start { @is_weighing = true }
 }
@@ -154,11 +320,45 @@ fn Model.finish_weighing(edit self, store: Village, found: Int) {
     == is_refused(() => { _ = keeper.send(Server.scale.finish(Seen.of(store.tally()))) })
   if @weights.sum() == 0 { return }
   shares = shares_by_hand(@weights, @weights.sum() - found)
-  everyone: List<Grower> = [0, 1, 2]
   @waiting = everyone.filter(i => @weights[i] > 0).map(i => (i, shares[i]))
   @move_on(:open, :weighed)
   @is_weighing = false
   @reweighings += 1
+  @story.push(:found(@reweighings, found))
+}
+
+fn Model.compare(self, store: Village) {
+  weights = @weights.map(weight => "{Kg.units(weight)}").join(" + ")
+  expect store.weights() == "{weights} = {Kg.units(@weights.sum())}"
+}
+
+// Each grower has what she would if the book had been kept as the story is now told.
+fn Model.compare_statements(self, store: Village) {
+  if @waiting is not none { return }
+  retold = retell(@story) else panic("that's what happened")
+  for i, grower in growers_of(store) {
+    statement = grower.client.send(Server.statements.own())
+    sums = statement.totals
+    changes = @story.map(it => if it is :entry(told) { told.change(i) } else { 0 })
+    expect statement.weight.units == retold.weights[i] and sums.weight() == statement.weight
+    expect statement.held_back.units == @weights[i] - @free(i)
+    expect sums.delivered.units == changes.sum(change => max(change, 0))
+    expect sums.sold.units == changes.sum(change => max(-change, 0))
+    expect sums.oversold.units == retold.oversold[i]
+    expect sums.lost == statement.effects.sum(effect => match effect.revised {
+      some(share) => share.loss - share.borne
+      none => effect.share.loss
+    })
+  }
+}
+
+fn new_model(store: Village, chair: Grower?) -> Model {
+  if chair is some(i) {
+    id = growers_of(store)[i].id
+    _ = member("chair").client.send(Server.people.set_role(id, Edit.of(Role.grower, Role.chair)))
+  }
+
+  Model { chair }
 }
 
 test "the server agrees with a book that's kept by hand" (events: List<Event>, chair: Grower?)
@@ -166,16 +366,51 @@ test "the server agrees with a book that's kept by hand" (events: List<Event>, c
   set_time_limit(5m)
   play(() => {
     store = village()
-    if chair is some(i) {
-      id = [store.asha.id, store.bimkubwa.id, store.zuhura.id][i]
-      _ = member("chair").client.send(Server.people.set_role(id, Edit.of(Role.grower, Role.chair)))
-    }
-
-    var model = Model { chair }
+    var model = new_model(store, chair)
     for event in events {
       model.follow(store, event)
-      weights = model.weights.map(weight => "{Kg.units(weight)}").join(" + ")
-      expect store.weights() == "{weights} = {Kg.units(model.weights.sum())}"
+      model.compare(store)
+    }
+
+    model.compare_statements(store)
+  })
+}
+
+// Events that are drawn one by one seldom get as far as a second amendment. Each round has a
+// delivery, a sale, perhaps a reweighing, and an amendment, with one more event while that waits.
+data Round {
+  delivery: (Grower, Hundredths),
+  sale: (Grower, Percent),
+  dried: Percent?,
+  mistake: Mistake,
+  meanwhile: Event,
+}
+
+fn Round.events(self) -> List<Event> {
+  var events: List<Event> = [:deliver(@delivery.0, @delivery.1), :sell(@sale.0, 100 - @sale.1)]
+  if @dried is some(percent) { events.push(:reweigh(100 - percent)) }
+  events
+    + everyone.map(i => Event.witness(i))
+    + [Event.amend(@mistake), @meanwhile]
+    + everyone.map(i => Event.witness_amendment(i))
+}
+
+type Rounds = List<Round> where it.size <= 10
+
+test "it still agrees through one amendment after another" (rounds: Rounds, chair: Grower?)
+    with scenarios {
+  set_time_limit(5m)
+  play(() => {
+    store = village()
+    var model = new_model(store, chair)
+    start: List<Event> = [
+      :deliver(0, 3_001), :deliver(1, 3_001), :deliver(2, 997), :reweigh(70), :witness(0),
+    ]
+    for event in start { model.follow(store, event) }
+    for round in rounds {
+      for event in round.events() { model.follow(store, event) }
+      model.compare(store)
+      model.compare_statements(store)
     }
   })
 }
