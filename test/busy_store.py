@@ -1,5 +1,5 @@
 #!/usr/bin/env python3
-"""Runs a large store's year through the built server, kills it, and checks what it starts with.
+"""Runs a large store's year through the built server, amends its first line, kills it, and checks what it starts with.
 
 Pass a number of years to try a longer book by hand.
 """
@@ -89,6 +89,18 @@ def run_month(keeper, witness, chance):
     return found
 
 
+def amend_first_line(keeper, witness):
+    """Gives it a far greater weight, which reworks every reweighing. Returns the new weights."""
+    first = keeper.call("pile/now")["holdings"][0]["id"]
+    request = {"entry": [{"line": 1}, {"grower_id": first, "weight": 500}]}
+    began = time.monotonic()
+    shown = keeper.call("proposing/preview", request=request)
+    number = keeper.call("proposing/propose", request=request, reason="A slip", seen=shown["bookmark"])
+    witness.call("amending/witness", number=number)
+    print(f"an amendment took {time.monotonic() - began:.3f} s")
+    return {account["grower_id"]: account["after"] for account in shown["effect"]["affected"]}
+
+
 with tempfile.TemporaryDirectory() as temporary:
     data = os.path.join(temporary, "data")
     with server(data):
@@ -96,13 +108,16 @@ with tempfile.TemporaryDirectory() as temporary:
         keeper, witness, chance = Client("keeper"), Client("witness"), random.Random(1)
         for _ in range(MONTHS):
             on_the_scale = run_month(keeper, witness, chance)
+        amended = amend_first_line(keeper, witness)
 
     with server(data):
         grower = Client("witness")
         pile = grower.call("pile/now")
         assert sum(holding["weight"] for holding in pile["holdings"]) == pile["total"] == on_the_scale
-        assert len(grower.call("statements/own")["effects"]) == MONTHS
-        for export in ["pile/past", "statements/own", "reports/list"]:
+        assert amended and all(amended.get(it["id"], it["weight"]) == it["weight"] for it in pile["holdings"])
+        effects = grower.call("statements/own")["effects"]
+        assert len(effects) == MONTHS and effects[-1]["revised"]
+        for export in ["pile/past", "statements/own", "reports/list", "amendment_reports/list"]:
             began = time.monotonic()
             grower.call(export)
             print(f"{export} took {time.monotonic() - began:.3f} s")
