@@ -73,6 +73,7 @@ button.large { width: 100%; min-height: 3.25rem; font-size: 1.05rem }
 .kind-sale, .change-sale { --tone: var(--seaweed); --fill: #a14a86 }
 .kind-loss, .change-loss { --tone: var(--dried); --fill: #eeae24 }
 .kind-correction, .change-correction { --tone: var(--muted-foreground) }
+.kind-amendment, .change-amendment { --tone: var(--foreground); --fill: var(--muted-foreground) }
 .kind { display: inline-grid; flex: none; place-items: center; width: 2rem; height: 2rem; border-radius: 50%; background: color-mix(in srgb, var(--tone) 14%, transparent); color: var(--tone) }
 .change { color: var(--tone, inherit); font-weight: 600; font-variant-numeric: tabular-nums; white-space: nowrap }
 .struck { color: var(--muted-foreground); text-decoration: line-through }
@@ -111,6 +112,9 @@ button.large { width: 100%; min-height: 3.25rem; font-size: 1.05rem }
 .loads li::marker { color: var(--muted-foreground) }
 .news { display: grid; grid-template-columns: auto 1fr auto; gap: 0.75rem; align-items: center; padding: 0.75rem 1rem; border-radius: var(--radius); background: var(--sun); color: #3b2a00; font-weight: 600; text-decoration: none }
 @media print { .news { display: none } }
+
+/* Amendments */
+.versions dd { white-space: normal; overflow-wrap: anywhere }
 
 /* Statements */
 .hero .hero-note { margin-top: 0.5rem; color: #ffe7a8 }

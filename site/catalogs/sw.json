@@ -44,10 +44,10 @@
   "site/src/people_screen.Say.change: Change {name}": "Badilisha {name}",
   "site/src/person_dialogs.Say.code_for: Give this to {name}": "Mpe {name} msimbo huu",
   "site/src/report_screen.Say.weighed: Weighed by {name}, {when}": "Mpimaji ni {name}, {when}",
-  "site/src/report_screen.Say.witnessed: Witnessed by {name}, {when}": "Shahidi ni {name}, {when}",
-  "site/src/report_screen.Say.withdrawn: Withdrawn by {name}, {when}: {reason}": "Umeondolewa na {name}, {when}: {reason}",
+  "site/src/reweighing_views.Say.witnessed: Witnessed by {name}, {when}": "Shahidi ni {name}, {when}",
+  "site/src/reweighing_views.Say.withdrawn: Withdrawn by {name}, {when}: {reason}": "Umeondolewa na {name}, {when}: {reason}",
   "site/src/report_screen.Say.loads: {count, plural, =0 {No loads} one {# load} other {# loads}} on the scale": "{count, plural, =0 {Hakuna mzigo} one {Mzigo #} other {Mizigo #}} kwenye mizani",
-  "site/src/report_screen.Say.objects: {name} objected: {reason}": "{name} amepinga: {reason}",
+  "site/src/reweighing_views.Say.objects: {name} objected: {reason}": "{name} amepinga: {reason}",
   "site/src/report_screen.Say.all_shares: The shares add up to {loss}.": "Jumla ya mafungu yote ni {loss}.",
   "site/src/reweighing_views.Say.reweighing: Reweighing {number}": "Upimaji wa {number}",
   "site/src/reweighing_views.Say.part_of_pile: {had} of {pile} is {part} of the pile, so it bears {part} of the loss.": "{had} kati ya {pile} ni {part} ya rundo, kwa hiyo zinabeba {part} ya upungufu.",
@@ -61,6 +61,15 @@
   "site/src/statement_view.Say.proceeds: The sales that have a price come to {amount}.": "Jumla ya mauzo yenye bei ni {amount}.",
   "site/src/statement_view.Say.show_all: Show all {count}": "Onyesha zote {count}",
   "site/src/store_screen.Say.adds_up: {count, plural, one {# grower has} other {# growers have}} {weight} in all.": "{count, plural, one {Mkulima # ana} other {Wakulima # wana}} jumla ya {weight}.",
+  "site/src/amendment_screens.Say.proposed: Proposed by {name}, {when}": "Umependekezwa na {name}, {when}",
+  "site/src/amendment_screens.Say.reason: Reason: {reason}": "Sababu: {reason}",
+  "site/src/amendment_screens.Say.replaced: This was amended again by amendment {number}.": "Hili lilirekebishwa tena kwa urekebishaji wa {number}.",
+  "site/src/amendment_views.Say.amendment: Amendment {number}": "Urekebishaji wa {number}",
+  "site/src/amendment_views.Say.on_line: {kind} on line {number}": "{kind} kwenye mstari {number}",
+  "site/src/amendment_views.Say.forgotten: {kind}, forgotten just before reweighing {number}": "{kind}, tukio lililosahaulika kabla tu ya upimaji wa {number}",
+  "site/src/amendment_views.Say.figure: The scale at reweighing {number}": "Mizani kwenye upimaji wa {number}",
+  "site/src/amendment_views.Say.oversold: {name} oversold {weight}.": "{name} aliuza {weight} zaidi ya alizokuwa nazo.",
+  "site/src/amendment_views.Say.oversold_in_all: {name} oversold {weight} in all. Before this amendment, that was {before}.": "{name} aliuza jumla ya {weight} zaidi ya alizokuwa nazo. Kabla ya urekebishaji huu, zilikuwa {before}.",
   "document: The Seaweed Store": "Ghala la Mwani",
   "text: This isn't valid.": "Hii si sahihi.",
   "text: Enter a whole number.": "Andika namba kamili.",
@@ -333,5 +342,53 @@
   "text: You don't have enough storage left for that.": "Huna nafasi ya kutosha kuhifadhi hilo.",
   "text: You've already objected to this reweighing.": "Tayari umepinga upimaji huu.",
   "text: You recorded this reweighing, so you can't be its witness.": "Wewe ndiye uliyeandika upimaji huu, kwa hiyo huwezi kuwa shahidi wake.",
+  "text: Is this amendment right?": "Urekebishaji huu ni sahihi?",
+  "text: The weights will change as shown, with your name as its witness.": "Uzito utabadilika kama inavyoonyeshwa, na jina lako litaandikwa kama shahidi.",
+  "text: Yes, it's right": "Ndiyo, ni sahihi",
+  "text: Witness this amendment": "Shuhudia urekebishaji huu",
+  "text: Object to this amendment": "Pinga urekebishaji huu",
+  "text: If you know that this is right, you can be its witness.": "Kama unajua kuwa hili ni sahihi, unaweza kuwa shahidi.",
+  "text: A grower has to witness it, but not one who proposed it, or whom it credits with more delivered or less sold. Until then, what anyone stands to lose is held back from sale.": "Lazima ushuhudiwe na mkulima, lakini si aliyeupendekeza, wala anayeongezewa alichokileta au kupunguziwa alichokiuza. Hadi hapo, uzito ambao mtu atapoteza umezuiliwa usiuzwe.",
+  "text: Amendments": "Urekebishaji",
+  "text: An amendment mends a mistake that's too old to strike out. The storekeeper proposes it from a line in the book or from a reweighing, and a grower witnesses it.": "Urekebishaji husahihisha kosa la zamani lisiloweza tena kubatilishwa. Mtunza ghala huupendekeza kutoka kwenye mstari wa daftari au kwenye upimaji, na mkulima huushuhudia.",
+  "text: Nothing has been amended.": "Hakuna kilichorekebishwa.",
+  "text: Withdraw this amendment?": "Uondoe urekebishaji huu?",
+  "text: It will never count, and what's held back can then be sold.": "Hautahesabiwa kamwe, na uzito uliozuiliwa utaweza kuuzwa.",
+  "text: What was written": "Kilichoandikwa",
+  "text: What's right": "Kilicho sahihi",
+  "text: Nothing": "Hakuna",
+  "text: Weights before and after, in kg": "Uzito kabla na baada, kwa kilo",
+  "text: Nobody's weight changes.": "Hakuna ambaye uzito wake unabadilika.",
+  "text: Before": "Kabla",
+  "text: After": "Baada",
+  "text: To settle in money": "Ya kulipana kwa pesa",
+  "text: A grower who sold more than she really had is put at zero, and the others bear the amount. These figures are for the whole book, in kg.": "Mkulima aliyeuza zaidi ya alichokuwa nacho huwekwa sifuri, na wengine hubeba kiasi hicho. Namba hizi ni za daftari lote, kwa kilo.",
+  "text: Oversold": "Uliouzwa zaidi",
+  "text: Borne for others": "Uliobebwa kwa ajili ya wengine",
+  "text: The storekeeper wants to amend the book. Is it right? It needs a witness.": "Mtunza ghala anataka kurekebisha daftari. Ni sahihi? Shahidi anahitajika.",
+  "text: An amendment is waiting for a witness.": "Urekebishaji unasubiri shahidi.",
+  "text: Amendment": "Urekebishaji",
+  "text: It never happened": "Halikutokea kamwe",
+  "text: A chair can only witness if she had delivered before the amendment.": "Mwenyekiti anaweza kushuhudia tu ikiwa alileta mwani kabla ya urekebishaji.",
+  "text: An amendment has been worked out from that line, so it can't be struck out.": "Mstari huo umetumika katika hesabu ya urekebishaji, kwa hiyo hauwezi kubatilishwa.",
+  "text: An amendment is still waiting for a witness.": "Urekebishaji bado unasubiri shahidi.",
+  "text: At amendment {number} the book would have had {total} kg, but a store holds from 0 to {most} kg.": "Kwenye urekebishaji wa {number} daftari lingekuwa na kilo {total}, lakini ghala hubeba kuanzia kilo 0 hadi {most}.",
+  "text: At reweighing {number} the book would have had {total} kg, but a store holds from 0 to {most} kg.": "Kwenye upimaji wa {number} daftari lingekuwa na kilo {total}, lakini ghala hubeba kuanzia kilo 0 hadi {most}.",
+  "text: At reweighing {number} the book would have had {total} kg, which is less than the {found} kg on the scale.": "Kwenye upimaji wa {number} daftari lingekuwa na kilo {total}, ambazo ni chini ya kilo {found} za kwenye mizani.",
+  "text: Only a delivery or a sale can be amended.": "Ni mwani ulioletwa au mauzo tu yanayoweza kurekebishwa.",
+  "text: Only someone who could witness this amendment can object to it.": "Ni anayeweza kushuhudia urekebishaji huu tu ndiye anayeweza kuupinga.",
+  "text: That line can still be struck out, so it needs no amendment.": "Mstari huo bado unaweza kubatilishwa, kwa hiyo hauhitaji urekebishaji.",
+  "text: That reweighing wasn't witnessed, so it never counted.": "Upimaji huo haukushuhudiwa, kwa hiyo haukuhesabiwa.",
+  "text: That's what the book says already.": "Daftari tayari linasema hivyo.",
+  "text: The book would now have {total} kg, but a store holds from 0 to {most} kg.": "Daftari sasa lingekuwa na kilo {total}, lakini ghala hubeba kuanzia kilo 0 hadi {most}.",
+  "text: The storekeeper has withdrawn this amendment.": "Mtunza ghala ameuondoa urekebishaji huu.",
+  "text: There's no such amendment.": "Hakuna urekebishaji huo.",
+  "text: This amendment credits you with more delivered or less sold, so you can't be its witness.": "Urekebishaji huu unakuongezea ulichokileta au unakupunguzia ulichokiuza, kwa hiyo huwezi kuwa shahidi wake.",
+  "text: This amendment has already been witnessed.": "Urekebishaji huu umeshashuhudiwa.",
+  "text: This grower has only {free} kg that's free. The rest is held back for an amendment that's waiting for a witness.": "Mkulima huyu ana kilo {free} tu zisizozuiliwa. Zilizobaki zimezuiliwa kwa ajili ya urekebishaji unaosubiri shahidi.",
+  "text: You proposed this amendment, so you can't be its witness.": "Wewe ndiye uliyependekeza urekebishaji huu, kwa hiyo huwezi kuwa shahidi wake.",
+  "text: You've already objected to this amendment.": "Tayari umepinga urekebishaji huu.",
+  "text: {name} would have oversold {amount} kg, which is {more} kg more than now.": "{name} angekuwa ameuza kilo {amount} zaidi ya alizokuwa nazo, yaani kilo {more} zaidi kuliko sasa.",
+  "text: {name} would have oversold {amount} kg.": "{name} angekuwa ameuza kilo {amount} zaidi ya alizokuwa nazo.",
   "text: You sign in with your organization's account, so you can't add another way to sign in.": "Unaingia kwa akaunti ya shirika lako, kwa hiyo huwezi kuongeza njia nyingine ya kuingia."
 }

@@ -4,6 +4,7 @@ import messages { translate }
 import site
 import ./layout { Doorway, Layout }
 import ./account_screen
+import ./amendment_screens
 import ./book_screen
 import ./desk_screen
 import ./grower_screens

@@ -45,6 +45,9 @@ view BookScreen(
   <title>{translate("Book")}</title>
   <header>
     <h1>{translate("The book")}</h1>
+    <a class="button" href="/amendments">
+      <Icon name={icons.file_pen_line}/>{translate("Amendments")}
+    </a>
     <a class="button" href="/book.csv" download="">
       <Icon name={icons.download}/>{translate("Download")}
     </a>

@@ -1,9 +1,11 @@
 // A line of the book, wherever it's shown.
 import icons { Icon }
 import messages { translate }
-import ../../share/deals
+import ../../share/deals { Price }
+import ../../share/kilograms { Kg }
 import ../../src/corrections
 import ../../src/entries { Entry, Kind }
+import ./amendment_views
 import ./reason_dialog { ReasonDialog }
 import ./reweighing_views
 import ./words
@@ -52,18 +54,18 @@ pub view What(entry: Entry) {
 // What there is to say about a line, beyond its kind.
 pub view Details(entry: Entry) {
   match entry.kind {
-    :delivery | :amendment => {}
-    :sale => "{deal_text(entry)}"
+    :delivery => {}
+    :sale => "{deal_text(-entry.change, entry.buyer, entry.price)}"
     :loss => <a href="/reweighings/{entry.about}">{reweighing_views.title(entry.about)}</a>
     :correction => "{say(:strikes_out(entry.about, entry.reason))}"
+    :amendment => <a href="/amendments/{entry.about}">{amendment_views.title(entry.about)}</a>
   }
 }
 
-fn deal_text(entry: Entry) -> Text {
-  price = entry.price else return entry.buyer
-  proceeds = deals.proceeds(-entry.change, price)
-  money = say(:at_price(words.shillings(price), words.shillings(proceeds)))
-  if entry.buyer.is_blank() { money } else { "{entry.buyer} · {money}" }
+pub fn deal_text(weight: Kg, buyer: Str, price: Price?) -> Text {
+  per_kg = price else return buyer
+  money = say(:at_price(words.shillings(per_kg), words.shillings(deals.proceeds(weight, per_kg))))
+  if buyer.is_blank() { money } else { "{buyer} · {money}" }
 }
 
 pub view StrikeButton(entry: Entry) {

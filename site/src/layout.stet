@@ -29,7 +29,11 @@ pub view Layout(children: view()) {
 pub view Shell(children: view()) in Layout {
   live me = await Server.account.me()
   live activity = await Server.reports.activity()
-  live is_in_a_reweighing = router.segments() is ["reweighings", _]
+  live has_own_news = if @activity is :amending(number, _) {
+    router.segments() is ["amendments", shown] and shown == "{number}"
+  } else {
+    router.segments() is ["reweighings", _]
+  }
 
   task live { await Server.follow_changes() }
 
@@ -65,7 +69,7 @@ pub view Shell(children: view()) in Layout {
       </a>
     </header>
     <main class="flow">
-      if not @is_in_a_reweighing { <News activity={@activity}/> }
+      if not @has_own_news { <News activity={@activity}/> }
       children()
     </main>
   </div>

@@ -7,16 +7,13 @@ import ../../src/reports { NamedShare, Report }
 import ./decision_views { Decision }
 import ./entry_views { ChangeOf, What }
 import ./layout { Shell }
-import ./reweighing_views { Figures, OutcomeBadge, ShareSum }
+import ./reweighing_views { Figures, Objections, OutcomeBadge, ShareSum, Verdict }
 import ./words
 
-table Say                                         | text: Literal? {
-  weighed(name: Text, when: Text)                 | `Weighed by {name}, {when}`
-  witnessed(name: Text, when: Text)               | `Witnessed by {name}, {when}`
-  withdrawn(name: Text, when: Text, reason: Text) | `Withdrawn by {name}, {when}: {reason}`
-  loads(count: Int)                               | `{count, plural, =0 {No loads} one {# load} other {# loads}} on the scale`
-  objects(name: Text, reason: Text)               | `{name} objected: {reason}`
-  all_shares(loss: Text)                          | `The shares add up to {loss}.`
+table Say                         | text: Literal? {
+  weighed(name: Text, when: Text) | `Weighed by {name}, {when}`
+  loads(count: Int)               | `{count, plural, =0 {No loads} one {# load} other {# loads}} on the scale`
+  all_shares(loss: Text)          | `The shares add up to {loss}.`
 }
 
 Say is translated
@@ -43,16 +40,9 @@ view ReportScreen(number: Int) at "/reweighings/{number}" in Shell {
     </details>
   </div>
   if not @report.entered.is_empty() { <Entered entries={@report.entered}/> }
-  for objection in @report.objections {
-    <p class="alert danger">{say(:objects(objection.name, objection.reason))}</p>
-  }
-  match @summary.outcome {
-    :waiting => <Decision report={@report}/>
-    :witnessed(by, at) => <p class="alert success">{say(:witnessed(by, words.moment(at)))}</p>
-    :withdrawn(by, at, reason) => <p class="alert">
-      {say(:withdrawn(by, words.moment(at), reason))}
-    </p>
-  }
+  <Objections objections={@report.objections}/>
+  if @summary.outcome is :waiting { <Decision report={@report}/> }
+  <Verdict outcome={@summary.outcome}/>
   if @summary.outcome is not :withdrawn(..) { <Shares report={@report}/> }
 }
 

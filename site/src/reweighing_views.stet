@@ -1,14 +1,17 @@
-// The parts of a reweighing that several screens show.
+// The parts of a reweighing that several screens show. An amendment is decided in the same way.
 import messages { translate }
 import ../../share/kilograms { Kg }
 import ../../src/entries { Entry }
-import ../../src/reports { NamedShare, Outcome, Summary }
+import ../../src/reports { NamedShare, Objection, Outcome, Summary }
 import ./words
 
 table Say                                         | text: Literal? {
   reweighing(number: Int)                         | `Reweighing {number}`
   part_of_pile(had: Text, pile: Text, part: Text) | `{had} of {pile} is {part} of the pile, so it bears {part} of the loss.`
   entered(count: Int, change: Text)               | `{count, plural, one {# entry was} other {# entries were}} recorded during the weighing, with a net change of {change}.`
+  witnessed(name: Text, when: Text)               | `Witnessed by {name}, {when}`
+  withdrawn(name: Text, when: Text, reason: Text) | `Withdrawn by {name}, {when}: {reason}`
+  objects(name: Text, reason: Text)               | `{name} objected: {reason}`
 }
 
 Say is translated
@@ -24,6 +27,22 @@ pub view OutcomeBadge(outcome: Outcome) {
     :waiting => <span class="badge warning">{translate("Waiting for a witness")}</span>
     :witnessed(..) => <span class="badge success">{translate("Witnessed")}</span>
     :withdrawn(..) => <span class="badge">{translate("Withdrawn")}</span>
+  }
+}
+
+pub view Objections(objections: List<Objection>) {
+  for objection in objections {
+    <p class="alert danger">{say(:objects(objection.name, objection.reason))}</p>
+  }
+}
+
+pub view Verdict(outcome: Outcome) {
+  match outcome {
+    :waiting => {}
+    :witnessed(by, at) => <p class="alert success">{say(:witnessed(by, words.moment(at)))}</p>
+    :withdrawn(by, at, reason) => <p class="alert">
+      {say(:withdrawn(by, words.moment(at), reason))}
+    </p>
   }
 }
 

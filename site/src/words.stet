@@ -2,6 +2,7 @@
 import locale
 import messages { translate }
 import ../../share/kilograms { Kg }
+import ../../src/amendments { Way }
 import ../../src/entries { Kind }
 import ../../src/roles { Role }
 
@@ -23,12 +24,21 @@ pub fn kind(of: Kind) -> Text {
   }
 }
 
+pub fn way(of: Way) -> Text { kind(if of is :delivery { :delivery } else { :sale }) }
+
 pub fn figure(weight: Kg) -> Text { locale.number(weight, decimals: 2) }
 pub fn kg(weight: Kg) -> Text { "{figure(weight)} kg" }
 
-pub fn change(by: Kg) -> Text {
+pub fn change(by: Kg) -> Text { "{signed(by)} kg" }
+
+pub fn signed(by: Kg) -> Text {
   sign = if by > 0 { "+" } else if by < 0 { "−" } else { "" }
-  "{sign}{kg(by.abs())}"
+  "{sign}{figure(by.abs())}"
+}
+
+// What an amendment says that a delivery or a sale was.
+pub fn version(grower: Str, weight: Kg) -> Text {
+  if weight == 0 { translate("It never happened") } else { "{grower} · {kg(weight)}" }
 }
 
 pub fn percent(part: Kg, whole: Kg) -> Text {

@@ -1,0 +1,156 @@
+// Every amendment, and one amendment with what people can do about it.
+import icons { Icon }
+import messages { translate }
+import widgets/dialog
+import ../../src/amending
+import ../../src/amendment_reports { Report, Summary }
+import ./amendment_views { EffectView, WrittenAndRight }
+import ./entry_views { KindIcon }
+import ./layout { Shell }
+import ./reason_dialog { ReasonDialog }
+import ./reweighing_views { Objections, OutcomeBadge, Verdict }
+import ./words
+
+table Say                          | text: Literal? {
+  proposed(name: Text, when: Text) | `Proposed by {name}, {when}`
+  reason(reason: Text)             | `Reason: {reason}`
+  replaced(number: Int)            | `This was amended again by amendment {number}.`
+}
+
+Say is translated
+
+view AmendmentsScreen() at "/amendments" in Shell {
+  live summaries = await Server.amendment_reports.list()
+
+  <title>{translate("Amendments")}</title>
+  <header>
+    <hgroup>
+      <h1>{translate("Amendments")}</h1>
+      <p>
+        {translate(
+          "An amendment mends a mistake that's too old to strike out. The storekeeper proposes it from a line in the book or from a reweighing, and a grower witnesses it."
+        )}
+      </p>
+    </hgroup>
+  </header>
+  if @summaries.is_empty() {
+    <p class="empty">{translate("Nothing has been amended.")}</p>
+  }
+  <ul class="list entries">
+    for summary in @summaries { <SummaryRow summary={summary}/> }
+  </ul>
+}
+
+view SummaryRow(summary: Summary) {
+  <li class="linked">
+    <KindIcon kind={:amendment}/>
+    <div>
+      <a href="/amendments/{summary.number}">{amendment_views.title(summary.number)}</a>
+      <small>{words.day(summary.at)}</small>
+      <small class="topic">{amendment_views.topic(summary.subject)}</small>
+    </div>
+    <span class="trailing"><OutcomeBadge outcome={summary.outcome}/></span>
+  </li>
+}
+
+view AmendmentScreen(number: Int) at "/amendments/{number}" in Shell {
+  live report = await Server.amendment_reports.one(number)
+  live summary = @report.summary
+
+  <title>{amendment_views.title(number)}</title>
+  <header>
+    <hgroup>
+      <h1>{amendment_views.title(number)}</h1>
+      <p>{say(:proposed(@report.proposed_by, words.moment(@summary.at)))}</p>
+    </hgroup>
+    <OutcomeBadge outcome={@summary.outcome}/>
+  </header>
+  <div class="card stack">
+    <h2>{amendment_views.topic(@summary.subject)}</h2>
+    <WrittenAndRight subject={@summary.subject}/>
+    <p>{say(:reason(@summary.reason))}</p>
+    if @summary.replaced_by is some(later) {
+      <p><a href="/amendments/{later}">{say(:replaced(later))}</a></p>
+    }
+  </div>
+  <EffectView effect={@report.effect}/>
+  <Objections objections={@report.objections}/>
+  if @summary.outcome is :waiting { <Decision report={@report}/> }
+  <Verdict outcome={@summary.outcome}/>
+}
+
+view Decision(report: Report) {
+  live number = report.summary.number
+
+  <div class="card stack decision">
+    <h2>{translate("This doesn't count yet")}</h2>
+    if report.standing is :may_witness {
+      <p>{translate("If you know that this is right, you can be its witness.")}</p>
+      <div class="row">
+        <WitnessButton number={@number}/>
+        if not report.has_objected { <ObjectButton number={@number}/> }
+      </div>
+    } else {
+      <p>
+        {translate(
+          "A grower has to witness it, but not one who proposed it, or whom it credits with more delivered or less sold. Until then, what anyone stands to lose is held back from sale."
+        )}
+      </p>
+    }
+    if report.may_withdraw { <div class="row"><WithdrawButton number={@number}/></div> }
+  </div>
+}
+
+view WitnessButton(number: Int) {
+  <button
+    class="primary"
+    on.click={
+      question = translate("Is this amendment right?")
+      detail = translate("The weights will change as shown, with your name as its witness.")
+      if await dialog.confirm(question, detail, accept: translate("Yes, it's right")) {
+        await Server.amending.witness(number)
+      }
+    }
+  >
+    <Icon name={icons.eye}/>
+    {translate("Witness this amendment")}
+  </button>
+}
+
+view ObjectButton(number: Int) {
+  var is_asking = false
+
+  <button on.click={@is_asking = true}>{translate("Something is wrong")}</button>
+  if @is_asking {
+    <ReasonDialog
+      title={translate("Object to this amendment")}
+      accept={translate("Object")}
+      on.send={await Server.amending.object(number, value)}
+      on.close={@is_asking = false}
+    >
+      <p class="muted">
+        {translate(
+          "The storekeeper can then withdraw it, but another grower can still witness it."
+        )}
+      </p>
+    </ReasonDialog>
+  }
+}
+
+view WithdrawButton(number: Int) {
+  var is_asking = false
+
+  <button on.click={@is_asking = true}>{translate("Withdraw it")}</button>
+  if @is_asking {
+    <ReasonDialog
+      title={translate("Withdraw this amendment?")}
+      accept={translate("Withdraw")}
+      on.send={await Server.amending.withdraw(number, value)}
+      on.close={@is_asking = false}
+    >
+      <p class="muted">
+        {translate("It will never count, and what's held back can then be sold.")}
+      </p>
+    </ReasonDialog>
+  }
+}
