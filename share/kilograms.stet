@@ -7,7 +7,7 @@ pub type Kg = Decimal(2)
 pub const most: Kg = 10_000_000
 
 // What a grower or the whole store holds.
-pub type Weight = Kg where 0 <= it <= most
+pub type Weight = Kg where 0 <= it <= most, "Enter a weight in kilograms, such as 42.5."
 
 // What goes on the scale.
 pub type Amount = Kg where 0 < it <= most, "Enter a weight in kilograms, such as 42.5."

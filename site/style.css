@@ -54,7 +54,7 @@
 .slip dt { color: var(--muted-foreground) }
 .slip dd { margin: 0; font: 600 clamp(1rem, 4.8vw, 1.4rem)/1.6 ui-monospace, monospace; overflow-wrap: anywhere }
 .pair { display: grid; grid-template-columns: repeat(auto-fit, minmax(9rem, 1fr)); gap: 0.75rem; align-items: end }
-.desk [role=combobox] { width: 100% }
+:is(.desk, .amend) [role=combobox] { width: 100% }
 input.large { height: 3.25rem; font-size: 1.6rem; font-weight: 600 }
 button.large { width: 100%; min-height: 3.25rem; font-size: 1.05rem }
 .desk { --column-width: 21rem; align-items: start }

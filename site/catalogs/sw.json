@@ -70,6 +70,7 @@
   "site/src/amendment_views.Say.figure: The scale at reweighing {number}": "Mizani kwenye upimaji wa {number}",
   "site/src/amendment_views.Say.oversold: {name} oversold {weight}.": "{name} aliuza {weight} zaidi ya alizokuwa nazo.",
   "site/src/amendment_views.Say.oversold_in_all: {name} oversold {weight} in all. Before this amendment, that was {before}.": "{name} aliuza jumla ya {weight} zaidi ya alizokuwa nazo. Kabla ya urekebishaji huu, zilikuwa {before}.",
+  "site/src/entry_views.Say.amend: Amend line {number}": "Rekebisha mstari {number}",
   "document: The Seaweed Store": "Ghala la Mwani",
   "text: This isn't valid.": "Hii si sahihi.",
   "text: Enter a whole number.": "Andika namba kamili.",
@@ -390,5 +391,14 @@
   "text: You've already objected to this amendment.": "Tayari umepinga urekebishaji huu.",
   "text: {name} would have oversold {amount} kg, which is {more} kg more than now.": "{name} angekuwa ameuza kilo {amount} zaidi ya alizokuwa nazo, yaani kilo {more} zaidi kuliko sasa.",
   "text: {name} would have oversold {amount} kg.": "{name} angekuwa ameuza kilo {amount} zaidi ya alizokuwa nazo.",
+  "text: No weight changes until a grower has witnessed it.": "Hakuna uzito unaobadilika hadi mkulima aushuhudie.",
+  "text: Propose it": "Pendekeza",
+  "text: It came just before this reweighing, so it changes the shares.": "Tukio lilitokea kabla tu ya upimaji huu, kwa hiyo linabadilisha mafungu.",
+  "text: The right weight, in kg": "Uzito sahihi, kwa kilo",
+  "text: Enter 0 if it never happened.": "Andika 0 kama halikutokea kamwe.",
+  "text: See its effect": "Angalia matokeo",
+  "text: Amend it again": "Rekebisha tena",
+  "text: Amend the scale's figure": "Rekebisha namba ya mizani",
+  "text: Add a forgotten entry": "Ongeza tukio lililosahaulika",
   "text: You sign in with your organization's account, so you can't add another way to sign in.": "Unaingia kwa akaunti ya shirika lako, kwa hiyo huwezi kuongeza njia nyingine ya kuingia."
 }

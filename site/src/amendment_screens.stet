@@ -3,7 +3,9 @@ import icons { Icon }
 import messages { translate }
 import widgets/dialog
 import ../../src/amending
-import ../../src/amendment_reports { Report, Summary }
+import ../../src/amendment_reports { Report, Subject, Summary }
+import ../../src/amendments { Version }
+import ./amend_dialog { AmendButton, Mistake }
 import ./amendment_views { EffectView, WrittenAndRight }
 import ./entry_views { KindIcon }
 import ./layout { Shell }
@@ -77,6 +79,18 @@ view AmendmentScreen(number: Int) at "/amendments/{number}" in Shell {
   <Objections objections={@report.objections}/>
   if @summary.outcome is :waiting { <Decision report={@report}/> }
   <Verdict outcome={@summary.outcome}/>
+  if @report.may_amend {
+    <div class="row screen-only">
+      <AmendButton label={translate("Amend it again")} mistake={as_amended(@summary.subject)}/>
+    </div>
+  }
+}
+
+fn as_amended(subject: Subject) -> Mistake {
+  match subject {
+    :scale(reweighing, _, right) => :scale(reweighing, right)
+    :entry(entry) => :entry(entry.origin, Version { grower_id: entry.right.grower_id, weight: entry.right.weight })
+  }
 }
 
 view Decision(report: Report) {

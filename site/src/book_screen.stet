@@ -4,7 +4,7 @@ import messages { translate }
 import extra/data_table { DataTable, FilterOption, Query }
 import ../../src/browsing
 import ../../src/entries { Entry, Kind }
-import ./entry_views { ChangeOf, StrikeButton, What }
+import ./entry_views { ChangeOf, MendButton, What }
 import ./layout { Shell }
 import ./words
 
@@ -80,6 +80,6 @@ view Cell(entry: Entry, field: Text) {
   match field {
     "kind" => <What entry={entry}/>
     "grower" => <a href="/growers/{entry.grower_id}">{entry.grower}</a>
-    else => <span class="amount"><StrikeButton entry={entry}/><ChangeOf entry={entry}/></span>
+    else => <span class="amount"><MendButton entry={entry}/><ChangeOf entry={entry}/></span>
   }
 }

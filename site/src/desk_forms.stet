@@ -121,7 +121,7 @@ fn find(holdings: [Holding], id: Text?) -> Holding? {
 
 fn no_grower() -> calls.CallError { calls.invalid("Choose a grower.", field: "grower_id") }
 
-view GrowerField(edit value: Draft<Text?>, holdings: List<Holding>) {
+pub view GrowerField(edit value: Draft<Text?>, holdings: List<Holding>) {
   var search = ""
   live options = holdings
     .filter(holding => text_search.contains(holding.name, @search))

@@ -4,7 +4,7 @@ import widgets/tabs
 import ../../src/entries { Entry, Kind }
 import ../../src/pile { Pile }
 import ./desk_forms { DeliveryForm, SaleForm }
-import ./entry_views { ChangeOf, Details, KindIcon, StrikeButton }
+import ./entry_views { ChangeOf, Details, KindIcon, MendButton }
 import ./hero { Hero }
 import ./layout { Shell }
 import ./words
@@ -58,6 +58,6 @@ view EntryRow(entry: Entry) {
       <small class="details"><Details entry={entry}/></small>
     </div>
     <ChangeOf entry={entry}/>
-    <span class="strike"><StrikeButton entry={entry}/></span>
+    <span class="strike"><MendButton entry={entry}/></span>
   </li>
 }

@@ -4,6 +4,7 @@ import messages { translate }
 import extra/data_table { Query }
 import ../../src/entries { Entry }
 import ../../src/reports { NamedShare, Report }
+import ./amend_dialog { AmendButton }
 import ./decision_views { Decision }
 import ./entry_views { ChangeOf, What }
 import ./layout { Shell }
@@ -43,6 +44,15 @@ view ReportScreen(number: Int) at "/reweighings/{number}" in Shell {
   <Objections objections={@report.objections}/>
   if @summary.outcome is :waiting { <Decision report={@report}/> }
   <Verdict outcome={@summary.outcome}/>
+  if @report.may_amend {
+    <div class="row screen-only">
+      <AmendButton
+        label={translate("Amend the scale's figure")}
+        mistake={:scale(number, @summary.revision?.found else @summary.found)}
+      />
+      <AmendButton label={translate("Add a forgotten entry")} mistake={:forgotten(number)}/>
+    </div>
+  }
   if @summary.outcome is not :withdrawn(..) { <Shares report={@report}/> }
 }
 
