@@ -114,6 +114,7 @@ button.large { width: 100%; min-height: 3.25rem; font-size: 1.05rem }
 @media print { .news { display: none } }
 
 /* Amendments */
+.mark { display: block; width: fit-content; font-weight: 600 }
 .versions dd { white-space: normal; overflow-wrap: anywhere }
 
 /* Statements */
@@ -125,7 +126,7 @@ button.large { width: 100%; min-height: 3.25rem; font-size: 1.05rem }
 .breakdown dt::before { content: ""; display: inline-block; width: 0.65rem; height: 0.65rem; margin-inline-end: 0.5rem; border-radius: 50%; background: var(--fill, var(--border)) }
 .breakdown dd { margin: 0; color: var(--tone, inherit); font-weight: 600; font-variant-numeric: tabular-nums }
 @media (width >= 44rem) {
-  .breakdown dl { grid-template-columns: repeat(4, 1fr) }
+  .breakdown dl { grid-template-columns: repeat(auto-fit, minmax(8.5rem, 1fr)) }
   .breakdown dl > div { display: block }
   .breakdown dd { font-size: 1.4rem }
 }

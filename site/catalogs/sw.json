@@ -63,7 +63,7 @@
   "site/src/store_screen.Say.adds_up: {count, plural, one {# grower has} other {# growers have}} {weight} in all.": "{count, plural, one {Mkulima # ana} other {Wakulima # wana}} jumla ya {weight}.",
   "site/src/amendment_screens.Say.proposed: Proposed by {name}, {when}": "Umependekezwa na {name}, {when}",
   "site/src/amendment_screens.Say.reason: Reason: {reason}": "Sababu: {reason}",
-  "site/src/amendment_screens.Say.replaced: This was amended again by amendment {number}.": "Hili lilirekebishwa tena kwa urekebishaji wa {number}.",
+  "site/src/amendment_views.Say.replaced: This was amended again by amendment {number}.": "Hili lilirekebishwa tena kwa urekebishaji wa {number}.",
   "site/src/amendment_views.Say.amendment: Amendment {number}": "Urekebishaji wa {number}",
   "site/src/amendment_views.Say.on_line: {kind} on line {number}": "{kind} kwenye mstari {number}",
   "site/src/amendment_views.Say.forgotten: {kind}, forgotten just before reweighing {number}": "{kind}, tukio lililosahaulika kabla tu ya upimaji wa {number}",
@@ -71,6 +71,14 @@
   "site/src/amendment_views.Say.oversold: {name} oversold {weight}.": "{name} aliuza {weight} zaidi ya alizokuwa nazo.",
   "site/src/amendment_views.Say.oversold_in_all: {name} oversold {weight} in all. Before this amendment, that was {before}.": "{name} aliuza jumla ya {weight} zaidi ya alizokuwa nazo. Kabla ya urekebishaji huu, zilikuwa {before}.",
   "site/src/entry_views.Say.amend: Amend line {number}": "Rekebisha mstari {number}",
+  "site/src/entry_views.Say.amended: Amended by amendment {number}: {right}": "Umerekebishwa kwa urekebishaji wa {number}: {right}",
+  "site/src/report_screen.Say.amended_by: The scale's figure was amended by amendment {number}": "Namba ya mizani ilirekebishwa kwa urekebishaji wa {number}",
+  "site/src/report_screen.Say.all_borne: That includes {weight} that had been oversold.": "Jumla hiyo ina {weight} zilizouzwa zaidi ya zilizokuwepo.",
+  "site/src/reweighing_views.Say.reworked_by: Reworked by amendment {number}": "Umehesabiwa upya kwa urekebishaji wa {number}",
+  "site/src/reweighing_views.Say.oversold_here: {weight} had been oversold, so this weight was put at zero.": "{weight} ziliuzwa zaidi ya zilizokuwepo, kwa hiyo uzito huu uliwekwa sifuri.",
+  "site/src/reweighing_views.Say.borne_here: {weight} of this share is borne for others who had oversold.": "{weight} za fungu hili zinabebwa kwa ajili ya wengine waliouza zaidi ya walichokuwa nacho.",
+  "site/src/statement_view.Say.held_for_amendment: {share} is held back until an amendment is witnessed. {free} can be sold.": "{share} zimezuiliwa hadi urekebishaji ushuhudiwe. {free} zinaweza kuuzwa.",
+  "site/src/statement_view.Say.from_to: Weight before: {before}. After: {after}.": "Uzito kabla: {before}. Baada: {after}.",
   "document: The Seaweed Store": "Ghala la Mwani",
   "text: This isn't valid.": "Hii si sahihi.",
   "text: Enter a whole number.": "Andika namba kamili.",
@@ -400,5 +408,11 @@
   "text: Amend it again": "Rekebisha tena",
   "text: Amend the scale's figure": "Rekebisha namba ya mizani",
   "text: Add a forgotten entry": "Ongeza tukio lililosahaulika",
+  "text: As first witnessed": "Kama ulivyoshuhudiwa mwanzo",
+  "text: As reworked": "Kama ulivyohesabiwa upya",
+  "text: Reworked": "Umehesabiwa upya",
+  "text: Amended": "Umerekebishwa",
+  "text: What each amendment changed": "Kila urekebishaji ulibadilisha nini",
+  "text: Show all the amendments": "Onyesha urekebishaji wote",
   "text: You sign in with your organization's account, so you can't add another way to sign in.": "Unaingia kwa akaunti ya shirika lako, kwa hiyo huwezi kuongeza njia nyingine ya kuingia."
 }

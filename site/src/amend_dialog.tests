@@ -30,7 +30,7 @@ test "the storekeeper amends a line, and sees the effect before she confirms"
     expect tab.has_text(css("dialog"), "At reweighing 1 the book would have had 179.99 kg")
     see_effect(tab, "150")
     expect tab.texts(css("dialog td"))
-      == ["Asha", "135.00", "150.00", "+15.00", "Bimkubwa", "45.00", "30.00", "−15.00"]
+      == ["Asha", "135.00", "150.00 +15.00", "Bimkubwa", "45.00", "30.00 −15.00"]
     expect store.held_back() == "0.00 0.00 0.00"
 
     tab.click("Back")
@@ -92,7 +92,7 @@ test "she amends the scale's figure, and has to look again if the book has chang
     expect tab.has_text(css("dialog"), "changed since you saw it")
     tab.click("Back")
     tab.click("See its effect")
-    expect tab.texts(css("dialog td"))[..4] == ["Asha", "145.00", "85.00", "−60.00"]
+    expect tab.texts(css("dialog td"))[..3] == ["Asha", "145.00", "85.00 −60.00"]
     tab.set_network(:lost_reply(1))
     tab.click("Propose it")
     test_tabs.wait(20s)

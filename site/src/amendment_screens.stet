@@ -6,7 +6,7 @@ import ../../src/amending
 import ../../src/amendment_reports { Report, Subject, Summary }
 import ../../src/amendments { Version }
 import ./amend_dialog { AmendButton, Mistake }
-import ./amendment_views { EffectView, WrittenAndRight }
+import ./amendment_views { EffectView, ReplacedBy, WrittenAndRight }
 import ./entry_views { KindIcon }
 import ./layout { Shell }
 import ./reason_dialog { ReasonDialog }
@@ -16,7 +16,6 @@ import ./words
 table Say                          | text: Literal? {
   proposed(name: Text, when: Text) | `Proposed by {name}, {when}`
   reason(reason: Text)             | `Reason: {reason}`
-  replaced(number: Int)            | `This was amended again by amendment {number}.`
 }
 
 Say is translated
@@ -71,9 +70,7 @@ view AmendmentScreen(number: Int) at "/amendments/{number}" in Shell {
     <h2>{amendment_views.topic(@summary.subject)}</h2>
     <WrittenAndRight subject={@summary.subject}/>
     <p>{say(:reason(@summary.reason))}</p>
-    if @summary.replaced_by is some(later) {
-      <p><a href="/amendments/{later}">{say(:replaced(later))}</a></p>
-    }
+    <ReplacedBy summary={@summary}/>
   </div>
   <EffectView effect={@report.effect}/>
   <Objections objections={@report.objections}/>
@@ -89,7 +86,8 @@ view AmendmentScreen(number: Int) at "/amendments/{number}" in Shell {
 fn as_amended(subject: Subject) -> Mistake {
   match subject {
     :scale(reweighing, _, right) => :scale(reweighing, right)
-    :entry(entry) => :entry(entry.origin, Version { grower_id: entry.right.grower_id, weight: entry.right.weight })
+    :entry(entry) =>
+      :entry(entry.origin, Version { grower_id: entry.right.grower_id, weight: entry.right.weight })
   }
 }
 

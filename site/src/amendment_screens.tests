@@ -17,7 +17,7 @@ test "members are told of an amendment, see its effect, and one witnesses it"
       expect tab.is_visible("Delivery on line 2") and tab.is_visible("Reason: A slip")
       expect tab.texts(css(".versions dd")) == ["Asha · 50.00 kg", "Bimkubwa · 50.00 kg"]
       expect tab.texts(css("tbody td"))
-        == ["Asha", "135.00", "90.00", "−45.00", "Bimkubwa", "45.00", "90.00", "+45.00"]
+        == ["Asha", "135.00", "90.00 −45.00", "Bimkubwa", "45.00", "90.00 +45.00"]
       expect tab.count(css(".news, .to-settle")) == 0 and not tab.is_visible("Withdraw it")
     }
 
@@ -60,8 +60,8 @@ test "an amendment shows who oversold, and who bears it" with scenarios, test_ta
     tab = store.bimkubwa.client.open_tab("/amendments/1")
     expect tab.is_visible("Asha oversold 12.00 kg.")
     expect tab.texts(css(".affected td")) == [
-      "Asha", "0.00", "0.00", "0.00", "Bimkubwa", "96.00", "80.00", "−16.00",
-      "Zuhura", "144.00", "160.00", "+16.00",
+      "Asha", "0.00", "0.00 0.00", "Bimkubwa", "96.00", "80.00 −16.00",
+      "Zuhura", "144.00", "160.00 +16.00",
     ]
     expect tab.texts(css(".to-settle td"))
       == ["Asha", "12.00", "0.00", "Bimkubwa", "0.00", "4.00", "Zuhura", "0.00", "8.00"]

@@ -1,17 +1,18 @@
 // The parts of an amendment that several screens show.
 import messages { translate }
 import extra/data_table
-import ../../src/amendment_reports { Effect, NamedAccount, NamedVersion, Subject }
+import ../../src/amendment_reports { Effect, NamedAccount, NamedVersion, Subject, Summary }
 import ./entry_views
 import ./words
 
-table Say | text: Literal? {
-  amendment(number: Int) | `Amendment {number}`
-  on_line(kind: Text, number: Int) | `{kind} on line {number}`
+table Say                            | text: Literal? {
+  amendment(number: Int)             | `Amendment {number}`
+  on_line(kind: Text, number: Int)   | `{kind} on line {number}`
   forgotten(kind: Text, number: Int) | `{kind}, forgotten just before reweighing {number}`
-  figure(number: Int) | `The scale at reweighing {number}`
+  figure(number: Int)                | `The scale at reweighing {number}`
   oversold(name: Text, weight: Text) | `{name} oversold {weight}.`
   oversold_in_all(name: Text, weight: Text, before: Text) | `{name} oversold {weight} in all. Before this amendment, that was {before}.`
+  replaced(number: Int)              | `This was amended again by amendment {number}.`
 }
 
 Say is translated
@@ -39,7 +40,9 @@ pub view WrittenAndRight(subject: Subject) {
       :entry(entry) => {
         <div>
           <dt>{translate("What was written")}</dt>
-          <dd>{if entry.was.weight == 0 { translate("Nothing") } else { version(entry.was) }}</dd>
+          <dd>
+            {if entry.was.weight == 0 { translate("Nothing") } else { version(entry.was) }}
+          </dd>
         </div>
         <div><dt>{translate("What's right")}</dt><dd>{version(entry.right)}</dd></div>
       }
@@ -51,6 +54,12 @@ pub view WrittenAndRight(subject: Subject) {
 }
 
 fn version(of: NamedVersion) -> Text { words.version(of.name, of.weight) }
+
+pub view ReplacedBy(summary: Summary) {
+  if summary.replaced_by is some(later) {
+    <a class="mark" href="/amendments/{later}">{say(:replaced(later))}</a>
+  }
+}
 
 pub view EffectView(effect: Effect) {
   <section class="stack affected">
@@ -65,7 +74,6 @@ pub view EffectView(effect: Effect) {
           data_table.column("name", translate("Grower")),
           data_table.column("before", translate("Before")),
           data_table.column("after", translate("After")),
-          data_table.column("change", translate("Change")),
         ]}
       />
     }
@@ -97,14 +105,15 @@ view ToSettle(accounts: List<NamedAccount>) {
 }
 
 // What an earlier amendment found may have been settled already.
-fn oversold(account: NamedAccount) -> Text {
+pub fn oversold(account: NamedAccount) -> Text {
   (weight, before) = (words.kg(account.oversold), words.kg(account.oversold_before))
   if account.oversold_before == 0 { return say(:oversold(account.name, weight)) }
   say(:oversold_in_all(account.name, weight, before))
 }
 
 view Accounts(accounts: List<NamedAccount>, label: Str, columns: List<data_table.Column>) {
-  live table = data_table.table(accounts, account => account.grower_id, columns, default_sort: "name")
+  live table =
+    data_table.table(accounts, account => account.grower_id, columns, default_sort: "name")
 
   <data_table.Table table={@table} label={label} cards={false} cell={AccountCell} class="fits"/>
   if @table.page_count > 1 { <data_table.Footer table={@table}/> }
@@ -114,9 +123,12 @@ view AccountCell(account: NamedAccount, field: Text) {
   match field {
     "name" => <a href="/growers/{account.grower_id}">{account.name}</a>
     "before" => "{words.figure(account.before)}"
-    "after" => "{words.figure(account.after)}"
     "oversold" => "{words.figure(account.oversold)}"
     "borne" => "{words.figure(account.borne)}"
-    else => <span class="change">{words.signed(account.change)}</span>
+    else => <span class="trailing">
+      <span class="change">{words.figure(account.after)}</span>
+      " "
+      <small class="muted">{words.signed(account.change)}</small>
+    </span>
   }
 }

@@ -9,7 +9,7 @@ import ../../src/entries { Entry, Kind }
 import ./amend_dialog { AmendDialog }
 import ./amendment_views
 import ./reason_dialog { ReasonDialog }
-import ./reweighing_views
+import ./reweighing_views { ReworkedBy }
 import ./words
 
 table Say                                | text: Literal? {
@@ -17,7 +17,8 @@ table Say                                | text: Literal? {
   strikes_out(number: Int, reason: Text) | `Strikes out line {number}: {reason}`
   strike_out(number: Int)                | `Strike out line {number}`
   at_price(price: Text, proceeds: Text)  | `{price} a kg, {proceeds} in all`
-  amend(number: Int) | `Amend line {number}`
+  amend(number: Int)                     | `Amend line {number}`
+  amended(number: Int, right: Text)      | `Amended by amendment {number}: {right}`
 }
 
 Say is translated
@@ -63,6 +64,12 @@ pub view Details(entry: Entry) {
     :correction => "{say(:strikes_out(entry.about, entry.reason))}"
     :amendment => <a href="/amendments/{entry.about}">{amendment_views.title(entry.about)}</a>
   }
+  if entry.amended is some(right) {
+    <a class="mark" href="/amendments/{right.by}">
+      {say(:amended(right.by, words.version(right.grower, right.weight)))}
+    </a>
+  }
+  if entry.reworked_by is some(number) { <ReworkedBy number={number}/> }
 }
 
 pub fn deal_text(weight: Kg, buyer: Str, price: Price?) -> Text {
@@ -96,7 +103,8 @@ view AmendLineButton(entry: Entry) {
 }
 
 fn as_it_stands(entry: Entry) -> Version {
-  right = entry.amended else return Version { grower_id: entry.grower_id, weight: entry.change.abs() }
+  right = entry.amended
+    else return Version { grower_id: entry.grower_id, weight: entry.change.abs() }
   Version { grower_id: right.grower_id, weight: right.weight }
 }
 

@@ -2,7 +2,9 @@ import test_tabs { BrowserTab, css, wait }
 import server/scenarios
 import ../../share/kilograms { Kg }
 import ../../src/main { play }
-import ../../src/village { Village, eventful_village, village }
+import ../../src/village {
+  Village, eventful_village, line_was, village, with_a_zero_too_many, with_all_of_ashas_sold,
+}
 
 test "a grower sees her weight, and how each reweighing changed it" with scenarios, test_tabs {
   play(() => {
@@ -106,5 +108,98 @@ test "a statement of any length is printed whole, whatever the screen shows"
         expect_whole_print(tab, lines, reweighings)
       }
     }
+  })
+}
+
+// ## After an amendment
+
+test "a statement has each share as first witnessed and as reworked, on paper too"
+    with scenarios, test_tabs {
+  set_time_limit(2m)
+  play(() => {
+    store = with_a_zero_too_many()
+    number = store.propose(line_was(1, store.asha, 50))
+    tab = store.asha.client.open_tab("/")
+    expect tab.is_visible(
+      "78.92 kg is held back until an amendment is witnessed. 38.00 kg can be sold."
+    )
+    store.zuhura.witness_amendment(number)
+    wait(5s)
+    for is_printing in [false, true] {
+      tab.set_printing(is_printing)
+      expect tab.texts(css(".breakdown dd")) == ["50.00 kg", "0.00 kg", "−12.00 kg", "38.00 kg"]
+      expect tab.texts(css(".share .dried dd, .revised-share .dried dd"))
+        == ["−29.23 kg", "−9.50 kg", "−353.85 kg", "−2.50 kg"]
+      expect tab.is_visible("Weight before: 116.92 kg. After: 38.00 kg.")
+      expect tab.texts(css("td .change")) == ["−78.92 kg", "−29.23 kg", "−353.85 kg", "+500.00 kg"]
+      expect tab.texts(css("td .mark")) == [
+        "Reworked by amendment 1",
+        "Reworked by amendment 1",
+        "Amended by amendment 1: Asha · 50.00 kg",
+      ]
+    }
+
+    tab.set_printing(false)
+    tab.click("Amended by amendment 1: Asha · 50.00 kg")
+    expect tab.address() == "/amendments/1"
+  })
+}
+
+test "every amendment is printed, whatever the screen shows" with scenarios, test_tabs {
+  set_time_limit(2m)
+  play(() => {
+    store = with_a_zero_too_many()
+    for weight in 51..=55 { store.amend(line_was(1, store.asha, Kg(weight))) }
+    tab = store.asha.client.open_tab("/")
+    expect tab.texts(css(".amendments h3")).size == 4
+    tab.set_printing(true)
+    expect tab.texts(css(".amendments h3")).size == 5 and tab.texts(css("button")).is_empty()
+    tab.set_printing(false)
+    tab.click("Show all the amendments")
+    expect tab.texts(css(".amendments h3")).size == 5
+  })
+}
+
+test "a statement adds up with what was oversold or borne" with scenarios, test_tabs {
+  play(() => {
+    store = with_all_of_ashas_sold()
+    store.find(210)
+    store.bimkubwa.witness_amendment(store.propose(line_was(3, store.zuhura, 200)))
+    (ashas, bis) = (store.asha.client.open_tab("/"), store.bimkubwa.client.open_tab("/"))
+    expect ashas.texts(css(".breakdown dd"))
+      == ["100.00 kg", "−96.00 kg", "−16.00 kg", "+12.00 kg", "0.00 kg"]
+    expect ashas.is_visible("Asha oversold 12.00 kg.")
+    expect ashas.is_visible("12.00 kg had been oversold, so this weight was put at zero.")
+    expect bis.texts(css(".breakdown dd"))
+      == ["100.00 kg", "0.00 kg", "−26.00 kg", "−4.00 kg", "70.00 kg"]
+    expect bis.is_visible("4.00 kg of this share is borne for others who had oversold.")
+  })
+}
+
+test "a sale that's moved is shown with its buyer and price to its new grower alone"
+    with scenarios, test_tabs {
+  play(() => {
+    store = village()
+    store.deliver(store.asha, 100)
+    store.deliver(store.bimkubwa, 100)
+    store.sell(store.asha, 50, "Zanea", 800)
+    store.find(135)
+    store.amend(line_was(3, store.bimkubwa, 50))
+    (ashas, bis) = (store.asha.client.open_tab("/"), store.bimkubwa.client.open_tab("/"))
+    expect not ashas.screen().contains("Zanea") and not ashas.screen().contains("TSh")
+    expect bis.is_visible("Zanea · TSh 800 a kg, TSh 40,000 in all")
+    expect bis.is_visible("The sales that have a price come to TSh 40,000.")
+  })
+}
+
+test "a grower who has no line of her own still sees what an amendment gave her"
+    with scenarios, test_tabs {
+  play(() => {
+    store = village()
+    store.deliver(store.asha, 100)
+    store.zuhura.witness(store.reweigh([]))
+    store.amend(line_was(1, store.bimkubwa, 100))
+    tab = store.bimkubwa.client.open_tab("/")
+    expect tab.texts(css(".breakdown dd")) == ["100.00 kg", "0.00 kg", "−100.00 kg", "0.00 kg"]
   })
 }

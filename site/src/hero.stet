@@ -21,6 +21,7 @@ pub view Breakdown(totals: Totals, weight: Kg) {
     <div class="bar" aria-hidden="true">
       <span class="kind-sale" style.flex-grow="{totals.sold.units}"></span>
       <span class="kind-loss" style.flex-grow="{totals.lost.units}"></span>
+      <span class="kind-amendment" style.flex-grow="{totals.borne.units}"></span>
       <span class="kind-delivery" style.flex-grow="{weight.units}"></span>
     </div>
     <dl>
@@ -29,6 +30,14 @@ pub view Breakdown(totals: Totals, weight: Kg) {
       <div class="kind-loss">
         <dt>{translate("Dried away")}</dt><dd>{words.change(-totals.lost)}</dd>
       </div>
+      if totals.oversold > 0 {
+        <div><dt>{translate("Oversold")}</dt><dd>{words.change(totals.oversold)}</dd></div>
+      }
+      if totals.borne > 0 {
+        <div class="kind-amendment">
+          <dt>{translate("Borne for others")}</dt><dd>{words.change(-totals.borne)}</dd>
+        </div>
+      }
       <div class="kind-delivery">
         <dt>{translate("In the store")}</dt><dd>{words.kg(weight)}</dd>
       </div>

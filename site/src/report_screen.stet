@@ -3,18 +3,22 @@ import locale
 import messages { translate }
 import extra/data_table { Query }
 import ../../src/entries { Entry }
-import ../../src/reports { NamedShare, Report }
+import ../../src/reports { NamedShare, Report, RevisedShare, Revision }
 import ./amend_dialog { AmendButton }
 import ./decision_views { Decision }
 import ./entry_views { ChangeOf, What }
 import ./layout { Shell }
-import ./reweighing_views { Figures, Objections, OutcomeBadge, ShareSum, Verdict }
+import ./reweighing_views {
+  Figures, Objections, OutcomeBadge, RevisedSum, RevisionBadge, ReworkedBy, ShareSum, Verdict,
+}
 import ./words
 
 table Say                         | text: Literal? {
   weighed(name: Text, when: Text) | `Weighed by {name}, {when}`
   loads(count: Int)               | `{count, plural, =0 {No loads} one {# load} other {# loads}} on the scale`
   all_shares(loss: Text)          | `The shares add up to {loss}.`
+  amended_by(number: Int)         | `The scale's figure was amended by amendment {number}`
+  all_borne(weight: Text)         | `That includes {weight} that had been oversold.`
 }
 
 Say is translated
@@ -30,8 +34,11 @@ view ReportScreen(number: Int) at "/reweighings/{number}" in Shell {
       <p>{say(:weighed(locale.list(@report.weighed_by), words.moment(@summary.at)))}</p>
     </hgroup>
     <OutcomeBadge outcome={@summary.outcome}/>
+    <RevisionBadge summary={@summary}/>
   </header>
+  if @summary.revision is some(revision) { <RevisedFigures revision={revision}/> }
   <div class="card stack">
+    if @summary.revision is not none { <h2>{translate("As first witnessed")}</h2> }
     <Figures in_book={@summary.in_book} found={@summary.found}/>
     <details>
       <summary>{say(:loads(@report.loads.size))}</summary>
@@ -54,6 +61,18 @@ view ReportScreen(number: Int) at "/reweighings/{number}" in Shell {
     </div>
   }
   if @summary.outcome is not :withdrawn(..) { <Shares report={@report}/> }
+  if @summary.revision is not none { <RevisedShares shares={@report.revised_shares}/> }
+}
+
+view RevisedFigures(revision: Revision) {
+  <div class="card stack revised">
+    <h2>{translate("As reworked")}</h2>
+    <Figures in_book={revision.in_book} found={revision.found}/>
+    if revision.amended_by is some(number) {
+      <a class="mark" href="/amendments/{number}">{say(:amended_by(number))}</a>
+    }
+    if revision.amended_by != revision.reworked_by { <ReworkedBy number={revision.reworked_by}/> }
+  </div>
 }
 
 // These changed what the scale was compared with, so they're all on one page.
@@ -88,28 +107,37 @@ view EnteredCell(entry: Entry, field: Text) {
   }
 }
 
-view Shares(report: Report) {
-  live columns = [
+fn share_columns() -> List<data_table.Column> {
+  [
     data_table.column("name", translate("Grower")),
     data_table.column("had", translate("Had")),
     data_table.column("loss", translate("Share")),
     data_table.column("left", translate("Left")),
   ]
+}
+
+view Shares(report: Report) {
+  live is_reworked = report.summary.revision is not none
+  live columns = share_columns()
   live table =
     data_table.table(report.shares, share => share.grower_id, @columns, default_sort: "name")
 
   <section class="stack">
     <h2>{translate("Your share")}</h2>
+    if @is_reworked { <h3>{translate("As first witnessed")}</h3> }
     if report.own_share is some(share) {
       <ShareSum summary={report.summary} share={share}/>
     } else {
-      <p class="muted">
-        {translate("You had no seaweed in this pile, so you bear none of its loss.")}
-      </p>
+      <NoShare/>
+    }
+    if @is_reworked {
+      <h3>{translate("As reworked")}</h3>
+      if report.own_revised_share is some(share) { <RevisedSum share={share}/> } else { <NoShare/> }
     }
   </section>
   <section class="stack">
     <h2>{translate("Everyone's shares, in kg")}</h2>
+    if @is_reworked { <h3>{translate("As first witnessed")}</h3> }
     <data_table.Table
       table={@table}
       label={translate("Shares")}
@@ -122,6 +150,10 @@ view Shares(report: Report) {
   </section>
 }
 
+view NoShare() {
+  <p class="muted">{translate("You had no seaweed in this pile, so you bear none of its loss.")}</p>
+}
+
 view ShareCell(share: NamedShare, field: Text) {
   match field {
     "name" => <a href="/growers/{share.grower_id}">{share.name}</a>
@@ -129,4 +161,27 @@ view ShareCell(share: NamedShare, field: Text) {
     "loss" => <span class="change change-loss">{words.figure(share.loss)}</span>
     else => "{words.figure(share.left)}"
   }
+}
+
+view RevisedShares(shares: List<RevisedShare>) {
+  live columns = share_columns()
+  live table = data_table.table(shares, share => share.grower_id, @columns, default_sort: "name")
+  live borne = shares.sum(share => share.borne)
+
+  <div class="stack revised">
+    <h3>{translate("As reworked")}</h3>
+    <data_table.Table table={@table} label={translate("As reworked")} cards={false} class="fits">
+      view cell(share, field) {
+        match field {
+          "name" => <a href="/growers/{share.grower_id}">{share.name}</a>
+          "had" => "{words.figure(share.had)}"
+          "loss" => <span class="change change-loss">{words.figure(share.loss)}</span>
+          else => "{words.figure(share.left)}"
+        }
+      }
+    </data_table.Table>
+    if @table.page_count > 1 { <data_table.Footer table={@table}/> }
+    <p class="muted">{say(:all_shares(words.kg(shares.sum(share => share.loss))))}</p>
+    if @borne > 0 { <p class="muted">{say(:all_borne(words.kg(@borne)))}</p> }
+  </div>
 }

@@ -317,3 +317,31 @@ test "a reweighing lists all that was recorded during its weighing, and nothing 
     for (number, during) in recorded { expect_listed(tab, number, during) }
   })
 }
+
+// ## After an amendment
+
+test "a reweighing keeps its figures, beside those that it's been amended to"
+    with scenarios, test_tabs {
+  play(() => {
+    store = village()
+    store.deliver(store.asha, 60)
+    store.deliver(store.bimkubwa, 40)
+    store.find(9)
+    store.find(8)
+    store.amend(:scale(1, 90))
+    tab = store.asha.client.open_tab("/reweighings")
+    expect tab.texts(css("li .badge")) == ["Witnessed", "Reworked", "Witnessed", "Amended"]
+    tab.click("Reweighing 1")
+    expect tab.texts(css(".figures dd"))
+      == ["100.00 kg", "90.00 kg", "10.00 kg 10%", "100.00 kg", "9.00 kg", "91.00 kg 91%"]
+    expect tab.texts(css(".share dd, .revised-share dd"))
+      == ["60.00 kg", "−54.60 kg", "5.40 kg", "60.00 kg", "−6.00 kg", "54.00 kg"]
+    expect tab.texts(css(".revised td"))
+      == ["Asha", "60.00", "6.00", "54.00", "Bimkubwa", "40.00", "4.00", "36.00"]
+    tab.click("The scale's figure was amended by amendment 1")
+    expect tab.is_visible("Nobody's weight changes.")
+    tab.visit("/reweighings/2")
+    tab.click("Reworked by amendment 1")
+    expect tab.address() == "/amendments/1"
+  })
+}

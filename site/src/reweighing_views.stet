@@ -2,7 +2,7 @@
 import messages { translate }
 import ../../share/kilograms { Kg }
 import ../../src/entries { Entry }
-import ../../src/reports { NamedShare, Objection, Outcome, Summary }
+import ../../src/reports { NamedShare, Objection, Outcome, RevisedShare, Summary }
 import ./words
 
 table Say                                         | text: Literal? {
@@ -12,6 +12,9 @@ table Say                                         | text: Literal? {
   witnessed(name: Text, when: Text)               | `Witnessed by {name}, {when}`
   withdrawn(name: Text, when: Text, reason: Text) | `Withdrawn by {name}, {when}: {reason}`
   objects(name: Text, reason: Text)               | `{name} objected: {reason}`
+  reworked_by(number: Int)                        | `Reworked by amendment {number}`
+  oversold_here(weight: Text)                     | `{weight} had been oversold, so this weight was put at zero.`
+  borne_here(weight: Text)                        | `{weight} of this share is borne for others who had oversold.`
 }
 
 Say is translated
@@ -28,6 +31,18 @@ pub view OutcomeBadge(outcome: Outcome) {
     :witnessed(..) => <span class="badge success">{translate("Witnessed")}</span>
     :withdrawn(..) => <span class="badge">{translate("Withdrawn")}</span>
   }
+}
+
+pub view RevisionBadge(summary: Summary) {
+  if summary.revision is some(revision) {
+    <span class="badge warning">
+      {if revision.amended_by is none { translate("Reworked") } else { translate("Amended") }}
+    </span>
+  }
+}
+
+pub view ReworkedBy(number: Int) {
+  <a class="mark" href="/amendments/{number}">{say(:reworked_by(number))}</a>
 }
 
 pub view Objections(objections: List<Objection>) {
@@ -74,12 +89,25 @@ pub fn is_large_loss(in_book: Kg, found: Kg) -> Bool { (in_book - found) * 5 > i
 pub view ShareSum(summary: Summary, share: NamedShare) {
   live part = words.percent(share.had, summary.in_book)
 
-  <dl class="sum share">
-    <div><dt>{translate("Had")}</dt><dd>{words.kg(share.had)}</dd></div>
-    <div class="dried">
-      <dt>{translate("Share of the loss")}</dt><dd>{words.change(-share.loss)}</dd>
-    </div>
-    <div><dt>{translate("Left")}</dt><dd>{words.kg(share.left)}</dd></div>
-  </dl>
+  <Sum had={share.had} loss={share.loss} left={share.left} class="share"/>
   <p class="muted">{say(:part_of_pile(words.kg(share.had), words.kg(summary.in_book), @part))}</p>
+}
+
+// The same in the amended book.
+pub view RevisedSum(share: RevisedShare) {
+  <Sum had={share.had} loss={share.loss} left={share.left} class="revised-share"/>
+  if share.had < 0 {
+    <p class="muted">{say(:oversold_here(words.kg(-share.had)))}</p>
+  }
+  if share.borne > 0 {
+    <p class="muted">{say(:borne_here(words.kg(share.borne)))}</p>
+  }
+}
+
+view Sum(had: Kg, loss: Kg, left: Kg, ...dl) {
+  <dl class="sum" ...>
+    <div><dt>{translate("Had")}</dt><dd>{words.kg(had)}</dd></div>
+    <div class="dried"><dt>{translate("Share of the loss")}</dt><dd>{words.change(-loss)}</dd></div>
+    <div><dt>{translate("Left")}</dt><dd>{words.kg(left)}</dd></div>
+  </dl>
 }

@@ -7,7 +7,7 @@ import ../../src/scale
 import ../../src/reports { Summary }
 import ./entry_views { KindIcon }
 import ./layout { Shell }
-import ./reweighing_views { OutcomeBadge }
+import ./reweighing_views { OutcomeBadge, RevisionBadge }
 import ./words
 
 view ReweighingsScreen() at "/reweighings" in Shell {
@@ -55,6 +55,7 @@ view SummaryRow(summary: Summary) {
         {words.change(-summary.loss)}
       </span>
       <OutcomeBadge outcome={summary.outcome}/>
+      <RevisionBadge summary={summary}/>
     </span>
   </li>
 }

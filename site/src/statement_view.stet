@@ -2,30 +2,32 @@
 // gets all of it.
 import messages { translate }
 import extra/data_table { Query }
-import ../../src/statements { Effect, Statement, StatementLine }
+import ../../src/statements { AmendmentEffect, Effect, Statement, StatementLine }
+import ./amendment_views { ReplacedBy, WrittenAndRight }
 import ./chart { Chart }
 import ./entry_views { ChangeOf, What }
 import ./hero { Breakdown, Hero }
-import ./reweighing_views { OutcomeBadge, ShareSum }
+import ./reweighing_views { OutcomeBadge, RevisedSum, ReworkedBy, ShareSum }
 import ./words
 
-table Say                            | text: Literal? {
-  held_back(share: Text, free: Text) | `{share} is held back until a reweighing is witnessed. {free} can be sold.`
-  pile_lost(day: Text, loss: Text)   | `{day}. The whole pile lost {loss}.`
-  proceeds(amount: Text)             | `The sales that have a price come to {amount}.`
-  show_all(count: Int)               | `Show all {count}`
+table Say                                     | text: Literal? {
+  held_back(share: Text, free: Text)          | `{share} is held back until a reweighing is witnessed. {free} can be sold.`
+  pile_lost(day: Text, loss: Text)            | `{day}. The whole pile lost {loss}.`
+  proceeds(amount: Text)                      | `The sales that have a price come to {amount}.`
+  show_all(count: Int)                        | `Show all {count}`
+  held_for_amendment(share: Text, free: Text) | `{share} is held back until an amendment is witnessed. {free} can be sold.`
+  from_to(before: Text, after: Text)          | `Weight before: {before}. After: {after}.`
 }
 
 Say is translated
 
 pub view StatementView(statement: Statement, label: Str, has_print_button: Bool = false) {
   <Hero label={label} weight={statement.weight}>
-    if statement.held_back > 0 {
-      free = statement.weight - statement.held_back
-      <p class="hero-note">{say(:held_back(words.kg(statement.held_back), words.kg(free)))}</p>
-    }
+    if statement.held_back > 0 { <p class="hero-note">{held_back(statement)}</p> }
   </Hero>
-  if statement.lines.is_empty() {
+  if statement.lines.is_empty()
+      and statement.amendments.is_empty()
+      and statement.effects.is_empty() {
     <p class="empty">
       {translate(
         "Nothing has been delivered yet. Each delivery appears here as soon as the storekeeper records it."
@@ -33,6 +35,7 @@ pub view StatementView(statement: Statement, label: Str, has_print_button: Bool 
     </p>
   } else {
     <Breakdown totals={statement.totals} weight={statement.weight}/>
+    if not statement.amendments.is_empty() { <Amendments effects={statement.amendments}/> }
     <Effects effects={statement.effects}/>
     <Chart days={statement.days}/>
     <Lines
@@ -43,7 +46,53 @@ pub view StatementView(statement: Statement, label: Str, has_print_button: Bool 
   }
 }
 
+fn held_back(statement: Statement) -> Text {
+  (share, free) = (words.kg(statement.held_back), words.kg(statement.weight - statement.held_back))
+  is_amending = statement.amendments.any(effect => effect.summary.outcome is :waiting)
+  if is_amending { say(:held_for_amendment(share, free)) } else { say(:held_back(share, free)) }
+}
+
 const effects_at_first = 4
+
+view Amendments(effects: List<AmendmentEffect>) {
+  var shows_all = false
+
+  <section class="stack amendments">
+    <h2>{translate("What each amendment changed")}</h2>
+    <div class="effects">
+      for i, effect in effects key effect.summary.number {
+        <AmendmentCard effect={effect} class.paper-only={not @shows_all and i >= effects_at_first}/>
+      }
+    </div>
+    if not @shows_all and effects.size > effects_at_first {
+      <button class="screen-only" on.click={@shows_all = true}>
+        {translate("Show all the amendments")}
+      </button>
+    }
+  </section>
+}
+
+view AmendmentCard(effect: AmendmentEffect, ...article) {
+  live summary = effect.summary
+
+  <article class="card stack" class.decision={@summary.outcome is :waiting} ...>
+    <div>
+      <div class="row">
+        <h3>
+          <a href="/amendments/{@summary.number}">{amendment_views.title(@summary.number)}</a>
+        </h3>
+        <span class="end"><OutcomeBadge outcome={@summary.outcome}/></span>
+      </div>
+      <p class="muted">"{words.day(@summary.at)}. {amendment_views.topic(@summary.subject)}."</p>
+    </div>
+    <WrittenAndRight subject={@summary.subject}/>
+    <p>{say(:from_to(words.kg(effect.account.before), words.kg(effect.account.after)))}</p>
+    if effect.account.oversold != effect.account.oversold_before {
+      <p class="alert warning">{amendment_views.oversold(effect.account)}</p>
+    }
+    <ReplacedBy summary={@summary}/>
+  </article>
+}
 
 view Effects(effects: List<Effect>) {
   var shows_all = false
@@ -79,7 +128,12 @@ view EffectCard(effect: Effect, ...article) {
       </div>
       <p class="muted">{say(:pile_lost(words.day(@summary.at), words.kg(@summary.loss)))}</p>
     </div>
+    if effect.revised is not none { <h4>{translate("As first witnessed")}</h4> }
     <ShareSum summary={@summary} share={effect.share}/>
+    if effect.revised is some(share) and @summary.revision is some(revision) {
+      <h4><ReworkedBy number={revision.reworked_by}/></h4>
+      <RevisedSum share={share}/>
+    }
   </article>
 }
 

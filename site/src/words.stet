@@ -24,7 +24,9 @@ pub fn kind(of: Kind) -> Text {
   }
 }
 
-pub fn way(of: Way) -> Text { kind(if of is :delivery { :delivery } else { :sale }) }
+pub fn way(of: Way) -> Text {
+  kind(if of is :delivery { :delivery } else { :sale })
+}
 
 pub fn figure(weight: Kg) -> Text { locale.number(weight, decimals: 2) }
 pub fn kg(weight: Kg) -> Text { "{figure(weight)} kg" }
