@@ -7,10 +7,12 @@ import ./account { signed_in }
 import ./main { play }
 import ./people { Member, added }
 import ./scale { Tally }
-import ./village { Village, village }
+import ./village { Village, version, village }
+import ./amending
 import ./corrections
 import ./desk
 import ./entries
+import ./proposing { Bookmark, Request }
 import ./reports
 import ./witnessing
 
@@ -38,8 +40,9 @@ test "each route refuses those whom it isn't for" with scenarios {
 test "no request breaks a rule, panics or gets a 500" (seed: request_search.Seed) with scenarios {
   set_time_limit(10m)
 
-  // A witness needn't save here, since the next search is for that.
-  request_search.run(play, seed, set_up_users, except: ["POST /_calls/witnessing/witness"])
+  // A witness needn't save here, since the next searches are for that.
+  elsewhere = deciding_an_amendment + ["POST /_calls/witnessing/witness"]
+  request_search.run(play, seed, set_up_users, except: elsewhere)
 }
 
 // The search can't follow a reweighing's number from one reply to the next request, so it has to
@@ -49,13 +52,37 @@ test "no request breaks a rule while a loss waits for its witness" (seed: reques
   set_time_limit(10m)
 
   // These needn't save here, since the search above reaches them.
-  elsewhere = [
+  elsewhere = deciding_an_amendment + [
     "POST /_calls/account/change_password",
+    "POST /_calls/proposing/propose",
     "POST /_calls/scale/abandon",
     "POST /_calls/scale/finish",
     "POST /_calls/scale/remove_load",
   ]
   request_search.run(play, seed, set_up_waiting_loss, except: elsewhere, requests: 300)
+}
+
+const deciding_an_amendment: List<Text> = [
+  "POST /_calls/amending/object",
+  "POST /_calls/amending/withdraw",
+  "POST /_calls/amending/witness",
+]
+
+test "no request breaks a rule while an amendment waits for its witness" (seed: request_search.Seed)
+    with scenarios {
+  set_time_limit(10m)
+
+  // These needn't save here, since the searches above reach them.
+  elsewhere = [
+    "POST /_calls/account/change_password",
+    "POST /_calls/scale/abandon",
+    "POST /_calls/scale/finish",
+    "POST /_calls/scale/remove_load",
+    "POST /_calls/witnessing/object",
+    "POST /_calls/witnessing/withdraw",
+    "POST /_calls/witnessing/witness",
+  ]
+  request_search.run(play, seed, set_up_waiting_amendment, except: elsewhere, requests: 300)
 }
 
 // The first test lets a `:shared` route send anything. This one plays a scene twice, changing only
@@ -72,6 +99,7 @@ test "only the chair can tell what someone's phone number is" with scenarios {
     )
 
     work_in_the_store(keeper.client, asha)
+    try_to_propose(asha.client)
     change_password(asha.client)
   })
 }
@@ -94,6 +122,33 @@ test "another grower can't tell who bought someone's seaweed, or for how much" w
     if is_at_the_scale { store.zuhura.witness(store.finish(store.juma)) }
     try_the_scale(store)
     store.zuhura.witness(store.reweigh([4]))
+    try_to_propose(store.zuhura.client)
+    change_password(store.zuhura.client)
+  })
+}
+
+test "nor can she tell that of a sale that an amendment adds, or moves" with scenarios {
+  set_time_limit(5m)
+  two_worlds.run(play, worlds => {
+    store = village()
+    for grower in [copy store.asha, copy store.bimkubwa] { store.deliver(grower, 10) }
+    store.find(9)
+    (keeper, request) =
+      (copy store.juma.client, Request.forgotten(1, :sale, version(store.asha, 5)))
+    seen = Seen.of(keeper.send(Server.proposing.preview(request)).bookmark)
+    _ = worlds.secretly_either(
+      owner: keeper,
+      outsiders: [store.zuhura.client, anonymous()],
+      () => keeper.post_call(Server.proposing.propose(request, "A slip", seen, "Zanea", 800)),
+      () => keeper.post_call(Server.proposing.propose(request, "A slip", seen, "Birr", 650)),
+    )
+
+    store.zuhura.client.send(Server.amending.object(1, "I'm not sure"))
+    store.zuhura.witness_amendment(1)
+    store.amend(:entry(:added(1, 1), version(store.bimkubwa, 5)))
+    store.withdraw_amendment(store.propose(:entry(:added(1, 1), version(store.zuhura, 0))))
+    try_the_scale(store)
+    try_to_propose(store.zuhura.client)
     change_password(store.zuhura.client)
   })
 }
@@ -101,6 +156,11 @@ test "another grower can't tell who bought someone's seaweed, or for how much" w
 // `two_worlds` can't find arguments for these calls by itself, so the scenes make them.
 fn change_password(client: TestClient) {
   client.send(Server.account.change_password("a-password", "another-password"))
+}
+
+fn try_to_propose(outsider: TestClient) {
+  seen = Seen.of(Bookmark { lines: 0, amendments: 0 })
+  expect outsider.send(Server.proposing.propose(:scale(1, 1), "A slip", seen)) fails _
 }
 
 fn try_the_scale(store: Village) {
@@ -150,7 +210,24 @@ fn set_up_waiting_loss(name: Str) -> Customer {
   Customer { people: [grower.client, keeper, signed_in("chair")] }
 }
 
-// Passes through each stage of a reweighing, so that the tests above can find their way to it.
+fn set_up_waiting_amendment(name: Str) -> Customer {
+  (grower, keeper) = (added(name), added("keeper-{name}", :storekeeper).client)
+  if keeper.send(Server.reports.activity()) is :amending(number, _) {
+    grower.witness_amendment(number)
+  }
+
+  keeper.send(Server.desk.deliver(grower.id, 3))
+  reweighing = reweigh(keeper)
+  grower.witness(reweighing)
+  keeper.send(Server.desk.deliver(grower.id, 3))
+  _ = propose(keeper, :scale(reweighing, 0.5))
+  keeper.send(Server.desk.sell(grower.id, 0.5, "", 800))
+  keeper.send(Server.desk.deliver(grower.id, 2))
+  Customer { people: [grower.client, keeper, signed_in("chair")] }
+}
+
+// Passes through each stage of a reweighing and an amendment, so that the tests above can find
+// their way to it.
 fn work_in_the_store(keeper: TestClient, grower: Member) {
   keeper.send(Server.desk.deliver(grower.id, 3))
   keeper.send(Server.desk.sell(grower.id, 1, "", 800))
@@ -161,7 +238,21 @@ fn work_in_the_store(keeper: TestClient, grower: Member) {
   disputed = reweigh(keeper)
   grower.client.send(Server.witnessing.object(disputed, "A sack was missed"))
   keeper.send(Server.witnessing.withdraw(disputed, "So it was"))
+  reweighing = reweigh(keeper)
+  grower.witness(reweighing)
+
+  // The access test skips what only works once, if a later reply names the grower. With another
+  // reweighing after it, this one's figure affects nobody, so its preview names nobody.
   grower.witness(reweigh(keeper))
+  doubted = propose(keeper, :scale(reweighing, 2))
+  grower.client.send(Server.amending.object(doubted, "It was less"))
+  keeper.send(Server.amending.withdraw(doubted, "So it was"))
+  grower.witness_amendment(propose(keeper, :scale(reweighing, 1.5)))
+}
+
+fn propose(keeper: TestClient, request: Request) -> Int {
+  seen = Seen.of(keeper.send(Server.proposing.preview(request)).bookmark)
+  keeper.send(Server.proposing.propose(request, "A slip", seen))
 }
 
 fn reweigh(keeper: TestClient) -> Int {

@@ -4,13 +4,15 @@ import calls { CallError, Seen }
 import tasks
 import server/scenarios { anonymous }
 import ./account
+import ./amending
 import ./codes { new_code, works }
 import ./corrections
 import ./desk
 import ./main { play }
 import ./people { added, member }
+import ./proposing { Request }
 import ./scale
-import ./village { Village, is_refused, village }
+import ./village { Village, is_refused, line_was, village, with_the_wrong_name }
 import ./witnessing
 
 fn stocked() -> Village {
@@ -100,6 +102,68 @@ test "a sale at the moment of witnessing takes what's free, and no more" with sc
     expect is_witnessed and is_sold != is_greedy
     expect store.weights()
       == if is_sold { "0.00 + 36.00 + 0.00 = 36.00" } else { "54.00 + 36.00 + 0.00 = 90.00" }
+  }))
+}
+
+type Rival = witness | withdrawal | sale | greedy_sale
+
+test "an amendment counts once or not at all, whatever else happens as it's witnessed"
+    with scenarios {
+  rival = each(Rival.witness, :withdrawal, :sale, :greedy_sale)
+  simulate(only: [], () => play(() => {
+    store = with_the_wrong_name()
+    number = store.propose(line_was(2, store.bimkubwa, 50))
+    (is_witnessed, is_accepted) = at_once(
+      () => store.zuhura.witness_amendment(number),
+      () => match rival {
+        :witness => store.asha.witness_amendment(number)
+        :withdrawal => store.withdraw_amendment(number)
+        :sale => store.sell(store.asha, 90)
+        :greedy_sale => store.sell(store.asha, 90.01)
+      },
+    )
+
+    expect match rival {
+      :witness | :withdrawal => is_witnessed != is_accepted
+      :sale => is_witnessed and is_accepted
+      :greedy_sale => is_witnessed and not is_accepted
+    }
+
+    expect store.weights() == match rival {
+      :withdrawal if is_accepted => "135.00 + 45.00 + 0.00 = 180.00"
+      :sale => "0.00 + 90.00 + 0.00 = 90.00"
+      else => "90.00 + 90.00 + 0.00 = 180.00"
+    }
+  }))
+}
+
+type Opening = proposal | weighing | correction
+
+test "a proposal isn't saved beside another, a weighing, or the striking out of a line"
+    with scenarios {
+  other = each(Opening.proposal, :weighing, :correction)
+  simulate(only: [], () => play(() => {
+    store = with_the_wrong_name()
+    store.deliver(store.zuhura, 5)
+    (keeper, request) = (copy store.juma.client, Request.scale(1, 100))
+    seen = Seen.of(keeper.send(Server.proposing.preview(request)).bookmark)
+    (is_proposed, is_accepted) = at_once(
+      () => {
+        _ = keeper.send(Server.proposing.propose(request, "A slip", seen))
+      },
+      () => match other {
+        :proposal => {
+          _ = keeper.send(Server.proposing.propose(:scale(1, 90), "A slip", seen))
+        }
+        :weighing => keeper.send(Server.scale.start())
+        :correction => store.strike_out(6)
+      },
+    )
+
+    expect is_proposed != is_accepted
+    if not is_proposed { return }
+    store.zuhura.witness_amendment(1)
+    expect store.weights() == "75.00 + 25.00 + 5.00 = 105.00"
   }))
 }
 
