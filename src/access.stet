@@ -58,18 +58,14 @@ pub fn amendment_standing(db: State, id: Str, rank: Int, proposal: Proposal) -> 
 // A delivery that was recorded after `last_line` doesn't count, since it could still be struck out
 // once she had witnessed.
 fn had_delivered(db: State, id: Str, last_line: Int) -> Bool {
+  claim result
+    == (db.has_written_delivery(id, last_line) or amendments.has_delivery(db.amendments, id))
+
   has_a_delivery_as_written(db, id, last_line) or amendments.gave_a_delivery(db.amendments, id)
 }
 
 fn has_a_delivery_as_written(db: State, id: Str, last_line: Int) -> Bool {
-  claim result == any number: Int {
-    db.lines.row(number) is some(line)
-      and line.grower_id == id
-      and line.cause is :delivery
-      and number <= last_line
-      and not db.has_correction_of(number)
-      and not amendments.is_amended(db.amendments, :line(number))
-  }
+  claim result == db.has_written_delivery(id, last_line)
 
   db.lines.all_with_key(it => it.grower, id).to_list().any(((number, line)) => {
     line.cause is :delivery

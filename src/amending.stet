@@ -1,8 +1,9 @@
 // What becomes of an amendment: a grower witnesses it, or the storekeeper withdraws it.
 import calls
 import server/backend { Tx }
+import server/store
 import ./access
-import ./amendments { Account, Amendment, Proposal, Reworked }
+import ./amendments { Account, Amendment, Figures, Proposal, Reworked }
 import ./book
 import ./lines { Reason }
 import ./reweighings { Status }
@@ -20,10 +21,9 @@ export mutation witness(edit db: State, edit tx: Tx, number: Int) {
 
   proposal = still_waiting(db, number)
   access.check_amendment_witness(db, tx, proposal)
-
-  for (reweighing, figures) in reworking.changed_reweighings(db, proposal) {
-    db.reworked.put(reweighing, Reworked { amendment: number, figures })
-  }
+  if db.waiting() is not none { panic("only one thing waits at a time") }
+  changed = reworking.changed_reweighings(db, proposal)
+  keep_reworked(edit db.reworked, number, changed)
 
   // This comes before the lines, since it frees what was held back.
   status = Status.witnessed(by: tx.user_id, at: tx.now)
@@ -54,6 +54,30 @@ export mutation withdraw(edit db: State, edit tx: Tx, number: Int, reason: Reaso
   proposal = still_waiting(db, number)
   status = Status.withdrawn(by: tx.user_id, at: tx.now, reason: reason)
   db.amendments.put(number, Amendment { proposal, status })
+}
+
+fn keep_reworked(
+  edit reworked: store.Table<Int, Reworked>,
+  amendment: Int,
+  changed: [(Int, Figures)],
+) {
+  claim only_adds(old reworked, reworked, amendment)
+
+  for (reweighing, figures) in changed {
+    invariant only_adds(old reworked, reworked, amendment)
+
+    reworked.put(reweighing, Reworked { amendment, figures })
+  }
+}
+
+spec fn only_adds(
+  before: store.Table<Int, Reworked>,
+  after: store.Table<Int, Reworked>,
+  amendment: Int,
+) -> Bool {
+  after.has_same_origin(before) and every key: Int {
+    after.row(key) == before.row(key) or after.row(key)?.amendment == amendment
+  }
 }
 
 fn write_changes(edit db: State, tx: Tx, number: Int, accounts: [Account]) {

@@ -125,7 +125,7 @@ pub spec fn is_amended(amendments: Amendments, origin: Origin) -> Bool {
   any number: Int { witnessed_entry(amendments, number)?.origin == origin }
 }
 
-spec fn is_last(amendments: Amendments, number: Int, origin: Origin) -> Bool {
+pub spec fn is_last(amendments: Amendments, number: Int, origin: Origin) -> Bool {
   every other: Int {
     if witnessed_entry(amendments, other)?.origin == origin { other <= number }
   }
@@ -137,14 +137,18 @@ spec fn witnessed_entry(amendments: Amendments, number: Int) -> EntryFix? {
 }
 
 // Whether an entry that was amended or added is a delivery of hers today.
-pub fn gave_a_delivery(amendments: Amendments, grower_id: Str) -> Bool {
-  claim result == any number: Int {
+pub spec fn has_delivery(amendments: Amendments, grower_id: Str) -> Bool {
+  any number: Int {
     witnessed_entry(amendments, number) is some(entry)
       and entry.way is :delivery
       and entry.right.grower_id == grower_id
       and entry.right.weight > 0
       and is_last(amendments, number, entry.origin)
   }
+}
+
+pub fn gave_a_delivery(amendments: Amendments, grower_id: Str) -> Bool {
+  claim result == has_delivery(amendments, grower_id)
 
   amendments.all().keys().any(number => {
     fix_of(amendments, number) is :entry(entry)

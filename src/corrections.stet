@@ -81,6 +81,9 @@ fn is_reworked(db: State, number: Int) -> Bool {
 
   for row in db.amendments.all().reversed() {
     if row.read(it => it.status is not :withdrawn(..) and number <= it.proposal.last_line) {
+      prove db.amendments.row(row.key()) is some(found)
+        and found.status is not :withdrawn(..)
+        and number <= found.proposal.last_line
       return true
     }
   }

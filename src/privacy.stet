@@ -32,7 +32,8 @@ fn with_other_deal(db: State, user: User, sale: Origin, other: Deal) -> State? {
   var changed = copy db
   match sale {
     :line(number) => changed.deals.put(number, Private(first_seller, other))
-    :added(amendment, _) => changed.added_deals.put(amendment, Private(first_seller, other))
+    :added(amendment, reweighing) =>
+      changed.added_deals.put((amendment, reweighing), Private(first_seller, other))
   }
 
   changed
@@ -105,6 +106,20 @@ pub fn statement_hides_deals(
   claim result
 
   changed = with_other_deal(db, user, sale, other) else return proof_only(true)
+
+  // A statement is too large to compare all at once, so its lists are compared first.
+  numbered = statements.lines_of(db.lines, grower_id)
+  shown =
+    (statements.entries_of(db, user, numbered), statements.entries_of(changed, user, numbered))
+  prove identical(shown.0, shown.1)
+  amended = (
+    statements.amendments_of(db, user, grower_id),
+    statements.amendments_of(changed, user, grower_id),
+  )
+  prove identical(amended.0, amended.1)
+  effects = (statements.effects_of(db, grower_id), statements.effects_of(changed, grower_id))
+  prove identical(effects.0, effects.1)
+
   before = outcome(() => statements.of(user, db, now, grower_id))
   after = outcome(() => statements.of(user, changed, now, grower_id))
   proof_only(identical(before, after))
@@ -120,6 +135,18 @@ pub fn own_statement_hides_deals(
   claim result
 
   changed = with_other_deal(db, user, sale, other) else return proof_only(true)
+
+  // Likewise.
+  numbered = statements.lines_of(db.lines, user.id)
+  shown =
+    (statements.entries_of(db, user, numbered), statements.entries_of(changed, user, numbered))
+  prove identical(shown.0, shown.1)
+  amended =
+    (statements.amendments_of(db, user, user.id), statements.amendments_of(changed, user, user.id))
+  prove identical(amended.0, amended.1)
+  effects = (statements.effects_of(db, user.id), statements.effects_of(changed, user.id))
+  prove identical(effects.0, effects.1)
+
   before = outcome(() => statements.own(user, db, now))
   after = outcome(() => statements.own(user, changed, now))
   proof_only(identical(before, after))

@@ -67,14 +67,18 @@ export mutation propose(
 
   number = db.amendments.size() + 1
   db.amendments.insert(number, Amendment { proposal })
-  if request is :forgotten(_, :sale, sold) {
-    db.added_deals.insert(number, Private(sold.grower_id, Deal { buyer, price }))
+  if request is :forgotten(reweighing, :sale, sold) {
+    db.added_deals.insert((number, reweighing), Private(sold.grower_id, Deal { buyer, price }))
   }
 
   number
 }
 
 fn accounts_for(db: State, fix: Fix) -> List<Account> {
+  claim if succeeds {
+    result.all(account => account.before == db.weight_of(account.grower_id))
+  }
+
   amended = amendments.last_witnessed(db.amendments)
   var accounts = List<Account>()
   for grower_id, sums in reworking.rework(db, fix, db.lines.size()).totals {

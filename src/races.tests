@@ -4,7 +4,6 @@ import calls { CallError, Seen }
 import tasks
 import server/scenarios { anonymous }
 import ./account
-import ./amending
 import ./codes { new_code, works }
 import ./corrections
 import ./desk

@@ -5,7 +5,7 @@ import server/backend { User }
 import server/store
 import ../share/kilograms { Amount, Kg, Weight }
 import ./access { Standing }
-import ./amendments { ReworkedShare }
+import ./amendments { Amendments, Reworked, ReworkedShare }
 import ./entries { Entry }
 import ./lines { Line, Lines, Reason }
 import ./reweighings { Finding, Reweighing, Status }
@@ -176,13 +176,17 @@ pub fn summary(db: State, number: Int, reweighing: Reweighing) -> Summary {
     found: finding.found,
     loss: finding.in_book - finding.found,
     outcome: outcome(db, reweighing.status),
-    revision: db.reworked.read(number, row => Revision {
-      reworked_by: row.amendment,
-      amended_by: amendments.last_of_figure(db.amendments, number)?.0,
-      in_book: row.figures.in_book,
-      found: row.figures.found,
-    }),
+    revision: revision(db.reworked, db.amendments, number),
   }
+}
+
+fn revision(reworked: store.Table<Int, Reworked>, all: Amendments, number: Int) -> Revision? {
+  reworked.read(number, row => Revision {
+    reworked_by: row.amendment,
+    amended_by: amendments.last_of_figure(all, number)?.0,
+    in_book: row.figures.in_book,
+    found: row.figures.found,
+  })
 }
 
 pub fn outcome(db: State, status: Status) -> Outcome {

@@ -2,7 +2,7 @@
 // says whether one rule holds, and state.stet gives it its name. They're written apart from the
 // code that they check, so that one slip doesn't change both.
 import server/saved_state { Tx }
-import ./amendments { Amendment, Fix, Origin, Proposal, Version }
+import ./amendments { Amendment, Amendments, Fix, Origin, Proposal, Version }
 import ./reweighings { Finding }
 import ./roles { Role }
 import ./state { State }
@@ -168,21 +168,45 @@ pub fn is_another_grower(db: State, tx: Tx, finding: Finding) -> Bool {
 
 // It goes by the book as amended.
 fn has_a_delivery(db: State, id: Str, last_line: Int) -> Bool {
-  all = db.amendments.all().to_list()
+  has_a_delivery_as_written(db, id, last_line) or has_a_delivery_as_amended(db.amendments, id)
+}
+
+fn has_a_delivery_as_written(db: State, id: Str, last_line: Int) -> Bool {
+  claim result == db.has_written_delivery(id, last_line)
+
   db.lines.all().to_list().any(((number, line)) => {
     number <= last_line
       and line.grower_id == id
       and line.cause is :delivery
       and not db.is_struck_out(number)
-      and not all.any(((_, row)) => amends(row, :line(number)))
+      and not is_amended(db.amendments, :line(number))
   })
-    or all.any(((number, row)) => {
-      row.status is :witnessed(..)
-        and row.proposal.fix is :entry(entry)
-        and entry.way is :delivery
-        and part_of(entry.right, id) > 0
-        and not all.any(((other, later)) => other > number and amends(later, entry.origin))
-    })
+}
+
+fn is_amended(all: Amendments, origin: Origin) -> Bool {
+  claim result == amendments.is_amended(all, origin)
+
+  all.all().to_list().any(((_, row)) => amends(row, origin))
+}
+
+fn has_a_delivery_as_amended(all: Amendments, id: Str) -> Bool {
+  claim result == amendments.has_delivery(all, id)
+
+  all.all().to_list().any(((number, row)) => {
+    row.status is :witnessed(..)
+      and row.proposal.fix is :entry(entry)
+      and entry.way is :delivery
+      and part_of(entry.right, id) > 0
+      and is_last(all, number, entry.origin)
+  })
+}
+
+fn is_last(all: Amendments, number: Int, origin: Origin) -> Bool {
+  claim result == amendments.is_last(all, number, origin)
+
+  not all.all()
+    .keys()
+    .any(other => other > number and all.get(other) is some(row) and amends(row, origin))
 }
 
 fn amends(row: Amendment, origin: Origin) -> Bool {
@@ -426,9 +450,10 @@ pub fn deals_are_the_sellers(before: State, after: State) -> Bool {
     deal = new_deal else return true
     after.lines.get(number) is some(line) and line.cause is :sale and line.grower_id == deal.owner
   })
-    and after.added_deals.all_changes(before.added_deals, (number, _, new_deal) => {
+    and after.added_deals.all_changes(before.added_deals, ((number, reweighing), _, new_deal) => {
       deal = new_deal else return true
       after.amendments.get(number)?.proposal.fix is some(:entry(entry))
+        and entry.origin == :added(number, reweighing)
         and entry.way is :sale
         and entry.right.grower_id == deal.owner
     })

@@ -517,18 +517,24 @@ test "a line isn't struck out while an amendment that was worked out from it sta
 }
 
 test "a forgotten sale's buyer and price belong to the grower who sold, and never change" {
-  (way, owner) = (each(amendments.Way.delivery, :sale), each("asha", "zuhura"))
-  var before = with_an_amendment(proposal_by(way: way))
+  (way, owner, key) =
+    (each(amendments.Way.delivery, :sale), each("asha", "zuhura"), each((1, 1), (1, 2), (2, 1)))
+  :entry(entry) = proposal_by(way: way).fix else panic("it's about an entry")
+  var before = with_an_amendment(Proposal {
+    ..proposal_by(),
+    fix: :entry(EntryFix { ..entry, origin: :added(1, 1) }),
+  })
+
   deal = Private(owner, Deal { buyer: "Zanea", price: 800 })
-  expect broken(before, "juma", (db, _) => db.added_deals.insert(1, deal))
-    == if way is :sale and owner == "zuhura" {
+  expect broken(before, "juma", (db, _) => db.added_deals.insert(key, deal))
+    == if way is :sale and owner == "zuhura" and key == (1, 1) {
       ""
     } else {
       "a buyer and a price belong to the grower who sold"
     }
 
-  before.added_deals.insert(1, deal)
-  expect broken(before, "juma", (db, _) => db.added_deals.remove(1)) == "a line is never changed"
+  before.added_deals.insert(key, deal)
+  expect broken(before, "juma", (db, _) => db.added_deals.remove(key)) == "a line is never changed"
 }
 
 // Marks amendment 1 as witnessed, and moves these weights from Asha and to Zuhura.

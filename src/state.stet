@@ -38,8 +38,7 @@ pub type State {
   pub objections: store.Table<(Int, Text), Reason> = store.Table(),  // by reweighing and grower
   pub amendments: Amendments = store.Table(),  // from 1 up
   pub amendment_objections: store.Table<(Int, Text), Reason> = store.Table(),
-  // by the amendment that added it
-  pub added_deals: store.Table<Int, Private<Deal>> = store.Table(),
+  pub added_deals: store.Table<(Int, Int), Private<Deal>> = store.Table(),  // by the sale's Origin
   pub reworked: store.Table<Int, Reworked> = store.Table(),  // by reweighing, if it has been
 }
 
@@ -79,11 +78,23 @@ pub spec fn State.has_correction_of(self, line: Int) -> Bool {
   }
 }
 
+// One that hasn't been struck out or amended.
+pub spec fn State.has_written_delivery(self, grower_id: Str, last_line: Int) -> Bool {
+  any number: Int {
+    @lines.row(number) is some(line)
+      and line.grower_id == grower_id
+      and line.cause is :delivery
+      and number <= last_line
+      and not @has_correction_of(number)
+      and not amendments.is_amended(@amendments, :line(number))
+  }
+}
+
 // Its owner is the grower whom the sale was first written for.
 pub fn State.deal_of(self, sale: Origin) -> Private<Deal>? {
   match sale {
     :line(number) => @deals.get(number)
-    :added(amendment, _) => @added_deals.get(amendment)
+    :added(amendment, reweighing) => @added_deals.get((amendment, reweighing))
   }
 }
 

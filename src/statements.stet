@@ -51,31 +51,41 @@ export query of(user: User, db: State, now: Now, grower_id: Text) -> Statement {
 fn statement(db: State, reader: User, grower_id: Str, now: Moment) -> Statement {
   numbered = lines_of(db.lines, grower_id)
   saved = numbered.map(((_, line)) => copy line)
-  shown = numbered.map(((number, line)) => entries.entry(db, reader, number, line))
-  amended = affecting(db.amendments, grower_id)
-    .map(((number, amendment, account)) => AmendmentEffect {
-      summary: amendment_reports.summary(db, reader, number, amendment),
-      account: amendment_reports.named(db, account),
-    })
-
+  shown = entries_of(db, reader, numbered)
+  amended = amendments_of(db, reader, grower_id)
   Statement {
     name: db.name_of(grower_id),
     weight: db.weight_of(grower_id),
     held_back: db.held_back(grower_id),
     totals: totals_of(db.amendments, grower_id, numbered),
-    proceeds: shown.sum(proceeds_of) + amended.sum(amended_proceeds),
-    effects: shared_by(db.reweighings, db.reworked, grower_id).map(shared => Effect {
-      summary: reports.summary(db, shared.number, shared.reweighing),
-      share: reports.named(db, shared.share),
-      revised: shared.reworked.map(it => reports.revised(db, it)),
-    }),
+    proceeds: proceeds(shown, amended),
+    effects: effects_of(db, grower_id),
     amendments: amended,
     lines: with_weights(shown).reversed(),
     days: history.by_day(saved, now),
   }
 }
 
-fn lines_of(book: Lines, grower_id: Str) -> List<(Int, Line)> {
+pub fn entries_of(db: State, reader: User, numbered: [(Int, Line)]) -> List<Entry> {
+  numbered.map(((number, line)) => entries.entry(db, reader, number, line))
+}
+
+pub fn effects_of(db: State, grower_id: Str) -> List<Effect> {
+  shared_by(db.reweighings, db.reworked, grower_id).map(shared => Effect {
+    summary: reports.summary(db, shared.number, shared.reweighing),
+    share: reports.named(db, shared.share),
+    revised: shared.reworked.map(it => reports.revised(db, it)),
+  })
+}
+
+pub fn amendments_of(db: State, reader: User, grower_id: Str) -> List<AmendmentEffect> {
+  affecting(db.amendments, grower_id).map(((number, amendment, account)) => AmendmentEffect {
+    summary: amendment_reports.summary(db, reader, number, amendment),
+    account: amendment_reports.named(db, account),
+  })
+}
+
+pub fn lines_of(book: Lines, grower_id: Str) -> List<(Int, Line)> {
   book.all_with_key(it => it.grower, grower_id).to_list()
 }
 
@@ -93,6 +103,10 @@ fn with_weights(shown: [Entry]) -> List<StatementLine> {
   }
 
   lines
+}
+
+fn proceeds(shown: [Entry], amended: [AmendmentEffect]) -> Int {
+  shown.sum(proceeds_of) + amended.sum(amended_proceeds)
 }
 
 fn proceeds_of(entry: Entry) -> Int {

@@ -30,6 +30,7 @@ export mutation witness(edit db: State, edit tx: Tx, number: Int) {
 
   finding = still_waiting(db, number)
   access.check_witness(db, tx, finding)
+  if db.waiting_amendment() is not none { panic("only one thing waits at a time") }
 
   // This comes first, since it frees the shares that were held back.
   status = Status.witnessed(by: tx.user_id, at: tx.now)
@@ -65,7 +66,11 @@ fn take_shares(edit db: State, tx: Tx, number: Int, finding: Finding) {
   // delivered or sold since. One who had nothing there loses nothing.
   claim if succeeds { has_lost(old db, db, finding.shares) }
   claim if succeeds { book.has_written(old db, db, :loss(number), tx) }
-  claim if (old db).waiting() is none and can_bear(old db, finding.shares) { succeeds }
+  claim if (old db).waiting() is none
+      and (old db).waiting_amendment() is none
+      and can_bear(old db, finding.shares) {
+    succeeds
+  }
 
   for done, share in finding.shares {
     invariant has_lost(old db, db, finding.shares[..done])
