@@ -70,7 +70,7 @@
   "site/src/amendment_views.Say.figure: The scale at reweighing {number}": "Mizani kwenye upimaji wa {number}",
   "site/src/amendment_views.Say.oversold: {name} oversold {weight}.": "{name} aliuza {weight} zaidi ya alizokuwa nazo.",
   "site/src/amendment_views.Say.oversold_in_all: {name} oversold {weight} in all. Before this amendment, that was {before}.": "{name} aliuza jumla ya {weight} zaidi ya alizokuwa nazo. Kabla ya urekebishaji huu, zilikuwa {before}.",
-  "site/src/entry_views.Say.amend: Amend line {number}": "Rekebisha mstari {number}",
+  "site/src/mend_button.Say.amend: Amend line {number}": "Rekebisha mstari {number}",
   "site/src/entry_views.Say.amended: Amended by amendment {number}: {right}": "Umerekebishwa kwa urekebishaji wa {number}: {right}",
   "site/src/report_screen.Say.amended_by: The scale's figure was amended by amendment {number}": "Namba ya mizani ilirekebishwa kwa urekebishaji wa {number}",
   "site/src/report_screen.Say.all_borne: That includes {weight} that had been oversold.": "Jumla hiyo ina {weight} zilizouzwa zaidi ya zilizokuwepo.",

@@ -4,8 +4,9 @@ import messages { translate }
 import extra/data_table { DataTable, FilterOption, Query }
 import ../../src/browsing
 import ../../src/entries { Entry, Kind }
-import ./entry_views { ChangeOf, MendButton, What }
+import ./entry_views { ChangeOf, What }
 import ./layout { Shell }
+import ./mend_button { MendButton }
 import ./words
 
 view BookScreen(

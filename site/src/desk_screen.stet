@@ -4,9 +4,10 @@ import widgets/tabs
 import ../../src/entries { Entry, Kind }
 import ../../src/pile { Pile }
 import ./desk_forms { DeliveryForm, SaleForm }
-import ./entry_views { ChangeOf, Details, KindIcon, MendButton }
+import ./entry_views { ChangeOf, Details, KindIcon }
 import ./hero { Hero }
 import ./layout { Shell }
+import ./mend_button { MendButton }
 import ./words
 
 view DeskScreen() at "/desk" in Shell {

@@ -3,10 +3,8 @@ import icons { Icon }
 import messages { translate }
 import ../../share/deals { Price }
 import ../../share/kilograms { Kg }
-import ../../src/amendments { Version }
 import ../../src/corrections
 import ../../src/entries { Entry, Kind }
-import ./amend_dialog { AmendDialog }
 import ./amendment_views
 import ./reason_dialog { ReasonDialog }
 import ./reweighing_views { ReworkedBy }
@@ -17,7 +15,6 @@ table Say                                | text: Literal? {
   strikes_out(number: Int, reason: Text) | `Strikes out line {number}: {reason}`
   strike_out(number: Int)                | `Strike out line {number}`
   at_price(price: Text, proceeds: Text)  | `{price} a kg, {proceeds} in all`
-  amend(number: Int)                     | `Amend line {number}`
   amended(number: Int, right: Text)      | `Amended by amendment {number}: {right}`
 }
 
@@ -78,37 +75,7 @@ pub fn deal_text(weight: Kg, buyer: Str, price: Price?) -> Text {
   if buyer.is_blank() { money } else { "{buyer} · {money}" }
 }
 
-// The storekeeper strikes out a line, or amends it once it's too old for that.
-pub view MendButton(entry: Entry) {
-  <StrikeButton entry={entry}/>
-  <AmendLineButton entry={entry}/>
-}
-
-view AmendLineButton(entry: Entry) {
-  var is_asking = false
-
-  if entry.may_amend {
-    <button class="ghost icon" aria-label={say(:amend(entry.number))} on.click={@is_asking = true}>
-      <Icon name={icons.file_pen_line}/>
-    </button>
-  }
-  if @is_asking {
-    <AmendDialog
-      key={entry.number}
-      title={say(:amend(entry.number))}
-      mistake={:entry(:line(entry.number), as_it_stands(entry))}
-      on.close={@is_asking = false}
-    />
-  }
-}
-
-fn as_it_stands(entry: Entry) -> Version {
-  right = entry.amended
-    else return Version { grower_id: entry.grower_id, weight: entry.change.abs() }
-  Version { grower_id: right.grower_id, weight: right.weight }
-}
-
-view StrikeButton(entry: Entry) {
+pub view StrikeButton(entry: Entry) {
   var is_asking = false
 
   if entry.may_strike_out {
