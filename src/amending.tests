@@ -1,6 +1,8 @@
 import calls { Edit }
+import extra/data_table { Query }
 import server/scenarios { kill, start }
 import ../share/kilograms { most }
+import ./browsing
 import ./main { play }
 import ./people { Member, member }
 import ./pile
@@ -22,6 +24,10 @@ test "a delivery under the wrong name is moved, once, by a witness whom it doesn
     store = with_the_wrong_name()
     written = rows_from(store, 1)
     _ = store.propose(line_was(2, store.bimkubwa, 50))
+    expect store.sell(store.asha, 90.01) fails e and e.message.contains("90.00 kg")
+    expect store.weigh([]) fails e and e.message.contains("amendment is still waiting")
+    expect store.propose(:scale(1, 190)) fails e
+      and e.message.contains("amendment is still waiting")
     expect store.bimkubwa.witness_amendment(1) fails e and e.message.contains("credits you")
     expect store.juma.witness_amendment(1) fails e and e.kind is :forbidden
     store.asha.witness_amendment(1)
@@ -35,6 +41,8 @@ test "a delivery under the wrong name is moved, once, by a witness whom it doesn
           "6,2027-03-01,Asha,Amendment 1,-45.00,Asha",
           "7,2027-03-01,Bimkubwa,Amendment 1,45.00,Asha",
         ]
+      second = store.bimkubwa.client.send(Server.browsing.find(Query {})).rows.reversed()[1]
+      expect second.grower == "Asha" and second.change == 50 and second.amended?.by == 1
       kill()
       start([])
     }
