@@ -2,66 +2,81 @@
 
 A store book for seaweed growers in Zanzibar, who keep their dried harvest in one pile while they wait for a buyer. The pile gets lighter as it dries, and the book shares each loss among the growers whose seaweed was in it. It's made for phones, in English and Swahili. No native speaker has checked the Swahili yet.
 
-- **The storekeeper** records deliveries and sales, strikes out mistakes, and reweighs the pile a load at a time.
-- **A grower** sees her weight and how each reweighing changed it. She can follow a weighing, see what was recorded during it, and witness it or object.
+- **The storekeeper** records deliveries and sales, strikes out mistakes, and reweighs the pile a load at a time. If a mistake is too old to strike out, she proposes an amendment.
+- **A grower** sees her weight and how each reweighing changed it. She can follow a weighing, see what was recorded during it, and witness it or object. She does the same for an amendment.
 - **The chair** adds people, and hands each a code to choose a password with. Nobody needs email. So a chair could sign in as someone else, even the storekeeper or another chair, and has to be someone whom the growers trust. Blocking her, or taking the role away, ends her unused codes. It doesn't undo a code that she has already used, so give a new code to anyone whose password she may know, and block anyone whom she made up.
 
 NOTES.md has the rules, and the open questions about the brief.
+
+## Amending an old mistake
+The storekeeper starts from the line in the book, or from a witnessed reweighing for a forgotten entry or a wrong figure on the scale. She sees what it would do to each grower before she proposes it. The whole book is then reworked as if it had been right all along, and the weights change once a grower has witnessed that. The old lines and figures stay, marked with a link. Every amendment is listed under Book.
+
+A grower may turn out to have sold more than she really had. She's put at zero and the others bear the amount. The amendment shows who oversold and who bore it, but the app doesn't record their settling it in money.
+
+**An amendment can't add to what a grower whose own entry it changes has oversold.** Say that a delivery was written under Asha's name by mistake, and she has sold it. Moving it to Bi is refused, with the amount, so that the others don't bear it. First strike out or amend her sale, so that she has sold no more than was hers. If she really did sell it all, the book can't be put exactly right, and the two have to settle the rest in money.
 
 ## Starting it
     CHAIR_LOGIN=chair CHAIR_PASSWORD=a-long-password stet run --watch
 
 Open http://127.0.0.1:8081, sign in as the chair, and add a storekeeper and some growers under People. That and `stet test` need Node 22.15 or later.
 
-The server is in src/. Start at state.stet for the data, rules.stet for what every change has to follow, and shares.stet for the division. The page is in site/, with its Swahili in site/catalogs/sw.json.
+The server is in src/. Start at state.stet for the data, rules.stet for what every change has to follow, shares.stet for the division, and reworking.stet for what an amendment does. The page is in site/, with its Swahili in site/catalogs/sw.json.
 
 ## Data from an earlier build
 - **A code whose maker wasn't saved doesn't work,** since it may be a former chair's. So after upgrading, a chair has to make a new code for anyone who hadn't used hers yet.
 - **A reweighing whose start wasn't saved lists every line that could be from its weighing.** That's the unbroken run of corrections and entries marked "before the weighing" that leads up to its finish, back as far as the reweighing before. So it may include a correction from just before it began, or an entry from a weighing that was given up. A weighing that's under way during the upgrade has its starting time, and goes by that.
+- A book from an earlier build can be amended as it is.
 - An earlier build can't open what this one saves, so take a backup before upgrading.
 
 ## What's proved
 These are proved of every change that the server can make, and are tested again as each is saved:
 - The growers' weights add up to the store's total, and each is the sum of that grower's lines.
 - No line is changed or removed, and a new one is numbered after all the old ones.
-- A correction undoes exactly one delivery or sale. That line wasn't struck out already, and no reweighing was worked out from it, unless that was withdrawn.
-- Only a storekeeper writes a delivery, a sale or a correction, or records or withdraws a reweighing, and she does so in her own name.
+- A correction undoes exactly one delivery or sale. That line wasn't struck out already, and no reweighing or amendment was worked out from it, unless that was withdrawn.
+- Only a storekeeper writes a delivery, a sale or a correction, or records or withdraws a reweighing or an amendment, and she does so in her own name.
 - While the pile is on the scale, a delivery or a sale is only saved with the storekeeper's word that it happened before the weighing began.
 - A reweighing has exactly the loads that were on the scale, and no load is carried over to another weighing.
 - A weighing saves how many lines the book had as it began. Its reweighing keeps that, and how many it had at the finish.
 - A reweighing's shares are of what each grower had when it was recorded, and never change. Witnessing takes just those shares, so a later delivery bears none of the loss.
-- A loss is taken only as its reweighing is witnessed, which happens at most once. The witness isn't a storekeeper, or anyone who started that weighing, changed its loads or finished it. A chair needs a delivery of her own from before the reweighing, which isn't struck out. The same goes for whoever objects, and an objection is never changed or removed.
-- Nobody sells her share of a loss that's waiting for a witness.
-- A line, a weighing, a reweighing, its witness and its withdrawal are dated by the server's clock as they're recorded.
-- A sale's buyer and price are stored as belonging to the grower who sold.
+- A loss is taken only as its reweighing is witnessed, which happens at most once. The witness isn't a storekeeper, or anyone who started that weighing, changed its loads or finished it. A chair needs a delivery of her own from before the reweighing, which isn't struck out or amended, or else one that's hers by its last witnessed amendment. The same goes for whoever objects, and an objection is never changed or removed.
+- Nobody sells her share of a loss that's waiting for a witness, or what a waiting amendment would take from her.
+- Only one weighing, waiting reweighing or waiting amendment is open at a time.
+- An amendment's changes start from the weights as they were when it was proposed, and never change. Its lines are written only as it's witnessed, which happens at most once, and they move each weight by just its change. Only then is a reweighing saved as reworked. Working out the changes is only tested.
+- An amendment's witness isn't a storekeeper, its proposer, or a grower whom it credits with more delivered or less sold. A chair needs a delivery, as above. The same goes for whoever objects.
+- A line, a weighing, a reweighing, an amendment, a witness and a withdrawal are dated by the server's clock as they're recorded.
+- A sale's buyer and price are stored as belonging to the grower whom it was first written or proposed for, and never change.
 
 These are proved of the functions that do the work:
 - A loss divides into shares that add up to it exactly, each within 0.01 kg of its proportion.
+- Wherever reworking judges the weights, the growers are left with just what's in the store, and nobody with less than nothing. Each share is within 0.01 kg of its proportion, and the others bear just what was oversold. Finding those places, and the weights there, is only tested.
+- Proposing an amendment changes no line, weight or reweighing. A witness that's accepted marks that amendment and makes its changes, and a withdrawal that's accepted is saved for it.
 - A storekeeper's delivery or sale for a member is accepted, unless it's mistimed for a weighing, takes more than is free or overfills the store. It moves that grower's weight by just what was entered, and nobody else's. Her load is accepted during its weighing, and adds just its weight to the scale.
 - Someone with the grower's role can witness a waiting reweighing that she had no part in, so long as the book still holds each share and names its owner.
 - A witness that's accepted marks that reweighing and takes its shares. A withdrawal or a correction that's accepted is saved for the reweighing or the line that was asked for.
 - The server sends a reweighing with each line from between its start and its finish, once, with that line's grower and change, and with no other line.
-- Changing a sale's buyer or price makes no difference to what any other grower gets from a statement, a reweighing, the book's search or the latest entries, even a refusal. They can only be read by the function that fills in an entry, which is proved to hide them too.
+- Changing a sale's buyer or price makes no difference to what any other grower gets from a statement, a reweighing, an amendment, the list of amendments, the book's search or the latest entries, even a refusal. That covers a forgotten sale, and the grower whom a witnessed amendment has moved a sale from. They can only be read by the two functions that fill in an entry and an amendment, which are proved to hide them too.
 
 ### Where the proofs stop
 - They take the store, the sign-in and the clock on trust, and say nothing of a call that panics. That saves nothing.
 - They cover this build's changes. Of rows that another build saved, a start only tests the sums, the lines' numbers and whose each price is. If that build didn't save who worked the scale, only whoever finishes the weighing is known. If it didn't save where a weighing began, working that out is only tested.
 - They go a reweighing at a time. If one is withdrawn, nothing is held back any more, and the next one shares all that it finds among those who are in the pile by then.
 - They go by accounts and their roles at the time. The app can't know whether a witness really watched, or whether the storekeeper was right to say that a delivery came before the weighing. Nor can it know that she recorded each one before she finished.
-- The proof about prices leaves out how long a reply takes, and the other routes. Those can't read a price, but a new one could compare it with a guess, which only a test would notice.
+- The proof about prices leaves out how long a reply takes, and the other routes. Those can't read a price except through these functions, but a new one could compare it with a guess, which only a test would notice.
 
 ## What's checked as it runs
 - Only a chair gives or changes a name, and no name is removed. This isn't proved, since the prover doesn't know whose change adds the first chair.
 - A code is saved under the chair who made it, and none is left on record for someone who is blocked or no longer a chair.
 - A reweighing's loads add up to what it found, and its shares to the pile and the loss, in proportion. That's checked as each is recorded.
+- The totals that an amendment saves for a grower add up to her reworked weight. That's checked as each is proposed.
 
 ## What's only tested
 - That a proper correction, withdrawal or chair's witness is accepted, and that a weighing can be started, finished or given up. One test compares the server with a book kept by hand, through generated events.
-- That a request is refused in words, and not by a panic or a broken rule. Two searches send generated requests, one of them while a loss waits for its witness.
+- That a witnessed amendment leaves each grower with what reworking the whole book gives her, that her totals and proceeds follow, and that just the right amendments and witnesses are refused. For the weights, the totals and the refusals, the book that's kept by hand retells its whole story at each of a run of generated amendments.
+- That a request is refused in words, and not by a panic or a broken rule. Three searches send generated requests, one while a loss waits for its witness and one while an amendment does.
 - That only the chair manages people, that visitors see nothing, that no route gives away a price or a phone number, and that a grower does see her own prices.
 - That a former chair's codes are refused, and that nobody else's code or password is touched. One test follows generated changes to the accounts.
 - That two names which read the same are refused, and that a phone number is one login however it's written. Letters from other alphabets that look like ours count as different.
-- Stale screens, lost replies, people acting at once, and restarts. test/busy_store.py runs a year with 200 growers through the built server.
+- Stale screens, lost replies, people acting at once, and restarts. test/busy_store.py runs a year with 200 growers through the built server, and amends its first line.
 - Every screen, figure and chart, and the printed statement, which is only tried in Chromium. Nothing about the page is proved.
 
 ## Stet's parts
