@@ -95,11 +95,19 @@ export query one(user: User, db: State, number: Int) -> Report {
   revised_shares = (db.reworked.get(number)?.figures.shares else []).map(it => revised(db, it))
   start = finding.lines_before else earliest_start(db.lines, db.reweighings, number, finding)
   during = lines_between(db.lines, start, finding.last_line)
+  entered = during.map(((line_number, line)) => entries.entry(db, user, line_number, line))
+  prove entered.all(entry => start < entry.number <= finding.last_line and is_true_to(db, entry))
+  prove every line: Int {
+    if start < line <= finding.last_line and db.lines.row(line) is not none {
+      entered.any(entry => entry.number == line)
+    }
+  }
+
   Report {
     summary: summary(db, number, reweighing),
     weighed_by: finding.keepers().map(id => db.name_of(id)),
     loads: finding.loads,
-    entered: during.map(((line_number, line)) => entries.entry(db, user, line_number, line)),
+    entered,
     own_share: shares.first_where(share => share.grower_id == user.id),
     shares,
     own_revised_share: revised_shares.first_where(share => share.grower_id == user.id),
