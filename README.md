@@ -26,6 +26,7 @@ The server is in src/. Start at state.stet for the data, rules.stet for what eve
 - **A code whose maker wasn't saved doesn't work,** since it may be a former chair's. So after upgrading, a chair has to make a new code for anyone who hadn't used hers yet.
 - **A reweighing whose start wasn't saved lists every line that could be from its weighing.** That's the unbroken run of corrections and entries marked "before the weighing" that leads up to its finish, back as far as the reweighing before. So it may include a correction from just before it began, or an entry from a weighing that was given up. A weighing that's under way during the upgrade has its starting time, and goes by that.
 - A book from an earlier build can be amended as it is.
+- The first start after an upgrade checks every grower's weight against the whole book. That took 4 s for ten years of 200 growers, but 4 minutes for a year of 1,500. Later starts don't repeat it.
 - An earlier build can't open what this one saves, so take a backup before upgrading.
 
 ## What's proved
