@@ -1,8 +1,8 @@
 # Notes
 
 ## Open questions
-- **May a grower whom an amendment credits object to it?** Today she can't, since only someone who could witness may object, as for a reweighing. So if she's given a delivery that she knows isn't hers, she has to tell the others herself. The alternative is to let every grower but its proposer object.
-- **May someone who worked the scale witness an amendment of that reweighing's figure, once she's no longer the storekeeper?** Today she may, since the ticket only bars its proposer and whom it credits. She would then be vouching for her own weighing. The alternative is to bar her, as she was from the reweighing.
+- **Should a grower's search by buyer find other growers' sales?** The ticket says that a sale is found by its buyer's name, but that would tell her who bought her neighbor's seaweed, which rule 13 forbids. So today a buyer's name only finds her own sales. Her sum of another grower's sales has their number and weight but no proceeds, and says so.
+- **May a chair who has never delivered object to an amendment that credits her, or to one of a figure that she weighed?** Today she may, since the ticket only bars a storekeeper and the proposer. She still can't object to any other.
 
 ### Settled by the owner
 - A mistake that's too old to strike out is mended by an amendment, which reworks the whole book and needs a witness of its own.
@@ -13,6 +13,7 @@
 - A pile that's heavier than the book is refused, even by 0.01 kg.
 - "That day" means the order of events. A loss is shared by what each grower had in the pile that was weighed, so seaweed that arrives later that day bears none of it.
 - Every member sees every weight. Buyers and prices are private.
+- Someone whom an amendment credits, or who weighed the figure that it amends, may object to it but can't witness it. Amendments that were witnessed before that rule stand.
 
 ## Rules that must always hold
 The weights
@@ -34,7 +35,7 @@ The people
 10. Only a storekeeper records deliveries, sales and reweighings, strikes out mistakes, and proposes and withdraws amendments.
 11. Only the chair adds people, names them and gives out roles. The chair can't write in the book.
 12. A visitor sees nothing of the book.
-13. A sale's buyer and price are seen only by its grower, the storekeeper and the chair. Once an amendment that moves a sale is witnessed, its grower is the one whom it was moved to.
+13. A sale's buyer and price are seen only by its grower, the storekeeper and the chair. Once an amendment that moves a sale is witnessed, its grower is the one whom it was moved to. Nobody else can learn them from a search or its sum.
 14. A code works only if the chair who made it has been a chair, and not blocked, ever since.
 
 | Who | May see | May do |
@@ -51,9 +52,14 @@ The amendments
 
 16. After an amendment is witnessed, every grower has just what reworking the whole book gives her. Unless someone oversold, that's what she'd have if the mistake had never been made.
 17. An amendment moves no weight until it's witnessed, counts once, and changes no old line or figure. Each grower's change is fixed when it's proposed, and what she stands to lose can't be sold while it waits.
-18. An amendment's witness is someone who could witness a reweighing, but not its proposer, nor a grower whom it credits with more delivered or less sold.
+18. An amendment's witness is someone who could witness a reweighing, but not its proposer, nor a grower whom it credits with more delivered or less sold. Nobody witnesses an amendment of a figure that she weighed herself, by starting that weighing, changing its loads or finishing it.
 19. Only one weighing, waiting reweighing or waiting amendment is open at a time.
 20. A grower's totals add up to her weight: what she delivered, less what she sold and what dried away, plus what she oversold, less what she bore for others.
+
+The search
+
+21. A search's sum counts no sale twice, and agrees with the growers' statements as the same reader sees them.
+22. A search finds every line whose grower, as it was written, has all the words in her name.
 
 ## Other rules that a user would notice
 - Weights are in kilograms, to 0.01 kg. The hundredths that are left over from a split go to the growers whose shares were rounded down the most.
@@ -70,8 +76,11 @@ The amendments
 - A grower who's below zero at a stop has oversold. She's put at zero, the others bear the amount in one split with any loss that was found there, and her later deliveries don't repay it. Where one split has both, each share is divided between drying and what's borne in the same proportion.
 - An amendment is refused if it adds to what a grower whose entry it changes has oversold, over all the stops together. Its page gives what each grower has oversold and borne in the whole book, and what she had oversold before it, so that nothing is settled twice.
 - If the book has changed since the storekeeper was shown an amendment's effect, she has to look at it again before she can propose it.
-- An amendment is objected to and withdrawn as a reweighing is. If deliveries made while it waits leave no room in the store for what it adds, its witness is refused until there is.
+- An amendment is objected to and withdrawn as a reweighing is, except that someone whom it credits, or who weighed its figure, may object too. She's told why she can't witness it. A storekeeper and its proposer can do neither. If deliveries made while it waits leave no room in the store for what it adds, its witness is refused until there is.
 - A reweighing, and each line of its loss, is marked as reworked once an amendment has changed any of its figures or shares. The link is to the latest that did. The chart shows an amendment's change on the day that it was witnessed.
+- The book's search finds a line if each word is in its grower's name or, for a sale, its buyer's, whatever the capitals and accents. An amended line is also found under the grower whom its last witnessed amendment names, but the words can't be split between the two growers. A sale that's struck out is still found by its buyer, and the line that strikes it out isn't.
+- Above the lines are the number, weight and proceeds of the sales that match, over all pages. There's no sum if nothing is typed, no sale counts, or the filter leaves sales out. It follows the book as witnessed amendments have left it, so a sale that was struck out or never happened doesn't count, and an amended one counts under its right grower alone, at its right weight. Each sale's proceeds are rounded to a shilling before they're added, and one without a price adds none.
+- The sum is given again for the lines that were written today, if any of them count. An amended sale goes by the day of its line. A forgotten sale counts in all but never for today, and the sum says how many it includes.
 - A printed statement has all of the grower's lines, reweighings and amendments, whatever the screen was showing, and no buttons.
 - No two people have the same name, so that a delivery can't go to the wrong one. Capitals, the kind or number of spaces, the shape of an apostrophe and characters that can't be seen make no difference.
 - A phone number is the same sign-in name however it's spaced or punctuated, and with or without +255 or its first 0.
