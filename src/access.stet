@@ -20,7 +20,7 @@ pub fn check_storekeeper(rank: Int) {
 pub fn may_propose(db: State, user: User) -> Bool { is_storekeeper(user) and not db.is_busy() }
 
 // Whether someone may witness a reweighing or an amendment, or else why not.
-pub type Standing = may_witness | keeps_the_store | recorded_it | grows_nothing | is_credited
+pub type Standing = may_witness | keeps_the_store | recorded_it | grows_nothing | is_credited | weighed_it
 
 // The first row that matches wins.
 table standing_for(role: Role, is_recorder: Bool, is_growing_chair: Bool) -> Standing {
@@ -46,13 +46,24 @@ pub fn standing(db: State, id: Str, rank: Int, finding: Finding) -> Standing {
 
 pub fn amendment_standing(db: State, id: Str, rank: Int, proposal: Proposal) -> Standing {
   claim if roles.with_rank(rank) is :grower {
-    (result is :may_witness) == (id != proposal.proposed_by and not rules.credits(proposal.fix, id))
+    (result is :may_witness) == (id != proposal.proposed_by and not rules.credits(proposal.fix, id) and not rules.weighed(db, proposal.fix, id))
   }
 
   role = roles.with_rank(rank)
   is_growing_chair = role is :chair and had_delivered(db, id, proposal.last_line)
   usual = standing_for(role, id == proposal.proposed_by, is_growing_chair)
-  if usual is :may_witness and proposal.fix.credited() == id { :is_credited } else { usual }
+  if usual is :keeps_the_store | :recorded_it { return usual }
+  if proposal.fix.credited() == id { return :is_credited }
+  if proposal.fix is :scale(reweighing, _, _) and worked_the_scale(db, id, reweighing) {
+    return :weighed_it
+  }
+
+  usual
+}
+
+fn worked_the_scale(db: State, id: Str, reweighing: Int) -> Bool {
+  db.reweighings.read(reweighing, row => row.finding.keepers().has(id))
+    else panic("a reweighing is never removed")
 }
 
 // A delivery that was recorded after `last_line` doesn't count, since it could still be struck out
@@ -85,7 +96,7 @@ pub fn check_witness(db: State, tx: Tx, finding: Finding) {
       fail calls.forbidden("You recorded this reweighing, so you can't be its witness.")
     :grows_nothing =>
       fail calls.forbidden("A chair can only witness if she had delivered before the reweighing.")
-    :is_credited => panic("a reweighing credits nobody")
+    :is_credited | :weighed_it => panic("those are only about an amendment")
   }
 }
 
@@ -101,6 +112,9 @@ pub fn check_amendment_witness(db: State, tx: Tx, proposal: Proposal) {
       fail calls.forbidden("A chair can only witness if she had delivered before the amendment.")
     :is_credited => fail calls.forbidden(
       "This amendment credits you with more delivered or less sold, so you can't be its witness."
+    )
+    :weighed_it => fail calls.forbidden(
+      "You worked the scale at that reweighing, so you can't witness an amendment of its figure."
     )
   }
 }

@@ -1,16 +1,17 @@
 import calls { Edit }
 import extra/data_table { Query }
 import server/scenarios { kill, start }
-import ../share/kilograms { most }
+import ../share/kilograms { Kg, most }
 import ./browsing
 import ./main { play }
-import ./people { Member, member }
+import ./people { Member, added, member }
 import ./pile
 import ./proposing
 import ./roles { Role }
+import ./scale
 import ./village {
-  Village, is_refused, line_was, version, village, with_a_zero_too_many, with_all_of_ashas_sold,
-  with_the_wrong_name,
+  Village, change_role, is_refused, line_was, version, village, with_a_zero_too_many,
+  with_all_of_ashas_sold, with_the_wrong_name,
 }
 
 // The rows of the book's download, from this line on.
@@ -195,6 +196,54 @@ test "whoever could witness an amendment can object to it, once, and it's no vet
     expect store.asha.client.send(objection) fails e and e.message.contains("already objected")
     store.zuhura.witness_amendment(1)
     expect store.zuhura.client.send(objection) fails e and e.message.contains("already been")
+  })
+}
+
+test "a former storekeeper can't witness an amendment of his own figure, but can one of a line"
+    with scenarios {
+  play(() => {
+    store = with_the_wrong_name()
+    zuhuras = store.hand_over()
+    _ = zuhuras.propose(:scale(1, 190))
+    expect store.juma.witness_amendment(1) fails e
+      and e.kind is :forbidden
+      and e.message.contains("You worked the scale")
+    store.asha.witness_amendment(1)
+    expect store.weights() == "142.50 + 47.50 + 0.00 = 190.00"
+
+    store.juma.witness_amendment(zuhuras.propose(line_was(2, store.bimkubwa, 50)))
+    expect store.weights() == "95.00 + 95.00 + 0.00 = 190.00"
+
+    // The weighing is still his, though its figure has been amended once.
+    _ = zuhuras.propose(:scale(1, 180))
+    expect store.juma.witness_amendment(3) fails e and e.message.contains("You worked the scale")
+  })
+}
+
+type Part = starts | adds_a_load | removes_a_load | finishes
+
+test "any part in a weighing bars her from its figure, and from no other" with scenarios {
+  part = each(Part.starts, :adds_a_load, :removes_a_load, :finishes)
+  play(() => {
+    (store, helper) = (village(), added("Haji", :storekeeper))
+    store.deliver(store.asha, 100)
+    (if part is :starts { helper } else { store.juma }).client.send(Server.scale.start())
+    for load in 1..=2 { store.add_load(Kg(40 + load)) }
+    tally = store.tally()
+    match part {
+      :starts | :finishes => {}
+      :adds_a_load => helper.client.send(Server.scale.add_load(tally.id, 5))
+      :removes_a_load => helper.client.send(Server.scale.remove_load(tally.id, tally.loads[0].id))
+    }
+
+    store.zuhura.witness(store.finish(if part is :finishes { helper } else { store.juma }))
+    store.find(30)
+    change_role(helper, :storekeeper, :grower)
+    _ = store.propose(:scale(1, 90))
+    expect helper.witness_amendment(1) fails e and e.message.contains("You worked the scale")
+    store.withdraw_amendment(1)
+    helper.witness_amendment(store.propose(:scale(2, 35)))
+    helper.witness_amendment(store.propose(:forgotten(1, :delivery, version(store.asha, 5))))
   })
 }
 

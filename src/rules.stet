@@ -295,7 +295,7 @@ pub fn amendment_witness_is_another_grower(before: State, after: State, tx: Tx) 
 
 pub fn may_vouch_for(db: State, tx: Tx, proposal: Proposal) -> Bool {
   if tx.role == Role.storekeeper.rank() or tx.user_id == proposal.proposed_by { return false }
-  if credits(proposal.fix, tx.user_id) { return false }
+  if credits(proposal.fix, tx.user_id) or weighed(db, proposal.fix, tx.user_id) { return false }
   tx.role != Role.chair.rank() or has_a_delivery(db, tx.user_id, proposal.last_line)
 }
 
@@ -305,6 +305,12 @@ pub fn credits(fix: Fix, id: Str) -> Bool {
     :delivery => part_of(entry.right, id) > part_of(entry.was, id)
     :sale => part_of(entry.right, id) < part_of(entry.was, id)
   }
+}
+
+pub fn weighed(db: State, fix: Fix, id: Str) -> Bool {
+  :scale(number, _, _) = fix else return false
+  db.reweighings.get(number) is some(row)
+    and (row.finding.recorded_by == id or row.finding.weighers.has(id))
 }
 
 fn part_of(version: Version, id: Str) -> Int {

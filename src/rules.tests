@@ -550,7 +550,7 @@ fn witness_amendment(edit db: State, tx: Tx, ashas: Weight = 60, zuhuras: Weight
 }
 
 test "an amendment's witness is a grower who neither proposed it nor is credited" {
-  rule = "an amendment's witness is a grower who neither proposed it nor is credited"
+  rule = "an amendment's witness is a grower who didn't propose it or weigh it, and isn't credited"
   (by, way) =
     (each("asha", "zuhura", "juma", "chair", "mize"), each(amendments.Way.delivery, :sale))
   expect broken(
@@ -562,6 +562,27 @@ test "an amendment's witness is a grower who neither proposed it nor is credited
     witness_amendment(edit db, tx)
     _ = db.amendments.update(1, row => { row.status = :witnessed(by: "mize", at: tx.now) })
   }) == rule
+}
+
+// Mize started reweighing 1 and Zuhura finished it, when they kept the store. Asha had no part in
+// it, but weighed reweighing 2.
+fn with_a_figure_amended() -> State {
+  var db = with_an_amendment(Proposal { ..proposal_by(), fix: :scale(1, 90, 95) })
+  status = Status.witnessed("chair", Moment.epoch())
+  db.reweighings.insert(1, Reweighing {
+    finding: Finding { ..finding_of(fair, "zuhura"), weighers: ["mize"] },
+    status,
+  })
+
+  db.reweighings.insert(2, Reweighing { finding: finding_of(fair, "asha"), status })
+  db
+}
+
+test "nobody witnesses an amendment of a figure that she weighed" {
+  rule = "an amendment's witness is a grower who didn't propose it or weigh it, and isn't credited"
+  by = each("asha", "zuhura", "mize")
+  expect broken(with_a_figure_amended(), by, (db, tx) => witness_amendment(edit db, tx))
+    == if by == "asha" { "" } else { rule }
 }
 
 test "an amendment's witness makes exactly its changes" {

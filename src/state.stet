@@ -298,7 +298,7 @@ pub State is saved_state.Stored {
 
     vouched = rules.amendment_witness_is_another_grower(before, after, tx)
     kept_vouchers = tx.keeps_rule(
-      "an amendment's witness is a grower who neither proposed it nor is credited",
+      "an amendment's witness is a grower who didn't propose it or weigh it, and isn't credited",
       vouched,
     )
     proved require kept_vouchers

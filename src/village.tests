@@ -1,14 +1,15 @@
 // The people whom most scenes begin with.
-import calls { CallError, Seen }
+import calls { CallError, Edit, Seen }
 import server/scenarios { wait }
 import ../share/deals { Buyer, Price }
 import ../share/kilograms { Amount, Weight }
 import ./amending
 import ./amendments { Version }
-import ./people { Member, added }
+import ./people { Member, added, member }
 import ./desk
 import ./pile
 import ./proposing { Request }
+import ./roles { Role }
 import ./scale { Tally }
 import ./corrections
 import ./witnessing
@@ -129,6 +130,17 @@ pub fn with_all_of_ashas_sold() -> Village {
   store.find(336)
   store.sell(store.asha, 96)
   store
+}
+
+pub fn change_role(person: Member, from: Role, to: Role) {
+  _ = member("chair").client.send(Server.people.set_role(person.id, Edit.of(from, to)))
+}
+
+// Zuhura becomes the storekeeper, and Juma a grower. Returns the village with her at the desk.
+pub fn Village.hand_over(self) -> Village {
+  change_role(@zuhura, :grower, :storekeeper)
+  change_role(@juma, :storekeeper, :grower)
+  Village { ..self, juma: @zuhura }
 }
 
 pub fn version(grower: Member, weight: Weight) -> Version {

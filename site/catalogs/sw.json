@@ -396,6 +396,7 @@
   "text: This amendment has already been witnessed.": "Urekebishaji huu umeshashuhudiwa.",
   "text: This grower has only {free} kg that's free. The rest is held back for an amendment that's waiting for a witness.": "Mkulima huyu ana kilo {free} tu zisizozuiliwa. Zilizobaki zimezuiliwa kwa ajili ya urekebishaji unaosubiri shahidi.",
   "text: You proposed this amendment, so you can't be its witness.": "Wewe ndiye uliyependekeza urekebishaji huu, kwa hiyo huwezi kuwa shahidi wake.",
+  "text: You worked the scale at that reweighing, so you can't witness an amendment of its figure.": "Ulishiriki kupima kwenye upimaji huo, kwa hiyo huwezi kushuhudia urekebishaji wa namba yake ya mizani.",
   "text: You've already objected to this amendment.": "Tayari umepinga urekebishaji huu.",
   "text: {name} would have oversold {amount} kg, which is {more} kg more than now.": "{name} angekuwa ameuza kilo {amount} zaidi ya alizokuwa nazo, yaani kilo {more} zaidi kuliko sasa.",
   "text: {name} would have oversold {amount} kg.": "{name} angekuwa ameuza kilo {amount} zaidi ya alizokuwa nazo.",
