@@ -61,6 +61,11 @@ pub fn amendment_standing(db: State, id: Str, rank: Int, proposal: Proposal) -> 
   usual
 }
 
+// Someone whom it credits, or who weighed its figure, is likely to know if it's wrong.
+pub fn may_object_to_amendment(as_witness: Standing) -> Bool {
+  as_witness is :may_witness | :is_credited | :weighed_it
+}
+
 fn worked_the_scale(db: State, id: Str, reweighing: Int) -> Bool {
   db.reweighings.read(reweighing, row => row.finding.keepers().has(id))
     else panic("a reweighing is never removed")
@@ -117,6 +122,20 @@ pub fn check_amendment_witness(db: State, tx: Tx, proposal: Proposal) {
       "You worked the scale at that reweighing, so you can't witness an amendment of its figure."
     )
   }
+}
+
+pub fn check_amendment_objector(db: State, tx: Tx, proposal: Proposal) {
+  // The rules would all hold if nobody could object.
+  claim if tx.role == Role.grower.rank() and tx.user_id != proposal.proposed_by { succeeds }
+  claim if succeeds { rules.may_object_to(db, tx, proposal) }
+
+  as_witness = amendment_standing(db, tx.user_id, tx.role, proposal)
+  if may_object_to_amendment(as_witness) { return }
+  if as_witness is :grows_nothing {
+    fail calls.forbidden("A chair can only object to this if she had delivered before the amendment.")
+  }
+
+  fail calls.forbidden("A storekeeper can't object to an amendment, and nor can its proposer.")
 }
 
 // Returns none to a grower if the sale is someone else's.

@@ -34,11 +34,7 @@ export mutation witness(edit db: State, edit tx: Tx, number: Int) {
 }
 
 export mutation object(edit db: State, edit tx: Tx, number: Int, reason: Reason) {
-  if access.amendment_standing(db, tx.user_id, tx.role, still_waiting(db, number))
-      is not :may_witness {
-    fail calls.forbidden("Only someone who could witness this amendment can object to it.")
-  }
-
+  access.check_amendment_objector(db, tx, still_waiting(db, number))
   if db.amendment_objections.has((number, tx.user_id)) {
     fail calls.invalid("You've already objected to this amendment.")
   }

@@ -2,11 +2,12 @@ import calls { Edit }
 import extra/data_table { Query }
 import server/scenarios { kill, start }
 import ../share/kilograms { Kg, most }
+import ./amendment_reports
 import ./browsing
 import ./main { play }
 import ./people { Member, added, member }
 import ./pile
-import ./proposing
+import ./proposing { Request }
 import ./roles { Role }
 import ./scale
 import ./village {
@@ -188,7 +189,7 @@ test "whoever could witness an amendment can object to it, once, and it's no vet
     store = with_the_wrong_name()
     objection =
       Server.amending.object(store.propose(line_was(2, store.bimkubwa, 50)), "It was mine")
-    for other in [copy store.juma, copy store.bimkubwa, member("chair")] {
+    for other in [copy store.juma, member("chair")] {
       expect other.client.send(objection) fails e and e.kind is :forbidden
     }
 
@@ -196,6 +197,53 @@ test "whoever could witness an amendment can object to it, once, and it's no vet
     expect store.asha.client.send(objection) fails e and e.message.contains("already objected")
     store.zuhura.witness_amendment(1)
     expect store.zuhura.client.send(objection) fails e and e.message.contains("already been")
+  })
+}
+
+test "a grower objects to an amendment that credits her, once, but can't witness it"
+    with scenarios {
+  play(() => {
+    store = with_the_wrong_name()
+    bi = store.bimkubwa
+    objection = Server.amending.object(store.propose(line_was(2, bi, 50)), "It isn't mine")
+    bi.client.send(objection)
+    for reader in [copy store.asha, copy bi, copy store.juma, member("chair")] {
+      objections = reader.client.send(Server.amendment_reports.one(1)).objections
+      expect objections.map(it => "{it.name}: {it.reason}") == ["Bimkubwa: It isn't mine"]
+    }
+
+    expect bi.client.send(objection) fails e and e.message.contains("already objected")
+    expect bi.witness_amendment(1) fails e and e.message.contains("credits you")
+    expect store.juma.client.send(objection) fails e and e.kind is :forbidden
+    store.asha.witness_amendment(1)
+    expect store.weights() == "90.00 + 90.00 + 0.00 = 180.00"
+  })
+}
+
+test "being credited or having weighed lets a chair object, but not a storekeeper or the proposer"
+    with scenarios {
+  has_weighed = each(false, true)
+  play(() => {
+    store = with_the_wrong_name()
+    (juma, zuhuras) = (copy store.juma, store.hand_over())
+    request = if has_weighed { Request.scale(1, 190) } else { line_was(2, juma, 50) }
+    objection = Server.amending.object(zuhuras.propose(request), "No")
+    change_role(juma, :grower, :storekeeper)
+    change_role(store.zuhura, :storekeeper, :grower)
+    for other in [copy juma, copy store.zuhura] {
+      expect other.client.send(objection) fails e and e.kind is :forbidden
+    }
+
+    change_role(juma, :storekeeper, :chair)
+    juma.client.send(objection)
+    expect juma.witness_amendment(1) fails e and e.kind is :forbidden
+
+    // Now it's his own proposal.
+    change_role(juma, :chair, :storekeeper)
+    store.withdraw_amendment(1)
+    his_own = Server.amending.object(store.propose(request), "No")
+    change_role(juma, :storekeeper, :grower)
+    expect juma.client.send(his_own) fails e and e.kind is :forbidden
   })
 }
 
@@ -208,6 +256,7 @@ test "a former storekeeper can't witness an amendment of his own figure, but can
     expect store.juma.witness_amendment(1) fails e
       and e.kind is :forbidden
       and e.message.contains("You worked the scale")
+    store.juma.client.send(Server.amending.object(1, "It showed 180"))
     store.asha.witness_amendment(1)
     expect store.weights() == "142.50 + 47.50 + 0.00 = 190.00"
 

@@ -58,6 +58,7 @@ pub data Report {
   objections: List<Objection>,
   has_objected: Bool,
   standing: Standing,
+  may_object: Bool,
   may_withdraw: Bool,
   may_amend: Bool,
 }
@@ -72,6 +73,7 @@ export query one(user: User, db: State, number: Int) -> Report {
   proposal = amendment.proposal
   shown = summary(db, user, number, amendment)
   stands = amendment.status is :witnessed(..) and shown.replaced_by is none
+  standing = access.amendment_standing(db, user.id, user.role, proposal)
   Report {
     summary: shown,
     proposed_by: db.name_of(proposal.proposed_by),
@@ -79,7 +81,8 @@ export query one(user: User, db: State, number: Int) -> Report {
     objections: reports.objections_to(db.amendment_objections, number)
       .map(((id, reason)) => Objection { name: db.name_of(id), reason }),
     has_objected: db.amendment_objections.has((number, user.id)),
-    standing: access.amendment_standing(db, user.id, user.role, proposal),
+    standing,
+    may_object: access.may_object_to_amendment(standing),
     may_withdraw: access.is_storekeeper(user),
     may_amend: stands and access.may_propose(db, user),
   }

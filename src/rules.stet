@@ -299,6 +299,13 @@ pub fn may_vouch_for(db: State, tx: Tx, proposal: Proposal) -> Bool {
   tx.role != Role.chair.rank() or has_a_delivery(db, tx.user_id, proposal.last_line)
 }
 
+pub fn may_object_to(db: State, tx: Tx, proposal: Proposal) -> Bool {
+  if tx.role == Role.storekeeper.rank() or tx.user_id == proposal.proposed_by { return false }
+  credits(proposal.fix, tx.user_id)
+    or weighed(db, proposal.fix, tx.user_id)
+    or may_vouch_for(db, tx, proposal)
+}
+
 pub fn credits(fix: Fix, id: Str) -> Bool {
   :entry(entry) = fix else return false
   match entry.way {
@@ -480,7 +487,7 @@ pub fn objections_are_own(before: State, after: State, tx: Tx) -> Bool {
         objector == tx.user_id
           and earlier is none
           and row.status is :waiting
-          and may_vouch_for(before, tx, row.proposal)
+          and may_object_to(before, tx, row.proposal)
       },
     )
 }

@@ -607,11 +607,11 @@ test "an amendment moves no weight before it's witnessed, or a second time" {
   }) == "an amendment only moves a weight as it's witnessed"
 }
 
-test "an objection to an amendment comes from someone who could witness it, while it waits" {
+test "an objection to an amendment comes from someone who could witness it or is credited, while it waits" {
   (rule, waiting) = ("an objection is a grower's own, and never changes", with_an_amendment())
-  (by, signed) = (each("asha", "zuhura", "juma", "chair"), each("asha", "zuhura"))
+  (by, signed) = (each("asha", "zuhura", "juma", "chair"), each("asha", "zuhura", "juma", "chair"))
   expect broken(waiting, by, (db, _) => db.amendment_objections.put((1, signed), "No"))
-    == if by == "asha" and signed == "asha" { "" } else { rule }
+    == if by == signed and by is "asha" | "zuhura" { "" } else { rule }
 
   var done = copy waiting, objected = copy waiting
   witness_amendment(edit done, tx_of("asha"))
@@ -620,6 +620,14 @@ test "an objection to an amendment comes from someone who could witness it, whil
     expect broken(before, "asha", (db, _) => db.amendment_objections.put((1, "asha"), "Yes"))
       == rule
   }
+}
+
+test "whoever weighed a figure may object to its amendment, unless she proposed it" {
+  (rule, by) = ("an objection is a grower's own, and never changes", each("zuhura", "mize"))
+  var waiting = with_a_figure_amended()
+  expect broken(waiting, by, (db, _) => db.amendment_objections.put((1, by), "No")) == ""
+  _ = waiting.amendments.update(1, row => { row.proposal.proposed_by = by })
+  expect broken(waiting, by, (db, _) => db.amendment_objections.put((1, by), "No")) == rule
 }
 
 test "a delivery is whose its last witnessed amendment says" {

@@ -357,7 +357,7 @@
   "text: Witness this amendment": "Shuhudia urekebishaji huu",
   "text: Object to this amendment": "Pinga urekebishaji huu",
   "text: If you know that this is right, you can be its witness.": "Kama unajua kuwa hili ni sahihi, unaweza kuwa shahidi.",
-  "text: A grower has to witness it, but not one who proposed it, or whom it credits with more delivered or less sold. Until then, what anyone stands to lose is held back from sale.": "Lazima ushuhudiwe na mkulima, lakini si aliyeupendekeza, wala anayeongezewa alichokileta au kupunguziwa alichokiuza. Hadi hapo, uzito ambao mtu atapoteza umezuiliwa usiuzwe.",
+  "text: A grower has to witness it, but not one who proposed it, who weighed the figure that it amends, or whom it credits with more delivered or less sold. Until then, what anyone stands to lose is held back from sale.": "Lazima ushuhudiwe na mkulima, lakini si aliyeupendekeza, aliyepima namba inayorekebishwa, wala anayeongezewa alichokileta au kupunguziwa alichokiuza. Hadi hapo, uzito ambao mtu atapoteza umezuiliwa usiuzwe.",
   "text: Amendments": "Urekebishaji",
   "text: An amendment mends a mistake that's too old to strike out. The storekeeper proposes it from a line in the book or from a reweighing, and a grower witnesses it.": "Urekebishaji husahihisha kosa la zamani lisiloweza tena kubatilishwa. Mtunza ghala huupendekeza kutoka kwenye mstari wa daftari au kwenye upimaji, na mkulima huushuhudia.",
   "text: Nothing has been amended.": "Hakuna kilichorekebishwa.",
@@ -385,7 +385,8 @@
   "text: At reweighing {number} the book would have had {total} kg, but a store holds from 0 to {most} kg.": "Kwenye upimaji wa {number} daftari lingekuwa na kilo {total}, lakini ghala hubeba kuanzia kilo 0 hadi {most}.",
   "text: At reweighing {number} the book would have had {total} kg, which is less than the {found} kg on the scale.": "Kwenye upimaji wa {number} daftari lingekuwa na kilo {total}, ambazo ni chini ya kilo {found} za kwenye mizani.",
   "text: Only a delivery or a sale can be amended.": "Ni mwani ulioletwa au mauzo tu yanayoweza kurekebishwa.",
-  "text: Only someone who could witness this amendment can object to it.": "Ni anayeweza kushuhudia urekebishaji huu tu ndiye anayeweza kuupinga.",
+  "text: A chair can only object to this if she had delivered before the amendment.": "Mwenyekiti anaweza kupinga hili tu ikiwa alileta mwani kabla ya urekebishaji.",
+  "text: A storekeeper can't object to an amendment, and nor can its proposer.": "Mtunza ghala hawezi kupinga urekebishaji, wala aliyeupendekeza.",
   "text: That line can still be struck out, so it needs no amendment.": "Mstari huo bado unaweza kubatilishwa, kwa hiyo hauhitaji urekebishaji.",
   "text: That reweighing wasn't witnessed, so it never counted.": "Upimaji huo haukushuhudiwa, kwa hiyo haukuhesabiwa.",
   "text: That's what the book says already.": "Daftari tayari linasema hivyo.",

@@ -93,21 +93,37 @@ fn as_amended(subject: Subject) -> Mistake {
 
 view Decision(report: Report) {
   live number = report.summary.number
+  live offers_objection = report.may_object and not report.has_objected
 
   <div class="card stack decision">
     <h2>{translate("This doesn't count yet")}</h2>
+    match report.standing {
+      :is_credited => <p>
+        {translate(
+          "This amendment credits you with more delivered or less sold, so you can't be its witness."
+        )}
+      </p>
+      :weighed_it => <p>
+        {translate(
+          "You worked the scale at that reweighing, so you can't witness an amendment of its figure."
+        )}
+      </p>
+      else => {}
+    }
     if report.standing is :may_witness {
       <p>{translate("If you know that this is right, you can be its witness.")}</p>
-      <div class="row">
-        <WitnessButton number={@number}/>
-        if not report.has_objected { <ObjectButton number={@number}/> }
-      </div>
     } else {
       <p>
         {translate(
-          "A grower has to witness it, but not one who proposed it, or whom it credits with more delivered or less sold. Until then, what anyone stands to lose is held back from sale."
+          "A grower has to witness it, but not one who proposed it, who weighed the figure that it amends, or whom it credits with more delivered or less sold. Until then, what anyone stands to lose is held back from sale."
         )}
       </p>
+    }
+    if report.standing is :may_witness or @offers_objection {
+      <div class="row">
+        if report.standing is :may_witness { <WitnessButton number={@number}/> }
+        if @offers_objection { <ObjectButton number={@number}/> }
+      </div>
     }
     if report.may_withdraw { <div class="row"><WithdrawButton number={@number}/></div> }
   </div>

@@ -53,6 +53,42 @@ test "a grower objects to an amendment, and the storekeeper withdraws it"
   })
 }
 
+test "someone who is credited or weighed the figure is told why she can't witness, and objects"
+    with scenarios, test_tabs {
+  has_weighed = each(false, true)
+  play(() => {
+    store = with_the_wrong_name()
+    zuhuras = store.hand_over()
+    (objector, name, why) = if has_weighed {
+      _ = zuhuras.propose(:scale(1, 190))
+      (
+        copy store.juma,
+        "Juma",
+        "You worked the scale at that reweighing, so you can't witness an amendment of its figure.",
+      )
+    } else {
+      _ = zuhuras.propose(line_was(2, store.bimkubwa, 50))
+      (
+        copy store.bimkubwa,
+        "Bimkubwa",
+        "This amendment credits you with more delivered or less sold, so you can't be its witness.",
+      )
+    }
+
+    tab = objector.client.open_tab("/")
+    tab.click("An amendment is waiting for a witness.")
+    expect tab.is_visible(why) and tab.texts(css(".decision button")) == ["Something is wrong"]
+    tab.click("Something is wrong")
+    tab.type("What was wrong?", "It was right")
+    tab.click("Object")
+    expect tab.is_visible(why) and tab.count(css(".decision button")) == 0
+
+    keepers = store.zuhura.client.open_tab("/amendments/1")
+    expect keepers.is_visible("{name} objected: It was right")
+    expect keepers.texts(css(".decision button")) == ["Withdraw it"]
+  })
+}
+
 test "an amendment shows who oversold, and who bears it" with scenarios, test_tabs {
   play(() => {
     store = with_all_of_ashas_sold()
