@@ -6,32 +6,76 @@ import server/backend { User }
 import server/http
 import server/sheets
 import server/verbs { Verbs }
-import ./entries { Entry }
+import ./amendments { Amendments }
+import ./entries { Entry, Kind }
 import ./history
 import ./lines { Line, Lines }
+import ./sales { Sale }
 import ./state { database, Names, State }
 
-// Newest first. The search is by the grower's name.
+// Newest first. The search is by the grower's name, and by the buyer's if the user may see that.
 export query find(user: User, db: State, query: Query) -> ServerPage<Entry> {
-  page = query.page_of(matching(db.names, db.lines, query))
+  page = query.page_of(
+    matching(db.names, db.lines, db.amendments, sales_to_search(db, user, query), query)
+  )
   rows = page.rows.map(((number, line)) => entries.entry(db, user, number, line))
   ServerPage { rows, total: page.total, query: page.query }
 }
 
-fn matching(names: Names, book: Lines, query: Query) -> List<(Int, Line)> {
+fn sales_to_search(db: State, user: User, query: Query) -> List<Sale> {
+  if query.search_words().is_empty() or not lets_through(query.filter_values("kind"), :sale) {
+    return []
+  }
+
+  sales.all(db, user)
+}
+
+fn matching(
+  names: Names,
+  book: Lines,
+  amended: Amendments,
+  sold: [Sale],
+  query: Query,
+) -> List<(Int, Line)> {
   (words, kinds) = (query.search_words(), query.filter_values("kind"))
-  var growers = Set<Text>()
+  var growers = Set<Text>(), buyers = Map<Int, Text>()
   for row in names.all() {
     if words.all(word => text_search.contains(row.value(), word)) { _ = growers.add(row.key()) }
   }
 
+  for sale in sold {
+    if sale.origin is :line(number) and sale.deal is some(deal) { buyers[number] = deal.buyer }
+  }
+
+  search = Search { words, growers, buyers }
   var found = book.all().reversed().to_list()
-  found.retain(((_, line)) => {
-    growers.has(line.grower_id) and (kinds.is_empty() or kinds.has(entries.kind_of(line).name))
+  found.retain(((number, line)) => {
+    lets_through(kinds, entries.kind_of(line))
+      and (search.finds(names, number, line.grower_id)
+        or amendments.last_of_entry(amended, :line(number)) is some((_, entry))
+          and search.finds(names, number, entry.right.grower_id))
   })
 
   found
 }
+
+type Search {
+  words: List<Text>,
+  growers: Set<Text>,      // whose names have all the words
+  buyers: Map<Int, Text>,  // by line
+}
+
+fn Search.finds(self, names: Names, number: Int, grower_id: Str) -> Bool {
+  @growers.has(grower_id)
+    or @buyers.get(number) is some(buyer) and has_words(names, grower_id, buyer, @words)
+}
+
+fn has_words(names: Names, grower_id: Str, buyer: Str, words: [Text]) -> Bool {
+  name = names.get(grower_id) else panic("everyone is given a name, and nobody is removed")
+  words.all(word => text_search.contains(name, word) or text_search.contains(buyer, word))
+}
+
+fn lets_through(kinds: [Text], kind: Kind) -> Bool { kinds.is_empty() or kinds.has(kind.name) }
 
 // Any member may keep a copy, so it has no buyers or prices.
 pub fn add_download(edit router: backend.Router) {

@@ -18,14 +18,15 @@ import ./entries
 import ./people
 import ./privacy
 import ./routes
+import ./sales
 import ./state { database }
 
 // Only access.deal can look at a sale's buyer and price.
 claim never uses private_rows.read_as except [access.deal]
 
-// And only a line or an amendment shows them. privacy.stet proves that these show a grower none but
-// her own.
-claim never uses access.deal except [entries.entry, amendment_reports.subject]
+// And only a line, an amendment or a sale that's searched has them. privacy.stet proves that these
+// give a grower none but her own.
+claim never uses access.deal except [entries.entry, amendment_reports.subject, sales.sale]
 
 fn main() {
   system.private_file_modes()  // so that this machine's other users can't read what it saves

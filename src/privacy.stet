@@ -13,6 +13,7 @@ import ./entries
 import ./lines { Deal, Line }
 import ./reports
 import ./roles { Role }
+import ./sales
 import ./state { State }
 import ./statements
 
@@ -62,6 +63,16 @@ pub fn latest_hides_deals(db: State, user: User, sale: Origin, other: Deal) -> P
   changed = with_other_deal(db, user, sale, other) else return proof_only(true)
   before = outcome(() => entries.latest(user, db))
   after = outcome(() => entries.latest(user, changed))
+  proof_only(identical(before, after))
+}
+
+pub fn sale_hides_deals(db: State, user: User, asked: Origin, sale: Origin, other: Deal) -> ProofOnly<Bool>
+    fails nothing {
+  claim result
+
+  changed = with_other_deal(db, user, sale, other) else return proof_only(true)
+  before = sales.sale(db, user, asked)
+  after = sales.sale(changed, user, asked)
   proof_only(identical(before, after))
 }
 

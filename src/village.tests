@@ -132,6 +132,27 @@ pub fn with_all_of_ashas_sold() -> Village {
   store
 }
 
+// Lines 1 and 2 are Asha's and Bimkubwa's 100 kg, and lines 3 to 5 are their sales.
+pub fn on_the_buyers_day() -> Village {
+  store = village()
+  store.deliver(store.asha, 100)
+  store.deliver(store.bimkubwa, 100)
+  store.sell(store.asha, 30, "Zanea", 800)
+  store.sell(store.bimkubwa, 20.5, "Zanea Seaweed", 750)
+  store.sell(store.asha, 10, "Pwani", 900)
+  store
+}
+
+// Line 3 says that Asha sold 50 kg to Zanea, but Bimkubwa sold 40. Then 135 were found.
+pub fn with_the_wrong_seller() -> Village {
+  store = village()
+  store.deliver(store.asha, 100)
+  store.deliver(store.bimkubwa, 100)
+  store.sell(store.asha, 50, "Zanea", 800)
+  store.find(135)
+  store
+}
+
 pub fn change_role(person: Member, from: Role, to: Role) {
   _ = member("chair").client.send(Server.people.set_role(person.id, Edit.of(from, to)))
 }
