@@ -1,8 +1,8 @@
-// The whole book, to search a page at a time, or to download.
+// The whole book, to search a page at a time, to add up the sales in, or to download.
 import csv
 import text_search
 import extra/data_table { Query, ServerPage }
-import server/backend { User }
+import server/backend { Now, User }
 import server/http
 import server/sheets
 import server/verbs { Verbs }
@@ -10,7 +10,7 @@ import ./amendments { Amendments }
 import ./entries { Entry, Kind }
 import ./history
 import ./lines { Line, Lines }
-import ./sales { Sale }
+import ./sales { Sale, Sums }
 import ./state { database, Names, State }
 
 // Newest first. The search is by the grower's name, and by the buyer's if the user may see that.
@@ -20,6 +20,17 @@ export query find(user: User, db: State, query: Query) -> ServerPage<Entry> {
   )
   rows = page.rows.map(((number, line)) => entries.entry(db, user, number, line))
   ServerPage { rows, total: page.total, query: page.query }
+}
+
+// The sales that match, over all the pages. It's apart from `find`, since an open screen runs a
+// query that takes `now` every two seconds. That's also how today's sum ends at midnight.
+export query sum(user: User, db: State, now: Now, query: Query) -> Sums? {
+  found = matching_sales(db.names, sales_to_search(db, user, query), query.search_words())
+  sales.add_up(found, history.local_date(now))
+}
+
+fn matching_sales(names: Names, sold: [Sale], words: [Text]) -> List<Sale> {
+  sold.filter(sale => has_words(names, sale.right.grower_id, sale.deal?.buyer else "", words))
 }
 
 fn sales_to_search(db: State, user: User, query: Query) -> List<Sale> {

@@ -1,8 +1,9 @@
-import server/scenarios { anonymous }
+import server/scenarios { anonymous, wait }
 import ./main { play }
 import ./people { Member, member }
+import ./sales { Sum }
 import ./village {
-  eventful_village, line_was, on_the_buyers_day, version, with_the_wrong_name,
+  eventful_village, line_was, on_the_buyers_day, version, village, with_the_wrong_name,
   with_the_wrong_seller,
 }
 
@@ -70,6 +71,108 @@ test "a delivery is found under the grower whom its last witnessed amendment nam
     expect asha.lines_found("asha", filter) == [2, 1]
   })
 }
+
+// ## The sum
+
+// It reads "in all / today".
+fn Member.sum_found(self, search: Str, filter: Str = "") -> Text {
+  sums = @client.send(Server.browsing.sum(Query { search, filter })) else return "no sum"
+  "{in_words(sums.in_all)} / {sums.today.map(in_words) else "none"}"
+}
+
+fn in_words(sum: Sum) -> Text {
+  var text = "{sum.count} {sum.weight} {sum.proceeds}"
+  if sum.forgotten > 0 { text.add(", {sum.forgotten} forgotten") }
+  if sum.hidden > 0 { text.add(", {sum.hidden} hidden") }
+  text
+}
+
+test "the sales that match are added up, if something is typed" with scenarios {
+  play(() => {
+    juma = on_the_buyers_day().juma
+    for reader in [copy juma, member("chair")] {
+      expect reader.sum_found("zanea") == "2 50.50 39375 / 2 50.50 39375"
+    }
+
+    expect juma.sum_found("asha ZANEA") == "1 30.00 24000 / 1 30.00 24000"
+    for filter in ["", "kind:sale"] {
+      expect juma.sum_found("asha", filter) == "2 40.00 33000 / 2 40.00 33000"
+    }
+
+    for search in ["", "  ", "zanea pwani", "zuhura"] { expect juma.sum_found(search) == "no sum" }
+  })
+}
+
+test "today is Zanzibar's, and a sale that's struck out doesn't count" with scenarios {
+  play(() => {
+    store = on_the_buyers_day()
+    juma = store.juma
+    wait(11h + 30m)  // It was noon.
+    expect juma.sum_found("zanea") == "2 50.50 39375 / 2 50.50 39375"
+    wait(1h)
+    expect juma.sum_found("zanea") == "2 50.50 39375 / none"
+    store.sell(store.bimkubwa, 5, "Zanea")
+    store.sell(store.asha, 1.01, "Zanea", 850)
+    expect juma.sum_found("zanea") == "4 56.51 40234 / 2 6.01 859"
+    store.strike_out(7)
+    expect juma.lines_found("zanea") == [7, 6, 4, 3]
+    expect juma.sum_found("zanea") == "3 55.50 39375 / 1 5.00 0"
+    expect juma.lines_found("asha", "kind:delivery") == [1]
+    expect juma.sum_found("asha", "kind:delivery") == "no sum"
+  })
+}
+
+test "each sale is rounded by itself, as on a statement" with scenarios {
+  play(() => {
+    store = village()
+    store.deliver(store.asha, 10)
+    for _ in 0..2 { store.sell(store.asha, 1.01, "Zanea", 850) }
+    expect store.asha.sum_found("zanea") == "2 2.02 1718 / 2 2.02 1718"
+  })
+}
+
+test "a grower's sum has no other grower's buyer or price in it" with scenarios {
+  play(() => {
+    store = on_the_buyers_day()
+    expect store.asha.sum_found("zanea") == "1 30.00 24000 / 1 30.00 24000"
+    expect store.asha.sum_found("bi") == "1 20.50 0, 1 hidden / 1 20.50 0, 1 hidden"
+    expect store.asha.sum_found("a") == "3 60.50 33000, 1 hidden / 3 60.50 33000, 1 hidden"
+    expect store.asha.sum_found("bi zanea") == "no sum"
+    expect store.zuhura.sum_found("zanea") == "no sum"
+  })
+}
+
+test "the sum follows the amended book" with scenarios {
+  play(() => {
+    store = with_the_wrong_seller()
+    (juma, asha, bi) = (store.juma, store.asha, store.bimkubwa)
+    _ = store.propose(line_was(3, bi, 40))
+    expect juma.sum_found("bi zanea") == "no sum"
+    expect juma.sum_found("asha zanea") == "1 50.00 40000 / 1 50.00 40000"
+    store.zuhura.witness_amendment(1)
+    expect juma.sum_found("bi zanea") == "1 40.00 32000 / 1 40.00 32000"
+    expect juma.sum_found("asha zanea") == "no sum"
+    expect asha.sum_found("zanea") == "no sum"
+
+    _ = store.propose(:forgotten(1, :sale, version(asha, 10)), "Zanea", 700)
+    expect juma.sum_found("zanea") == "1 40.00 32000 / 1 40.00 32000"
+    store.zuhura.witness_amendment(2)
+    expect juma.sum_found("zanea") == "2 50.00 39000, 1 forgotten / 1 40.00 32000"
+    expect asha.sum_found("zanea") == "1 10.00 7000, 1 forgotten / none"
+
+    // An amendment that's witnessed today doesn't make its sale today's.
+    wait(24h)
+    store.amend(:entry(:added(2, 1), version(bi, 5)))
+    store.amend(line_was(3, bi, 30))
+    expect bi.sum_found("zanea") == "2 35.00 27500, 1 forgotten / none"
+    store.amend(line_was(3, bi, 0))
+    expect juma.sum_found("zanea") == "1 5.00 3500, 1 forgotten / none"
+    store.amend(:entry(:added(2, 1), version(bi, 0)))
+    expect juma.sum_found("zanea") == "no sum" and juma.lines_found("zanea") == [3]
+  })
+}
+
+// ## The download
 
 test "a member downloads the book, without its buyers or prices" with scenarios {
   play(() => {

@@ -91,6 +91,16 @@ pub fn search_hides_deals(
   proof_only(identical(before, after))
 }
 
+pub fn sum_hides_deals(db: State, user: User, now: Now, query: Query, sale: Origin, other: Deal) -> ProofOnly<Bool>
+    fails nothing {
+  claim result
+
+  changed = with_other_deal(db, user, sale, other) else return proof_only(true)
+  before = outcome(() => browsing.sum(user, db, now, query))
+  after = outcome(() => browsing.sum(user, changed, now, query))
+  proof_only(identical(before, after))
+}
+
 pub fn report_hides_deals(
   db: State,
   user: User,

@@ -1,7 +1,11 @@
 // Every sale, as witnessed amendments have left it, and with what one member may see of it.
+import time
 import server/backend { User }
+import ../share/deals
+import ../share/kilograms { Kg }
 import ./access
 import ./amendments { Amendment, Amendments, Origin, Version }
+import ./history
 import ./lines { Deal, Lines }
 import ./state { State }
 
@@ -46,4 +50,38 @@ fn sale_added_by(number: Int, amendment: Amendment) -> Origin? {
   :entry(entry) = amendment.proposal.fix else return none
   :added(adder, _) = entry.origin else return none
   if adder == number and entry.way is :sale and amendment.status is :witnessed(..) { entry.origin } else { none }
+}
+
+pub data Sum {
+  count: Int,
+  weight: Kg,
+  proceeds: Int,
+  forgotten: Int,  // how many of them have no line
+  hidden: Int,  // how many add no proceeds because the reader may not see their prices
+}
+
+pub data Sums { in_all: Sum, today: Sum? }
+
+// Returns none if none of them counts.
+pub fn add_up(sold: [Sale], today: time.Date) -> Sums? {
+  todays = sold.filter(it => it.written_at is some(at) and history.local_date(at) == today)
+  Sums { in_all: try sum_of(sold), today: sum_of(todays) }
+}
+
+fn sum_of(sold: [Sale]) -> Sum? {
+  counted = sold.filter(it => it.right.weight > 0)
+  if counted.is_empty() { return none }
+  Sum {
+    count: counted.size,
+    weight: Kg.units(counted.sum(it => it.right.weight.units)),
+    proceeds: counted.sum(it => it.proceeds()),
+    forgotten: counted.count(it => it.written_at is none),
+    hidden: counted.count(it => it.deal is none),
+  }
+}
+
+// Each sale is rounded by itself, as on a statement.
+fn Sale.proceeds(self) -> Int {
+  price = @deal?.price else return 0
+  deals.proceeds(@right.weight, price)
 }
