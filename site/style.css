@@ -83,6 +83,10 @@ button.large { width: 100%; min-height: 3.25rem; font-size: 1.05rem }
 .entries .strike { flex: 0 0 2rem }
 .filters { flex-wrap: nowrap }
 .filters > :first-child { flex: 0 1 20rem; min-width: 0 }
+.sales { --column-width: 20rem; --gap: 0.5rem }
+.sales > div { --gap: 0.25rem; align-content: start; padding-block: 0.75rem }
+.sales .sum > :first-child { flex-grow: 0.5 }
+.sales h2 { font-size: 1rem }
 .amount { display: inline-flex; flex-wrap: wrap-reverse; gap: 0 0.5rem; align-items: center; justify-content: end }
 .trailing { display: grid; flex: none; gap: 0.25rem; justify-items: end }
 .linked { position: relative }

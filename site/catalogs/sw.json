@@ -33,6 +33,8 @@
   "deps/extra/data_table/pagination.Say.pagination_next: Next page": "Ukurasa unaofuata",
   "site/src/decision_views.Say.did_you_see: Did you see the pile weigh {found}?": "Uliona rundo likipimwa {found}?",
   "site/src/desk_forms.Say.delivered: {name} delivered {weight}.": "{name} ameleta {weight}.",
+  "site/src/book_screen.Say.forgotten: That includes {count, plural, one {# forgotten sale, which has} other {# forgotten sales, which have}} no line.": "Jumla hiyo ina {count, plural, one {uuzaji # uliosahaulika, ambao hauna} other {mauzo # yaliyosahaulika, ambayo hayana}} mstari.",
+  "site/src/book_screen.Say.hidden: The proceeds leave out {count, plural, one {# sale that isn't} other {# sales that aren't}} yours, since prices are private.": "Mapato hayajumuishi {count, plural, one {uuzaji # usio wako} other {mauzo # yasiyo yako}}, kwa sababu bei ni siri.",
   "site/src/desk_forms.Say.sold: {name} sold {weight}.": "{name} ameuza {weight}.",
   "site/src/desk_forms.Say.has: Has {weight} in the store.": "Ana {weight} ghalani.",
   "site/src/desk_forms.Say.sell_all: Sell all {weight}": "Uza zote {weight}",
@@ -414,6 +416,10 @@
   "text: As reworked": "Kama ulivyohesabiwa upya",
   "text: Reworked": "Umehesabiwa upya",
   "text: Amended": "Umerekebishwa",
+  "text: In all": "Kwa jumla",
+  "text: Today": "Leo",
+  "text: Sales": "Mauzo",
+  "text: Proceeds": "Mapato",
   "text: What each amendment changed": "Kila urekebishaji ulibadilisha nini",
   "text: Show all the amendments": "Onyesha urekebishaji wote",
   "text: You sign in with your organization's account, so you can't add another way to sign in.": "Unaingia kwa akaunti ya shirika lako, kwa hiyo huwezi kuongeza njia nyingine ya kuingia."

@@ -1,13 +1,22 @@
-// Every line of the book, newest first.
+// Every line of the book, newest first, below the sum of the sales that a search finds.
 import icons { Icon }
+import locale
 import messages { translate }
 import extra/data_table { DataTable, FilterOption, Query }
 import ../../src/browsing
 import ../../src/entries { Entry, Kind }
+import ../../src/sales { Sum }
 import ./entry_views { ChangeOf, What }
 import ./layout { Shell }
 import ./mend_button { MendButton }
 import ./words
+
+table Say               | text: Literal? {
+  forgotten(count: Int) | `That includes {count, plural, one {# forgotten sale, which has} other {# forgotten sales, which have}} no line.`
+  hidden(count: Int)    | `The proceeds leave out {count, plural, one {# sale that isn't} other {# sales that aren't}} yours, since prices are private.`
+}
+
+Say is translated
 
 view BookScreen(
   edit search: Text = "",
@@ -23,6 +32,8 @@ view BookScreen(
     page: @page,
     page_size: @page_size,
   })
+
+  live sums = await Server.browsing.sum(Query { search: @search, filter: @filter })
 
   live query = Query {
     search: @search,
@@ -57,6 +68,12 @@ view BookScreen(
     <data_table.Search table={@table}/>
     <data_table.Filter table={@table} field="kind"/>
   </div>
+  if @sums is some(sums) {
+    <div class="columns sales" role="status">
+      <SumOfSales title={translate("In all")} sum={sums.in_all}/>
+      if sums.today is some(today) { <SumOfSales title={translate("Today")} sum={today}/> }
+    </div>
+  }
   <data_table.Table
     table={@table}
     label={translate("The book")}
@@ -66,6 +83,21 @@ view BookScreen(
     class="fits"
   />
   <data_table.Footer table={@table}/>
+}
+
+view SumOfSales(title: Str, sum: Sum) {
+  <div class="card stack">
+    <h2>{title}</h2>
+    <dl class="sum">
+      <div><dt>{translate("Sales")}</dt><dd>{locale.number(sum.count)}</dd></div>
+      <div><dt>{translate("Weight")}</dt><dd>{words.kg(sum.weight)}</dd></div>
+      <div><dt>{translate("Proceeds")}</dt><dd>{words.shillings(sum.proceeds)}</dd></div>
+    </dl>
+    if sum.forgotten > 0 {
+      <small class="muted">{say(:forgotten(sum.forgotten))}</small>
+    }
+    if sum.hidden > 0 { <small class="muted">{say(:hidden(sum.hidden))}</small> }
+  </div>
 }
 
 fn columns() -> List<data_table.Column> {

@@ -1,8 +1,10 @@
-import test_tabs { css, wait }
+import test_tabs { BrowserTab, css, wait }
 import server/scenarios
 import ../../share/kilograms { Kg }
 import ../../src/main { play }
-import ../../src/village { eventful_village, village }
+import ../../src/village {
+  eventful_village, line_was, on_the_buyers_day, version, village, with_the_wrong_seller,
+}
 
 test "the book can be searched by grower, and narrowed by kind" with scenarios, test_tabs {
   play(() => {
@@ -34,5 +36,83 @@ test "the second page starts where the first one ends" with scenarios, test_tabs
     for weight in 1..=27 { store.deliver(store.asha, Kg(weight)) }
     tab = store.asha.client.open_tab("/book?page=2")
     expect tab.texts(css("td .change")) == ["+2.00 kg", "+1.00 kg"]
+  })
+}
+
+fn sum_shown(tab: BrowserTab) -> Text {
+  tab.texts(css(".sales h2, .sales dd, .sales small")).join(" | ")
+}
+
+test "a search shows its sum, and today's ends at midnight" with scenarios, test_tabs {
+  play(() => {
+    store = on_the_buyers_day()
+    wait(11h + 59m)
+    tab = store.juma.client.open_tab("/book")
+    expect tab.count(css(".sales")) == 0
+    tab.type("Search", "zanea")
+    wait(2s)
+    expect tab.texts(css("td .change")) == ["−20.50 kg", "−30.00 kg"]
+    expect sum_shown(tab)
+      == "In all | 2 | 50.50 kg | TSh 39,375 | Today | 2 | 50.50 kg | TSh 39,375"
+    wait(1m)
+    expect sum_shown(tab) == "In all | 2 | 50.50 kg | TSh 39,375"
+    store.sell(store.bimkubwa, 5, "Zanea")
+    wait(5s)
+    expect sum_shown(tab) == "In all | 3 | 55.50 kg | TSh 39,375 | Today | 1 | 5.00 kg | TSh 0"
+
+    tab.visit("/book?search=asha&filter=kind:delivery")
+    expect tab.texts(css("td .change")) == ["+100.00 kg"] and tab.count(css(".sales")) == 0
+  })
+}
+
+test "each page shows the sum of all the pages" with scenarios, test_tabs {
+  play(() => {
+    store = village()
+    store.deliver(store.asha, 100)
+    for _ in 0..60 { store.sell(store.asha, 1, "Zanea", 800) }
+    tab = store.asha.client.open_tab("/book?search=zanea")
+    for page, rows in [25, 25, 10] {
+      if page > 0 { tab.click("Page {page + 1}") }
+      expect tab.count(css("tbody tr")) == rows
+      expect sum_shown(tab)
+        == "In all | 60 | 60.00 kg | TSh 48,000 | Today | 60 | 60.00 kg | TSh 48,000"
+    }
+  })
+}
+
+test "the sum says how many sales were forgotten, and how many prices are private"
+    with scenarios, test_tabs {
+  play(() => {
+    store = with_the_wrong_seller()
+    store.amend(line_was(3, store.bimkubwa, 40))
+    store.zuhura.witness_amendment(
+      store.propose(:forgotten(1, :sale, version(store.asha, 10)), "Zanea", 700)
+    )
+    forgotten = "That includes 1 forgotten sale, which has no line."
+    tab = store.juma.client.open_tab("/book?search=zanea")
+    expect tab.count(css("tbody tr")) == 1
+    expect sum_shown(tab)
+      == "In all | 2 | 50.00 kg | TSh 39,000 | {forgotten} | Today | 1 | 40.00 kg | TSh 32,000"
+
+    expect sum_shown(store.bimkubwa.client.open_tab("/book?search=asha"))
+      == "In all | 1 | 10.00 kg | TSh 0 | {forgotten} | The proceeds leave out 1 sale that isn't yours, since prices are private."
+    expect sum_shown(store.asha.client.open_tab("/book?search=zanea&lang=sw"))
+      == "Kwa jumla | 1 | 10.00 kg | TSh 7,000 | Jumla hiyo ina uuzaji 1 uliosahaulika, ambao hauna mstari."
+  })
+}
+
+test "a large sum fits a small phone, in either language" with scenarios, test_tabs {
+  set_time_limit(2m)
+  language = each("en", "sw")
+  play(() => {
+    store = village()
+    store.deliver(store.asha, 10_000_000)
+    store.sell(store.asha, 10_000_000, "Zanea", 1_000_000)
+    tab = store.juma.client.open_tab("/book?search=zanea&lang={language}")
+    tab.resize(360, 740)
+    expect tab.count(css(".sales dd")) == 6
+    for outer in ["html", ".sales > :first-child"] {
+      expect not tab.overflows_horizontally(css(outer))
+    }
   })
 }
