@@ -1,9 +1,11 @@
 // Compares the server with a book that's kept by hand, through any run of events. The model counts
 // in hundredths of a kilogram, and shares no code with the server.
 import calls { Edit, Seen }
+import extra/data_table { Query }
 import server/scenarios
 import ./main { play }
 import ./amendments { Origin }
+import ./browsing
 import ./corrections
 import ./desk
 import ./people { Member, member }
@@ -46,7 +48,26 @@ type Mistake =
 // witnessed.
 type Stage = open | weighed | settled | struck_out
 
-data Slip { grower: Grower, change: Int, is_delivery: Bool = false, stage: Stage = :open }
+data Slip {
+  grower: Grower,
+  change: Int,
+  is_delivery: Bool = false,
+  stage: Stage = :open,
+  buyer: Text = "",
+}
+
+// A sale's buyer and price go by the number of its line, or of the amendment that adds it.
+fn deal_for(sale: Origin) -> (Text, Int?) {
+  number = match sale {
+    :line(line) => line
+    :added(amendment, _) => amendment
+  }
+
+  (
+    if number % 3 == 0 { "Pwani" } else { "Zanea" },
+    if number % 5 == 0 { none } else { some(749 + number) },
+  )
+}
 
 // The story is what really happened, in order, so far as anyone knows. An amendment rewrites it.
 type Happening = entry(Told) | found(reweighing: Int, weight: Int) | amendment
@@ -167,9 +188,10 @@ fn Model.follow(edit self, store: Village, event: Event) {
     :sell(i, percent) => {
       amount = max(1, @weights[i] * percent / 100)
       may_sell = amount <= @free(i)
-      sale = Server.desk.sell(growers[i].id, Kg.units(amount), "", none, @is_weighing)
+      (buyer, price) = deal_for(:line(@slips.size + 1))
+      sale = Server.desk.sell(growers[i].id, Kg.units(amount), buyer, price, @is_weighing)
       expect may_sell != is_refused(() => keeper.send(sale))
-      if may_sell { @write(Slip { grower: i, change: -amount }) }
+      if may_sell { @write(Slip { grower: i, change: -amount, buyer }) }
     }
     :mistime(i) => {
       expect is_refused(
@@ -272,7 +294,8 @@ fn Model.judge(self, asked: Retelling) -> Proposed? {
 fn Model.amend(edit self, store: Village, mistake: Mistake) {
   asked = @retelling(store, mistake) else return
   proposed = @judge(asked)
-  expect (proposed is none) == is_refused(() => { _ = store.propose(asked.request) })
+  (buyer, price) = deal_for(:added(@amendments + 1, 0))
+  expect (proposed is none) == is_refused(() => { _ = store.propose(asked.request, buyer, price) })
   if proposed is none { return }
   @proposed = proposed
   @amendments += 1
@@ -284,7 +307,9 @@ fn Model.make_changes(edit self) {
   since = @story.filter(it => it is :entry(told) and not @is_old(told.origin))
   @story = proposed.story + since
   @move_on(:weighed, :settled)
-  for grower in everyone {
+
+  // The losses are written before the gains.
+  for grower in everyone.sorted_by(i => proposed.changes[i]) {
     change = proposed.changes[grower]
     if change != 0 { @write(Slip { grower, change, stage: :settled }) }
   }
@@ -352,6 +377,83 @@ fn Model.compare_statements(self, store: Village) {
   }
 }
 
+const names: List<Text> = ["asha", "bimkubwa", "zuhura"]
+
+// No word of a search here is part of any name or buyer but its own.
+fn answers(search: Str, grower: Grower, buyer: Str) -> Bool {
+  search.words().list().all(word => word == names[grower] or word == buyer)
+}
+
+// A reader who isn't one of the growers is the storekeeper.
+fn Model.may_see_deals(self, reader: Grower?, seller: Grower) -> Bool {
+  reader is none or reader == seller or reader == @chair
+}
+
+fn Model.lines_found(self, reader: Grower?, search: Str) -> List<Int> {
+  var found = List<Int>()
+  for i, slip in reverse @slips {
+    var right = slip.grower
+    for happening in @story {
+      if happening is :entry(told) and told.origin == :line(i + 1) { right = told.grower }
+    }
+
+    buyer = if @may_see_deals(reader, right) { slip.buyer } else { "" }
+    if answers(search, slip.grower, buyer) or answers(search, right, buyer) { found.push(i + 1) }
+  }
+
+  found
+}
+
+data Counted { has_a_line: Bool, weight: Int, proceeds: Int }
+
+fn Model.sales_found(self, reader: Grower?, search: Str) -> List<Counted> {
+  var found = List<Counted>()
+  for happening in @story {
+    :entry(told) = happening else continue
+    if told.is_delivery or told.weight == 0 { continue }
+    (buyer, price) = if @may_see_deals(reader, told.grower) {
+      deal_for(told.origin)
+    } else {
+      ("", none)
+    }
+
+    if not answers(search, told.grower, buyer) { continue }
+    proceeds = (told.weight * (price else 0) + 50) / 100
+    found.push(Counted { has_a_line: told.origin is :line(_), weight: told.weight, proceeds })
+  }
+
+  found
+}
+
+fn added_up(sales: [Counted]) -> (Int, Int, Int)? {
+  if sales.is_empty() { return none }
+  (sales.size, sales.sum(it => it.weight), sales.sum(it => it.proceeds))
+}
+
+// The whole run takes less than a day.
+fn Model.compare_searches(self, store: Village, reader: Grower?) {
+  growers = growers_of(store)
+  client = if reader is some(i) { copy growers[i].client } else { copy store.juma.client }
+  for i, search in names + ["Zanea", "Pwani", "Zanea asha"] {
+    (query, lines) = (Query { search, page_size: 100 }, @lines_found(reader, search))
+    page = client.send(Server.browsing.find(query))
+    expect page.total == lines.size
+      and page.rows.map(row => row.number) == lines[..min(lines.size, 100)]
+
+    (sums, sales) = (client.send(Server.browsing.sum(query)), @sales_found(reader, search))
+    (in_all, today) = (sums?.in_all, sums?.today)
+    expect in_all.map(it => (it.count, it.weight.units, it.proceeds)) == added_up(sales)
+    expect today.map(it => (it.count, it.weight.units, it.proceeds))
+      == added_up(sales.filter(it => it.has_a_line))
+    expect (in_all?.forgotten else 0) == sales.count(it => not it.has_a_line)
+
+    grower = growers.get(i) else continue
+    statement = client.send(Server.statements.of(grower.id))
+    expect statement.totals.sold == (in_all?.weight else 0)
+    expect statement.proceeds == (in_all?.proceeds else 0)
+  }
+}
+
 fn new_model(store: Village, chair: Grower?) -> Model {
   if chair is some(i) {
     id = growers_of(store)[i].id
@@ -361,8 +463,11 @@ fn new_model(store: Village, chair: Grower?) -> Model {
   Model { chair }
 }
 
-test "the server agrees with a book that's kept by hand" (events: List<Event>, chair: Grower?)
-    with scenarios {
+test "the server agrees with a book that's kept by hand" (
+  events: List<Event>,
+  chair: Grower?,
+  reader: Grower?,
+) with scenarios {
   set_time_limit(5m)
   play(() => {
     store = village()
@@ -373,6 +478,7 @@ test "the server agrees with a book that's kept by hand" (events: List<Event>, c
     }
 
     model.compare_statements(store)
+    model.compare_searches(store, reader)
   })
 }
 
@@ -397,8 +503,11 @@ fn Round.events(self) -> List<Event> {
 
 type Rounds = List<Round> where it.size <= 10
 
-test "it still agrees through one amendment after another" (rounds: Rounds, chair: Grower?)
-    with scenarios {
+test "it still agrees through one amendment after another" (
+  rounds: Rounds,
+  chair: Grower?,
+  reader: Grower?,
+) with scenarios {
   set_time_limit(5m)
   play(() => {
     store = village()
@@ -412,5 +521,7 @@ test "it still agrees through one amendment after another" (rounds: Rounds, chai
       model.compare(store)
       model.compare_statements(store)
     }
+
+    model.compare_searches(store, reader)
   })
 }
