@@ -1,5 +1,5 @@
 #!/usr/bin/env python3
-"""Runs a large store's year through the built server, amends its first line, kills it, and checks what it starts with.
+"""Runs a large store's year through the built server, amends its first line, kills it, and checks and searches what it starts with.
 
 Pass a number of years to try a longer book by hand.
 """
@@ -79,7 +79,7 @@ def run_month(keeper, witness, chance):
     for grower in keeper.call("pile/now")["holdings"]:
         keeper.call("desk/deliver", grower_id=grower["id"], weight=Decimal(chance.randint(1, 9000)) / 100)
         if grower["weight"] > 200:
-            keeper.call("desk/sell", grower_id=grower["id"], weight=grower["weight"], buyer="", price=800)
+            keeper.call("desk/sell", grower_id=grower["id"], weight=grower["weight"], buyer="Zanea", price=800)
     keeper.call("scale/start")
     tally = keeper.call("scale/tally")
     found = round(tally["in_book"] * Decimal("0.97"), 2)
@@ -101,6 +101,17 @@ def amend_first_line(keeper, witness):
     return {account["grower_id"]: account["after"] for account in shown["effect"]["affected"]}
 
 
+def search_by_buyer(keeper, holdings):
+    query = {"search": "zanea", "filter": "", "sort": "", "page": 1, "page_size": 25}
+    began = time.monotonic()
+    page, in_all = keeper.call("browsing/find", query=query), keeper.call("browsing/sum", query=query)["in_all"]
+    print(f"finding and adding up {page['total']} sales took {time.monotonic() - began:.3f} s")
+    statements = [keeper.call("statements/of", grower_id=holding["id"]) for holding in holdings]
+    assert in_all["count"] == page["total"] > 0
+    assert in_all["weight"] == sum(statement["totals"]["sold"] for statement in statements)
+    assert in_all["proceeds"] == sum(statement["proceeds"] for statement in statements)
+
+
 with tempfile.TemporaryDirectory() as temporary:
     data = os.path.join(temporary, "data")
     with server(data):
@@ -117,6 +128,7 @@ with tempfile.TemporaryDirectory() as temporary:
         assert amended and all(amended.get(it["id"], it["weight"]) == it["weight"] for it in pile["holdings"])
         effects = grower.call("statements/own")["effects"]
         assert len(effects) == MONTHS and effects[-1]["revised"]
+        search_by_buyer(Client("keeper"), pile["holdings"])
         for export in ["pile/past", "statements/own", "reports/list", "amendment_reports/list"]:
             began = time.monotonic()
             grower.call(export)
