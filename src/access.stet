@@ -20,7 +20,13 @@ pub fn check_storekeeper(rank: Int) {
 pub fn may_propose(db: State, user: User) -> Bool { is_storekeeper(user) and not db.is_busy() }
 
 // Whether someone may witness a reweighing or an amendment, or else why not.
-pub type Standing = may_witness | keeps_the_store | recorded_it | grows_nothing | is_credited | weighed_it
+pub type Standing =
+  | may_witness
+  | keeps_the_store
+  | recorded_it
+  | grows_nothing
+  | is_credited
+  | weighed_it
 
 // The first row that matches wins.
 table standing_for(role: Role, is_recorder: Bool, is_growing_chair: Bool) -> Standing {
@@ -46,7 +52,10 @@ pub fn standing(db: State, id: Str, rank: Int, finding: Finding) -> Standing {
 
 pub fn amendment_standing(db: State, id: Str, rank: Int, proposal: Proposal) -> Standing {
   claim if roles.with_rank(rank) is :grower {
-    (result is :may_witness) == (id != proposal.proposed_by and not rules.credits(proposal.fix, id) and not rules.weighed(db, proposal.fix, id))
+    (result is :may_witness)
+      == (id != proposal.proposed_by
+        and not rules.credits(proposal.fix, id)
+        and not rules.weighed(db, proposal.fix, id))
   }
 
   role = roles.with_rank(rank)
@@ -132,7 +141,9 @@ pub fn check_amendment_objector(db: State, tx: Tx, proposal: Proposal) {
   as_witness = amendment_standing(db, tx.user_id, tx.role, proposal)
   if may_object_to_amendment(as_witness) { return }
   if as_witness is :grows_nothing {
-    fail calls.forbidden("A chair can only object to this if she had delivered before the amendment.")
+    fail calls.forbidden(
+      "A chair can only object to this if she had delivered before the amendment."
+    )
   }
 
   fail calls.forbidden("A storekeeper can't object to an amendment, and nor can its proposer.")

@@ -33,7 +33,7 @@ fn matching_sales(names: Names, sold: [Sale], words: [Text]) -> List<Sale> {
   sold.filter(sale => has_words(names, sale.right.grower_id, sale.deal?.buyer else "", words))
 }
 
-fn sales_to_search(db: State, user: User, query: Query) -> List<Sale> {
+pub fn sales_to_search(db: State, user: User, query: Query) -> List<Sale> {
   if query.search_words().is_empty() or not lets_through(query.filter_values("kind"), :sale) {
     return []
   }
@@ -48,17 +48,18 @@ fn matching(
   sold: [Sale],
   query: Query,
 ) -> List<(Int, Line)> {
+  // Whatever its buyer or its amendments, a line is found by the name that it was written under.
+  claim every number: Int {
+    if book.row(number) is some(line)
+        and names.row(line.grower_id) is some(name)
+        and query.search_words().all(word => text_search.contains(name, word))
+        and lets_through(query.filter_values("kind"), entries.kind_of(line)) {
+      result.has((number, line))
+    }
+  }
+
   (words, kinds) = (query.search_words(), query.filter_values("kind"))
-  var growers = Set<Text>(), buyers = Map<Int, Text>()
-  for row in names.all() {
-    if words.all(word => text_search.contains(row.value(), word)) { _ = growers.add(row.key()) }
-  }
-
-  for sale in sold {
-    if sale.origin is :line(number) and sale.deal is some(deal) { buyers[number] = deal.buyer }
-  }
-
-  search = Search { words, growers, buyers }
+  search = Search { words, growers: growers_named(names, words), buyers: buyers_of(sold) }
   var found = book.all().reversed().to_list()
   found.retain(((number, line)) => {
     lets_through(kinds, entries.kind_of(line))
@@ -68,6 +69,27 @@ fn matching(
   })
 
   found
+}
+
+fn growers_named(names: Names, words: [Text]) -> Set<Text> {
+  claim every id: Text {
+    if names.row(id) is some(name) and words.all(word => text_search.contains(name, word)) {
+      result.has(id)
+    }
+  }
+
+  named =
+    names.all().to_list().filter(((_, name)) => words.all(word => text_search.contains(name, word)))
+  Set.of(named.map(((id, _)) => copy id))
+}
+
+fn buyers_of(sold: [Sale]) -> Map<Int, Text> {
+  var buyers = Map<Int, Text>()
+  for sale in sold {
+    if sale.origin is :line(number) and sale.deal is some(deal) { buyers[number] = deal.buyer }
+  }
+
+  buyers
 }
 
 type Search {

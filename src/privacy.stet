@@ -66,8 +66,13 @@ pub fn latest_hides_deals(db: State, user: User, sale: Origin, other: Deal) -> P
   proof_only(identical(before, after))
 }
 
-pub fn sale_hides_deals(db: State, user: User, asked: Origin, sale: Origin, other: Deal) -> ProofOnly<Bool>
-    fails nothing {
+pub fn sale_hides_deals(
+  db: State,
+  user: User,
+  asked: Origin,
+  sale: Origin,
+  other: Deal,
+) -> ProofOnly<Bool> fails nothing {
   claim result
 
   changed = with_other_deal(db, user, sale, other) else return proof_only(true)
@@ -86,16 +91,32 @@ pub fn search_hides_deals(
   claim result
 
   changed = with_other_deal(db, user, sale, other) else return proof_only(true)
+
+  // The sales are compared first, since all the rest is worked out from them.
+  sold = (browsing.sales_to_search(db, user, query), browsing.sales_to_search(changed, user, query))
+  prove identical(sold.0, sold.1)
+
   before = outcome(() => browsing.find(user, db, query))
   after = outcome(() => browsing.find(user, changed, query))
   proof_only(identical(before, after))
 }
 
-pub fn sum_hides_deals(db: State, user: User, now: Now, query: Query, sale: Origin, other: Deal) -> ProofOnly<Bool>
-    fails nothing {
+pub fn sum_hides_deals(
+  db: State,
+  user: User,
+  now: Now,
+  query: Query,
+  sale: Origin,
+  other: Deal,
+) -> ProofOnly<Bool> fails nothing {
   claim result
 
   changed = with_other_deal(db, user, sale, other) else return proof_only(true)
+
+  // Likewise.
+  sold = (browsing.sales_to_search(db, user, query), browsing.sales_to_search(changed, user, query))
+  prove identical(sold.0, sold.1)
+
   before = outcome(() => browsing.sum(user, db, now, query))
   after = outcome(() => browsing.sum(user, changed, now, query))
   proof_only(identical(before, after))
