@@ -8,8 +8,13 @@ A store book for seaweed growers in Zanzibar, who keep their dried harvest in on
 
 NOTES.md has the rules, and the open questions about the brief.
 
+## Adding up sales
+Search the book by a grower's name, a buyer's or both, as in "asha zanea". Above the lines are the number, weight and proceeds of the sales that match, in all and for today, as the amended book has them.
+
+Buyers and prices stay private. So a buyer's name only finds a grower her own sales, and her sum says how many others it has no proceeds for. The storekeeper and the chair get every sale.
+
 ## Amending an old mistake
-The storekeeper starts from the line in the book, or from a witnessed reweighing for a forgotten entry or a wrong figure on the scale. She sees what it would do to each grower before she proposes it. The whole book is then reworked as if it had been right all along, and the weights change once a grower has witnessed that. The old lines and figures stay, marked with a link. Every amendment is listed under Book.
+The storekeeper starts from the line in the book, or from a witnessed reweighing for a forgotten entry or a wrong figure on the scale. She sees what it would do to each grower before she proposes it. The whole book is then reworked as if it had been right all along, and the weights change once a grower has witnessed that. The old lines and figures stay, marked with a link. Every amendment is listed under Book. Someone whom it credits, or who weighed the figure that it amends, can object to it but can't witness it.
 
 A grower may turn out to have sold more than she really had. She's put at zero and the others bear the amount. The amendment shows who oversold and who bore it, but the app doesn't record their settling it in money.
 
@@ -20,12 +25,12 @@ A grower may turn out to have sold more than she really had. She's put at zero a
 
 Open http://127.0.0.1:8081, sign in as the chair, and add a storekeeper and some growers under People. That and `stet test` need Node 22.15 or later.
 
-The server is in src/. Start at state.stet for the data, rules.stet for what every change has to follow, shares.stet for the division, and reworking.stet for what an amendment does. The page is in site/, with its Swahili in site/catalogs/sw.json.
+The server is in src/. Start at state.stet for the data, rules.stet for what every change has to follow, shares.stet for the division, reworking.stet for what an amendment does, and browsing.stet for the search. The page is in site/, with its Swahili in site/catalogs/sw.json.
 
 ## Data from an earlier build
 - **A code whose maker wasn't saved doesn't work,** since it may be a former chair's. So after upgrading, a chair has to make a new code for anyone who hadn't used hers yet.
 - **A reweighing whose start wasn't saved lists every line that could be from its weighing.** That's the unbroken run of corrections and entries marked "before the weighing" that leads up to its finish, back as far as the reweighing before. So it may include a correction from just before it began, or an entry from a weighing that was given up. A weighing that's under way during the upgrade has its starting time, and goes by that.
-- A book from an earlier build can be amended as it is.
+- A book from an earlier build can be amended as it is. An amendment that was witnessed by someone who weighed its figure stands, but she can't witness one that's still waiting.
 - The first start after an upgrade checks every grower's weight against the whole book. That took 4 s for ten years of 200 growers, but 4 minutes for a year of 1,500. Later starts don't repeat it.
 - An earlier build can't open what this one saves, so take a backup before upgrading.
 
@@ -43,7 +48,8 @@ These are proved of every change that the server can make, and are tested again 
 - Nobody sells her share of a loss that's waiting for a witness, or what a waiting amendment would take from her.
 - Only one weighing, waiting reweighing or waiting amendment is open at a time.
 - An amendment's changes start from the weights as they were when it was proposed, and never change. Its lines are written only as it's witnessed, which happens at most once, and they move each weight by just its change. Only then is a reweighing saved as reworked. Working out the changes is only tested.
-- An amendment's witness isn't a storekeeper, its proposer, or a grower whom it credits with more delivered or less sold. A chair needs a delivery, as above. The same goes for whoever objects.
+- An amendment's witness isn't a storekeeper, its proposer, or a grower whom it credits with more delivered or less sold. If it amends a reweighing's figure, she didn't start that weighing, change its loads or finish it. A chair needs a delivery, as above.
+- Whoever objects to an amendment could witness it, is credited by it or weighed its figure, and isn't a storekeeper or its proposer.
 - A line, a weighing, a reweighing, an amendment, a witness and a withdrawal are dated by the server's clock as they're recorded.
 - A sale's buyer and price are stored as belonging to the grower whom it was first written or proposed for, and never change.
 
@@ -55,7 +61,9 @@ These are proved of the functions that do the work:
 - Someone with the grower's role can witness a waiting reweighing that she had no part in, so long as the book still holds each share and names its owner.
 - A witness that's accepted marks that reweighing and takes its shares. A withdrawal or a correction that's accepted is saved for the reweighing or the line that was asked for.
 - The server sends a reweighing with each line from between its start and its finish, once, with that line's grower and change, and with no other line.
-- Changing a sale's buyer or price makes no difference to what any other grower gets from a statement, a reweighing, an amendment, the list of amendments, the book's search or the latest entries, even a refusal. That covers a forgotten sale, and the grower whom a witnessed amendment has moved a sale from. They can only be read by the two functions that fill in an entry and an amendment, which are proved to hide them too.
+- The list of sales that a search adds up has no sale twice, and has every sale's line. The sum's number and weight in all are those of just the matching sales that weigh anything. Which sales match, their amended growers and weights, the forgotten ones, the proceeds and today's figures are only tested.
+- A search finds every line that the filter lets through, if the name of the grower whom it was written for has all the words. Dividing those lines into pages is only tested.
+- Changing a sale's buyer or price makes no difference to what any other grower gets from a statement, a reweighing, an amendment, the list of amendments, the book's search, its sum or the latest entries, even a refusal. That covers a forgotten sale, and the grower whom a witnessed amendment has moved a sale from. They can only be read by the three functions that fill in an entry, an amendment and a sale that's searched, which are proved to hide them too.
 
 ### Where the proofs stop
 - They take the store, the sign-in and the clock on trust, and say nothing of a call that panics. That saves nothing.
@@ -71,13 +79,14 @@ These are proved of the functions that do the work:
 - The totals that an amendment saves for a grower add up to her reworked weight. That's checked as each is proposed.
 
 ## What's only tested
-- That a proper correction, withdrawal or chair's witness is accepted, and that a weighing can be started, finished or given up. One test compares the server with a book kept by hand, through generated events.
+- That a proper correction, withdrawal, objection or chair's witness is accepted, and that a weighing can be started, finished or given up. One test compares the server with a book kept by hand, through generated events.
 - That a witnessed amendment leaves each grower with what reworking the whole book gives her, that her totals and proceeds follow, and that just the right amendments and witnesses are refused. For the weights, the totals and the refusals, the book that's kept by hand retells its whole story at each of a run of generated amendments.
+- That a search finds just the right lines, and that its sum is right and agrees with the growers' statements. The book that's kept by hand checks both at the end of each generated run, as a storekeeper, a chair or a grower.
 - That a request is refused in words, and not by a panic or a broken rule. Three searches send generated requests, one while a loss waits for its witness and one while an amendment does.
 - That only the chair manages people, that visitors see nothing, that no route gives away a price or a phone number, and that a grower does see her own prices.
 - That a former chair's codes are refused, and that nobody else's code or password is touched. One test follows generated changes to the accounts.
 - That two names which read the same are refused, and that a phone number is one login however it's written. Letters from other alphabets that look like ours count as different.
-- Stale screens, lost replies, people acting at once, and restarts. test/busy_store.py runs a year with 200 growers through the built server, and amends its first line.
+- Stale screens, lost replies, people acting at once, and restarts. test/busy_store.py runs a year with 200 growers through the built server, amends its first line and searches it by buyer.
 - Every screen, figure and chart, and the printed statement, which is only tried in Chromium. Nothing about the page is proved.
 
 ## Stet's parts

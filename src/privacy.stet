@@ -1,7 +1,7 @@
 // Proves that a sale's buyer and price make no difference to what another grower is sent. Each
 // proof makes a reply, changes the deal, and makes it again. Nothing calls this code.
 //
-// Add a proof here for each new query that shows entries. Two runs of a loop aren't known to agree
+// Add a proof here for each new query that reads a deal. Two runs of a loop aren't known to agree
 // if it's handed the deals, so give a function that loops just the tables that it reads.
 import extra/data_table { Query }
 import server/backend { Now, User }
