@@ -35,42 +35,58 @@ The server is in src/. Start at state.stet for the data, rules.stet for what eve
 - An earlier build can't open what this one saves, so take a backup before upgrading.
 
 ## What's proved
-These are proved of every change that the server can make, and are tested again as each is saved:
+These are proved of every change that the server can make, and are tested again as each is saved.
+
+The book:
 - The growers' weights add up to the store's total, and each is the sum of that grower's lines.
 - No line is changed or removed, and a new one is numbered after all the old ones.
 - A correction undoes exactly one delivery or sale. That line wasn't struck out already, and no reweighing or amendment was worked out from it, unless that was withdrawn.
 - Only a storekeeper writes a delivery, a sale or a correction, or records or withdraws a reweighing or an amendment, and she does so in her own name.
+- A line, a weighing, a reweighing, an amendment, a witness and a withdrawal are dated by the server's clock as they're recorded.
+- A sale's buyer and price never change, and are kept under the grower whom it was first written or proposed for. That they're saved as they were typed is only tested.
+- Only one weighing, waiting reweighing or waiting amendment is open at a time.
+- Nobody sells her share of a loss that's waiting for a witness, or what a waiting amendment would take from her.
+
+Reweighings:
 - While the pile is on the scale, a delivery or a sale is only saved with the storekeeper's word that it happened before the weighing began.
 - A reweighing has exactly the loads that were on the scale, and no load is carried over to another weighing.
-- A weighing saves how many lines the book had as it began. Its reweighing keeps that, and how many it had at the finish.
-- A reweighing's shares are of what each grower had when it was recorded, and never change. Witnessing takes just those shares, so a later delivery bears none of the loss.
-- A loss is taken only as its reweighing is witnessed, which happens at most once. The witness isn't a storekeeper, or anyone who started that weighing, changed its loads or finished it. A chair needs a delivery of her own from before the reweighing, which isn't struck out or amended, or else one that's hers by its last witnessed amendment. The same goes for whoever objects, and an objection is never changed or removed.
-- Nobody sells her share of a loss that's waiting for a witness, or what a waiting amendment would take from her.
-- Only one weighing, waiting reweighing or waiting amendment is open at a time.
-- An amendment's changes start from the weights as they were when it was proposed, and never change. Its lines are written only as it's witnessed, which happens at most once, and they move each weight by just its change. Only then is a reweighing saved as reworked. Working out the changes is only tested.
-- An amendment's witness isn't a storekeeper, its proposer, or a grower whom it credits with more delivered or less sold. If it amends a reweighing's figure, she didn't start that weighing, change its loads or finish it. A chair needs a delivery, as above.
-- Whoever objects to an amendment could witness it, is credited by it or weighed its figure, and isn't a storekeeper or its proposer.
-- A line, a weighing, a reweighing, an amendment, a witness and a withdrawal are dated by the server's clock as they're recorded.
-- A sale's buyer and price are stored as belonging to the grower whom it was first written or proposed for, and never change.
+- A reweighing keeps where the book stood at its weighing's start, and at its finish.
+- A reweighing's shares go by what each grower had when it was recorded. Witnessing takes just those shares, so a later delivery bears none of the loss then. An amendment can share that loss afresh, which this proof doesn't cover.
+- A loss is taken only as its reweighing is witnessed, which happens at most once.
+- The witness isn't a storekeeper, or anyone who started that weighing, changed its loads or finished it. A chair needs an earlier delivery that's still hers, after any corrections and witnessed amendments.
+- Only someone who could witness a reweighing objects to it. An objection is never changed or removed.
 
-These are proved of the functions that do the work:
+Amendments:
+- An amendment's changes start from the weights as they were when it was proposed, and stay fixed.
+- It moves no weight and reworks no reweighing until it's witnessed, which happens at most once. Each weight then moves by just its change.
+- Its witness isn't a storekeeper, its proposer, or a grower whom it credits with more delivered or less sold. She may still gain weight by it. If it amends a reweighing's figure, she didn't start that weighing, change its loads or finish it. A chair needs a delivery, as above.
+- Whoever objects to it could witness it, is credited by it or weighed its figure, and isn't a storekeeper or its proposer.
+
+These are proved of the functions that do the work.
+
+Sharing a loss:
 - A loss divides into shares that add up to it exactly, each within 0.01 kg of its proportion.
-- Wherever reworking judges the weights, the growers are left with just what's in the store, and nobody with less than nothing. Each share is within 0.01 kg of its proportion, and the others bear just what was oversold. Finding those places, and the weights there, is only tested.
-- Proposing an amendment changes no line, weight or reweighing. A witness that's accepted marks that amendment and makes its changes, and a withdrawal that's accepted is saved for it.
-- A storekeeper's delivery or sale for a member is accepted, unless it's mistimed for a weighing, takes more than is free or overfills the store. It moves that grower's weight by just what was entered, and nobody else's. Her load is accepted during its weighing, and adds just its weight to the scale.
-- Someone with the grower's role can witness a waiting reweighing that she had no part in, so long as the book still holds each share and names its owner.
-- A witness that's accepted marks that reweighing and takes its shares. A withdrawal or a correction that's accepted is saved for the reweighing or the line that was asked for.
-- The server sends a reweighing with each line from between its start and its finish, once, with that line's grower and change, and with no other line.
-- The list of sales that a search adds up has no sale twice, and has every sale's line. The sum's number and weight in all are those of just the matching sales that weigh anything. Which sales match, their amended growers and weights, the forgotten ones, the proceeds and today's figures are only tested.
-- A search finds every line that the filter lets through, if the name of the grower whom it was written for has all the words. Dividing those lines into pages is only tested.
-- Changing a sale's buyer or price makes no difference to what any other grower gets from a statement, a reweighing, an amendment, the list of amendments, the book's search, its sum or the latest entries, even a refusal. That covers a forgotten sale, and the grower whom a witnessed amendment has moved a sale from. They can only be read by the three functions that fill in an entry, an amendment and a sale that's searched, which are proved to hide them too.
+- When an amendment divides a loss afresh, the shares leave just what's in the store, and nobody with less than nothing. Each is within 0.01 kg of its proportion, and the others bear just what was oversold.
+
+Requests:
+- A storekeeper's delivery or sale for a member is accepted, unless it's mistimed for a weighing, sells more than is free or overfills the store. It moves that grower's weight by just what was entered, and nobody else's.
+- Her load is accepted during its weighing, and adds just its weight to the scale.
+- A grower who had no part in a weighing can witness it while it waits, so long as everyone with a share is a member who still has that much.
+- A witness, a withdrawal or a correction that's accepted takes effect, on the reweighing, amendment or line that was asked for. Proposing an amendment changes no line, weight or reweighing.
+
+What people are sent:
+- A reweighing comes with each line that was written between its start and its finish, once, with that line's grower and change, and with no other line.
+- A search finds every line that was written for a grower whose name has all the words. The filter, the pages, and finding a line by its buyer or its amended grower are only tested.
+- A search's sum starts from a list that has each sale's line, and no sale twice. It adds up the number and weight of the sales that it's given correctly. Which sales those are, what each weighs, that a struck-out one doesn't count, the proceeds and today's figures are only tested.
+- A grower learns nothing of another's buyer or price from a statement, a reweighing, an amendment, the list of amendments, the book's search, its sum or the latest entries, even by a refusal. That covers a forgotten sale, and one that a witnessed amendment has moved from her to someone else.
 
 ### Where the proofs stop
+- **That an amendment's changes are right is only tested.** Only the division of each loss is proved. Going through the book again, and giving each grower her new shares, isn't. Nor is looking up what an entry said before, which decides whom the amendment credits. If someone turns out to have oversold, a delivery that came after the reweighing can bear part of that.
 - They take the store, the sign-in and the clock on trust, and say nothing of a call that panics. That saves nothing.
 - They cover this build's changes. Of rows that another build saved, a start only tests the sums, the lines' numbers and whose each price is. If that build didn't save who worked the scale, only whoever finishes the weighing is known. If it didn't save where a weighing began, working that out is only tested.
 - They go a reweighing at a time. If one is withdrawn, nothing is held back any more, and the next one shares all that it finds among those who are in the pile by then.
 - They go by accounts and their roles at the time. The app can't know whether a witness really watched, or whether the storekeeper was right to say that a delivery came before the weighing. Nor can it know that she recorded each one before she finished.
-- The proof about prices leaves out how long a reply takes, and the other routes. Those can't read a price except through these functions, but a new one could compare it with a guess, which only a test would notice.
+- The proof about prices leaves out how long a reply takes, and the other routes. Any route has to get a price through one of three functions, which are proved to hide it from other growers. But a new route could compare a price with a guess, which only a test would notice.
 
 ## What's checked as it runs
 - Only a chair gives or changes a name, and no name is removed. This isn't proved, since the prover doesn't know whose change adds the first chair.
