@@ -1,0 +1,95 @@
+import server/scenarios
+import ./main { play }
+import ./people { Member, added }
+import ./statements
+import ./village { Village, line_was, village }
+
+// The 180 kg that were found were really 100, and Asha has sold all that she seemed to have.
+fn after_ashas_sale(before_it: fn(Village)) -> Village {
+  store = village()
+  store.deliver(store.asha, 100)
+  store.deliver(store.bimkubwa, 100)
+  store.find(180)
+  before_it(store)
+  store.sell(store.asha, 90)
+  store
+}
+
+fn with_a_late_delivery() -> Village {
+  store = after_ashas_sale(_ => {})
+  store.deliver(store.zuhura, 100)
+  store
+}
+
+fn Member.account(self) -> Text {
+  statement = @client.send(Server.statements.own())
+  sums = statement.totals
+  "has {statement.weight}, oversold {sums.oversold}, bore {sums.borne}, dried {sums.lost}"
+}
+
+test "a late delivery bears nothing that was oversold" with scenarios {
+  (is_before_the_sale, has_a_struck_sale) = (each(false, true), each(false, true))
+  play(() => {
+    store = after_ashas_sale(it => if is_before_the_sale { it.deliver(it.zuhura, 100) })
+    if not is_before_the_sale { store.deliver(store.zuhura, 100) }
+    if has_a_struck_sale {
+      store.sell(store.bimkubwa, 90)
+      store.strike_out(7)
+    }
+
+    store.amend(:scale(1, 100))
+    expect store.asha.account() == "has 0.00, oversold 40.00, bore 0.00, dried 50.00"
+    expect store.bimkubwa.account() == "has 10.00, oversold 0.00, bore 40.00, dried 50.00"
+    expect store.zuhura.account() == "has 100.00, oversold 0.00, bore 0.00, dried 0.00"
+  })
+}
+
+test "nor does a late delivery by a grower who has a stake" with scenarios {
+  play(() => {
+    store = with_a_late_delivery()
+    store.deliver(store.bimkubwa, 60)
+    store.amend(:scale(1, 100))
+    expect store.weights() == "0.00 + 70.00 + 100.00 = 170.00"
+  })
+}
+
+test "what dried away at the same stop is shared by what each has left" with scenarios {
+  play(() => {
+    store = with_a_late_delivery()
+    store.find(99)
+    store.amend(:scale(1, 100))
+    expect store.asha.account() == "has 0.00, oversold 40.00, bore 0.00, dried 50.00"
+    expect store.bimkubwa.account() == "has 9.00, oversold 0.00, bore 40.00, dried 51.00"
+    expect store.zuhura.account() == "has 90.00, oversold 0.00, bore 0.00, dried 10.00"
+  })
+}
+
+test "an amendment is refused if too little has stayed to cover what's oversold" with scenarios {
+  play(() => {
+    store = with_a_late_delivery()
+    store.sell(store.bimkubwa, 30)
+    expect store.propose(:scale(1, 100)) fails e
+      and e.message.starts_with("20.00 kg of what would have been oversold can't be covered")
+    expect store.propose(:scale(1, 119.99)) fails e and e.message.starts_with("0.01 kg of what")
+    store.amend(:scale(1, 120))
+    expect store.weights() == "0.00 + 0.00 + 100.00 = 100.00"
+  })
+}
+
+test "each stake is the least that its grower has had since the reweighing" with scenarios {
+  play(() => {
+    (store, mize) = (village(), added("Mize"))
+    store.deliver(store.asha, 100)
+    store.deliver(store.bimkubwa, 100)
+    store.deliver(store.zuhura, 150)
+    store.find(336)
+    store.sell(store.asha, 96)
+    store.sell(store.bimkubwa, 42)
+    store.deliver(mize, 100)
+    store.deliver(store.bimkubwa, 50)
+    mize.witness_amendment(store.propose(line_was(3, store.zuhura, 200)))
+    expect store.asha.account() == "has 0.00, oversold 12.00, bore 0.00, dried 16.00"
+    expect store.weights() == "0.00 + 89.60 + 158.40 = 348.00"
+    expect mize.account() == "has 100.00, oversold 0.00, bore 0.00, dried 0.00"
+  })
+}
