@@ -106,30 +106,63 @@ fn shares_by_hand(weights: [Int], loss: Int) -> List<Int> {
   shares
 }
 
-data Retold { weights: List<Int> = [0, 0, 0], oversold: List<Int> = [0, 0, 0] }
+data Retold {
+  weights: List<Int> = [0, 0, 0],
+  oversold: List<Int> = [0, 0, 0],
+  borne: List<Int> = [0, 0, 0],
 
-// Returns none if the story can't be true.
+  // Each grower's weights since the last reweighing, and how much she still has of what was in it.
+  since: List<List<Int>> = [[0], [0], [0]],
+  stayed: List<Int> = [0, 0, 0],
+}
+
+fn Retold.add(edit self, grower: Grower, change: Int) {
+  @weights[grower] += change
+  @since[grower].push(@weights[grower])
+  @stayed[grower] = min(@stayed[grower], max(0, @weights[grower]))
+}
+
+// Returns false if too little has stayed.
+fn Retold.make_up_for_overselling(edit self) -> Bool {
+  owed = @weights.sum(weight => max(0, -weight))
+  if owed == 0 { return true }
+  if owed > @stayed.sum() { return false }
+  var shares = shares_by_hand(@since.map(weights => max(0, weights.min() else 0)), owed)
+  if everyone.any(i => shares[i] > @stayed[i]) { shares = shares_by_hand(@stayed, owed) }
+  for i in everyone {
+    oversold = max(0, -@weights[i])
+    @oversold[i] += oversold
+    @borne[i] += shares[i]
+    @stayed[i] -= shares[i]
+    @add(i, oversold - shares[i])
+  }
+
+  true
+}
+
+// Returns none if the story can't be true, or a late delivery would have to bear what's oversold.
 fn retell(story: [Happening]) -> Retold? {
   var now = Retold {}
   for happening in story {
     there = match happening {
       :entry(told) => {
-        now.weights[told.grower] += told.change(told.grower)
+        now.add(told.grower, told.change(told.grower))
         continue
       }
       :found(_, weight) => weight
       :amendment => now.weights.sum()
     }
 
-    if not (0 <= there <= now.weights.sum()) { return none }
-    for i in everyone {
-      now.oversold[i] += max(0, -now.weights[i])
-      now.weights[i] = max(0, now.weights[i])
+    if not (0 <= there <= now.weights.sum()) or not now.make_up_for_overselling() { return none }
+    if now.weights.sum() > there {
+      shares = shares_by_hand(now.weights, now.weights.sum() - there)
+      for i in everyone { now.weights[i] -= shares[i] }
     }
 
-    if now.weights.sum() == there { continue }
-    shares = shares_by_hand(now.weights, now.weights.sum() - there)
-    for i in everyone { now.weights[i] -= shares[i] }
+    if happening is :found(..) {
+      now.since = now.weights.map(weight => [weight])
+      now.stayed = now.weights
+    }
   }
 
   now
@@ -369,7 +402,7 @@ fn Model.compare_statements(self, store: Village) {
     expect statement.held_back.units == @weights[i] - @free(i)
     expect sums.delivered.units == changes.sum(change => max(change, 0))
     expect sums.sold.units == changes.sum(change => max(-change, 0))
-    expect sums.oversold.units == retold.oversold[i]
+    expect sums.oversold.units == retold.oversold[i] and sums.borne.units == retold.borne[i]
     expect sums.lost == statement.effects.sum(effect => match effect.revised {
       some(share) => share.loss - share.borne
       none => effect.share.loss
@@ -523,5 +556,37 @@ test "it still agrees through one amendment after another" (
     }
 
     model.compare_searches(store, reader)
+  })
+}
+
+// Those rounds seldom leave anyone oversold. Here one grower sells all that she has before each
+// amendment, which finds that the first reweighing's figure was too high.
+data Rush { seller: Grower, before: Event, delivery: (Grower, Hundredths), lower_by: Lowering }
+
+type Lowering = Int where 1 <= it <= 15
+type Rushes = List<Rush> where it.size <= 4
+
+test "it agrees on who bears what was oversold" (rushes: Rushes) with scenarios {
+  set_time_limit(5m)
+  play(() => {
+    store = village()
+    var model = new_model(store, none)
+    start: List<Event> = [
+      :deliver(0, 1_001), :deliver(1, 3_001), :deliver(2, 4_997), :reweigh(90), :witness(0),
+    ]
+    for event in start { model.follow(store, event) }
+    for rush in rushes {
+      events: List<Event> = [
+        :deliver(rush.delivery.0, rush.delivery.1),
+        :sell(rush.seller, 100),
+        rush.before,
+        :witness(0),
+        :amend(:scale(0, 50 - rush.lower_by)),
+        :witness_amendment(0),
+      ]
+      for event in events { model.follow(store, event) }
+      model.compare(store)
+      model.compare_statements(store)
+    }
   })
 }

@@ -1,8 +1,10 @@
 import server/scenarios
+import ../share/kilograms { Kg }
 import ./main { play }
 import ./people { Member, added }
+import ./proposing { Request }
 import ./statements
-import ./village { Village, line_was, village }
+import ./village { Village, is_refused, line_was, version, village }
 
 // The 180 kg that were found were really 100, and Asha has sold all that she seemed to have.
 fn after_ashas_sale(before_it: fn(Village)) -> Village {
@@ -93,3 +95,48 @@ test "each stake is the least that its grower has had since the reweighing" with
     expect mize.account() == "has 100.00, oversold 0.00, bore 0.00, dried 0.00"
   })
 }
+
+type Hundredths = Int where 1 <= it <= 20_000
+type Seller = asha | bimkubwa
+
+// What's amended is from before the reweighing, so no late delivery was in that pile.
+type Slip = figure(Hundredths) | zuhuras_delivery(Hundredths) | forgotten(Hundredths)
+
+data Turn { late: Hundredths, sells_out: Seller?, slip: Slip }
+
+type Turns = List<Turn> where it.size <= 5
+
+test "whoever oversells, and however often, a delivery since the reweighing stays whole" (
+  zuhuras_first: Hundredths,
+  turns: Turns,
+) with scenarios {
+  set_time_limit(3m)
+  play(() => {
+    (store, mize) = (village(), added("Mize"))
+    store.deliver(store.asha, 100)
+    store.deliver(store.bimkubwa, 100)
+    store.deliver(store.zuhura, Kg.units(zuhuras_first))
+    store.find(200)
+    var late: Kg = 0
+    for turn in turns {
+      late += Kg.units(turn.late)
+      store.deliver(mize, Kg.units(turn.late))
+      store.deliver(store.zuhura, Kg.units(turn.late))
+      if turn.sells_out is some(who) {
+        seller = if who is :asha { store.asha } else { store.bimkubwa }
+        if seller.weight() > 0 { store.sell(seller, seller.weight()) }
+      }
+
+      request: Request = match turn.slip {
+        :figure(less) => :scale(1, 200 - Kg.units(less))
+        :zuhuras_delivery(right) => line_was(3, store.zuhura, Kg.units(right))
+        :forgotten(weight) => :forgotten(1, :delivery, version(store.juma, Kg.units(weight)))
+      }
+
+      _ = is_refused(() => mize.witness_amendment(store.propose(request)))
+      expect mize.weight() == late and store.zuhura.weight() >= late
+    }
+  })
+}
+
+fn Member.weight(self) -> Kg { @client.send(Server.statements.own()).weight }
