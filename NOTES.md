@@ -1,8 +1,7 @@
 # Notes
 
 ## Open questions
-- **Should a grower's search by buyer find other growers' sales?** The ticket says that a sale is found by its buyer's name, but that would tell her who bought her neighbor's seaweed, which rule 13 forbids. So today a buyer's name only finds her own sales. Her sum of another grower's sales has their number and weight but no proceeds, and says so.
-- **May a chair who has never delivered object to an amendment that credits her, or to one of a figure that she weighed?** Today she may, since the ticket only bars a storekeeper and the proposer. She still can't object to any other.
+- **What's a grower's stake once she has already borne something since the last reweighing?** That takes two stops with overselling and no reweighing between them. Say that Bi has 50, delivers 60 and bears 40. The least that she has had is still 50, but only 10 of it is left, so bearing more than 10 would break rule 23. Today the split goes by the stakes as the ticket gives them, unless that would take more from someone than she has left of what stayed. Then it goes by what each has left of that, and any more counts as not covered.
 
 ### Settled by the owner
 - A mistake that's too old to strike out is mended by an amendment, which reworks the whole book and needs a witness of its own.
@@ -14,6 +13,9 @@
 - "That day" means the order of events. A loss is shared by what each grower had in the pile that was weighed, so seaweed that arrives later that day bears none of it.
 - Every member sees every weight. Buyers and prices are private.
 - Someone whom an amendment credits, or who weighed the figure that it amends, may object to it but can't witness it. Amendments that were witnessed before that rule stand.
+- A buyer's name finds a grower only her own sales, and her sum leaves out other people's proceeds.
+- A chair who has never delivered may object to an amendment that credits her, or whose figure she weighed.
+- The other questions in REVIEWS.md stay as built, but for who bears what's oversold.
 
 ## Rules that must always hold
 The weights
@@ -23,7 +25,7 @@ The weights
 
 The losses
 
-4. The shares of a loss add up exactly to that loss, and each is in proportion to what the grower had, to within 0.01 kg.
+4. The shares of a loss add up exactly to that loss, and each is in proportion to what the grower had, to within 0.01 kg. In a reworked book, that's what she had left after bearing anything that was oversold.
 5. A delivery never bears a loss that was found before it arrived, even if that loss is witnessed later. While the pile is on the scale, a delivery or a sale is only recorded if the storekeeper says that it happened before the weighing began, and its line keeps that she said so.
 6. Nobody escapes her share of a loss by selling while it waits for a witness.
 7. A reweighing counts only after a grower other than the storekeeper has witnessed it, and then it counts once.
@@ -61,6 +63,10 @@ The search
 21. A search's sum counts no sale twice, and agrees with the growers' statements as the same reader sees them.
 22. A search finds every line whose grower, as it was written, has all the words in her name.
 
+What's oversold
+
+23. A delivery bears nothing that anyone oversold until it has been through a witnessed reweighing.
+
 ## Other rules that a user would notice
 - Weights are in kilograms, to 0.01 kg. The hundredths that are left over from a split go to the growers whose shares were rounded down the most.
 - Dates are shown in Zanzibar's time.
@@ -73,7 +79,9 @@ The search
 - An amendment gives the right grower and weight for a delivery or a sale, adds a forgotten one just before a witnessed reweighing, or gives what the scale showed at one. Whatever was amended or added can be amended again. One that changes no entry or figure is refused, but one that changes no weight isn't.
 - An entry that's amended to zero never happened, and stays under the grower whom it was under, whoever was chosen. An amendment can't turn a delivery into a sale, or change a buyer or a price. For that, amend it to zero and add a forgotten entry.
 - Reworking only judges weights at stops: where each witnessed reweighing finished, and where each witnessed amendment and the new one were proposed. An amendment is refused, naming the first such stop, if the store's total there would be below zero, over the limit or less than the scale found.
-- A grower who's below zero at a stop has oversold. She's put at zero, the others bear the amount in one split with any loss that was found there, and her later deliveries don't repay it. Where one split has both, each share is divided between drying and what's borne in the same proportion.
+- A grower who's below zero at a stop has oversold. She's put at zero, and her deliveries after that stop don't repay it. A weight that dips below zero and recovers between two stops isn't oversold.
+- What's oversold at a stop is split in proportion to the stakes, and any drying loss there is then shared by what each has left. A grower's stake is the least that she has had in the reworked book since the last witnessed reweighing before that stop, or zero if that's below zero. Entries that were struck out don't count. So a sale comes out of her newest seaweed first.
+- An amendment is refused, with the amount, if it adds to what the stakes can't cover.
 - An amendment is refused if it adds to what a grower whose entry it changes has oversold, over all the stops together. Its page gives what each grower has oversold and borne in the whole book, and what she had oversold before it, so that nothing is settled twice.
 - If the book has changed since the storekeeper was shown an amendment's effect, she has to look at it again before she can propose it.
 - An amendment is objected to and withdrawn as a reweighing is, except that someone whom it credits, or who weighed its figure, may object too. She's told why she can't witness it. A storekeeper and its proposer can do neither. If deliveries made while it waits leave no room in the store for what it adds, its witness is refused until there is.

@@ -3,7 +3,7 @@ import calls { CallError, Seen }
 import server/backend { Tx, User }
 import server/private_rows { Private }
 import ../share/deals { Buyer, Price }
-import ../share/kilograms { Weight }
+import ../share/kilograms { Kg, Weight }
 import ./access
 import ./amendment_reports { Effect, Subject }
 import ./amendments { Account, Amendment, EntryFix, Fix, Origin, Proposal, Version, Way }
@@ -80,8 +80,9 @@ fn accounts_for(db: State, fix: Fix) -> List<Account> {
   }
 
   amended = amendments.last_witnessed(db.amendments)
+  book = reworking.rework(db, fix, db.lines.size())
   var accounts = List<Account>()
-  for grower_id, sums in reworking.rework(db, fix, db.lines.size()).totals {
+  for grower_id, sums in book.totals {
     account = Account {
       grower_id,
       before: db.weight_of(grower_id),
@@ -98,7 +99,15 @@ fn accounts_for(db: State, fix: Fix) -> List<Account> {
     if is_in_the_book or fix.changes_entry_of(grower_id) { accounts.push(account) }
   }
 
+  amount = book.uncovered.sum(it => it)
+  if amount > 0 { fail cannot_be_covered(amount) }
   accounts
+}
+
+fn cannot_be_covered(amount: Kg) -> CallError {
+  calls.invalid(
+    "\{amount} kg of what would have been oversold can't be covered. Too little seaweed had stayed in the store since the reweighing before."
+  ).with_value("amount", "{amount}")
 }
 
 fn oversells(db: State, account: Account) -> CallError {

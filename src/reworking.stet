@@ -4,7 +4,7 @@ import ../share/kilograms { Kg, Weight, most }
 import ./amendments { EntryFix, Figures, Fix, Origin, Proposal, ReworkedShare }
 import ./reweighings { Finding }
 import ./state { State }
-import ./stops { Part }
+import ./stops { Part, Stock }
 import ./totals { Totals }
 
 type Occasion = reweighing(number: Int, found: Weight) | amendment(number: Int) | this_amendment
@@ -21,8 +21,13 @@ fn Fixes.add(edit self, fix: Fix) {
   }
 }
 
-// `totals` has every member, in the order of their ids, which decides a tie in a split.
-pub data Reworking { totals: Map<Text, Totals>, reweighings: List<(Int, Figures)> = [] }
+// Both maps have every member, in the order of their ids, which decides a tie in a split.
+pub data Reworking {
+  totals: Map<Text, Totals>,
+  stocks: Map<Text, Stock>,
+  reweighings: List<(Int, Figures)> = [],
+  uncovered: List<Kg> = [],  // at each stop
+}
 
 // Reworks the book through `last_line`, with one more fix. Refuses it if a stop can't be settled.
 pub fn rework(db: State, fix: Fix, last_line: Int) -> Reworking {
@@ -35,15 +40,20 @@ pub fn rework(db: State, fix: Fix, last_line: Int) -> Reworking {
 
   fixes.add(fix)
 
-  var book = Reworking { totals: Map.of(db.names.all().keys(), id => (copy id, Totals {})) }
+  members = db.names.all().keys()
+  var book = Reworking {
+    totals: Map.of(members, id => (copy id, Totals {})),
+    stocks: Map.of(members, id => (copy id, Stock {})),
+  }
+
   var done = 0
   for stop in stops_in_order(db, fixes, last_line) {
     for row in db.lines.all().after(done).through(stop.last_line) {
       line = row.value()
       if fixes.entries.get(:line(row.key())) is some(entry) {
         book.enter(entry)
-      } else if line.cause is :delivery | :sale | :correction(..) {
-        book.totals[line.grower_id].count(line)
+      } else if line.cause is :delivery | :sale and not db.is_struck_out(row.key()) {
+        book.add(line.grower_id, line.change)
       }
     }
 
@@ -87,21 +97,29 @@ fn stops_in_order(db: State, fixes: Fixes, last_line: Int) -> List<Stop> {
 }
 
 fn Reworking.enter(edit self, entry: EntryFix) {
-  edit sums = @totals[entry.right.grower_id]
-  match entry.way {
-    :delivery => sums.delivered += entry.right.weight
-    :sale => sums.sold += entry.right.weight
-  }
+  weight: Kg = entry.right.weight
+  @add(entry.right.grower_id, if entry.way is :delivery { weight } else { -weight })
+}
+
+// A delivery, or if it's below zero a sale.
+fn Reworking.add(edit self, grower_id: Str, change: Kg) {
+  edit sums = @totals[grower_id]
+  if change > 0 { sums.delivered += change } else { sums.sold -= change }
+  edit stock = @stocks[grower_id]
+  stock = stock.moved_to(sums.weight())
 }
 
 fn Reworking.settle(edit self, occasion: Occasion) {
-  weights = @totals.map((_, sums) => sums.weight())
-  in_book = weights.sum(it => it)
+  stocks = @stocks.values()
+  in_book = stocks.sum(stock => stock.weight)
   found = in_the_store(occasion, in_book)
-  parts = stops.settle(weights, found)
+  parts = stops.settle(stocks, found)
+  @uncovered.push(stops.uncovered(stocks))
   var shares = List<ReworkedShare>()
   for i, grower_id in @totals.keys() {
     part = parts[i]
+    @stocks[grower_id] =
+      if occasion is :reweighing(..) { Stock.reweighed(part.left()) } else { stocks[i].after(part) }
     edit sums = @totals[grower_id]
     sums.lost += part.loss - part.borne
     sums.borne += part.borne

@@ -96,6 +96,39 @@ test "each stake is the least that its grower has had since the reweighing" with
   })
 }
 
+test "a stake doesn't bear twice over at the cost of a later delivery" with scenarios {
+  play(() => {
+    (store, mize) = (village(), added("Mize"))
+    store.deliver(store.asha, 100)
+    store.deliver(store.bimkubwa, 100)
+    store.deliver(store.zuhura, 100)
+    store.find(270)
+    store.sell(store.asha, 90)
+    store.deliver(store.bimkubwa, 200)
+    mize.witness_amendment(store.propose(:scale(1, 210)))
+    expect store.weights() == "0.00 + 260.00 + 60.00 = 320.00"
+
+    // At 150, Bimkubwa's 50 bear 20 for Asha and then 30 for Zuhura, and nothing is left of them.
+    store.sell(store.zuhura, 60)
+    expect store.propose(:scale(1, 149.97)) fails e and e.message.starts_with("0.03 kg of what")
+    mize.witness_amendment(store.propose(:scale(1, 150)))
+    expect store.weights() == "0.00 + 200.00 + 0.00 = 200.00"
+  })
+}
+
+test "only a witnessed reweighing gives a delivery a stake" with scenarios {
+  is_witnessed = each(false, true)
+  play(() => {
+    store = after_ashas_sale(it => {
+      it.deliver(it.zuhura, 50)
+      if is_witnessed { it.find(230) } else { it.withdraw(it.reweigh([230])) }
+    })
+
+    store.amend(:forgotten(1, :delivery, version(store.juma, 160)))
+    expect store.zuhura.weight() == if is_witnessed { 38.89 } else { 50 }
+  })
+}
+
 type Hundredths = Int where 1 <= it <= 20_000
 type Seller = asha | bimkubwa
 

@@ -10,35 +10,106 @@ pub data Part { had: Kg, loss: Kg, borne: Kg }
 pub fn Part.oversold(self) -> Kg { max(-@had, 0) }
 pub fn Part.left(self) -> Kg { max(@had, 0) - @loss }
 
-// Gives a part for each weight, in the same order. `found` is what's really in the store.
-pub fn settle(weights: [Kg], found: Weight) -> List<Part> {
-  require found.units <= weights.sum(weight => weight.units)
+// One grower's seaweed, as the book is gone through. Her `stake` is the least that she has had
+// since the last reweighing, and `stayed` is what's left of the seaweed that was in that pile. The
+// two only differ once she has borne something since then, while a later delivery kept her weight
+// up.
+pub data Stock { weight: Kg = 0, stake: Kg = 0, stayed: Kg = 0 }
+  where 0 <= stayed <= stake <= max(weight, 0)
 
-  claim result.size == weights.size and every i in 0..weights.size { result[i].had == weights[i] }
+pub fn Stock.reweighed(weight: Weight) -> Stock { Stock { weight, stake: weight, stayed: weight } }
+
+pub fn Stock.moved_to(self, weight: Kg) -> Stock {
+  // No delivery adds to a stake.
+  claim result.stake <= @stake and result.stayed <= @stayed
+
+  has = max(weight, 0)
+  Stock { weight, stake: min(@stake, has), stayed: min(@stayed, has) }
+}
+
+// After a stop at which the pile wasn't weighed.
+pub fn Stock.after(self, part: Part) -> Stock {
+  require part.borne >= 0
+
+  Stock { ..self, stayed: max(@stayed - part.borne, 0) }.moved_to(part.left())
+}
+
+// How much of what's oversold the seaweed that has stayed can't make up for.
+pub fn uncovered(stocks: [Stock]) -> Kg {
+  Kg.units(max(oversold_in(stocks) - stocks.sum(stock => stock.stayed.units), 0))
+}
+
+fn oversold_in(stocks: [Stock]) -> Int { stocks.sum(stock => max(-stock.weight.units, 0)) }
+
+// Gives a part for each stock, in the same order. `found` is what's really in the store.
+pub fn settle(stocks: [Stock], found: Weight) -> List<Part> {
+  require found.units <= stocks.sum(stock => stock.weight.units)
+
+  claim result.size == stocks.size
+  claim every i in 0..stocks.size { result[i].had == stocks[i].weight }
 
   // Together they're left with just what's there, and nobody with less than nothing.
   claim result.sum(part => max(part.had.units, 0) - part.loss.units) == found.units
   claim every part in result { 0 <= part.borne <= part.loss <= max(part.had, 0) }
 
   // What some oversold is just what the others bear.
-  claim result.sum(part => part.borne.units) == result.sum(part => max(-part.had.units, 0))
+  spec oversold = stocks.sum(stock => max(-stock.weight.units, 0))
+  claim result.sum(part => part.borne.units) == oversold
 
-  // Each share is less than 0.01 kg from its proportion of all that's missing.
-  spec pile = weights.sum(weight => max(weight.units, 0))
-  claim every part in result {
-    pile == 0
-      or (part.loss.units * pile - (pile - found.units) * max(part.had.units, 0)).abs() < pile
+  // A later delivery bears none of it, so long as enough has stayed.
+  spec stayed = stocks.sum(stock => stock.stayed.units)
+  claim if oversold <= stayed {
+    every i in 0..stocks.size { result[i].borne <= stocks[i].stayed }
   }
 
-  // Putting some growers at zero makes the pile look larger, by just what they oversold.
-  stakes = weights.map(weight => max(weight.units, 0))
-  losses = split(stakes.sum() - found.units, stakes)
-  borne = split(weights.sum(weight => max(-weight.units, 0)), losses)
-  List.filled_by(weights.size, i => Part {
-    had: weights[i],
-    loss: Kg.units(losses[i]),
+  // Each bears less than 0.01 kg from her stake's proportion.
+  claim if 0 < oversold <= stayed and stocks.all(stock => stock.stake == stock.stayed) {
+    every i in 0..stocks.size {
+      (result[i].borne.units * stayed - oversold * stocks[i].stake.units).abs() < stayed
+    }
+  }
+
+  // What dried away is shared as closely, by what each has left.
+  spec pile = stocks.sum(stock => stock.weight.units)
+  claim every part in result {
+    pile == 0
+      or (
+        (part.loss.units - part.borne.units) * pile
+          - (pile - found.units) * (max(part.had.units, 0) - part.borne.units)
+      ).abs() < pile
+  }
+
+  borne = bear(stocks)
+  left = left_after(stocks, borne)
+  dried = split(left.sum() - found.units, left)
+  List.filled_by(stocks.size, i => Part {
+    had: stocks[i].weight,
+    loss: Kg.units(borne[i] + dried[i]),
     borne: Kg.units(borne[i]),
   })
+}
+
+// Each grower's part of what's oversold, in hundredths.
+fn bear(stocks: [Stock]) -> List<Int> {
+  (oversold, stayed) = (oversold_in(stocks), stocks.map(stock => stock.stayed.units))
+
+  // The weights still have to add up to what's in the store, so the rest falls on what's left.
+  if oversold > stayed.sum() {
+    rest = split(oversold - stayed.sum(), left_after(stocks, stayed))
+    return List.filled_by(stocks.size, i => stayed[i] + rest[i])
+  }
+
+  // A stake that has already borne something may be too large for the seaweed that's behind it.
+  shares = split(oversold, stocks.map(stock => stock.stake.units))
+  for i, share in shares {
+    if share > stayed[i] { return split(oversold, stayed) }
+  }
+
+  shares
+}
+
+fn left_after(stocks: [Stock], borne: [Int]) -> List<Int> {
+  List.filled_by(stocks.size, i => max(stocks[i].weight.units, 0) - borne[i])
 }
 
 // The same split as in `shares.divide`, in hundredths. That can't be used, since a pile that's
