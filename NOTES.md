@@ -1,6 +1,7 @@
 # Notes
 
 ## Open questions
+- **Who bears what the stakes can't cover, in a book that was amended under the old rule?** Such an amendment mustn't block the next, but the seaweed really is missing, and rules 1 and 2 leave nowhere else to put it. So today the stakes bear all that they can, and the rest is split by what each grower then has left, which is seaweed that came after the reweighing. That's the one exception to rule 23. No new amendment can add to it.
 - **What's a grower's stake once she has already borne something since the last reweighing?** That takes two stops with overselling and no reweighing between them. Say that Bi has 50, delivers 60 and bears 40. The least that she has had is still 50, but only 10 of it is left, so bearing more than 10 would break rule 23. Today the split goes by the stakes as the ticket gives them, unless that would take more from someone than she has left of what stayed. Then it goes by what each has left of that, and any more counts as not covered.
 
 ### Settled by the owner
@@ -65,7 +66,7 @@ The search
 
 What's oversold
 
-23. A delivery bears nothing that anyone oversold until it has been through a witnessed reweighing.
+23. A delivery bears nothing that anyone oversold until it has been through a witnessed reweighing. The first open question has the one exception.
 
 ## Other rules that a user would notice
 - Weights are in kilograms, to 0.01 kg. The hundredths that are left over from a split go to the growers whose shares were rounded down the most.
@@ -81,7 +82,8 @@ What's oversold
 - Reworking only judges weights at stops: where each witnessed reweighing finished, and where each witnessed amendment and the new one were proposed. An amendment is refused, naming the first such stop, if the store's total there would be below zero, over the limit or less than the scale found.
 - A grower who's below zero at a stop has oversold. She's put at zero, and her deliveries after that stop don't repay it. A weight that dips below zero and recovers between two stops isn't oversold.
 - What's oversold at a stop is split in proportion to the stakes, and any drying loss there is then shared by what each has left. A grower's stake is the least that she has had in the reworked book since the last witnessed reweighing before that stop, or zero if that's below zero. Entries that were struck out don't count. So a sale comes out of her newest seaweed first.
-- An amendment is refused, with the amount, if it adds to what the stakes can't cover.
+- An amendment is refused, with the amount, if it adds to what the stakes can't cover at any stop.
+- Amendments that were witnessed under the old rule for overselling stand until the next one, which reworks them by today's. What that alone would do isn't held against the new amendment, either as uncovered or as more oversold.
 - An amendment is refused if it adds to what a grower whose entry it changes has oversold, over all the stops together. Its page gives what each grower has oversold and borne in the whole book, and what she had oversold before it, so that nothing is settled twice.
 - If the book has changed since the storekeeper was shown an amendment's effect, she has to look at it again before she can propose it.
 - An amendment is objected to and withdrawn as a reweighing is, except that someone whom it credits, or who weighed its figure, may object too. She's told why she can't witness it. A storekeeper and its proposer can do neither. If deliveries made while it waits leave no room in the store for what it adds, its witness is refused until there is.

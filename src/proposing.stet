@@ -3,7 +3,7 @@ import calls { CallError, Seen }
 import server/backend { Tx, User }
 import server/private_rows { Private }
 import ../share/deals { Buyer, Price }
-import ../share/kilograms { Kg, Weight }
+import ../share/kilograms { Weight }
 import ./access
 import ./amendment_reports { Effect, Subject }
 import ./amendments { Account, Amendment, EntryFix, Fix, Origin, Proposal, Version, Way }
@@ -91,36 +91,31 @@ fn accounts_for(db: State, fix: Fix) -> List<Account> {
       oversold_before: amended?.totals_of(grower_id).oversold else 0,
     }
 
-    if fix.changes_entry_of(grower_id) and sums.oversold > account.oversold_before {
-      fail oversells(db, account)
-    }
-
+    if fix.changes_entry_of(grower_id) { check_not_more_oversold(db, account) }
     is_in_the_book = account.before > 0 or account.oversold_before > 0 or sums != Totals {}
     if is_in_the_book or fix.changes_entry_of(grower_id) { accounts.push(account) }
   }
 
-  amount = book.uncovered.sum(it => it)
-  if amount > 0 { fail cannot_be_covered(amount) }
+  reworking.check_covered(db, book, db.lines.size())
   accounts
 }
 
-fn cannot_be_covered(amount: Kg) -> CallError {
-  calls.invalid(
-    "\{amount} kg of what would have been oversold can't be covered. Too little seaweed had stayed in the store since the reweighing before."
-  ).with_value("amount", "{amount}")
-}
+fn check_not_more_oversold(db: State, account: Account) {
+  oversold = account.totals.oversold
+  if oversold <= account.oversold_before { return }
 
-fn oversells(db: State, account: Account) -> CallError {
-  refusal = if account.oversold_before == 0 {
+  // If an earlier build worked out the last amendment, any reworking may find her more oversold.
+  unamended = reworking.rework(db, none, db.lines.size()).totals[account.grower_id].oversold
+  already = max(account.oversold_before, unamended)
+  if oversold <= already { return }
+  refusal = if already == 0 {
     calls.invalid("\{name} would have oversold \{amount} kg.")
   } else {
     calls.invalid("\{name} would have oversold \{amount} kg, which is \{more} kg more than now.")
-      .with_value("more", "{account.totals.oversold - account.oversold_before}")
+      .with_value("more", "{oversold - already}")
   }
 
-  refusal
-    .with_value("name", db.name_of(account.grower_id))
-    .with_value("amount", "{account.totals.oversold}")
+  fail refusal.with_value("name", db.name_of(account.grower_id)).with_value("amount", "{oversold}")
 }
 
 fn fix_for(db: State, request: Request) -> Fix {

@@ -29,8 +29,8 @@ pub data Reworking {
   uncovered: List<Kg> = [],  // at each stop
 }
 
-// Reworks the book through `last_line`, with one more fix. Refuses it if a stop can't be settled.
-pub fn rework(db: State, fix: Fix, last_line: Int) -> Reworking {
+// Reworks the book through `last_line`, with any further fix. Refuses it if a stop can't be settled.
+pub fn rework(db: State, fix: Fix?, last_line: Int) -> Reworking {
   var fixes = Fixes {}
   for row in db.amendments.all() {
     if row.read(it => it.status is :witnessed(..)) {
@@ -38,7 +38,7 @@ pub fn rework(db: State, fix: Fix, last_line: Int) -> Reworking {
     }
   }
 
-  fixes.add(fix)
+  if fix is some(further) { fixes.add(further) }
 
   members = db.names.all().keys()
   var book = Reworking {
@@ -68,6 +68,30 @@ pub fn rework(db: State, fix: Fix, last_line: Int) -> Reworking {
   }
 
   book
+}
+
+// Refuses a reworked book whose last fix adds to what the stakes can't cover. An earlier build's
+// amendments may have left some already, which is no excuse for more at another stop.
+pub fn check_covered(db: State, book: Reworking, last_line: Int) {
+  amount = book.uncovered.sum(it => it)
+  if amount == 0 { return }
+  var more: Kg = 0
+  for i, already in rework(db, none, last_line).uncovered {
+    more += max(book.uncovered[i] - already, 0)
+  }
+
+  if more == 0 { return }
+  refusal = if more == amount {
+    calls.invalid(
+      "\{amount} kg of what would have been oversold can't be covered. Too little seaweed had stayed in the store since the reweighing before."
+    )
+  } else {
+    calls.invalid(
+      "\{amount} kg of what would have been oversold can't be covered, and this amendment adds \{more} kg of that. Too little seaweed had stayed in the store since the reweighing before."
+    ).with_value("more", "{more}")
+  }
+
+  fail refusal.with_value("amount", "{amount}")
 }
 
 fn stops_in_order(db: State, fixes: Fixes, last_line: Int) -> List<Stop> {

@@ -402,6 +402,7 @@
   "text: You worked the scale at that reweighing, so you can't witness an amendment of its figure.": "Ulishiriki kupima kwenye upimaji huo, kwa hiyo huwezi kushuhudia urekebishaji wa namba yake ya mizani.",
   "text: You've already objected to this amendment.": "Tayari umepinga urekebishaji huu.",
   "text: {amount} kg of what would have been oversold can't be covered. Too little seaweed had stayed in the store since the reweighing before.": "Kilo {amount} kati ya ambazo zingeuzwa zaidi ya zilizokuwepo haziwezi kufidiwa. Mwani uliobaki ghalani tangu upimaji uliotangulia hautoshi.",
+  "text: {amount} kg of what would have been oversold can't be covered, and this amendment adds {more} kg of that. Too little seaweed had stayed in the store since the reweighing before.": "Kilo {amount} kati ya ambazo zingeuzwa zaidi ya zilizokuwepo haziwezi kufidiwa, na kilo {more} kati ya hizo zinaongezwa na urekebishaji huu. Mwani uliobaki ghalani tangu upimaji uliotangulia hautoshi.",
   "text: {name} would have oversold {amount} kg, which is {more} kg more than now.": "{name} angekuwa ameuza kilo {amount} zaidi ya alizokuwa nazo, yaani kilo {more} zaidi kuliko sasa.",
   "text: {name} would have oversold {amount} kg.": "{name} angekuwa ameuza kilo {amount} zaidi ya alizokuwa nazo.",
   "text: No weight changes until a grower has witnessed it.": "Hakuna uzito unaobadilika hadi mkulima aushuhudie.",
