@@ -84,6 +84,7 @@ What's oversold
 - What's oversold at a stop is split in proportion to the stakes, and any drying loss there is then shared by what each has left. A grower's stake is the least that she has had in the reworked book since the last witnessed reweighing before that stop, or zero if that's below zero. Entries that were struck out don't count. So a sale comes out of her newest seaweed first.
 - An amendment is refused, with the amount, if it adds to what the stakes can't cover at any stop.
 - Amendments that were witnessed under the old rule for overselling stand until the next one, which reworks them by today's. What that alone would do isn't held against the new amendment, either as uncovered or as more oversold.
+- An amendment that's still waiting from the old rule can only be witnessed if today's rule accepts it and gives the same figures. Otherwise the witness is told that the storekeeper has to withdraw it and propose it again.
 - An amendment is refused if it adds to what a grower whose entry it changes has oversold, over all the stops together. Its page gives what each grower has oversold and borne in the whole book, and what she had oversold before it, so that nothing is settled twice.
 - If the book has changed since the storekeeper was shown an amendment's effect, she has to look at it again before she can propose it.
 - An amendment is objected to and withdrawn as a reweighing is, except that someone whom it credits, or who weighed its figure, may object too. She's told why she can't witness it. A storekeeper and its proposer can do neither. If deliveries made while it waits leave no room in the store for what it adds, its witness is refused until there is.

@@ -186,10 +186,16 @@ fn impossible(occasion: Occasion) -> CallError {
   }
 }
 
-// The reweighings whose figures a waiting amendment changes, with their new ones.
+// The reweighings whose figures a waiting amendment changes, with their new ones. Refuses one that
+// an earlier build proposed, unless this one would have proposed the same.
 pub fn changed_reweighings(db: State, proposal: Proposal) -> List<(Int, Figures)> {
   book = rework(db, proposal.fix, proposal.last_line) catch _ {
     panic("it was reworked as it was proposed, and that much of the book can't have changed")
+  }
+
+  check_covered(db, book, proposal.last_line) catch _ { fail out_of_date() }
+  if proposal.accounts.any(account => account.totals != book.totals[account.grower_id]) {
+    fail out_of_date()
   }
 
   book.reweighings.filter(((number, figures)) => {
@@ -197,6 +203,12 @@ pub fn changed_reweighings(db: State, proposal: Proposal) -> List<(Int, Figures)
       != (db.reworked.get(number)?.figures
         else db.reweighings.read(number, row => as_witnessed(row.finding)))
   })
+}
+
+fn out_of_date() -> CallError {
+  calls.invalid(
+    "This amendment was worked out by the old rule for overselling. The storekeeper has to withdraw it and propose it again."
+  )
 }
 
 fn as_witnessed(finding: Finding) -> Figures {

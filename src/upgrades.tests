@@ -137,3 +137,17 @@ test "covering more at one stop makes no room for less at another" {
   expect reworking.check_covered(db, reworked, db.lines.size()) fails e
     and e.message.starts_with("5.00 kg of what")
 }
+
+test "an old amendment that's still waiting can't be witnessed at a late delivery's cost" {
+  // If Bi has sold all her 50 kg, both rules give the same figures, but none of it is covered.
+  (bi_sold, bi_bears): (Kg, Kg) = each((0, 13.33), (30, 6.67), (50, 0))
+  var db = with_an_old_amendment(bi_sold, bi_bears, is_witnessed: false), mizes = tx_of("mize")
+  expect amending.witness(edit db, edit mizes, 1) fails CallError(e)
+    and e.message.contains("has to withdraw it")
+}
+
+test "it can be witnessed if today's rule gives the same" {
+  var db = with_an_old_amendment(0, 40, is_witnessed: false), mizes = tx_of("mize")
+  amending.witness(edit db, edit mizes, 1)
+  expect weights(db) == "0.00 + 10.00 + 100.00 = 110.00"
+}

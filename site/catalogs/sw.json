@@ -397,6 +397,7 @@
   "text: There's no such amendment.": "Hakuna urekebishaji huo.",
   "text: This amendment credits you with more delivered or less sold, so you can't be its witness.": "Urekebishaji huu unakuongezea ulichokileta au unakupunguzia ulichokiuza, kwa hiyo huwezi kuwa shahidi wake.",
   "text: This amendment has already been witnessed.": "Urekebishaji huu umeshashuhudiwa.",
+  "text: This amendment was worked out by the old rule for overselling. The storekeeper has to withdraw it and propose it again.": "Urekebishaji huu ulihesabiwa kwa kanuni ya zamani ya kuuza zaidi. Mtunza ghala anapaswa kuuondoa na kuupendekeza tena.",
   "text: This grower has only {free} kg that's free. The rest is held back for an amendment that's waiting for a witness.": "Mkulima huyu ana kilo {free} tu zisizozuiliwa. Zilizobaki zimezuiliwa kwa ajili ya urekebishaji unaosubiri shahidi.",
   "text: You proposed this amendment, so you can't be its witness.": "Wewe ndiye uliyependekeza urekebishaji huu, kwa hiyo huwezi kuwa shahidi wake.",
   "text: You worked the scale at that reweighing, so you can't witness an amendment of its figure.": "Ulishiriki kupima kwenye upimaji huo, kwa hiyo huwezi kushuhudia urekebishaji wa namba yake ya mizani.",
