@@ -1,6 +1,7 @@
 import test_tabs { BrowserTab, css, role, wait }
 import server/scenarios
 import ../../src/main { play }
+import ../../src/people { added }
 import ../../src/village { village }
 
 fn fill_in(tab: BrowserTab, grower: Str, weight: Str) {
@@ -145,5 +146,25 @@ test "each form keeps its own typing, whatever else happens at the desk" with sc
     wait(5s)
     expect tab.value("Grower") == "Asha" and tab.value("Weight in kg") == "77"
     if own == "Sale" { expect tab.value("Buyer (optional)") == "Zanea" }
+  })
+}
+
+test "a space after a name doesn't give the delivery to someone else" with scenarios, test_tabs {
+  typed = each("Asha ", " Asha")
+  play(() => {
+    store = village()
+    _ = added("Asha Juma")
+    tab = store.juma.client.open_tab("/desk")
+    for (spaced, name) in [("Zuhura ", "Zuhura"), ("asha  juma", "Asha Juma")] {
+      tab.type("Grower", spaced)
+      expect tab.texts(role(:option)) == [name]
+    }
+
+    tab.type("Grower", typed)
+    expect tab.texts(role(:option)) == ["Asha", "Asha Juma"]
+    tab.press_in("Grower", "enter")
+    tab.type("Weight in kg", "40")
+    tab.click("Record delivery")
+    expect store.weights() == "40.00 + 0.00 + 0.00 = 40.00"
   })
 }
