@@ -68,6 +68,10 @@ What's oversold
 
 23. A delivery bears nothing that anyone oversold until it has been through a witnessed reweighing. The first open question has the one exception.
 
+The page
+
+24. Extra spaces never change which growers are offered, or which is picked.
+
 ## Other rules that a user would notice
 - Weights are in kilograms, to 0.01 kg. The hundredths that are left over from a split go to the growers whose shares were rounded down the most.
 - Dates are shown in Zanzibar's time.

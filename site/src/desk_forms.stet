@@ -3,6 +3,7 @@ import calls
 import editing { Draft }
 import messages { translate }
 import text_search
+import unicode
 import widgets/combobox
 import widgets/toasts
 import ../../share/deals { Buyer, Price }
@@ -123,9 +124,10 @@ fn no_grower() -> calls.CallError { calls.invalid("Choose a grower.", field: "gr
 
 pub view GrowerField(edit value: Draft<Text?>, holdings: List<Holding>) {
   var search = ""
+  live wanted = single_spaced(@search)
   live options = holdings
-    .filter(holding => text_search.contains(holding.name, @search))
-    .map(holding => combobox.Option { value: holding.id, label: holding.name })
+    .filter(holding => text_search.contains(single_spaced(holding.name), @wanted))
+    .map(holding => combobox.Option { value: holding.id, label: label_for(holding.name, @search) })
 
   <div>
     <label>
@@ -141,6 +143,23 @@ pub view GrowerField(edit value: Draft<Text?>, holdings: List<Holding>) {
       />
     </label>
   </div>
+}
+
+fn single_spaced(text: Str) -> Text { unicode.words(text).join(" ") }
+
+// The field knows a whole name by its option's label, and then picks it over any that's listed
+// first. So a name that has been typed in full is given the spaces that were typed.
+fn label_for(name: Str, typed: Str) -> Text {
+  if not text_search.equals_no_case(single_spaced(name), single_spaced(typed)) { return name }
+  name_words = unicode.words(name)
+  var label = "", rest = typed.trim()
+  for i, word in unicode.words(typed) {
+    (gap, after) = rest.cut_text(word)
+    label.add("{gap}{name_words[i]}")
+    rest = after else panic("each word is in what was typed")
+  }
+
+  label + rest
 }
 
 view WeightField(edit value: Draft<Amount>) {
