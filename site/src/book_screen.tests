@@ -1,9 +1,10 @@
+import test_server { NetworkMode }
 import test_tabs { BrowserTab, css, wait }
 import server/scenarios
 import ../../share/kilograms { Kg }
 import ../../src/main { play }
 import ../../src/village {
-  eventful_village, line_was, on_the_buyers_day, version, village, with_the_wrong_seller,
+  Village, eventful_village, line_was, on_the_buyers_day, version, village, with_the_wrong_seller,
 }
 
 test "the book can be searched by grower, and narrowed by kind" with scenarios, test_tabs {
@@ -114,5 +115,43 @@ test "a large sum fits a small phone, in either language" with scenarios, test_t
     for outer in ["html", ".sales > :first-child"] {
       expect not tab.overflows_horizontally(css(outer))
     }
+  })
+}
+
+// Asha is owed TSh 8,000 by Zanea, and Bimkubwa 16,000.
+fn with_two_to_pay() -> Village {
+  store = village()
+  store.deliver(store.asha, 100)
+  store.deliver(store.bimkubwa, 100)
+  store.sell(store.asha, 10, "Zanea", 800)
+  store.sell(store.bimkubwa, 20, "Zanea", 800)
+  store
+}
+
+const awaited = "Waiting for the sum…"
+
+test "the last search's sum doesn't stand under new words" with scenarios, test_tabs {
+  outage = each(NetworkMode.offline, :lost_request(test_server.every_time))
+  play(() => {
+    tab = with_two_to_pay().juma.client.open_tab("/book")
+    tab.type("Search", "asha zanea")
+    wait(2s)
+    expect sum_shown(tab).starts_with("In all | 1 | 10.00 kg | TSh 8,000")
+    if outage is :offline {
+      tab.set_network(outage)
+    } else {
+      tab.set_network(outage, only: "/_calls/")
+    }
+
+    tab.type("Search", "bi zanea")
+    for _ in 0..2 {
+      expect sum_shown(tab) == "" and tab.is_visible(awaited)
+      wait(1m)
+    }
+
+    tab.set_network(:ok)
+    wait(20s)
+    expect sum_shown(tab).starts_with("In all | 1 | 20.00 kg | TSh 16,000")
+    expect not tab.is_visible(awaited)
   })
 }
