@@ -1,5 +1,5 @@
-import test_server { NetworkMode }
-import test_tabs { BrowserTab, css, wait }
+import test_server
+import test_tabs { BrowserTab, css, role, wait }
 import server/scenarios
 import ../../share/kilograms { Kg }
 import ../../src/main { play }
@@ -128,21 +128,28 @@ fn with_two_to_pay() -> Village {
   store
 }
 
+type Network = ok | offline | silent | slow
+
+fn Network.begin(self, tab: BrowserTab) {
+  match self {
+    :ok => tab.set_network(:ok)
+    :offline => tab.set_network(:offline, optional: true)
+    :silent =>
+      tab.set_network(:lost_request(test_server.every_time), only: "/_calls/", optional: true)
+    :slow => tab.set_network(:late_reply(5s), only: "browsing", optional: true)
+  }
+}
+
 const awaited = "Waiting for the sum…"
 
 test "the last search's sum doesn't stand under new words" with scenarios, test_tabs {
-  outage = each(NetworkMode.offline, :lost_request(test_server.every_time))
+  outage = each(Network.offline, :silent)
   play(() => {
     tab = with_two_to_pay().juma.client.open_tab("/book")
     tab.type("Search", "asha zanea")
     wait(2s)
     expect sum_shown(tab).starts_with("In all | 1 | 10.00 kg | TSh 8,000")
-    if outage is :offline {
-      tab.set_network(outage)
-    } else {
-      tab.set_network(outage, only: "/_calls/")
-    }
-
+    outage.begin(tab)
     tab.type("Search", "bi zanea")
     for _ in 0..2 {
       expect sum_shown(tab) == "" and tab.is_visible(awaited)
@@ -153,5 +160,63 @@ test "the last search's sum doesn't stand under new words" with scenarios, test_
     wait(20s)
     expect sum_shown(tab).starts_with("In all | 1 | 20.00 kg | TSh 16,000")
     expect not tab.is_visible(awaited)
+  })
+}
+
+table Search | words: Str   | sum: Str {
+  blank      | ""           | ""
+  ashas      | "asha zanea" | "1 | 10.00 kg | TSh 8,000"
+  bis        | "bi zanea"   | "1 | 20.00 kg | TSh 16,000"
+  both       | "zanea"      | "2 | 30.00 kg | TSh 24,000"
+  nobodys    | "zuhura"     | ""
+}
+
+type Step = search(Search) | toggle_deliveries | network(Network) | pause | long_pause
+type Steps = List<Step> where it.size <= 8
+
+test "whatever the network does, a sum on the screen is that of the search on the screen" (
+  steps: Steps,
+) with scenarios, test_tabs {
+  set_time_limit(5m)
+  play(() => {
+    tab = with_two_to_pay().juma.client.open_tab("/book?search=zanea")
+    var search = Search.both, leaves_out_sales = false
+    for done, step in steps + [Step.network(:ok), :long_pause] {
+      match step {
+        :search(next) => {
+          search = next
+          tab.type("Search", next.words)
+        }
+        :toggle_deliveries => {
+          leaves_out_sales = not leaves_out_sales
+          tab.click(css(".filters button"))
+          tab.click(role(:checkbox, "Delivery"))
+          tab.press("escape")
+        }
+        :network(network) => network.begin(tab)
+        :pause => wait(3s)
+        :long_pause => wait(40s)
+      }
+
+      has_no_sum = leaves_out_sales or search.sum.is_empty()
+      right = if has_no_sum { "" } else { "In all | {search.sum} | Today | {search.sum}" }
+      is_awaited = tab.is_visible(awaited)
+      expect sum_shown(tab) == if is_awaited { "" } else { right }
+      if done > steps.size or search is :blank { expect not is_awaited }
+    }
+  })
+}
+
+test "turning a page keeps the sum, even with no network" with scenarios, test_tabs {
+  play(() => {
+    store = with_two_to_pay()
+    for _ in 0..30 { store.sell(store.asha, 1, "Zanea", 800) }
+    tab = store.juma.client.open_tab("/book?search=zanea")
+    tab.set_network(:offline)
+    tab.click("Page 2")
+    for _ in 0..2 {
+      expect sum_shown(tab).starts_with("In all | 32 | 60.00 kg | TSh 48,000")
+      wait(1m)
+    }
   })
 }
