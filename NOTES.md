@@ -71,6 +71,7 @@ What's oversold
 The page
 
 24. Extra spaces never change which growers are offered, or which is picked.
+25. A sum on the screen belongs to the words and the filter on the screen. Until that sum has come, there are no figures, and the page says that it's awaited.
 
 ## Other rules that a user would notice
 - Weights are in kilograms, to 0.01 kg. The hundredths that are left over from a split go to the growers whose shares were rounded down the most.

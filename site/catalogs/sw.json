@@ -420,6 +420,7 @@
   "text: Reworked": "Umehesabiwa upya",
   "text: Amended": "Umerekebishwa",
   "text: In all": "Kwa jumla",
+  "text: Waiting for the sum…": "Jumla inasubiriwa…",
   "text: Today": "Leo",
   "text: Sales": "Mauzo",
   "text: Proceeds": "Mapato",

@@ -33,7 +33,8 @@ view BookScreen(
     page_size: @page_size,
   })
 
-  live sums = await Server.browsing.sum(Query { search: @search, filter: @filter })
+  // This isn't awaited, since that would keep the last search's sum until the next had come.
+  live sums = Server.browsing.sum(Query { search: @search, filter: @filter })
 
   live query = Query {
     search: @search,
@@ -68,11 +69,15 @@ view BookScreen(
     <data_table.Search table={@table}/>
     <data_table.Filter table={@table} field="kind"/>
   </div>
-  if @sums is some(sums) {
-    <div class="columns sales" role="status">
+  match @sums {
+    some(some(sums)) => <div class="columns sales" role="status">
       <SumOfSales title={translate("In all")} sum={sums.in_all}/>
       if sums.today is some(today) { <SumOfSales title={translate("Today")} sum={today}/> }
     </div>
+    some(none) => {}
+    none => if not @search.is_blank() {
+      <p class="alert" role="status">{translate("Waiting for the sum…")}</p>
+    }
   }
   <data_table.Table
     table={@table}
