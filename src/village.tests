@@ -157,6 +157,12 @@ pub fn change_role(person: Member, from: Role, to: Role) {
   _ = member("chair").client.send(Server.people.set_role(person.id, Edit.of(from, to)))
 }
 
+pub fn name_and_role(login: Str) -> (Text, Role) {
+  everyone = member("chair").client.send(Server.people.list())
+  person = everyone.first_where(it => it.login == login) else panic("nobody signs in with that")
+  (person.name, person.role)
+}
+
 // Zuhura becomes the storekeeper, and Juma a grower. Returns the village with her at the desk.
 pub fn Village.hand_over(self) -> Village {
   change_role(@zuhura, :grower, :storekeeper)
