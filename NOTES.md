@@ -72,6 +72,7 @@ The page
 
 24. Extra spaces never change which growers are offered, or which is picked.
 25. A sum on the screen belongs to the words and the filter on the screen. Until that sum has come, there are no figures, and the page says that it's awaited.
+26. Saving closes a person's dialog only once every change in it is saved.
 
 ## Other rules that a user would notice
 - Weights are in kilograms, to 0.01 kg. The hundredths that are left over from a split go to the growers whose shares were rounded down the most.
@@ -101,6 +102,7 @@ The page
 - No two people have the same name, so that a delivery can't go to the wrong one. Capitals, the kind or number of spaces, the shape of an apostrophe and characters that can't be seen make no difference.
 - A phone number is the same sign-in name however it's spaced or punctuated, and with or without +255 or its first 0.
 - When a chair is blocked or loses that role, her unused codes stop for good, even if she's restored, and are refused like any other dead code. Other chairs' codes, and passwords already chosen, are left alone. A chair who is only given a new code herself keeps those that she made.
+- A person's name and role are saved together, or neither is. Until then the dialog says which of them isn't saved, and no new code can be made in it.
 - A sign-in name can't be changed, even if a phone number was mistyped.
 - Nobody is removed. Someone who is blocked can't sign in, but her seaweed stays in the book, bears its share of losses and can be sold.
 - A loss of over a fifth of the pile brings a warning, but isn't refused. A weighing with no loads says that the store was found empty.

@@ -105,6 +105,21 @@ export mutation new_code(chair: Staff, edit db: State, edit tx: Tx, id: Text) ->
   backend.show_once(code)
 }
 
+pub data Details { name: Name, role: Role }
+
+// Saves both, or neither.
+export mutation update(chair: Staff, edit db: State, edit tx: Tx, id: Text, change: Edit<Details>) -> Details {
+  member = tx.members.get(id) else fail calls.not_found()
+  saved = Details { name: db.name_of(id), role: roles.with_rank(member.role) }
+  wanted = change.over(saved)
+  if wanted.role != saved.role {
+    _ = set_role(chair, edit db, edit tx, id, Edit.of(saved.role, wanted.role))
+  }
+
+  if wanted.name != saved.name { give_name(edit db, id, wanted.name) }
+  Details { name: db.name_of(id), role: wanted.role }
+}
+
 export mutation rename(_: Staff, edit db: State, id: Text, name: Edit<Name>) -> Name {
   saved = db.names.get(id) else fail calls.not_found()
   give_name(edit db, id, name.over(saved))

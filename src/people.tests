@@ -58,6 +58,16 @@ test "a chair can block another, even the first, but not herself" with scenarios
   })
 }
 
+test "a chair can change her own name, but not her role along with it" with scenarios {
+  play(() => {
+    (asha, was) = (added("Asha", :chair), Details { name: "Asha", role: :chair })
+    both = Edit.of(was, Details { name: "Asha Haji", role: :grower })
+    expect asha.client.send(Server.people.update(asha.id, both)) fails e and e.kind is :forbidden
+    name = Edit.of(was, Details { ..was, name: " Asha  Haji" })
+    expect asha.client.send(Server.people.update(asha.id, name)).name == "Asha Haji"
+  })
+}
+
 test "a new code ends the old password, and keeps the role" with scenarios {
   role = each(Role.grower, Role.storekeeper, Role.chair)
   play(() => {
@@ -170,10 +180,10 @@ test "the chair adds a storekeeper, reads out her code, and changes her account"
 
     tab.click("Change Asha")
     tab.type("Name", "Asha Haji")
-    tab.click("Save name")
+    tab.click("Save")
     tab.click("Change Asha Haji")
     tab.type("Role", "Grower")
-    tab.click("Save role")
+    tab.click("Save")
     me = signed_in("0777123456").send(Server.account.me())
     expect me.name == "Asha Haji" and me.role == :grower
 

@@ -225,11 +225,12 @@
   "text: Cancel": "Ghairi",
   "text: Add": "Ongeza",
   "text: Role": "Wadhifa",
-  "text: Save role": "Hifadhi wadhifa",
   "text: New code": "Msimbo mpya",
   "text: Allow signing in": "Mruhusu kuingia",
   "text: Block signing in": "Mzuie kuingia",
-  "text: Save name": "Hifadhi jina",
+  "text: The new name isn't saved yet.": "Jina jipya bado halijahifadhiwa.",
+  "text: The new role isn't saved yet.": "Wadhifa mpya bado haujahifadhiwa.",
+  "text: Save": "Hifadhi",
   "text: Close": "Funga",
   "text: Make a new code?": "Utengeneze msimbo mpya?",
   "text: Their password will stop working, and they'll choose another with the code.": "Nenosiri lake litaacha kufanya kazi, na atachagua jingine kwa msimbo huo.",

@@ -2,7 +2,7 @@
 import editing { Draft }
 import messages { translate }
 import widgets/dialog
-import ../../src/people { Name, Person }
+import ../../src/people { Details, Name, Person }
 import ../../src/roles { Role }
 import ./layout { Field }
 import ./words
@@ -77,52 +77,51 @@ pub view CodeDialog(slip: Slip, on.close) {
 }
 
 pub view PersonDialog(person: Person, on.code: Slip, on.close) {
-  var draft = Draft.of(person.name)
+  var draft = Draft.of(Details { name: person.name, role: person.role })
+  live has_new_name = @draft.name.text() != person.name
+  live has_new_role = @draft.role.value() != person.role
 
   <dialog.Dialog aria-label={person.name} on.close={on.close()}>
     <div class="stack">
       <h2>{person.name}</h2>
       <form
-        class="one-line"
         edits={edit @draft}
         key={person.id}
         on.submit={
-          await Server.people.rename(person.id, form)
+          await Server.people.update(person.id, form)
           on.close()
         }
       >
-        <Field label={translate("Name")} value={edit @draft} required/>
-        <button>{translate("Save name")}</button>
+        <Field label={translate("Name")} value={edit @draft.name} required/>
+        if @has_new_name {
+          <Unsaved text={translate("The new name isn't saved yet.")}/>
+        }
+        if not person.is_me { <RoleField value={edit @draft.role}/> }
+        if @has_new_role {
+          <Unsaved text={translate("The new role isn't saved yet.")}/>
+        }
+        if not person.is_me {
+          <SignInButtons
+            person={person}
+            has_unsaved={@has_new_name or @has_new_role}
+            on.code={on.code(value)}
+          />
+        }
+        <footer>
+          <button type="button" on.click={on.close()}>{translate("Close")}</button>
+          <button class="primary">{translate("Save")}</button>
+        </footer>
       </form>
-      if not person.is_me {
-        <RoleForm person={person} on.saved={on.close()}/>
-        <SignInButtons person={person} on.code={on.code(value)}/>
-      }
-      <div class="row">
-        <button class="ghost end" on.click={on.close()}>{translate("Close")}</button>
-      </div>
     </div>
   </dialog.Dialog>
 }
 
-view RoleForm(person: Person, on.saved) {
-  var draft = Draft.of(person.role)
-
-  <form
-    class="one-line"
-    edits={edit @draft}
-    key={person.id}
-    on.submit={
-      await Server.people.set_role(person.id, form)
-      on.saved()
-    }
-  >
-    <RoleField value={edit @draft}/>
-    <button>{translate("Save role")}</button>
-  </form>
+view Unsaved(text: Str) {
+  <small class="muted unsaved">{text}</small>
 }
 
-view SignInButtons(person: Person, on.code: Slip) {
+// A new code takes this dialog's place, so it has to wait until the changes are saved.
+view SignInButtons(person: Person, has_unsaved: Bool, on.code: Slip) {
   action make_code() {
     skip if running
 
@@ -136,9 +135,14 @@ view SignInButtons(person: Person, on.code: Slip) {
 
   <div class="row">
     if not person.is_blocked {
-      <button on.click={make_code()}>{translate("New code")}</button>
+      <button type="button" disabled={has_unsaved} on.click={make_code()}>
+        {translate("New code")}
+      </button>
     }
-    <button on.click={await Server.people.set_blocked(person.id, not person.is_blocked)}>
+    <button
+      type="button"
+      on.click={await Server.people.set_blocked(person.id, not person.is_blocked)}
+    >
       {
         if person.is_blocked {
           translate("Allow signing in")

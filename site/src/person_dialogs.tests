@@ -1,8 +1,9 @@
+import test_server
 import test_tabs { BrowserTab, css, wait }
 import server/scenarios
 import ../../src/account { signed_in }
 import ../../src/main { play }
-import ../../src/village { name_and_role, village }
+import ../../src/village { change_role, name_and_role, village }
 
 // The chair's page, with Juma's dialog open.
 fn at_jumas_dialog() -> BrowserTab {
@@ -20,15 +21,12 @@ const role_unsaved = "The new role isn't saved yet."
 
 test "saving a name doesn't drop a change of role, nor the other way round"
     with scenarios, test_tabs {
-  (first, left, second) =
-    each(("Save name", role_unsaved, "Save role"), ("Save role", name_unsaved, "Save name"))
+  presses_enter = each(false, true)
   play(() => {
     tab = at_jumas_dialog()
     tab.type("Name", "Juma Omar")
     tab.type("Role", "Grower")
-    tab.click(first)
-    expect is_open(tab) and unsaved(tab) == [left]
-    tab.click(second)
+    if presses_enter { tab.press_in("Name", "enter") } else { tab.click("Save") }
     wait(5s)
     expect not is_open(tab) and name_and_role("Juma") == ("Juma Omar", :grower)
     expect not tab.screen().contains("saved")
@@ -36,16 +34,54 @@ test "saving a name doesn't drop a change of role, nor the other way round"
 }
 
 test "a name that's refused keeps the dialog open, with the reason" with scenarios, test_tabs {
-  (first, second) = each(("Save name", "Save role"), ("Save role", "Save name"))
   play(() => {
     tab = at_jumas_dialog()
     tab.type("Name", "Asha")
     tab.type("Role", "Grower")
-    tab.click(first)
-    tab.click(second)
-    expect is_open(tab) and unsaved(tab) == [name_unsaved] and tab.value("Name") == "Asha"
-    expect tab.has_text(css("dialog"), "Someone already has that name.")
-    expect name_and_role("Juma") == ("Juma", :grower)
+    tab.click("Save")
+    expect is_open(tab) and unsaved(tab) == [name_unsaved, role_unsaved]
+    expect tab.value("Name") == "Asha" and name_and_role("Juma") == ("Juma", :storekeeper)
+    expect tab.has_text(css(".field-error"), "Someone already has that name.")
+
+    tab.type("Name", "Juma")
+    tab.click("Save")
+    expect not is_open(tab) and name_and_role("Juma") == ("Juma", :grower)
+    expect not tab.screen().contains("saved")
+  })
+}
+
+test "if a save doesn't get through, the dialog says what's still unsaved"
+    with scenarios, test_tabs {
+  play(() => {
+    tab = at_jumas_dialog()
+    tab.type("Name", "Juma  Omar ")
+    tab.type("Role", "Grower")
+    tab.set_network(:lost_request(test_server.every_time))
+    tab.click("Save")
+    wait(2m)
+    expect name_and_role("Juma") == ("Juma", :storekeeper)
+    expect unsaved(tab) == [name_unsaved, role_unsaved]
+      and tab.count(css("dialog .form-error")) == 1
+    tab.set_network(:ok)
+    tab.click("Save")
+    expect not is_open(tab) and name_and_role("Juma") == ("Juma Omar", :grower)
+  })
+}
+
+test "a save doesn't undo a role that another chair has just given" with scenarios, test_tabs {
+  has_heard = each(false, true)
+  play(() => {
+    store = village()
+    tab = signed_in("chair").open_tab("/people")
+    tab.click("Change Juma")
+    tab.type("Role", "Grower")
+    if not has_heard { tab.set_network(:offline) }
+    change_role(store.juma, :storekeeper, :chair)
+    if has_heard { wait(5s) }
+    tab.click("Save")
+    tab.set_network(:ok)
+    wait(10s)
+    expect is_open(tab) and name_and_role("Juma") == ("Juma", :chair)
   })
 }
 
@@ -63,8 +99,7 @@ table NewRole | label: Str {
   chair       | "Chair"
 }
 
-// A role may be chosen while a slow reply to the name is on its way.
-type Press = name | enter_in_name | role | slow_name(NewRole) | new_code
+type Press = save | enter_in_name | slow_save | lost_reply | new_code
 
 data Turn { name: NewName?, role: NewRole?, press: Press }
 
@@ -88,14 +123,14 @@ test "whatever is pressed, the dialog only goes once all that's in it is saved" 
       }
 
       match turn.press {
-        :name => tab.click("Save name")
+        :save => tab.click("Save")
         :enter_in_name => tab.press_in("Name", "enter")
-        :role => tab.click("Save role")
-        :slow_name(chosen) => {
-          tab.set_network(:late_reply(1s), optional: true)
-          tab.click("Save name")
-          role = chosen
-          tab.type("Role", role.label)
+        :slow_save | :lost_reply => {
+          tab.set_network(
+            if turn.press is :slow_save { :late_reply(1s) } else { :lost_reply(1) },
+            optional: true,
+          )
+          tab.click("Save")
           tab.set_network(:ok)
         }
         :new_code => if not tab.is_disabled("New code") {
@@ -104,10 +139,10 @@ test "whatever is pressed, the dialog only goes once all that's in it is saved" 
         }
       }
 
-      wait(3s)
+      wait(10s)
       (saved_name, saved_role) = name_and_role("Juma")
       (has_name, has_role) = (saved_name == name.reads, saved_role.name == role.name)
-      if not tab.is_visible("Save name") {
+      if not tab.is_visible("Save") {
         expect has_name and has_role and not tab.screen().contains("saved")
         return
       }
