@@ -203,3 +203,42 @@ test "a grower who has no line of her own still sees what an amendment gave her"
     expect tab.texts(css(".breakdown dd")) == ["100.00 kg", "0.00 kg", "−100.00 kg", "0.00 kg"]
   })
 }
+
+// What her statement says of her part in the latest reweighing.
+fn part_told(tab: BrowserTab) -> Text { tab.texts(css(".share + p"))[0] }
+
+test "a small share isn't called 0% of the loss" with scenarios, test_tabs {
+  play(() => {
+    store = village()
+    store.deliver(store.asha, 9)
+    store.deliver(store.zuhura, 29)
+    store.deliver(store.bimkubwa, 19_962)
+    store.find(18_000)
+    for (grower, had, part, loss) in [
+      (copy store.asha, "9.00", "0.045%", "−0.90 kg"),
+      (copy store.zuhura, "29.00", "0.145%", "−2.90 kg"),
+      (copy store.bimkubwa, "19,962.00", "about 99.8%", "−1,996.20 kg"),
+    ] {
+      tab = grower.client.open_tab("/")
+      expect part_told(tab)
+        == "{had} kg of 20,000.00 kg is {part} of the pile, so it bears {part} of the loss."
+      expect tab.texts(css(".share .dried dd")) == [loss]
+    }
+
+    expect store.asha.client.open_tab("/store").texts(css("td .part"))[..3]
+      == ["99.8%", "0.145%", "0.045%"]
+    expect part_told(store.bimkubwa.client.open_tab("/?lang=sw"))
+      .ends_with("ni takriban 99.8% ya rundo, kwa hiyo zinabeba takriban 99.8% ya upungufu.")
+  })
+}
+
+test "a share that's exact isn't called about" with scenarios, test_tabs {
+  play(() => {
+    store = village()
+    store.deliver(store.asha, 100)
+    store.deliver(store.bimkubwa, 100)
+    store.find(180)
+    expect part_told(store.asha.client.open_tab("/"))
+      == "100.00 kg of 200.00 kg is 50% of the pile, so it bears 50% of the loss."
+  })
+}
