@@ -242,3 +242,34 @@ test "a share that's exact isn't called about" with scenarios, test_tabs {
       == "100.00 kg of 200.00 kg is 50% of the pile, so it bears 50% of the loss."
   })
 }
+
+type Hundredths = Int where 1 <= it <= 500_000_000
+
+test "any share is told to three figures, and is called about just when that isn't exact" (
+  had: Hundredths,
+  others: Hundredths,
+) with scenarios, test_tabs {
+  set_time_limit(3m)
+  play(() => {
+    store = village()
+    store.deliver(store.asha, Kg.units(had))
+    store.deliver(store.bimkubwa, Kg.units(others))
+    store.find(0.01)
+    told = part_told(store.asha.client.open_tab("/"))
+    percent = told.words().list().last_where(it => it.ends_with("%")) else panic("it has one")
+    (whole, decimals) = percent.replace("%", "").cut('.')
+    expect decimals?.ends_with("0") != true
+
+    // She's told `digits` in `scale`, where there are three digits.
+    var digits = "{whole}{decimals else ""}".to_int() else panic("it's a number")
+    var scale = 100 * 10.pow(decimals?.size else 0)
+    expect 0 < digits < 1_000
+    while digits < 100 { (digits, scale) = (digits * 10, scale * 10) }
+
+    // Just below a power of ten, the third figure is a tenth as large.
+    pile = i128(had + others)
+    too_much = digits * pile - i128(had) * scale
+    expect -pile < too_much * 2 and too_much * (if digits == 100 { 20 } else { 2 }) <= pile
+    expect told.contains("about") == (too_much != 0)
+  })
+}
