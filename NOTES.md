@@ -76,6 +76,7 @@ The page
 
 ## Other rules that a user would notice
 - Weights are in kilograms, to 0.01 kg. The hundredths that are left over from a split go to the growers whose shares were rounded down the most.
+- A percentage has three significant figures, with a half rounded up and no trailing zeros. The sentence that gives a grower her part of a loss says "about" when its figure is rounded.
 - Dates are shown in Zanzibar's time.
 - A reweighing waits for a witness until it's witnessed or withdrawn, and meanwhile each grower's share of it can't be sold.
 - A delivery or a sale that happens while the pile is on the scale waits until the weighing is finished. A mistake can be struck out meanwhile.

@@ -52,6 +52,7 @@
   "site/src/reweighing_views.Say.objects: {name} objected: {reason}": "{name} amepinga: {reason}",
   "site/src/report_screen.Say.all_shares: The shares add up to {loss}.": "Jumla ya mafungu yote ni {loss}.",
   "site/src/reweighing_views.Say.reweighing: Reweighing {number}": "Upimaji wa {number}",
+  "site/src/reweighing_views.Say.about: about {percent}": "takriban {percent}",
   "site/src/reweighing_views.Say.part_of_pile: {had} of {pile} is {part} of the pile, so it bears {part} of the loss.": "{had} kati ya {pile} ni {part} ya rundo, kwa hiyo zinabeba {part} ya upungufu.",
   "site/src/reweighing_views.Say.entered: {count, plural, one {# entry was} other {# entries were}} recorded during the weighing, with a net change of {change}.": "{count, plural, one {Tukio # liliandikwa} other {Matukio # yaliandikwa}} wakati wa upimaji, na jumla ya badiliko ni {change}.",
   "site/src/scale_screen.Say.began: Began {when}": "Ulianza {when}",

@@ -22,10 +22,10 @@ test "a grower checks the figures and her share, and witnesses" with scenarios, 
       (store.asha.client.open_tab("/reweighings"), store.zuhura.client.open_tab("/reweighings/1"))
     expect tab.texts(css(".from-to, .change")) == ["700.00 → 690.00 kg", "−10.00 kg"]
     tab.click("Reweighing 1")
-    expect tab.texts(css(".figures dd")) == ["700.00 kg", "690.00 kg", "10.00 kg 1.4%"]
+    expect tab.texts(css(".figures dd")) == ["700.00 kg", "690.00 kg", "10.00 kg 1.43%"]
     expect tab.texts(css(".share dd")) == ["500.00 kg", "−7.14 kg", "492.86 kg"]
     expect tab.is_visible(
-      "500.00 kg of 700.00 kg is 71.4% of the pile, so it bears 71.4% of the loss."
+      "500.00 kg of 700.00 kg is about 71.4% of the pile, so it bears about 71.4% of the loss."
     )
     expect tab.texts(css("tbody td"))
       == ["Asha", "500.00", "7.14", "492.86", "Bimkubwa", "200.00", "2.86", "197.14"]

@@ -54,3 +54,18 @@ test "an empty store has no chart" with scenarios, test_tabs {
     expect tab.is_visible("0 growers have 0.00 kg in all.") and tab.count(css(".chart")) == 0
   })
 }
+
+test "the least part of the fullest store fits a small phone, in either language"
+    with scenarios, test_tabs {
+  set_time_limit(2m)
+  language = each("en", "sw")
+  play(() => {
+    store = village()
+    store.deliver(store.asha, 0.01)
+    store.deliver(store.bimkubwa, 9_900_000)
+    tab = store.asha.client.open_tab("/store?lang={language}")
+    tab.resize(360, 740)
+    expect tab.texts(css("td .part"))[..3] == ["100%", "0.000000101%", "0%"]
+    for outer in ["html", ".fits"] { expect not tab.overflows_horizontally(css(outer)) }
+  })
+}

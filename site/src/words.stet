@@ -43,9 +43,26 @@ pub fn version(grower: Str, weight: Kg) -> Text {
   if weight == 0 { translate("It never happened") } else { "{grower} · {kg(weight)}" }
 }
 
+// To three significant figures, with a half rounded up. The least, which is 0.01 kg of a store
+// that's nearly full, takes nine decimals.
 pub fn percent(part: Kg, whole: Kg) -> Text {
-  fraction = if whole == 0 { 0.0 } else { F64(part) / F64(whole) }
-  locale.percent(fraction, max_decimals: 1)
+  if part == 0 { return locale.percent(0) }
+  scale = scale_for(part, whole)
+  figures = (2 * part.units * scale + whole.units) / (2 * whole.units)
+  locale.percent(F64(figures) / F64(scale), max_decimals: 9)
+}
+
+pub fn percent_is_rounded(part: Kg, whole: Kg) -> Bool {
+  part != 0 and part.units * scale_for(part, whole) % whole.units != 0
+}
+
+// The power of ten that gives the fraction three figures before its point.
+fn scale_for(part: Kg, whole: Kg) -> Int {
+  require 0 < part <= whole
+
+  var scale = 100
+  while part.units * scale < 100 * whole.units { scale *= 10 }
+  scale
 }
 
 pub fn shillings(amount: Int) -> Text { "TSh {locale.number(amount)}" }
