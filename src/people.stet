@@ -108,7 +108,13 @@ export mutation new_code(chair: Staff, edit db: State, edit tx: Tx, id: Text) ->
 pub data Details { name: Name, role: Role }
 
 // Saves both, or neither.
-export mutation update(chair: Staff, edit db: State, edit tx: Tx, id: Text, change: Edit<Details>) -> Details {
+export mutation update(
+  chair: Staff,
+  edit db: State,
+  edit tx: Tx,
+  id: Text,
+  change: Edit<Details>,
+) -> Details {
   member = tx.members.get(id) else fail calls.not_found()
   saved = Details { name: db.name_of(id), role: roles.with_rank(member.role) }
   wanted = change.over(saved)

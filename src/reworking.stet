@@ -29,7 +29,8 @@ pub data Reworking {
   uncovered: List<Kg> = [],  // at each stop
 }
 
-// Reworks the book through `last_line`, with any further fix. Refuses it if a stop can't be settled.
+// Reworks the book through `last_line`, with any further fix. Refuses it if a stop can't be
+// settled.
 pub fn rework(db: State, fix: Fix?, last_line: Int) -> Reworking {
   var fixes = Fixes {}
   for row in db.amendments.all() {
@@ -142,8 +143,12 @@ fn Reworking.settle(edit self, occasion: Occasion) {
   var shares = List<ReworkedShare>()
   for i, grower_id in @totals.keys() {
     part = parts[i]
-    @stocks[grower_id] =
-      if occasion is :reweighing(..) { Stock.reweighed(part.left()) } else { stocks[i].after(part) }
+    @stocks[grower_id] = if occasion is :reweighing(..) {
+      Stock.reweighed(part.left())
+    } else {
+      stocks[i].after(part)
+    }
+
     edit sums = @totals[grower_id]
     sums.lost += part.loss - part.borne
     sums.borne += part.borne

@@ -81,7 +81,13 @@ pub fn settle(stocks: [Stock], found: Weight) -> List<Part> {
 
   borne = bear(stocks)
   left = left_after(stocks, borne)
+  prove left.sum() == pile
   dried = split(left.sum() - found.units, left)
+  prove every i in 0..stocks.size {
+    left[i] == max(stocks[i].weight.units, 0) - borne[i]
+      and (pile == 0 or (dried[i] * pile - (pile - found.units) * left[i]).abs() < pile)
+  }
+
   List.filled_by(stocks.size, i => Part {
     had: stocks[i].weight,
     loss: Kg.units(borne[i] + dried[i]),
@@ -91,6 +97,22 @@ pub fn settle(stocks: [Stock], found: Weight) -> List<Part> {
 
 // Each grower's part of what's oversold, in hundredths.
 fn bear(stocks: [Stock]) -> List<Int> {
+  require stocks.sum(stock => stock.weight.units) >= 0
+
+  spec owed = stocks.sum(stock => max(-stock.weight.units, 0))
+  spec cover = stocks.sum(stock => stock.stayed.units)
+  claim result.size == stocks.size and result.sum() == owed
+  claim every i in 0..stocks.size { 0 <= result[i] <= max(stocks[i].weight.units, 0) }
+  claim if owed <= cover {
+    every i in 0..stocks.size { result[i] <= stocks[i].stayed.units }
+  }
+
+  claim if 0 < owed <= cover and stocks.all(stock => stock.stake == stock.stayed) {
+    every i in 0..stocks.size {
+      (result[i] * cover - owed * stocks[i].stake.units).abs() < cover
+    }
+  }
+
   (oversold, stayed) = (oversold_in(stocks), stocks.map(stock => stock.stayed.units))
 
   // The weights still have to add up to what's in the store, so the rest falls on what's left.
@@ -109,6 +131,10 @@ fn bear(stocks: [Stock]) -> List<Int> {
 }
 
 fn left_after(stocks: [Stock], borne: [Int]) -> List<Int> {
+  require borne.size == stocks.size
+
+  claim result.sum() == stocks.sum(stock => max(stock.weight.units, 0)) - borne.sum()
+
   List.filled_by(stocks.size, i => max(stocks[i].weight.units, 0) - borne[i])
 }
 

@@ -8,7 +8,7 @@ import ./words
 table Say                                         | text: Literal? {
   reweighing(number: Int)                         | `Reweighing {number}`
   part_of_pile(had: Text, pile: Text, part: Text) | `{had} of {pile} is {part} of the pile, so it bears {part} of the loss.`
-  about(percent: Text) | `about {percent}`
+  about(percent: Text)                            | `about {percent}`
   entered(count: Int, change: Text)               | `{count, plural, one {# entry was} other {# entries were}} recorded during the weighing, with a net change of {change}.`
   witnessed(name: Text, when: Text)               | `Witnessed by {name}, {when}`
   withdrawn(name: Text, when: Text, reason: Text) | `Withdrawn by {name}, {when}: {reason}`
@@ -89,7 +89,11 @@ pub fn is_large_loss(in_book: Kg, found: Kg) -> Bool { (in_book - found) * 5 > i
 // How one grower's share was worked out.
 pub view ShareSum(summary: Summary, share: NamedShare) {
   live percent = words.percent(share.had, summary.in_book)
-  live part = if words.percent_is_rounded(share.had, summary.in_book) { say(:about(@percent)) } else { @percent }
+  live part = if words.percent_is_rounded(share.had, summary.in_book) {
+    say(:about(@percent))
+  } else {
+    @percent
+  }
 
   <Sum had={share.had} loss={share.loss} left={share.left} class="share"/>
   <p class="muted">{say(:part_of_pile(words.kg(share.had), words.kg(summary.in_book), @part))}</p>
