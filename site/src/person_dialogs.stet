@@ -92,15 +92,17 @@ pub view PersonDialog(person: Person, on.code: Slip, on.close) {
           on.close()
         }
       >
-        <Field label={translate("Name")} value={edit @draft.name} required/>
-        if @has_new_name {
-          <Unsaved text={translate("The new name isn't saved yet.")}/>
-        }
-        if not person.is_me { <RoleField value={edit @draft.role}/> }
-        if @has_new_role {
-          <Unsaved text={translate("The new role isn't saved yet.")}/>
-        }
+        <Field
+          label={translate("Name")}
+          hint={if @has_new_name { translate("The new name isn't saved yet.") } else { "" }}
+          value={edit @draft.name}
+          required
+        />
         if not person.is_me {
+          <RoleField value={edit @draft.role}/>
+          if @has_new_role {
+            <small class="muted">{translate("The new role isn't saved yet.")}</small>
+          }
           <SignInButtons
             person={person}
             has_unsaved={@has_new_name or @has_new_role}
@@ -114,10 +116,6 @@ pub view PersonDialog(person: Person, on.code: Slip, on.close) {
       </form>
     </div>
   </dialog.Dialog>
-}
-
-view Unsaved(text: Str) {
-  <small class="muted unsaved">{text}</small>
 }
 
 // A new code takes this dialog's place, so it has to wait until the changes are saved.

@@ -14,7 +14,7 @@ fn at_jumas_dialog() -> BrowserTab {
 }
 
 fn is_open(tab: BrowserTab) -> Bool { tab.count(css("dialog")) > 0 }
-fn unsaved(tab: BrowserTab) -> List<Text> { tab.texts(css(".unsaved")) }
+fn unsaved(tab: BrowserTab) -> List<Text> { tab.texts(css("dialog small.muted")) }
 
 const name_unsaved = "The new name isn't saved yet."
 const role_unsaved = "The new role isn't saved yet."
