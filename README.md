@@ -9,14 +9,16 @@ A store book for seaweed growers in Zanzibar, who keep their dried harvest in on
 NOTES.md has the rules, and the open questions about the brief.
 
 ## Adding up sales
-Search the book by a grower's name, a buyer's or both, as in "asha zanea". Above the lines are the number, weight and proceeds of the sales that match, in all and for today, as the amended book has them.
+Search the book by a grower's name, a buyer's or both, as in "asha zanea". Above the lines are the number, weight and proceeds of the sales that match, in all and for today, as the amended book has them. Until the sum for those words has come, there are no figures, and the page says that it's waiting.
 
 Buyers and prices stay private. So a buyer's name only finds a grower her own sales, and her sum says how many others it has no proceeds for. The storekeeper and the chair get every sale.
 
 ## Amending an old mistake
 The storekeeper starts from the line in the book, or from a witnessed reweighing for a forgotten entry or a wrong figure on the scale. She sees what it would do to each grower before she proposes it. The whole book is then reworked as if it had been right all along, and the weights change once a grower has witnessed that. The old lines and figures stay, marked with a link. Every amendment is listed under Book. Someone whom it credits, or who weighed the figure that it amends, can object to it but can't witness it.
 
-A grower may turn out to have sold more than she really had. She's put at zero and the others bear the amount. The amendment shows who oversold and who bore it, but the app doesn't record their settling it in money.
+A grower may turn out to have sold more than she really had. She's put at zero, and the amount is borne by seaweed that has stayed in the store since the reweighing before. Each grower's stake in that is the least that she has had since then. If too little has stayed, the amendment is refused, with the amount that can't be covered. The amendment shows who oversold and who bore it, but the app doesn't record their settling it in money.
+
+**A delivery is only safe from that until its first witnessed reweighing.** Once it has been through one, it can bear what's oversold afterwards, even if the mistake was older than the delivery.
 
 **An amendment can't add to what a grower whose own entry it changes has oversold.** Say that a delivery was written under Asha's name by mistake, and she has sold it. Moving it to Bi is refused, with the amount, so that the others don't bear it. First strike out or amend her sale, so that she has sold no more than was hers. If she really did sell it all, the book can't be put exactly right, and the two have to settle the rest in money.
 
@@ -25,11 +27,12 @@ A grower may turn out to have sold more than she really had. She's put at zero a
 
 Open http://127.0.0.1:8081, sign in as the chair, and add a storekeeper and some growers under People. That and `stet test` need Node 22.15 or later.
 
-The server is in src/. Start at state.stet for the data, rules.stet for what every change has to follow, shares.stet for the division, reworking.stet for what an amendment does, and browsing.stet for the search. The page is in site/, with its Swahili in site/catalogs/sw.json.
+The server is in src/. Start at state.stet for the data, rules.stet for what every change has to follow, shares.stet for the division, reworking.stet for what an amendment does, stops.stet for who bears what's oversold, and browsing.stet for the search. The page is in site/, with its Swahili in site/catalogs/sw.json.
 
 ## Data from an earlier build
 - **A code whose maker wasn't saved doesn't work,** since it may be a former chair's. So after upgrading, a chair has to make a new code for anyone who hadn't used hers yet.
 - **A reweighing whose start wasn't saved lists every line that could be from its weighing.** That's the unbroken run of corrections and entries marked "before the weighing" that leads up to its finish, back as far as the reweighing before. So it may include a correction from just before it began, or an entry from a weighing that was given up. A weighing that's under way during the upgrade has its starting time, and goes by that.
+- **An amendment from the old rule for overselling stands until the next one is witnessed.** That rule had late deliveries bear a part. The next amendment reworks the whole book by today's, so its effect includes giving that back. If too little had stayed to cover the old one, later deliveries still bear the rest, since the seaweed isn't there. An amendment that's waiting during the upgrade has to be withdrawn and proposed again, unless today's rule gives the same.
 - A book from an earlier build can be amended as it is. An amendment that was witnessed by someone who weighed its figure stands, but she can't witness one that's still waiting.
 - The first start after an upgrade checks every grower's weight against the whole book. That took 4 s for ten years of 200 growers, but 4 minutes for a year of 1,500. Later starts don't repeat it.
 - An earlier build can't open what this one saves, so take a backup before upgrading.
@@ -66,7 +69,8 @@ These are proved of the functions that do the work.
 
 Sharing a loss:
 - A loss divides into shares that add up to it exactly, each within 0.01 kg of its proportion.
-- When an amendment divides a loss afresh, the shares leave just what's in the store, and nobody with less than nothing. Each is within 0.01 kg of its proportion, and the others bear just what was oversold.
+- When an amendment divides a loss afresh, the shares leave just what's in the store, and nobody with less than nothing. The others bear just what was oversold. What dried away is shared by what each then has left, to within 0.01 kg.
+- If enough seaweed has stayed since the last reweighing, nobody bears more of what's oversold than she has of that. Each part is within 0.01 kg of her stake's proportion, unless an earlier stop since that reweighing has left someone with less old seaweed than her stake. Following each grower's stake through the book, and refusing an amendment when too little has stayed, are only tested.
 
 Requests:
 - A storekeeper's delivery or sale for a member is accepted, unless it's mistimed for a weighing, sells more than is free or overfills the store. It moves that grower's weight by just what was entered, and nobody else's.
@@ -81,7 +85,7 @@ What people are sent:
 - A grower learns nothing of another's buyer or price from a statement, a reweighing, an amendment, the list of amendments, the book's search, its sum or the latest entries, even by a refusal. That covers a forgotten sale, and one that a witnessed amendment has moved from her to someone else.
 
 ### Where the proofs stop
-- **That an amendment's changes are right is only tested.** Only the division of each loss is proved. Going through the book again, and giving each grower her new shares, isn't. Nor is looking up what an entry said before, which decides whom the amendment credits. If someone turns out to have oversold, a delivery that came after the reweighing can bear part of that.
+- **That an amendment's changes are right is only tested.** Only the division of each loss is proved. Going through the book again, and giving each grower her new shares, isn't. Nor is looking up what an entry said before, which decides whom the amendment credits.
 - They take the store, the sign-in and the clock on trust, and say nothing of a call that panics. That saves nothing.
 - They cover this build's changes. Of rows that another build saved, a start only tests the sums, the lines' numbers and whose each price is. If that build didn't save who worked the scale, only whoever finishes the weighing is known. If it didn't save where a weighing began, working that out is only tested.
 - They go a reweighing at a time. If one is withdrawn, nothing is held back any more, and the next one shares all that it finds among those who are in the pile by then.
@@ -97,12 +101,14 @@ What people are sent:
 ## What's only tested
 - That a proper correction, withdrawal, objection or chair's witness is accepted, and that a weighing can be started, finished or given up. One test compares the server with a book kept by hand, through generated events.
 - That a witnessed amendment leaves each grower with what reworking the whole book gives her, that her totals and proceeds follow, and that just the right amendments and witnesses are refused. For the weights, the totals and the refusals, the book that's kept by hand retells its whole story at each of a run of generated amendments.
+- That a delivery bears nothing that's oversold before its first witnessed reweighing, through generated sales and amendments. That an earlier build's amendment blocks no other, and isn't witnessed if it's out of date, is tested by examples.
 - That a search finds just the right lines, and that its sum is right and agrees with the growers' statements. The book that's kept by hand checks both at the end of each generated run, as a storekeeper, a chair or a grower.
 - That a request is refused in words, and not by a panic or a broken rule. Three searches send generated requests, one while a loss waits for its witness and one while an amendment does.
 - That only the chair manages people, that visitors see nothing, that no route gives away a price or a phone number, and that a grower does see her own prices.
 - That a former chair's codes are refused, and that nobody else's code or password is touched. One test follows generated changes to the accounts.
 - That two names which read the same are refused, and that a phone number is one login however it's written. Letters from other alphabets that look like ours count as different.
 - Stale screens, lost replies, people acting at once, and restarts. test/busy_store.py runs a year with 200 growers through the built server, amends its first line and searches it by buyer.
+- That extra spaces don't change which grower is picked, that a sum belongs to the search on the screen, that saving a person drops no change, and that a percentage is right to three figures. Each has a test with generated cases.
 - Every screen, figure and chart, and the printed statement, which is only tried in Chromium. Nothing about the page is proved.
 
 ## Stet's parts
