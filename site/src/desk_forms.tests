@@ -1,4 +1,4 @@
-import test_tabs { BrowserTab, css, role }
+import test_tabs { css, role }
 import server/scenarios
 import ../../src/main { play }
 import ../../src/people { added }
@@ -20,22 +20,15 @@ table Gap  | typed: Str {
   no_break | "\u{a0}"
 }
 
-table Typed     | text: Str       | whose: Str {
-  first_name    | "asha"          | "Has 135.00 kg in the store."
-  two_names     | "asha juma"     | "Has 61.00 kg in the store."
-  end_of_others | "Juma Ali"      | "Has 63.00 kg in the store."
-  keepers       | "juma"          | "Has 0.00 kg in the store."
-  three_names   | "Asha Juma Ali" | "Has 62.00 kg in the store."
-  unfinished    | "asha ju"       | ""
-  nobodys       | "ali asha"      | ""
-}
-
-// Who is offered, and then who is picked by Enter or by going on to the next field.
-fn choose(tab: BrowserTab, text: Str, presses_enter: Bool) -> (List<Text>, Text) {
-  tab.type("Grower", text)
-  offered = tab.texts(role(:option))
-  if presses_enter { tab.press_in("Grower", "enter") } else { tab.click("Weight in kg") }
-  (offered, tab.texts(css(".desk form p.muted")).join(""))
+// Who is offered, and the weight of whoever is picked by Enter or by going on to the next field.
+table Typed     | text: Str       | offered: Str                               | on_enter: Str | on_leaving: Str {
+  first_name    | "asha"          | "Asha, Asha Juma, Asha Juma Ali"           | "135.00"      | "135.00"
+  two_names     | "asha juma"     | "Asha Juma, Asha Juma Ali"                 | "61.00"       | "61.00"
+  end_of_others | "Juma Ali"      | "Asha Juma Ali, Juma Ali"                  | "63.00"       | "63.00"
+  keepers       | "juma"          | "Asha Juma, Asha Juma Ali, Juma, Juma Ali" | "0.00"        | "0.00"
+  three_names   | "Asha Juma Ali" | "Asha Juma Ali"                            | "62.00"       | "62.00"
+  unfinished    | "asha ju"       | "Asha Juma, Asha Juma Ali"                 | "61.00"       | ""
+  nobodys       | "ali asha"      | ""                                         | ""            | ""
 }
 
 test "extra spaces change neither who is offered nor who is picked" (
@@ -47,11 +40,13 @@ test "extra spaces change neither who is offered nor who is picked" (
 ) with scenarios, test_tabs {
   set_time_limit(5m)
   play(() => {
-    keeper = with_namesakes().juma.client
-    plain = choose(keeper.open_tab("/desk"), typed.text, presses_enter)
-    if not typed.whose.is_empty() { expect plain.1 == typed.whose }
-    spaced = "{before.typed}{typed.text.replace(" ", " {between.typed}")}{after.typed}"
-    expect choose(keeper.open_tab("/desk"), spaced, presses_enter) == plain
+    tab = with_namesakes().juma.client.open_tab("/desk")
+    tab.type("Grower", "{before.typed}{typed.text.replace(" ", " {between.typed}")}{after.typed}")
+    expect tab.texts(role(:option)).join(", ") == typed.offered
+    tab.press_in("Grower", if presses_enter { "enter" } else { "tab" })
+    weight = if presses_enter { typed.on_enter } else { typed.on_leaving }
+    expect tab.texts(css(".desk form p.muted")).join("")
+      == if weight.is_empty() { "" } else { "Has {weight} kg in the store." }
   })
 }
 
