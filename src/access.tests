@@ -3,17 +3,18 @@ import server/access_test { Customer }
 import server/request_search
 import server/scenarios { TestClient, anonymous }
 import server/two_worlds
-import ./account { signed_in }
-import ./main { play }
-import ./people { Member, added }
-import ./scale { Tally }
-import ./village { Village, version, village }
+import ./account
 import ./amending
 import ./corrections
 import ./desk
 import ./entries
+import ./main { play }
+import ./people
 import ./proposing { Bookmark, Request }
 import ./reports
+import ./scale
+import ./village { Village, version, village }
+import ./villagers { Member, added, signed_in }
 import ./witnessing
 
 // This finds each export by itself, so a new one that lacks its check fails here.
@@ -98,7 +99,7 @@ test "only the chair can tell what someone's phone number is" with scenarios {
       () => chair.post_call(Server.people.add("Zuhura", "0777222222", :grower)),
     )
 
-    work_in_the_store(keeper.client, asha)
+    work_in_the_store(keeper, asha)
     try_to_propose(asha.client)
     change_password(asha.client)
   })
@@ -119,7 +120,7 @@ test "another grower can't tell who bought someone's seaweed, or for how much" w
       () => keeper.post_call(Server.desk.sell(store.asha.id, 5, "Birr", 650, is_at_the_scale)),
     )
 
-    if is_at_the_scale { store.zuhura.witness(store.finish(store.juma)) }
+    if is_at_the_scale { store.zuhura.witness(store.juma.finish()) }
     try_the_scale(store)
     store.zuhura.witness(store.reweigh([4]))
     try_to_propose(store.zuhura.client)
@@ -135,7 +136,7 @@ test "nor can she tell that of a sale that an amendment adds, or moves" with sce
     store.find(9)
     (keeper, request) =
       (copy store.juma.client, Request.forgotten(1, :sale, version(store.asha, 5)))
-    seen = Seen.of(keeper.send(Server.proposing.preview(request)).bookmark)
+    seen = store.juma.look_at(request)
     _ = worlds.secretly_either(
       owner: keeper,
       outsiders: [store.zuhura.client, anonymous()],
@@ -170,7 +171,7 @@ fn try_the_scale(store: Village) {
   expect outsider.send(Server.scale.remove_load(seen.id, seen.loads[0].id)) fails _
   expect outsider.send(Server.scale.finish(Seen.of(seen))) fails _
   expect outsider.send(Server.scale.abandon(Seen.of(seen))) fails _
-  store.juma.client.send(Server.scale.abandon(Seen.of(seen)))
+  store.juma.give_up()
 }
 
 const only_for_the_storekeeper = "/_calls/desk/* /_calls/corrections/* /_calls/proposing/* /_calls/amending/withdraw /_calls/witnessing/withdraw /_calls/scale/* except /_calls/scale/tally"
@@ -180,7 +181,7 @@ fn set_up_users(name: Str) -> Customer {
   (grower, signed_out, chair) = (added(name), added("old-{name}").client, signed_in("chair"))
   expect signed_out.post("/_calls/sign_out", "").status() == 204
   (keeper, leaver) = (added("keeper-{name}", :storekeeper), added("left-{name}", :chair))
-  work_in_the_store(keeper.client, grower)
+  work_in_the_store(keeper, grower)
   Customer {
     people: [grower.client],
     staff: [copy chair, copy keeper.client],
@@ -196,71 +197,55 @@ fn set_up_users(name: Str) -> Customer {
 
 // Both growers share one store, so the second begins by witnessing what the first left waiting.
 fn set_up_waiting_loss(name: Str) -> Customer {
-  (grower, keeper) = (added(name), added("keeper-{name}", :storekeeper).client)
-  if keeper.send(Server.reports.activity()) is :waiting(number, _) { grower.witness(number) }
-  keeper.send(Server.desk.deliver(grower.id, 3))
-  grower.witness(reweigh(keeper))
-  keeper.send(Server.desk.deliver(grower.id, 3))
-  _ = reweigh(keeper)
-  keeper.send(Server.desk.sell(grower.id, 0.5, "", 800))
-  keeper.send(
-    Server.corrections.strike_out(keeper.send(Server.entries.latest())[0].number, "A slip")
+  (grower, keeper) = (added(name), added("keeper-{name}", :storekeeper))
+  if keeper.client.send(Server.reports.activity()) is :waiting(number, _) { grower.witness(number) }
+  keeper.client.send(Server.desk.deliver(grower.id, 3))
+  grower.witness(keeper.reweigh([1]))
+  keeper.client.send(Server.desk.deliver(grower.id, 3))
+  _ = keeper.reweigh([1])
+  keeper.client.send(Server.desk.sell(grower.id, 0.5, "", 800))
+  keeper.client.send(
+    Server.corrections.strike_out(keeper.client.send(Server.entries.latest())[0].number, "A slip")
   )
-  keeper.send(Server.desk.deliver(grower.id, 2))
-  Customer { people: [grower.client, keeper, signed_in("chair")] }
+  keeper.client.send(Server.desk.deliver(grower.id, 2))
+  Customer { people: [grower.client, keeper.client, signed_in("chair")] }
 }
 
 fn set_up_waiting_amendment(name: Str) -> Customer {
-  (grower, keeper) = (added(name), added("keeper-{name}", :storekeeper).client)
-  if keeper.send(Server.reports.activity()) is :amending(number, _) {
+  (grower, keeper) = (added(name), added("keeper-{name}", :storekeeper))
+  if keeper.client.send(Server.reports.activity()) is :amending(number, _) {
     grower.witness_amendment(number)
   }
 
-  keeper.send(Server.desk.deliver(grower.id, 3))
-  reweighing = reweigh(keeper)
+  keeper.client.send(Server.desk.deliver(grower.id, 3))
+  reweighing = keeper.reweigh([1])
   grower.witness(reweighing)
-  keeper.send(Server.desk.deliver(grower.id, 3))
-  _ = propose(keeper, :scale(reweighing, 0.5))
-  keeper.send(Server.desk.sell(grower.id, 0.5, "", 800))
-  keeper.send(Server.desk.deliver(grower.id, 2))
-  Customer { people: [grower.client, keeper, signed_in("chair")] }
+  keeper.client.send(Server.desk.deliver(grower.id, 3))
+  _ = keeper.propose(:scale(reweighing, 0.5))
+  keeper.client.send(Server.desk.sell(grower.id, 0.5, "", 800))
+  keeper.client.send(Server.desk.deliver(grower.id, 2))
+  Customer { people: [grower.client, keeper.client, signed_in("chair")] }
 }
 
 // Passes through each stage of a reweighing and an amendment, so that the tests above can find
 // their way to it.
-fn work_in_the_store(keeper: TestClient, grower: Member) {
-  keeper.send(Server.desk.deliver(grower.id, 3))
-  keeper.send(Server.desk.sell(grower.id, 1, "", 800))
-  keeper.send(Server.scale.start())
-  keeper.send(Server.scale.add_load(tally(keeper).id, 1))
-  keeper.send(Server.scale.remove_load(tally(keeper).id, tally(keeper).loads[0].id))
-  keeper.send(Server.scale.abandon(Seen.of(tally(keeper))))
-  disputed = reweigh(keeper)
+fn work_in_the_store(keeper: Member, grower: Member) {
+  keeper.client.send(Server.desk.deliver(grower.id, 3))
+  keeper.client.send(Server.desk.sell(grower.id, 1, "", 800))
+  keeper.weigh([1])
+  keeper.client.send(Server.scale.remove_load(keeper.tally().id, keeper.tally().loads[0].id))
+  keeper.give_up()
+  disputed = keeper.reweigh([1])
   grower.client.send(Server.witnessing.object(disputed, "A sack was missed"))
-  keeper.send(Server.witnessing.withdraw(disputed, "So it was"))
-  reweighing = reweigh(keeper)
+  keeper.client.send(Server.witnessing.withdraw(disputed, "So it was"))
+  reweighing = keeper.reweigh([1])
   grower.witness(reweighing)
 
   // The access test skips what only works once, if a later reply names the grower. With another
   // reweighing after it, this one's figure affects nobody, so its preview names nobody.
-  grower.witness(reweigh(keeper))
-  doubted = propose(keeper, :scale(reweighing, 2))
+  grower.witness(keeper.reweigh([1]))
+  doubted = keeper.propose(:scale(reweighing, 2))
   grower.client.send(Server.amending.object(doubted, "It was less"))
-  keeper.send(Server.amending.withdraw(doubted, "So it was"))
-  grower.witness_amendment(propose(keeper, :scale(reweighing, 1.5)))
-}
-
-fn propose(keeper: TestClient, request: Request) -> Int {
-  seen = Seen.of(keeper.send(Server.proposing.preview(request)).bookmark)
-  keeper.send(Server.proposing.propose(request, "A slip", seen))
-}
-
-fn reweigh(keeper: TestClient) -> Int {
-  keeper.send(Server.scale.start())
-  keeper.send(Server.scale.add_load(tally(keeper).id, 1))
-  keeper.send(Server.scale.finish(Seen.of(tally(keeper))))
-}
-
-fn tally(keeper: TestClient) -> Tally {
-  keeper.send(Server.scale.tally()) else panic("a weighing has started")
+  keeper.client.send(Server.amending.withdraw(doubted, "So it was"))
+  grower.witness_amendment(keeper.propose(:scale(reweighing, 1.5)))
 }

@@ -1,12 +1,8 @@
 import test_tabs { BrowserTab, open_tab }
-import server/scenarios { TestClient, anonymous, as_user }
+import server/scenarios { anonymous }
 import ./main { play }
-import ./people { added }
-
-// The settings in `play` add a chair, who is `signed_in("chair")`.
-pub fn signed_in(login: Str) -> TestClient {
-  as_user(login).with_login(anonymous().post_call(Server.account.sign_in(login, "a-password")))
-}
+import ./people
+import ./villagers { added, signed_in }
 
 fn sign_in_by_form(tab: BrowserTab, login: Str, password: Str) {
   tab.type("Phone number or username", login)

@@ -5,15 +5,16 @@ import ../share/kilograms { Kg, most }
 import ./amendment_reports
 import ./browsing
 import ./main { play }
-import ./people { Member, added, member }
+import ./people
 import ./pile
 import ./proposing { Request }
 import ./roles { Role }
 import ./scale
 import ./village {
-  Village, change_role, is_refused, line_was, version, village, with_a_zero_too_many,
-  with_all_of_ashas_sold, with_the_wrong_name,
+  Village, line_was, version, village, with_a_zero_too_many, with_all_of_ashas_sold,
+  with_the_wrong_name,
 }
+import ./villagers { Member, added, change_role, is_refused, member }
 
 // The rows of the book's download, from this line on.
 fn rows_from(store: Village, line: Int) -> List<Text> {
@@ -128,7 +129,7 @@ test "a withdrawn amendment never counts, and its proposer never witnesses" with
 
     store.find(180)
     request = line_was(2, store.bimkubwa, 100)
-    seen = calls.Seen.of(store.juma.client.send(Server.proposing.preview(request)).bookmark)
+    seen = store.juma.look_at(request)
     for other in [copy store.asha.client, copy chair] {
       expect other.send(Server.proposing.propose(request, "A slip", seen)) fails e
         and e.kind is :forbidden
@@ -285,7 +286,7 @@ test "any part in a weighing bars her from its figure, and from no other" with s
       :removes_a_load => helper.client.send(Server.scale.remove_load(tally.id, tally.loads[0].id))
     }
 
-    store.zuhura.witness(store.finish(if part is :finishes { helper } else { store.juma }))
+    store.zuhura.witness((if part is :finishes { helper } else { store.juma }).finish())
     store.find(30)
     change_role(helper, :storekeeper, :grower)
     _ = store.propose(:scale(1, 90))

@@ -3,17 +3,18 @@
 import calls { Edit, Seen }
 import extra/data_table { Query }
 import server/scenarios
-import ./main { play }
 import ./amendments { Origin }
 import ./browsing
 import ./corrections
 import ./desk
-import ./people { Member, member }
+import ./main { play }
+import ./people
 import ./proposing { Request }
 import ./roles { Role }
 import ./scale
 import ./statements
-import ./village { Village, is_refused, version, village }
+import ./village { Village, version, village }
+import ./villagers { Member, is_refused, member }
 import ./witnessing
 
 type Grower = Int where 0 <= it <= 2

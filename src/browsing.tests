@@ -1,11 +1,11 @@
 import server/scenarios { anonymous, wait }
 import ./main { play }
-import ./people { Member, member }
 import ./sales { Sum }
 import ./village {
   eventful_village, line_was, on_the_buyers_day, version, village, with_the_wrong_name,
   with_the_wrong_seller,
 }
+import ./villagers { Member, member }
 
 fn Member.lines_found(self, search: Str, filter: Str = "") -> List<Int> {
   @client.send(Server.browsing.find(Query { search, filter })).rows.map(entry => entry.number)

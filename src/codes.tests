@@ -2,27 +2,13 @@ import calls { Edit }
 import server/rules { no_caller }
 import server/saved_state
 import server/scenarios { anonymous, kill, start }
-import ./account { signed_in }
+import ./account
 import ./main { play }
-import ./people { Member, added, member }
+import ./people
 import ./roles { Role }
 import ./state { database }
 import ./village { village }
-
-// Tries a code, which uses it up. A dead one has to be refused just as a made-up one is.
-pub fn works(code: Str) -> Bool {
-  anonymous().send(Server.account.use_code(code, "a-password")) catch e {
-    expect e.kind is :invalid and e.field == "code"
-    expect e.message == "That code is wrong, used or over a week old. Ask the chair for a new one."
-    return false
-  }
-
-  true
-}
-
-pub fn new_code(chair: Member, owner: Member) -> Text {
-  chair.client.send(Server.people.new_code(owner.id))
-}
+import ./villagers { added, member, new_code, signed_in, works }
 
 test "a blocked chair's codes stop working, even once she's restored" with scenarios {
   play(() => {

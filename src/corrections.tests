@@ -1,7 +1,7 @@
 import server/scenarios
 import ./main { play }
-import ./people { member }
 import ./village { Village, village }
+import ./villagers { member }
 import ./witnessing
 
 fn strike(store: Village, number: Int) {

@@ -2,8 +2,8 @@ import tasks
 import server/scenarios { anonymous, kill, start }
 import ../share/kilograms
 import ./main { play }
-import ./people { member }
 import ./village { village }
+import ./villagers { member }
 
 test "deliveries and sales move a grower's weight and the total" with scenarios {
   play(() => {

@@ -1,28 +1,9 @@
 import test_tabs { css }
-import server/scenarios { TestClient, anonymous }
-import ./account { signed_in }
-import ./amending
+import server/scenarios { anonymous }
+import ./account
 import ./main { play }
 import ./roles { Role }
-import ./witnessing
-
-pub data Member { client: TestClient, id: Text }
-
-pub fn Member.witness(self, number: Int) { @client.send(Server.witnessing.witness(number)) }
-
-pub fn Member.witness_amendment(self, number: Int) { @client.send(Server.amending.witness(number)) }
-
-// Returns someone whom the chair has added, and who has signed in. Their login is their name.
-pub fn added(name: Str, role: Role = :grower) -> Member {
-  code = signed_in("chair").send(Server.people.add(name, name, role))
-  anonymous().send(Server.account.use_code(code, "a-password"))
-  member(name)
-}
-
-pub fn member(login: Str) -> Member {
-  client = signed_in(login)
-  Member { id: client.send(Server.account.me()).id, client }
-}
+import ./villagers { added, member, signed_in }
 
 test "the chair changes someone's role, and blocks them" with scenarios {
   play(() => {

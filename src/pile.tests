@@ -1,6 +1,6 @@
 import server/scenarios { anonymous }
-import ./people { added }
 import ./main { play }
+import ./villagers { added }
 
 test "a new store is empty, and a visitor can't see that" with scenarios {
   play(() => {

@@ -1,8 +1,8 @@
 import server/scenarios
 import ../share/kilograms { most }
 import ./main { play }
-import ./people { member }
 import ./village { Village, line_was, version, village, with_the_wrong_name }
+import ./villagers { member }
 
 // Each affected grower's weight, before and after.
 fn effect(store: Village, request: Request) -> List<Text> {
@@ -128,7 +128,7 @@ test "one weighing, reweighing or amendment is open at a time" with scenarios {
     store = with_the_wrong_name()
     store.weigh([170])
     expect store.propose(:scale(1, 190)) fails e and e.message.contains("being weighed")
-    _ = store.finish(store.juma)
+    _ = store.juma.finish()
     expect store.propose(:scale(1, 190)) fails e and e.message.contains("reweighing is still")
     store.withdraw(2)
     _ = store.propose(:scale(1, 190))
@@ -157,7 +157,7 @@ test "an amendment isn't proposed on a book that has changed since its effect wa
   play(() => {
     store = with_the_wrong_name()
     (keeper, request) = (copy store.juma.client, Request.scale(1, 190))
-    seen = Seen.of(keeper.send(Server.proposing.preview(request)).bookmark)
+    seen = store.juma.look_at(request)
     store.sell(store.asha, 1)
     expect keeper.send(Server.proposing.propose(request, "A slip", seen)) fails e
       and e.message.contains("changed since")

@@ -4,14 +4,14 @@ import calls { CallError, Seen }
 import tasks
 import server/scenarios { anonymous }
 import ./account
-import ./codes { new_code, works }
 import ./corrections
 import ./desk
 import ./main { play }
-import ./people { added, member }
+import ./people
 import ./proposing { Request }
 import ./scale
-import ./village { Village, is_refused, line_was, village, with_the_wrong_name }
+import ./village { Village, line_was, village, with_the_wrong_name }
+import ./villagers { added, is_refused, member, new_code, works }
 import ./witnessing
 
 fn stocked() -> Village {
@@ -145,7 +145,7 @@ test "a proposal isn't saved beside another, a weighing, or the striking out of 
     store = with_the_wrong_name()
     store.deliver(store.zuhura, 5)
     (keeper, request) = (copy store.juma.client, Request.scale(1, 100))
-    seen = Seen.of(keeper.send(Server.proposing.preview(request)).bookmark)
+    seen = store.juma.look_at(request)
     (is_proposed, is_accepted) = at_once(
       () => {
         _ = keeper.send(Server.proposing.propose(request, "A slip", seen))

@@ -1,10 +1,9 @@
 import server/scenarios
 import ../share/kilograms { Kg }
 import ./main { play }
-import ./people { Member, added }
 import ./proposing { Request }
-import ./statements
-import ./village { Village, is_refused, line_was, version, village }
+import ./village { Village, line_was, version, village }
+import ./villagers { Member, added, is_refused }
 
 // The 180 kg that were found were really 100, and Asha has sold all that she seemed to have.
 fn after_ashas_sale(before_it: fn(Village)) -> Village {
@@ -23,8 +22,10 @@ fn with_a_late_delivery() -> Village {
   store
 }
 
+fn Member.weight(self) -> Kg { @statement().weight }
+
 fn Member.account(self) -> Text {
-  statement = @client.send(Server.statements.own())
+  statement = @statement()
   sums = statement.totals
   "has {statement.weight}, oversold {sums.oversold}, bore {sums.borne}, dried {sums.lost}"
 }
@@ -171,5 +172,3 @@ test "whoever oversells, and however often, a delivery since the reweighing stay
     }
   })
 }
-
-fn Member.weight(self) -> Kg { @client.send(Server.statements.own()).weight }

@@ -1,10 +1,10 @@
 import server/saved_state
 import server/scenarios { kill }
 import ./book
-import ./main { play }
-import ./people { member }
-import ./village { village }
 import ./desk
+import ./main { play }
+import ./village { village }
+import ./villagers { member }
 
 test "loads are kept through a restart, and a wrong one can be removed" with scenarios {
   play(() => {

@@ -2,11 +2,11 @@
 import random
 import server/scenarios { wait }
 import ../share/kilograms { Kg }
-import ./account { signed_in }
 import ./desk
 import ./people
 import ./pile
 import ./village { Village, village }
+import ./villagers { member, signed_in }
 
 const neighbors: List<Text> = [
   "Mwanaisha Makame", "Fatuma Haji Vuai", "Patima Khamis", "Safia Hashim", "Mize Juma Ali",
@@ -25,9 +25,9 @@ pub fn season() -> Village {
     // A session lasts 30 days.
     store = Village {
       ..store,
-      juma: people.member("juma"),
-      asha: people.member("asha"),
-      zuhura: people.member("zuhura"),
+      juma: member("juma"),
+      asha: member("asha"),
+      zuhura: member("zuhura"),
     }
 
     keeper = store.juma.client

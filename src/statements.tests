@@ -3,14 +3,12 @@ import server/scenarios
 import ./amendment_reports
 import ./browsing
 import ./main { play }
-import ./people { Member }
 import ./pile
 import ./village {
   Village, line_was, version, village, with_a_zero_too_many, with_all_of_ashas_sold,
   with_the_wrong_name,
 }
-
-fn Member.statement(self) -> Statement { @client.send(Server.statements.own()) }
+import ./villagers { Member }
 
 // Her share of each reweighing, oldest first, and then as it's been reworked.
 fn Member.shares(self) -> List<Text> {

@@ -1,17 +1,15 @@
-// The people whom most scenes begin with.
-import calls { CallError, Edit, Seen }
+// The four people whom most scenes begin with, and what they do together.
 import server/scenarios { wait }
 import ../share/deals { Buyer, Price }
 import ../share/kilograms { Amount, Weight }
 import ./amending
 import ./amendments { Version }
-import ./people { Member, added, member }
+import ./corrections
 import ./desk
 import ./pile
 import ./proposing { Request }
-import ./roles { Role }
 import ./scale { Tally }
-import ./corrections
+import ./villagers { Member, added, change_role }
 import ./witnessing
 
 // Juma is the storekeeper, and the others are growers.
@@ -66,32 +64,16 @@ pub fn Village.strike_out(self, line: Int) {
   @juma.client.send(Server.corrections.strike_out(line, "A slip"))
 }
 
-// Starts a weighing, and puts these loads on the scale.
-pub fn Village.weigh(self, loads: [Amount]) {
-  @juma.client.send(Server.scale.start())
-  id = @tally().id
-  for load in loads { @juma.client.send(Server.scale.add_load(id, load)) }
-}
+pub fn Village.weigh(self, loads: [Amount]) { @juma.weigh(loads) }
 
 pub fn Village.add_load(self, load: Amount) {
   @juma.client.send(Server.scale.add_load(@tally().id, load))
 }
 
-pub fn Village.give_up(self) { @juma.client.send(Server.scale.abandon(Seen.of(@tally()))) }
+// As a grower who follows the weighing sees it.
+pub fn Village.tally(self) -> Tally { @asha.tally() }
 
-pub fn Village.tally(self) -> Tally {
-  @asha.client.send(Server.scale.tally()) else panic("nothing is being weighed")
-}
-
-// Returns the number of the reweighing, which is left waiting for a witness.
-pub fn Village.reweigh(self, loads: [Amount]) -> Int {
-  @weigh(loads)
-  @finish(@juma)
-}
-
-pub fn Village.finish(self, keeper: Member) -> Int {
-  keeper.client.send(Server.scale.finish(Seen.of(@tally())))
-}
+pub fn Village.reweigh(self, loads: [Amount]) -> Int { @juma.reweigh(loads) }
 
 pub fn Village.withdraw(self, number: Int) {
   @juma.client.send(Server.witnessing.withdraw(number, "A mistake"))
@@ -153,16 +135,6 @@ pub fn with_the_wrong_seller() -> Village {
   store
 }
 
-pub fn change_role(person: Member, from: Role, to: Role) {
-  _ = member("chair").client.send(Server.people.set_role(person.id, Edit.of(from, to)))
-}
-
-pub fn name_and_role(login: Str) -> (Text, Role) {
-  everyone = member("chair").client.send(Server.people.list())
-  person = everyone.first_where(it => it.login == login) else panic("nobody signs in with that")
-  (person.name, person.role)
-}
-
 // Zuhura becomes the storekeeper, and Juma a grower. Returns the village with her at the desk.
 pub fn Village.hand_over(self) -> Village {
   change_role(@zuhura, :grower, :storekeeper)
@@ -178,10 +150,8 @@ pub fn line_was(number: Int, grower: Member, weight: Weight) -> Request {
   :entry(:line(number), version(grower, weight))
 }
 
-// Returns the number of the amendment, which is left waiting for a witness.
 pub fn Village.propose(self, request: Request, buyer: Buyer = "", price: Price? = none) -> Int {
-  seen = Seen.of(@juma.client.send(Server.proposing.preview(request)).bookmark)
-  @juma.client.send(Server.proposing.propose(request, "A slip", seen, buyer, price))
+  @juma.propose(request, buyer, price)
 }
 
 // An amendment that Zuhura witnesses.
@@ -203,14 +173,4 @@ pub fn Village.weights(self) -> Text {
   pile = @asha.client.send(Server.pile.now())
   growers = pile.holdings.filter(it => it.name is "Asha" | "Bimkubwa" | "Zuhura")
   "{growers.map(it => "{it.weight}").join(" + ")} = {pile.total}"
-}
-
-// A change that breaks a rule fails too, with a 500, and that mustn't pass for a refusal.
-pub fn is_refused(call: fn() fails CallError) -> Bool {
-  call() catch e {
-    expect e.kind is :invalid | :forbidden | :not_found
-    return true
-  }
-
-  false
 }

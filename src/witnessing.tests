@@ -1,14 +1,15 @@
 import calls { Edit }
 import tasks
 import server/scenarios { kill, start }
-import ./main { play }
-import ./people { added, member }
-import ./roles { Role }
-import ./village { Village, village }
-import ./pile
 import ./corrections
+import ./main { play }
+import ./people
+import ./pile
 import ./reports
+import ./roles { Role }
 import ./scale
+import ./village { Village, village }
+import ./villagers { added, member }
 
 // Asha had 60 kg and Bimkubwa 40, and reweighing 1 has found 90.
 fn with_a_loss_waiting() -> Village {
@@ -101,7 +102,7 @@ test "whoever worked the scale can't witness, even if another storekeeper finish
 
     _ = member("chair").client
       .send(Server.people.set_role(helper.id, Edit.of(Role.storekeeper, Role.grower)))
-    number = store.finish(store.juma)
+    number = store.juma.finish()
     expect helper.witness(number) fails e and e.kind is :forbidden
     expect helper.client.send(Server.witnessing.object(number, "No")) fails e
       and e.kind is :forbidden

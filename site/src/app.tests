@@ -1,8 +1,8 @@
 import test_tabs { BrowserTab, css }
 import server/scenarios
 import ../../src/main { play }
-import ../../src/people { added }
 import ../../src/village { eventful_village, line_was, with_all_of_ashas_sold }
+import ../../src/villagers { added }
 
 test "every screen fits a small phone, with no figure cut off" with scenarios, test_tabs {
   set_time_limit(2m)

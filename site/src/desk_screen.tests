@@ -1,8 +1,8 @@
 import test_tabs { BrowserTab, css, role, wait }
 import server/scenarios
 import ../../src/main { play }
-import ../../src/people { added }
 import ../../src/village { village }
+import ../../src/villagers { added }
 
 fn fill_in(tab: BrowserTab, grower: Str, weight: Str) {
   tab.type("Grower", grower)

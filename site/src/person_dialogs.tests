@@ -1,9 +1,9 @@
 import test_server
 import test_tabs { BrowserTab, css, wait }
 import server/scenarios
-import ../../src/account { signed_in }
 import ../../src/main { play }
-import ../../src/village { change_role, name_and_role, village }
+import ../../src/village { village }
+import ../../src/villagers { change_role, name_and_role, signed_in }
 
 // The chair's page, with Juma's dialog open.
 fn at_jumas_dialog() -> BrowserTab {

@@ -1,9 +1,9 @@
 import test_tabs { BrowserTab, css }
 import server/scenarios { kill, start }
-import ../../src/main { play }
-import ../../src/people { added }
-import ../../src/village { Village, eventful_village, village }
 import ../../share/kilograms { Kg }
+import ../../src/main { play }
+import ../../src/village { Village, eventful_village, village }
+import ../../src/villagers { added }
 
 // 700 kg have dried to 690, and Zuhura has delivered since.
 fn with_a_loss_waiting() -> Village {
@@ -89,7 +89,7 @@ test "a reweighing names each storekeeper who had a part in it" with scenarios, 
     (store, haji) = (village(), added("Haji", :storekeeper))
     store.deliver(store.asha, 100)
     store.weigh([50, 40])
-    _ = store.finish(haji)
+    _ = haji.finish()
     expect store.asha.client.open_tab("/reweighings/1")
       .is_visible("Weighed by Juma and Haji, Mar 1, 2027, 12:00 PM")
   })
@@ -136,7 +136,7 @@ test "a witness is shown a delivery that was entered during the weighing"
     store.deliver(store.asha, 90)
     store.weigh([90])
     store.deliver(store.juma, 10, is_before_weighing: true)
-    _ = store.finish(store.juma)
+    _ = store.juma.finish()
     tab = store.asha.client.open_tab("/reweighings/1")
     rows: List<Text> = ["Delivery Mar 1, 2027, line 2 Juma +10.00 kg"]
     in_all = "1 entry was recorded during the weighing, with a net change of +10.00 kg."
@@ -169,7 +169,7 @@ test "a striking out and a sale are listed, without the buyer or the price"
     store.strike_out(4)
     store.sell(store.bimkubwa, 20, "Zanea", 800, is_before_weighing: true)
     store.add_load(126)
-    _ = store.finish(store.juma)
+    _ = store.juma.finish()
     tab = store.asha.client.open_tab("/reweighings/1")
     expect entered(tab) == [
       "Correction Mar 1, 2027, line 5 Strikes out line 4: A slip Juma +10.00 kg",
@@ -190,7 +190,7 @@ test "entries from a weighing that was given up, or from afterwards, aren't list
     store.deliver(store.asha, 100)
     store.weigh([])
     store.deliver(store.bimkubwa, 5, is_before_weighing: true)
-    store.give_up()
+    store.juma.give_up()
     _ = store.reweigh([84])
     store.deliver(store.bimkubwa, 7)
     tab = store.asha.client.open_tab("/reweighings/1")
@@ -207,7 +207,7 @@ test "a long list is all on one page" with scenarios, test_tabs {
     store.deliver(store.asha, 100)
     store.weigh([100])
     for _ in 0..120 { store.deliver(store.juma, 0.5, is_before_weighing: true) }
-    tab = store.asha.client.open_tab("/reweighings/{store.finish(store.juma)}")
+    tab = store.asha.client.open_tab("/reweighings/{store.juma.finish()}")
     expect entered(tab).size == 120
     expect tab.is_visible(
       "120 entries were recorded during the weighing, with a net change of +60.00 kg."
@@ -296,12 +296,12 @@ test "a reweighing lists all that was recorded during its weighing, and nothing 
       store.weigh([])
       during = notebook.record(store, round.during, true)
       if round.ending is :given_up {
-        store.give_up()
+        store.juma.give_up()
         continue
       }
 
       store.add_load(store.tally().in_book - 1)
-      number = store.finish(store.juma)
+      number = store.juma.finish()
       notebook.open.clear()
       _ = notebook.record(store, round.after, false)
       expect_listed(tab, number, during)
