@@ -1,19 +1,16 @@
-import calls { Edit }
 import extra/data_table { Query }
 import server/scenarios { kill, start }
 import ../share/kilograms { Kg, most }
 import ./amendment_reports
 import ./browsing
 import ./main { play }
-import ./people
 import ./pile
 import ./proposing { Request }
-import ./roles { Role }
 import ./scale
-import ./village {
-  Village, line_was, version, village, with_a_zero_too_many, with_all_of_ashas_sold,
-  with_the_wrong_name,
+import ./stores {
+  with_60_and_40, with_a_zero_too_many, with_all_of_ashas_sold, with_the_wrong_name,
 }
+import ./village { Village, line_was, version, village }
 import ./villagers { Member, added, change_role, is_refused, member }
 
 // The rows of the book's download, from this line on.
@@ -71,9 +68,7 @@ test "a line is amended through two reweighings, and amended again" with scenari
 
 test "the scale's figure is amended, and a delivery goes on meanwhile" with scenarios {
   play(() => {
-    store = village()
-    store.deliver(store.asha, 60)
-    store.deliver(store.bimkubwa, 40)
+    store = with_60_and_40()
     store.find(9)
     store.deliver(store.zuhura, 20)
     expect store.propose(:scale(1, 100.01)) fails e and e.message.contains("At reweighing 1 ")
@@ -143,7 +138,7 @@ test "a withdrawn amendment never counts, and its proposer never witnesses" with
     expect store.zuhura.witness_amendment(1) fails e and e.message.contains("withdrawn")
 
     _ = store.propose(line_was(2, store.asha, 0))
-    _ = chair.send(Server.people.set_role(store.juma.id, Edit.of(Role.storekeeper, Role.grower)))
+    change_role(store.juma, :storekeeper, :grower)
     expect store.juma.witness_amendment(2) fails e and e.message.contains("You proposed")
     store.bimkubwa.witness_amendment(2)
     expect store.weights() == "90.00 + 90.00 + 0.00 = 180.00"

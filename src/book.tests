@@ -1,21 +1,15 @@
 // Compares the server with a book that's kept by hand, through any run of events. The model counts
 // in hundredths of a kilogram, and shares no code with the server.
-import calls { Edit, Seen }
 import extra/data_table { Query }
 import server/scenarios
 import ./amendments { Origin }
 import ./browsing
-import ./corrections
 import ./desk
 import ./main { play }
-import ./people
 import ./proposing { Request }
-import ./roles { Role }
-import ./scale
 import ./statements
 import ./village { Village, version, village }
-import ./villagers { Member, is_refused, member }
-import ./witnessing
+import ./villagers { Member, change_role, is_refused }
 
 type Grower = Int where 0 <= it <= 2
 type Hundredths = Int where 1 <= it <= 5_000
@@ -238,7 +232,7 @@ fn Model.follow(edit self, store: Village, event: Event) {
     :strike_out(back) => @strike_out(store, @slips.size - back)
     :start_weighing => @start_weighing(store)
     :abandon_weighing => if @is_weighing {
-      keeper.send(Server.scale.abandon(Seen.of(store.tally())))
+      store.juma.give_up()
       @is_weighing = false
     }
     :reweigh(percent) => {
@@ -255,8 +249,7 @@ fn Model.follow(edit self, store: Village, event: Event) {
       }
     }
     :withdraw => {
-      withdrawal = Server.witnessing.withdraw(@reweighings, "A mistake")
-      expect (@waiting is none) == is_refused(() => keeper.send(withdrawal))
+      expect (@waiting is none) == is_refused(() => store.withdraw(@reweighings))
       if @waiting.take() is none { return }
       @move_on(:weighed, :open)
       withdrawn = @reweighings
@@ -353,8 +346,7 @@ fn Model.strike_out(edit self, store: Village, number: Int) {
   may_strike = @slips.get(number - 1) is some(slip)
     and slip.stage is :open
     and slip.change <= @free(slip.grower)
-  expect may_strike
-    != is_refused(() => store.juma.client.send(Server.corrections.strike_out(number, "A slip")))
+  expect may_strike != is_refused(() => store.strike_out(number))
   if not may_strike { return }
   @slips[number - 1].stage = :struck_out
   @story.retain(it => not (it is :entry(told) and told.origin == :line(number)))
@@ -369,14 +361,10 @@ fn Model.start_weighing(edit self, store: Village) {
 }
 
 fn Model.finish_weighing(edit self, store: Village, found: Int) {
-  keeper = store.juma.client
-  if found > 0 {
-    keeper.send(Server.scale.add_load(store.tally().id, Kg.units(found)))
-  }
+  if found > 0 { store.add_load(Kg.units(found)) }
 
   // Late sales may have emptied the book.
-  expect (@weights.sum() == 0)
-    == is_refused(() => { _ = keeper.send(Server.scale.finish(Seen.of(store.tally()))) })
+  expect (@weights.sum() == 0) == is_refused(() => { _ = store.juma.finish() })
   if @weights.sum() == 0 { return }
   shares = shares_by_hand(@weights, @weights.sum() - found)
   @waiting = everyone.filter(i => @weights[i] > 0).map(i => (i, shares[i]))
@@ -396,7 +384,7 @@ fn Model.compare_statements(self, store: Village) {
   if @waiting is not none { return }
   retold = retell(@story) else panic("that's what happened")
   for i, grower in growers_of(store) {
-    statement = grower.client.send(Server.statements.own())
+    statement = grower.statement()
     sums = statement.totals
     changes = @story.map(it => if it is :entry(told) { told.change(i) } else { 0 })
     expect statement.weight.units == retold.weights[i] and sums.weight() == statement.weight
@@ -489,11 +477,7 @@ fn Model.compare_searches(self, store: Village, reader: Grower?) {
 }
 
 fn new_model(store: Village, chair: Grower?) -> Model {
-  if chair is some(i) {
-    id = growers_of(store)[i].id
-    _ = member("chair").client.send(Server.people.set_role(id, Edit.of(Role.grower, Role.chair)))
-  }
-
+  if chair is some(i) { change_role(growers_of(store)[i], :grower, :chair) }
   Model { chair }
 }
 

@@ -1,10 +1,8 @@
 import server/scenarios { anonymous, wait }
 import ./main { play }
 import ./sales { Sum }
-import ./village {
-  eventful_village, line_was, on_the_buyers_day, version, village, with_the_wrong_name,
-  with_the_wrong_seller,
-}
+import ./stores { eventful_village, on_the_buyers_day, with_the_wrong_name, with_the_wrong_seller }
+import ./village { line_was, version, village }
 import ./villagers { Member, member }
 
 fn Member.lines_found(self, search: Str, filter: Str = "") -> List<Int> {

@@ -8,7 +8,7 @@ import ./people
 import ./roles { Role }
 import ./state { database }
 import ./village { village }
-import ./villagers { added, member, new_code, signed_in, works }
+import ./villagers { change_role, added, member, new_code, signed_in, works }
 
 test "a blocked chair's codes stop working, even once she's restored" with scenarios {
   play(() => {
@@ -38,7 +38,7 @@ test "a chair who loses the role loses her unused codes, and no others" with sce
     ashas = new_code(mize, asha)
     _ = new_code(mize, bimkubwa)
     newer = new_code(first, bimkubwa)
-    _ = first.client.send(Server.people.set_role(mize.id, Edit.of(Role.chair, Role.grower)))
+    change_role(mize, :chair, :grower)
     expect not works(ashas)
     expect works(newer)
     expect member("zuhura").client.send(Server.account.me()).name == "Zuhura"

@@ -1,12 +1,7 @@
 import server/scenarios
 import ./main { play }
-import ./village { Village, village }
+import ./village { village }
 import ./villagers { member }
-import ./witnessing
-
-fn strike(store: Village, number: Int) {
-  store.juma.client.send(Server.corrections.strike_out(number, "A slip of the thumb"))
-}
 
 test "a delivery or a sale is struck out once, by the storekeeper" with scenarios {
   play(() => {
@@ -19,11 +14,11 @@ test "a delivery or a sale is struck out once, by the storekeeper" with scenario
         and e.kind is :forbidden
     }
 
-    strike(store, 2)
-    strike(store, 3)
-    expect strike(store, 3) fails e and e.message.contains("already")
-    expect strike(store, 4) fails e and e.message.contains("Only a delivery or a sale")
-    expect strike(store, 9) fails e and e.kind is :not_found
+    store.strike_out(2)
+    store.strike_out(3)
+    expect store.strike_out(3) fails e and e.message.contains("already")
+    expect store.strike_out(4) fails e and e.message.contains("Only a delivery or a sale")
+    expect store.strike_out(9) fails e and e.kind is :not_found
     expect store.weights() == "50.00 + 0.00 + 0.00 = 50.00"
   })
 }
@@ -33,7 +28,7 @@ test "a delivery that has been sold can't be struck out" with scenarios {
     store = village()
     store.deliver(store.asha, 50)
     store.sell(store.asha, 20)
-    expect strike(store, 1) fails e and e.message.contains("30.00 kg")
+    expect store.strike_out(1) fails e and e.message.contains("30.00 kg")
   })
 }
 
@@ -44,10 +39,10 @@ test "the last line before a reweighing is fixed, and the first after it isn't" 
     store.deliver(store.asha, 5)
     _ = store.reweigh([44])
     store.deliver(store.asha, 7)
-    expect strike(store, 2) fails e and e.message.contains("worked out from")
-    strike(store, 3)
+    expect store.strike_out(2) fails e and e.message.contains("worked out from")
+    store.strike_out(3)
     store.zuhura.witness(1)
-    expect strike(store, 2) fails e and e.message.contains("worked out from")
+    expect store.strike_out(2) fails e and e.message.contains("worked out from")
     expect store.weights() == "44.00 + 0.00 + 0.00 = 44.00"
   })
 }
@@ -60,12 +55,12 @@ test "a reweighing fixes the lines before it, unless it's withdrawn" with scenar
     store.deliver(store.asha, 100)
     _ = store.reweigh([140])
     store.deliver(store.zuhura, 7)
-    strike(store, 4)
-    expect strike(store, 3) fails e and e.message.contains("worked out from")
-    store.juma.client.send(Server.witnessing.withdraw(2, "A delivery was wrong"))
-    expect strike(store, 1) fails e and e.message.contains("worked out from")
-    expect strike(store, 2) fails e and e.message.contains("Only a delivery or a sale")
-    strike(store, 3)
+    store.strike_out(4)
+    expect store.strike_out(3) fails e and e.message.contains("worked out from")
+    store.withdraw(2)
+    expect store.strike_out(1) fails e and e.message.contains("worked out from")
+    expect store.strike_out(2) fails e and e.message.contains("Only a delivery or a sale")
+    store.strike_out(3)
     expect store.weights() == "45.00 + 0.00 + 0.00 = 45.00"
   })
 }

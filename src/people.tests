@@ -3,13 +3,13 @@ import server/scenarios { anonymous }
 import ./account
 import ./main { play }
 import ./roles { Role }
-import ./villagers { added, member, signed_in }
+import ./villagers { change_role, added, member, signed_in }
 
 test "the chair changes someone's role, and blocks them" with scenarios {
   play(() => {
     (chair, asha) = (signed_in("chair"), added("Asha", :chair))
     expect asha.client.send(Server.people.list()).size == 2
-    _ = chair.send(Server.people.set_role(asha.id, Edit.of(Role.chair, Role.grower)))
+    change_role(asha, :chair, :grower)
     expect asha.client.send(Server.people.list()) fails e and e.kind is :forbidden
     chair.send(Server.people.set_blocked(asha.id, true))
     expect asha.client.send(Server.account.me()) fails e and e.kind is :signed_out

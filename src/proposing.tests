@@ -1,7 +1,8 @@
 import server/scenarios
 import ../share/kilograms { most }
 import ./main { play }
-import ./village { Village, line_was, version, village, with_the_wrong_name }
+import ./stores { with_the_wrong_name }
+import ./village { Village, line_was, version, village }
 import ./villagers { member }
 
 // Each affected grower's weight, before and after.

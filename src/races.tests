@@ -4,22 +4,13 @@ import calls { CallError, Seen }
 import tasks
 import server/scenarios { anonymous }
 import ./account
-import ./corrections
-import ./desk
 import ./main { play }
 import ./people
 import ./proposing { Request }
 import ./scale
-import ./village { Village, line_was, village, with_the_wrong_name }
+import ./stores { with_60_and_40, with_a_loss_waiting, with_the_wrong_name }
+import ./village { line_was }
 import ./villagers { added, is_refused, member, new_code, works }
-import ./witnessing
-
-fn stocked() -> Village {
-  store = village()
-  store.deliver(store.asha, 60)
-  store.deliver(store.bimkubwa, 40)
-  store
-}
 
 // Returns whether each of two calls was accepted.
 fn at_once(
@@ -32,7 +23,7 @@ fn at_once(
 
 test "a delivery at the moment that a weighing ends bears none of its loss" with scenarios {
   simulate(only: [], () => play(() => {
-    store = stocked()
+    store = with_60_and_40()
     store.weigh([90])
     finish = Server.scale.finish(Seen.of(store.tally()))
     (is_finished, is_delivered) =
@@ -54,14 +45,14 @@ type Change = late_entry | correction | load
 test "a weighing isn't finished on a book or a scale that has just changed" with scenarios {
   change = each(Change.late_entry, :correction, :load)
   simulate(only: [], () => play(() => {
-    store = stocked()
+    store = with_60_and_40()
     store.weigh([50])
     (keeper, seen) = (copy store.juma.client, store.tally())
     (is_finished, is_changed) = at_once(
       () => { _ = keeper.send(Server.scale.finish(Seen.of(seen))) },
       () => match change {
-        :late_entry => keeper.send(Server.desk.deliver(store.zuhura.id, 5, true))
-        :correction => keeper.send(Server.corrections.strike_out(2, "A slip"))
+        :late_entry => store.deliver(store.zuhura, 5, is_before_weighing: true)
+        :correction => store.strike_out(2)
         :load => keeper.send(Server.scale.add_load(seen.id, 5))
       },
     )
@@ -75,12 +66,8 @@ test "a weighing isn't finished on a book or a scale that has just changed" with
 
 test "a reweighing is witnessed or withdrawn, and never both" with scenarios {
   simulate(only: [], () => play(() => {
-    store = stocked()
-    number = store.reweigh([90])
-    (is_witnessed, is_withdrawn) = at_once(
-      () => store.zuhura.witness(number),
-      () => store.juma.client.send(Server.witnessing.withdraw(number, "Wet")),
-    )
+    store = with_a_loss_waiting()
+    (is_witnessed, is_withdrawn) = at_once(() => store.zuhura.witness(1), () => store.withdraw(1))
 
     expect is_witnessed != is_withdrawn
     expect store.weights()
@@ -91,10 +78,9 @@ test "a reweighing is witnessed or withdrawn, and never both" with scenarios {
 test "a sale at the moment of witnessing takes what's free, and no more" with scenarios {
   is_greedy = each(false, true)
   simulate(only: [], () => play(() => {
-    store = stocked()
-    number = store.reweigh([90])
+    store = with_a_loss_waiting()
     (is_witnessed, is_sold) = at_once(
-      () => store.zuhura.witness(number),
+      () => store.zuhura.witness(1),
       () => store.sell(store.asha, if is_greedy { 54.01 } else { 54 }),
     )
 

@@ -1,5 +1,5 @@
-import server/saved_state
 import ./book
+import ./fakes { tx_of }
 import ./lines { Cause, Change }
 
 fn finding_through(last_line: Int) -> Finding {
@@ -18,7 +18,7 @@ test "if its start wasn't saved, a reweighing lists each line that could be from
   (cause, change): (Cause, Change) = each((:delivery, 10), (:loss(1), 0))
   var db = State {}
   db.names.put("asha", "Asha")
-  tx = saved_state.fake_tx("juma", Moment.epoch())
+  tx = tx_of("juma")
   _ = book.write_line(edit db, tx, "asha", :delivery, 60, is_before_weighing: true)
   _ = book.write_line(edit db, tx, "asha", cause, change)
   _ = book.write_line(edit db, tx, "asha", :correction(1, "A slip"), -60)

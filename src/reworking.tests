@@ -2,14 +2,13 @@ import server/scenarios
 import ../share/kilograms { Kg }
 import ./main { play }
 import ./proposing { Request }
+import ./stores { with_100_each }
 import ./village { Village, line_was, version, village }
 import ./villagers { Member, added, is_refused }
 
 // The 180 kg that were found were really 100, and Asha has sold all that she seemed to have.
 fn after_ashas_sale(before_it: fn(Village)) -> Village {
-  store = village()
-  store.deliver(store.asha, 100)
-  store.deliver(store.bimkubwa, 100)
+  store = with_100_each()
   store.find(180)
   before_it(store)
   store.sell(store.asha, 90)

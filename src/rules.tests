@@ -6,21 +6,12 @@ import server/saved_state
 import ../share/kilograms { Amount, Weight }
 import ./amendments { Account, Amendment, EntryFix, Figures, Proposal, Reworked, Version }
 import ./book
+import ./fakes { tx_of }
 import ./lines { Cause, Change, Deal }
 import ./reweighings { Finding, Reweighing, Status, Weighing }
 import ./shares { Share }
 import ./state { database }
 import ./totals { Totals }
-
-fn tx_of(name: Str) -> Tx {
-  role: Role = match name {
-    "juma" | "haji" => :storekeeper
-    "chair" => :chair
-    else => :grower
-  }
-
-  saved_state.fake_tx(name, Moment.epoch(), role.rank())
-}
 
 // Asha has delivered 60 kg, and Zuhura 40.
 fn stocked() -> State {
@@ -265,7 +256,8 @@ test "a loss can't be put on seaweed that wasn't in the pile" {
   expect record("juma", finding_of([Share { grower_id: "asha", had: 100, loss: 10 }])) == rule
 }
 
-fn with_a_loss_waiting() -> State {
+// It's waiting for a witness.
+fn with_a_reweighing() -> State {
   var db = stocked()
   db.reweighings.insert(1, Reweighing { finding: finding_of(fair) })
   db
@@ -280,12 +272,9 @@ fn witness(edit db: State, tx: Tx, ashas: Weight, zuhuras: Weight) {
 }
 
 test "a witness is a grower other than the storekeeper" {
-  expect broken(with_a_loss_waiting(), "asha", (db, tx) => witness(edit db, tx, 6, 4)) == ""
-  expect broken(
-    with_a_loss_waiting(),
-    each("juma", "chair"),
-    (db, tx) => witness(edit db, tx, 6, 4),
-  ) == "a witness is a grower other than the storekeeper"
+  expect broken(with_a_reweighing(), "asha", (db, tx) => witness(edit db, tx, 6, 4)) == ""
+  expect broken(with_a_reweighing(), each("juma", "chair"), (db, tx) => witness(edit db, tx, 6, 4))
+    == "a witness is a grower other than the storekeeper"
 }
 
 test "a chair is a grower only by a delivery that stands, from before the reweighing" {
@@ -309,7 +298,7 @@ test "whoever weighed or recorded a reweighing isn't its witness, and nobody sig
   finding = each(finding_of(fair, by: "asha"), Finding { ..finding_of(fair), weighers: ["asha"] })
   before.reweighings.insert(1, Reweighing { finding })
   expect broken(before, "asha", (db, tx) => witness(edit db, tx, 6, 4)) == rule
-  expect broken(with_a_loss_waiting(), "asha", (db, tx) => {
+  expect broken(with_a_reweighing(), "asha", (db, tx) => {
     witness(edit db, tx, 6, 4)
     _ = db.reweighings.update(1, row => { row.status = :witnessed(by: "zuhura", at: tx.now) })
   }) == rule
@@ -317,12 +306,12 @@ test "whoever weighed or recorded a reweighing isn't its witness, and nobody sig
 
 test "a witness takes exactly the shares" {
   (ashas, zuhuras): (Weight, Weight) = each((5, 5), (6, 0), (0, 0), (7, 4))
-  expect broken(with_a_loss_waiting(), "asha", (db, tx) => witness(edit db, tx, ashas, zuhuras))
+  expect broken(with_a_reweighing(), "asha", (db, tx) => witness(edit db, tx, ashas, zuhuras))
     == "a witnessed reweighing takes each grower's share and no more"
 }
 
 test "a loss isn't taken before it's witnessed, or a second time" {
-  var before = with_a_loss_waiting()
+  var before = with_a_reweighing()
   if each(false, true) { witness(edit before, tx_of("asha"), 6, 4) }
   expect broken(before, "asha", (db, tx) => {
     _ = book.write_line(edit db, tx, "asha", :loss(1), -6)
@@ -330,7 +319,7 @@ test "a loss isn't taken before it's witnessed, or a second time" {
 }
 
 test "a reweighing isn't removed, changed, reopened or overtaken" {
-  (rule, waiting) = ("a reweighing is decided once, and its figures stay", with_a_loss_waiting())
+  (rule, waiting) = ("a reweighing is decided once, and its figures stay", with_a_reweighing())
   var done = copy waiting
   witness(edit done, tx_of("asha"), 6, 4)
   fresh = Reweighing { finding: finding_of(fair) }
@@ -342,13 +331,13 @@ test "a reweighing isn't removed, changed, reopened or overtaken" {
 }
 
 test "a share that's waiting can't be sold" {
-  expect broken(with_a_loss_waiting(), "juma", (db, _) => db.weights.put("asha", 5.99))
+  expect broken(with_a_reweighing(), "juma", (db, _) => db.weights.put("asha", 5.99))
     == "nobody sells her share of a loss that's waiting"
 }
 
 test "only the storekeeper withdraws a reweighing, and in her own name" {
   (by, signed) = (each("juma", "asha", "chair"), each("juma", "asha", "chair"))
-  rule = broken(with_a_loss_waiting(), by, (db, tx) => {
+  rule = broken(with_a_reweighing(), by, (db, tx) => {
     _ = db.reweighings.update(1, row => { row.status = :withdrawn(signed, tx.now, "Wet") })
   })
 
@@ -375,11 +364,11 @@ test "nothing is dated earlier or later than it's recorded" {
   }) == rule
 
   expect record("juma", Finding { ..finding_of(fair), at }) == rule
-  expect broken(with_a_loss_waiting(), "juma", (db, _) => {
+  expect broken(with_a_reweighing(), "juma", (db, _) => {
     _ = db.reweighings.update(1, row => { row.status = :withdrawn("juma", at, "Wet") })
   }) == rule
 
-  expect broken(with_a_loss_waiting(), "asha", (db, tx) => {
+  expect broken(with_a_reweighing(), "asha", (db, tx) => {
     witness(edit db, tx, 6, 4)
     _ = db.reweighings.update(1, row => { row.status = :witnessed("asha", at) })
   }) == rule
@@ -401,7 +390,7 @@ test "a buyer and a price belong to the grower who sold" {
 test "an objection is a grower's own, and never changes" {
   rule = "an objection is a grower's own, and never changes"
   key: (Int, Text) = (1, "asha")
-  var objected = with_a_loss_waiting()
+  var objected = with_a_reweighing()
   expect broken(objected, "asha", (db, _) => db.objections.put(key, "A sack was missed")) == ""
   expect broken(objected, "juma", (db, _) => db.objections.put(key, "It's fine")) == rule
   objected.objections.put(key, "A sack was missed")
@@ -410,7 +399,7 @@ test "an objection is a grower's own, and never changes" {
 }
 
 test "an objection comes from someone who could witness, while the reweighing waits" {
-  (rule, waiting) = ("an objection is a grower's own, and never changes", with_a_loss_waiting())
+  (rule, waiting) = ("an objection is a grower's own, and never changes", with_a_reweighing())
   var done = copy waiting
   witness(edit done, tx_of("zuhura"), 6, 4)
   other = each("juma", "chair")
@@ -493,7 +482,7 @@ test "an amendment isn't removed, changed, reopened or overtaken" {
 
 test "one weighing, reweighing or amendment is open at a time" {
   rule = "one weighing, reweighing or amendment is open at a time"
-  expect propose(each(on_the_scale(), with_a_loss_waiting()), "juma", proposal_by()) == rule
+  expect propose(each(on_the_scale(), with_a_reweighing()), "juma", proposal_by()) == rule
   expect broken(with_an_amendment(), "juma", (db, _) => { db.weighing = on_the_scale().weighing })
     == rule
 }

@@ -64,7 +64,7 @@ test "a screen that's out of date can't finish a weighing, or add to the next" w
     keeper.send(Server.scale.add_load(seen.id, 30))
     expect keeper.send(Server.scale.finish(Seen.of(seen))) fails e
       and e.message.contains("changed since")
-    keeper.send(Server.scale.abandon(Seen.of(store.tally())))
+    store.juma.give_up()
     store.weigh([])
     expect keeper.send(Server.scale.add_load(seen.id, 30)) fails e and e.message.contains("ended")
     expect store.tally().loads.is_empty()

@@ -4,10 +4,11 @@ import ./amendment_reports
 import ./browsing
 import ./main { play }
 import ./pile
-import ./village {
-  Village, line_was, version, village, with_a_zero_too_many, with_all_of_ashas_sold,
-  with_the_wrong_name,
+import ./stores {
+  with_100_each, with_a_zero_too_many, with_all_of_ashas_sold, with_the_wrong_name,
+  with_the_wrong_seller,
 }
+import ./village { Village, line_was, version }
 import ./villagers { Member }
 
 // Her share of each reweighing, oldest first, and then as it's been reworked.
@@ -124,13 +125,6 @@ fn who_knows_the_deal(store: Village) -> List<Text> {
   everyone.filter(it => it.deals_seen().size > 0).map(it => it.statement().name)
 }
 
-fn with_100_each() -> Village {
-  store = village()
-  store.deliver(store.asha, 100)
-  store.deliver(store.bimkubwa, 100)
-  store
-}
-
 test "a forgotten sale is added with its buyer and price, and amended again" with scenarios {
   play(() => {
     store = with_100_each()
@@ -158,9 +152,7 @@ test "a forgotten sale is added with its buyer and price, and amended again" wit
 
 test "a sale that's moved takes its buyer and price with it, once that's witnessed" with scenarios {
   play(() => {
-    store = with_100_each()
-    store.sell(store.asha, 50, "Zanea", 800)
-    store.find(135)
+    store = with_the_wrong_seller()
     _ = store.propose(line_was(3, store.bimkubwa, 50))
     expect who_knows_the_deal(store) == ["Asha", "Juma"]
     expect store.asha.statement().proceeds == 40_000

@@ -1,31 +1,24 @@
 // Books with an amendment from a build that split what's oversold by all that each grower had.
 import calls { CallError, Seen }
-import server/backend { Tx }
-import server/saved_state
 import ../share/kilograms { Kg, Weight }
 import ./amending
 import ./amendments { Account, Amendment, Proposal, Version }
 import ./book
+import ./fakes { tx_of }
 import ./lines { Cause }
 import ./proposing { Request }
 import ./reweighings { Finding, Reweighing }
 import ./reworking
-import ./roles { Role }
 import ./shares { Share }
 import ./state { State }
 import ./totals { Totals }
-
-fn tx_of(name: Str) -> Tx {
-  role: Role = if name == "juma" { :storekeeper } else { :grower }
-  saved_state.fake_tx(name, Moment.epoch(), role.rank())
-}
 
 fn write(edit db: State, grower: Str, cause: Cause, change: Kg) {
   _ = book.write_line(edit db, tx_of("juma"), grower, cause, change)
 }
 
 // Asha and Bi deliver 100 kg each, 180 are found, Asha sells 90, and Zuhura delivers 100 on line 6.
-fn with_a_late_delivery() -> State {
+fn before_the_old_amendment() -> State {
   var db = State {}
   for name in ["asha", "bi", "zuhura", "mize", "juma"] { db.names.put(name, name) }
   for grower in ["asha", "bi"] { write(edit db, grower, :delivery, 100) }
@@ -48,7 +41,7 @@ fn with_a_late_delivery() -> State {
 
 // The figure is amended to 100, and Bi and Zuhura share the 40 kg that Asha has oversold.
 fn with_an_old_amendment(bi_sold: Kg, bi_bears: Kg, is_witnessed: Bool = true) -> State {
-  var db = with_a_late_delivery()
+  var db = before_the_old_amendment()
   if bi_sold > 0 { write(edit db, "bi", :sale, -bi_sold) }
   accounts = [
     account(db, "asha", Totals { delivered: 100, sold: 90, lost: 50, oversold: 40 }),

@@ -1,11 +1,12 @@
 // The four people whom most scenes begin with, and what they do together.
-import server/scenarios { wait }
+import server/scenarios
 import ../share/deals { Buyer, Price }
 import ../share/kilograms { Amount, Weight }
 import ./amending
 import ./amendments { Version }
 import ./corrections
 import ./desk
+import ./lines { Reason }
 import ./pile
 import ./proposing { Request }
 import ./scale { Tally }
@@ -24,27 +25,6 @@ pub fn village() -> Village {
   }
 }
 
-// Three days, from March 1, with every kind of line and reweighing in them. At the end Asha has
-// 60 kg, Bimkubwa 270 and Zuhura 70, and a loss of 20 kg is waiting for a witness.
-pub fn eventful_village() -> Village {
-  store = village()
-  keeper = store.juma.client
-  store.deliver(store.asha, 100)
-  store.deliver(store.bimkubwa, 300)
-  wait(24h)
-  store.bimkubwa.witness(store.reweigh([360]))
-  store.deliver(store.zuhura, 700)
-  keeper.send(Server.corrections.strike_out(5, "It was 70"))
-  store.deliver(store.zuhura, 70)
-  wait(24h)
-  store.sell(store.asha, 3, "Zanea", 800)
-  keeper.send(Server.corrections.strike_out(8, "It was 30"))
-  store.sell(store.asha, 30, "Zanea", 800)
-  keeper.send(Server.witnessing.withdraw(store.reweigh([38]), "A digit is missing"))
-  _ = store.reweigh([380])
-  store
-}
-
 pub fn Village.deliver(self, grower: Member, weight: Amount, is_before_weighing: Bool = false) {
   @juma.client.send(Server.desk.deliver(grower.id, weight, is_before_weighing))
 }
@@ -60,8 +40,8 @@ pub fn Village.sell(
   @juma.client.send(Server.desk.sell(grower.id, weight, buyer, price, is_before_weighing))
 }
 
-pub fn Village.strike_out(self, line: Int) {
-  @juma.client.send(Server.corrections.strike_out(line, "A slip"))
+pub fn Village.strike_out(self, line: Int, reason: Reason = "A slip") {
+  @juma.client.send(Server.corrections.strike_out(line, reason))
 }
 
 pub fn Village.weigh(self, loads: [Amount]) { @juma.weigh(loads) }
@@ -75,65 +55,12 @@ pub fn Village.tally(self) -> Tally { @asha.tally() }
 
 pub fn Village.reweigh(self, loads: [Amount]) -> Int { @juma.reweigh(loads) }
 
-pub fn Village.withdraw(self, number: Int) {
-  @juma.client.send(Server.witnessing.withdraw(number, "A mistake"))
+pub fn Village.withdraw(self, number: Int, reason: Reason = "A mistake") {
+  @juma.client.send(Server.witnessing.withdraw(number, reason))
 }
 
 // A reweighing that Zuhura witnesses.
 pub fn Village.find(self, weight: Amount) { @zuhura.witness(@reweigh([weight])) }
-
-// Lines 1 and 2 are Asha's 100 and 50 kg, line 3 is Bimkubwa's 50, and 180 were found.
-pub fn with_the_wrong_name() -> Village {
-  store = village()
-  store.deliver(store.asha, 100)
-  store.deliver(store.asha, 50)
-  store.deliver(store.bimkubwa, 50)
-  store.find(180)
-  store
-}
-
-// Asha's 500 kg on line 1 were really 50, and two reweighings have been witnessed since.
-pub fn with_a_zero_too_many() -> Village {
-  store = village()
-  store.deliver(store.asha, 500)
-  store.deliver(store.bimkubwa, 150)
-  store.find(190)
-  store.deliver(store.zuhura, 110)
-  store.find(240)
-  store
-}
-
-// Zuhura's 150 kg on line 3 were really 200, and Asha has sold all that she seemed to have.
-pub fn with_all_of_ashas_sold() -> Village {
-  store = village()
-  store.deliver(store.asha, 100)
-  store.deliver(store.bimkubwa, 100)
-  store.deliver(store.zuhura, 150)
-  store.find(336)
-  store.sell(store.asha, 96)
-  store
-}
-
-// Lines 1 and 2 are Asha's and Bimkubwa's 100 kg, and lines 3 to 5 are their sales.
-pub fn on_the_buyers_day() -> Village {
-  store = village()
-  store.deliver(store.asha, 100)
-  store.deliver(store.bimkubwa, 100)
-  store.sell(store.asha, 30, "Zanea", 800)
-  store.sell(store.bimkubwa, 20.5, "Zanea Seaweed", 750)
-  store.sell(store.asha, 10, "Pwani", 900)
-  store
-}
-
-// Line 3 says that Asha sold 50 kg to Zanea, but Bimkubwa sold 40. Then 135 were found.
-pub fn with_the_wrong_seller() -> Village {
-  store = village()
-  store.deliver(store.asha, 100)
-  store.deliver(store.bimkubwa, 100)
-  store.sell(store.asha, 50, "Zanea", 800)
-  store.find(135)
-  store
-}
 
 // Zuhura becomes the storekeeper, and Juma a grower. Returns the village with her at the desk.
 pub fn Village.hand_over(self) -> Village {

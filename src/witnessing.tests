@@ -1,24 +1,12 @@
-import calls { Edit }
 import tasks
 import server/scenarios { kill, start }
-import ./corrections
 import ./main { play }
-import ./people
 import ./pile
 import ./reports
-import ./roles { Role }
 import ./scale
-import ./village { Village, village }
-import ./villagers { added, member }
-
-// Asha had 60 kg and Bimkubwa 40, and reweighing 1 has found 90.
-fn with_a_loss_waiting() -> Village {
-  store = village()
-  store.deliver(store.asha, 60)
-  store.deliver(store.bimkubwa, 40)
-  _ = store.reweigh([90])
-  store
-}
+import ./stores { with_a_loss_waiting }
+import ./village { village }
+import ./villagers { change_role, added, member }
 
 test "a witnessed loss is shared in proportion, even a year and a restart later" with scenarios {
   play(() => {
@@ -72,12 +60,8 @@ test "no storekeeper witnesses, nor whoever recorded it, nor a chair who grows n
     expect chair.witness(1) fails e and e.kind is :forbidden
 
     // Juma and Asha change places.
-    _ = chair.client.send(
-      Server.people.set_role(store.juma.id, Edit.of(Role.storekeeper, Role.grower))
-    )
-    _ = chair.client.send(
-      Server.people.set_role(store.asha.id, Edit.of(Role.grower, Role.storekeeper))
-    )
+    change_role(store.juma, :storekeeper, :grower)
+    change_role(store.asha, :grower, :storekeeper)
     expect store.juma.witness(1) fails e and e.message.contains("You recorded")
     expect store.asha.witness(1) fails e and e.kind is :forbidden
     expect store.weights() == "60.00 + 40.00 + 0.00 = 100.00"
@@ -100,8 +84,7 @@ test "whoever worked the scale can't witness, even if another storekeeper finish
       :removes_a_load => helper.client.send(Server.scale.remove_load(id, store.tally().loads[0].id))
     }
 
-    _ = member("chair").client
-      .send(Server.people.set_role(helper.id, Edit.of(Role.storekeeper, Role.grower)))
+    change_role(helper, :storekeeper, :grower)
     number = store.juma.finish()
     expect helper.witness(number) fails e and e.kind is :forbidden
     expect helper.client.send(Server.witnessing.object(number, "No")) fails e
@@ -109,7 +92,7 @@ test "whoever worked the scale can't witness, even if another storekeeper finish
     expect store.weights() == "100.00 + 0.00 + 0.00 = 100.00"
 
     // She had no part in the next one.
-    store.juma.client.send(Server.witnessing.withdraw(number, "Nobody else saw it"))
+    store.withdraw(number)
     helper.witness(store.reweigh([90]))
   })
 }
@@ -120,7 +103,7 @@ test "a chair doesn't become a grower by a delivery that was struck out, or stil
     (store, chair) = (village(), member("chair"))
     store.deliver(store.asha, 100)
     store.deliver(chair, 5)
-    store.juma.client.send(Server.corrections.strike_out(2, "It was Asha's"))
+    store.strike_out(2)
     _ = store.reweigh([90])
     expect chair.witness(1) fails e and e.message.contains("if she had delivered")
     store.deliver(chair, 5)
@@ -150,7 +133,7 @@ test "a withdrawn reweighing never counts, and frees what it held back" with sce
     expect store.asha.witness(1) fails e and e.message.contains("withdrawn")
     store.sell(store.asha, 60)
     store.asha.witness(store.reweigh([38]))
-    expect store.juma.client.send(Server.witnessing.withdraw(2, "Oops")) fails _
+    expect store.withdraw(2) fails _
     expect store.weights() == "0.00 + 38.00 + 0.00 = 38.00"
   })
 }
@@ -188,7 +171,7 @@ test "a second objection doesn't erase the first" with scenarios {
       == ["A sack was missed", "So it was"]
 
     // She may object to the next one.
-    store.juma.client.send(Server.witnessing.withdraw(1, "A sack was missed"))
+    store.withdraw(1)
     asha.send(Server.witnessing.object(store.reweigh([95]), "The scale is still wet"))
   })
 }

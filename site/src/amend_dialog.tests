@@ -1,7 +1,7 @@
 import test_tabs { BrowserTab, css, role }
 import server/scenarios
 import ../../src/main { play }
-import ../../src/village { with_the_wrong_name }
+import ../../src/stores { with_the_wrong_name }
 
 fn choose(tab: BrowserTab, grower: Str) {
   tab.type("Grower", grower)

@@ -1,7 +1,8 @@
 import test_tabs { css, wait }
 import server/scenarios
 import ../../src/main { play }
-import ../../src/village { line_was, version, village, with_all_of_ashas_sold, with_the_wrong_name }
+import ../../src/stores { with_all_of_ashas_sold, with_the_wrong_name }
+import ../../src/village { line_was, version, village }
 
 test "members are told of an amendment, see its effect, and one witnesses it"
     with scenarios, test_tabs {

@@ -1,7 +1,8 @@
 import test_tabs { BrowserTab, css }
 import server/scenarios
 import ../../src/main { play }
-import ../../src/village { eventful_village, line_was, with_all_of_ashas_sold }
+import ../../src/stores { eventful_village, with_all_of_ashas_sold }
+import ../../src/village { line_was }
 import ../../src/villagers { added }
 
 test "every screen fits a small phone, with no figure cut off" with scenarios, test_tabs {

@@ -3,9 +3,10 @@ import test_tabs { BrowserTab, css, role, wait }
 import server/scenarios
 import ../../share/kilograms { Kg }
 import ../../src/main { play }
-import ../../src/village {
-  Village, eventful_village, line_was, on_the_buyers_day, version, village, with_the_wrong_seller,
+import ../../src/stores {
+  eventful_village, on_the_buyers_day, with_100_each, with_the_wrong_seller,
 }
+import ../../src/village { Village, line_was, version, village }
 
 test "the book can be searched by grower, and narrowed by kind" with scenarios, test_tabs {
   play(() => {
@@ -120,9 +121,7 @@ test "a large sum fits a small phone, in either language" with scenarios, test_t
 
 // Asha is owed TSh 8,000 by Zanea, and Bimkubwa 16,000.
 fn with_two_to_pay() -> Village {
-  store = village()
-  store.deliver(store.asha, 100)
-  store.deliver(store.bimkubwa, 100)
+  store = with_100_each()
   store.sell(store.asha, 10, "Zanea", 800)
   store.sell(store.bimkubwa, 20, "Zanea", 800)
   store

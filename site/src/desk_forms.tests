@@ -1,7 +1,8 @@
 import test_tabs { css, role }
 import server/scenarios
 import ../../src/main { play }
-import ../../src/village { Village, with_the_wrong_name }
+import ../../src/stores { with_the_wrong_name }
+import ../../src/village { Village }
 import ../../src/villagers { added }
 
 // Several names begin or end with another, and each grower has a weight of her own.

@@ -2,9 +2,11 @@ import test_tabs { BrowserTab, css, wait }
 import server/scenarios
 import ../../share/kilograms { Kg }
 import ../../src/main { play }
-import ../../src/village {
-  Village, eventful_village, line_was, village, with_a_zero_too_many, with_all_of_ashas_sold,
+import ../../src/stores {
+  eventful_village, with_100_each, with_a_zero_too_many, with_all_of_ashas_sold,
+  with_the_wrong_seller,
 }
+import ../../src/village { Village, line_was, village }
 
 test "a grower sees her weight, and how each reweighing changed it" with scenarios, test_tabs {
   play(() => {
@@ -179,11 +181,7 @@ test "a statement adds up with what was oversold or borne" with scenarios, test_
 test "a sale that's moved is shown with its buyer and price to its new grower alone"
     with scenarios, test_tabs {
   play(() => {
-    store = village()
-    store.deliver(store.asha, 100)
-    store.deliver(store.bimkubwa, 100)
-    store.sell(store.asha, 50, "Zanea", 800)
-    store.find(135)
+    store = with_the_wrong_seller()
     store.amend(line_was(3, store.bimkubwa, 50))
     (ashas, bis) = (store.asha.client.open_tab("/"), store.bimkubwa.client.open_tab("/"))
     expect not ashas.screen().contains("Zanea") and not ashas.screen().contains("TSh")
@@ -234,9 +232,7 @@ test "a small share isn't called 0% of the loss" with scenarios, test_tabs {
 
 test "a share that's exact isn't called about" with scenarios, test_tabs {
   play(() => {
-    store = village()
-    store.deliver(store.asha, 100)
-    store.deliver(store.bimkubwa, 100)
+    store = with_100_each()
     store.find(180)
     expect part_told(store.asha.client.open_tab("/"))
       == "100.00 kg of 200.00 kg is 50% of the pile, so it bears 50% of the loss."

@@ -2,11 +2,12 @@ import test_tabs { BrowserTab, css }
 import server/scenarios { kill, start }
 import ../../share/kilograms { Kg }
 import ../../src/main { play }
-import ../../src/village { Village, eventful_village, village }
+import ../../src/stores { eventful_village, with_60_and_40 }
+import ../../src/village { Village, village }
 import ../../src/villagers { added }
 
 // 700 kg have dried to 690, and Zuhura has delivered since.
-fn with_a_loss_waiting() -> Village {
+fn with_two_loads_to_witness() -> Village {
   store = village()
   store.deliver(store.asha, 500)
   store.deliver(store.bimkubwa, 200)
@@ -17,7 +18,7 @@ fn with_a_loss_waiting() -> Village {
 
 test "a grower checks the figures and her share, and witnesses" with scenarios, test_tabs {
   play(() => {
-    store = with_a_loss_waiting()
+    store = with_two_loads_to_witness()
     (tab, zuhuras) =
       (store.asha.client.open_tab("/reweighings"), store.zuhura.client.open_tab("/reweighings/1"))
     expect tab.texts(css(".from-to, .change")) == ["700.00 → 690.00 kg", "−10.00 kg"]
@@ -46,7 +47,7 @@ test "a grower checks the figures and her share, and witnesses" with scenarios, 
 test "the storekeeper can't witness, and withdraws while a grower is deciding"
     with scenarios, test_tabs {
   play(() => {
-    store = with_a_loss_waiting()
+    store = with_two_loads_to_witness()
     (keepers, ashas) =
       (store.juma.client.open_tab("/reweighings/1"), store.asha.client.open_tab("/reweighings/1"))
     expect not keepers.is_visible("I witnessed this") and not ashas.is_visible("Withdraw it")
@@ -97,7 +98,7 @@ test "a reweighing names each storekeeper who had a part in it" with scenarios, 
 
 test "an objection is shown to the next grower, who may still witness" with scenarios, test_tabs {
   play(() => {
-    store = with_a_loss_waiting()
+    store = with_two_loads_to_witness()
     tab = store.asha.client.open_tab("/reweighings/1")
     tab.click("Something is wrong")
     tab.type("What was wrong?", "A sack was missed")
@@ -323,9 +324,7 @@ test "a reweighing lists all that was recorded during its weighing, and nothing 
 test "a reweighing keeps its figures, beside those that it's been amended to"
     with scenarios, test_tabs {
   play(() => {
-    store = village()
-    store.deliver(store.asha, 60)
-    store.deliver(store.bimkubwa, 40)
+    store = with_60_and_40()
     store.find(9)
     store.find(8)
     store.amend(:scale(1, 90))

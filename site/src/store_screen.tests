@@ -1,7 +1,8 @@
 import test_tabs { BrowserTab, css }
 import server/scenarios
 import ../../src/main { play }
-import ../../src/village { eventful_village, village }
+import ../../src/stores { eventful_village }
+import ../../src/village { village }
 
 test "the store's screen shows the pile, and whose it is" with scenarios, test_tabs {
   play(() => {
