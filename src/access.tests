@@ -128,7 +128,8 @@ test "another grower can't tell who bought someone's seaweed, or for how much" w
   })
 }
 
-test "nor can she tell that of a sale that an amendment adds, or moves" with scenarios {
+test "another grower can't tell the buyer or price of a sale that an amendment adds or moves"
+    with scenarios {
   set_time_limit(5m)
   two_worlds.run(play, worlds => {
     store = village()

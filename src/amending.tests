@@ -267,7 +267,8 @@ test "a former storekeeper can't witness an amendment of his own figure, but can
 
 type Part = starts | adds_a_load | removes_a_load | finishes
 
-test "any part in a weighing bars her from its figure, and from no other" with scenarios {
+test "whoever had a part in a weighing can't witness an amendment of its figure, but can others"
+    with scenarios {
   part = each(Part.starts, :adds_a_load, :removes_a_load, :finishes)
   play(() => {
     (store, helper) = (village(), added("Haji", :storekeeper))

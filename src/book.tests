@@ -521,7 +521,7 @@ fn Round.events(self) -> List<Event> {
 
 type Rounds = List<Round> where it.size <= 10
 
-test "it still agrees through one amendment after another" (
+test "the server agrees with the hand-kept book through one amendment after another" (
   rounds: Rounds,
   chair: Grower?,
   reader: Grower?,
@@ -551,7 +551,8 @@ data Rush { seller: Grower, before: Event, delivery: (Grower, Hundredths), lower
 type Lowering = Int where 1 <= it <= 15
 type Rushes = List<Rush> where it.size <= 4
 
-test "it agrees on who bears what was oversold" (rushes: Rushes) with scenarios {
+test "the server agrees with the hand-kept book on who bears what was oversold" (rushes: Rushes)
+    with scenarios {
   set_time_limit(5m)
   play(() => {
     store = village()

@@ -101,7 +101,8 @@ test "the sales that match are added up, if something is typed" with scenarios {
   })
 }
 
-test "today is Zanzibar's, and a sale that's struck out doesn't count" with scenarios {
+test "a search's sum goes by Zanzibar's day, and leaves out a sale that's struck out"
+    with scenarios {
   play(() => {
     store = on_the_buyers_day()
     juma = store.juma
@@ -120,7 +121,7 @@ test "today is Zanzibar's, and a sale that's struck out doesn't count" with scen
   })
 }
 
-test "each sale is rounded by itself, as on a statement" with scenarios {
+test "a search's sum rounds each sale by itself, as a statement does" with scenarios {
   play(() => {
     store = village()
     store.deliver(store.asha, 10)
@@ -140,7 +141,7 @@ test "a grower's sum has no other grower's buyer or price in it" with scenarios 
   })
 }
 
-test "the sum follows the amended book" with scenarios {
+test "a search's sum follows the amended book" with scenarios {
   play(() => {
     store = with_the_wrong_seller()
     (juma, asha, bi) = (store.juma, store.asha, store.bimkubwa)

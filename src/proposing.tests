@@ -66,7 +66,8 @@ test "only a change to an old entry or to a witnessed figure is an amendment" wi
   })
 }
 
-test "a total that can't have been is refused, with where" with scenarios {
+test "an amendment that makes the store's total impossible is refused, naming the stop"
+    with scenarios {
   play(() => {
     store = with_the_wrong_name()
     store.find(180)

@@ -46,7 +46,8 @@ test "a late delivery bears nothing that was oversold" with scenarios {
   })
 }
 
-test "nor does a late delivery by a grower who has a stake" with scenarios {
+test "a late delivery bears nothing that was oversold, even if its grower has a stake"
+    with scenarios {
   play(() => {
     store = with_a_late_delivery()
     store.deliver(store.bimkubwa, 60)

@@ -243,7 +243,7 @@ test "a weighing and its reweighing keep where the book stood as it began" {
   expect record("juma", Finding { ..finding_of(fair), lines_before }) == rule
 }
 
-test "only the storekeeper weighs" {
+test "a weighing by anyone but the storekeeper breaks a rule" {
   (other, rule) = (each("asha", "chair"), "only the storekeeper weighs")
   expect record("juma", finding_of(fair)) == ""
   expect record(other, finding_of(fair, by: other)) == rule

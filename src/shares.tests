@@ -9,7 +9,7 @@ test "a loss is divided in proportion" {
   expect losses(80, [50, 0, 30]) == "50.00 0.00 30.00"
 }
 
-test "what's left over goes to those who were rounded down the most" {
+test "the hundredths left over from a split go to those who were rounded down the most" {
   expect losses(1, [10, 10, 10]) == "0.34 0.33 0.33"
   expect losses(1, [10, 20, 40]) == "0.14 0.29 0.57"
   expect losses(0.01, [0.01, 500]) == "0.00 0.01"

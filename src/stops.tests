@@ -18,7 +18,7 @@ test "what a grower oversold is shared by the others" {
     == ["12.00 0.00", "0.00 80.00", "0.00 160.00"]
 }
 
-test "what dried away is then shared by what each has left" {
+test "at a stop, what dried away is shared by what each has left after bearing what's oversold" {
   expect settled([-12, 84, 168], 210) == "0.00 (0.00), 14.00 (4.00), 28.00 (8.00)"
 
   // The first hundredth leaves her with less, so the second falls on the other grower.
@@ -48,7 +48,7 @@ test "a store may be empty at a stop" {
   expect settled([-5, 5], 0) == "0.00 (0.00), 5.00 (5.00)"
 }
 
-test "the others may seem to have more than a store can hold" {
+test "a stop is settled even if those who didn't oversell seem to have more than a store holds" {
   expect settle(old_stocks([-20_000_000, 15_000_000, 15_000_000]), 10_000_000)
       .map(part => "{part.left()}")
     == ["0.00", "5000000.00", "5000000.00"]

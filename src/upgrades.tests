@@ -122,7 +122,7 @@ test "a grower who sold what an old amendment left her can still have her entry 
     and e.message == "bi would have oversold 27.67 kg, which is 1.00 kg more than now."
 }
 
-test "covering more at one stop makes no room for less at another" {
+test "covering what an old amendment left at one stop excuses nothing uncovered at another" {
   db = with_an_old_amendment(30, 6.67)
   var reworked = reworking.rework(db, none, db.lines.size())
   expect reworked.uncovered == [0, 20, 0]
@@ -139,7 +139,7 @@ test "an old amendment that's still waiting can't be witnessed at a late deliver
     and e.message.contains("has to withdraw it")
 }
 
-test "it can be witnessed if today's rule gives the same" {
+test "an old amendment that's still waiting can be witnessed if today's rule gives the same" {
   var db = with_an_old_amendment(0, 40, is_witnessed: false), mizes = tx_of("mize")
   amending.witness(edit db, edit mizes, 1)
   expect weights(db) == "0.00 + 10.00 + 100.00 = 110.00"

@@ -50,7 +50,7 @@ test "the storekeeper amends a line, and sees the effect before she confirms"
   })
 }
 
-test "she adds a forgotten sale, and amends it again" with scenarios, test_tabs {
+test "the storekeeper adds a forgotten sale, and amends it again" with scenarios, test_tabs {
   play(() => {
     store = with_the_wrong_name()
     expect not store.asha.client.open_tab("/reweighings/1").is_visible("Add a forgotten entry")
@@ -80,7 +80,7 @@ test "she adds a forgotten sale, and amends it again" with scenarios, test_tabs 
   })
 }
 
-test "she amends the scale's figure, and has to look again if the book has changed"
+test "the storekeeper amends the scale's figure, and has to look again if the book has changed"
     with scenarios, test_tabs {
   play(() => {
     store = with_the_wrong_name()

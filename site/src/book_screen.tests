@@ -32,7 +32,7 @@ test "only the storekeeper is offered a line to strike out, and only one that ca
   })
 }
 
-test "the second page starts where the first one ends" with scenarios, test_tabs {
+test "the book's second page starts where the first one ends" with scenarios, test_tabs {
   play(() => {
     store = village()
     for weight in 1..=27 { store.deliver(store.asha, Kg(weight)) }
@@ -67,7 +67,7 @@ test "a search shows its sum, and today's ends at midnight" with scenarios, test
   })
 }
 
-test "each page shows the sum of all the pages" with scenarios, test_tabs {
+test "each page of a search shows the sum of all the pages" with scenarios, test_tabs {
   play(() => {
     store = village()
     store.deliver(store.asha, 100)

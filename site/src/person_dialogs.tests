@@ -105,8 +105,9 @@ data Turn { name: NewName?, role: NewRole?, press: Press }
 
 type Turns = List<Turn> where it.size <= 4
 
-test "whatever is pressed, the dialog only goes once all that's in it is saved" (turns: Turns)
-    with scenarios, test_tabs {
+test "whatever is pressed, a person's dialog only goes once all that's in it is saved" (
+  turns: Turns,
+) with scenarios, test_tabs {
   set_time_limit(5m)
   play(() => {
     tab = at_jumas_dialog()

@@ -202,7 +202,7 @@ test "entries from a weighing that was given up, or from afterwards, aren't list
   })
 }
 
-test "a long list is all on one page" with scenarios, test_tabs {
+test "a long list of entries from a weighing is all on one page" with scenarios, test_tabs {
   play(() => {
     store = village()
     store.deliver(store.asha, 100)
