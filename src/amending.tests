@@ -6,12 +6,14 @@ import ./browsing
 import ./main { play }
 import ./pile
 import ./proposing { Request }
+import ./reports
 import ./scale
 import ./stores {
-  with_60_and_40, with_a_zero_too_many, with_all_of_ashas_sold, with_the_wrong_name,
+  with_100_each, with_60_and_40, with_a_zero_too_many, with_all_of_ashas_sold, with_the_wrong_name,
 }
 import ./village { Village, line_was, version, village }
 import ./villagers { Member, added, change_role, is_refused, member }
+import ./witnessing
 
 // The rows of the book's download, from this line on.
 fn rows_from(store: Village, line: Int) -> List<Text> {
@@ -193,6 +195,30 @@ test "whoever could witness an amendment can object to it, once, and it's no vet
     expect store.asha.client.send(objection) fails e and e.message.contains("already objected")
     store.zuhura.witness_amendment(1)
     expect store.zuhura.client.send(objection) fails e and e.message.contains("already been")
+  })
+}
+
+test "reweighing 1 and amendment 1 each keep their own objections" with scenarios {
+  play(() => {
+    store = with_100_each()
+    asha = store.asha.client
+    to_reweighing = Server.witnessing.object(store.reweigh([180]), "A sack was missed")
+    asha.send(to_reweighing)
+    expect asha.send(to_reweighing) fails e
+      and e.message == "You've already objected to this reweighing."
+    store.zuhura.witness(1)
+
+    to_amendment = Server.amending.object(store.propose(:scale(1, 190)), "It was 195")
+    expect not asha.send(Server.amendment_reports.one(1)).has_objected
+    asha.send(to_amendment)
+    expect asha.send(to_amendment) fails e
+      and e.message == "You've already objected to this amendment."
+    expect asha.send(Server.reports.one(1)).objections.map(it => copy it.reason)
+      == ["A sack was missed"]
+    expect asha.send(Server.amendment_reports.one(1)).objections.map(it => copy it.reason)
+      == ["It was 195"]
+    store.zuhura.witness_amendment(1)
+    expect store.weights() == "95.00 + 95.00 + 0.00 = 190.00"
   })
 }
 

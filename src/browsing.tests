@@ -1,7 +1,10 @@
 import server/scenarios { anonymous, wait }
 import ./main { play }
 import ./sales { Sum }
-import ./stores { eventful_village, on_the_buyers_day, with_the_wrong_name, with_the_wrong_seller }
+import ./statements
+import ./stores {
+  with_100_each, eventful_village, on_the_buyers_day, with_the_wrong_name, with_the_wrong_seller,
+}
 import ./village { line_was, version, village }
 import ./villagers { Member, member }
 
@@ -168,6 +171,31 @@ test "a search's sum follows the amended book" with scenarios {
     expect juma.sum_found("zanea") == "1 5.00 3500, 1 forgotten / none"
     store.amend(:entry(:added(2, 1), version(bi, 0)))
     expect juma.sum_found("zanea") == "no sum" and juma.lines_found("zanea") == [3]
+  })
+}
+
+test "a sale that's amended twice counts as its last witnessed amendment has it" with scenarios {
+  is_withdrawn = each(false, true)
+  play(() => {
+    store = with_100_each()
+    (juma, asha, bi) = (store.juma, store.asha, store.bimkubwa)
+    store.sell(asha, 50, "Zanea", 801)
+    store.find(135)
+    store.amend(line_was(3, bi, 40))
+    store.amend(line_was(3, bi, 12.5))
+    third = store.propose(line_was(3, asha, 20))
+    if is_withdrawn { store.withdraw_amendment(third) }
+    expect store.weights() == "72.00 + 63.00 + 0.00 = 135.00"
+    for (reader, proceeds, sum) in [
+      (copy juma, 10_013, "1 12.50 10013"),
+      (copy bi, 10_013, "1 12.50 10013"),
+      (copy asha, 0, "1 12.50 0, 1 hidden"),
+    ] {
+      expect reader.client.send(Server.statements.of(bi.id)).proceeds == proceeds
+      expect reader.client.send(Server.statements.of(asha.id)).proceeds == 0
+      expect reader.sum_found("bi") == "{sum} / {sum}"
+      expect reader.lines_found("asha").has(3) and reader.sum_found("asha") == "no sum"
+    }
   })
 }
 

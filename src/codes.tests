@@ -4,11 +4,11 @@ import server/saved_state
 import server/scenarios { anonymous, kill, start }
 import ./account
 import ./main { play }
-import ./people
+import ./people { Details }
 import ./roles { Role }
 import ./state { database }
 import ./village { village }
-import ./villagers { change_role, added, member, new_code, signed_in, works }
+import ./villagers { change_role, added, member, name_and_role, new_code, signed_in, works }
 
 test "a blocked chair's codes stop working, even once she's restored" with scenarios {
   play(() => {
@@ -42,6 +42,21 @@ test "a chair who loses the role loses her unused codes, and no others" with sce
     expect not works(ashas)
     expect works(newer)
     expect member("zuhura").client.send(Server.account.me()).name == "Zuhura"
+  })
+}
+
+test "saving a chair as a grower ends her codes, unless the save is refused" with scenarios {
+  play(() => {
+    (store, first, mize) = (village(), signed_in("chair"), added("Mize", :chair))
+    (ashas, bimkubwas) = (new_code(mize, store.asha), new_code(mize, store.bimkubwa))
+    was = Details { name: "Mize", role: :chair }
+    taken = Edit.of(was, Details { name: "Zuhura", role: :grower })
+    expect first.send(Server.people.update(mize.id, taken)) fails e and e.field == "name"
+    expect name_and_role("Mize") == ("Mize", :chair) and works(ashas)
+
+    free = Edit.of(was, Details { name: "Mize Ali", role: :grower })
+    _ = first.send(Server.people.update(mize.id, free))
+    expect name_and_role("Mize") == ("Mize Ali", :grower) and not works(bimkubwas)
   })
 }
 

@@ -117,6 +117,42 @@ test "a stake doesn't bear twice over at the cost of a later delivery" with scen
   })
 }
 
+test "a second oversold stop with no reweighing between is split by the stakes" with scenarios {
+  play(() => {
+    (store, mize) = (with_100_each(), added("Mize"))
+    store.deliver(store.zuhura, 100)
+    store.deliver(mize, 100)
+    store.find(400)
+    store.sell(store.asha, 100)
+    store.deliver(store.bimkubwa, 60)
+    store.amend(:scale(1, 280))
+    expect store.weights() == "0.00 + 120.00 + 60.00 = 240.00" and mize.weight() == 60
+
+    // Bimkubwa's stake is 64, though only 52 kg of it are left, and Zuhura's is 52.
+    store.sell(mize, 60)
+    store.amend(:scale(1, 256))
+    expect store.asha.statement().totals.oversold == 36 and mize.statement().totals.oversold == 8
+    expect store.weights() == "0.00 + 107.59 + 48.41 = 156.00"
+  })
+}
+
+test "a tie goes to whoever was added first, in a reweighing and when it's reworked"
+    with scenarios {
+  play(() => {
+    store = village()
+    for grower in [copy store.zuhura, copy store.bimkubwa, copy store.asha] {
+      store.deliver(grower, 10)
+    }
+
+    store.find(29.99)
+    expect store.weights() == "9.99 + 10.00 + 10.00 = 29.99"
+    store.amend(:scale(1, 29.98))
+    expect store.weights() == "9.99 + 9.99 + 10.00 = 29.98"
+    store.amend(:scale(1, 29.99))
+    expect store.weights() == "9.99 + 10.00 + 10.00 = 29.99"
+  })
+}
+
 test "only a witnessed reweighing gives a delivery a stake" with scenarios {
   is_witnessed = each(false, true)
   play(() => {

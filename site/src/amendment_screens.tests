@@ -54,6 +54,19 @@ test "a grower objects to an amendment, and the storekeeper withdraws it"
   })
 }
 
+test "a grower who is confirming an amendment as it's withdrawn is told that the page has changed"
+    with scenarios, test_tabs {
+  play(() => {
+    store = with_the_wrong_name()
+    tab = store.asha.client.open_tab("/amendments/{store.propose(:scale(1, 150))}")
+    tab.click("Witness this amendment")
+    store.withdraw_amendment(1)
+    wait(5s)
+    expect tab.count(css(".decision")) == 0
+    expect tab.is_visible("This page changed before you could answer “Is this amendment right?”")
+  })
+}
+
 test "someone who is credited or weighed the figure is told why she can't witness, and objects"
     with scenarios, test_tabs {
   has_weighed = each(false, true)

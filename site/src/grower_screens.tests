@@ -162,6 +162,26 @@ test "every amendment is printed, whatever the screen shows" with scenarios, tes
   })
 }
 
+test "a statement's amendments and reweighings are opened separately" with scenarios, test_tabs {
+  play(() => {
+    store = village()
+    store.deliver(store.asha, 100)
+    for found in reverse 95..=99 { store.find(Kg(found)) }
+    for found in 90..=94 { store.amend(:scale(5, Kg(found))) }
+    tab = store.asha.client.open_tab("/")
+    expect tab.texts(css(".hero-weight")) == ["94.00 kg"]
+    (cards, amendments, reweighings) = (
+      css(".effects h3, .effects + button"),
+      [5, 4, 3, 2].map(number => "Amendment {number}"),
+      [5, 4, 3, 2].map(number => "Reweighing {number}"),
+    )
+    expect tab.texts(cards)
+      == amendments + ["Show all the amendments"] + reweighings + ["Show all 5"]
+    tab.click("Show all the amendments")
+    expect tab.texts(cards) == amendments + ["Amendment 1"] + reweighings + ["Show all 5"]
+  })
+}
+
 test "a statement adds up with what was oversold or borne" with scenarios, test_tabs {
   play(() => {
     store = with_all_of_ashas_sold()
