@@ -4,8 +4,9 @@ import fields
 import server/backend { User }
 import ../share/deals { Price }
 import ../share/kilograms { Kg, Weight }
+import ../share/versions { Version }
 import ./access { Standing }
-import ./amendments { Account, Amendment, Amendments, Fix, Origin, Version, Way }
+import ./amendments { Account, Amendment, Amendments, Fix, Origin, Way }
 import ./reports { Objection, Outcome }
 import ./state { State }
 

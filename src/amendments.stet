@@ -2,6 +2,7 @@
 // they are, and the whole book is reworked as if they had been right.
 import server/store
 import ../share/kilograms { Kg, Weight }
+import ../share/versions { Version }
 import ./lines { Reason }
 import ./reweighings { Status }
 import ./stops { Part }
@@ -12,9 +13,6 @@ import ./totals { Totals }
 pub type Origin = line(number: Int) | added(amendment: Int, reweighing: Int)
 
 pub type Way = delivery | sale
-
-// Whose an entry is, and how heavy. Zero means that it never happened.
-pub data Version { grower_id: Text, weight: Weight }
 
 // `was` is what the book said until then, with any earlier amendment. It's zero if it was
 // forgotten.

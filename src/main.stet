@@ -24,8 +24,8 @@ import ./state { database }
 // Only access.deal can look at a sale's buyer and price.
 claim never uses private_rows.read_as except [access.deal]
 
-// And only a line, an amendment or a sale that's searched has them. privacy.stet proves that these
-// give a grower none but her own.
+// And only a line, an amendment or a sale has them. privacy.stet proves that these give a grower
+// none but her own.
 claim never uses access.deal except [entries.entry, amendment_reports.subject, sales.sale]
 
 fn main() {

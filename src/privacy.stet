@@ -161,6 +161,8 @@ pub fn statement_hides_deals(
   prove identical(amended.0, amended.1)
   effects = (statements.effects_of(db, grower_id), statements.effects_of(changed, grower_id))
   prove identical(effects.0, effects.1)
+  sold = (sales.by(db, user, grower_id), sales.by(changed, user, grower_id))
+  prove identical(sold.0, sold.1)
 
   before = outcome(() => statements.of(user, db, now, grower_id))
   after = outcome(() => statements.of(user, changed, now, grower_id))
@@ -188,6 +190,8 @@ pub fn own_statement_hides_deals(
   prove identical(amended.0, amended.1)
   effects = (statements.effects_of(db, user.id), statements.effects_of(changed, user.id))
   prove identical(effects.0, effects.1)
+  sold = (sales.by(db, user, user.id), sales.by(changed, user, user.id))
+  prove identical(sold.0, sold.1)
 
   before = outcome(() => statements.own(user, db, now))
   after = outcome(() => statements.own(user, changed, now))

@@ -4,9 +4,10 @@ import server/backend { Tx, User }
 import server/private_rows { Private }
 import ../share/deals { Buyer, Price }
 import ../share/kilograms { Weight }
+import ../share/versions { Version }
 import ./access
 import ./amendment_reports { Effect, Subject }
-import ./amendments { Account, Amendment, EntryFix, Fix, Origin, Proposal, Version, Way }
+import ./amendments { Account, Amendment, EntryFix, Fix, Origin, Proposal, Way }
 import ./corrections
 import ./lines { Deal, Line, Reason }
 import ./reworking
@@ -121,7 +122,8 @@ fn check_not_more_oversold(db: State, account: Account) {
 fn fix_for(db: State, request: Request) -> Fix {
   match request {
     :entry(origin, right) => {
-      (way, was) = as_it_stands(db, origin)
+      way = way_if_amendable(db, origin)
+      was = db.as_it_stands(origin) else panic("it can be amended, so it's in the book")
       :entry(entry_fix(db, origin, way, was, right))
     }
     :forgotten(reweighing, way, right) => {
@@ -150,16 +152,13 @@ fn entry_fix(db: State, origin: Origin, way: Way, was: Version, asked: Version) 
 
 fn changes_nothing() -> CallError { calls.invalid("That's what the book says already.") }
 
-fn as_it_stands(db: State, origin: Origin) -> (Way, Version) {
-  if amendments.last_of_entry(db.amendments, origin) is some((_, entry)) {
-    return (entry.way, entry.right)
-  }
-
+// Whether an entry is a delivery or a sale. Refuses a line that can't be amended.
+fn way_if_amendable(db: State, origin: Origin) -> Way {
+  if amendments.last_of_entry(db.amendments, origin) is some((_, entry)) { return entry.way }
   :line(number) = origin else fail calls.not_found("There's no such line.")
   line = db.lines.get(number) else fail calls.not_found("There's no such line.")
   if refusal(db, number, line) is some(why) { fail why }
-  written = Version { grower_id: line.grower_id, weight: line.change.abs() }
-  (if line.cause is :delivery { :delivery } else { :sale }, written)
+  if line.cause is :delivery { :delivery } else { :sale }
 }
 
 // The page asks this too, so that it only offers lines that can be amended.

@@ -2,7 +2,8 @@
 // says whether one rule holds, and state.stet gives it its name. They're written apart from the
 // code that they check, so that one slip doesn't change both.
 import server/saved_state { Tx }
-import ./amendments { Amendment, Amendments, Fix, Origin, Proposal, Version }
+import ../share/versions { Version }
+import ./amendments { Amendment, Amendments, Fix, Origin, Proposal }
 import ./reweighings { Finding }
 import ./roles { Role }
 import ./state { State }

@@ -4,7 +4,8 @@ import server/members
 import server/private_rows { Private }
 import server/saved_state
 import ../share/kilograms { Amount, Weight }
-import ./amendments { Account, Amendment, EntryFix, Figures, Proposal, Reworked, Version }
+import ../share/versions { Version }
+import ./amendments { Account, Amendment, EntryFix, Figures, Proposal, Reworked }
 import ./book
 import ./fakes { tx_of }
 import ./lines { Cause, Change, Deal }

@@ -3,8 +3,9 @@ import time
 import server/backend { User }
 import ../share/deals
 import ../share/kilograms { Kg }
+import ../share/versions { Version }
 import ./access
-import ./amendments { Amendment, Amendments, Origin, Version }
+import ./amendments { Amendment, Amendments, EntryFix, Origin }
 import ./history
 import ./lines { Deal, Lines }
 import ./state { State }
@@ -30,21 +31,18 @@ pub fn all(db: State, user: User) -> List<Sale> {
   origins.map(origin => sale(db, user, origin))
 }
 
+// The sales that are one grower's today. It doesn't go through the whole book, as `all` does.
+pub fn by(db: State, user: User, grower_id: Str) -> List<Sale> {
+  origins = ever_under(db.lines, db.amendments, grower_id)
+  origins.map(origin => sale(db, user, origin)).filter(it => it.right.grower_id == grower_id)
+}
+
 pub fn sale(db: State, user: User, origin: Origin) -> Sale {
   claim result.origin == origin
 
   line = if origin is :line(number) { db.lines.get(number) } else { none }
-  right = amendments.last_of_entry(db.amendments, origin)?.1.right else as_written(db, origin)
+  right = db.as_it_stands(origin) else panic("only a sale that's in the book is listed")
   Sale { origin, right, written_at: line?.at, deal: access.deal(db, user, origin) }
-}
-
-fn as_written(db: State, origin: Origin) -> Version {
-  :line(number) = origin else panic("a forgotten sale is only listed once it's witnessed")
-  line = db.lines.get(number) else panic("a line is never removed")
-  Version {
-    grower_id: line.grower_id,
-    weight: if db.is_struck_out(number) { 0 } else { line.change.abs() },
-  }
 }
 
 fn sale_lines(book: Lines) -> List<Origin> {
@@ -83,6 +81,22 @@ fn forgotten_sales(amended: Amendments) -> List<Origin> {
   found
 }
 
+// Each sale that was written under her name, or that a witnessed amendment has put there.
+fn ever_under(book: Lines, amended: Amendments, grower_id: Str) -> List<Origin> {
+  var found = Set<Origin>()
+  for row in book.all_with_key(it => it.grower, grower_id) {
+    if row.read(line => line.cause is :sale) { _ = found.add(:line(row.key())) }
+  }
+
+  for row in amended.all() {
+    if row.read(witnessed_sale) is some(entry) and entry.right.grower_id == grower_id {
+      _ = found.add(entry.origin)
+    }
+  }
+
+  found.keys()
+}
+
 spec fn has_no_repeats(origins: [Origin]) -> Bool {
   every i in 0..origins.size {
     every j in 0..i { origins[i] != origins[j] }
@@ -91,13 +105,13 @@ spec fn has_no_repeats(origins: [Origin]) -> Bool {
 
 // A later amendment of a forgotten sale has the same origin, which names the one that added it.
 fn sale_added_by(number: Int, amendment: Amendment) -> Origin? {
+  origin = (try witnessed_sale(amendment)).origin
+  if origin is :added(adder, _) and adder == number { origin } else { none }
+}
+
+fn witnessed_sale(amendment: Amendment) -> EntryFix? {
   :entry(entry) = amendment.proposal.fix else return none
-  :added(adder, _) = entry.origin else return none
-  if adder == number and entry.way is :sale and amendment.status is :witnessed(..) {
-    entry.origin
-  } else {
-    none
-  }
+  if entry.way is :sale and amendment.status is :witnessed(..) { entry } else { none }
 }
 
 pub data Sum {
@@ -135,8 +149,8 @@ fn sum_of(sold: [Sale]) -> Sum? {
   }
 }
 
-// Each sale is rounded by itself, as on a statement.
-fn Sale.proceeds(self) -> Int {
+// Each sale is rounded by itself.
+pub fn Sale.proceeds(self) -> Int {
   price = @deal?.price else return 0
   deals.proceeds(@right.weight, price)
 }

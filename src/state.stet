@@ -6,6 +6,7 @@ import server/private_rows { Private }
 import server/saved_state
 import server/store
 import ../share/kilograms { Amount, Kg, Weight }
+import ../share/versions { Version }
 import ./amendments { Amendments, Origin, Proposal, Reworked }
 import ./lines { Deal, Line, LineIndexes, Reason }
 import ./reweighings { Finding, Reweighing, Weighing }
@@ -88,6 +89,14 @@ pub spec fn State.has_written_delivery(self, grower_id: Str, last_line: Int) -> 
       and not @has_correction_of(number)
       and not amendments.is_amended(@amendments, :line(number))
   }
+}
+
+// What a delivery or a sale says today. A forgotten one says nothing until it's witnessed.
+pub fn State.as_it_stands(self, origin: Origin) -> Version? {
+  amended = amendments.last_of_entry(@amendments, origin)?.1.right
+  :line(number) = origin else return amended
+  line = try @lines.get(number)
+  versions.of_line(line.grower_id, line.change, @is_struck_out(number), amended)
 }
 
 // Its owner is the grower whom the sale was first written for.

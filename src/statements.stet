@@ -3,7 +3,6 @@ import calls
 import fields
 import server/backend { Now, User }
 import server/store
-import ../share/deals
 import ../share/kilograms { Kg, Weight }
 import ./amendment_reports { NamedAccount }
 import ./amendments { Account, Amendment, Amendments, Reworked, ReworkedShare }
@@ -12,6 +11,7 @@ import ./history { Day }
 import ./lines { Line, Lines }
 import ./reports { NamedShare, RevisedShare, Summary }
 import ./reweighings { Reweighing }
+import ./sales
 import ./shares { Share }
 import ./state { State }
 import ./stops { Part }
@@ -51,17 +51,15 @@ export query of(user: User, db: State, now: Now, grower_id: Text) -> Statement {
 fn statement(db: State, reader: User, grower_id: Str, now: Moment) -> Statement {
   numbered = lines_of(db.lines, grower_id)
   saved = numbered.map(((_, line)) => copy line)
-  shown = entries_of(db, reader, numbered)
-  amended = amendments_of(db, reader, grower_id)
   Statement {
     name: db.name_of(grower_id),
     weight: db.weight_of(grower_id),
     held_back: db.held_back(grower_id),
     totals: totals_of(db.amendments, grower_id, numbered),
-    proceeds: proceeds(shown, amended),
+    proceeds: sales.by(db, reader, grower_id).sum(sale => sale.proceeds()),
     effects: effects_of(db, grower_id),
-    amendments: amended,
-    lines: with_weights(shown).reversed(),
+    amendments: amendments_of(db, reader, grower_id),
+    lines: with_weights(entries_of(db, reader, numbered)).reversed(),
     days: history.by_day(saved, now),
   }
 }
@@ -103,32 +101,6 @@ fn with_weights(shown: [Entry]) -> List<StatementLine> {
   }
 
   lines
-}
-
-fn proceeds(shown: [Entry], amended: [AmendmentEffect]) -> Int {
-  shown.sum(proceeds_of) + amended.sum(amended_proceeds)
-}
-
-fn proceeds_of(entry: Entry) -> Int {
-  price = entry.price else return 0
-  if entry.is_struck_out or entry.amended is not none {
-    0
-  } else {
-    deals.proceeds(-entry.change, price)
-  }
-}
-
-// A sale that was amended or added counts as its last witnessed amendment has it.
-fn amended_proceeds(effect: AmendmentEffect) -> Int {
-  summary = effect.summary
-  :entry(entry) = summary.subject else return 0
-  price = entry.price else return 0
-  stands = summary.outcome is :witnessed(..) and summary.replaced_by is none
-  if stands and entry.right.grower_id == effect.account.grower_id {
-    deals.proceeds(entry.right.weight, price)
-  } else {
-    0
-  }
 }
 
 // The amendments that affect her, or will once they're witnessed, newest first.

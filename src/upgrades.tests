@@ -1,8 +1,9 @@
 // Books with an amendment from a build that split what's oversold by all that each grower had.
 import calls { CallError, Seen }
 import ../share/kilograms { Kg, Weight }
+import ../share/versions { Version }
 import ./amending
-import ./amendments { Account, Amendment, Proposal, Version }
+import ./amendments { Account, Amendment, Proposal }
 import ./book
 import ./fakes { tx_of }
 import ./lines { Cause }

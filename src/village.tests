@@ -2,8 +2,8 @@
 import server/scenarios
 import ../share/deals { Buyer, Price }
 import ../share/kilograms { Amount, Weight }
+import ../share/versions { Version }
 import ./amending
-import ./amendments { Version }
 import ./corrections
 import ./desk
 import ./lines { Reason }

@@ -6,7 +6,8 @@ import router
 import widgets/dialog
 import ../../share/deals { Buyer, Price }
 import ../../share/kilograms { Weight }
-import ../../src/amendments { Origin, Version, Way }
+import ../../share/versions { Version }
+import ../../src/amendments { Origin, Way }
 import ../../src/lines { Reason }
 import ../../src/pile { Holding }
 import ../../src/proposing { Preview, Request }

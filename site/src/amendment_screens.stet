@@ -2,9 +2,9 @@
 import icons { Icon }
 import messages { translate }
 import widgets/dialog
+import ../../share/versions { Version }
 import ../../src/amending
 import ../../src/amendment_reports { Report, Subject, Summary }
-import ../../src/amendments { Version }
 import ./amend_dialog { AmendButton, Mistake }
 import ./amendment_views { EffectView, ReplacedBy, WrittenAndRight }
 import ./entry_views { KindIcon }

@@ -1,9 +1,9 @@
 // This is kept out of entry_views, so that a grower's first screen doesn't load the dialog.
 import icons { Icon }
 import messages
-import ../../src/amendments { Version }
+import ../../share/versions { Version }
 import ../../src/entries { Entry }
-import ./amend_dialog { AmendDialog }
+import ./amend_dialog { AmendDialog, Mistake }
 import ./entry_views { StrikeButton }
 
 table Say            | text: Literal? {
@@ -30,14 +30,14 @@ view AmendLineButton(entry: Entry) {
     <AmendDialog
       key={entry.number}
       title={say(:amend(entry.number))}
-      mistake={:entry(:line(entry.number), as_it_stands(entry))}
+      mistake={mistake_in(entry)}
       on.close={@is_asking = false}
     />
   }
 }
 
-fn as_it_stands(entry: Entry) -> Version {
-  right = entry.amended
-    else return Version { grower_id: entry.grower_id, weight: entry.change.abs() }
-  Version { grower_id: right.grower_id, weight: right.weight }
+fn mistake_in(entry: Entry) -> Mistake {
+  amended = entry.amended.map(it => Version { grower_id: it.grower_id, weight: it.weight })
+  was = versions.of_line(entry.grower_id, entry.change, entry.is_struck_out, amended)
+  :entry(:line(entry.number), was)
 }
