@@ -11,6 +11,7 @@ import ./entries { Entry, Kind }
 import ./history
 import ./lines { Line, Lines }
 import ./sales { Sale, Sums }
+import ./search { Search }
 import ./state { database, Names, State }
 
 // Newest first. The search is by the grower's name, and by the buyer's if the user may see that.
@@ -30,7 +31,9 @@ export query sum(user: User, db: State, now: Now, query: Query) -> Sums? {
 }
 
 fn matching_sales(names: Names, sold: [Sale], words: [Text]) -> List<Sale> {
-  sold.filter(sale => has_words(names, sale.right.grower_id, sale.deal?.buyer else "", words))
+  if sold.is_empty() { return [] }
+  wanted = Search(names, words)
+  sold.filter(sale => wanted.finds(names, sale.right.grower_id, sale.deal?.buyer))
 }
 
 pub fn sales_to_search(db: State, user: User, query: Query) -> List<Sale> {
@@ -58,31 +61,21 @@ fn matching(
     }
   }
 
-  (words, kinds) = (query.search_words(), query.filter_values("kind"))
-  search = Search { words, growers: growers_named(names, words), buyers: buyers_of(sold) }
+  (wanted, kinds) = (Search(names, query.search_words()), query.filter_values("kind"))
+  buyers = buyers_of(sold)
   var found = book.all().reversed().to_list()
   found.retain(((number, line)) => {
-    lets_through(kinds, entries.kind_of(line))
-      and (search.finds(names, number, line.grower_id)
-        or amendments.last_of_entry(amended, :line(number)) is some((_, entry))
-          and search.finds(names, number, entry.right.grower_id))
+    if not lets_through(kinds, entries.kind_of(line)) { return false }
+    buyer = buyers.get(number)
+    wanted.finds(names, line.grower_id, buyer)
+      or amendments.last_of_entry(amended, :line(number)) is some((_, entry))
+        and wanted.finds(names, entry.right.grower_id, buyer)
   })
 
   found
 }
 
-fn growers_named(names: Names, words: [Text]) -> Set<Text> {
-  claim every id: Text {
-    if names.row(id) is some(name) and words.all(word => text_search.contains(name, word)) {
-      result.has(id)
-    }
-  }
-
-  named =
-    names.all().to_list().filter(((_, name)) => words.all(word => text_search.contains(name, word)))
-  Set.of(named.map(((id, _)) => copy id))
-}
-
+// By line.
 fn buyers_of(sold: [Sale]) -> Map<Int, Text> {
   var buyers = Map<Int, Text>()
   for sale in sold {
@@ -90,22 +83,6 @@ fn buyers_of(sold: [Sale]) -> Map<Int, Text> {
   }
 
   buyers
-}
-
-type Search {
-  words: List<Text>,
-  growers: Set<Text>,      // whose names have all the words
-  buyers: Map<Int, Text>,  // by line
-}
-
-fn Search.finds(self, names: Names, number: Int, grower_id: Str) -> Bool {
-  @growers.has(grower_id)
-    or @buyers.get(number) is some(buyer) and has_words(names, grower_id, buyer, @words)
-}
-
-fn has_words(names: Names, grower_id: Str, buyer: Str, words: [Text]) -> Bool {
-  name = names.get(grower_id) else panic("everyone is given a name, and nobody is removed")
-  words.all(word => text_search.contains(name, word) or text_search.contains(buyer, word))
 }
 
 fn lets_through(kinds: [Text], kind: Kind) -> Bool { kinds.is_empty() or kinds.has(kind.name) }

@@ -25,24 +25,12 @@ view BookScreen(
   edit page: Int = 1,
   edit page_size: Int = 25,
 ) at "/book" in Shell {
-  live found = await Server.browsing.find(Query {
-    search: @search,
-    filter: @filter,
-    sort: @sort,
-    page: @page,
-    page_size: @page_size,
-  })
+  // An awaited query can only use the screen's parameters, so `found` can't be given `@query`.
+  live found = await Server.browsing.find(query_of(@search, @filter, @sort, @page, @page_size))
+  live query = query_of(@search, @filter, @sort, @page, @page_size)
 
   // This isn't awaited, since that would keep the last search's sum until the next had come.
   live sums = Server.browsing.sum(Query { search: @search, filter: @filter })
-
-  live query = Query {
-    search: @search,
-    filter: @filter,
-    sort: @sort,
-    page: @page,
-    page_size: @page_size,
-  }
 
   live book_columns = columns()
   live table = data_table.table(
@@ -88,6 +76,10 @@ view BookScreen(
     class="fits"
   />
   <data_table.Footer table={@table}/>
+}
+
+fn query_of(search: Text, filter: Text, sort: Text, page: Int, page_size: Int) -> Query {
+  Query { search, filter, sort, page, page_size }
 }
 
 view SumOfSales(title: Str, sum: Sum) {
