@@ -70,7 +70,8 @@ pub fn entries_of(db: State, reader: User, numbered: [(Int, Line)]) -> List<Entr
 
 pub fn effects_of(db: State, grower_id: Str) -> List<Effect> {
   shared_by(db.reweighings, db.reworked, grower_id).map(shared => Effect {
-    summary: reports.summary(db, shared.number, shared.reweighing),
+    summary: db.reweighings.read(shared.number, row => reports.summary(db, shared.number, row))
+      else panic("a reweighing is never removed"),
     share: reports.named(db, shared.share),
     revised: shared.reworked.map(it => reports.revised(db, it)),
   })
@@ -118,7 +119,7 @@ fn affecting(all: Amendments, grower_id: Str) -> List<(Int, Amendment, Account)>
   found
 }
 
-data Shared { number: Int, reweighing: Reweighing, share: Share, reworked: ReworkedShare? }
+data Shared { number: Int, share: Share, reworked: ReworkedShare? }
 
 // The reweighings that she has a share of, as first witnessed or as reworked, newest first.
 fn shared_by(
@@ -128,13 +129,12 @@ fn shared_by(
 ) -> List<Shared> {
   var found = List<Shared>()
   for row in reweighings.all().reversed() {
-    reweighing = row.value()
-    if reweighing.status is :withdrawn(..) { continue }
-    witnessed = reweighing.finding.shares.first_where(it => it.grower_id == grower_id)
+    if row.read(it => it.status is :withdrawn(..)) { continue }
+    witnessed = row.read(it => it.finding.shares.first_where(share => share.grower_id == grower_id))
     afresh = reworked.read(row.key(), it => reworked_share(it, grower_id))
     if witnessed is none and (afresh?.part.had else 0) == 0 { continue }
     share = witnessed else Share { grower_id, had: 0, loss: 0 }
-    found.push(Shared { number: row.key(), share, reweighing, reworked: afresh })
+    found.push(Shared { number: row.key(), share, reworked: afresh })
   }
 
   found
