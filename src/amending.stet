@@ -5,6 +5,7 @@ import server/store
 import ./access
 import ./amendments { Account, Amendment, Figures, Proposal, Reworked }
 import ./book
+import ./decisions
 import ./lines { Reason }
 import ./reweighings { Status }
 import ./reworking
@@ -35,11 +36,7 @@ export mutation witness(edit db: State, edit tx: Tx, number: Int) {
 
 export mutation object(edit db: State, edit tx: Tx, number: Int, reason: Reason) {
   access.check_amendment_objector(db, tx, still_waiting(db, number))
-  if db.amendment_objections.has((number, tx.user_id)) {
-    fail calls.invalid("You've already objected to this amendment.")
-  }
-
-  db.amendment_objections.insert((number, tx.user_id), reason)
+  decisions.object(edit db, :amendment, number, tx.user_id, reason)
 }
 
 export mutation withdraw(edit db: State, edit tx: Tx, number: Int, reason: Reason) {
@@ -101,10 +98,6 @@ spec fn has_moved(before: State, after: State, accounts: [Account]) -> Bool {
 
 fn still_waiting(db: State, number: Int) -> Proposal {
   amendment = db.amendments.get(number) else fail calls.not_found("There's no such amendment.")
-  match amendment.status {
-    :waiting if number == db.amendments.size() => amendment.proposal
-    :waiting => panic("only the latest amendment can be waiting")
-    :witnessed(..) => fail calls.invalid("This amendment has already been witnessed.")
-    :withdrawn(..) => fail calls.invalid("The storekeeper has withdrawn this amendment.")
-  }
+  decisions.check_waiting(:amendment, amendment.status, number == db.amendments.size())
+  amendment.proposal
 }

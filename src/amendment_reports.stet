@@ -7,7 +7,7 @@ import ../share/kilograms { Kg, Weight }
 import ../share/versions { Version }
 import ./access { Standing }
 import ./amendments { Account, Amendment, Amendments, Fix, Origin, Way }
-import ./reports { Objection, Outcome }
+import ./decisions { Objection, Outcome }
 import ./state { State }
 
 pub data NamedVersion { grower_id: Text, name: Text, weight: Weight }
@@ -79,8 +79,7 @@ export query one(user: User, db: State, number: Int) -> Report {
     summary: shown,
     proposed_by: db.name_of(proposal.proposed_by),
     effect: effect(db, proposal.fix, proposal.accounts),
-    objections: reports.objections_to(db.amendment_objections, number)
-      .map(((id, reason)) => Objection { name: db.name_of(id), reason }),
+    objections: decisions.objections(db, :amendment, number),
     has_objected: db.amendment_objections.has((number, user.id)),
     standing,
     may_object: access.may_object_to_amendment(standing),
@@ -97,7 +96,7 @@ pub fn summary(db: State, user: User, number: Int, amendment: Amendment) -> Summ
     at: proposal.at,
     reason: proposal.reason,
     subject: subject(db, user, proposal.fix),
-    outcome: reports.outcome(db, amendment.status),
+    outcome: decisions.outcome(db, amendment.status),
     replaced_by: if last > number { some(last) } else { none },
   }
 }

@@ -2,9 +2,11 @@
 // new one undoes it.
 import calls
 import server/backend { Tx }
+import server/store
 import ./access
 import ./book
 import ./lines { Cause, Line, Reason }
+import ./reweighings { Status }
 import ./state { State }
 
 // A line never changes, so its number is enough to say what the storekeeper saw.
@@ -31,6 +33,24 @@ export mutation strike_out(edit db: State, edit tx: Tx, number: Int, reason: Rea
 
 // The page asks this too, so that it only offers lines that can be struck out.
 pub fn refusal(db: State, number: Int, line: Line) -> calls.CallError? {
+  spec is_weighed = any key: Int {
+    db.reweighings.row(key) is some(row)
+      and row.status is not :withdrawn(..)
+      and number <= row.finding.last_line
+  }
+
+  spec is_reworked = any key: Int {
+    db.amendments.row(key) is some(row)
+      and row.status is not :withdrawn(..)
+      and number <= row.proposal.last_line
+  }
+
+  claim (result is none)
+    == (line.cause is :delivery | :sale
+      and not db.has_correction_of(number)
+      and not is_weighed
+      and not is_reworked)
+
   if line.cause is not :delivery | :sale {
     return calls.invalid("Only a delivery or a sale can be struck out.")
   }
@@ -39,13 +59,13 @@ pub fn refusal(db: State, number: Int, line: Line) -> calls.CallError? {
     return calls.invalid("That line has already been struck out.")
   }
 
-  if is_weighed(db, number) {
+  if any_row(db.reweighings, row => rests_on(number, row.status, row.finding.last_line)) {
     return calls.invalid(
       "A reweighing has been worked out from that line, so it can't be struck out."
     )
   }
 
-  if is_reworked(db, number) {
+  if any_row(db.amendments, row => rests_on(number, row.status, row.proposal.last_line)) {
     return calls.invalid(
       "An amendment has been worked out from that line, so it can't be struck out."
     )
@@ -54,36 +74,21 @@ pub fn refusal(db: State, number: Int, line: Line) -> calls.CallError? {
   none
 }
 
-// Whether a reweighing that hasn't been withdrawn was worked out from this line.
-fn is_weighed(db: State, number: Int) -> Bool {
-  claim result == any key: Int {
-    db.reweighings.row(key) is some(row)
-      and row.status is not :withdrawn(..)
-      and number <= row.finding.last_line
-  }
-
-  for row in db.reweighings.all().reversed() {
-    if row.read(it => it.status is not :withdrawn(..) and number <= it.finding.last_line) {
-      return true
-    }
-  }
-
-  false
+// Whether a reweighing or an amendment was worked out from this line, and hasn't been withdrawn.
+fn rests_on(line: Int, status: Status, last_line: Int) -> Bool {
+  status is not :withdrawn(..) and line <= last_line
 }
 
-// Likewise for an amendment.
-fn is_reworked(db: State, number: Int) -> Bool {
-  claim result == any key: Int {
-    db.amendments.row(key) is some(row)
-      and row.status is not :withdrawn(..)
-      and number <= row.proposal.last_line
-  }
+// It starts from the newest, which is the likeliest, and copies no row.
+fn any_row<T: Copy + Owned, By: store.Indexes<Int, T>>(
+  all: store.Table<Int, T, store.InMemory, By>,
+  is_wanted: pure fn(T) -> Bool,
+) -> Bool {
+  claim result == any key: Int { all.row(key) is some(row) and is_wanted(row) }
 
-  for row in db.amendments.all().reversed() {
-    if row.read(it => it.status is not :withdrawn(..) and number <= it.proposal.last_line) {
-      prove db.amendments.row(row.key()) is some(found)
-        and found.status is not :withdrawn(..)
-        and number <= found.proposal.last_line
+  for row in all.all().reversed() {
+    if row.read(is_wanted) {
+      prove all.row(row.key()) is some(found) and is_wanted(found)
       return true
     }
   }

@@ -6,17 +6,12 @@ import server/store
 import ../share/kilograms { Amount, Kg, Weight }
 import ./access { Standing }
 import ./amendments { Amendments, Reworked, ReworkedShare }
+import ./decisions { Objection, Outcome }
 import ./entries { Entry }
-import ./lines { Line, Lines, Reason }
-import ./reweighings { Finding, Reweighing, Status }
+import ./lines { Line, Lines }
+import ./reweighings { Finding, Reweighing }
 import ./shares { Share }
 import ./state { State }
-
-// A reweighing's status, with a name in place of an id.
-pub type Outcome =
-  | waiting
-  | witnessed(by: Text, at: Moment)
-  | withdrawn(by: Text, at: Moment, reason: Text)
 
 // A reweighing's figures in the amended book.
 pub data Revision {
@@ -46,8 +41,6 @@ pub NamedShare is fields.Fields
 pub data RevisedShare { key grower_id: Text, name: Text, had: Kg, loss: Kg, borne: Kg, left: Kg }
 
 pub RevisedShare is fields.Fields
-
-pub data Objection { key name: Text, reason: Text }
 
 pub data Report {
   summary: Summary,
@@ -112,8 +105,7 @@ export query one(user: User, db: State, number: Int) -> Report {
     shares,
     own_revised_share: revised_shares.first_where(share => share.grower_id == user.id),
     revised_shares,
-    objections: objections_to(db.objections, number)
-      .map(((id, reason)) => Objection { name: db.name_of(id), reason }),
+    objections: decisions.objections(db, :reweighing, number),
     has_objected: db.objections.has((number, user.id)),
     standing: access.standing(db, user.id, user.role, finding),
     may_withdraw: access.is_storekeeper(user),
@@ -125,13 +117,6 @@ spec fn is_true_to(db: State, entry: Entry) -> Bool {
   db.lines.row(entry.number) is some(line)
     and entry.grower_id == line.grower_id
     and entry.change == line.change
-}
-
-pub fn objections_to(
-  objections: store.Table<(Int, Text), Reason>,
-  number: Int,
-) -> List<(Text, Reason)> {
-  objections.all().under(number).map(row => (row.key().1, row.value()))
 }
 
 fn lines_between(book: Lines, start: Int, last: Int) -> List<(Int, Line)> {
@@ -183,7 +168,7 @@ pub fn summary(db: State, number: Int, reweighing: Reweighing) -> Summary {
     in_book: finding.in_book,
     found: finding.found,
     loss: finding.in_book - finding.found,
-    outcome: outcome(db, reweighing.status),
+    outcome: decisions.outcome(db, reweighing.status),
     revision: revision(db.reworked, db.amendments, number),
   }
 }
@@ -195,14 +180,6 @@ fn revision(reworked: store.Table<Int, Reworked>, all: Amendments, number: Int) 
     in_book: row.figures.in_book,
     found: row.figures.found,
   })
-}
-
-pub fn outcome(db: State, status: Status) -> Outcome {
-  match status {
-    :waiting => :waiting
-    :witnessed(by, at) => :witnessed(db.name_of(by), at)
-    :withdrawn(by, at, reason) => :withdrawn(db.name_of(by), at, reason)
-  }
 }
 
 pub type Activity =

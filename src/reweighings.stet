@@ -46,6 +46,8 @@ pub fn Finding.loss_of(self, grower_id: Str) -> Kg {
   Kg.units(@shares.sum(share => if share.grower_id == grower_id { share.loss.units } else { 0 }))
 }
 
+// An amendment has a Status too. It stays in this file because the store knows it by its file, and
+// moving it to decisions.stet would make the next start recheck every row, which can take minutes.
 pub type Status =
   | waiting
   | witnessed(by: Text, at: Moment)

@@ -3,6 +3,7 @@ import calls
 import server/backend { Tx }
 import ./access
 import ./book
+import ./decisions
 import ./lines { Reason }
 import ./reweighings { Finding, Reweighing, Status }
 import ./roles { Role }
@@ -38,17 +39,12 @@ export mutation witness(edit db: State, edit tx: Tx, number: Int) {
   take_shares(edit db, tx, number, finding)
 }
 
-// An objection is there for the others to read. It's no veto, or anyone could put off her loss.
 export mutation object(edit db: State, edit tx: Tx, number: Int, reason: Reason) {
   if access.standing(db, tx.user_id, tx.role, still_waiting(db, number)) is not :may_witness {
     fail calls.forbidden("Only someone who could witness this reweighing can object to it.")
   }
 
-  if db.objections.has((number, tx.user_id)) {
-    fail calls.invalid("You've already objected to this reweighing.")
-  }
-
-  db.objections.insert((number, tx.user_id), reason)
+  decisions.object(edit db, :reweighing, number, tx.user_id, reason)
 }
 
 export mutation withdraw(edit db: State, edit tx: Tx, number: Int, reason: Reason) {
@@ -101,10 +97,6 @@ spec fn has_lost(before: State, after: State, shares: [Share]) -> Bool {
 
 fn still_waiting(db: State, number: Int) -> Finding {
   reweighing = db.reweighings.get(number) else fail calls.not_found("There's no such reweighing.")
-  match reweighing.status {
-    :waiting if number == db.reweighings.size() => reweighing.finding
-    :waiting => panic("only the latest reweighing can be waiting")
-    :witnessed(..) => fail calls.invalid("This reweighing has already been witnessed.")
-    :withdrawn(..) => fail calls.invalid("The storekeeper has withdrawn this reweighing.")
-  }
+  decisions.check_waiting(:reweighing, reweighing.status, number == db.reweighings.size())
+  reweighing.finding
 }

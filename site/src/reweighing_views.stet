@@ -1,8 +1,9 @@
 // The parts of a reweighing that several screens show. An amendment is decided in the same way.
 import messages { translate }
 import ../../share/kilograms { Kg }
+import ../../src/decisions { Objection, Outcome }
 import ../../src/entries { Entry }
-import ../../src/reports { NamedShare, Objection, Outcome, RevisedShare, Summary }
+import ../../src/reports { NamedShare, RevisedShare, Summary }
 import ./words
 
 table Say                                         | text: Literal? {
