@@ -31,7 +31,7 @@
   "deps/extra/data_table/pagination.Say.pagination_number: {page, number}": "{page, number}",
   "deps/extra/data_table/pagination.Say.pagination_previous: Previous page": "Ukurasa uliopita",
   "deps/extra/data_table/pagination.Say.pagination_next: Next page": "Ukurasa unaofuata",
-  "site/src/decision_views.Say.did_you_see: Did you see the pile weigh {found}?": "Uliona rundo likipimwa {found}?",
+  "site/src/reweighing_decision.Say.did_you_see: Did you see the pile weigh {found}?": "Uliona rundo likipimwa {found}?",
   "site/src/desk_forms.Say.delivered: {name} delivered {weight}.": "{name} ameleta {weight}.",
   "site/src/book_screen.Say.forgotten: That includes {count, plural, one {# forgotten sale, which has} other {# forgotten sales, which have}} no line.": "Jumla hiyo ina {count, plural, one {uuzaji # uliosahaulika, ambao hauna} other {mauzo # yaliyosahaulika, ambayo hayana}} mstari.",
   "site/src/book_screen.Say.hidden: The proceeds leave out {count, plural, one {# sale that isn't} other {# sales that aren't}} yours, since prices are private.": "Mapato hayajumuishi {count, plural, one {uuzaji # usio wako} other {mauzo # yasiyo yako}}, kwa sababu bei ni siri.",
@@ -46,10 +46,10 @@
   "site/src/people_screen.Say.change: Change {name}": "Badilisha {name}",
   "site/src/person_dialogs.Say.code_for: Give this to {name}": "Mpe {name} msimbo huu",
   "site/src/report_screen.Say.weighed: Weighed by {name}, {when}": "Mpimaji ni {name}, {when}",
-  "site/src/reweighing_views.Say.witnessed: Witnessed by {name}, {when}": "Shahidi ni {name}, {when}",
-  "site/src/reweighing_views.Say.withdrawn: Withdrawn by {name}, {when}: {reason}": "Umeondolewa na {name}, {when}: {reason}",
+  "site/src/outcome_views.Say.witnessed: Witnessed by {name}, {when}": "Shahidi ni {name}, {when}",
+  "site/src/outcome_views.Say.withdrawn: Withdrawn by {name}, {when}: {reason}": "Umeondolewa na {name}, {when}: {reason}",
   "site/src/report_screen.Say.loads: {count, plural, =0 {No loads} one {# load} other {# loads}} on the scale": "{count, plural, =0 {Hakuna mzigo} one {Mzigo #} other {Mizigo #}} kwenye mizani",
-  "site/src/reweighing_views.Say.objects: {name} objected: {reason}": "{name} amepinga: {reason}",
+  "site/src/outcome_views.Say.objects: {name} objected: {reason}": "{name} amepinga: {reason}",
   "site/src/report_screen.Say.all_shares: The shares add up to {loss}.": "Jumla ya mafungu yote ni {loss}.",
   "site/src/reweighing_views.Say.reweighing: Reweighing {number}": "Upimaji wa {number}",
   "site/src/reweighing_views.Say.about: about {percent}": "takriban {percent}",

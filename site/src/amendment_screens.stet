@@ -1,16 +1,14 @@
 // Every amendment, and one amendment with what people can do about it.
-import icons { Icon }
 import messages { translate }
-import widgets/dialog
 import ../../share/versions { Version }
 import ../../src/amending
 import ../../src/amendment_reports { Report, Subject, Summary }
 import ./amend_dialog { AmendButton, Mistake }
 import ./amendment_views { EffectView, ReplacedBy, WrittenAndRight }
+import ./decision_views { Decision, Wording }
 import ./entry_views { KindIcon }
 import ./layout { Shell }
-import ./reason_dialog { ReasonDialog }
-import ./reweighing_views { Objections, OutcomeBadge, Verdict }
+import ./outcome_views { Objections, OutcomeBadge, Verdict }
 import ./words
 
 table Say                          | text: Literal? {
@@ -74,7 +72,7 @@ view AmendmentScreen(number: Int) at "/amendments/{number}" in Shell {
   </div>
   <EffectView effect={@report.effect}/>
   <Objections objections={@report.objections}/>
-  if @summary.outcome is :waiting { <Decision report={@report}/> }
+  if @summary.outcome is :waiting { <AmendmentDecision report={@report}/> }
   <Verdict outcome={@summary.outcome}/>
   if @report.may_amend {
     <div class="row screen-only">
@@ -91,12 +89,18 @@ fn as_amended(subject: Subject) -> Mistake {
   }
 }
 
-view Decision(report: Report) {
+view AmendmentDecision(report: Report) {
   live number = report.summary.number
-  live offers_objection = report.may_object and not report.has_objected
 
-  <div class="card stack decision">
-    <h2>{translate("This doesn't count yet")}</h2>
+  <Decision
+    wording={wording()}
+    may_witness={report.standing is :may_witness}
+    may_object={report.may_object and not report.has_objected}
+    may_withdraw={report.may_withdraw}
+    on.witness={await Server.amending.witness(@number)}
+    on.object={await Server.amending.object(@number, value)}
+    on.withdraw={await Server.amending.withdraw(@number, value)}
+  >
     match report.standing {
       :is_credited => <p>
         {translate(
@@ -119,66 +123,17 @@ view Decision(report: Report) {
         )}
       </p>
     }
-    if report.standing is :may_witness or @offers_objection {
-      <div class="row">
-        if report.standing is :may_witness { <WitnessButton number={@number}/> }
-        if @offers_objection { <ObjectButton number={@number}/> }
-      </div>
-    }
-    if report.may_withdraw { <div class="row"><WithdrawButton number={@number}/></div> }
-  </div>
+  </Decision>
 }
 
-view WitnessButton(number: Int) {
-  <button
-    class="primary"
-    on.click={
-      question = translate("Is this amendment right?")
-      detail = translate("The weights will change as shown, with your name as its witness.")
-      if await dialog.confirm(question, detail, accept: translate("Yes, it's right")) {
-        await Server.amending.witness(number)
-      }
-    }
-  >
-    <Icon name={icons.eye}/>
-    {translate("Witness this amendment")}
-  </button>
-}
-
-view ObjectButton(number: Int) {
-  var is_asking = false
-
-  <button on.click={@is_asking = true}>{translate("Something is wrong")}</button>
-  if @is_asking {
-    <ReasonDialog
-      title={translate("Object to this amendment")}
-      accept={translate("Object")}
-      on.send={await Server.amending.object(number, value)}
-      on.close={@is_asking = false}
-    >
-      <p class="muted">
-        {translate(
-          "The storekeeper can then withdraw it, but another grower can still witness it."
-        )}
-      </p>
-    </ReasonDialog>
-  }
-}
-
-view WithdrawButton(number: Int) {
-  var is_asking = false
-
-  <button on.click={@is_asking = true}>{translate("Withdraw it")}</button>
-  if @is_asking {
-    <ReasonDialog
-      title={translate("Withdraw this amendment?")}
-      accept={translate("Withdraw")}
-      on.send={await Server.amending.withdraw(number, value)}
-      on.close={@is_asking = false}
-    >
-      <p class="muted">
-        {translate("It will never count, and what's held back can then be sold.")}
-      </p>
-    </ReasonDialog>
+fn wording() -> Wording {
+  Wording {
+    witness: translate("Witness this amendment"),
+    question: translate("Is this amendment right?"),
+    detail: translate("The weights will change as shown, with your name as its witness."),
+    yes: translate("Yes, it's right"),
+    object_title: translate("Object to this amendment"),
+    withdraw_title: translate("Withdraw this amendment?"),
+    withdraw_effect: translate("It will never count, and what's held back can then be sold."),
   }
 }

@@ -1,81 +1,75 @@
-// What people can do about a reweighing that's waiting for a witness.
+// What people can do about a reweighing or an amendment that's waiting for a witness.
 import icons { Icon }
 import messages { translate }
 import widgets/dialog
-import ../../src/entries { Entry }
-import ../../src/reports { Report, Summary }
-import ../../src/witnessing
+import ../../src/lines { Reason }
 import ./reason_dialog { ReasonDialog }
-import ./reweighing_views { entered_in_all, is_large_loss }
-import ./words
 
-table Say                  | text: Literal? {
-  did_you_see(found: Text) | `Did you see the pile weigh {found}?`
+// The words that differ between the two.
+pub data Wording {
+  witness: Text,   // on the button
+  question: Text,  // This and the next two confirm a witness.
+  detail: Text,
+  yes: Text,
+  object_title: Text,
+  withdraw_title: Text,
+  withdraw_effect: Text,
+  withdraw_warning: Text? = none,
 }
 
-Say is translated
-
-pub view Decision(report: Report) {
-  live summary = report.summary
-
+// The children say where the reader stands.
+pub view Decision(
+  wording: Wording,
+  may_witness: Bool,
+  may_object: Bool,
+  may_withdraw: Bool,
+  children: view(),
+  on.witness,
+  on.object: Reason,
+  on.withdraw: Reason,
+) {
   <div class="card stack decision">
     <h2>{translate("This doesn't count yet")}</h2>
-    if is_large_loss(@summary.in_book, @summary.found) {
-      <p class="alert warning">
-        {translate("That's a large loss. Check that no load was missed.")}
-      </p>
-    }
-    if report.standing is :may_witness {
-      <p>
-        {translate(
-          "If you watched the weighing and these figures are right, you can be its witness."
-        )}
-      </p>
+    children()
+    if may_witness or may_object {
       <div class="row">
-        <WitnessButton summary={@summary} entered={report.entered}/>
-        if not report.has_objected { <ObjectButton number={@summary.number}/> }
+        if may_witness {
+          <WitnessButton wording={wording} on.confirm={await on.witness()}/>
+        }
+        if may_object {
+          <ObjectButton wording={wording} on.send={await on.object(value)}/>
+        }
       </div>
-    } else {
-      <p>
-        {translate(
-          "A grower other than the storekeeper has to witness it. Until then, each share is held back from sale."
-        )}
-      </p>
     }
-    if report.may_withdraw {
-      <div class="row"><WithdrawButton number={@summary.number}/></div>
+    if may_withdraw {
+      <div class="row"><WithdrawButton wording={wording} on.send={await on.withdraw(value)}/></div>
     }
   </div>
 }
 
-view WitnessButton(summary: Summary, entered: List<Entry>) {
+view WitnessButton(wording: Wording, on.confirm) {
   <button
     class="primary"
     on.click={
-      question = say(:did_you_see(words.kg(summary.found)))
-      var detail = translate(
-        "The loss will be shared out, with your name as its witness. This can't be undone."
-      )
-      if not entered.is_empty() { detail = "{entered_in_all(entered)} {detail}" }
-      if await dialog.confirm(question, detail, accept: translate("Yes, I saw it")) {
-        await Server.witnessing.witness(summary.number)
+      if await dialog.confirm(wording.question, wording.detail, accept: wording.yes) {
+        await on.confirm()
       }
     }
   >
     <Icon name={icons.eye}/>
-    {translate("I witnessed this")}
+    {wording.witness}
   </button>
 }
 
-view ObjectButton(number: Int) {
+view ObjectButton(wording: Wording, on.send: Reason) {
   var is_asking = false
 
   <button on.click={@is_asking = true}>{translate("Something is wrong")}</button>
   if @is_asking {
     <ReasonDialog
-      title={translate("Object to this reweighing")}
+      title={wording.object_title}
       accept={translate("Object")}
-      on.send={await Server.witnessing.object(number, value)}
+      on.send={await on.send(value)}
       on.close={@is_asking = false}
     >
       <p class="muted">
@@ -87,23 +81,19 @@ view ObjectButton(number: Int) {
   }
 }
 
-view WithdrawButton(number: Int) {
+view WithdrawButton(wording: Wording, on.send: Reason) {
   var is_asking = false
 
   <button on.click={@is_asking = true}>{translate("Withdraw it")}</button>
   if @is_asking {
     <ReasonDialog
-      title={translate("Withdraw this reweighing?")}
+      title={wording.withdraw_title}
       accept={translate("Withdraw")}
-      on.send={await Server.witnessing.withdraw(number, value)}
+      on.send={await on.send(value)}
       on.close={@is_asking = false}
     >
-      <p class="muted">{translate("It will never count, and the pile can be weighed again.")}</p>
-      <p class="alert warning">
-        {translate(
-          "The shares that are held back can then be sold, and deliveries made since will share the next loss."
-        )}
-      </p>
+      <p class="muted">{wording.withdraw_effect}</p>
+      if wording.withdraw_warning is some(warning) { <p class="alert warning">{warning}</p> }
     </ReasonDialog>
   }
 }

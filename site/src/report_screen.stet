@@ -5,12 +5,11 @@ import extra/data_table { Query }
 import ../../src/entries { Entry }
 import ../../src/reports { NamedShare, Report, RevisedShare, Revision }
 import ./amend_dialog { AmendButton }
-import ./decision_views { Decision }
 import ./entry_views { ChangeOf, What }
 import ./layout { Shell }
-import ./reweighing_views {
-  Figures, Objections, OutcomeBadge, RevisedSum, RevisionBadge, ReworkedBy, ShareSum, Verdict,
-}
+import ./outcome_views { Objections, OutcomeBadge, Verdict }
+import ./reweighing_decision { ReweighingDecision }
+import ./reweighing_views { Figures, RevisedSum, RevisionBadge, ReworkedBy, ShareSum }
 import ./words
 
 table Say                         | text: Literal? {
@@ -49,7 +48,7 @@ view ReportScreen(number: Int) at "/reweighings/{number}" in Shell {
   </div>
   if not @report.entered.is_empty() { <Entered entries={@report.entered}/> }
   <Objections objections={@report.objections}/>
-  if @summary.outcome is :waiting { <Decision report={@report}/> }
+  if @summary.outcome is :waiting { <ReweighingDecision report={@report}/> }
   <Verdict outcome={@summary.outcome}/>
   if @report.may_amend {
     <div class="row screen-only">

@@ -1,7 +1,6 @@
-// The parts of a reweighing that several screens show. An amendment is decided in the same way.
+// The parts of a reweighing that several screens show.
 import messages { translate }
 import ../../share/kilograms { Kg }
-import ../../src/decisions { Objection, Outcome }
 import ../../src/entries { Entry }
 import ../../src/reports { NamedShare, RevisedShare, Summary }
 import ./words
@@ -11,9 +10,6 @@ table Say                                         | text: Literal? {
   part_of_pile(had: Text, pile: Text, part: Text) | `{had} of {pile} is {part} of the pile, so it bears {part} of the loss.`
   about(percent: Text)                            | `about {percent}`
   entered(count: Int, change: Text)               | `{count, plural, one {# entry was} other {# entries were}} recorded during the weighing, with a net change of {change}.`
-  witnessed(name: Text, when: Text)               | `Witnessed by {name}, {when}`
-  withdrawn(name: Text, when: Text, reason: Text) | `Withdrawn by {name}, {when}: {reason}`
-  objects(name: Text, reason: Text)               | `{name} objected: {reason}`
   reworked_by(number: Int)                        | `Reworked by amendment {number}`
   oversold_here(weight: Text)                     | `{weight} had been oversold, so this weight was put at zero.`
   borne_here(weight: Text)                        | `{weight} of this share is borne for others who had oversold.`
@@ -27,14 +23,6 @@ pub fn entered_in_all(entered: [Entry]) -> Text {
   say(:entered(entered.size, words.change(entered.sum(entry => entry.change))))
 }
 
-pub view OutcomeBadge(outcome: Outcome) {
-  match outcome {
-    :waiting => <span class="badge warning">{translate("Waiting for a witness")}</span>
-    :witnessed(..) => <span class="badge success">{translate("Witnessed")}</span>
-    :withdrawn(..) => <span class="badge">{translate("Withdrawn")}</span>
-  }
-}
-
 pub view RevisionBadge(summary: Summary) {
   if summary.revision is some(revision) {
     <span class="badge warning">
@@ -45,22 +33,6 @@ pub view RevisionBadge(summary: Summary) {
 
 pub view ReworkedBy(number: Int) {
   <a class="mark" href="/amendments/{number}">{say(:reworked_by(number))}</a>
-}
-
-pub view Objections(objections: List<Objection>) {
-  for objection in objections {
-    <p class="alert danger">{say(:objects(objection.name, objection.reason))}</p>
-  }
-}
-
-pub view Verdict(outcome: Outcome) {
-  match outcome {
-    :waiting => {}
-    :witnessed(by, at) => <p class="alert success">{say(:witnessed(by, words.moment(at)))}</p>
-    :withdrawn(by, at, reason) => <p class="alert">
-      {say(:withdrawn(by, words.moment(at), reason))}
-    </p>
-  }
 }
 
 // What the book said, what the scale said, and the difference. That's only a loss once it's final.

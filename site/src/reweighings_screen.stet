@@ -3,11 +3,12 @@ import icons { Icon }
 import messages { translate }
 import router
 import ../../src/account
-import ../../src/scale
 import ../../src/reports { Summary }
+import ../../src/scale
 import ./entry_views { KindIcon }
 import ./layout { Shell }
-import ./reweighing_views { OutcomeBadge, RevisionBadge }
+import ./outcome_views { OutcomeBadge }
+import ./reweighing_views { RevisionBadge }
 import ./words
 
 view ReweighingsScreen() at "/reweighings" in Shell {

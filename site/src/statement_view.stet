@@ -7,7 +7,8 @@ import ./amendment_views { ReplacedBy, WrittenAndRight }
 import ./chart { Chart }
 import ./entry_views { ChangeOf, What }
 import ./hero { Breakdown, Hero }
-import ./reweighing_views { OutcomeBadge, RevisedSum, ReworkedBy, ShareSum }
+import ./outcome_views { OutcomeBadge }
+import ./reweighing_views { RevisedSum, ReworkedBy, ShareSum }
 import ./words
 
 table Say                                     | text: Literal? {
