@@ -1,6 +1,5 @@
 // Reweighings, as every member is shown them.
 import calls
-import fields
 import server/backend { User }
 import server/store
 import ../share/kilograms { Amount, Kg, Weight }
@@ -34,13 +33,9 @@ pub data Summary {
 
 pub data NamedShare { key grower_id: Text, name: Text, had: Weight, loss: Weight, left: Kg }
 
-pub NamedShare is fields.Fields
-
 // If `had` is below zero she had oversold, and `borne` is the part of `loss` that's due to others
 // who had.
 pub data RevisedShare { key grower_id: Text, name: Text, had: Kg, loss: Kg, borne: Kg, left: Kg }
-
-pub RevisedShare is fields.Fields
 
 pub data Report {
   summary: Summary,

@@ -1,9 +1,11 @@
 // One reweighing: what it found, who witnessed it, and everyone's share.
+import fields
 import locale
 import messages { translate }
 import extra/data_table { Query }
+import ../../share/kilograms { Kg }
 import ../../src/entries { Entry }
-import ../../src/reports { NamedShare, Report, RevisedShare, Revision }
+import ../../src/reports { Report, RevisedShare, Revision }
 import ./amend_dialog { AmendButton }
 import ./entry_views { ChangeOf, What }
 import ./layout { Shell }
@@ -106,20 +108,15 @@ view EnteredCell(entry: Entry, field: Text) {
   }
 }
 
-fn share_columns() -> List<data_table.Column> {
-  [
-    data_table.column("name", translate("Grower")),
-    data_table.column("had", translate("Had")),
-    data_table.column("loss", translate("Share")),
-    data_table.column("left", translate("Left")),
-  ]
-}
-
 view Shares(report: Report) {
   live is_reworked = report.summary.revision is not none
-  live columns = share_columns()
-  live table =
-    data_table.table(report.shares, share => share.grower_id, @columns, default_sort: "name")
+  live rows = report.shares.map(it => Row {
+    id: it.grower_id,
+    name: it.name,
+    had: it.had,
+    loss: it.loss,
+    left: it.left,
+  })
 
   <section class="stack">
     <h2>{translate("Your share")}</h2>
@@ -137,15 +134,7 @@ view Shares(report: Report) {
   <section class="stack">
     <h2>{translate("Everyone's shares, in kg")}</h2>
     if @is_reworked { <h3>{translate("As first witnessed")}</h3> }
-    <data_table.Table
-      table={@table}
-      label={translate("Shares")}
-      cards={false}
-      cell={ShareCell}
-      class="fits"
-    />
-    if @table.page_count > 1 { <data_table.Footer table={@table}/> }
-    <p class="muted">{say(:all_shares(words.kg(report.shares.sum(share => share.loss))))}</p>
+    <ShareTable rows={@rows} label={translate("Shares")}/>
   </section>
 }
 
@@ -153,34 +142,48 @@ view NoShare() {
   <p class="muted">{translate("You had no seaweed in this pile, so you bear none of its loss.")}</p>
 }
 
-view ShareCell(share: NamedShare, field: Text) {
-  match field {
-    "name" => <a href="/growers/{share.grower_id}">{share.name}</a>
-    "had" => "{words.figure(share.had)}"
-    "loss" => <span class="change change-loss">{words.figure(share.loss)}</span>
-    else => "{words.figure(share.left)}"
-  }
-}
-
 view RevisedShares(shares: List<RevisedShare>) {
-  live columns = share_columns()
-  live table = data_table.table(shares, share => share.grower_id, @columns, default_sort: "name")
+  live rows = shares.map(it => Row {
+    id: it.grower_id,
+    name: it.name,
+    had: it.had,
+    loss: it.loss,
+    left: it.left,
+  })
+
   live borne = shares.sum(share => share.borne)
 
   <div class="stack revised">
     <h3>{translate("As reworked")}</h3>
-    <data_table.Table table={@table} label={translate("As reworked")} cards={false} class="fits">
-      view cell(share, field) {
-        match field {
-          "name" => <a href="/growers/{share.grower_id}">{share.name}</a>
-          "had" => "{words.figure(share.had)}"
-          "loss" => <span class="change change-loss">{words.figure(share.loss)}</span>
-          else => "{words.figure(share.left)}"
-        }
-      }
-    </data_table.Table>
-    if @table.page_count > 1 { <data_table.Footer table={@table}/> }
-    <p class="muted">{say(:all_shares(words.kg(shares.sum(share => share.loss))))}</p>
+    <ShareTable rows={@rows} label={translate("As reworked")}/>
     if @borne > 0 { <p class="muted">{say(:all_borne(words.kg(@borne)))}</p> }
   </div>
+}
+
+// One grower's share, as first witnessed or as reworked.
+data Row { id: Text, name: Text, had: Kg, loss: Kg, left: Kg }
+
+Row is fields.Fields
+
+view ShareTable(rows: List<Row>, label: Str) {
+  live columns = [
+    data_table.column("name", translate("Grower")),
+    data_table.column("had", translate("Had")),
+    data_table.column("loss", translate("Share")),
+    data_table.column("left", translate("Left")),
+  ]
+  live table = data_table.table(rows, row => row.id, @columns, default_sort: "name")
+
+  <data_table.Table table={@table} label={label} cards={false} cell={ShareCell} class="fits"/>
+  if @table.page_count > 1 { <data_table.Footer table={@table}/> }
+  <p class="muted">{say(:all_shares(words.kg(rows.sum(row => row.loss))))}</p>
+}
+
+view ShareCell(row: Row, field: Text) {
+  match field {
+    "name" => <a href="/growers/{row.id}">{row.name}</a>
+    "had" => "{words.figure(row.had)}"
+    "loss" => <span class="change change-loss">{words.figure(row.loss)}</span>
+    else => "{words.figure(row.left)}"
+  }
 }

@@ -2,6 +2,7 @@
 // gets all of it.
 import messages { translate }
 import extra/data_table { Query }
+import ../../src/decisions { Outcome }
 import ../../src/statements { AmendmentEffect, Effect, Statement, StatementLine }
 import ./amendment_views { ReplacedBy, WrittenAndRight }
 import ./chart { Chart }
@@ -37,7 +38,7 @@ pub view StatementView(statement: Statement, label: Str, has_print_button: Bool 
   } else {
     <Breakdown totals={statement.totals} weight={statement.weight}/>
     if not statement.amendments.is_empty() { <Amendments effects={statement.amendments}/> }
-    <Effects effects={statement.effects}/>
+    <Reweighings effects={statement.effects}/>
     <Chart days={statement.days}/>
     <Lines
       lines={statement.lines}
@@ -53,39 +54,58 @@ fn held_back(statement: Statement) -> Text {
   if is_amending { say(:held_for_amendment(share, free)) } else { say(:held_back(share, free)) }
 }
 
-const effects_at_first = 4
-
 view Amendments(effects: List<AmendmentEffect>) {
-  var shows_all = false
-
   <section class="stack amendments">
     <h2>{translate("What each amendment changed")}</h2>
-    <div class="effects">
-      for i, effect in effects key effect.summary.number {
-        <AmendmentCard effect={effect} class.paper-only={not @shows_all and i >= effects_at_first}/>
+    <Cards count={effects.size} show_all={translate("Show all the amendments")}>
+      view cards(on_screen) {
+        for i, effect in effects key effect.summary.number {
+          <AmendmentCard effect={effect} class.paper-only={i >= on_screen}/>
+        }
       }
-    </div>
-    if not @shows_all and effects.size > effects_at_first {
-      <button class="screen-only" on.click={@shows_all = true}>
-        {translate("Show all the amendments")}
-      </button>
-    }
+    </Cards>
   </section>
+}
+
+view Reweighings(effects: List<Effect>) {
+  <section class="stack">
+    <h2>{translate("What each reweighing changed")}</h2>
+    if effects.is_empty() {
+      <p class="muted">{translate("No reweighing has touched this seaweed yet.")}</p>
+    }
+    <Cards count={effects.size} show_all={say(:show_all(effects.size))}>
+      view cards(on_screen) {
+        for i, effect in effects key effect.summary.number {
+          <ReweighingCard effect={effect} class.paper-only={i >= on_screen}/>
+        }
+      }
+    </Cards>
+  </section>
+}
+
+const cards_at_first = 4
+
+// `cards` draws them all, and is told how many belong on the screen.
+view Cards(count: Int, show_all: Str, cards: view(Int)) {
+  var shows_all = false
+  live on_screen = if @shows_all { count } else { cards_at_first }
+
+  <div class="effects">cards(@on_screen)</div>
+  if count > @on_screen {
+    <button class="screen-only" on.click={@shows_all = true}>{show_all}</button>
+  }
 }
 
 view AmendmentCard(effect: AmendmentEffect, ...article) {
   live summary = effect.summary
 
   <article class="card stack" class.decision={@summary.outcome is :waiting} ...>
-    <div>
-      <div class="row">
-        <h3>
-          <a href="/amendments/{@summary.number}">{amendment_views.title(@summary.number)}</a>
-        </h3>
-        <span class="end"><OutcomeBadge outcome={@summary.outcome}/></span>
-      </div>
-      <p class="muted">"{words.day(@summary.at)}. {amendment_views.topic(@summary.subject)}."</p>
-    </div>
+    <CardHeading
+      to="/amendments/{@summary.number}"
+      title={amendment_views.title(@summary.number)}
+      outcome={@summary.outcome}
+      caption="{words.day(@summary.at)}. {amendment_views.topic(@summary.subject)}."
+    />
     <WrittenAndRight subject={@summary.subject}/>
     <p>{say(:from_to(words.kg(effect.account.before), words.kg(effect.account.after)))}</p>
     if effect.account.oversold != effect.account.oversold_before {
@@ -95,40 +115,16 @@ view AmendmentCard(effect: AmendmentEffect, ...article) {
   </article>
 }
 
-view Effects(effects: List<Effect>) {
-  var shows_all = false
-
-  <section class="stack">
-    <h2>{translate("What each reweighing changed")}</h2>
-    if effects.is_empty() {
-      <p class="muted">{translate("No reweighing has touched this seaweed yet.")}</p>
-    }
-    <div class="effects">
-      for i, effect in effects key effect.summary.number {
-        <EffectCard effect={effect} class.paper-only={not @shows_all and i >= effects_at_first}/>
-      }
-    </div>
-    if not @shows_all and effects.size > effects_at_first {
-      <button class="screen-only" on.click={@shows_all = true}>
-        {say(:show_all(effects.size))}
-      </button>
-    }
-  </section>
-}
-
-view EffectCard(effect: Effect, ...article) {
+view ReweighingCard(effect: Effect, ...article) {
   live summary = effect.summary
 
   <article class="card stack" class.decision={@summary.outcome is :waiting} ...>
-    <div>
-      <div class="row">
-        <h3>
-          <a href="/reweighings/{@summary.number}">{reweighing_views.title(@summary.number)}</a>
-        </h3>
-        <span class="end"><OutcomeBadge outcome={@summary.outcome}/></span>
-      </div>
-      <p class="muted">{say(:pile_lost(words.day(@summary.at), words.kg(@summary.loss)))}</p>
-    </div>
+    <CardHeading
+      to="/reweighings/{@summary.number}"
+      title={reweighing_views.title(@summary.number)}
+      outcome={@summary.outcome}
+      caption={say(:pile_lost(words.day(@summary.at), words.kg(@summary.loss)))}
+    />
     if effect.revised is not none { <h4>{translate("As first witnessed")}</h4> }
     <ShareSum summary={@summary} share={effect.share}/>
     if effect.revised is some(share) and @summary.revision is some(revision) {
@@ -136,6 +132,16 @@ view EffectCard(effect: Effect, ...article) {
       <RevisedSum share={share}/>
     }
   </article>
+}
+
+view CardHeading(to: Href, title: Str, outcome: Outcome, caption: Str) {
+  <div>
+    <div class="row">
+      <h3><a href={to}>{title}</a></h3>
+      <span class="end"><OutcomeBadge outcome={outcome}/></span>
+    </div>
+    <p class="muted">{caption}</p>
+  </div>
 }
 
 view Lines(lines: List<StatementLine>, proceeds: Int, has_print_button: Bool) {
