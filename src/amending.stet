@@ -7,6 +7,7 @@ import ./amendments { Account, Amendment, Figures, Proposal, Reworked }
 import ./book
 import ./decisions
 import ./lines { Reason }
+import ./old_amendments
 import ./reweighings { Status }
 import ./reworking
 import ./state { State }
@@ -23,7 +24,12 @@ export mutation witness(edit db: State, edit tx: Tx, number: Int) {
   proposal = still_waiting(db, number)
   access.check_amendment_witness(db, tx, proposal)
   if db.waiting() is not none { panic("only one thing waits at a time") }
-  changed = reworking.changed_reweighings(db, proposal)
+  reworked = reworking.rework(db, proposal.fix, proposal.last_line) catch _ {
+    panic("it was reworked as it was proposed, and that much of the book can't have changed")
+  }
+
+  old_amendments.check_up_to_date(db, proposal, reworked)
+  changed = reworking.changed_reweighings(db, reworked)
   keep_reworked(edit db.reworked, number, changed)
 
   // This comes before the lines, since it frees what was held back.

@@ -10,6 +10,7 @@ import ./amendment_reports { Effect, Subject }
 import ./amendments { Account, Amendment, EntryFix, Fix, Origin, Proposal, Way }
 import ./corrections
 import ./lines { Deal, Line, Reason }
+import ./overselling
 import ./reworking
 import ./scale
 import ./state { State }
@@ -92,31 +93,13 @@ fn accounts_for(db: State, fix: Fix) -> List<Account> {
       oversold_before: amended?.totals_of(grower_id).oversold else 0,
     }
 
-    if fix.changes_entry_of(grower_id) { check_not_more_oversold(db, account) }
+    if fix.changes_entry_of(grower_id) { overselling.check_not_more_oversold(db, account) }
     is_in_the_book = account.before > 0 or account.oversold_before > 0 or sums != Totals {}
     if is_in_the_book or fix.changes_entry_of(grower_id) { accounts.push(account) }
   }
 
-  reworking.check_covered(db, book, db.lines.size())
+  overselling.check_covered(db, book)
   accounts
-}
-
-fn check_not_more_oversold(db: State, account: Account) {
-  oversold = account.totals.oversold
-  if oversold <= account.oversold_before { return }
-
-  // If an earlier build worked out the last amendment, any reworking may find her more oversold.
-  unamended = reworking.rework(db, none, db.lines.size()).totals[account.grower_id].oversold
-  already = max(account.oversold_before, unamended)
-  if oversold <= already { return }
-  refusal = if already == 0 {
-    calls.invalid("\{name} would have oversold \{amount} kg.")
-  } else {
-    calls.invalid("\{name} would have oversold \{amount} kg, which is \{more} kg more than now.")
-      .with_value("more", "{oversold - already}")
-  }
-
-  fail refusal.with_value("name", db.name_of(account.grower_id)).with_value("amount", "{oversold}")
 }
 
 fn fix_for(db: State, request: Request) -> Fix {

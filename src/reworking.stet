@@ -1,7 +1,7 @@
 // Going through the whole book again, as if it had been written with its amendments.
 import calls { CallError }
 import ../share/kilograms { Kg, Weight, most }
-import ./amendments { EntryFix, Figures, Fix, Origin, Proposal, ReworkedShare }
+import ./amendments { EntryFix, Figures, Fix, Origin, ReworkedShare }
 import ./reweighings { Finding }
 import ./state { State }
 import ./stops { Part, Stock }
@@ -23,6 +23,7 @@ fn Fixes.add(edit self, fix: Fix) {
 
 // Both maps have every member, in the order of their ids, which decides a tie in a split.
 pub data Reworking {
+  last_line: Int,
   totals: Map<Text, Totals>,
   stocks: Map<Text, Stock>,
   reweighings: List<(Int, Figures)> = [],
@@ -43,6 +44,7 @@ pub fn rework(db: State, fix: Fix?, last_line: Int) -> Reworking {
 
   members = db.names.all().keys()
   var book = Reworking {
+    last_line,
     totals: Map.of(members, id => (copy id, Totals {})),
     stocks: Map.of(members, id => (copy id, Stock {})),
   }
@@ -69,30 +71,6 @@ pub fn rework(db: State, fix: Fix?, last_line: Int) -> Reworking {
   }
 
   book
-}
-
-// Refuses a reworked book whose last fix adds to what the stakes can't cover. An earlier build's
-// amendments may have left some already, which is no excuse for more at another stop.
-pub fn check_covered(db: State, book: Reworking, last_line: Int) {
-  amount = book.uncovered.sum(it => it)
-  if amount == 0 { return }
-  var more: Kg = 0
-  for i, already in rework(db, none, last_line).uncovered {
-    more += max(book.uncovered[i] - already, 0)
-  }
-
-  if more == 0 { return }
-  refusal = if more == amount {
-    calls.invalid(
-      "\{amount} kg of what would have been oversold can't be covered. Too little seaweed had stayed in the store since the reweighing before."
-    )
-  } else {
-    calls.invalid(
-      "\{amount} kg of what would have been oversold can't be covered, and this amendment adds \{more} kg of that. Too little seaweed had stayed in the store since the reweighing before."
-    ).with_value("more", "{more}")
-  }
-
-  fail refusal.with_value("amount", "{amount}")
 }
 
 fn stops_in_order(db: State, fixes: Fixes, last_line: Int) -> List<Stop> {
@@ -191,29 +169,13 @@ fn impossible(occasion: Occasion) -> CallError {
   }
 }
 
-// The reweighings whose figures a waiting amendment changes, with their new ones. Refuses one that
-// an earlier build proposed, unless this one would have proposed the same.
-pub fn changed_reweighings(db: State, proposal: Proposal) -> List<(Int, Figures)> {
-  book = rework(db, proposal.fix, proposal.last_line) catch _ {
-    panic("it was reworked as it was proposed, and that much of the book can't have changed")
-  }
-
-  check_covered(db, book, proposal.last_line) catch _ { fail out_of_date() }
-  if proposal.accounts.any(account => account.totals != book.totals[account.grower_id]) {
-    fail out_of_date()
-  }
-
+// The reweighings whose saved figures differ from a reworked book's, with their new ones.
+pub fn changed_reweighings(db: State, book: Reworking) -> List<(Int, Figures)> {
   book.reweighings.filter(((number, figures)) => {
     figures
       != (db.reworked.get(number)?.figures
         else db.reweighings.read(number, row => as_witnessed(row.finding)))
   })
-}
-
-fn out_of_date() -> CallError {
-  calls.invalid(
-    "This amendment was worked out by the old rule for overselling. The storekeeper has to withdraw it and propose it again."
-  )
 }
 
 fn as_witnessed(finding: Finding) -> Figures {

@@ -114,12 +114,7 @@ fn bear(stocks: [Stock]) -> List<Int> {
   }
 
   (oversold, stayed) = (oversold_in(stocks), stocks.map(stock => stock.stayed.units))
-
-  // The weights still have to add up to what's in the store, so the rest falls on what's left.
-  if oversold > stayed.sum() {
-    rest = split(oversold - stayed.sum(), left_after(stocks, stayed))
-    return List.filled_by(stocks.size, i => stayed[i] + rest[i])
-  }
+  if oversold > stayed.sum() { return bear_uncovered(stocks, stayed, oversold) }
 
   // A stake that has already borne something may be too large for the seaweed that's behind it.
   shares = split(oversold, stocks.map(stock => stock.stake.units))
@@ -128,6 +123,14 @@ fn bear(stocks: [Stock]) -> List<Int> {
   }
 
   shares
+}
+
+// What has stayed bears all that it can, and the rest falls on what's left, so that the weights
+// still add up. A new store never saves this: it only lets reworking go on to the end, where
+// `overselling.check_covered` refuses the amendment. old_amendments.stet has the exception.
+fn bear_uncovered(stocks: [Stock], stayed: [Int], oversold: Int) -> List<Int> {
+  rest = split(oversold - stayed.sum(), left_after(stocks, stayed))
+  List.filled_by(stocks.size, i => stayed[i] + rest[i])
 }
 
 fn left_after(stocks: [Stock], borne: [Int]) -> List<Int> {

@@ -128,7 +128,7 @@ test "covering what an old amendment left at one stop excuses nothing uncovered 
   var reworked = reworking.rework(db, none, db.lines.size())
   expect reworked.uncovered == [0, 20, 0]
   reworked.uncovered = [0, 0, 5]
-  expect reworking.check_covered(db, reworked, db.lines.size()) fails e
+  expect overselling.check_covered(db, reworked) fails e
     and e.message.starts_with("5.00 kg of what")
 }
 
