@@ -74,6 +74,7 @@ pub fn Proposal.loss_of(self, grower_id: Str) -> Kg {
 
 pub data Amendment { proposal: Proposal, status: Status = :waiting }
 
+// One grower's share of a reweighing in the reworked book, as it's saved.
 pub data ReworkedShare { grower_id: Text, part: Part }
 
 // A reweighing's figures, with a share for each grower who had anything or had oversold.

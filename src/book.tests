@@ -392,7 +392,7 @@ fn Model.compare_statements(self, store: Village) {
     expect sums.delivered.units == changes.sum(change => max(change, 0))
     expect sums.sold.units == changes.sum(change => max(-change, 0))
     expect sums.oversold.units == retold.oversold[i] and sums.borne.units == retold.borne[i]
-    expect sums.lost == statement.effects.sum(effect => match effect.revised {
+    expect sums.lost == statement.effects.sum(effect => match effect.reworked {
       some(share) => share.loss - share.borne
       none => effect.share.loss
     })

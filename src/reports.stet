@@ -1,5 +1,6 @@
 // Reweighings, as every member is shown them.
 import calls
+import json { Json }
 import server/backend { User }
 import server/store
 import ../share/kilograms { Amount, Kg, Weight }
@@ -13,7 +14,7 @@ import ./shares { Share }
 import ./state { State }
 
 // A reweighing's figures in the amended book.
-pub data Revision {
+pub data ReworkedFigures {
   reworked_by: Int,  // the last amendment that changed them
   amended_by: Int?,  // the last that changed what the scale showed
   in_book: Weight,
@@ -28,14 +29,24 @@ pub data Summary {
   found: Weight,
   loss: Kg,
   outcome: Outcome,
-  revision: Revision?,
+  reworked: ReworkedFigures?,
 }
+
+// A page that's already open would be refused if a reply's names changed, so these keep theirs.
+pub Summary is Json { reworked as "revision" }
 
 pub data NamedShare { key grower_id: Text, name: Text, had: Weight, loss: Weight, left: Kg }
 
-// If `had` is below zero she had oversold, and `borne` is the part of `loss` that's due to others
-// who had.
-pub data RevisedShare { key grower_id: Text, name: Text, had: Kg, loss: Kg, borne: Kg, left: Kg }
+// The same for a ReworkedShare. If `had` is below zero she had oversold, and `borne` is the part of
+// `loss` that's due to others who had.
+pub data NamedReworkedShare {
+  key grower_id: Text,
+  name: Text,
+  had: Kg,
+  loss: Kg,
+  borne: Kg,
+  left: Kg,
+}
 
 pub data Report {
   summary: Summary,
@@ -44,13 +55,18 @@ pub data Report {
   entered: List<Entry>,  // while the pile was on the scale, oldest first
   shares: List<NamedShare>,
   own_share: NamedShare?,
-  revised_shares: List<RevisedShare>,
-  own_revised_share: RevisedShare?,
+  reworked_shares: List<NamedReworkedShare>,
+  own_reworked_share: NamedReworkedShare?,
   objections: List<Objection>,
   has_objected: Bool,
   standing: Standing,
   may_withdraw: Bool,
   may_amend: Bool,
+}
+
+pub Report is Json {
+  reworked_shares as "revised_shares"
+  own_reworked_share as "own_revised_share"
 }
 
 // Newest first.
@@ -80,7 +96,8 @@ export query one(user: User, db: State, number: Int) -> Report {
   reweighing = db.reweighings.get(number) else fail calls.not_found("There's no such reweighing.")
   finding = reweighing.finding
   shares = finding.shares.map(share => named(db, share))
-  revised_shares = (db.reworked.get(number)?.figures.shares else []).map(it => revised(db, it))
+  reworked_shares =
+    (db.reworked.get(number)?.figures.shares else []).map(it => named_reworked(db, it))
   start = finding.lines_before else earliest_start(db.lines, db.reweighings, number, finding)
   during = lines_between(db.lines, start, finding.last_line)
   entered = during.map(((line_number, line)) => entries.entry(db, user, line_number, line))
@@ -98,8 +115,8 @@ export query one(user: User, db: State, number: Int) -> Report {
     entered,
     own_share: shares.first_where(share => share.grower_id == user.id),
     shares,
-    own_revised_share: revised_shares.first_where(share => share.grower_id == user.id),
-    revised_shares,
+    own_reworked_share: reworked_shares.first_where(share => share.grower_id == user.id),
+    reworked_shares,
     objections: decisions.objections(db, :reweighing, number),
     has_objected: db.objections.has((number, user.id)),
     standing: access.standing(db, user.id, user.role, finding),
@@ -144,8 +161,8 @@ pub fn named(db: State, share: Share) -> NamedShare {
   }
 }
 
-pub fn revised(db: State, share: ReworkedShare) -> RevisedShare {
-  RevisedShare {
+pub fn named_reworked(db: State, share: ReworkedShare) -> NamedReworkedShare {
+  NamedReworkedShare {
     grower_id: share.grower_id,
     name: db.name_of(share.grower_id),
     had: share.part.had,
@@ -164,12 +181,16 @@ pub fn summary(db: State, number: Int, reweighing: Reweighing) -> Summary {
     found: finding.found,
     loss: finding.in_book - finding.found,
     outcome: decisions.outcome(db, reweighing.status),
-    revision: revision(db.reworked, db.amendments, number),
+    reworked: reworked_figures(db.reworked, db.amendments, number),
   }
 }
 
-fn revision(reworked: store.Table<Int, Reworked>, all: Amendments, number: Int) -> Revision? {
-  reworked.read(number, row => Revision {
+fn reworked_figures(
+  reworked: store.Table<Int, Reworked>,
+  all: Amendments,
+  number: Int,
+) -> ReworkedFigures? {
+  reworked.read(number, row => ReworkedFigures {
     reworked_by: row.amendment,
     amended_by: amendments.last_of_figure(all, number)?.0,
     in_book: row.figures.in_book,

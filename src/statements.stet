@@ -1,6 +1,7 @@
 // One grower's page of the book.
 import calls
 import fields
+import json { Json }
 import server/backend { Now, User }
 import server/store
 import ../share/kilograms { Kg, Weight }
@@ -9,7 +10,7 @@ import ./amendments { Account, Amendment, Amendments, Reworked, ReworkedShare }
 import ./entries { Entry }
 import ./history { Day }
 import ./lines { Line, Lines }
-import ./reports { NamedShare, RevisedShare, Summary }
+import ./reports { NamedShare, NamedReworkedShare, Summary }
 import ./reweighings { Reweighing }
 import ./sales
 import ./shares { Share }
@@ -23,9 +24,11 @@ pub StatementLine is fields.Fields
 
 // What one reweighing did to this grower's weight, or will do once it's witnessed. If it's been
 // reworked she has both shares, even if she had nothing in one of them.
-pub data Effect { summary: Summary, share: NamedShare, revised: RevisedShare? }
+pub data Effect { summary: Summary, share: NamedShare, reworked: NamedReworkedShare? }
 
-// Likewise for an amendment.
+pub Effect is Json { reworked as "revised" }  // as in reports.stet
+
+// What one amendment did to her weight, or will do.
 pub data AmendmentEffect { summary: amendment_reports.Summary, account: NamedAccount }
 
 // The effects, the amendments and the lines are newest first.
@@ -73,7 +76,7 @@ pub fn effects_of(db: State, grower_id: Str) -> List<Effect> {
     summary: db.reweighings.read(shared.number, row => reports.summary(db, shared.number, row))
       else panic("a reweighing is never removed"),
     share: reports.named(db, shared.share),
-    revised: shared.reworked.map(it => reports.revised(db, it)),
+    reworked: shared.reworked.map(it => reports.named_reworked(db, it)),
   })
 }
 

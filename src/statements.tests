@@ -13,8 +13,8 @@ import ./villagers { Member }
 
 // Her share of each reweighing, oldest first, and then as it's been reworked.
 fn Member.shares(self) -> List<Text> {
-  @statement().effects.reversed().map(effect => match effect.revised {
-    some(revised) => "{effect.share.loss} → {revised.loss}"
+  @statement().effects.reversed().map(effect => match effect.reworked {
+    some(reworked) => "{effect.share.loss} → {reworked.loss}"
     none => "{effect.share.loss}"
   })
 }
@@ -54,11 +54,24 @@ test "an old line keeps its figure, and is marked with the last amendment to cha
     expect loss.change == -15 and loss.reworked_by == 1 and next_loss.reworked_by == 2
 
     [later, earlier] = store.asha.client.send(Server.reports.list()) else panic("there are two")
-    expect earlier.revision is some(it) and it.reworked_by == 1 and it.amended_by is none
+    expect earlier.reworked is some(it) and it.reworked_by == 1 and it.amended_by is none
     expect later.found == 90
-      and later.revision is some(it)
+      and later.reworked is some(it)
       and it.amended_by == 2
       and it.found == 100
+  })
+}
+
+test "replies keep the names that an earlier page reads a reworked reweighing by" with scenarios {
+  play(() => {
+    store = with_the_wrong_name()
+    store.amend(:scale(1, 190))
+    asha = store.asha.client
+    expect asha.post_call(Server.statements.own()).body.contains(`"revised":`)
+    report = asha.post_call(Server.reports.one(1)).body
+    for name in [`"revision":`, `"revised_shares":`, `"own_revised_share":`] {
+      expect report.contains(name)
+    }
   })
 }
 
@@ -95,7 +108,7 @@ test "what was oversold by a reweighing is borne as part of its shares" with sce
       store.propose(:forgotten(1, :delivery, version(store.zuhura, 50)))
     )
     expect store.asha.shares() == ["4.00 → 16.00", "0.00 → 0.00"]
-    expect store.asha.statement().effects[0].revised?.had == -12
+    expect store.asha.statement().effects[0].reworked?.had == -12
     expect store.bimkubwa.shares() == ["4.00 → 16.00", "12.00 → 14.00"]
     expect store.bimkubwa.sum() == "100.00 - 0.00 - 26.00 + 0.00 - 4.00 = 70.00"
   })

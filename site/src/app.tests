@@ -96,7 +96,7 @@ test "an amendment fits a small phone, in either language" with scenarios, test_
 
 fn expect_to_fit(tab: BrowserTab, outermost: Str) {
   expect not tab.overflows_horizontally(css(outermost))
-  for table in [".affected .fits", ".to-settle .fits", ".revised .fits", "main > .fits"] {
+  for table in [".affected .fits", ".to-settle .fits", ".reworked .fits", "main > .fits"] {
     if tab.count(css(table)) > 0 { expect not tab.overflows_horizontally(css(table)) }
   }
 }

@@ -130,7 +130,7 @@ test "a statement has each share as first witnessed and as reworked, on paper to
     for is_printing in [false, true] {
       tab.set_printing(is_printing)
       expect tab.texts(css(".breakdown dd")) == ["50.00 kg", "0.00 kg", "−12.00 kg", "38.00 kg"]
-      expect tab.texts(css(".share .dried dd, .revised-share .dried dd"))
+      expect tab.texts(css(".share .dried dd, .reworked-share .dried dd"))
         == ["−29.23 kg", "−9.50 kg", "−353.85 kg", "−2.50 kg"]
       expect tab.is_visible("Weight before: 116.92 kg. After: 38.00 kg.")
       expect tab.texts(css("td .change")) == ["−78.92 kg", "−29.23 kg", "−353.85 kg", "+500.00 kg"]

@@ -5,13 +5,13 @@ import messages { translate }
 import extra/data_table { Query }
 import ../../share/kilograms { Kg }
 import ../../src/entries { Entry }
-import ../../src/reports { Report, RevisedShare, Revision }
+import ../../src/reports { Report, NamedReworkedShare, ReworkedFigures }
 import ./amend_dialog { AmendButton }
 import ./entry_views { ChangeOf, What }
 import ./layout { Shell }
 import ./outcome_views { Objections, OutcomeBadge, Verdict }
 import ./reweighing_decision { ReweighingDecision }
-import ./reweighing_views { Figures, RevisedSum, RevisionBadge, ReworkedBy, ShareSum }
+import ./reweighing_views { Figures, ReworkedShareSum, ReworkedBadge, ReworkedBy, ShareSum }
 import ./words
 
 table Say                         | text: Literal? {
@@ -35,11 +35,11 @@ view ReportScreen(number: Int) at "/reweighings/{number}" in Shell {
       <p>{say(:weighed(locale.list(@report.weighed_by), words.moment(@summary.at)))}</p>
     </hgroup>
     <OutcomeBadge outcome={@summary.outcome}/>
-    <RevisionBadge summary={@summary}/>
+    <ReworkedBadge summary={@summary}/>
   </header>
-  if @summary.revision is some(revision) { <RevisedFigures revision={revision}/> }
+  if @summary.reworked is some(reworked) { <AsReworked reworked={reworked}/> }
   <div class="card stack">
-    if @summary.revision is not none { <h2>{translate("As first witnessed")}</h2> }
+    if @summary.reworked is not none { <h2>{translate("As first witnessed")}</h2> }
     <Figures in_book={@summary.in_book} found={@summary.found}/>
     <details>
       <summary>{say(:loads(@report.loads.size))}</summary>
@@ -56,23 +56,23 @@ view ReportScreen(number: Int) at "/reweighings/{number}" in Shell {
     <div class="row screen-only">
       <AmendButton
         label={translate("Amend the scale's figure")}
-        mistake={:scale(number, @summary.revision?.found else @summary.found)}
+        mistake={:scale(number, @summary.reworked?.found else @summary.found)}
       />
       <AmendButton label={translate("Add a forgotten entry")} mistake={:forgotten(number)}/>
     </div>
   }
   if @summary.outcome is not :withdrawn(..) { <Shares report={@report}/> }
-  if @summary.revision is not none { <RevisedShares shares={@report.revised_shares}/> }
+  if @summary.reworked is not none { <ReworkedShares shares={@report.reworked_shares}/> }
 }
 
-view RevisedFigures(revision: Revision) {
-  <div class="card stack revised">
+view AsReworked(reworked: ReworkedFigures) {
+  <div class="card stack reworked">
     <h2>{translate("As reworked")}</h2>
-    <Figures in_book={revision.in_book} found={revision.found}/>
-    if revision.amended_by is some(number) {
+    <Figures in_book={reworked.in_book} found={reworked.found}/>
+    if reworked.amended_by is some(number) {
       <a class="mark" href="/amendments/{number}">{say(:amended_by(number))}</a>
     }
-    if revision.amended_by != revision.reworked_by { <ReworkedBy number={revision.reworked_by}/> }
+    if reworked.amended_by != reworked.reworked_by { <ReworkedBy number={reworked.reworked_by}/> }
   </div>
 }
 
@@ -109,7 +109,7 @@ view EnteredCell(entry: Entry, field: Text) {
 }
 
 view Shares(report: Report) {
-  live is_reworked = report.summary.revision is not none
+  live is_reworked = report.summary.reworked is not none
   live rows = report.shares.map(it => Row {
     id: it.grower_id,
     name: it.name,
@@ -128,7 +128,11 @@ view Shares(report: Report) {
     }
     if @is_reworked {
       <h3>{translate("As reworked")}</h3>
-      if report.own_revised_share is some(share) { <RevisedSum share={share}/> } else { <NoShare/> }
+      if report.own_reworked_share is some(share) {
+        <ReworkedShareSum share={share}/>
+      } else {
+        <NoShare/>
+      }
     }
   </section>
   <section class="stack">
@@ -142,7 +146,7 @@ view NoShare() {
   <p class="muted">{translate("You had no seaweed in this pile, so you bear none of its loss.")}</p>
 }
 
-view RevisedShares(shares: List<RevisedShare>) {
+view ReworkedShares(shares: List<NamedReworkedShare>) {
   live rows = shares.map(it => Row {
     id: it.grower_id,
     name: it.name,
@@ -153,7 +157,7 @@ view RevisedShares(shares: List<RevisedShare>) {
 
   live borne = shares.sum(share => share.borne)
 
-  <div class="stack revised">
+  <div class="stack reworked">
     <h3>{translate("As reworked")}</h3>
     <ShareTable rows={@rows} label={translate("As reworked")}/>
     if @borne > 0 { <p class="muted">{say(:all_borne(words.kg(@borne)))}</p> }

@@ -333,9 +333,9 @@ test "a reweighing keeps its figures, beside those that it's been amended to"
     tab.click("Reweighing 1")
     expect tab.texts(css(".figures dd"))
       == ["100.00 kg", "90.00 kg", "10.00 kg 10%", "100.00 kg", "9.00 kg", "91.00 kg 91%"]
-    expect tab.texts(css(".share dd, .revised-share dd"))
+    expect tab.texts(css(".share dd, .reworked-share dd"))
       == ["60.00 kg", "−54.60 kg", "5.40 kg", "60.00 kg", "−6.00 kg", "54.00 kg"]
-    expect tab.texts(css(".revised td"))
+    expect tab.texts(css(".reworked td"))
       == ["Asha", "60.00", "6.00", "54.00", "Bimkubwa", "40.00", "4.00", "36.00"]
     tab.click("The scale's figure was amended by amendment 1")
     expect tab.is_visible("Nobody's weight changes.")

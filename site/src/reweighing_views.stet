@@ -2,7 +2,7 @@
 import messages { translate }
 import ../../share/kilograms { Kg }
 import ../../src/entries { Entry }
-import ../../src/reports { NamedShare, RevisedShare, Summary }
+import ../../src/reports { NamedShare, NamedReworkedShare, Summary }
 import ./words
 
 table Say                                         | text: Literal? {
@@ -23,10 +23,10 @@ pub fn entered_in_all(entered: [Entry]) -> Text {
   say(:entered(entered.size, words.change(entered.sum(entry => entry.change))))
 }
 
-pub view RevisionBadge(summary: Summary) {
-  if summary.revision is some(revision) {
+pub view ReworkedBadge(summary: Summary) {
+  if summary.reworked is some(reworked) {
     <span class="badge warning">
-      {if revision.amended_by is none { translate("Reworked") } else { translate("Amended") }}
+      {if reworked.amended_by is none { translate("Reworked") } else { translate("Amended") }}
     </span>
   }
 }
@@ -73,8 +73,8 @@ pub view ShareSum(summary: Summary, share: NamedShare) {
 }
 
 // The same in the amended book.
-pub view RevisedSum(share: RevisedShare) {
-  <Sum had={share.had} loss={share.loss} left={share.left} class="revised-share"/>
+pub view ReworkedShareSum(share: NamedReworkedShare) {
+  <Sum had={share.had} loss={share.loss} left={share.left} class="reworked-share"/>
   if share.had < 0 {
     <p class="muted">{say(:oversold_here(words.kg(-share.had)))}</p>
   }

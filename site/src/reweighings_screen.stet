@@ -8,7 +8,7 @@ import ../../src/scale
 import ./entry_views { KindIcon }
 import ./layout { Shell }
 import ./outcome_views { OutcomeBadge }
-import ./reweighing_views { RevisionBadge }
+import ./reweighing_views { ReworkedBadge }
 import ./words
 
 view ReweighingsScreen() at "/reweighings" in Shell {
@@ -56,7 +56,7 @@ view SummaryRow(summary: Summary) {
         {words.change(-summary.loss)}
       </span>
       <OutcomeBadge outcome={summary.outcome}/>
-      <RevisionBadge summary={summary}/>
+      <ReworkedBadge summary={summary}/>
     </span>
   </li>
 }

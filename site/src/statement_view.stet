@@ -9,7 +9,7 @@ import ./chart { Chart }
 import ./entry_views { ChangeOf, What }
 import ./hero { Breakdown, Hero }
 import ./outcome_views { OutcomeBadge }
-import ./reweighing_views { RevisedSum, ReworkedBy, ShareSum }
+import ./reweighing_views { ReworkedShareSum, ReworkedBy, ShareSum }
 import ./words
 
 table Say                                     | text: Literal? {
@@ -125,11 +125,11 @@ view ReweighingCard(effect: Effect, ...article) {
       outcome={@summary.outcome}
       caption={say(:pile_lost(words.day(@summary.at), words.kg(@summary.loss)))}
     />
-    if effect.revised is not none { <h4>{translate("As first witnessed")}</h4> }
+    if effect.reworked is not none { <h4>{translate("As first witnessed")}</h4> }
     <ShareSum summary={@summary} share={effect.share}/>
-    if effect.revised is some(share) and @summary.revision is some(revision) {
-      <h4><ReworkedBy number={revision.reworked_by}/></h4>
-      <RevisedSum share={share}/>
+    if effect.reworked is some(share) and @summary.reworked is some(reworked) {
+      <h4><ReworkedBy number={reworked.reworked_by}/></h4>
+      <ReworkedShareSum share={share}/>
     }
   </article>
 }
