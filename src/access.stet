@@ -101,7 +101,7 @@ fn has_a_delivery_as_written(db: State, id: Str, last_line: Int) -> Bool {
 }
 
 pub fn check_witness(db: State, tx: Tx, finding: Finding) {
-  claim if succeeds { rules.is_another_grower(db, tx, finding) }
+  claim if succeeds { rules.may_witness_reweighing(db, tx, finding) }
 
   match standing(db, tx.user_id, tx.role, finding) {
     :may_witness => {}
@@ -115,7 +115,7 @@ pub fn check_witness(db: State, tx: Tx, finding: Finding) {
 }
 
 pub fn check_amendment_witness(db: State, tx: Tx, proposal: Proposal) {
-  claim if succeeds { rules.may_vouch_for(db, tx, proposal) }
+  claim if succeeds { rules.may_witness_amendment(db, tx, proposal) }
 
   match amendment_standing(db, tx.user_id, tx.role, proposal) {
     :may_witness => {}

@@ -23,7 +23,7 @@ export mutation witness(edit db: State, edit tx: Tx, number: Int) {
 
   proposal = still_waiting(db, number)
   access.check_amendment_witness(db, tx, proposal)
-  if db.waiting() is not none { panic("only one thing waits at a time") }
+  if db.waiting_reweighing() is not none { panic("only one thing waits at a time") }
   reworked = reworking.rework(db, proposal.fix, proposal.last_line) catch _ {
     panic("it was reworked as it was proposed, and that much of the book can't have changed")
   }

@@ -15,12 +15,13 @@ pub Holding is fields.Fields
 pub data Pile { total: Weight, holdings: List<Holding>, is_weighing: Bool }
 
 export query now(_: User, db: State) -> Pile {
-  (finding, proposal) = (db.waiting(), db.waiting_amendment())
+  // `db.held_back` would copy everyone's shares again for each grower.
+  (finding, proposal) = (db.waiting_reweighing(), db.waiting_amendment())
   holdings = db.names.all_by(it => it.spelling).map(row => Holding {
     id: row.key(),
     name: row.value(),
     weight: db.weight_of(row.key()),
-    held_back: (finding?.loss_of(row.key()) else 0) + (proposal?.loss_of(row.key()) else 0),
+    held_back: state.held_back_for(finding, proposal, row.key()),
   })
 
   Pile { total: db.total, holdings, is_weighing: db.weighing is not none }

@@ -211,6 +211,6 @@ export query activity(user: User, db: State) -> Activity {
     return :amending(db.amendments.size(), standing is :may_witness)
   }
 
-  finding = db.waiting() else return :quiet
+  finding = db.waiting_reweighing() else return :quiet
   :waiting(db.reweighings.size(), access.standing(db, user.id, user.role, finding) is :may_witness)
 }

@@ -148,7 +148,7 @@ pub fn reweighings_go_in_order(before: State, after: State) -> Bool {
       some(earlier) => earlier.status is :waiting and earlier.finding == row.finding
       none => row.status is :waiting
         and number == before.reweighings.size() + 1
-        and before.waiting() is none
+        and before.waiting_reweighing() is none
     }
   })
 }
@@ -157,11 +157,11 @@ pub fn witness_is_another_grower(before: State, after: State, tx: Tx) -> Bool {
   after.reweighings.all_changes(before.reweighings, (_, _, new_row) => {
     row = new_row else return true
     :witnessed(witness, _) = row.status else return true
-    witness == tx.user_id and is_another_grower(before, tx, row.finding)
+    witness == tx.user_id and may_witness_reweighing(before, tx, row.finding)
   })
 }
 
-pub fn is_another_grower(db: State, tx: Tx, finding: Finding) -> Bool {
+pub fn may_witness_reweighing(db: State, tx: Tx, finding: Finding) -> Bool {
   if tx.role == Role.storekeeper.rank() or tx.user_id == finding.recorded_by { return false }
   if finding.weighers.has(tx.user_id) { return false }
   tx.role != Role.chair.rank() or has_a_delivery(db, tx.user_id, finding.last_line)
@@ -273,7 +273,7 @@ pub fn one_thing_is_open(before: State, after: State) -> Bool {
 
 fn count_open(db: State) -> Int {
   Int(db.weighing is not none)
-    + Int(db.waiting() is not none)
+    + Int(db.waiting_reweighing() is not none)
     + Int(db.waiting_amendment() is not none)
 }
 
@@ -290,11 +290,11 @@ pub fn amendment_witness_is_another_grower(before: State, after: State, tx: Tx) 
   after.amendments.all_changes(before.amendments, (_, _, new_row) => {
     row = new_row else return true
     :witnessed(witness, _) = row.status else return true
-    witness == tx.user_id and may_vouch_for(before, tx, row.proposal)
+    witness == tx.user_id and may_witness_amendment(before, tx, row.proposal)
   })
 }
 
-pub fn may_vouch_for(db: State, tx: Tx, proposal: Proposal) -> Bool {
+pub fn may_witness_amendment(db: State, tx: Tx, proposal: Proposal) -> Bool {
   if tx.role == Role.storekeeper.rank() or tx.user_id == proposal.proposed_by { return false }
   if credits(proposal.fix, tx.user_id) or weighed(db, proposal.fix, tx.user_id) { return false }
   tx.role != Role.chair.rank() or has_a_delivery(db, tx.user_id, proposal.last_line)
@@ -304,7 +304,7 @@ pub fn may_object_to(db: State, tx: Tx, proposal: Proposal) -> Bool {
   if tx.role == Role.storekeeper.rank() or tx.user_id == proposal.proposed_by { return false }
   credits(proposal.fix, tx.user_id)
     or weighed(db, proposal.fix, tx.user_id)
-    or may_vouch_for(db, tx, proposal)
+    or may_witness_amendment(db, tx, proposal)
 }
 
 pub fn credits(fix: Fix, id: Str) -> Bool {
@@ -479,7 +479,7 @@ pub fn objections_are_own(before: State, after: State, tx: Tx) -> Bool {
     objector == tx.user_id
       and earlier is none
       and row.status is :waiting
-      and is_another_grower(before, tx, row.finding)
+      and may_witness_reweighing(before, tx, row.finding)
   })
     and after.amendment_objections.all_changes(
       before.amendment_objections,

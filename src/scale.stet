@@ -6,7 +6,7 @@ import ../share/kilograms { Amount, Kg, Weight }
 import ./access
 import ./reweighings { Finding, Reweighing, Weighing }
 import ./roles { Role }
-import ./shares { Stake }
+import ./shares { Portion }
 import ./state { State }
 
 pub data Load { key id: Text, weight: Amount }
@@ -86,7 +86,7 @@ pub fn check_nothing_open(db: State) {
 }
 
 fn check_nothing_waits(db: State) {
-  if db.waiting() is not none {
+  if db.waiting_reweighing() is not none {
     fail calls.invalid("The last reweighing is still waiting for a witness.")
   }
 
@@ -104,7 +104,7 @@ fn finding_of(db: State, tx: Tx, weighed: Tally) -> Finding {
     in_book: db.total,
     loads: weighed.loads.map(load => load.weight),
     found: weighed.found,
-    shares: shares.divide(db.total - weighed.found, stakes(db), db.total),
+    shares: shares.divide(db.total - weighed.found, portions(db), db.total),
     weighers: weighing.weighers,
     lines_before: weighing.lines_before else count_lines_before(db, weighing.started_at),
   }
@@ -115,11 +115,11 @@ fn count_lines_before(db: State, start: Moment) -> Int {
   db.lines.all().values().count(line => line.at < start)
 }
 
-fn stakes(db: State) -> List<Stake> {
-  claim every stake in result { db.weights.row(stake.grower_id) == stake.weight }
+fn portions(db: State) -> List<Portion> {
+  claim every portion in result { db.weights.row(portion.grower_id) == portion.weight }
 
-  everyone = db.weights.all().to_list().map(((grower_id, weight)) => Stake { grower_id, weight })
-  everyone.filter(stake => stake.weight > 0)
+  everyone = db.weights.all().to_list().map(((grower_id, weight)) => Portion { grower_id, weight })
+  everyone.filter(portion => portion.weight > 0)
 }
 
 // The id keeps a screen that's out of date from adding to a later weighing.

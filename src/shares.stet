@@ -1,18 +1,20 @@
 // Dividing a loss among the growers whose seaweed was in the pile.
-import ../share/kilograms { Weight }
+import decimal
+import ../share/kilograms { Kg, Weight }
 
 // What one grower had in the pile, and her part of what it lost.
 pub data Share { grower_id: Text, had: Weight, loss: Weight } where loss <= had
 
-pub data Stake { grower_id: Text, weight: Weight }
+// What one grower has in the pile.
+pub data Portion { grower_id: Text, weight: Weight }
 
-// Gives a share for each stake, in the same order.
-pub fn divide(loss: Weight, stakes: [Stake], pile: Weight) -> List<Share> {
-  require pile.units == stakes.sum(stake => stake.weight.units) and pile > 0 and loss <= pile
+// Gives a share for each portion, in the same order.
+pub fn divide(loss: Weight, portions: [Portion], pile: Weight) -> List<Share> {
+  require pile.units == portions.sum(portion => portion.weight.units) and pile > 0 and loss <= pile
 
-  claim result.size == stakes.size
-  claim every i in 0..stakes.size {
-    result[i].grower_id == stakes[i].grower_id and result[i].had == stakes[i].weight
+  claim result.size == portions.size
+  claim every i in 0..portions.size {
+    result[i].grower_id == portions[i].grower_id and result[i].had == portions[i].weight
   }
 
   // No weight is made or lost by rounding.
@@ -26,11 +28,25 @@ pub fn divide(loss: Weight, stakes: [Stake], pile: Weight) -> List<Share> {
   // Any loss can be divided, and a Share's type then says that nobody loses more than she had.
   claim never panics
 
-  parts = kilograms.Kg(loss).split_by_weights(stakes.map(stake => stake.weight.units))
-    else panic("the pile isn't empty")
-  List.filled_by(stakes.size, i => Share {
-    grower_id: stakes[i].grower_id,
-    had: stakes[i].weight,
-    loss: parts[i],
+  parts = split(loss.units, portions.map(portion => portion.weight.units))
+  List.filled_by(portions.size, i => Share {
+    grower_id: portions[i].grower_id,
+    had: portions[i].weight,
+    loss: Kg.units(parts[i]),
   })
+}
+
+// Splits an amount in proportion to the weights, all in hundredths. A pile that's reworked may be
+// empty, or may look larger than a store can hold, so it takes plain numbers.
+pub fn split(amount: Int, weights: [Int]) -> List<Int> {
+  require 0 <= amount <= weights.sum() and weights.all(weight => weight >= 0)
+
+  claim result.size == weights.size and result.sum() == amount
+  claim every i in 0..weights.size { 0 <= result[i] <= weights[i] }
+  claim every i in 0..weights.size {
+    weights.sum() == 0 or (result[i] * weights.sum() - amount * weights[i]).abs() < weights.sum()
+  }
+
+  if amount == 0 { return weights.map(_ => 0) }
+  decimal.split_by_weights(amount, weights) else panic("the weights come to the amount or more")
 }

@@ -1,6 +1,6 @@
 fn losses(loss: Weight, weights: [Weight]) -> Text {
-  stakes = weights.map(weight => Stake { grower_id: "", weight })
-  divide(loss, stakes, weights.sum(it => it)).map(share => "{share.loss}").join(" ")
+  portions = weights.map(weight => Portion { grower_id: "", weight })
+  divide(loss, portions, weights.sum(it => it)).map(share => "{share.loss}").join(" ")
 }
 
 test "a loss is divided in proportion" {
@@ -20,10 +20,10 @@ test "the largest pile can be divided" {
 }
 
 test "nobody loses more than a grower who had more" (hundredths: List<u16>, percent: u8) {
-  stakes = hundredths.map(n => Stake { grower_id: "", weight: kilograms.Kg.units(Int(n) + 1) })
-  if stakes.is_empty() { return }
-  pile: Weight = stakes.sum(stake => stake.weight)
-  shares = divide(kilograms.Kg.units(pile.units * min(Int(percent), 100) / 100), stakes, pile)
+  portions = hundredths.map(n => Portion { grower_id: "", weight: Kg.units(Int(n) + 1) })
+  if portions.is_empty() { return }
+  pile: Weight = portions.sum(portion => portion.weight)
+  shares = divide(Kg.units(pile.units * min(Int(percent), 100) / 100), portions, pile)
   for one in shares {
     expect shares.all(other => other.had <= one.had or other.loss >= one.loss)
   }

@@ -59,8 +59,8 @@ pub fn State.name_of(self, id: Str) -> Name {
   @names.get(id) else panic("everyone is given a name, and nobody is removed")
 }
 
-// The rules and the code both call this, `is_struck_out`, `waiting`, `waiting_amendment` and
-// `held_back`, so only their own claims would notice a mistake in them.
+// The rules and the code both call this, `is_struck_out`, `waiting_reweighing`, `waiting_amendment`
+// and `held_back`, so only their own claims would notice a mistake in them.
 pub fn State.weight_of(self, grower_id: Str) -> Weight {
   claim if @weights.row(grower_id) is some(weight) { result == weight } else { result == 0 }
 
@@ -114,7 +114,7 @@ pub fn State.seller_of(self, sale: Origin) -> Text? {
 }
 
 // The reweighing that's waiting for a witness. Only the latest can be.
-pub fn State.waiting(self) -> Finding? {
+pub fn State.waiting_reweighing(self) -> Finding? {
   claim if @reweighings.row(@reweighings.size()) is some(row) and row.status is :waiting {
     result == row.finding
   } else {
@@ -149,7 +149,7 @@ pub fn State.is_busy(self) -> Bool {
 
 // The part of a grower's weight that she can't sell, since it may be about to be taken as a loss.
 pub fn State.held_back(self, grower_id: Str) -> Kg {
-  spec for_a_reweighing = if @waiting() is some(finding) {
+  spec for_a_reweighing = if @waiting_reweighing() is some(finding) {
     finding.shares.filter(share => share.grower_id == grower_id).sum(share => share.loss.units)
   } else {
     0
@@ -165,7 +165,12 @@ pub fn State.held_back(self, grower_id: Str) -> Kg {
 
   claim result.units == for_a_reweighing + for_an_amendment
 
-  (@waiting()?.loss_of(grower_id) else 0) + (@waiting_amendment()?.loss_of(grower_id) else 0)
+  held_back_for(@waiting_reweighing(), @waiting_amendment(), grower_id)
+}
+
+// The same, for a caller who has already looked up what's waiting.
+pub fn held_back_for(finding: Finding?, proposal: Proposal?, grower_id: Str) -> Kg {
+  (finding?.loss_of(grower_id) else 0) + (proposal?.loss_of(grower_id) else 0)
 }
 
 // Returns the ids of those whose names read like this one. It doesn't use a unique index, since an
@@ -305,12 +310,12 @@ pub State is saved_state.Stored {
       tx.keeps_rule("a line that an amendment was worked out from isn't struck out", stand_amended)
     proved require kept_reworked
 
-    vouched = rules.amendment_witness_is_another_grower(before, after, tx)
-    kept_vouchers = tx.keeps_rule(
+    by_a_grower = rules.amendment_witness_is_another_grower(before, after, tx)
+    kept_amendment_witness = tx.keeps_rule(
       "an amendment's witness is a grower who didn't propose it or weigh it, and isn't credited",
-      vouched,
+      by_a_grower,
     )
-    proved require kept_vouchers
+    proved require kept_amendment_witness
 
     only_then = rules.amendment_lines_are_witnessed(before, after)
     kept_waiting = tx.keeps_rule("an amendment only moves a weight as it's witnessed", only_then)

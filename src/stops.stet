@@ -1,6 +1,6 @@
 // What happens at a stop, which is a place where reworking the book judges the weights.
-import decimal
 import ../share/kilograms { Kg, Weight }
+import ./shares { split }
 
 // What one grower had at a stop, and her share of what was missing there. If `had` is below zero,
 // she has oversold. `borne` is the part of `loss` that makes up for others who did, and the rest
@@ -139,19 +139,4 @@ fn left_after(stocks: [Stock], borne: [Int]) -> List<Int> {
   claim result.sum() == stocks.sum(stock => max(stock.weight.units, 0)) - borne.sum()
 
   List.filled_by(stocks.size, i => max(stocks[i].weight.units, 0) - borne[i])
-}
-
-// The same split as in `shares.divide`, in hundredths. That can't be used, since a pile that's
-// reworked may be empty, or may look larger than a store can hold.
-fn split(amount: Int, stakes: [Int]) -> List<Int> {
-  require 0 <= amount <= stakes.sum() and stakes.all(stake => stake >= 0)
-
-  claim result.size == stakes.size and result.sum() == amount
-  claim every i in 0..stakes.size { 0 <= result[i] <= stakes[i] }
-  claim every i in 0..stakes.size {
-    stakes.sum() == 0 or (result[i] * stakes.sum() - amount * stakes[i]).abs() < stakes.sum()
-  }
-
-  if amount == 0 { return stakes.map(_ => 0) }
-  decimal.split_by_weights(amount, stakes) else panic("the stakes come to the amount or more")
 }

@@ -1,4 +1,4 @@
-import ./shares { Stake }
+import ./shares { Portion }
 
 // All that each grower has was in the last reweighing.
 fn old_stocks(weights: [Kg]) -> List<Stock> {
@@ -59,9 +59,9 @@ test "if nobody oversold, the shares are a reweighing's" (hundredths: List<u8>, 
   pile: Weight = weights.sum(it => it)
   if pile == 0 { return }
   loss = Kg.units(pile.units * min(Int(percent), 100) / 100)
-  stakes = weights.filter(weight => weight > 0).map(weight => Stake { grower_id: "", weight })
+  portions = weights.filter(weight => weight > 0).map(weight => Portion { grower_id: "", weight })
   expect settle(old_stocks(weights), pile - loss)
       .filter(part => part.had > 0)
       .map(part => part.loss.units)
-    == shares.divide(loss, stakes, pile).map(share => share.loss.units)
+    == shares.divide(loss, portions, pile).map(share => share.loss.units)
 }

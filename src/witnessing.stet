@@ -13,7 +13,7 @@ import ./state { State }
 // A reweighing's figures never change, so its number is enough to say what the witness saw.
 export mutation witness(edit db: State, edit tx: Tx, number: Int) {
   // The rules would all hold if no reweighing could ever be witnessed.
-  claim if (old db).waiting() is some(waiting)
+  claim if (old db).waiting_reweighing() is some(waiting)
       and number == (old db).reweighings.size()
       and tx.role == Role.grower.rank()
       and tx.user_id != waiting.recorded_by
@@ -62,7 +62,7 @@ fn take_shares(edit db: State, tx: Tx, number: Int, finding: Finding) {
   // delivered or sold since. One who had nothing there loses nothing.
   claim if succeeds { has_lost(old db, db, finding.shares) }
   claim if succeeds { book.has_written(old db, db, :loss(number), tx) }
-  claim if (old db).waiting() is none
+  claim if (old db).waiting_reweighing() is none
       and (old db).waiting_amendment() is none
       and can_bear(old db, finding.shares) {
     succeeds
