@@ -98,6 +98,7 @@ type Pick = Int where 0 <= it <= 5
 type Event =
   | add(Role)
   | new_code(Pick)
+  | update(Pick, Role)
   | set_role(Pick, Role)
   | set_blocked(Pick, Bool)
   | use_code(Pick)
@@ -151,6 +152,14 @@ fn Model.follow(edit self, by: Pick, event: Event) {
       @end_codes_for(owner)
       @codes.push(Code { text, maker, owner })
       @accounts[owner].has_password = false
+    }
+    :update(pick, role) => {
+      other = @other_than(maker, pick)
+      person = chair.send(Server.people.list()).first_where(it => it.id == @accounts[other].id)
+        else panic("nobody is removed")
+      was = Details { name: person.name, role: @accounts[other].role }
+      _ = chair.send(Server.people.update(person.id, Edit.of(was, Details { ..was, role })))
+      @accounts[other].role = role
     }
     :set_role(pick, role) => {
       other = @other_than(maker, pick)

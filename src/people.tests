@@ -1,5 +1,5 @@
 import test_tabs { css }
-import server/scenarios { anonymous }
+import server/scenarios { TestClient, anonymous }
 import ./account
 import ./main { play }
 import ./roles { Role }
@@ -112,9 +112,23 @@ fn Typing.name(self) -> Text {
     .replace("'", if @is_curly { "’" } else { "'" })
 }
 
+// The page only calls `update`.
+type Route = update | rename
+
+// Returns the name as it was saved.
+fn Route.save(self, chair: TestClient, person: Person, name: Name) -> Name {
+  was = Details { name: person.name, role: person.role }
+  match self {
+    :update =>
+      chair.send(Server.people.update(person.id, Edit.of(was, Details { ..was, name }))).name
+    :rename => chair.send(Server.people.rename(person.id, Edit.of(was.name, name)))
+  }
+}
+
 test "names that read the same are one name, however each is typed" (first: Typing, second: Typing)
     with scenarios {
   set_time_limit(2m)
+  route = each(Route.update, :rename)
   play(() => {
     chair = signed_in("chair")
     _ = chair.send(Server.people.add(first.name(), "asha", :grower))
@@ -123,11 +137,10 @@ test "names that read the same are one name, however each is typed" (first: Typi
 
     _ = chair.send(Server.people.add("Asha Ngombe", "other", :grower))
     [_, asha, other] = chair.send(Server.people.list()) else panic("two were added")
-    expect chair.send(Server.people.rename(other.id, Edit.of(other.name, second.name()))) fails e
-      and e.field == "name"
+    expect route.save(chair, other, second.name()) fails e and e.field == "name"
 
     // She's saved as she reads, so that a search finds her.
-    saved = chair.send(Server.people.rename(asha.id, Edit.of(asha.name, second.name())))
+    saved = route.save(chair, asha, second.name())
     expect saved == Typing { ..second, gap: :plain, unseen: :nothing }.name()
   })
 }
