@@ -4,6 +4,7 @@
 // The app sends no mail, so the chair hands each person a code to choose a password with. Whoever
 // holds a code could use it, which is why the storekeeper never gets one for anyone else.
 import calls { Edit }
+import error
 import server/backend { After, ShownOnce, Staff, Tx }
 import server/members
 import server/password_reset
@@ -14,8 +15,8 @@ import ./state { database, State }
 
 pub type Name = state.Name
 
-// If the role went to whoever came first, a stranger could take over a new server. If no chair can
-// sign in, a new CHAIR_LOGIN adds another.
+// If the role went to whoever came first, a stranger could take over a new server. A new
+// CHAIR_LOGIN adds a chair at any start, even when another can sign in.
 pub fn add_first_chair() {
   members.add_admin_from_env_with(
     "CHAIR_LOGIN",
@@ -96,18 +97,18 @@ export mutation add(
 export mutation new_code(chair: Staff, edit db: State, edit tx: Tx, id: Text) -> ShownOnce {
   member = other_member(chair, tx, id)
   if member.disabled { fail calls.invalid("Allow them to sign in first.") }
-  permission = members.as_staff(chair)
-  members.set_role(edit tx, id, Role.grower.rank(), permission, database)
-  members.set_password(edit tx, id, members.no_password(), permission, database)
-  (_, code) = password_reset.invite_by_hand(edit tx, member.name, permission, database)
-  members.set_role(edit tx, id, member.role, permission, database)
+  (_, code) = while_demoted(chair, edit tx, member, (draft, permission) => {
+    members.set_password(edit draft, id, members.no_password(), permission, database)
+    password_reset.invite_by_hand(edit draft, member.name, permission, database)
+  })
+
   db.code_makers.put(id, chair.id)
   backend.show_once(code)
 }
 
 pub data Details { name: Name, role: Role }
 
-// Saves both, or neither.
+// The page calls only this of the three routes that save a name or a role.
 export mutation update(
   chair: Staff,
   edit db: State,
@@ -118,17 +119,21 @@ export mutation update(
   member = tx.members.get(id) else fail calls.not_found()
   saved = Details { name: db.name_of(id), role: roles.with_rank(member.role) }
   wanted = change.over(saved)
-  if wanted.role != saved.role {
-    _ = set_role(chair, edit db, edit tx, id, Edit.of(saved.role, wanted.role))
-  }
-
-  if wanted.name != saved.name { give_name(edit db, id, wanted.name) }
+  name = if wanted.name == saved.name { none } else { some(wanted.name) }
+  role = if wanted.role == saved.role { none } else { some(wanted.role) }
+  save(chair, edit db, edit tx, id, name, role)
   Details { name: db.name_of(id), role: wanted.role }
 }
 
-export mutation rename(_: Staff, edit db: State, id: Text, name: Edit<Name>) -> Name {
+export mutation rename(
+  chair: Staff,
+  edit db: State,
+  edit tx: Tx,
+  id: Text,
+  name: Edit<Name>,
+) -> Name {
   saved = db.names.get(id) else fail calls.not_found()
-  give_name(edit db, id, name.over(saved))
+  save(chair, edit db, edit tx, id, name: name.over(saved))
   db.name_of(id)
 }
 
@@ -140,9 +145,26 @@ export mutation set_role(
   role: Edit<Role>,
 ) -> Role {
   new_role = role.over(roles.with_rank(other_member(chair, tx, id).role))
-  members.set_role(edit tx, id, new_role.rank(), members.as_staff(chair), database)
-  if new_role is not :chair { end_codes_made_by(chair, edit db, edit tx, id) }
+  save(chair, edit db, edit tx, id, role: new_role)
   new_role
+}
+
+// Saves all that it's given, or nothing. A chair may change her own name, but not her role.
+fn save(
+  chair: Staff,
+  edit db: State,
+  edit tx: Tx,
+  id: Str,
+  name: Name? = none,
+  role: Role? = none,
+) {
+  if role is some(new_role) {
+    _ = other_member(chair, tx, id)
+    members.set_role(edit tx, id, new_role.rank(), members.as_staff(chair), database)
+    if new_role is not :chair { end_codes_made_by(chair, edit db, edit tx, id) }
+  }
+
+  if name is some(typed) { give_name(edit db, id, typed) }
 }
 
 // For someone who has left or has lost their phone. Their seaweed stays in the book.
@@ -157,17 +179,33 @@ export mutation set_blocked(chair: Staff, edit db: State, edit tx: Tx, id: Text,
 }
 
 fn end_codes_made_by(chair: Staff, edit db: State, edit tx: Tx, maker_id: Str) {
-  permission = members.as_staff(chair)
   for (id, maker) in db.code_makers.all().to_list() {
     if maker != maker_id { continue }
     owner = tx.members.get(id) else panic("nobody is removed")
 
-    // She has no password yet, so this only ends her code. The permission doesn't cover a chair.
-    members.set_role(edit tx, id, Role.grower.rank(), permission, database)
-    members.set_password(edit tx, id, members.no_password(), permission, database)
-    members.set_role(edit tx, id, owner.role, permission, database)
+    // She has no password yet, so this only ends her code.
+    while_demoted(chair, edit tx, owner, (draft, permission) => {
+      members.set_password(edit draft, id, members.no_password(), permission, database)
+    })
+
     db.code_makers.remove(id)
   }
+}
+
+// A chair's permission lets her demote another chair, but not touch her password or her code. So
+// this makes the member a grower for one step, and then gives her role back. Nobody else can see
+// that, and it doesn't go through `save`, so she keeps the codes that she has made.
+fn while_demoted<T: Owned>(
+  chair: Staff,
+  edit tx: Tx,
+  member: members.Member,
+  step: fn(edit Tx, members.Permission) -> T fails error.Error,
+) -> T {
+  permission = members.as_staff(chair)
+  members.set_role(edit tx, member.id, Role.grower.rank(), permission, database)
+  done = step(edit tx, permission)
+  members.set_role(edit tx, member.id, member.role, permission, database)
+  done
 }
 
 fn other_member(chair: Staff, tx: Tx, id: Str) -> members.Member {
