@@ -15,13 +15,14 @@ pub Holding is fields.Fields
 pub data Pile { total: Weight, holdings: List<Holding>, is_weighing: Bool }
 
 export query now(_: User, db: State) -> Pile {
-  // `db.held_back` would copy everyone's shares again for each grower.
+  // This adds up what `db.held_back` does, but looks up what's waiting just once. Calling that for
+  // each grower would copy everyone's shares each time.
   (finding, proposal) = (db.waiting_reweighing(), db.waiting_amendment())
   holdings = db.names.all_by(it => it.spelling).map(row => Holding {
     id: row.key(),
     name: row.value(),
     weight: db.weight_of(row.key()),
-    held_back: state.held_back_for(finding, proposal, row.key()),
+    held_back: (finding?.loss_of(row.key()) else 0) + (proposal?.loss_of(row.key()) else 0),
   })
 
   Pile { total: db.total, holdings, is_weighing: db.weighing is not none }

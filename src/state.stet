@@ -165,12 +165,8 @@ pub fn State.held_back(self, grower_id: Str) -> Kg {
 
   claim result.units == for_a_reweighing + for_an_amendment
 
-  held_back_for(@waiting_reweighing(), @waiting_amendment(), grower_id)
-}
-
-// The same, for a caller who has already looked up what's waiting.
-pub fn held_back_for(finding: Finding?, proposal: Proposal?, grower_id: Str) -> Kg {
-  (finding?.loss_of(grower_id) else 0) + (proposal?.loss_of(grower_id) else 0)
+  (@waiting_reweighing()?.loss_of(grower_id) else 0)
+    + (@waiting_amendment()?.loss_of(grower_id) else 0)
 }
 
 // Returns the ids of those whose names read like this one. It doesn't use a unique index, since an
