@@ -150,6 +150,7 @@ test "another grower can't tell the buyer or price of a sale that an amendment a
     store.amend(:entry(:added(1, 1), version(store.bimkubwa, 5)))
     store.withdraw_amendment(store.propose(:entry(:added(1, 1), version(store.zuhura, 0))))
     try_the_scale(store)
+    dispute_a_reweighing(store)
     try_to_propose(store.zuhura.client)
     change_password(store.zuhura.client)
   })
@@ -163,6 +164,13 @@ fn change_password(client: TestClient) {
 fn try_to_propose(outsider: TestClient) {
   seen = Seen.of(Bookmark { lines: 0, amendments: 0 })
   expect outsider.send(Server.proposing.propose(:scale(1, 1), "A slip", seen)) fails _
+}
+
+fn dispute_a_reweighing(store: Village) {
+  (outsider, number) = (copy store.zuhura.client, store.reweigh([4]))
+  outsider.send(Server.witnessing.object(number, "A sack was missed"))
+  expect outsider.send(Server.witnessing.withdraw(number, "No")) fails _
+  store.withdraw(number)
 }
 
 fn try_the_scale(store: Village) {
