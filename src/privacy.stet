@@ -134,6 +134,10 @@ pub fn report_hides_deals(
   changed = with_other_deal(db, user, sale, other) else return proof_only(true)
   before = outcome(() => reports.one(user, db, number))
   after = outcome(() => reports.one(user, changed, number))
+  prove if before is :replied(one) and after is :replied(two) {
+    identical(one.entered, two.entered)
+  }
+
   proof_only(identical(before, after))
 }
 
